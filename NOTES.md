@@ -1,0 +1,25 @@
+# Notes
+
+## Open questions about the spec
+- **May a train arrive early?** The spec only forbids early departures, and wants every time to be
+  the earliest possible. So a train with time to spare arrives early. That earns no credit against
+  the passenger delay.
+- **What is "total passenger delay"?** Here it's the seconds that each passenger is late at the end
+  of their journey, added up.
+- **What does a missed connection cost?** The spec doesn't say, and has no passenger routing. Here
+  each connection says how often its onward service runs. Those who miss it take the first later
+  one that they can reach, which is assumed to be on time.
+- **Who decides the order of trains on a track?** The caller does, with track-clearing links. The
+  package never reorders trains, or breaks a connection, by itself.
+
+## Rules that must always hold
+1. No train departs early.
+2. Every time is the earliest that satisfies all its constraints: no minimum time is cut short, and
+   no train waits for nothing.
+3. After any update, the times and the passenger delay are what a full recomputation gives, at any
+   thread count.
+4. An ordering that makes trains wait on each other forever is rejected, with a real cycle shown.
+   No other ordering is, and a rejected update changes nothing.
+5. The explanation of a late arrival is a true chain of causes, which accounts for all of its delay.
+6. The score for breaking a connection is exactly what breaking it would do.
+7. An update revisits only the events that it touches, and those that wait for an event that moved.
