@@ -1,0 +1,106 @@
+// What a caller describes: arrivals and departures, and the minimum times that link them.
+
+// Seconds since a moment of the caller's choice, such as midnight or the Unix epoch. The range
+// leaves room to add every minimum time of the largest timetable without overflow.
+pub type ScheduledTime = Int where -(1 << 60) <= it <= 1 << 60
+pub type Seconds = u32
+
+// The most events, and the most links, that a timetable may have.
+pub const max_count = 1 << 30
+
+// A position in a timetable's events.
+pub type EventId = distinct u32
+
+// A position in a timetable's links.
+pub type LinkId = distinct u32
+
+// An arrival holds the number of passengers whose journey ends there. That leaves out those who
+// came by a connection, since its Transfer counts them.
+pub type EventKind = departure | arrival(u32)
+
+pub data Event { train: Text, station: Text, kind: EventKind, scheduled: ScheduledTime }
+
+// The people who change trains by a connection. Their journey ends at the arrival `destination`. If
+// they miss the connection, the same service runs again every `interval` seconds.
+pub data Transfer { passengers: u32, destination: EventId, interval: Seconds where it > 0 }
+
+pub type LinkKind =
+  | run  // From a departure to the train's next arrival.
+  | stop  // From an arrival to the train's departure from that station.
+  | turnaround  // From a train's last arrival to the first departure of the same vehicles.
+  | clearing  // From any event of a train to one of the next train on the same track.
+  | connection(Transfer)  // From an arrival to a departure that waits for its passengers.
+
+// The event `to` happens at least `minimum` seconds after the event `from`.
+pub data Link { from: EventId, to: EventId, minimum: Seconds, kind: LinkKind }
+
+pub data Timetable { events: List<Event> = [], links: List<Link> = [] }
+
+// Why a timetable, a change or a question was refused.
+pub type Invalid = unknown_event(EventId) | wrong_ends(Link) | too_large
+
+Invalid is Shown {
+  fn text(self) -> Text {
+    match self {
+      :unknown_event(event) => "there is no event {event}"
+      :wrong_ends(link) => "an arrival and a departure are mixed up in {link}"
+      :too_large => "a timetable can't have more than {max_count} events or links"
+    }
+  }
+}
+
+pub fn Timetable.add_departure(
+  edit self,
+  train: Str,
+  station: Str,
+  scheduled: ScheduledTime,
+) -> EventId {
+  @events.push(Event { train, station, kind: :departure, scheduled })
+  EventId(u32(@events.size - 1))
+}
+
+// `passengers` end their journey here, and didn't come by a connection.
+pub fn Timetable.add_arrival(
+  edit self,
+  train: Str,
+  station: Str,
+  scheduled: ScheduledTime,
+  passengers: u32,
+) -> EventId {
+  @events.push(Event { train, station, kind: :arrival(passengers), scheduled })
+  EventId(u32(@events.size - 1))
+}
+
+pub fn Timetable.add_link(
+  edit self,
+  kind: LinkKind,
+  from: EventId,
+  to: EventId,
+  minimum: Seconds,
+) -> ignorable LinkId {
+  @links.push(Link { from, to, minimum, kind })
+  LinkId(u32(@links.size - 1))
+}
+
+internal fn Timetable.check(self) {
+  if @events.size > max_count or @links.size > max_count { fail Invalid.too_large }
+  for link in @links { @check_link(link) }
+}
+
+// A link with its ends swapped would give wrong times silently, so its kind has to suit them.
+internal fn Timetable.check_link(self, link: Link) {
+  ends = (@is_arrival(link.from), @is_arrival(link.to))
+  is_suited = match link.kind {
+    :run => ends == (false, true)
+    :stop | :turnaround => ends == (true, false)
+    :clearing => true
+    :connection(transfer) => @is_arrival(transfer.destination) and ends == (true, false)
+  }
+
+  if not is_suited { fail Invalid.wrong_ends(link) }
+}
+
+fn Timetable.is_arrival(self, id: EventId) -> Bool {
+  event = @events.get(Int(id)) else fail Invalid.unknown_event(id)
+  event.kind is :arrival(_)
+}
