@@ -2,6 +2,7 @@
 
 pub module
 
+import ./src/network
 import ./src/timetable as timetables
 
 pub type Timetable = timetables.Timetable
@@ -15,3 +16,7 @@ pub type Link = timetables.Link
 pub type LinkKind = timetables.LinkKind
 pub type Transfer = timetables.Transfer
 pub type Invalid = timetables.Invalid
+
+pub type Network = network.Network
+pub type Deadlock = network.Deadlock
+pub type Wait = network.Wait

@@ -20,6 +20,15 @@ pub type EventKind = departure | arrival(u32)
 
 pub data Event { train: Text, station: Text, kind: EventKind, scheduled: ScheduledTime }
 
+Event is Shown {
+  fn text(self) -> Text {
+    match @kind {
+      :departure => "{@train} leaving {@station}"
+      :arrival(_) => "{@train} reaching {@station}"
+    }
+  }
+}
+
 // The people who change trains by a connection. Their journey ends at the arrival `destination`. If
 // they miss the connection, the same service runs again every `interval` seconds.
 pub data Transfer { passengers: u32, destination: EventId, interval: Seconds where it > 0 }
@@ -30,6 +39,18 @@ pub type LinkKind =
   | turnaround  // From a train's last arrival to the first departure of the same vehicles.
   | clearing  // From any event of a train to one of the next train on the same track.
   | connection(Transfer)  // From an arrival to a departure that waits for its passengers.
+
+LinkKind is Shown {
+  fn text(self) -> Text {
+    match self {
+      :run => "running time"
+      :stop => "station stop"
+      :turnaround => "turnaround"
+      :clearing => "track clearing"
+      :connection(_) => "connection"
+    }
+  }
+}
 
 // The event `to` happens at least `minimum` seconds after the event `from`.
 pub data Link { from: EventId, to: EventId, minimum: Seconds, kind: LinkKind }
@@ -43,7 +64,8 @@ Invalid is Shown {
   fn text(self) -> Text {
     match self {
       :unknown_event(event) => "there is no event {event}"
-      :wrong_ends(link) => "an arrival and a departure are mixed up in {link}"
+      :wrong_ends(link) =>
+        "the {link.kind} from event {link.from} to {link.to} mixes up arrivals and departures"
       :too_large => "a timetable can't have more than {max_count} events or links"
     }
   }

@@ -1,0 +1,60 @@
+// A timetable as it's running.
+
+import ./graph { Cycle, Graph }
+import ./times { Times, no_floor }
+import ./timetable { Event, EventId, Invalid, Link, LinkId, Timetable }
+
+pub type Network { timetable: Timetable, graph: Graph, times: Times }
+
+// One step of a deadlock: by this link, `waiting` can't happen until `awaited` has.
+pub data Wait { id: LinkId, link: Link, awaited: Event, waiting: Event }
+
+// Trains that would wait on each other forever. Each step's `waiting` is the next one's `awaited`,
+// and the last leads back to the first.
+pub data Deadlock { cycle: List<Wait> }
+
+Deadlock is Shown {
+  fn text(self) -> Text {
+    steps = @cycle.map(wait => "\n  {wait.waiting} waits for {wait.awaited} ({wait.link.kind})")
+    "trains would wait on each other forever:{steps.join("")}"
+  }
+}
+
+// Works out the time of every event, with no delays reported yet.
+pub fn Network.new(take timetable: Timetable) -> Network fails Invalid | Deadlock {
+  timetable.check()
+  graph = Graph.new(timetable.events.size, timetable.links) catch cycle {
+    fail deadlock_of(cycle, timetable)
+  }
+
+  floors = List.filled_by(timetable.events.size, event => floor_of(event, timetable, graph))
+  times = Times.new(graph, floors)
+  Network { timetable, graph, times }
+}
+
+// When an event is now expected. Like the other lookups, it panics if the id isn't this network's.
+pub fn Network.time(self, event: EventId) -> Int { @times.actual[Int(event)] }
+
+// How many seconds after its scheduled time an event is expected. It's negative for an early
+// arrival.
+pub fn Network.delay(self, event: EventId) -> Int { @time(event) - @event(event).scheduled }
+
+pub fn Network.event(self, id: EventId) -> read Event { @timetable.events[Int(id)] }
+
+pub fn Network.link(self, id: LinkId) -> Link { @timetable.links[Int(id)] }
+
+// Only the end of a run may be early. Any other arrival is of a train from outside the timetable.
+fn floor_of(event: Int, timetable: Timetable, graph: Graph) -> Int {
+  ends_a_run = graph.incoming.row(event).any(arc => timetable.links[Int(arc.link)].kind is :run)
+  if ends_a_run { no_floor } else { timetable.events[event].scheduled }
+}
+
+fn deadlock_of(cycle: Cycle, timetable: Timetable) -> Deadlock {
+  Deadlock {
+    cycle: cycle.links.map(id => {
+      link = timetable.links[Int(id)]
+      awaited = timetable.events[Int(link.from)]
+      Wait { id, link, awaited, waiting: timetable.events[Int(link.to)] }
+    }),
+  }
+}

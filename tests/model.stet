@@ -1,0 +1,46 @@
+// The rules, worked out from scratch in the plainest way. It shares only its types with the
+// package.
+
+import knockon { Event, Link, Timetable }
+
+pub data Model { events: List<Event>, links: List<Link> }
+
+pub fn Model.new(timetable: Timetable) -> Model {
+  Model { events: timetable.events, links: timetable.links }
+}
+
+// Whether some event never gets its turn, if each goes once all that it waits for have gone.
+pub fn Model.has_deadlock(self) -> Bool {
+  var is_waiting = List.filled(@events.size, true)
+  loop {
+    var still_waiting = List.filled(@events.size, false)
+    for link in @links {
+      if is_waiting[Int(link.from)] { still_waiting[Int(link.to)] = true }
+    }
+
+    if still_waiting == is_waiting { return is_waiting.has(true) }
+    is_waiting = still_waiting
+  }
+}
+
+// Starts with every event as early as it may be, and puts events off until no link is cut short.
+pub fn Model.times(self) -> List<Int> {
+  long_ago = -(1 << 62)
+  var times: List<Int> = @events.map(event => Int(event.scheduled))
+  for link in @links {
+    if link.kind is :run { times[Int(link.to)] = long_ago }
+  }
+
+  loop {
+    var is_settled = true
+    for link in @links {
+      allowed = times[Int(link.from)] + link.minimum
+      if times[Int(link.to)] < allowed {
+        times[Int(link.to)] = allowed
+        is_settled = false
+      }
+    }
+
+    if is_settled { return times }
+  }
+}
