@@ -3,6 +3,7 @@
 pub module
 
 import ./src/network
+import ./src/times
 import ./src/timetable as timetables
 
 pub type Timetable = timetables.Timetable
@@ -18,5 +19,8 @@ pub type Transfer = timetables.Transfer
 pub type Invalid = timetables.Invalid
 
 pub type Network = network.Network
+pub type Change = network.Change
+pub type Update = network.Update
+pub type Move = times.Move
 pub type Deadlock = network.Deadlock
 pub type Wait = network.Wait

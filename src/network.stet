@@ -1,10 +1,12 @@
 // A timetable as it's running.
 
-import ./graph { Cycle, Graph }
-import ./times { Times, no_floor }
-import ./timetable { Event, EventId, Invalid, Link, LinkId, Timetable }
+part updates
 
-pub type Network { timetable: Timetable, graph: Graph, times: Times }
+import ./graph { Cycle, Graph }
+import ./times { Move, Times, no_floor }
+import ./timetable { Event, EventId, Invalid, Link, LinkId, Seconds, Timetable }
+
+pub type Network { timetable: Timetable, reports: List<Seconds>, graph: Graph, times: Times }
 
 // One step of a deadlock: by this link, `waiting` can't happen until `awaited` has.
 pub data Wait { id: LinkId, link: Link, awaited: Event, waiting: Event }
@@ -27,9 +29,10 @@ pub fn Network.new(take timetable: Timetable) -> Network fails Invalid | Deadloc
     fail deadlock_of(cycle, timetable)
   }
 
-  floors = List.filled_by(timetable.events.size, event => floor_of(event, timetable, graph))
+  reports = List.filled(timetable.events.size, u32(0))
+  floors = List.filled_by(reports.size, event => floor_of(event, 0, timetable, graph))
   times = Times.new(graph, floors)
-  Network { timetable, graph, times }
+  Network { timetable, reports, graph, times }
 }
 
 // When an event is now expected. Like the other lookups, it panics if the id isn't this network's.
@@ -43,10 +46,11 @@ pub fn Network.event(self, id: EventId) -> read Event { @timetable.events[Int(id
 
 pub fn Network.link(self, id: LinkId) -> Link { @timetable.links[Int(id)] }
 
-// Only the end of a run may be early. Any other arrival is of a train from outside the timetable.
-fn floor_of(event: Int, timetable: Timetable, graph: Graph) -> Int {
+// Only the end of a run may be early, and only if it isn't reported late. Any other arrival is of a
+// train from outside the timetable.
+fn floor_of(event: Int, report: Seconds, timetable: Timetable, graph: Graph) -> Int {
   ends_a_run = graph.incoming.row(event).any(arc => timetable.links[Int(arc.link)].kind is :run)
-  if ends_a_run { no_floor } else { timetable.events[event].scheduled }
+  if ends_a_run and report == 0 { no_floor } else { timetable.events[event].scheduled + report }
 }
 
 fn deadlock_of(cycle: Cycle, timetable: Timetable) -> Deadlock {

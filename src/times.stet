@@ -3,8 +3,10 @@
 // Threads only read the times of lower levels, and write to their own part of a buffer. How a level
 // is split depends on its size alone, so the number of threads can't affect a result.
 
+import ./frontier { Frontier }
 import ./graph { Arc, Graph }
 import ./rows { Rows }
+import ./timetable { EventId }
 
 // The floor of an event that only its links hold back.
 pub const no_floor = Int.min_value()
@@ -13,7 +15,21 @@ pub const no_floor = Int.min_value()
 const batch_size = 128
 
 // An event's floor is the earliest that it may happen, whatever its links allow.
-pub type Times { pub readonly actual: List<Int>, pub readonly floors: List<Int> }
+pub type Times {
+  pub readonly actual: List<Int>,
+  pub readonly floors: List<Int>,
+  frontier: Frontier,
+  batches: List<Batch>,
+}
+
+// An event whose time changed.
+pub data Move { event: EventId, before: Int, after: Int }
+
+pub data Settled { moves: List<Move>, revisited: Size }
+
+// What one thread found in its part of a level: what moved, and what that may move in turn.
+type Batch { moves: List<Move> = [], disturbed: List<Disturbed> = [] }
+type Disturbed { event: u32, level: u32 }
 
 pub fn Times.new(graph: Graph, take floors: List<Int>) -> Times {
   var actual = List.filled(floors.size, 0), settled = List<Int>()
@@ -32,7 +48,8 @@ pub fn Times.new(graph: Graph, take floors: List<Int>) -> Times {
     for i, event in events { actual[event] = settled[i] }
   }
 
-  Times { actual, floors }
+  frontier = Frontier.new(floors.size)
+  Times { actual, floors, frontier, batches: [] }
 }
 
 fn events_by_level(levels: [u32], level_count: Size) -> Rows<u32> {
@@ -41,6 +58,59 @@ fn events_by_level(levels: [u32], level_count: Size) -> Rows<u32> {
   var by_level = Rows<u32>.new(widths, 0)
   for event, level in levels { by_level.push(level, u32(event)) }
   by_level
+}
+
+// Notes that an event's floor or links have changed. Times are stale until `settle`, and levels
+// mustn't change before then.
+pub fn Times.disturb(edit self, graph: Graph, event: EventId, floor: Int) {
+  @floors[Int(event)] = floor
+  @frontier.add(u32(event), graph.levels[Int(event)])
+}
+
+// Revisits the disturbed events, and all that their moves disturb. An event disturbs only higher
+// levels, so none is revisited twice.
+pub fn Times.settle(edit self, graph: Graph) -> Settled {
+  var settled = Settled { moves: [], revisited: 0 }, events = List<u32>()
+  while @frontier.take_lowest(edit events) {
+    count = events.size.ceil_div(batch_size)
+    @batches.grow_to(count, Batch {})
+    @batches[..count].parallel_each((k, edit batch) => {
+      batch.revisit(events.chunk_up_to(k, batch_size), graph, @floors, @actual)
+    })
+
+    for batch in @batches[..count] {
+      for move in batch.moves { @actual[Int(move.event)] = move.after }
+      for next in batch.disturbed { @frontier.add(next.event, next.level) }
+      settled.moves.extend(batch.moves)
+    }
+
+    settled.revisited += events.size
+  }
+
+  settled
+}
+
+fn Batch.revisit(edit self, events: [u32], graph: Graph, floors: [Int], actual: [Int]) {
+  @moves.clear()
+  @disturbed.clear()
+  for event in events {
+    before = actual[event]
+    after = earliest(floors[event], graph.incoming.row(event), actual)
+    if after == before { continue }
+    move = Move { event: EventId(event), before, after }
+    @moves.push(move)
+    for arc in graph.outgoing.row(event) {
+      if move.disturbs(arc, actual[arc.event]) {
+        @disturbed.push(Disturbed { event: arc.event, level: graph.levels[arc.event] })
+      }
+    }
+  }
+}
+
+// Whether a move matters to an event that waits by this arc, and is at `time` so far. It does if it
+// pushes that event later, or if it was what held the event there.
+inline fn Move.disturbs(self, arc: Arc, time: Int) -> Bool {
+  @after + arc.minimum > time or @before + arc.minimum == time
 }
 
 // The time of an event with this floor, which waits for these arcs.

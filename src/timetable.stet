@@ -122,7 +122,11 @@ internal fn Timetable.check_link(self, link: Link) {
   if not is_suited { fail Invalid.wrong_ends(link) }
 }
 
+internal fn Timetable.check_event(self, id: EventId) {
+  if Int(id) >= @events.size { fail Invalid.unknown_event(id) }
+}
+
 fn Timetable.is_arrival(self, id: EventId) -> Bool {
-  event = @events.get(Int(id)) else fail Invalid.unknown_event(id)
-  event.kind is :arrival(_)
+  @check_event(id)
+  @events[Int(id)].kind is :arrival(_)
 }

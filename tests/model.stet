@@ -1,12 +1,24 @@
 // The rules, worked out from scratch in the plainest way. It shares only its types with the
 // package.
 
-import knockon { Event, Link, Timetable }
+import knockon { Change, Event, Link, Timetable }
 
-pub data Model { events: List<Event>, links: List<Link> }
+pub data Model { events: List<Event>, links: List<Link>, reports: List<Int> }
 
 pub fn Model.new(timetable: Timetable) -> Model {
-  Model { events: timetable.events, links: timetable.links }
+  Model {
+    events: timetable.events,
+    links: timetable.links,
+    reports: List.filled(timetable.events.size, 0),
+  }
+}
+
+pub fn Model.apply(edit self, changes: [Change]) {
+  for change in changes {
+    match change {
+      :delay(event, seconds) => @reports[Int(event)] = seconds
+    }
+  }
 }
 
 // Whether some event never gets its turn, if each goes once all that it waits for have gone.
@@ -29,6 +41,10 @@ pub fn Model.times(self) -> List<Int> {
   var times: List<Int> = @events.map(event => Int(event.scheduled))
   for link in @links {
     if link.kind is :run { times[Int(link.to)] = long_ago }
+  }
+
+  for event, report in @reports {
+    if report > 0 { times[event] = @events[event].scheduled + report }
   }
 
   loop {

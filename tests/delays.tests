@@ -1,0 +1,58 @@
+import knockon { Change, EventId, Move, Network, Timetable }
+import ./worlds { Junction }
+
+test "a delay spreads by connection, track and turnaround, and spare time absorbs some" {
+  junction = Junction.new()
+  var network = Network.new(junction.timetable)
+  update = network.apply([:delay(junction.express_leaves, 600)])
+  expect update.moves.sorted_by(move => move.event) == [
+    Move { event: junction.express_leaves, before: 0, after: 600 },
+    Move { event: junction.express_arrives, before: 540, after: 1140 },
+    Move { event: junction.local_leaves, before: 900, after: 1320 },
+    Move { event: junction.local_arrives, before: 1500, after: 1920 },
+    Move { event: junction.freight_leaves, before: 1080, after: 1440 },
+    Move { event: junction.freight_arrives, before: 1980, after: 2340 },
+    Move { event: junction.return_leaves, before: 1800, after: 2160 },
+    Move { event: junction.return_arrives, before: 2400, after: 2760 },
+  ]
+}
+
+test "a delay that's absorbed is followed no further" {
+  junction = Junction.new()
+  var network = Network.new(junction.timetable)
+  update = network.apply([:delay(junction.express_leaves, 180)])
+  expect update.moves.size == 2 and update.revisited == 2
+}
+
+test "a later report replaces an earlier one, and 0 withdraws it" {
+  junction = Junction.new()
+  var network = Network.new(junction.timetable)
+  arrival = junction.express_arrives
+  _ = network.apply([:delay(arrival, 900), :delay(arrival, 300)])
+  expect network.delay(arrival) == 300 and network.delay(junction.local_leaves) == 180
+  _ = network.apply([:delay(arrival, 0)])
+  expect network.delay(arrival) == -60 and network.delay(junction.local_leaves) == 0
+}
+
+test "a report for an unknown event refuses the whole update" {
+  junction = Junction.new()
+  var network = Network.new(junction.timetable)
+  expect network.apply([:delay(junction.local_leaves, 90), :delay(8, 60)]) fails :unknown_event(8)
+  expect network.apply([]).revisited == 0
+  expect network.apply([:delay(junction.express_leaves, 240)]).moves.size == 4
+  expect network.delay(junction.local_leaves) == 60
+}
+
+test "a level of many batches is settled whole" {
+  var timetable = Timetable {}
+  first = timetable.add_departure("first", "Aston", 0)
+  for i in 0..1000 {
+    next = timetable.add_departure("train {i}", "Aston", 0)
+    timetable.add_link(:clearing, first, next, u32(i))
+  }
+
+  var network = Network.new(timetable)
+  for i in 0..1000 { expect network.time(EventId(u32(i + 1))) == i }
+  expect network.apply([:delay(first, 7)]).moves.size == 1001
+  for i in 0..1000 { expect network.time(EventId(u32(i + 1))) == i + 7 }
+}
