@@ -11,6 +11,8 @@ pub type Graph {
   pub readonly incoming: Rows<Arc>,
   pub readonly outgoing: Rows<Arc>,
   pub readonly levels: List<u32>,
+  // How many times an event has been raised since all the levels were last assigned.
+  raise_count: Size = 0,
 }
 
 // Each link ends where the next begins, and the last ends where the first begins.
@@ -33,6 +35,58 @@ pub fn Graph.new(event_count: Size, links: [Link]) -> Graph fails Cycle {
   for id, link in links { graph.add_arcs(LinkId(u32(id)), link) }
   graph.assign_levels()
   graph
+}
+
+// Removing a link leaves the levels valid, if higher than they need be.
+pub fn Graph.disconnect(edit self, id: LinkId, link: Link) {
+  @incoming.remove_where(Int(link.to), arc => arc.link == id)
+  @outgoing.remove_where(Int(link.from), arc => arc.link == id)
+}
+
+// Adds these of `links`, or fails and adds none.
+//
+// Raising events one link at a time is quick, but levels only creep up that way, and a long series
+// of links can raise the same events again and again. So once that has cost as much as assigning
+// all the levels afresh, we do that instead.
+pub fn Graph.connect(edit self, ids: [LinkId], links: [Link]) fails Cycle {
+  var added = 0
+  {
+    for id in ids {
+      link = links[Int(id)]
+      @add_arcs(id, link)
+      added += 1
+      if @raise_count <= @levels.size { @raise_above(u32(link.from), u32(link.to)) }
+    }
+
+    if @raise_count > @levels.size { @assign_levels() }
+  } catch cycle {
+    for id in ids[..added] { @disconnect(id, links[Int(id)]) }
+    fail cycle
+  }
+}
+
+// Mends the levels after a new arc, by raising `to` above `from`, and then whatever waits for it.
+// If that would raise `from` itself, the arc has closed a cycle, and no level changes.
+fn Graph.raise_above(edit self, from: u32, to: u32) {
+  if @levels[to] > @levels[from] { return }
+
+  // Going in the order of the old levels, an event's new level is final when its turn comes.
+  var raised = Map.of_pairs([(to, @levels[from] + 1)]), queue = Heap<(u32, u32)>()
+  queue.push((@levels[to], to), (a, b) => a < b)
+  while queue.pop((a, b) => a < b) is some((_, event)) {
+    if event == from { fail @shortest_cycle_through(from) }
+    needed = (raised.get(event) else panic("a queued event was raised")) + 1
+    for arc in @outgoing.row(event) {
+      old_level = @levels[arc.event]
+      if old_level >= needed { continue }
+      edit level = raised.get_or_insert(arc.event, old_level)
+      if level == old_level { queue.push((old_level, arc.event), (a, b) => a < b) }
+      level = max(level, needed)
+    }
+  }
+
+  for event, level in raised { @levels[event] = level }
+  @raise_count += raised.size
 }
 
 fn Graph.add_arcs(edit self, id: LinkId, link: Link) {
@@ -63,6 +117,7 @@ fn Graph.assign_levels(edit self) {
   }
 
   @levels = levels
+  @raise_count = 0
 }
 
 // Returns an event on a cycle. A stuck event may only be downstream of one, but it always waits for

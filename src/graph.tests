@@ -45,3 +45,60 @@ test "any links get either levels or a cycle" (pairs: List<(Node, Node)>) {
 
   graph.expect_levels_rise_along(links)
 }
+
+test "a new link raises only the events that it has to" {
+  links = links_of([(0, 1), (2, 3), (4, 5), (5, 6), (6, 7), (3, 7), (1, 2)])
+  var graph = Graph.new(8, links[..6])
+  graph.connect([6], links)
+  expect graph.levels == [0, 1, 2, 3, 0, 1, 2, 4]
+}
+
+test "swapping two events over and over doesn't make the levels grow without end" {
+  links = links_of([(0, 1), (1, 0)])
+  var graph = Graph.new(2, links[..1])
+  for turn in 0..100 {
+    graph.disconnect(LinkId(u32(turn % 2)), links[turn % 2])
+    graph.connect([LinkId(u32(1 - turn % 2))], links)
+    expect graph.levels.all(level => level <= 3)
+  }
+}
+
+test "a long chain that's linked from its far end takes linear time" {
+  size = 20_000
+  links = List.filled_by(size - 1, i => link_of(u32(size - 2 - i), u32(size - 1 - i)))
+  var graph = Graph.new(size, [])
+  graph.connect(List.filled_by(links.size, id => LinkId(u32(id))), links)
+  graph.expect_levels_rise_along(links)
+}
+
+type Step = connect(List<(Node, Node)>) | disconnect(u8)
+
+test "links that come and go leave either levels or a cycle" (steps: List<Step>) {
+  var graph = Graph.new(event_count, []), links = List<Link>(), connected = List<LinkId>()
+  for step in steps {
+    match step {
+      :connect(pairs) => {
+        ids = List.filled_by(pairs.size, i => LinkId(u32(links.size + i)))
+        links.append(pairs.map(((from, to)) => link_of(from, to)))
+        {
+          graph.connect(ids, links)
+          connected.extend(ids)
+        } catch cycle {
+          cycle.expect_closed_in(links)
+          expect cycle.links.all(id => connected.has(id) or ids.has(id))
+        }
+      }
+      :disconnect(choice) => {
+        if connected.is_empty() { continue }
+        id = connected.remove(Int(choice) % connected.size)
+        graph.disconnect(id, links[Int(id)])
+      }
+    }
+
+    graph.expect_levels_rise_along(connected.map(id => links[Int(id)]))
+    for rows in [graph.incoming, graph.outgoing] {
+      arcs = List.filled_by(event_count, event => rows.row(event).map(arc => arc.link))
+      expect arcs.flatten().sorted() == connected
+    }
+  }
+}

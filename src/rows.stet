@@ -37,3 +37,11 @@ pub fn Rows.push(edit self, row: Int, take item: T) {
   @items[span.start + span.size] = item
   span.size += 1
 }
+
+// Removes the first match from a row, which has to have one. The row's last item takes its place.
+pub fn Rows.remove_where(edit self, row: Int, matches: fn(T) -> Bool) {
+  at = @row(row).find_where(matches) else panic("the item is in its row")
+  edit span = @spans[row]
+  span.size -= 1
+  @items[span.start + at] = @items[span.start + span.size]
+}
