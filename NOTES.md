@@ -23,3 +23,11 @@
 5. The explanation of a late arrival is a true chain of causes, which accounts for all of its delay.
 6. The score for breaking a connection is exactly what breaking it would do.
 7. An update revisits only the events that it touches, and those that wait for an event that moved.
+
+## Other rules
+- An arrival with no run leading to it is of a train from outside the timetable, and is never early.
+  Dropping an arrival's run makes it one of those.
+- A cycle is a deadlock even if all of its minimum times are 0.
+- Dropping a link that's already dropped, or restoring one that's in force, does nothing.
+- Links get their ids in order, so a change may name one that the same update added before it. The
+  ids in a rejected update are used again.

@@ -4,9 +4,17 @@ part updates
 
 import ./graph { Cycle, Graph }
 import ./times { Move, Times, no_floor }
-import ./timetable { Event, EventId, Invalid, Link, LinkId, Seconds, Timetable }
+import ./timetable { Event, EventId, Invalid, Link, LinkId, Seconds, Timetable, max_count }
 
-pub type Network { timetable: Timetable, reports: List<Seconds>, graph: Graph, times: Times }
+pub type Network {
+  timetable: Timetable,
+  // The delay that's been reported for each event, or 0.
+  reports: List<Seconds>,
+  // For each link, whether it's in the graph. A dropped link keeps its place in the timetable.
+  in_force: List<Bool>,
+  graph: Graph,
+  times: Times,
+}
 
 // One step of a deadlock: by this link, `waiting` can't happen until `awaited` has.
 pub data Wait { id: LinkId, link: Link, awaited: Event, waiting: Event }
@@ -32,7 +40,8 @@ pub fn Network.new(take timetable: Timetable) -> Network fails Invalid | Deadloc
   reports = List.filled(timetable.events.size, u32(0))
   floors = List.filled_by(reports.size, event => floor_of(event, 0, timetable, graph))
   times = Times.new(graph, floors)
-  Network { timetable, reports, graph, times }
+  in_force = List.filled(timetable.links.size, true)
+  Network { timetable, reports, in_force, graph, times }
 }
 
 // When an event is now expected. Like the other lookups, it panics if the id isn't this network's.
@@ -45,6 +54,9 @@ pub fn Network.delay(self, event: EventId) -> Int { @time(event) - @event(event)
 pub fn Network.event(self, id: EventId) -> read Event { @timetable.events[Int(id)] }
 
 pub fn Network.link(self, id: LinkId) -> Link { @timetable.links[Int(id)] }
+
+// False if the link has been dropped, as a broken connection has.
+pub fn Network.is_in_force(self, id: LinkId) -> Bool { @in_force[Int(id)] }
 
 // Only the end of a run may be early, and only if it isn't reported late. Any other arrival is of a
 // train from outside the timetable.

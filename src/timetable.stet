@@ -58,12 +58,13 @@ pub data Link { from: EventId, to: EventId, minimum: Seconds, kind: LinkKind }
 pub data Timetable { events: List<Event> = [], links: List<Link> = [] }
 
 // Why a timetable, a change or a question was refused.
-pub type Invalid = unknown_event(EventId) | wrong_ends(Link) | too_large
+pub type Invalid = unknown_event(EventId) | unknown_link(LinkId) | wrong_ends(Link) | too_large
 
 Invalid is Shown {
   fn text(self) -> Text {
     match self {
       :unknown_event(event) => "there is no event {event}"
+      :unknown_link(link) => "there is no link {link}"
       :wrong_ends(link) =>
         "the {link.kind} from event {link.from} to {link.to} mixes up arrivals and departures"
       :too_large => "a timetable can't have more than {max_count} events or links"

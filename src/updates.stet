@@ -6,24 +6,120 @@ pub type Change =
   // The event can't happen until this long after its scheduled time. That replaces any earlier
   // report for the event, and 0 withdraws one.
   | delay(EventId, Seconds)
+  // Gives a link a new minimum time, as for a speed restriction.
+  | set_minimum(LinkId, Seconds)
+  // Stops a link from holding its event back. This is how to break a connection.
+  | drop(LinkId)
+  // Puts a dropped link back in force.
+  | restore(LinkId)
+  // To reorder trains, drop the links of the old order and add those of the new one.
+  | add(Link)
 
 pub data Update {
   // Each event whose time changed, once, and after any that it waits for.
   moves: List<Move>,
+  // The ids of the links that were added, in order.
+  added: List<LinkId>,
   // How many events were looked at.
   revisited: Size,
 }
 
-// Makes all of the changes, as if in order, or fails and makes none.
-pub fn Network.apply(edit self, changes: [Change]) -> Update fails Invalid {
-  for :delay(event, _) in changes { @timetable.check_event(event) }
-  for :delay(event, seconds) in changes {
-    @reports[Int(event)] = seconds
-    @disturb(event)
+// The parts of a link that a change can alter.
+type LinkState { minimum: Seconds, is_in_force: Bool }
+
+// Makes all of the changes, as if in order, or fails and makes none. Only the end result has to be
+// free of deadlock.
+pub fn Network.apply(edit self, changes: [Change]) -> Update fails Invalid | Deadlock {
+  @check(changes)
+  first_added = @timetable.links.size
+  for id in @change_links(changes) { @disturb(@link(id).to) }
+  for change in changes {
+    if change is :delay(event, seconds) {
+      @reports[Int(event)] = seconds
+      @disturb(event)
+    }
   }
 
   settled = @times.settle(@graph)
-  Update { moves: take settled.moves, revisited: settled.revisited }
+  added = List.filled_by(@timetable.links.size - first_added, i => LinkId(u32(first_added + i)))
+  Update { moves: take settled.moves, added, revisited: settled.revisited }
+}
+
+fn Network.check(self, changes: [Change]) {
+  var link_count = @timetable.links.size
+  for change in changes {
+    match change {
+      :delay(event, _) => @timetable.check_event(event)
+      :set_minimum(id, _) | :drop(id) | :restore(id) => {
+        if Int(id) >= link_count { fail Invalid.unknown_link(id) }
+      }
+      :add(link) => {
+        @timetable.check_link(link)
+        if link_count == max_count { fail Invalid.too_large }
+        link_count += 1
+      }
+    }
+  }
+}
+
+// Returns the links that the changes touched. They all leave the graph, and then those that end up
+// in force go back in, so an order that's half swapped is never taken for a deadlock.
+fn Network.change_links(edit self, changes: [Change]) -> List<LinkId> fails Deadlock {
+  old_count = @timetable.links.size
+  var old_states = Map<LinkId, LinkState>()
+  for change in changes {
+    match change {
+      :delay(_, _) => {}
+      :set_minimum(id, minimum) => {
+        @detach(id, edit old_states)
+        @timetable.links[Int(id)].minimum = minimum
+      }
+      :drop(id) | :restore(id) => {
+        @detach(id, edit old_states)
+        @in_force[Int(id)] = change is :restore(_)
+      }
+      :add(link) => {
+        old_states[LinkId(u32(@in_force.size))] = LinkState {
+          minimum: link.minimum,
+          is_in_force: false,
+        }
+
+        @timetable.links.push(link)
+        @in_force.push(true)
+      }
+    }
+  }
+
+  touched = old_states.keys()
+  @attach(touched) catch cycle {
+    deadlock = deadlock_of(cycle, @timetable)
+    @roll_back(old_states, old_count)
+    fail deadlock
+  }
+
+  touched
+}
+
+// Takes a link out of the graph and saves its state, unless that's been done.
+fn Network.detach(edit self, id: LinkId, edit old_states: Map<LinkId, LinkState>) {
+  if old_states.has(id) { return }
+  old_states[id] = LinkState { minimum: @link(id).minimum, is_in_force: @is_in_force(id) }
+  if @is_in_force(id) { @graph.disconnect(id, @link(id)) }
+}
+
+fn Network.attach(edit self, detached: [LinkId]) fails Cycle {
+  @graph.connect(detached.filter(id => @is_in_force(id)), @timetable.links)
+}
+
+fn Network.roll_back(edit self, old_states: Map<LinkId, LinkState>, old_count: Size) {
+  for id, state in old_states {
+    @timetable.links[Int(id)].minimum = state.minimum
+    @in_force[Int(id)] = state.is_in_force
+  }
+
+  @attach(old_states.keys()) catch _ { panic("the links had no cycle before") }
+  @timetable.links.truncate(old_count)
+  @in_force.truncate(old_count)
 }
 
 fn Network.disturb(edit self, event: EventId) {

@@ -1,12 +1,26 @@
 // Runs random updates through both the package and the model, and checks every rule after each.
 
-import knockon { Change, EventId, Network, Update }
+import knockon { Change, Deadlock, EventId, LinkId, Network, Update }
 import random
 import ./model { Model }
-import ./worlds { random_timetable }
+import ./worlds { random_link, random_timetable }
 
 fn random_change(edit rng: random.Rng, model: Model) -> Change {
-  :delay(EventId(u32(rng.below(model.events.size))), u32(rng.below(4) * rng.below(8)))
+  choice = rng.below(8)
+  if choice < 3 {
+    return :delay(EventId(u32(rng.below(model.events.size))), u32(rng.below(4) * rng.below(8)))
+  }
+
+  if choice < 5 or model.links.is_empty() {
+    return :add(random_link(edit rng, model.events.size / 2))
+  }
+
+  link = LinkId(u32(rng.below(model.links.size)))
+  match choice {
+    5 => :set_minimum(link, u32(rng.below(8)))
+    6 => :drop(link)
+    else => :restore(link)
+  }
 }
 
 fn times_of(network: Network, model: Model) -> List<Int> {
@@ -31,7 +45,7 @@ fn expect_exact_moves(update: Update, before: [Int], after: [Int], model: Model)
     expect time == before[event] or positions.has(EventId(u32(event)))
   }
 
-  for link in model.links {
+  for link in model.links_in_force() {
     if positions.get(link.from) is some(from) and positions.get(link.to) is some(to) {
       expect from < to
     }
@@ -40,17 +54,38 @@ fn expect_exact_moves(update: Update, before: [Int], after: [Int], model: Model)
 
 fn expect_only_frontier_revisited(update: Update, changes: [Change], model: Model) {
   moved = Set.of(update.moves.map(move => move.event))
-  var frontier = Set.of(changes.map(change => touched_by(change)))
-  for link in model.links {
+  var frontier = Set.of(changes.map(change => touched_by(change, model)))
+  for link in model.links_in_force() {
     if moved.has(link.from) { frontier.add(link.to) }
   }
 
   expect moved.size <= update.revisited <= frontier.size
 }
 
-fn touched_by(change: Change) -> EventId {
+fn touched_by(change: Change, model: Model) -> EventId {
   match change {
     :delay(event, _) => event
+    :set_minimum(id, _) | :drop(id) | :restore(id) => model.links[Int(id)].to
+    :add(link) => link.to
+  }
+}
+
+fn expect_real_cycle(deadlock: Deadlock, model: Model) {
+  expect not deadlock.cycle.is_empty()
+  for at, wait in deadlock.cycle {
+    expect wait.link == model.links[Int(wait.id)] and not model.dropped.has(Int(wait.id))
+    expect wait.awaited == model.events[Int(wait.link.from)]
+    expect wait.waiting == model.events[Int(wait.link.to)]
+    expect wait.link.to == deadlock.cycle[(at + 1) % deadlock.cycle.size].link.from
+  }
+}
+
+fn expect_same_state(network: Network, model: Model) {
+  expect times_of(network, model) == model.times()
+  expect_no_early_departure(network, model)
+  for id, link in model.links {
+    expect network.link(LinkId(u32(id))) == link
+    expect network.is_in_force(LinkId(u32(id))) != model.dropped.has(id)
   }
 }
 
@@ -59,14 +94,24 @@ test "updates match a full recomputation" (seed: u64) {
   timetable = random_timetable(edit rng, each(2, 6, 20))
   var network = Network.new(timetable), model = Model.new(timetable)
   for _ in 0..20 {
-    changes = List.filled_by(rng.below(5), _ => random_change(edit rng, model))
-    before = model.times()
-    model.apply(changes)
-    update = network.apply(changes)
-    after = model.times()
-    expect times_of(network, model) == after
-    expect_no_early_departure(network, model)
-    expect_exact_moves(update, before, after, model)
-    expect_only_frontier_revisited(update, changes, model)
+    var changes = List<Change>(), changed = copy model
+    for _ in 0..rng.below(6) {
+      change = random_change(edit rng, changed)
+      changed.apply([change])
+      changes.push(change)
+    }
+
+    update = network.apply(changes) catch Deadlock(deadlock) {
+      expect_real_cycle(deadlock, changed)
+      expect_same_state(network, model)
+      continue
+    }
+
+    expect not changed.has_deadlock()
+    expect_same_state(network, changed)
+    expect_exact_moves(update, model.times(), changed.times(), changed)
+    expect_only_frontier_revisited(update, changes, changed)
+    expect update.added.map(id => changed.links[Int(id)]) == changed.links[model.links.size..]
+    model = changed
   }
 }

@@ -3,7 +3,12 @@
 
 import knockon { Change, Event, Link, Timetable }
 
-pub data Model { events: List<Event>, links: List<Link>, reports: List<Int> }
+pub data Model {
+  events: List<Event>,
+  links: List<Link>,
+  reports: List<Int>,
+  dropped: Set<Int> = Set(),
+}
 
 pub fn Model.new(timetable: Timetable) -> Model {
   Model {
@@ -17,16 +22,30 @@ pub fn Model.apply(edit self, changes: [Change]) {
   for change in changes {
     match change {
       :delay(event, seconds) => @reports[Int(event)] = seconds
+      :set_minimum(link, seconds) => @links[Int(link)].minimum = seconds
+      :drop(link) => @dropped.add(Int(link))
+      :restore(link) => _ = @dropped.swap_remove(Int(link))
+      :add(link) => @links.push(link)
     }
   }
 }
 
+pub fn Model.links_in_force(self) -> List<Link> {
+  var links = List<Link>()
+  for id, link in @links {
+    if not @dropped.has(id) { links.push(link) }
+  }
+
+  links
+}
+
 // Whether some event never gets its turn, if each goes once all that it waits for have gone.
 pub fn Model.has_deadlock(self) -> Bool {
+  links = @links_in_force()
   var is_waiting = List.filled(@events.size, true)
   loop {
     var still_waiting = List.filled(@events.size, false)
-    for link in @links {
+    for link in links {
       if is_waiting[Int(link.from)] { still_waiting[Int(link.to)] = true }
     }
 
@@ -37,9 +56,10 @@ pub fn Model.has_deadlock(self) -> Bool {
 
 // Starts with every event as early as it may be, and puts events off until no link is cut short.
 pub fn Model.times(self) -> List<Int> {
+  links = @links_in_force()
   long_ago = -(1 << 62)
   var times: List<Int> = @events.map(event => Int(event.scheduled))
-  for link in @links {
+  for link in links {
     if link.kind is :run { times[Int(link.to)] = long_ago }
   }
 
@@ -49,7 +69,7 @@ pub fn Model.times(self) -> List<Int> {
 
   loop {
     var is_settled = true
-    for link in @links {
+    for link in links {
       allowed = times[Int(link.from)] + link.minimum
       if times[Int(link.to)] < allowed {
         times[Int(link.to)] = allowed
