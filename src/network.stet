@@ -3,6 +3,7 @@
 part updates
 
 import ./graph { Cycle, Graph }
+import ./passengers { Tally }
 import ./times { Move, Times, no_floor }
 import ./timetable { Event, EventId, Invalid, Link, LinkId, Seconds, Timetable, max_count }
 
@@ -14,6 +15,7 @@ pub type Network {
   in_force: List<Bool>,
   graph: Graph,
   times: Times,
+  tally: Tally,
 }
 
 // One step of a deadlock: by this link, `waiting` can't happen until `awaited` has.
@@ -41,7 +43,8 @@ pub fn Network.new(take timetable: Timetable) -> Network fails Invalid | Deadloc
   floors = List.filled_by(reports.size, event => floor_of(event, 0, timetable, graph))
   times = Times.new(graph, floors)
   in_force = List.filled(timetable.links.size, true)
-  Network { timetable, reports, in_force, graph, times }
+  tally = Tally.new(timetable, times.actual)
+  Network { timetable, reports, in_force, graph, times, tally }
 }
 
 // When an event is now expected. Like the other lookups, it panics if the id isn't this network's.
@@ -50,6 +53,9 @@ pub fn Network.time(self, event: EventId) -> Int { @times.actual[Int(event)] }
 // How many seconds after its scheduled time an event is expected. It's negative for an early
 // arrival.
 pub fn Network.delay(self, event: EventId) -> Int { @time(event) - @event(event).scheduled }
+
+// The seconds that each passenger is late at the end of their journey, added up.
+pub fn Network.passenger_delay(self) -> i128 { @tally.total }
 
 pub fn Network.event(self, id: EventId) -> read Event { @timetable.events[Int(id)] }
 

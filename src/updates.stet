@@ -18,6 +18,8 @@ pub type Change =
 pub data Update {
   // Each event whose time changed, once, and after any that it waits for.
   moves: List<Move>,
+  // The whole network's passenger delay afterward, in passenger-seconds.
+  passenger_delay: i128,
   // The ids of the links that were added, in order.
   added: List<LinkId>,
   // How many events were looked at.
@@ -32,7 +34,8 @@ type LinkState { minimum: Seconds, is_in_force: Bool }
 pub fn Network.apply(edit self, changes: [Change]) -> Update fails Invalid | Deadlock {
   @check(changes)
   first_added = @timetable.links.size
-  for id in @change_links(changes) { @disturb(@link(id).to) }
+  changed_links = @change_links(changes)
+  for id in changed_links { @disturb(@link(id).to) }
   for change in changes {
     if change is :delay(event, seconds) {
       @reports[Int(event)] = seconds
@@ -41,8 +44,14 @@ pub fn Network.apply(edit self, changes: [Change]) -> Update fails Invalid | Dea
   }
 
   settled = @times.settle(@graph)
+  @tally.update(settled.moves, changed_links, @timetable, @times.actual)
   added = List.filled_by(@timetable.links.size - first_added, i => LinkId(u32(first_added + i)))
-  Update { moves: take settled.moves, added, revisited: settled.revisited }
+  Update {
+    moves: take settled.moves,
+    passenger_delay: @tally.total,
+    added,
+    revisited: settled.revisited,
+  }
 }
 
 fn Network.check(self, changes: [Change]) {

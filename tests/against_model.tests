@@ -82,6 +82,7 @@ fn expect_real_cycle(deadlock: Deadlock, model: Model) {
 
 fn expect_same_state(network: Network, model: Model) {
   expect times_of(network, model) == model.times()
+  expect network.passenger_delay() == model.passenger_delay()
   expect_no_early_departure(network, model)
   for id, link in model.links {
     expect network.link(LinkId(u32(id))) == link
@@ -109,6 +110,7 @@ test "updates match a full recomputation" (seed: u64) {
 
     expect not changed.has_deadlock()
     expect_same_state(network, changed)
+    expect update.passenger_delay == network.passenger_delay()
     expect_exact_moves(update, model.times(), changed.times(), changed)
     expect_only_frontier_revisited(update, changes, changed)
     expect update.added.map(id => changed.links[Int(id)]) == changed.links[model.links.size..]

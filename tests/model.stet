@@ -80,3 +80,27 @@ pub fn Model.times(self) -> List<Int> {
     if is_settled { return times }
   }
 }
+
+pub fn Model.passenger_delay(self) -> i128 {
+  times = @times()
+  var total: i128 = 0
+  for id, event in @events {
+    if event.kind is :arrival(passengers) and times[id] > event.scheduled {
+      total += i128(passengers) * (times[id] - event.scheduled)
+    }
+  }
+
+  for link in @links {
+    :connection(transfer) = link.kind else continue
+    on_platform = times[Int(link.from)] + link.minimum
+    var seconds = times[Int(transfer.destination)] - @events[Int(transfer.destination)].scheduled
+    if on_platform > times[Int(link.to)] {
+      seconds = transfer.interval
+      while @events[Int(link.to)].scheduled + seconds < on_platform { seconds += transfer.interval }
+    }
+
+    if seconds > 0 { total += i128(transfer.passengers) * seconds }
+  }
+
+  total
+}

@@ -1,0 +1,108 @@
+// How late the passengers are at the ends of their journeys, in passenger-seconds.
+
+import ./rows { Rows }
+import ./times { Move }
+import ./timetable { Event, EventId, Link, LinkId, Seconds, Timetable, Transfer }
+
+// Keeps the total up to date by looking only at the events that move.
+pub type Tally {
+  pub readonly total: i128,
+  // For each event, the connections whose passengers' delay depends on its time.
+  pub readonly connections_at: Rows<LinkId>,
+  // For each link, the seconds that the total counts for each of its passengers.
+  pub readonly counted: List<Int>,
+}
+
+pub fn Tally.new(timetable: Timetable, actual: [Int]) -> Tally {
+  var counts = List.filled(actual.size, u32(0))
+  for link in timetable.links {
+    if link.kind is :connection(transfer) {
+      for event in deciding_events(link, transfer) { counts[Int(event)] += 1 }
+    }
+  }
+
+  var tally = Tally { total: 0, connections_at: Rows.new(counts, 0), counted: [] }
+  for id, event in timetable.events { tally.total += arrival_delay(event, actual[id]) }
+  tally.count_new_links(timetable, actual)
+  tally
+}
+
+// Catches up with an update, which may have added links.
+pub fn Tally.update(
+  edit self,
+  moves: [Move],
+  changed_links: [LinkId],
+  timetable: Timetable,
+  actual: [Int],
+) {
+  @count_new_links(timetable, actual)
+  for id in changed_links { @recount(id, timetable, actual) }
+  for move in moves {
+    event = timetable.events[Int(move.event)]
+    @total += arrival_delay(event, move.after) - arrival_delay(event, move.before)
+    for at in 0..@connections_at.row(Int(move.event)).size {
+      @recount(@connections_at.row(Int(move.event))[at], timetable, actual)
+    }
+  }
+}
+
+fn Tally.count_new_links(edit self, timetable: Timetable, actual: [Int]) {
+  first_new = @counted.size
+  @counted.grow_to(timetable.links.size, 0)
+  for at in first_new..timetable.links.size {
+    link = timetable.links[at]
+    :connection(transfer) = link.kind else continue
+    id = LinkId(u32(at))
+    for event in deciding_events(link, transfer) { @connections_at.push(Int(event), id) }
+    @recount(id, timetable, actual)
+  }
+}
+
+fn Tally.recount(edit self, id: LinkId, timetable: Timetable, actual: [Int]) {
+  link = timetable.links[Int(id)]
+  :connection(transfer) = link.kind else return
+  seconds = seconds_lost(link, transfer, timetable.events, event => actual[Int(event)])
+  @total += i128(transfer.passengers) * (seconds - replace(edit @counted[Int(id)], seconds))
+}
+
+fn deciding_events(link: Link, transfer: Transfer) -> [EventId; 3] {
+  [link.from, link.to, transfer.destination]
+}
+
+// The delay of those whose journey ends at this event, if it happens at `time`.
+pub fn arrival_delay(event: Event, time: Int) -> i128 {
+  claim result >= 0
+
+  :arrival(passengers) = event.kind else return 0
+  i128(passengers) * seconds_late(event, time)
+}
+
+// How late each of a connection's passengers ends up. Only the times decide whether they catch it,
+// so they can still catch one that's been broken.
+pub fn seconds_lost(
+  link: Link,
+  transfer: Transfer,
+  events: [Event],
+  time_of: fn(EventId) -> Int,
+) -> Int {
+  ready = time_of(link.from) + link.minimum
+  if ready <= time_of(link.to) {
+    seconds_late(events[Int(transfer.destination)], time_of(transfer.destination))
+  } else {
+    wait_for_later_service(ready - events[Int(link.to)].scheduled, transfer.interval)
+  }
+}
+
+fn seconds_late(event: Event, time: Int) -> Int { max(time - event.scheduled, 0) }
+
+// For passengers who are ready `too_late_by` seconds after their train was due to leave, how long
+// after it they leave.
+fn wait_for_later_service(too_late_by: Int, interval: Seconds) -> Int {
+  require too_late_by > 0, interval > 0
+
+  // They take a service that exists, and that hasn't left, and they let none go by.
+  claim result % interval == 0
+  claim too_late_by <= result < too_late_by + interval
+
+  too_late_by.ceil_div(interval) * interval
+}

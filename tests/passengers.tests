@@ -1,0 +1,47 @@
+import knockon { Network, Timetable }
+import ./worlds { Junction }
+
+test "an early arrival earns no credit" {
+  junction = Junction.new()
+  var network = Network.new(junction.timetable)
+  expect network.passenger_delay() == 0
+  expect network.apply([:delay(junction.return_leaves, 30)]).passenger_delay == 10 * 30
+}
+
+test "those who catch their connection are as late as the train they end on" {
+  junction = Junction.new()
+  var network = Network.new(junction.timetable)
+  update = network.apply([:delay(junction.express_leaves, 600)])
+  expect update.passenger_delay == 50 * 540 + (100 + 20) * 420 + 10 * 360
+}
+
+test "those who miss their connection take the first later service that they can reach" {
+  junction = Junction.new()
+  var network = Network.new(junction.timetable)
+  _ = network.apply([:drop(junction.connection)])
+
+  // They have 120 s to spare, and the local runs every 1800 s.
+  for (late, lost) in [(120, 0), (121, 1800), (1920, 1800), (1921, 3600)] {
+    update = network.apply([:delay(junction.express_arrives, u32(late))])
+    expect update.passenger_delay == 50 * late + 20 * lost
+  }
+}
+
+test "a broken connection is still caught if its train is late anyway" {
+  junction = Junction.new()
+  var network = Network.new(junction.timetable)
+  _ = network.apply([:drop(junction.connection), :delay(junction.express_arrives, 150)])
+  update = network.apply([:delay(junction.local_leaves, 30)])
+  expect update.passenger_delay == 50 * 150 + (100 + 20) * 30
+}
+
+test "the largest numbers don't overflow" {
+  most: u32 = 0xffff_ffff
+  var timetable = Timetable {}
+  leaves = timetable.add_departure("ark", "Aston", 1 << 60)
+  arrives = timetable.add_arrival("ark", "Brook", -(1 << 60), passengers: most)
+  timetable.add_link(:run, leaves, arrives, most)
+  var network = Network.new(timetable)
+  update = network.apply([:delay(leaves, most)])
+  expect update.passenger_delay == i128(most) * ((1 << 61) + 2 * Int(most))
+}
