@@ -31,3 +31,5 @@
 - Dropping a link that's already dropped, or restoring one that's in force, does nothing.
 - Links get their ids in order, so a change may name one that the same update added before it. The
   ids in a rejected update are used again.
+- If several causes tie for an event's time, the one that's named is its own reported delay, or else
+  the link with the lowest id.

@@ -22,5 +22,6 @@ pub type Network = network.Network
 pub type Change = network.Change
 pub type Update = network.Update
 pub type Move = times.Move
+pub type Step = network.Step
 pub type Deadlock = network.Deadlock
 pub type Wait = network.Wait

@@ -1,6 +1,6 @@
 // A timetable as it's running.
 
-part updates
+part causes, updates
 
 import ./graph { Cycle, Graph }
 import ./passengers { Tally }

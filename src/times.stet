@@ -6,7 +6,7 @@
 import ./frontier { Frontier }
 import ./graph { Arc, Graph }
 import ./rows { Rows }
-import ./timetable { EventId }
+import ./timetable { EventId, LinkId }
 
 // The floor of an event that only its links hold back.
 pub const no_floor = Int.min_value()
@@ -22,8 +22,9 @@ pub type Times {
   batches: List<Batch>,
 }
 
-// An event whose time changed.
-pub data Move { event: EventId, before: Int, after: Int }
+// An event whose time changed. `held_by` is the link that now sets its time, or none if its own
+// schedule or reported delay does.
+pub data Move { event: EventId, before: Int, after: Int, held_by: LinkId? }
 
 pub data Settled { moves: List<Move>, revisited: Size }
 
@@ -90,14 +91,21 @@ pub fn Times.settle(edit self, graph: Graph) -> Settled {
   settled
 }
 
+pub fn Times.held_by(self, graph: Graph, id: EventId) -> LinkId? {
+  event = Int(id)
+  holding_link(@actual[event], @floors[event], graph.incoming.row(event), @actual)
+}
+
 fn Batch.revisit(edit self, events: [u32], graph: Graph, floors: [Int], actual: [Int]) {
   @moves.clear()
   @disturbed.clear()
   for event in events {
     before = actual[event]
-    after = earliest(floors[event], graph.incoming.row(event), actual)
+    waits = graph.incoming.row(event)
+    after = earliest(floors[event], waits, actual)
     if after == before { continue }
-    move = Move { event: EventId(event), before, after }
+    held_by = holding_link(after, floors[event], waits, actual)
+    move = Move { event: EventId(event), before, after, held_by }
     @moves.push(move)
     for arc in graph.outgoing.row(event) {
       if move.disturbs(arc, actual[arc.event]) {
@@ -123,4 +131,16 @@ fn earliest(floor: Int, waits: [Arc], actual: [Int]) -> Int {
   var time = floor
   for arc in waits { time = max(time, actual[arc.event] + arc.minimum) }
   time
+}
+
+// The link that holds an event at `time`. In a tie the floor wins, and then the lowest id, since
+// the order of the arcs depends on the updates that came before.
+fn holding_link(time: Int, floor: Int, waits: [Arc], actual: [Int]) -> LinkId? {
+  if time == floor { return none }
+  var holder: LinkId? = none
+  for arc in waits {
+    if actual[arc.event] + arc.minimum == time { holder = min(arc.link, holder else arc.link) }
+  }
+
+  holder
 }

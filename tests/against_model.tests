@@ -38,6 +38,7 @@ fn expect_exact_moves(update: Update, before: [Int], after: [Int], model: Model)
   for at, move in update.moves {
     expect (move.before, move.after) == (before[Int(move.event)], after[Int(move.event)])
     expect move.before != move.after and not positions.has(move.event)
+    expect move.held_by == model.held_by(Int(move.event), after)
     positions[move.event] = at
   }
 
@@ -80,6 +81,25 @@ fn expect_real_cycle(deadlock: Deadlock, model: Model) {
   }
 }
 
+fn expect_true_chain(network: Network, model: Model, event: EventId) {
+  times = model.times()
+  delays = List.filled_by(times.size, id => times[id] - model.events[id].scheduled)
+  steps = network.explain(event)
+  expect steps.sum(step => step.added) == max(delays[Int(event)], 0)
+  expect steps.last()?.event == if delays[Int(event)] > 0 { some(event) } else { none }
+  for at, step in steps {
+    expect step.delay == delays[Int(step.event)] and step.delay > 0
+    expect step.delay == steps[..at + 1].sum(earlier => earlier.added)
+    expect step.held_by == model.held_by(Int(step.event), times)
+    if step.held_by is some(id) {
+      from = model.links[Int(id)].from
+      expect if at > 0 { from == steps[at - 1].event } else { delays[Int(from)] <= 0 }
+    } else {
+      expect at == 0 and step.delay == model.reports[Int(step.event)]
+    }
+  }
+}
+
 fn expect_same_state(network: Network, model: Model) {
   expect times_of(network, model) == model.times()
   expect network.passenger_delay() == model.passenger_delay()
@@ -114,6 +134,7 @@ test "updates match a full recomputation" (seed: u64) {
     expect_exact_moves(update, model.times(), changed.times(), changed)
     expect_only_frontier_revisited(update, changes, changed)
     expect update.added.map(id => changed.links[Int(id)]) == changed.links[model.links.size..]
+    expect_true_chain(network, changed, EventId(u32(rng.below(changed.events.size))))
     model = changed
   }
 }

@@ -1,19 +1,19 @@
-import knockon { Change, EventId, Move, Network, Timetable }
+import knockon { Change, EventId, Network, Timetable }
 import ./worlds { Junction }
 
 test "a delay spreads by connection, track and turnaround, and spare time absorbs some" {
   junction = Junction.new()
   var network = Network.new(junction.timetable)
   update = network.apply([:delay(junction.express_leaves, 600)])
-  expect update.moves.sorted_by(move => move.event) == [
-    Move { event: junction.express_leaves, before: 0, after: 600 },
-    Move { event: junction.express_arrives, before: 540, after: 1140 },
-    Move { event: junction.local_leaves, before: 900, after: 1320 },
-    Move { event: junction.local_arrives, before: 1500, after: 1920 },
-    Move { event: junction.freight_leaves, before: 1080, after: 1440 },
-    Move { event: junction.freight_arrives, before: 1980, after: 2340 },
-    Move { event: junction.return_leaves, before: 1800, after: 2160 },
-    Move { event: junction.return_arrives, before: 2400, after: 2760 },
+  expect update.moves.map(move => (move.event, move.before, move.after)).sorted() == [
+    (junction.express_leaves, 0, 600),
+    (junction.express_arrives, 540, 1140),
+    (junction.local_leaves, 900, 1320),
+    (junction.local_arrives, 1500, 1920),
+    (junction.freight_leaves, 1080, 1440),
+    (junction.freight_arrives, 1980, 2340),
+    (junction.return_leaves, 1800, 2160),
+    (junction.return_arrives, 2400, 2760),
   ]
 }
 

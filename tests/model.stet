@@ -1,7 +1,7 @@
 // The rules, worked out from scratch in the plainest way. It shares only its types with the
 // package.
 
-import knockon { Change, Event, Link, Timetable }
+import knockon { Change, Event, Link, LinkId, Timetable }
 
 pub data Model {
   events: List<Event>,
@@ -103,4 +103,18 @@ pub fn Model.passenger_delay(self) -> i128 {
   }
 
   total
+}
+
+// The first link that leaves an event no time to spare, unless the event would be there anyway.
+pub fn Model.held_by(self, event: Int, times: [Int]) -> LinkId? {
+  may_be_early = @reports[event] == 0
+    and @links_in_force().any(link => link.kind is :run and Int(link.to) == event)
+
+  if not may_be_early and times[event] == @events[event].scheduled + @reports[event] { return none }
+  for id, link in @links {
+    if @dropped.has(id) or Int(link.to) != event { continue }
+    if times[Int(link.from)] + link.minimum == times[event] { return LinkId(u32(id)) }
+  }
+
+  panic("something sets each event's time")
 }
