@@ -23,5 +23,6 @@ pub type Change = network.Change
 pub type Update = network.Update
 pub type Move = times.Move
 pub type Step = network.Step
+pub type Score = network.Score
 pub type Deadlock = network.Deadlock
 pub type Wait = network.Wait

@@ -1,7 +1,8 @@
 // A timetable as it's running.
 
-part causes, updates
+part causes, scores, updates
 
+import parallel
 import ./graph { Cycle, Graph }
 import ./passengers { Tally }
 import ./times { Move, Times, no_floor }

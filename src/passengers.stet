@@ -8,9 +8,9 @@ import ./timetable { Event, EventId, Link, LinkId, Seconds, Timetable, Transfer 
 pub type Tally {
   pub readonly total: i128,
   // For each event, the connections whose passengers' delay depends on its time.
-  pub readonly connections_at: Rows<LinkId>,
+  connections_at: Rows<LinkId>,
   // For each link, the seconds that the total counts for each of its passengers.
-  pub readonly counted: List<Int>,
+  counted: List<Int>,
 }
 
 pub fn Tally.new(timetable: Timetable, actual: [Int]) -> Tally {
@@ -46,6 +46,30 @@ pub fn Tally.update(
   }
 }
 
+// What the total would be if these events had these times.
+pub fn Tally.total_after(self, moved: Map<u32, Int>, timetable: Timetable, actual: [Int]) -> i128 {
+  var total = @total, connections = Set<LinkId>()
+  for id, time in moved {
+    event = timetable.events[id]
+    total += arrival_delay(event, time) - arrival_delay(event, actual[id])
+    connections.extend(@connections_at.row(id))
+  }
+
+  for id in connections {
+    link = timetable.links[Int(id)]
+    :connection(transfer) = link.kind else panic("only connections are listed")
+    seconds = seconds_lost(
+      link,
+      transfer,
+      timetable.events,
+      event => moved.get(u32(event)) else actual[Int(event)],
+    )
+    total += i128(transfer.passengers) * (seconds - @counted[Int(id)])
+  }
+
+  total
+}
+
 fn Tally.count_new_links(edit self, timetable: Timetable, actual: [Int]) {
   first_new = @counted.size
   @counted.grow_to(timetable.links.size, 0)
@@ -70,7 +94,7 @@ fn deciding_events(link: Link, transfer: Transfer) -> [EventId; 3] {
 }
 
 // The delay of those whose journey ends at this event, if it happens at `time`.
-pub fn arrival_delay(event: Event, time: Int) -> i128 {
+fn arrival_delay(event: Event, time: Int) -> i128 {
   claim result >= 0
 
   :arrival(passengers) = event.kind else return 0
@@ -79,7 +103,7 @@ pub fn arrival_delay(event: Event, time: Int) -> i128 {
 
 // How late each of a connection's passengers ends up. Only the times decide whether they catch it,
 // so they can still catch one that's been broken.
-pub fn seconds_lost(
+fn seconds_lost(
   link: Link,
   transfer: Transfer,
   events: [Event],

@@ -6,7 +6,7 @@
 import ./frontier { Frontier }
 import ./graph { Arc, Graph }
 import ./rows { Rows }
-import ./timetable { EventId, LinkId }
+import ./timetable { EventId, LinkId, max_count }
 
 // The floor of an event that only its links hold back.
 pub const no_floor = Int.min_value()
@@ -42,7 +42,7 @@ pub fn Times.new(graph: Graph, take floors: List<Int>) -> Times {
     settled[..events.size].parallel_chunks(batch_size, (start, edit batch) => {
       for i, edit time in batch {
         event = events[start + i]
-        time = earliest(floors[event], graph.incoming.row(event), actual)
+        time = earliest(floors[event], graph.incoming.row(event), other => actual[other])
       }
     })
 
@@ -96,19 +96,46 @@ pub fn Times.held_by(self, graph: Graph, id: EventId) -> LinkId? {
   holding_link(@actual[event], @floors[event], graph.incoming.row(event), @actual)
 }
 
+// The new time of each event that would move if a link, which leads to `to`, were dropped and left
+// the floors as they are. It keeps its state in its own small tables, so that many can run at once.
+pub fn Times.moves_without(self, graph: Graph, link: LinkId, to: EventId) -> Map<u32, Int> {
+  var moved = Map<u32, Int>(), queue = Heap<Int>(), last = -1
+  other_waits = graph.incoming.row(Int(to)).filter(arc => arc.link != link)
+  queue.push(place_in_order(graph, u32(to)), (a, b) => a < b)
+  while queue.pop((a, b) => a < b) is some(place) {
+    // An event that was queued twice comes out twice in a row.
+    if replace(edit last, place) == place { continue }
+    event = u32(place % max_count)
+    waits = if event == u32(to) { other_waits[..] } else { graph.incoming.row(event) }
+    before = @actual[event]
+    after = earliest(@floors[event], waits, other => moved.get(other) else @actual[other])
+    if after == before { continue }
+    moved[event] = after
+    for arc in graph.outgoing.row(event) {
+      if disturbs(before, after, arc, @actual[arc.event]) {
+        queue.push(place_in_order(graph, arc.event), (a, b) => a < b)
+      }
+    }
+  }
+
+  moved
+}
+
+// One number that sorts by level, and then by event.
+fn place_in_order(graph: Graph, event: u32) -> Int { Int(graph.levels[event]) * max_count + event }
+
 fn Batch.revisit(edit self, events: [u32], graph: Graph, floors: [Int], actual: [Int]) {
   @moves.clear()
   @disturbed.clear()
   for event in events {
     before = actual[event]
     waits = graph.incoming.row(event)
-    after = earliest(floors[event], waits, actual)
+    after = earliest(floors[event], waits, other => actual[other])
     if after == before { continue }
     held_by = holding_link(after, floors[event], waits, actual)
-    move = Move { event: EventId(event), before, after, held_by }
-    @moves.push(move)
+    @moves.push(Move { event: EventId(event), before, after, held_by })
     for arc in graph.outgoing.row(event) {
-      if move.disturbs(arc, actual[arc.event]) {
+      if disturbs(before, after, arc, actual[arc.event]) {
         @disturbed.push(Disturbed { event: arc.event, level: graph.levels[arc.event] })
       }
     }
@@ -117,19 +144,19 @@ fn Batch.revisit(edit self, events: [u32], graph: Graph, floors: [Int], actual: 
 
 // Whether a move matters to an event that waits by this arc, and is at `time` so far. It does if it
 // pushes that event later, or if it was what held the event there.
-inline fn Move.disturbs(self, arc: Arc, time: Int) -> Bool {
-  @after + arc.minimum > time or @before + arc.minimum == time
+inline fn disturbs(before: Int, after: Int, arc: Arc, time: Int) -> Bool {
+  after + arc.minimum > time or before + arc.minimum == time
 }
 
 // The time of an event with this floor, which waits for these arcs.
-fn earliest(floor: Int, waits: [Arc], actual: [Int]) -> Int {
+fn earliest(floor: Int, waits: [Arc], time_of: pure fn(u32) -> Int) -> Int {
   // It cuts nothing short, and a second sooner would.
   claim result >= floor
-  claim every arc in waits { result >= actual[arc.event] + arc.minimum }
-  claim result == floor or any arc in waits { result == actual[arc.event] + arc.minimum }
+  claim every arc in waits { result >= time_of(arc.event) + arc.minimum }
+  claim result == floor or any arc in waits { result == time_of(arc.event) + arc.minimum }
 
   var time = floor
-  for arc in waits { time = max(time, actual[arc.event] + arc.minimum) }
+  for arc in waits { time = max(time, time_of(arc.event) + arc.minimum) }
   time
 }
 

@@ -58,7 +58,12 @@ pub data Link { from: EventId, to: EventId, minimum: Seconds, kind: LinkKind }
 pub data Timetable { events: List<Event> = [], links: List<Link> = [] }
 
 // Why a timetable, a change or a question was refused.
-pub type Invalid = unknown_event(EventId) | unknown_link(LinkId) | wrong_ends(Link) | too_large
+pub type Invalid =
+  | unknown_event(EventId)
+  | unknown_link(LinkId)
+  | wrong_ends(Link)
+  | not_a_held_connection(LinkId)
+  | too_large
 
 Invalid is Shown {
   fn text(self) -> Text {
@@ -67,6 +72,7 @@ Invalid is Shown {
       :unknown_link(link) => "there is no link {link}"
       :wrong_ends(link) =>
         "the {link.kind} from event {link.from} to {link.to} mixes up arrivals and departures"
+      :not_a_held_connection(link) => "link {link} isn't a connection that's in force"
       :too_large => "a timetable can't have more than {max_count} events or links"
     }
   }

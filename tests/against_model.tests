@@ -1,6 +1,6 @@
 // Runs random updates through both the package and the model, and checks every rule after each.
 
-import knockon { Change, Deadlock, EventId, LinkId, Network, Update }
+import knockon { Change, Deadlock, EventId, LinkId, Network, Score, Update }
 import random
 import ./model { Model }
 import ./worlds { random_link, random_timetable }
@@ -100,6 +100,34 @@ fn expect_true_chain(network: Network, model: Model, event: EventId) {
   }
 }
 
+fn expect_exact_scores(network: Network, model: Model) {
+  times = model.times()
+  var freeing = List<Score>()
+  for id, link in model.links {
+    connection = LinkId(u32(id))
+    if link.kind is not :connection(_) or model.dropped.has(id) {
+      expect network.score_break(connection) fails :not_a_held_connection(_)
+      continue
+    }
+
+    var broken = copy model
+    broken.apply([:drop(connection)])
+    var events_freed = 0
+    for event, time in broken.times() { events_freed += Int(time < times[event]) }
+    score = Score {
+      connection,
+      if_held: model.passenger_delay(),
+      if_broken: broken.passenger_delay(),
+      events_freed,
+    }
+
+    expect network.score_break(connection) == score
+    if events_freed > 0 { freeing.push(score) }
+  }
+
+  expect network.rank_breaks() == freeing.sorted_by(score => score.if_broken)
+}
+
 fn expect_same_state(network: Network, model: Model) {
   expect times_of(network, model) == model.times()
   expect network.passenger_delay() == model.passenger_delay()
@@ -137,4 +165,6 @@ test "updates match a full recomputation" (seed: u64) {
     expect_true_chain(network, changed, EventId(u32(rng.below(changed.events.size))))
     model = changed
   }
+
+  expect_exact_scores(network, model)
 }
