@@ -157,3 +157,8 @@ pub fn random_swap(edit rng: random.Rng, timetable: Timetable, network: Network)
 fn reversal(id: LinkId, link: Link) -> List<Change> {
   [:drop(id), :add(Link { from: link.to, to: link.from, minimum: headway, kind: :clearing })]
 }
+
+pub fn withdrawal(report: Change) -> Change {
+  :delay(event, _) = report else panic("only a delay can be withdrawn")
+  :delay(event, 0)
+}

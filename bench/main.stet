@@ -48,8 +48,7 @@ fn time_everything(line_count: Size) {
   )
 
   storm = country.random_delays(edit rng, timetable, 10 * line_count, 3600)
-  calm =
-    storm.map(change => if change is :delay(event, _) { Change.delay(event, 0) } else { change })
+  calm = storm.map(country.withdrawal)
   var is_stormy = false
   time_updates("a storm of {storm.size} delays comes or goes", edit network, 21, _ => {
     is_stormy = not is_stormy

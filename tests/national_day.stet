@@ -1,0 +1,85 @@
+// Runs a day of disruption on a million events, and prints a digest of every answer. With the
+// argument "check", it also compares each stage with the model's full recomputation.
+
+import knockon { Change, Deadlock, EventId, Network }
+import random
+import /bench/country
+import /tests/model { Model }
+
+type Day { network: Network, model: Model, should_check: Bool, digest: Int = 0 }
+
+fn main() {
+  timetable = country.timetable_of(1000)
+  var rng = random.new(3)
+  var day = Day {
+    network: Network.new(timetable),
+    model: Model.new(timetable),
+    should_check: not Env.args().is_empty(),
+  }
+
+  day.end_stage("as planned")
+
+  for _ in 0..100 {
+    day.apply(country.random_delays(edit rng, timetable, 1, 1800))
+  }
+
+  for _ in 0..200 {
+    day.apply(country.random_swap(edit rng, timetable, day.network))
+  }
+
+  day.end_stage("delays and swaps")
+
+  storm = country.random_delays(edit rng, timetable, 10_000, 3600)
+  day.apply(storm)
+  day.end_stage("a storm")
+
+  scores = day.network.rank_breaks()
+  day.mix("{scores}")
+  day.apply([:drop(scores[0].connection)])
+  if day.network.passenger_delay() != scores[0].if_broken { panic("the best score was wrong") }
+  day.apply(scores.first_items(2000).map(score => Change.drop(score.connection)))
+  day.end_stage("connections broken")
+
+  day.apply(storm.map(country.withdrawal))
+  day.end_stage("the storm is over")
+}
+
+fn Day.apply(edit self, changes: [Change]) {
+  update = @network.apply(changes) catch Deadlock(deadlock) {
+    @mix("{deadlock}")
+    return
+  }
+
+  @model.apply(changes)
+  for move in update.moves {
+    for number in [
+      Int(move.event),
+      move.before,
+      move.after,
+      move.held_by.map(id => Int(id)) else -1,
+    ] {
+      @mix_number(number)
+    }
+  }
+
+  @mix("{update.passenger_delay} {update.revisited}")
+}
+
+fn Day.end_stage(edit self, name: Str) {
+  times = List.filled_by(@model.events.size, event => @network.time(EventId(u32(event))))
+  if @should_check {
+    if times != @model.times() { panic("{name}: the times differ from the model's") }
+    if @network.passenger_delay() != @model.passenger_delay() {
+      panic("{name}: the passenger delay differs from the model's")
+    }
+  }
+
+  for time in times { @mix_number(time) }
+  Console.print("{name}: {@network.passenger_delay()} passenger-seconds, digest {@digest}")
+}
+
+fn Day.mix(edit self, text: Str) {
+  for byte in text.bytes { @mix_number(byte) }
+}
+
+fn Day.mix_number(edit self, number: Int) { @digest = (@digest ^ number) *% 0x100_0000_01b3 }
