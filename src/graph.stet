@@ -4,6 +4,10 @@
 import ./rows { Rows }
 import ./timetable { Link, LinkId, Seconds }
 
+// Only every fourth level is used at first. Events that a new link raises then fit into the gaps,
+// and the raise dies out. With no gaps, it would run on to the end of the day.
+const level_spacing = 4
+
 // A link as one of its events sees it. `event` is the one at the other end.
 pub data Arc { event: u32, minimum: Seconds, link: LinkId }
 
@@ -94,8 +98,8 @@ fn Graph.add_arcs(edit self, id: LinkId, link: Link) {
   @outgoing.push(Int(link.from), Arc { event: u32(link.to), minimum: link.minimum, link: id })
 }
 
-// Puts every event on the lowest level that it can have, by Kahn's algorithm. A failure leaves the
-// levels as they were.
+// Puts each event `level_spacing` above the highest that it waits for, by Kahn's algorithm. A
+// failure leaves the levels as they were.
 fn Graph.assign_levels(edit self) {
   count = @levels.size
   var waits_left = List.filled_by(count, event => u32(@incoming.row(event).size))
@@ -106,7 +110,7 @@ fn Graph.assign_levels(edit self) {
 
   while ready.pop() is some(event) {
     for arc in @outgoing.row(event) {
-      levels[arc.event] = max(levels[arc.event], levels[event] + 1)
+      levels[arc.event] = max(levels[arc.event], levels[event] + level_spacing)
       waits_left[arc.event] -= 1
       if waits_left[arc.event] == 0 { ready.push(arc.event) }
     }

@@ -21,9 +21,9 @@ fn Cycle.expect_closed_in(self, links: [Link]) {
   }
 }
 
-test "an event is one level above the highest that it waits for" {
+test "an event is one spacing above the highest that it waits for" {
   graph = Graph.new(5, links_of([(3, 1), (1, 0), (3, 0), (3, 2)]))
-  expect graph.levels == [2, 1, 1, 0, 0]
+  expect graph.levels == [8, 4, 4, 0, 0]
 }
 
 test "a cycle leaves out the events before and after it, and takes the short way round" {
@@ -50,7 +50,7 @@ test "a new link raises only the events that it has to" {
   links = links_of([(0, 1), (2, 3), (4, 5), (5, 6), (6, 7), (3, 7), (1, 2)])
   var graph = Graph.new(8, links[..6])
   graph.connect([6], links)
-  expect graph.levels == [0, 1, 2, 3, 0, 1, 2, 4]
+  expect graph.levels == [0, 4, 5, 6, 0, 4, 8, 12]
 }
 
 test "swapping two events over and over doesn't make the levels grow without end" {
@@ -59,7 +59,7 @@ test "swapping two events over and over doesn't make the levels grow without end
   for turn in 0..100 {
     graph.disconnect(LinkId(u32(turn % 2)), links[turn % 2])
     graph.connect([LinkId(u32(1 - turn % 2))], links)
-    expect graph.levels.all(level => level <= 3)
+    expect graph.levels.all(level => level <= level_spacing + 2)
   }
 }
 

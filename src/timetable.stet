@@ -5,8 +5,8 @@
 pub type ScheduledTime = Int where -(1 << 60) <= it <= 1 << 60
 pub type Seconds = u32
 
-// The most events, and the most links, that a timetable may have.
-pub const max_count = 1 << 30
+// The most events, and the most links, that a timetable may have. It lets levels fit in 32 bits.
+pub const max_count = 1 << 29
 
 // A position in a timetable's events.
 pub type EventId = distinct u32
