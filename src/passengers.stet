@@ -1,8 +1,12 @@
 // How late the passengers are at the ends of their journeys, in passenger-seconds.
 
+import parallel
 import ./rows { Rows }
 import ./times { Move }
 import ./timetable { Event, EventId, Link, LinkId, Seconds, Timetable, Transfer }
+
+// How many moves a thread takes at once.
+const batch_size = 512
 
 // Keeps the total up to date by looking only at the events that move.
 pub type Tally {
@@ -12,6 +16,12 @@ pub type Tally {
   // For each link, the seconds that the total counts for each of its passengers.
   counted: List<Int>,
 }
+
+// How late each of a connection's passengers ends up.
+type Loss { connection: LinkId, passengers: u32, seconds: Int }
+
+// What a batch of moves does to the passengers.
+type Effects { arrival_change: i128, losses: List<Loss> }
 
 pub fn Tally.new(timetable: Timetable, actual: [Int]) -> Tally {
   var counts = List.filled(actual.size, u32(0))
@@ -37,13 +47,27 @@ pub fn Tally.update(
 ) {
   @count_new_links(timetable, actual)
   for id in changed_links { @recount(id, timetable, actual) }
+  batches = parallel.filled_by(
+    moves.size.ceil_div(batch_size),
+    k => @effects_of(moves.chunk_up_to(k, batch_size), timetable, actual),
+  )
+  for effects in batches {
+    @total += effects.arrival_change
+    for loss in effects.losses { @count(loss) }
+  }
+}
+
+fn Tally.effects_of(self, moves: [Move], timetable: Timetable, actual: [Int]) -> Effects {
+  var effects = Effects { arrival_change: 0, losses: [] }
   for move in moves {
     event = timetable.events[Int(move.event)]
-    @total += arrival_delay(event, move.after) - arrival_delay(event, move.before)
-    for at in 0..@connections_at.row(Int(move.event)).size {
-      @recount(@connections_at.row(Int(move.event))[at], timetable, actual)
+    effects.arrival_change += arrival_delay(event, move.after) - arrival_delay(event, move.before)
+    for id in @connections_at.row(Int(move.event)) {
+      effects.losses.push(loss_at(id, timetable, other => actual[Int(other)]))
     }
   }
+
+  effects
 }
 
 // What the total would be if these events had these times.
@@ -56,15 +80,9 @@ pub fn Tally.total_after(self, moved: Map<u32, Int>, timetable: Timetable, actua
   }
 
   for id in connections {
-    link = timetable.links[Int(id)]
-    :connection(transfer) = link.kind else panic("only connections are listed")
-    seconds = seconds_lost(
-      link,
-      transfer,
-      timetable.events,
-      event => moved.get(u32(event)) else actual[Int(event)],
+    total += @change_for(
+      loss_at(id, timetable, event => moved.get(u32(event)) else actual[Int(event)])
     )
-    total += i128(transfer.passengers) * (seconds - @counted[Int(id)])
   }
 
   total
@@ -83,10 +101,19 @@ fn Tally.count_new_links(edit self, timetable: Timetable, actual: [Int]) {
 }
 
 fn Tally.recount(edit self, id: LinkId, timetable: Timetable, actual: [Int]) {
-  link = timetable.links[Int(id)]
-  :connection(transfer) = link.kind else return
-  seconds = seconds_lost(link, transfer, timetable.events, event => actual[Int(event)])
-  @total += i128(transfer.passengers) * (seconds - replace(edit @counted[Int(id)], seconds))
+  if timetable.links[Int(id)].kind is :connection(_) {
+    @count(loss_at(id, timetable, event => actual[Int(event)]))
+  }
+}
+
+// Counting the same loss again changes nothing, so a connection may be reached by several moves.
+fn Tally.count(edit self, loss: Loss) {
+  @total += @change_for(loss)
+  @counted[Int(loss.connection)] = loss.seconds
+}
+
+fn Tally.change_for(self, loss: Loss) -> i128 {
+  i128(loss.passengers) * (loss.seconds - @counted[Int(loss.connection)])
 }
 
 fn deciding_events(link: Link, transfer: Transfer) -> [EventId; 3] {
@@ -101,20 +128,19 @@ fn arrival_delay(event: Event, time: Int) -> i128 {
   i128(passengers) * seconds_late(event, time)
 }
 
-// How late each of a connection's passengers ends up. Only the times decide whether they catch it,
-// so they can still catch one that's been broken.
-fn seconds_lost(
-  link: Link,
-  transfer: Transfer,
-  events: [Event],
-  time_of: fn(EventId) -> Int,
-) -> Int {
+// Only the times decide whether a connection's passengers catch it, so they can still catch one
+// that's been broken.
+fn loss_at(connection: LinkId, timetable: Timetable, time_of: fn(EventId) -> Int) -> Loss {
+  link = timetable.links[Int(connection)]
+  :connection(transfer) = link.kind else panic("only a connection has passengers")
   ready = time_of(link.from) + link.minimum
-  if ready <= time_of(link.to) {
-    seconds_late(events[Int(transfer.destination)], time_of(transfer.destination))
+  seconds = if ready <= time_of(link.to) {
+    seconds_late(timetable.events[Int(transfer.destination)], time_of(transfer.destination))
   } else {
-    wait_for_later_service(ready - events[Int(link.to)].scheduled, transfer.interval)
+    wait_for_later_service(ready - timetable.events[Int(link.to)].scheduled, transfer.interval)
   }
+
+  Loss { connection, passengers: transfer.passengers, seconds }
 }
 
 fn seconds_late(event: Event, time: Int) -> Int { max(time - event.scheduled, 0) }
