@@ -20,8 +20,11 @@ pub inline fn Frontier.add(edit self, event: u32, level: u32) {
 // Moves the lowest level's events into `events`, or returns false if there are none.
 pub fn Frontier.take_lowest(edit self, edit events: List<u32>) -> Bool {
   level = @busy_levels.pop((a, b) => a < b) else return false
+
+  // Swapping the lists would pass a wide level's memory on to a narrow one, at every update.
   events.clear()
-  swap(edit events, edit @by_level[level])
+  events.extend(@by_level[level])
+  @by_level[level].clear()
   for event in events { @is_queued[event] = false }
   true
 }
