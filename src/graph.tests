@@ -53,6 +53,15 @@ test "a new link raises only the events that it has to" {
   expect graph.levels == [0, 4, 5, 6, 0, 4, 8, 12]
 }
 
+test "an event that's raised by two paths ends up above both" {
+  // Event 9 follows 5 by way of 6 and 7, and also by way of 8, which starts higher and rises less.
+  chain = links_of([(0, 1), (1, 2), (2, 3), (3, 4)])
+  links = chain + links_of([(5, 6), (6, 7), (7, 9), (5, 8), (2, 8), (8, 9), (4, 5)])
+  var graph = Graph.new(10, links[..10])
+  graph.connect([10], links)
+  expect graph.levels[5..] == [17, 18, 19, 18, 20]
+}
+
 test "swapping two events over and over doesn't make the levels grow without end" {
   links = links_of([(0, 1), (1, 0)])
   var graph = Graph.new(2, links[..1])

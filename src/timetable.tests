@@ -36,3 +36,10 @@ test "a link to an event that doesn't exist is refused" {
   expect with_link(:clearing, 0, 3).check() fails :unknown_event(3)
   expect with_link(connection_to(4), 1, 0).check() fails :unknown_event(4)
 }
+
+test "a refusal says what's wrong" {
+  expect "{Invalid.unknown_event(7)}" == "there is no event 7"
+  swapped = Link { from: 0, to: 1, minimum: 60, kind: :turnaround }
+  expect "{Invalid.wrong_ends(swapped)}"
+    == "the turnaround from event 0 to 1 mixes up arrivals and departures"
+}
