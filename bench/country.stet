@@ -7,7 +7,7 @@ import random
 const runs_per_trip = 13
 const trips_each_way = 20
 const hour = 3600
-const headway = 150
+pub const headway = 150
 
 // A run between neighboring stations. `trip_end` is its train's last arrival.
 type Run { line: Int, from: Int, to: Int, leaves: EventId, arrives: EventId, trip_end: EventId }
