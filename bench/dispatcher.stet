@@ -5,16 +5,16 @@ import random
 import ./country { headway }
 
 pub table Job | title: Str {
-  load       | "load"
-  delay      | "one delay"
-  swap       | "two trains swap"
-  connection | "a connection"
-  running    | "a running time"
-  reports    | "100 reports"
-  storm      | "a storm"
-  explain    | "explain"
-  score      | "score"
-  rank       | "rank"
+  load        | "load"
+  delay       | "one delay"
+  swap        | "two trains swap"
+  connection  | "a connection"
+  running     | "a running time"
+  reports     | "100 reports"
+  storm       | "a storm"
+  explain     | "explain"
+  score       | "score"
+  rank        | "rank"
 }
 
 // `events` are those that moved, were freed or were in a chain.
@@ -161,7 +161,12 @@ fn clearing(from: EventId, to: EventId, minimum: u32) -> Link {
 }
 
 // Returns the links that were added, or none for a deadlock.
-fn Dispatcher.apply(edit self, edit network: Network, job: Job, changes: [Change]) -> List<LinkId>? {
+fn Dispatcher.apply(
+  edit self,
+  edit network: Network,
+  job: Job,
+  changes: [Change],
+) -> List<LinkId>? {
   start = Clock.monotonic()
   update = network.apply(changes) catch e {
     if e is not Deadlock(_) { panic("{e}") }
@@ -216,7 +221,9 @@ fn Dispatcher.rank(edit self, network: Network) {
   start = Clock.monotonic()
   scores = network.rank_breaks()
   @charge(:rank, start, scores.sum(score => score.events_freed))
-  for score in scores { @mix(Int(score.if_broken) + score.events_freed + Int(score.connection)) }
+  for score in scores {
+    @mix(Int(score.if_broken) + score.events_freed + Int(score.connection))
+  }
 }
 
 fn Dispatcher.mix(edit self, number: Int) { @digest = (@digest ^ number) *% 0x100_0000_01b3 }

@@ -1,19 +1,15 @@
 // Who waits for whom. Every event has a level, and waits only for events on lower levels. So the
 // events of one level are independent, and a cycle is exactly what makes levels impossible.
 
-import ./rows { Rows }
-import ./timetable { Link, LinkId, Seconds }
+import ./nodes { Nodes }
+import ./timetable { Link, LinkId }
 
 // Only every fourth level is used at first. Events that a new link raises then fit into the gaps,
 // and the raise dies out. With no gaps, it would run on to the end of the day.
 const level_spacing = 4
 
-// A link as one of its events sees it. `event` is the one at the other end.
-pub data Arc { event: u32, minimum: Seconds, link: LinkId }
-
 pub type Graph {
-  pub readonly incoming: Rows<Arc>,
-  pub readonly outgoing: Rows<Arc>,
+  pub nodes: Nodes,
   pub readonly levels: List<u32>,
   // How many times an event has been raised since all the levels were last assigned.
   raise_count: Size = 0,
@@ -22,30 +18,16 @@ pub type Graph {
 // Each link ends where the next begins, and the last ends where the first begins.
 pub data Cycle { links: List<LinkId> }
 
-pub fn Graph.new(event_count: Size, links: [Link]) -> Graph fails Cycle {
-  var in_counts = List.filled(event_count, u32(0)), out_counts = List.filled(event_count, u32(0))
-  for link in links {
-    in_counts[Int(link.to)] += 1
-    out_counts[Int(link.from)] += 1
-  }
-
-  blank = Arc { event: 0, minimum: 0, link: 0 }
-  var graph = Graph {
-    incoming: Rows.new(in_counts, blank),
-    outgoing: Rows.new(out_counts, blank),
-    levels: List.filled(event_count, 0),
-  }
-
-  for id, link in links { graph.add_arcs(LinkId(u32(id)), link) }
+// `nodes` has no links yet.
+pub fn Graph.new(take nodes: Nodes, links: [Link]) -> Graph fails Cycle {
+  var graph = Graph { levels: List.filled(nodes.all.size, 0), nodes }
+  for id, link in links { graph.nodes.link(LinkId(u32(id)), link) }
   graph.assign_levels()
   graph
 }
 
 // Removing a link leaves the levels valid, if higher than they need be.
-pub fn Graph.disconnect(edit self, id: LinkId, link: Link) {
-  @incoming.remove_where(Int(link.to), arc => arc.link == id)
-  @outgoing.remove_where(Int(link.from), arc => arc.link == id)
-}
+pub fn Graph.disconnect(edit self, id: LinkId, link: Link) { @nodes.unlink(id, link) }
 
 // Adds these of `links`, or fails and adds none.
 //
@@ -57,7 +39,7 @@ pub fn Graph.connect(edit self, ids: [LinkId], links: [Link]) fails Cycle {
   {
     for id in ids {
       link = links[Int(id)]
-      @add_arcs(id, link)
+      @nodes.link(id, link)
       added += 1
       if @raise_count <= @levels.size { @raise_above(u32(link.from), u32(link.to)) }
     }
@@ -80,40 +62,39 @@ fn Graph.raise_above(edit self, from: u32, to: u32) {
   while queue.pop((a, b) => a < b) is some((_, event)) {
     if event == from { fail @shortest_cycle_through(from) }
     needed = (raised.get(event) else panic("a queued event was raised")) + 1
-    for arc in @outgoing.row(event) {
-      old_level = @levels[arc.event]
-      if old_level >= needed { continue }
-      edit level = raised.get_or_insert(arc.event, old_level)
-      if level == old_level { queue.push((old_level, arc.event), (a, b) => a < b) }
+    @nodes.each_follower(event, next => {
+      old_level = @levels[next.event]
+      if old_level >= needed { return }
+      edit level = raised.get_or_insert(next.event, old_level)
+      if level == old_level { queue.push((old_level, next.event), (a, b) => a < b) }
       level = max(level, needed)
-    }
+    })
   }
 
   for event, level in raised { @levels[event] = level }
   @raise_count += raised.size
 }
 
-fn Graph.add_arcs(edit self, id: LinkId, link: Link) {
-  @incoming.push(Int(link.to), Arc { event: u32(link.from), minimum: link.minimum, link: id })
-  @outgoing.push(Int(link.from), Arc { event: u32(link.to), minimum: link.minimum, link: id })
-}
-
 // Puts each event `level_spacing` above the highest that it waits for, by Kahn's algorithm. A
 // failure leaves the levels as they were.
 fn Graph.assign_levels(edit self) {
   count = @levels.size
-  var waits_left = List.filled_by(count, event => u32(@incoming.row(event).size))
+  var waits_left = List.filled(count, u32(0))
+  for event, edit left in waits_left {
+    @nodes.each_wait(u32(event), _ => { left += 1 })
+  }
+
   var levels = List.filled(count, u32(0)), ready = List<u32>()
   for event, left in waits_left {
     if left == 0 { ready.push(u32(event)) }
   }
 
   while ready.pop() is some(event) {
-    for arc in @outgoing.row(event) {
-      levels[arc.event] = max(levels[arc.event], levels[event] + level_spacing)
-      waits_left[arc.event] -= 1
-      if waits_left[arc.event] == 0 { ready.push(arc.event) }
-    }
+    @nodes.each_follower(event, next => {
+      levels[next.event] = max(levels[next.event], levels[event] + level_spacing)
+      waits_left[next.event] -= 1
+      if waits_left[next.event] == 0 { ready.push(next.event) }
+    })
   }
 
   if waits_left.find_where(left => left > 0) is some(stuck) {
@@ -130,7 +111,7 @@ fn Graph.cycle_behind(self, stuck: u32, waits_left: [u32]) -> u32 {
   var seen = Set<u32>(), event = stuck
   while not seen.has(event) {
     seen.add(event)
-    arc = @incoming.row(event).first_where(arc => waits_left[arc.event] > 0)
+    arc = @nodes.first_wait(event, arc => waits_left[arc.event] > 0)
       else panic("a stuck event waits for another")
 
     event = arc.event
@@ -141,20 +122,21 @@ fn Graph.cycle_behind(self, stuck: u32, waits_left: [u32]) -> u32 {
 
 // Searches breadth first, since a dispatcher has to read the result. `start` has to be on a cycle.
 fn Graph.shortest_cycle_through(self, start: u32) -> Cycle {
-  var reached_by = Map<u32, Arc>(), queue = Deque<u32>()
+  var reached_from = Map<u32, u32>(), queue = Deque<u32>()
   queue.push_back(start)
-  while not reached_by.has(start) {
+  while not reached_from.has(start) {
     event = queue.pop_front() else panic("the start is on a cycle")
-    for arc in @outgoing.row(event) {
-      if reached_by.has(arc.event) { continue }
-      reached_by[arc.event] = Arc { ..arc, event }
-      queue.push_back(arc.event)
-    }
+    @nodes.each_follower(event, next => {
+      if reached_from.has(next.event) { return }
+      reached_from[next.event] = event
+      queue.push_back(next.event)
+    })
   }
 
   var links = List<LinkId>(), event = start
   loop {
-    arc = reached_by.get(event) else panic("the search reached each event on its path")
+    from = reached_from.get(event) else panic("the search reached each event on its path")
+    arc = @nodes.first_wait(event, wait => wait.event == from) else panic("a follower waits")
     links.push(arc.link)
     event = arc.event
     if event == start { return Cycle { links: links.reversed() } }

@@ -10,6 +10,8 @@ fn link_of(from: u32, to: u32) -> Link {
 
 fn links_of(pairs: [(u32, u32)]) -> List<Link> { pairs.map(((from, to)) => link_of(from, to)) }
 
+fn graph_of(count: Size, links: [Link]) -> Graph { Graph.new(Nodes.new(count, _ => 0), links) }
+
 fn Graph.expect_levels_rise_along(self, links: [Link]) {
   for link in links { expect @levels[Int(link.from)] < @levels[Int(link.to)] }
 }
@@ -22,23 +24,23 @@ fn Cycle.expect_closed_in(self, links: [Link]) {
 }
 
 test "an event is one spacing above the highest that it waits for" {
-  graph = Graph.new(5, links_of([(3, 1), (1, 0), (3, 0), (3, 2)]))
+  graph = graph_of(5, links_of([(3, 1), (1, 0), (3, 0), (3, 2)]))
   expect graph.levels == [8, 4, 4, 0, 0]
 }
 
 test "a cycle leaves out the events before and after it, and takes the short way round" {
   links = links_of([(1, 0), (5, 1), (1, 2), (2, 3), (3, 4), (4, 1), (1, 4)])
-  expect Graph.new(6, links) fails Cycle { links: [6, 5] }
+  expect graph_of(6, links) fails Cycle { links: [6, 5] }
 }
 
 test "an event that waits for itself is a cycle" {
-  expect Graph.new(1, links_of([(0, 0)])) fails Cycle { links: [0] }
+  expect graph_of(1, links_of([(0, 0)])) fails Cycle { links: [0] }
 }
 
 // Levels show that there's no cycle, and a cycle shows that there are no levels.
 test "any links get either levels or a cycle" (pairs: List<(Node, Node)>) {
   links = pairs.map(((from, to)) => link_of(from, to))
-  graph = Graph.new(event_count, links) catch cycle {
+  graph = graph_of(event_count, links) catch cycle {
     cycle.expect_closed_in(links)
     return
   }
@@ -48,7 +50,7 @@ test "any links get either levels or a cycle" (pairs: List<(Node, Node)>) {
 
 test "a new link raises only the events that it has to" {
   links = links_of([(0, 1), (2, 3), (4, 5), (5, 6), (6, 7), (3, 7), (1, 2)])
-  var graph = Graph.new(8, links[..6])
+  var graph = graph_of(8, links[..6])
   graph.connect([6], links)
   expect graph.levels == [0, 4, 5, 6, 0, 4, 8, 12]
 }
@@ -57,14 +59,14 @@ test "an event that's raised by two paths ends up above both" {
   // Event 9 follows 5 by way of 6 and 7, and also by way of 8, which starts higher and rises less.
   chain = links_of([(0, 1), (1, 2), (2, 3), (3, 4)])
   links = chain + links_of([(5, 6), (6, 7), (7, 9), (5, 8), (2, 8), (8, 9), (4, 5)])
-  var graph = Graph.new(10, links[..10])
+  var graph = graph_of(10, links[..10])
   graph.connect([10], links)
   expect graph.levels[5..] == [17, 18, 19, 18, 20]
 }
 
 test "swapping two events over and over doesn't make the levels grow without end" {
   links = links_of([(0, 1), (1, 0)])
-  var graph = Graph.new(2, links[..1])
+  var graph = graph_of(2, links[..1])
   for turn in 0..100 {
     graph.disconnect(LinkId(u32(turn % 2)), links[turn % 2])
     graph.connect([LinkId(u32(1 - turn % 2))], links)
@@ -75,7 +77,7 @@ test "swapping two events over and over doesn't make the levels grow without end
 test "a long chain that's linked from its far end takes linear time" {
   size = 20_000
   links = List.filled_by(size - 1, i => link_of(u32(size - 2 - i), u32(size - 1 - i)))
-  var graph = Graph.new(size, [])
+  var graph = graph_of(size, [])
   graph.connect(List.filled_by(links.size, id => LinkId(u32(id))), links)
   graph.expect_levels_rise_along(links)
 }
@@ -83,7 +85,7 @@ test "a long chain that's linked from its far end takes linear time" {
 type Step = connect(List<(Node, Node)>) | disconnect(u8)
 
 test "links that come and go leave either levels or a cycle" (steps: List<Step>) {
-  var graph = Graph.new(event_count, []), links = List<Link>(), connected = List<LinkId>()
+  var graph = graph_of(event_count, []), links = List<Link>(), connected = List<LinkId>()
   for step in steps {
     match step {
       :connect(pairs) => {
@@ -105,9 +107,14 @@ test "links that come and go leave either levels or a cycle" (steps: List<Step>)
     }
 
     graph.expect_levels_rise_along(connected.map(id => links[Int(id)]))
-    for rows in [graph.incoming, graph.outgoing] {
-      arcs = List.filled_by(event_count, event => rows.row(event).map(arc => arc.link))
-      expect arcs.flatten().sorted() == connected
+    var waits = List<LinkId>(), followers = List<(u32, u32)>()
+    for event in 0..event_count {
+      graph.nodes.each_wait(u32(event), arc => waits.push(arc.link))
+      graph.nodes.each_follower(u32(event), next => followers.push((u32(event), next.event)))
     }
+
+    expect waits.sorted() == connected
+    expect followers.sorted()
+      == connected.map(id => (u32(links[Int(id)].from), u32(links[Int(id)].to))).sorted()
   }
 }

@@ -4,14 +4,16 @@ part causes, scores, updates
 
 import parallel
 import ./graph { Cycle, Graph }
+import ./nodes { Nodes }
 import ./passengers { Tally }
-import ./times { Move, Times, no_floor }
+import ./times { Move, Times }
 import ./timetable { Event, EventId, Invalid, Link, LinkId, Seconds, Timetable, max_count }
 
 pub type Network {
   timetable: Timetable,
-  // The delay that's been reported for each event, or 0.
-  reports: List<Seconds>,
+  // For each event, whether a run that's in force leads to it. Only the end of a run may be early,
+  // since any other arrival is of a train from outside the timetable.
+  ends_a_run: List<Bool>,
   // For each link, whether it's in the graph. A dropped link keeps its place in the timetable.
   in_force: List<Bool>,
   graph: Graph,
@@ -36,20 +38,25 @@ Deadlock is Shown {
 // Works out the time of every event, with no delays reported yet.
 pub fn Network.new(take timetable: Timetable) -> Network fails Invalid | Deadlock {
   timetable.check()
-  graph = Graph.new(timetable.events.size, timetable.links) catch cycle {
-    fail deadlock_of(cycle, timetable)
+  var nodes = Nodes.new(timetable.events.size, event => timetable.events[event].scheduled)
+  var ends_a_run = List.filled(timetable.events.size, false)
+  for link in timetable.links {
+    if link.kind is not :run { continue }
+    ends_a_run[Int(link.to)] = true
+    nodes.set_report(u32(link.to), 0, ends_a_run: true)
   }
 
-  reports = List.filled(timetable.events.size, u32(0))
-  floors = List.filled_by(reports.size, event => floor_of(event, 0, timetable, graph))
-  times = Times.new(graph, floors)
+  graph = Graph.new(nodes, timetable.links) catch cycle { fail deadlock_of(cycle, timetable) }
+  times = Times.new(graph)
   in_force = List.filled(timetable.links.size, true)
   tally = Tally.new(timetable, times.actual)
-  Network { timetable, reports, in_force, graph, times, tally }
+  Network { timetable, ends_a_run, in_force, graph, times, tally }
 }
 
 // When an event is now expected. Like the other lookups, it panics if the id isn't this network's.
-pub fn Network.time(self, event: EventId) -> Int { @times.actual[Int(event)] }
+pub fn Network.time(self, event: EventId) -> Int {
+  @times.actual[..@timetable.events.size][Int(event)]
+}
 
 // How many seconds after its scheduled time an event is expected. It's negative for an early
 // arrival.
@@ -64,13 +71,6 @@ pub fn Network.link(self, id: LinkId) -> Link { @timetable.links[Int(id)] }
 
 // False if the link has been dropped, as a broken connection has.
 pub fn Network.is_in_force(self, id: LinkId) -> Bool { @in_force[Int(id)] }
-
-// Only the end of a run may be early, and only if it isn't reported late. Any other arrival is of a
-// train from outside the timetable.
-fn floor_of(event: Int, report: Seconds, timetable: Timetable, graph: Graph) -> Int {
-  ends_a_run = graph.incoming.row(event).any(arc => timetable.links[Int(arc.link)].kind is :run)
-  if ends_a_run and report == 0 { no_floor } else { timetable.events[event].scheduled + report }
-}
 
 fn deadlock_of(cycle: Cycle, timetable: Timetable) -> Deadlock {
   Deadlock {

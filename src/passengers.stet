@@ -24,7 +24,7 @@ type Loss { connection: LinkId, passengers: u32, seconds: Int }
 type Effects { arrival_change: i128, losses: List<Loss> }
 
 pub fn Tally.new(timetable: Timetable, actual: [Int]) -> Tally {
-  var counts = List.filled(actual.size, u32(0))
+  var counts = List.filled(timetable.events.size, u32(0))
   for link in timetable.links {
     if link.kind is :connection(transfer) {
       for event in deciding_events(link, transfer) { counts[Int(event)] += 1 }

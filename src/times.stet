@@ -4,20 +4,17 @@
 // is split depends on its size alone, so the number of threads can't affect a result.
 
 import ./frontier { Frontier }
-import ./graph { Arc, Graph }
+import ./graph { Graph }
+import ./nodes { Arc, Follower, Node, Nodes, long_ago, slot_count }
 import ./rows { Rows }
 import ./timetable { EventId, LinkId, max_count }
-
-// The floor of an event that only its links hold back.
-pub const no_floor = Int.min_value()
 
 // How many events a thread takes at once. A level of no more than this stays on the calling thread.
 const batch_size = 128
 
-// An event's floor is the earliest that it may happen, whatever its links allow.
 pub type Times {
+  // Each event's time, and then those of the two placeholders for empty slots.
   pub readonly actual: List<Int>,
-  pub readonly floors: List<Int>,
   frontier: Frontier,
   batches: List<Batch>,
 }
@@ -32,8 +29,11 @@ pub data Settled { moves: List<Move>, revisited: Size }
 type Batch { moves: List<Move> = [], disturbed: List<Disturbed> = [] }
 type Disturbed { event: u32, level: u32 }
 
-pub fn Times.new(graph: Graph, take floors: List<Int>) -> Times {
-  var actual = List.filled(floors.size, 0), settled = List<Int>()
+pub fn Times.new(graph: Graph) -> Times {
+  nodes = graph.nodes
+  var actual = List.filled(nodes.all.size + 2, 0), settled = List<Int>()
+  actual[nodes.no_awaited()] = long_ago
+  actual[nodes.no_follower()] = Int.max_value()
   level_count = Int(graph.levels.max() else 0) + 1
   by_level = events_by_level(graph.levels, level_count)
   for level in 0..level_count {
@@ -41,16 +41,15 @@ pub fn Times.new(graph: Graph, take floors: List<Int>) -> Times {
     settled.grow_to(events.size, 0)
     settled[..events.size].parallel_chunks(batch_size, (start, edit batch) => {
       for i, edit time in batch {
-        event = events[start + i]
-        time = earliest(floors[event], graph.incoming.row(event), other => actual[other])
+        time = time_for(nodes.all[events[start + i]], nodes, other => actual[other])
       }
     })
 
     for i, event in events { actual[event] = settled[i] }
   }
 
-  frontier = Frontier.new(floors.size)
-  Times { actual, floors, frontier, batches: [] }
+  frontier = Frontier.new(nodes.all.size)
+  Times { actual, frontier, batches: [] }
 }
 
 fn events_by_level(levels: [u32], level_count: Size) -> Rows<u32> {
@@ -63,8 +62,7 @@ fn events_by_level(levels: [u32], level_count: Size) -> Rows<u32> {
 
 // Notes that an event's floor or links have changed. Times are stale until `settle`, and levels
 // mustn't change before then.
-pub fn Times.disturb(edit self, graph: Graph, event: EventId, floor: Int) {
-  @floors[Int(event)] = floor
+pub fn Times.disturb(edit self, graph: Graph, event: EventId) {
   @frontier.add(u32(event), graph.levels[Int(event)])
 }
 
@@ -76,7 +74,7 @@ pub fn Times.settle(edit self, graph: Graph) -> Settled {
     count = events.size.ceil_div(batch_size)
     @batches.grow_to(count, Batch {})
     @batches[..count].parallel_each((k, edit batch) => {
-      batch.revisit(events.chunk_up_to(k, batch_size), graph, @floors, @actual)
+      batch.revisit(events.chunk_up_to(k, batch_size), graph, @actual)
     })
 
     for batch in @batches[..count] {
@@ -92,30 +90,38 @@ pub fn Times.settle(edit self, graph: Graph) -> Settled {
 }
 
 pub fn Times.held_by(self, graph: Graph, id: EventId) -> LinkId? {
-  event = Int(id)
-  holding_link(@actual[event], @floors[event], graph.incoming.row(event), @actual)
+  holding_link(@actual[Int(id)], graph.nodes.all[Int(id)], graph.nodes, @actual)
 }
 
 // The new time of each event that would move if a link, which leads to `to`, were dropped and left
 // the floors as they are. It keeps its state in its own small tables, so that many can run at once.
 pub fn Times.moves_without(self, graph: Graph, link: LinkId, to: EventId) -> Map<u32, Int> {
   var moved = Map<u32, Int>(), queue = Heap<Int>(), last = -1
-  other_waits = graph.incoming.row(Int(to)).filter(arc => arc.link != link)
+  var other_waits = List<Arc>()
+  graph.nodes.each_wait(u32(to), arc => {
+    if arc.link != link { other_waits.push(arc) }
+  })
+
   queue.push(place_in_order(graph, u32(to)), (a, b) => a < b)
   while queue.pop((a, b) => a < b) is some(place) {
     // An event that was queued twice comes out twice in a row.
     if replace(edit last, place) == place { continue }
     event = u32(place % max_count)
-    waits = if event == u32(to) { other_waits[..] } else { graph.incoming.row(event) }
+    node = graph.nodes.all[event]
     before = @actual[event]
-    after = earliest(@floors[event], waits, other => moved.get(other) else @actual[other])
+    after = if event == u32(to) {
+      earliest(graph.nodes.floor_of(node), other_waits, other => @actual[other])
+    } else {
+      time_for(node, graph.nodes, other => moved.get(other) else @actual[other])
+    }
+
     if after == before { continue }
     moved[event] = after
-    for arc in graph.outgoing.row(event) {
-      if disturbs(before, after, arc, @actual[arc.event]) {
-        queue.push(place_in_order(graph, arc.event), (a, b) => a < b)
+    graph.nodes.each_follower(event, next => {
+      if disturbs(before, after, next, @actual[next.event]) {
+        queue.push(place_in_order(graph, next.event), (a, b) => a < b)
       }
-    }
+    })
   }
 
   moved
@@ -124,28 +130,33 @@ pub fn Times.moves_without(self, graph: Graph, link: LinkId, to: EventId) -> Map
 // One number that sorts by level, and then by event.
 fn place_in_order(graph: Graph, event: u32) -> Int { Int(graph.levels[event]) * max_count + event }
 
-fn Batch.revisit(edit self, events: [u32], graph: Graph, floors: [Int], actual: [Int]) {
+fn Batch.revisit(edit self, events: [u32], graph: Graph, actual: [Int]) {
   @moves.clear()
   @disturbed.clear()
   for event in events {
     before = actual[event]
-    waits = graph.incoming.row(event)
-    after = earliest(floors[event], waits, other => actual[other])
+    node = graph.nodes.all[event]
+    after = time_for(node, graph.nodes, other => actual[other])
     if after == before { continue }
-    held_by = holding_link(after, floors[event], waits, actual)
+    held_by = holding_link(after, node, graph.nodes, actual)
     @moves.push(Move { event: EventId(event), before, after, held_by })
-    for arc in graph.outgoing.row(event) {
-      if disturbs(before, after, arc, actual[arc.event]) {
-        @disturbed.push(Disturbed { event: arc.event, level: graph.levels[arc.event] })
+    graph.nodes.each_follower(event, next => {
+      if disturbs(before, after, next, actual[next.event]) {
+        @disturbed.push(Disturbed { event: next.event, level: graph.levels[next.event] })
       }
-    }
+    })
   }
 }
 
-// Whether a move matters to an event that waits by this arc, and is at `time` so far. It does if it
+// Whether a move matters to a follower that's at `time` so far. It does if it
 // pushes that event later, or if it was what held the event there.
-inline fn disturbs(before: Int, after: Int, arc: Arc, time: Int) -> Bool {
-  after + arc.minimum > time or before + arc.minimum == time
+inline fn disturbs(before: Int, after: Int, next: Follower, time: Int) -> Bool {
+  after + next.minimum > time or before + next.minimum == time
+}
+
+inline fn time_for(node: Node, nodes: Nodes, time_of: pure fn(u32) -> Int) -> Int {
+  by_slots = earliest(nodes.floor_of(node), node.waits(), time_of)
+  earliest(by_slots, nodes.spill_of(node).waits, time_of)
 }
 
 // The time of an event with this floor, which waits for these arcs.
@@ -162,11 +173,13 @@ fn earliest(floor: Int, waits: [Arc], time_of: pure fn(u32) -> Int) -> Int {
 
 // The link that holds an event at `time`. In a tie the floor wins, and then the lowest id, since
 // the order of the arcs depends on the updates that came before.
-fn holding_link(time: Int, floor: Int, waits: [Arc], actual: [Int]) -> LinkId? {
-  if time == floor { return none }
+fn holding_link(time: Int, node: Node, nodes: Nodes, actual: [Int]) -> LinkId? {
+  if time == nodes.floor_of(node) { return none }
   var holder: LinkId? = none
-  for arc in waits {
-    if actual[arc.event] + arc.minimum == time { holder = min(arc.link, holder else arc.link) }
+  for waits in [node.waits()[..], nodes.spill_of(node).waits[..]] {
+    for arc in waits {
+      if actual[arc.event] + arc.minimum == time { holder = min(arc.link, holder else arc.link) }
+    }
   }
 
   holder

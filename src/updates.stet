@@ -35,11 +35,11 @@ pub fn Network.apply(edit self, changes: [Change]) -> Update fails Invalid | Dea
   @check(changes)
   first_added = @timetable.links.size
   changed_links = @change_links(changes)
-  for id in changed_links { @disturb(@link(id).to) }
+  for id in changed_links { @note_changed(@link(id)) }
   for change in changes {
     if change is :delay(event, seconds) {
-      @reports[Int(event)] = seconds
-      @disturb(event)
+      @graph.nodes.set_report(u32(event), seconds, @ends_a_run[Int(event)])
+      @times.disturb(@graph, event)
     }
   }
 
@@ -131,7 +131,13 @@ fn Network.roll_back(edit self, old_states: Map<LinkId, LinkState>, old_count: S
   @in_force.truncate(old_count)
 }
 
-fn Network.disturb(edit self, event: EventId) {
-  floor = floor_of(Int(event), @reports[Int(event)], @timetable, @graph)
-  @times.disturb(@graph, event, floor)
+fn Network.note_changed(edit self, link: Link) {
+  event = u32(link.to)
+  if link.kind is :run {
+    run = @graph.nodes.first_wait(event, arc => @link(arc.link).kind is :run)
+    @ends_a_run[event] = run is not none
+    @graph.nodes.set_report(event, @graph.nodes.report_of(event), @ends_a_run[event])
+  }
+
+  @times.disturb(@graph, link.to)
 }

@@ -3,21 +3,22 @@
 import knockon { Change, Deadlock, EventId, LinkId, Network, Score, Update }
 import random
 import ./model { Model }
-import ./worlds { random_link, random_timetable }
+import ./worlds { random_link, random_timetable, units }
 
-fn random_change(edit rng: random.Rng, model: Model) -> Change {
+fn random_change(edit rng: random.Rng, model: Model, unit: Int) -> Change {
   choice = rng.below(8)
   if choice < 3 {
-    return :delay(EventId(u32(rng.below(model.events.size))), u32(rng.below(4) * rng.below(8)))
+    event = EventId(u32(rng.below(model.events.size)))
+    return :delay(event, u32(rng.below(4) * rng.below(8) * unit))
   }
 
   if choice < 5 or model.links.is_empty() {
-    return :add(random_link(edit rng, model.events.size / 2))
+    return :add(random_link(edit rng, model.events.size / 2, unit))
   }
 
   link = LinkId(u32(rng.below(model.links.size)))
   match choice {
-    5 => :set_minimum(link, u32(rng.below(8)))
+    5 => :set_minimum(link, u32(rng.below(8) * unit))
     6 => :drop(link)
     else => :restore(link)
   }
@@ -140,12 +141,13 @@ fn expect_same_state(network: Network, model: Model) {
 
 test "updates match a full recomputation" (seed: u64) {
   var rng = random.new(seed)
-  timetable = random_timetable(edit rng, each(2, 6, 20))
+  unit = each(units)
+  timetable = random_timetable(edit rng, each(2, 6, 20), unit)
   var network = Network.new(timetable), model = Model.new(timetable)
   for _ in 0..20 {
     var changes = List<Change>(), changed = copy model
     for _ in 0..rng.below(6) {
-      change = random_change(edit rng, changed)
+      change = random_change(edit rng, changed, unit)
       changed.apply([change])
       changes.push(change)
     }

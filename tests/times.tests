@@ -1,7 +1,9 @@
 import knockon { Deadlock, EventId, Network, Timetable }
 import random
+import sim
+import tasks
 import ./model { Model }
-import ./worlds { Junction, random_timetable }
+import ./worlds { Junction, random_timetable, units }
 
 test "a train with time to spare arrives early, and nothing departs early" {
   junction = Junction.new()
@@ -17,6 +19,13 @@ test "a train from outside the timetable isn't early, even if its track is clear
   entering = timetable.add_arrival("sleeper", "Border", 3600, passengers: 1)
   timetable.add_link(:clearing, ahead, entering, 120)
   expect Network.new(timetable).time(entering) == 3600
+}
+
+test "there's no time for an event that doesn't exist" {
+  sim.allow_panics(1)
+  network = Network.new(Junction.new().timetable)
+  event: EventId = each(8, 9, 10)
+  expect tasks.isolated(() => network.time(event)) fails tasks.StopReport { .. }
 }
 
 test "an empty timetable is accepted" { _ = Network.new(Timetable {}) }
@@ -51,7 +60,7 @@ test "two trains that each wait for the other to clear a single track are shown"
 
 test "times match the model" (seed: u64) {
   var rng = random.new(seed)
-  timetable = random_timetable(edit rng, each(1, 5, 30))
+  timetable = random_timetable(edit rng, each(1, 5, 30), each(units))
   model = Model.new(timetable)
   expect not model.has_deadlock()
   network = Network.new(timetable)

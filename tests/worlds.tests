@@ -61,31 +61,41 @@ pub fn Junction.new() -> Junction {
   }
 }
 
+// Units for the random numbers. With the second, some of them are too large for an event's node,
+// and with the third, nearly all are.
+pub const units = [1, 22_000, 1 << 27]
+
 // Makes a tangle with no deadlock, whose ids and scheduled times say nothing about its order. The
-// numbers are small, so that ties are common. Even events are departures, and odd ones arrivals.
-pub fn random_timetable(edit rng: random.Rng, pair_count: Size) -> Timetable {
+// numbers are small multiples of `unit`, so that ties are common. Even events are departures, and
+// odd ones arrivals.
+pub fn random_timetable(edit rng: random.Rng, pair_count: Size, unit: Int) -> Timetable {
   var timetable = Timetable {}
   for pair in 0..pair_count {
-    _ = timetable.add_departure("train {pair}", "here", rng.below(12) - 3)
-    _ = timetable.add_arrival("train {pair}", "there", rng.below(12) - 3, u32(rng.below(5)))
+    _ = timetable.add_departure("train {pair}", "here", (rng.below(12) - 3) * unit)
+    _ = timetable.add_arrival(
+      "train {pair}",
+      "there",
+      (rng.below(12) - 3) * unit,
+      u32(rng.below(5) * unit),
+    )
   }
 
   ranks = timetable.events.map(_ => rng.below(1000))
   for _ in 0..rng.below(8 * pair_count) {
-    link = random_link(edit rng, pair_count)
+    link = random_link(edit rng, pair_count, unit)
     if ranks[Int(link.from)] < ranks[Int(link.to)] { timetable.links.push(link) }
   }
 
   timetable
 }
 
-pub fn random_link(edit rng: random.Rng, pair_count: Size) -> Link {
+pub fn random_link(edit rng: random.Rng, pair_count: Size, unit: Int) -> Link {
   from = rng.below(2 * pair_count)
   to = rng.below(2 * pair_count)
   transfer = Transfer {
-    passengers: u32(rng.below(5)),
+    passengers: u32(rng.below(5) * unit),
     destination: EventId(u32(2 * rng.below(pair_count) + 1)),
-    interval: u32(1 + rng.below(6)),
+    interval: u32((1 + rng.below(6)) * unit),
   }
 
   kind: LinkKind = match (from % 2, to % 2, rng.below(5)) {
@@ -96,5 +106,5 @@ pub fn random_link(edit rng: random.Rng, pair_count: Size) -> Link {
     else => :clearing
   }
 
-  Link { from: EventId(u32(from)), to: EventId(u32(to)), minimum: u32(rng.below(4)), kind }
+  Link { from: EventId(u32(from)), to: EventId(u32(to)), minimum: u32(rng.below(4) * unit), kind }
 }

@@ -1,0 +1,223 @@
+// All that an update needs to know about an event, in one cache line.
+//
+// Waiting for memory is most of an update's time. So a node has room for what nearly every event
+// has, and an event with more links, or larger numbers, keeps the rest in a Spill.
+
+import ./timetable { Link, LinkId, ScheduledTime, Seconds }
+
+// How many links in each direction fit in a node.
+pub const slot_count = 3
+
+// Earlier than any event can be. It's the floor of an event that only its links hold back.
+pub const long_ago = -(1 << 62)
+
+// An event waits by this link until `minimum` after `event`.
+pub data Arc { event: u32, minimum: Seconds, link: LinkId }
+
+// `event` waits until `minimum` after the event that it follows.
+pub data Follower { event: u32, minimum: Seconds }
+
+// It takes 64 bytes. Slots fill from the first, and an empty one names a placeholder, so a loop can
+// go through them all without a branch.
+pub data Node {
+  scheduled: ScheduledTime,
+  awaited: [u32; slot_count],
+  links: [LinkId; slot_count],
+  followers: [u32; slot_count],
+  // A position in the spills, or 0 if there's nothing more.
+  spill: u32 = 0,
+  wait_minimums: [u16; slot_count] = [0; slot_count],
+  follower_minimums: [u16; slot_count] = [0; slot_count],
+  // How long after its scheduled time the event may happen, or -1 if it may be early.
+  report: i16 = 0,
+}
+
+// What doesn't fit in an event's node.
+pub data Spill { waits: List<Arc> = [], followers: List<Follower> = [], report: Seconds = 0 }
+
+pub type Nodes {
+  pub readonly all: List<Node>,
+  // The first is always empty, and stands for none.
+  spills: List<Spill> = [Spill {}],
+  unused_spills: List<u32> = [],
+}
+
+// Makes events that have no links or reports.
+pub fn Nodes.new(count: Size, scheduled: fn(Int) -> ScheduledTime) -> Nodes {
+  Nodes {
+    all: List.filled_by(count, event => Node {
+      scheduled: scheduled(event),
+      awaited: [u32(count); slot_count],
+      links: [0; slot_count],
+      followers: [u32(count + 1); slot_count],
+    }),
+  }
+}
+
+// The placeholders' ids come just after the real events'. Give the first a time that holds nothing
+// back, and the second one that nothing can disturb.
+pub inline fn Nodes.no_awaited(self) -> u32 { u32(@all.size) }
+
+pub inline fn Nodes.no_follower(self) -> u32 { u32(@all.size + 1) }
+
+pub inline fn Node.wait(self, slot: Int) -> Arc {
+  Arc { event: @awaited[slot], minimum: @wait_minimums[slot], link: @links[slot] }
+}
+
+pub inline fn Node.waits(self) -> [Arc; slot_count] { [@wait(0), @wait(1), @wait(2)] }
+
+pub inline fn Node.follower(self, slot: Int) -> Follower {
+  Follower { event: @followers[slot], minimum: @follower_minimums[slot] }
+}
+
+// The earliest that the event may happen, whatever its links allow, leaving out any spill.
+pub inline fn Node.floor(self) -> Int {
+  if @report < 0 { long_ago } else { @scheduled + @report }
+}
+
+pub inline fn Nodes.spill_of(self, node: Node) -> read Spill { @spills[node.spill] }
+
+// The same with its spill. A report that spills leaves a 0 in the node.
+pub inline fn Nodes.floor_of(self, node: Node) -> Int { node.floor() + @spill_of(node).report }
+
+pub inline fn Nodes.each_wait(self, event: u32, visit: fn(Arc)) {
+  node = @all[event]
+  for slot in 0..slot_count {
+    if node.awaited[slot] != @no_awaited() { visit(node.wait(slot)) }
+  }
+
+  for arc in @spill_of(node).waits { visit(arc) }
+}
+
+pub inline fn Nodes.each_follower(self, event: u32, visit: fn(Follower)) {
+  node = @all[event]
+  for slot in 0..slot_count {
+    if node.followers[slot] != @no_follower() { visit(node.follower(slot)) }
+  }
+
+  for follower in @spill_of(node).followers { visit(follower) }
+}
+
+pub fn Nodes.first_wait(self, event: u32, matches: fn(Arc) -> Bool) -> Arc? {
+  var found: Arc? = none
+  @each_wait(event, arc => {
+    if found is none and matches(arc) { found = arc }
+  })
+
+  found
+}
+
+pub fn Nodes.report_of(self, event: u32) -> Seconds {
+  node = @all[event]
+  u32(max(node.report, 0)) + @spill_of(node).report
+}
+
+// With no report, the event may be early if it's the end of a run.
+pub fn Nodes.set_report(edit self, event: u32, report: Seconds, ends_a_run: Bool) {
+  fitting = i16.of(report)
+  @all[event].report = if report == 0 and ends_a_run { -1 } else { fitting else 0 }
+  if fitting is none or @all[event].spill != 0 {
+    @edit_spill(event, (edit spill) => {
+      spill.report = if fitting is none { report } else { 0 }
+    })
+  }
+}
+
+pub fn Nodes.link(edit self, id: LinkId, link: Link) {
+  @add_wait(u32(link.to), Arc { event: u32(link.from), minimum: link.minimum, link: id })
+  @add_follower(u32(link.from), Follower { event: u32(link.to), minimum: link.minimum })
+}
+
+// The link has to be there, with the same minimum.
+pub fn Nodes.unlink(edit self, id: LinkId, link: Link) {
+  @remove_wait(u32(link.to), Arc { event: u32(link.from), minimum: link.minimum, link: id })
+  @remove_follower(u32(link.from), Follower { event: u32(link.to), minimum: link.minimum })
+}
+
+inline fn Node.set_wait(edit self, slot: Int, arc: Arc) {
+  @awaited[slot] = arc.event
+  @wait_minimums[slot] = u16(arc.minimum)
+  @links[slot] = arc.link
+}
+
+inline fn Node.set_follower(edit self, slot: Int, follower: Follower) {
+  @followers[slot] = follower.event
+  @follower_minimums[slot] = u16(follower.minimum)
+}
+
+inline fn used_slots(events: [u32; slot_count], placeholder: u32) -> Int {
+  Int(events[0] != placeholder) + Int(events[1] != placeholder) + Int(events[2] != placeholder)
+}
+
+inline fn Nodes.add_wait(edit self, event: u32, arc: Arc) {
+  slot = used_slots(@all[event].awaited, @no_awaited())
+  if slot < slot_count and arc.minimum <= u16.max_value() {
+    @all[event].set_wait(slot, arc)
+  } else {
+    @edit_spill(event, (edit spill) => spill.waits.push(arc))
+  }
+}
+
+inline fn Nodes.add_follower(edit self, event: u32, follower: Follower) {
+  slot = used_slots(@all[event].followers, @no_follower())
+  if slot < slot_count and follower.minimum <= u16.max_value() {
+    @all[event].set_follower(slot, follower)
+  } else {
+    @edit_spill(event, (edit spill) => spill.followers.push(follower))
+  }
+}
+
+// The last slot fills the gap, and then a spilled wait moves in if it can.
+fn Nodes.remove_wait(edit self, event: u32, arc: Arc) {
+  placeholder = @no_awaited()
+  edit node = @all[event]
+  slot = node.waits().find(arc) else {
+    @edit_spill(event, (edit spill) => remove_from(edit spill.waits, arc))
+    return
+  }
+
+  last = used_slots(node.awaited, placeholder) - 1
+  node.set_wait(slot, node.wait(last))
+  node.set_wait(last, Arc { event: placeholder, minimum: 0, link: 0 })
+  if node.spill != 0 and @edit_spill(event, (edit spill) => spill.waits.pop()) is some(spilled) {
+    @add_wait(event, spilled)
+  }
+}
+
+fn Nodes.remove_follower(edit self, event: u32, follower: Follower) {
+  placeholder = @no_follower()
+  edit node = @all[event]
+  slot = [node.follower(0), node.follower(1), node.follower(2)].find(follower) else {
+    @edit_spill(event, (edit spill) => remove_from(edit spill.followers, follower))
+    return
+  }
+
+  last = used_slots(node.followers, placeholder) - 1
+  node.set_follower(slot, node.follower(last))
+  node.set_follower(last, Follower { event: placeholder, minimum: 0 })
+  if node.spill != 0
+      and @edit_spill(event, (edit spill) => spill.followers.pop()) is some(spilled) {
+    @add_follower(event, spilled)
+  }
+}
+
+fn remove_from<T: Equal + Plain>(edit items: List<T>, item: T) {
+  items.swap_remove(items.find(item) else panic("only what was added is removed"))
+}
+
+// An event has a spill only while there's something in it, since one takes it off the fast path.
+fn Nodes.edit_spill<R>(edit self, event: u32, change: fn(edit Spill) -> R) -> R {
+  edit node = @all[event]
+  if node.spill == 0 {
+    if @unused_spills.is_empty() {
+      @unused_spills.push(u32(@spills.size))
+      @spills.push(Spill {})
+    }
+
+    node.spill = @unused_spills.remove(@unused_spills.size - 1)
+  }
+
+  result = change(edit @spills[node.spill])
+  if @spills[node.spill] == Spill {} { @unused_spills.push(replace(edit node.spill, 0)) }
+  result
+}
