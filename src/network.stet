@@ -5,7 +5,7 @@ part causes, scores, updates
 import parallel
 import ./graph { Cycle, Graph }
 import ./nodes { Nodes }
-import ./passengers { Tally }
+import ./passengers { Effects, Tally }
 import ./times { Move, Times }
 import ./timetable { Event, EventId, Invalid, Link, LinkId, Seconds, Timetable, max_count }
 
@@ -46,10 +46,10 @@ pub fn Network.new(take timetable: Timetable) -> Network fails Invalid | Deadloc
     nodes.set_report(u32(link.to), 0, ends_a_run: true)
   }
 
-  graph = Graph.new(nodes, timetable.links) catch cycle { fail deadlock_of(cycle, timetable) }
+  var graph = Graph.new(nodes, timetable.links) catch cycle { fail deadlock_of(cycle, timetable) }
   times = Times.new(graph)
   in_force = List.filled(timetable.links.size, true)
-  tally = Tally.new(timetable, times.actual)
+  tally = Tally.new(timetable, edit graph.nodes, times.actual)
   Network { timetable, ends_a_run, in_force, graph, times, tally }
 }
 

@@ -30,10 +30,19 @@ pub data Node {
   follower_minimums: [u16; slot_count] = [0; slot_count],
   // How long after its scheduled time the event may happen, or -1 if it may be early.
   report: i16 = 0,
+  // How many passengers are as late as this event is.
+  passengers: u16 = 0,
 }
 
 // What doesn't fit in an event's node.
-pub data Spill { waits: List<Arc> = [], followers: List<Follower> = [], report: Seconds = 0 }
+pub data Spill {
+  waits: List<Arc> = [],
+  followers: List<Follower> = [],
+  report: Seconds = 0,
+  passengers: Int = 0,
+  // The broken connections whose passengers' delay depends on the event's time.
+  broken: List<LinkId> = [],
+}
 
 pub type Nodes {
   pub readonly all: List<Node>,
@@ -121,6 +130,28 @@ pub fn Nodes.set_report(edit self, event: u32, report: Seconds, ends_a_run: Bool
       spill.report = if fitting is none { report } else { 0 }
     })
   }
+}
+
+pub inline fn Nodes.passengers_of(self, node: Node) -> Int {
+  node.passengers + @spill_of(node).passengers
+}
+
+// `count` is negative to take some away.
+pub inline fn Nodes.add_passengers(edit self, event: u32, count: Int) {
+  total = @passengers_of(@all[event]) + count
+  fitting = u16.of(total)
+  @all[event].passengers = fitting else 0
+  if fitting is none or @all[event].spill != 0 {
+    @edit_spill(event, (edit spill) => { spill.passengers = total - (fitting else 0) })
+  }
+}
+
+pub fn Nodes.add_broken(edit self, event: u32, connection: LinkId) {
+  @edit_spill(event, (edit spill) => spill.broken.push(connection))
+}
+
+pub fn Nodes.remove_broken(edit self, event: u32, connection: LinkId) {
+  @edit_spill(event, (edit spill) => remove_from(edit spill.broken, connection))
 }
 
 pub fn Nodes.link(edit self, id: LinkId, link: Link) {

@@ -1,149 +1,158 @@
 // How late the passengers are at the ends of their journeys, in passenger-seconds.
+//
+// A connection that's in force is always caught, so its passengers just count among those of their
+// destination. Only a broken connection has to be looked at when its events move.
 
-import parallel
-import ./rows { Rows }
-import ./times { Move }
-import ./timetable { Event, EventId, Link, LinkId, Seconds, Timetable, Transfer }
-
-// How many moves a thread takes at once.
-const batch_size = 512
+import ./nodes { Nodes }
+import ./timetable { EventId, Link, LinkId, Seconds, Timetable, Transfer }
 
 // Keeps the total up to date by looking only at the events that move.
 pub type Tally {
   pub readonly total: i128,
-  // For each event, the connections whose passengers' delay depends on its time.
-  connections_at: Rows<LinkId>,
-  // For each link, the seconds that the total counts for each of its passengers.
-  counted: List<Int>,
+  // For each broken connection, the seconds that the total counts for each of its passengers.
+  counted: Map<LinkId, Int> = Map(),
 }
 
-// How late each of a connection's passengers ends up.
-type Loss { connection: LinkId, passengers: u32, seconds: Int }
+// What some moves do to the passengers: the change for those that the events count, and the broken
+// connections that have to be looked at again, perhaps with repeats.
+pub data Effects { arrival_change: i128 = 0, broken: List<LinkId> = [] }
 
-// What a batch of moves does to the passengers.
-type Effects { arrival_change: i128, losses: List<Loss> }
+pub inline fn Effects.add_move(edit self, event: u32, before: Int, after: Int, nodes: Nodes) {
+  node = nodes.all[event]
+  @arrival_change += change_in_delay(nodes.passengers_of(node), node.scheduled, before, after)
+  if node.spill != 0 { @broken.extend(nodes.spill_of(node).broken) }
+}
 
-pub fn Tally.new(timetable: Timetable, actual: [Int]) -> Tally {
-  var counts = List.filled(timetable.events.size, u32(0))
-  for link in timetable.links {
-    if link.kind is :connection(transfer) {
-      for event in deciding_events(link, transfer) { counts[Int(event)] += 1 }
-    }
+pub fn Effects.add(edit self, more: Effects) {
+  @arrival_change += more.arrival_change
+  @broken.extend(more.broken)
+}
+
+// Every link starts in force.
+pub fn Tally.new(timetable: Timetable, edit nodes: Nodes, actual: [Int]) -> Tally {
+  var tally = Tally { total: 0 }
+  for id, event in timetable.events {
+    if event.kind is :arrival(passengers) { tally.board(u32(id), passengers, edit nodes, actual) }
   }
 
-  var tally = Tally { total: 0, connections_at: Rows.new(counts, 0), counted: [] }
-  for id, event in timetable.events { tally.total += arrival_delay(event, actual[id]) }
-  tally.count_new_links(timetable, actual)
+  for id, link in timetable.links {
+    tally.count_in(LinkId(u32(id)), link, true, edit nodes, actual)
+  }
+
   tally
 }
 
-// Catches up with an update, which may have added links.
-pub fn Tally.update(
+// Starts counting a link's passengers, if it has any. Those of a broken connection count for
+// nothing until the next `update` names it.
+pub inline fn Tally.count_in(
   edit self,
-  moves: [Move],
-  changed_links: [LinkId],
-  timetable: Timetable,
+  id: LinkId,
+  link: Link,
+  is_in_force: Bool,
+  edit nodes: Nodes,
   actual: [Int],
 ) {
-  @count_new_links(timetable, actual)
-  for id in changed_links { @recount(id, timetable, actual) }
-  batches = parallel.filled_by(
-    moves.size.ceil_div(batch_size),
-    k => @effects_of(moves.chunk_up_to(k, batch_size), timetable, actual),
-  )
-  for effects in batches {
-    @total += effects.arrival_change
-    for loss in effects.losses { @count(loss) }
+  :connection(transfer) = link.kind else return
+  if is_in_force {
+    @board(u32(transfer.destination), transfer.passengers, edit nodes, actual)
+  } else {
+    @counted[id] = 0
+    for event in deciding_events(link, transfer) { nodes.add_broken(u32(event), id) }
   }
 }
 
-fn Tally.effects_of(self, moves: [Move], timetable: Timetable, actual: [Int]) -> Effects {
-  var effects = Effects { arrival_change: 0, losses: [] }
-  for move in moves {
-    event = timetable.events[Int(move.event)]
-    effects.arrival_change += arrival_delay(event, move.after) - arrival_delay(event, move.before)
-    for id in @connections_at.row(Int(move.event)) {
-      effects.losses.push(loss_at(id, timetable, other => actual[Int(other)]))
-    }
-  }
-
-  effects
-}
-
-// What the total would be if these events had these times.
-pub fn Tally.total_after(self, moved: Map<u32, Int>, timetable: Timetable, actual: [Int]) -> i128 {
-  var total = @total, connections = Set<LinkId>()
-  for id, time in moved {
-    event = timetable.events[id]
-    total += arrival_delay(event, time) - arrival_delay(event, actual[id])
-    connections.extend(@connections_at.row(id))
-  }
-
-  for id in connections {
-    total += @change_for(
-      loss_at(id, timetable, event => moved.get(u32(event)) else actual[Int(event)])
-    )
-  }
-
-  total
-}
-
-fn Tally.count_new_links(edit self, timetable: Timetable, actual: [Int]) {
-  first_new = @counted.size
-  @counted.grow_to(timetable.links.size, 0)
-  for at in first_new..timetable.links.size {
-    link = timetable.links[at]
-    :connection(transfer) = link.kind else continue
-    id = LinkId(u32(at))
-    for event in deciding_events(link, transfer) { @connections_at.push(Int(event), id) }
-    @recount(id, timetable, actual)
+// Undoes `count_in`, and any counting since.
+pub fn Tally.count_out(edit self, id: LinkId, link: Link, edit nodes: Nodes, actual: [Int]) {
+  :connection(transfer) = link.kind else return
+  if @counted.swap_remove(id) is some(seconds) {
+    @total -= i128(transfer.passengers) * seconds
+    for event in deciding_events(link, transfer) { nodes.remove_broken(u32(event), id) }
+  } else {
+    @board(u32(transfer.destination), -Int(transfer.passengers), edit nodes, actual)
   }
 }
 
-fn Tally.recount(edit self, id: LinkId, timetable: Timetable, actual: [Int]) {
-  if timetable.links[Int(id)].kind is :connection(_) {
-    @count(loss_at(id, timetable, event => actual[Int(event)]))
+// Adds passengers who end their journey at `event`, or takes some away.
+inline fn Tally.board(edit self, event: u32, count: Int, edit nodes: Nodes, actual: [Int]) {
+  nodes.add_passengers(event, count)
+  @total += i128(count) * seconds_late(nodes.all[event].scheduled, actual[event])
+}
+
+// Catches up with an update. Counting a connection again changes nothing.
+pub fn Tally.update(edit self, effects: Effects, links: [Link], nodes: Nodes, actual: [Int]) {
+  @total += effects.arrival_change
+  for id in effects.broken {
+    loss = loss_at(links[Int(id)], nodes, event => actual[event])
+    @total += @change_for(id, loss)
+    @counted[id] = loss.seconds
   }
 }
 
-// Counting the same loss again changes nothing, so a connection may be reached by several moves.
-fn Tally.count(edit self, loss: Loss) {
-  @total += @change_for(loss)
-  @counted[Int(loss.connection)] = loss.seconds
+// What the total would be if a connection were broken, and that had these effects and times.
+pub fn Tally.total_without(
+  self,
+  connection: Link,
+  take effects: Effects,
+  links: [Link],
+  nodes: Nodes,
+  time_of: fn(u32) -> Int,
+) -> i128 {
+  var total = @total + effects.arrival_change
+  effects.broken.sort()
+  effects.broken.dedup()
+  for id in effects.broken {
+    total += @change_for(id, loss_at(links[Int(id)], nodes, time_of))
+  }
+
+  // So far its own passengers have been counted as catching it.
+  destination = u32(transfer_of(connection).destination)
+  caught = seconds_late(nodes.all[destination].scheduled, time_of(destination))
+  loss = loss_at(connection, nodes, time_of)
+  total + i128(loss.passengers) * (loss.seconds - caught)
 }
 
-fn Tally.change_for(self, loss: Loss) -> i128 {
-  i128(loss.passengers) * (loss.seconds - @counted[Int(loss.connection)])
+// How late each of a connection's passengers ends up.
+type Loss { passengers: u32, seconds: Int }
+
+fn Tally.change_for(self, broken: LinkId, loss: Loss) -> i128 {
+  counted = @counted.get(broken) else panic("each broken connection is counted")
+  i128(loss.passengers) * (loss.seconds - counted)
+}
+
+fn transfer_of(link: Link) -> Transfer {
+  :connection(transfer) = link.kind else panic("only a connection has passengers")
+  transfer
 }
 
 fn deciding_events(link: Link, transfer: Transfer) -> [EventId; 3] {
   [link.from, link.to, transfer.destination]
 }
 
-// The delay of those whose journey ends at this event, if it happens at `time`.
-fn arrival_delay(event: Event, time: Int) -> i128 {
-  claim result >= 0
-
-  :arrival(passengers) = event.kind else return 0
-  i128(passengers) * seconds_late(event, time)
+// What a move adds to the delay of those whose journey ends at the event.
+pub inline fn change_in_delay(passengers: Int, scheduled: Int, before: Int, after: Int) -> i128 {
+  i128(passengers) * (seconds_late(scheduled, after) - seconds_late(scheduled, before))
 }
 
 // Only the times decide whether a connection's passengers catch it, so they can still catch one
 // that's been broken.
-fn loss_at(connection: LinkId, timetable: Timetable, time_of: fn(EventId) -> Int) -> Loss {
-  link = timetable.links[Int(connection)]
-  :connection(transfer) = link.kind else panic("only a connection has passengers")
-  ready = time_of(link.from) + link.minimum
-  seconds = if ready <= time_of(link.to) {
-    seconds_late(timetable.events[Int(transfer.destination)], time_of(transfer.destination))
+fn loss_at(link: Link, nodes: Nodes, time_of: fn(u32) -> Int) -> Loss {
+  Transfer { passengers, destination, interval } = transfer_of(link)
+  ready = time_of(u32(link.from)) + link.minimum
+  seconds = if ready <= time_of(u32(link.to)) {
+    seconds_late(nodes.all[Int(destination)].scheduled, time_of(u32(destination)))
   } else {
-    wait_for_later_service(ready - timetable.events[Int(link.to)].scheduled, transfer.interval)
+    wait_for_later_service(ready - nodes.all[Int(link.to)].scheduled, interval)
   }
 
-  Loss { connection, passengers: transfer.passengers, seconds }
+  Loss { passengers, seconds }
 }
 
-fn seconds_late(event: Event, time: Int) -> Int { max(time - event.scheduled, 0) }
+inline fn seconds_late(scheduled: Int, time: Int) -> Int {
+  // An early arrival earns no credit.
+  claim result >= 0
+
+  max(time - scheduled, 0)
+}
 
 // For passengers who are ready `too_late_by` seconds after their train was due to leave, how long
 // after it they leave.

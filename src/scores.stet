@@ -47,6 +47,17 @@ fn Network.keeps_waiting(self, link: Link) -> Bool {
 
 fn Network.score(self, connection: LinkId) -> Score {
   moved = @times.moves_without(@graph, connection, @link(connection).to)
-  if_broken = @tally.total_after(moved, @timetable, @times.actual)
+  var effects = Effects {}
+  for event, time in moved {
+    effects.add_move(event, @times.actual[event], time, @graph.nodes)
+  }
+
+  if_broken = @tally.total_without(
+    @link(connection),
+    effects,
+    @timetable.links,
+    @graph.nodes,
+    event => moved.get(event) else @times.actual[event],
+  )
   Score { connection, if_held: @tally.total, if_broken, events_freed: moved.size }
 }

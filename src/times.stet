@@ -6,6 +6,7 @@
 import ./frontier { Frontier }
 import ./graph { Graph }
 import ./nodes { Arc, Follower, Node, Nodes, long_ago, slot_count }
+import ./passengers { Effects }
 import ./rows { Rows }
 import ./timetable { EventId, LinkId, max_count }
 
@@ -23,10 +24,15 @@ pub type Times {
 // schedule or reported delay does.
 pub data Move { event: EventId, before: Int, after: Int, held_by: LinkId? }
 
-pub data Settled { moves: List<Move>, revisited: Size }
+pub data Settled { moves: List<Move> = [], effects: Effects = Effects {}, revisited: Size = 0 }
 
 // What one thread found in its part of a level: what moved, and what that may move in turn.
-type Batch { moves: List<Move> = [], disturbed: List<Disturbed> = [] }
+type Batch {
+  moves: List<Move> = [],
+  effects: Effects = Effects {},
+  disturbed: List<Disturbed> = [],
+}
+
 type Disturbed { event: u32, level: u32 }
 
 pub fn Times.new(graph: Graph) -> Times {
@@ -69,7 +75,7 @@ pub fn Times.disturb(edit self, graph: Graph, event: EventId) {
 // Revisits the disturbed events, and all that their moves disturb. An event disturbs only higher
 // levels, so none is revisited twice.
 pub fn Times.settle(edit self, graph: Graph) -> Settled {
-  var settled = Settled { moves: [], revisited: 0 }, events = List<u32>()
+  var settled = Settled {}, events = List<u32>()
   while @frontier.take_lowest(edit events) {
     count = events.size.ceil_div(batch_size)
     @batches.grow_to(count, Batch {})
@@ -81,6 +87,7 @@ pub fn Times.settle(edit self, graph: Graph) -> Settled {
       for move in batch.moves { @actual[Int(move.event)] = move.after }
       for next in batch.disturbed { @frontier.add(next.event, next.level) }
       settled.moves.extend(batch.moves)
+      settled.effects.add(batch.effects)
     }
 
     settled.revisited += events.size
@@ -133,6 +140,7 @@ fn place_in_order(graph: Graph, event: u32) -> Int { Int(graph.levels[event]) * 
 fn Batch.revisit(edit self, events: [u32], graph: Graph, actual: [Int]) {
   @moves.clear()
   @disturbed.clear()
+  @effects = Effects {}
   for event in events {
     before = actual[event]
     node = graph.nodes.all[event]
@@ -140,6 +148,7 @@ fn Batch.revisit(edit self, events: [u32], graph: Graph, actual: [Int]) {
     if after == before { continue }
     held_by = holding_link(after, node, graph.nodes, actual)
     @moves.push(Move { event: EventId(event), before, after, held_by })
+    @effects.add_move(event, before, after, graph.nodes)
     graph.nodes.each_follower(event, next => {
       if disturbs(before, after, next, actual[next.event]) {
         @disturbed.push(Disturbed { event: next.event, level: graph.levels[next.event] })

@@ -35,7 +35,15 @@ pub fn Network.apply(edit self, changes: [Change]) -> Update fails Invalid | Dea
   @check(changes)
   first_added = @timetable.links.size
   changed_links = @change_links(changes)
-  for id in changed_links { @note_changed(@link(id)) }
+  var newly_broken = List<LinkId>()
+  for id in changed_links {
+    link = @link(id)
+    if Int(id) < first_added { @tally.count_out(id, link, edit @graph.nodes, @times.actual) }
+    @tally.count_in(id, link, @is_in_force(id), edit @graph.nodes, @times.actual)
+    if link.kind is :connection(_) and not @is_in_force(id) { newly_broken.push(id) }
+    @note_changed(link)
+  }
+
   for change in changes {
     if change is :delay(event, seconds) {
       @graph.nodes.set_report(u32(event), seconds, @ends_a_run[Int(event)])
@@ -43,8 +51,9 @@ pub fn Network.apply(edit self, changes: [Change]) -> Update fails Invalid | Dea
     }
   }
 
-  settled = @times.settle(@graph)
-  @tally.update(settled.moves, changed_links, @timetable, @times.actual)
+  var settled = @times.settle(@graph)
+  settled.effects.broken.extend(newly_broken)
+  @tally.update(settled.effects, @timetable.links, @graph.nodes, @times.actual)
   added = List.filled_by(@timetable.links.size - first_added, i => LinkId(u32(first_added + i)))
   Update {
     moves: take settled.moves,
