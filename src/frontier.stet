@@ -1,30 +1,69 @@
-// The events that an update still has to revisit, lowest level first.
+// The events that still have to be revisited, lowest level first.
 
-// It keeps its lists from one update to the next, so an update costs nothing for the events and
-// levels that it doesn't reach.
-pub type Frontier { is_queued: List<Bool>, by_level: List<List<u32>>, busy_levels: Heap<u32> }
+import hint
 
-pub fn Frontier.new(event_count: Size) -> Frontier {
-  Frontier { is_queued: List.filled(event_count, false), by_level: [], busy_levels: Heap() }
+// Nearly every link spans fewer levels than this.
+const ring_size = 256
+
+// The levels just above the current one share a ring of lists, which stays in the cache. Events
+// that are further up wait in a heap. So it costs nothing for the levels that it doesn't reach.
+pub type Frontier {
+  level: u32 = 0,
+  ring: [List<u32>; ring_size] = [[]; ring_size],
+  in_ring: Size = 0,
+  // Each has its level in the high half, and its event in the low half.
+  further: Heap<u64> = Heap(),
 }
 
-// Does nothing if the event is queued already.
-pub inline fn Frontier.add(edit self, event: u32, level: u32) {
-  if replace(edit @is_queued[event], true) { return }
-  if level >= @by_level.size { @by_level.grow_to(Int(level) + 1, []) }
-  edit events = @by_level[level]
-  if events.is_empty() { @busy_levels.push(level, (a, b) => a < b) }
-  events.push(event)
+pub fn Frontier.new() -> Frontier { Frontier {} }
+
+// While the frontier is being worked through, their levels have to be above the current one.
+pub inline fn Frontier.add(edit self, events: [u32], levels: [u32]) {
+  @in_ring += events.size
+  current = @level
+  for event in events {
+    level = levels[event]
+    if Int(level) - current < ring_size {
+      @ring[level % ring_size].push(event)
+    } else {
+      @add_further(event, level)
+    }
+  }
 }
 
-// Moves the lowest level's events into `events`, or returns false if there are none.
-pub fn Frontier.take_lowest(edit self, edit events: List<u32>) -> Bool {
-  level = @busy_levels.pop((a, b) => a < b) else return false
+fn Frontier.add_further(edit self, event: u32, level: u32) {
+  hint.no_inline()
+  @in_ring -= 1
+  @further.push(u64(level) << 32 | event, (a, b) => a < b)
+}
 
-  // Swapping the lists would pass a wide level's memory on to a narrow one, at every update.
-  events.clear()
-  events.extend(@by_level[level])
-  @by_level[level].clear()
-  for event in events { @is_queued[event] = false }
+// Moves on to the lowest level that has events, or returns false and starts afresh.
+pub inline fn Frontier.advance(edit self) -> Bool {
+  if @in_ring > 0 {
+    var level = @level
+    while @ring[level % ring_size].is_empty() { level += 1 }
+    @level = level
+  } else if @further.peek() is some(lowest) {
+    @level = u32(lowest >> 32)
+  } else {
+    @level = 0
+    return false
+  }
+
+  while @further.peek() is some(next) and u32(next >> 32) - @level < ring_size {
+    @ring[(next >> 32) % ring_size].push(u32.wrap(next))
+    @in_ring += 1
+    _ = @further.pop((a, b) => a < b)
+  }
+
   true
+}
+
+// The current level's events. One that was added twice is there twice.
+pub inline fn Frontier.events(self) -> [u32] { @ring[@level % ring_size] }
+
+// Call this before the next `advance`.
+pub inline fn Frontier.finish_level(edit self) {
+  @in_ring -= @events().size
+  @ring[@level % ring_size].clear()
 }

@@ -49,13 +49,14 @@ pub fn Network.new(take timetable: Timetable) -> Network fails Invalid | Deadloc
   var graph = Graph.new(nodes, timetable.links) catch cycle { fail deadlock_of(cycle, timetable) }
   times = Times.new(graph)
   in_force = List.filled(timetable.links.size, true)
-  tally = Tally.new(timetable, edit graph.nodes, times.actual)
+  tally = Tally.new(timetable, edit graph.nodes, times.board)
   Network { timetable, ends_a_run, in_force, graph, times, tally }
 }
 
 // When an event is now expected. Like the other lookups, it panics if the id isn't this network's.
 pub fn Network.time(self, event: EventId) -> Int {
-  @times.actual[..@timetable.events.size][Int(event)]
+  if Int(event) >= @timetable.events.size { panic("the event is this network's") }
+  @times.board.time(u32(event))
 }
 
 // How many seconds after its scheduled time an event is expected. It's negative for an early

@@ -18,7 +18,7 @@ pub data Arc { event: u32, minimum: Seconds, link: LinkId }
 pub data Follower { event: u32, minimum: Seconds }
 
 // It takes 64 bytes. Slots fill from the first, and an empty one names a placeholder, so a loop can
-// go through them all without a branch.
+// go through them all without a branch. Waits are in the order of their links' ids.
 pub data Node {
   scheduled: ScheduledTime,
   awaited: [u32; slot_count],
@@ -63,11 +63,10 @@ pub fn Nodes.new(count: Size, scheduled: fn(Int) -> ScheduledTime) -> Nodes {
   }
 }
 
-// The placeholders' ids come just after the real events'. Give the first a time that holds nothing
-// back, and the second one that nothing can disturb.
-pub inline fn Nodes.no_awaited(self) -> u32 { u32(@all.size) }
+// The placeholders' ids come just after the real events'.
+inline fn Nodes.no_awaited(self) -> u32 { u32(@all.size) }
 
-pub inline fn Nodes.no_follower(self) -> u32 { u32(@all.size + 1) }
+inline fn Nodes.no_follower(self) -> u32 { u32(@all.size + 1) }
 
 pub inline fn Node.wait(self, slot: Int) -> Arc {
   Arc { event: @awaited[slot], minimum: @wait_minimums[slot], link: @links[slot] }
@@ -86,7 +85,9 @@ pub inline fn Node.floor(self) -> Int {
 
 pub inline fn Nodes.spill_of(self, node: Node) -> read Spill { @spills[node.spill] }
 
-// The same with its spill. A report that spills leaves a 0 in the node.
+pub inline fn Nodes.fetch_spill(self, node: Node) { @spills.prefetch(node.spill) }
+
+// The floor with its spill. A report that spills leaves a 0 in the node.
 pub inline fn Nodes.floor_of(self, node: Node) -> Int { node.floor() + @spill_of(node).report }
 
 pub inline fn Nodes.each_wait(self, event: u32, visit: fn(Arc)) {
@@ -181,9 +182,15 @@ inline fn used_slots(events: [u32; slot_count], placeholder: u32) -> Int {
 }
 
 inline fn Nodes.add_wait(edit self, event: u32, arc: Arc) {
-  slot = used_slots(@all[event].awaited, @no_awaited())
+  var slot = used_slots(@all[event].awaited, @no_awaited())
   if slot < slot_count and arc.minimum <= u16.max_value() {
-    @all[event].set_wait(slot, arc)
+    edit node = @all[event]
+    while slot > 0 and node.links[slot - 1] > arc.link {
+      node.set_wait(slot, node.wait(slot - 1))
+      slot -= 1
+    }
+
+    node.set_wait(slot, arc)
   } else {
     @edit_spill(event, (edit spill) => spill.waits.push(arc))
   }
@@ -198,7 +205,7 @@ inline fn Nodes.add_follower(edit self, event: u32, follower: Follower) {
   }
 }
 
-// The last slot fills the gap, and then a spilled wait moves in if it can.
+// A spilled wait then moves in if it can.
 fn Nodes.remove_wait(edit self, event: u32, arc: Arc) {
   placeholder = @no_awaited()
   edit node = @all[event]
@@ -207,9 +214,8 @@ fn Nodes.remove_wait(edit self, event: u32, arc: Arc) {
     return
   }
 
-  last = used_slots(node.awaited, placeholder) - 1
-  node.set_wait(slot, node.wait(last))
-  node.set_wait(last, Arc { event: placeholder, minimum: 0, link: 0 })
+  for later in slot + 1..slot_count { node.set_wait(later - 1, node.wait(later)) }
+  node.set_wait(slot_count - 1, Arc { event: placeholder, minimum: 0, link: 0 })
   if node.spill != 0 and @edit_spill(event, (edit spill) => spill.waits.pop()) is some(spilled) {
     @add_wait(event, spilled)
   }

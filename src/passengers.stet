@@ -3,6 +3,7 @@
 // A connection that's in force is always caught, so its passengers just count among those of their
 // destination. Only a broken connection has to be looked at when its events move.
 
+import ./board { Board }
 import ./nodes { Nodes }
 import ./timetable { EventId, Link, LinkId, Seconds, Timetable, Transfer }
 
@@ -23,20 +24,15 @@ pub inline fn Effects.add_move(edit self, event: u32, before: Int, after: Int, n
   if node.spill != 0 { @broken.extend(nodes.spill_of(node).broken) }
 }
 
-pub fn Effects.add(edit self, more: Effects) {
-  @arrival_change += more.arrival_change
-  @broken.extend(more.broken)
-}
-
 // Every link starts in force.
-pub fn Tally.new(timetable: Timetable, edit nodes: Nodes, actual: [Int]) -> Tally {
+pub fn Tally.new(timetable: Timetable, edit nodes: Nodes, board: Board) -> Tally {
   var tally = Tally { total: 0 }
   for id, event in timetable.events {
-    if event.kind is :arrival(passengers) { tally.board(u32(id), passengers, edit nodes, actual) }
+    if event.kind is :arrival(passengers) { tally.board(u32(id), passengers, edit nodes, board) }
   }
 
   for id, link in timetable.links {
-    tally.count_in(LinkId(u32(id)), link, true, edit nodes, actual)
+    tally.count_in(LinkId(u32(id)), link, true, edit nodes, board)
   }
 
   tally
@@ -50,11 +46,11 @@ pub inline fn Tally.count_in(
   link: Link,
   is_in_force: Bool,
   edit nodes: Nodes,
-  actual: [Int],
+  board: Board,
 ) {
   :connection(transfer) = link.kind else return
   if is_in_force {
-    @board(u32(transfer.destination), transfer.passengers, edit nodes, actual)
+    @board(u32(transfer.destination), transfer.passengers, edit nodes, board)
   } else {
     @counted[id] = 0
     for event in deciding_events(link, transfer) { nodes.add_broken(u32(event), id) }
@@ -62,27 +58,27 @@ pub inline fn Tally.count_in(
 }
 
 // Undoes `count_in`, and any counting since.
-pub fn Tally.count_out(edit self, id: LinkId, link: Link, edit nodes: Nodes, actual: [Int]) {
+pub fn Tally.count_out(edit self, id: LinkId, link: Link, edit nodes: Nodes, board: Board) {
   :connection(transfer) = link.kind else return
   if @counted.swap_remove(id) is some(seconds) {
     @total -= i128(transfer.passengers) * seconds
     for event in deciding_events(link, transfer) { nodes.remove_broken(u32(event), id) }
   } else {
-    @board(u32(transfer.destination), -Int(transfer.passengers), edit nodes, actual)
+    @board(u32(transfer.destination), -Int(transfer.passengers), edit nodes, board)
   }
 }
 
 // Adds passengers who end their journey at `event`, or takes some away.
-inline fn Tally.board(edit self, event: u32, count: Int, edit nodes: Nodes, actual: [Int]) {
+inline fn Tally.board(edit self, event: u32, count: Int, edit nodes: Nodes, board: Board) {
   nodes.add_passengers(event, count)
-  @total += i128(count) * seconds_late(nodes.all[event].scheduled, actual[event])
+  @total += i128(count) * seconds_late(nodes.all[event].scheduled, board.time(event))
 }
 
 // Catches up with an update. Counting a connection again changes nothing.
-pub fn Tally.update(edit self, effects: Effects, links: [Link], nodes: Nodes, actual: [Int]) {
+pub fn Tally.update(edit self, effects: Effects, links: [Link], nodes: Nodes, board: Board) {
   @total += effects.arrival_change
   for id in effects.broken {
-    loss = loss_at(links[Int(id)], nodes, event => actual[event])
+    loss = loss_at(links[Int(id)], nodes, event => board.time(event))
     @total += @change_for(id, loss)
     @counted[id] = loss.seconds
   }
@@ -129,8 +125,9 @@ fn deciding_events(link: Link, transfer: Transfer) -> [EventId; 3] {
 }
 
 // What a move adds to the delay of those whose journey ends at the event.
-pub inline fn change_in_delay(passengers: Int, scheduled: Int, before: Int, after: Int) -> i128 {
-  i128(passengers) * (seconds_late(scheduled, after) - seconds_late(scheduled, before))
+inline fn change_in_delay(passengers: Int, scheduled: Int, before: Int, after: Int) -> i128 {
+  seconds = max(after, scheduled) - max(before, scheduled)
+  i128(passengers) * seconds
 }
 
 // Only the times decide whether a connection's passengers catch it, so they can still catch one

@@ -49,7 +49,7 @@ fn Network.score(self, connection: LinkId) -> Score {
   moved = @times.moves_without(@graph, connection, @link(connection).to)
   var effects = Effects {}
   for event, time in moved {
-    effects.add_move(event, @times.actual[event], time, @graph.nodes)
+    effects.add_move(event, @times.board.time(event), time, @graph.nodes)
   }
 
   if_broken = @tally.total_without(
@@ -57,7 +57,7 @@ fn Network.score(self, connection: LinkId) -> Score {
     effects,
     @timetable.links,
     @graph.nodes,
-    event => moved.get(event) else @times.actual[event],
+    event => moved.get(event) else @times.board.time(event),
   )
   Score { connection, if_held: @tally.total, if_broken, events_freed: moved.size }
 }

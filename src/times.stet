@@ -3,21 +3,32 @@
 // Threads only read the times of lower levels, and write to their own part of a buffer. How a level
 // is split depends on its size alone, so the number of threads can't affect a result.
 
+part revisits
+
+import ./board { Board, Origin, distant, queued }
 import ./frontier { Frontier }
 import ./graph { Graph }
-import ./nodes { Arc, Follower, Node, Nodes, long_ago, slot_count }
+import ./nodes { Arc, Follower, Node, Nodes, slot_count }
 import ./passengers { Effects }
 import ./rows { Rows }
 import ./timetable { EventId, LinkId, max_count }
 
-// How many events a thread takes at once. A level of no more than this stays on the calling thread.
-const batch_size = 128
+// How many events a thread takes at once.
+const batch_size = 512
+
+// A narrower level takes under a quarter of a millisecond, which is too little to repay waking
+// other threads and sharing its cells with them.
+const wide_level = 8192
+
+// With fewer events than this, a level is too short to fetch nodes ahead of their turn.
+const narrow_level = 32
 
 pub type Times {
-  // Each event's time, and then those of the two placeholders for empty slots.
-  pub readonly actual: List<Int>,
-  frontier: Frontier,
-  batches: List<Batch>,
+  pub readonly board: Board,
+  frontier: Frontier = Frontier.new(),
+  // These are kept for their memory.
+  left: Leftovers = Leftovers {},
+  batches: List<Batch> = [],
 }
 
 // An event whose time changed. `held_by` is the link that now sets its time, or none if its own
@@ -26,20 +37,13 @@ pub data Move { event: EventId, before: Int, after: Int, held_by: LinkId? }
 
 pub data Settled { moves: List<Move> = [], effects: Effects = Effects {}, revisited: Size = 0 }
 
-// What one thread found in its part of a level: what moved, and what that may move in turn.
-type Batch {
-  moves: List<Move> = [],
-  effects: Effects = Effects {},
-  disturbed: List<Disturbed> = [],
-}
-
-type Disturbed { event: u32, level: u32 }
+// What one thread found in its part of a level.
+type Batch { settled: Settled = Settled {}, left: Leftovers = Leftovers {} }
 
 pub fn Times.new(graph: Graph) -> Times {
   nodes = graph.nodes
-  var actual = List.filled(nodes.all.size + 2, 0), settled = List<Int>()
-  actual[nodes.no_awaited()] = long_ago
-  actual[nodes.no_follower()] = Int.max_value()
+  var board = Board.new(nodes.all.size, nodes.all.min_by(node => node.scheduled)?.scheduled else 0)
+  var settled = List<Int>()
   level_count = Int(graph.levels.max() else 0) + 1
   by_level = events_by_level(graph.levels, level_count)
   for level in 0..level_count {
@@ -47,15 +51,14 @@ pub fn Times.new(graph: Graph) -> Times {
     settled.grow_to(events.size, 0)
     settled[..events.size].parallel_chunks(batch_size, (start, edit batch) => {
       for i, edit time in batch {
-        time = time_for(nodes.all[events[start + i]], nodes, other => actual[other])
+        time = time_for(nodes.all[events[start + i]], nodes, other => board.time(other))
       }
     })
 
-    for i, event in events { actual[event] = settled[i] }
+    for i, event in events { board.set_time(event, settled[i]) }
   }
 
-  frontier = Frontier.new(nodes.all.size)
-  Times { actual, frontier, batches: [] }
+  Times { board }
 }
 
 fn events_by_level(levels: [u32], level_count: Size) -> Rows<u32> {
@@ -69,35 +72,104 @@ fn events_by_level(levels: [u32], level_count: Size) -> Rows<u32> {
 // Notes that an event's floor or links have changed. Times are stale until `settle`, and levels
 // mustn't change before then.
 pub fn Times.disturb(edit self, graph: Graph, event: EventId) {
-  @frontier.add(u32(event), graph.levels[Int(event)])
+  if @board.mark_queued(u32(event)) { @frontier.add([u32(event)], graph.levels) }
 }
 
 // Revisits the disturbed events, and all that their moves disturb. An event disturbs only higher
 // levels, so none is revisited twice.
 pub fn Times.settle(edit self, graph: Graph) -> Settled {
-  var settled = Settled {}, events = List<u32>()
-  while @frontier.take_lowest(edit events) {
-    count = events.size.ceil_div(batch_size)
-    @batches.grow_to(count, Batch {})
-    @batches[..count].parallel_each((k, edit batch) => {
-      batch.revisit(events.chunk_up_to(k, batch_size), graph, @actual)
-    })
-
-    for batch in @batches[..count] {
-      for move in batch.moves { @actual[Int(move.event)] = move.after }
-      for next in batch.disturbed { @frontier.add(next.event, next.level) }
-      settled.moves.extend(batch.moves)
-      settled.effects.add(batch.effects)
+  var settled = Settled {}
+  while @frontier.advance() {
+    events = @frontier.events()
+    settled.revisited += events.size
+    if events.size < wide_level {
+      revisit_in_place(events, graph, @board.origin, edit @board.cells, edit settled, edit @left)
+    } else {
+      revisit_on_threads(events, graph, edit @board, edit @batches, edit settled, edit @left)
     }
 
-    settled.revisited += events.size
+    @frontier.finish_level()
+    disturbed = @left.disturbed[..@left.disturbed_count]
+    if disturbed.size < narrow_level {
+      // The nodes just after one are mostly its train's, and so are next.
+      for event in disturbed {
+        graph.nodes.all.prefetch(event)
+        graph.nodes.all.prefetch(event + 2)
+      }
+    }
+
+    @frontier.add(disturbed, graph.levels)
+    while @left.set_aside.pop() is some(event) { @revisit(event, graph, edit settled) }
   }
 
   settled
 }
 
+// Has the effect of `revisit_in_place`.
+fn revisit_on_threads(
+  events: [u32],
+  graph: Graph,
+  edit board: Board,
+  edit batches: List<Batch>,
+  edit settled: Settled,
+  edit left: Leftovers,
+) {
+  batch_count = events.size.ceil_div(batch_size)
+  batches.grow_to(batch_count, Batch {})
+  batches[..batch_count].parallel_each((k, edit batch) => {
+    part = events.chunk_up_to(k, batch_size)
+    revisit_read_only(part, graph, board.origin, board.cells, edit batch.settled, edit batch.left)
+  })
+
+  for event in events { board.cells[event] &= ~queued }
+  left.disturbed.grow_to(slot_count * events.size, 0)
+  var count = 0
+  for edit batch in batches[..batch_count] {
+    for move in batch.settled.moves { board.set_time(u32(move.event), move.after) }
+    for event in batch.left.disturbed[..batch.left.disturbed_count] {
+      graph.levels.prefetch(event)
+      left.disturbed[count] = event
+      count += Int(board.mark_queued(event))
+    }
+
+    settled.moves.extend(batch.settled.moves)
+    batch.settled.moves.clear()
+    settled.effects.arrival_change += replace(edit batch.settled.effects.arrival_change, 0)
+    left.set_aside.append(batch.left.set_aside.take())
+  }
+
+  left.disturbed_count = count
+}
+
+// Revisits any event, by the general rule.
+fn Times.revisit(edit self, event: u32, graph: Graph, edit settled: Settled) {
+  node = graph.nodes.all[event]
+  before = @board.time(event)
+  after = time_for(node, graph.nodes, other => @board.time(other))
+  @board.set_time(event, after)
+  if after == before { return }
+  id = EventId(event)
+  settled.moves.push(Move { event: id, before, after, held_by: @held_by(graph, id) })
+  settled.effects.add_move(event, before, after, graph.nodes)
+  graph.nodes.each_follower(event, next => {
+    if disturbs(before, after, next, @board.time(next.event)) {
+      @disturb(graph, EventId(next.event))
+    }
+  })
+}
+
+// The link that holds an event at its time. In a tie the floor wins, and then the lowest id, since
+// the order of the arcs depends on the updates that came before.
 pub fn Times.held_by(self, graph: Graph, id: EventId) -> LinkId? {
-  holding_link(@actual[Int(id)], graph.nodes.all[Int(id)], graph.nodes, @actual)
+  event = u32(id)
+  time = @board.time(event)
+  if time == graph.nodes.floor_of(graph.nodes.all[event]) { return none }
+  var holder: LinkId? = none
+  graph.nodes.each_wait(event, arc => {
+    if @board.time(arc.event) + arc.minimum == time { holder = min(arc.link, holder else arc.link) }
+  })
+
+  holder
 }
 
 // The new time of each event that would move if a link, which leads to `to`, were dropped and left
@@ -115,17 +187,17 @@ pub fn Times.moves_without(self, graph: Graph, link: LinkId, to: EventId) -> Map
     if replace(edit last, place) == place { continue }
     event = u32(place % max_count)
     node = graph.nodes.all[event]
-    before = @actual[event]
+    before = @board.time(event)
     after = if event == u32(to) {
-      earliest(graph.nodes.floor_of(node), other_waits, other => @actual[other])
+      earliest(graph.nodes.floor_of(node), other_waits, other => @board.time(other))
     } else {
-      time_for(node, graph.nodes, other => moved.get(other) else @actual[other])
+      time_for(node, graph.nodes, other => moved.get(other) else @board.time(other))
     }
 
     if after == before { continue }
     moved[event] = after
     graph.nodes.each_follower(event, next => {
-      if disturbs(before, after, next, @actual[next.event]) {
+      if disturbs(before, after, next, @board.time(next.event)) {
         queue.push(place_in_order(graph, next.event), (a, b) => a < b)
       }
     })
@@ -136,26 +208,6 @@ pub fn Times.moves_without(self, graph: Graph, link: LinkId, to: EventId) -> Map
 
 // One number that sorts by level, and then by event.
 fn place_in_order(graph: Graph, event: u32) -> Int { Int(graph.levels[event]) * max_count + event }
-
-fn Batch.revisit(edit self, events: [u32], graph: Graph, actual: [Int]) {
-  @moves.clear()
-  @disturbed.clear()
-  @effects = Effects {}
-  for event in events {
-    before = actual[event]
-    node = graph.nodes.all[event]
-    after = time_for(node, graph.nodes, other => actual[other])
-    if after == before { continue }
-    held_by = holding_link(after, node, graph.nodes, actual)
-    @moves.push(Move { event: EventId(event), before, after, held_by })
-    @effects.add_move(event, before, after, graph.nodes)
-    graph.nodes.each_follower(event, next => {
-      if disturbs(before, after, next, actual[next.event]) {
-        @disturbed.push(Disturbed { event: next.event, level: graph.levels[next.event] })
-      }
-    })
-  }
-}
 
 // Whether a move matters to a follower that's at `time` so far. It does if it
 // pushes that event later, or if it was what held the event there.
@@ -178,18 +230,4 @@ fn earliest(floor: Int, waits: [Arc], time_of: pure fn(u32) -> Int) -> Int {
   var time = floor
   for arc in waits { time = max(time, time_of(arc.event) + arc.minimum) }
   time
-}
-
-// The link that holds an event at `time`. In a tie the floor wins, and then the lowest id, since
-// the order of the arcs depends on the updates that came before.
-fn holding_link(time: Int, node: Node, nodes: Nodes, actual: [Int]) -> LinkId? {
-  if time == nodes.floor_of(node) { return none }
-  var holder: LinkId? = none
-  for waits in [node.waits()[..], nodes.spill_of(node).waits[..]] {
-    for arc in waits {
-      if actual[arc.event] + arc.minimum == time { holder = min(arc.link, holder else arc.link) }
-    }
-  }
-
-  holder
 }

@@ -38,12 +38,12 @@ pub fn Network.apply(edit self, changes: [Change]) -> Update fails Invalid | Dea
   var newly_broken = List<LinkId>()
   for id in changed_links {
     link = @link(id)
-    if Int(id) < first_added { @tally.count_out(id, link, edit @graph.nodes, @times.actual) }
-    @tally.count_in(id, link, @is_in_force(id), edit @graph.nodes, @times.actual)
+    if Int(id) < first_added { @tally.count_out(id, link, edit @graph.nodes, @times.board) }
+    @tally.count_in(id, link, @is_in_force(id), edit @graph.nodes, @times.board)
     if link.kind is :connection(_) and not @is_in_force(id) { newly_broken.push(id) }
-    @note_changed(link)
   }
 
+  for id in changed_links { @note_changed(@link(id)) }
   for change in changes {
     if change is :delay(event, seconds) {
       @graph.nodes.set_report(u32(event), seconds, @ends_a_run[Int(event)])
@@ -53,7 +53,7 @@ pub fn Network.apply(edit self, changes: [Change]) -> Update fails Invalid | Dea
 
   var settled = @times.settle(@graph)
   settled.effects.broken.extend(newly_broken)
-  @tally.update(settled.effects, @timetable.links, @graph.nodes, @times.actual)
+  @tally.update(settled.effects, @timetable.links, @graph.nodes, @times.board)
   added = List.filled_by(@timetable.links.size - first_added, i => LinkId(u32(first_added + i)))
   Update {
     moves: take settled.moves,

@@ -1,6 +1,6 @@
 // Runs random updates through both the package and the model, and checks every rule after each.
 
-import knockon { Change, Deadlock, EventId, LinkId, Network, Score, Update }
+import knockon { Change, Deadlock, EventId, LinkId, Network, Score, Timetable, Update }
 import random
 import ./model { Model }
 import ./worlds { random_link, random_timetable, units }
@@ -143,6 +143,18 @@ test "updates match a full recomputation" (seed: u64) {
   var rng = random.new(seed)
   unit = each(units)
   timetable = random_timetable(edit rng, each(2, 6, 20), unit)
+  expect_updates_to_match(edit rng, timetable, unit)
+}
+
+// Times within 2^30 seconds of the first are kept in 32 bits, and those within 2^16 of that limit
+// leave the fast path. These updates move events back and forth across each line.
+test "so do updates that are 34 years after the first event" (seed: u64) {
+  var rng = random.new(seed), timetable = random_timetable(edit rng, 6, 1)
+  _ = timetable.add_departure("first", "here", 10 - (1 << 30) + each(0, 1 << 16))
+  expect_updates_to_match(edit rng, timetable, 1)
+}
+
+fn expect_updates_to_match(edit rng: random.Rng, timetable: Timetable, unit: Int) {
   var network = Network.new(timetable), model = Model.new(timetable)
   for _ in 0..20 {
     var changes = List<Change>(), changed = copy model

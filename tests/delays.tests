@@ -46,13 +46,13 @@ test "a report for an unknown event refuses the whole update" {
 test "a level of many batches is settled whole" {
   var timetable = Timetable {}
   first = timetable.add_departure("first", "Aston", 0)
-  for i in 0..1000 {
+  for i in 0..10_000 {
     next = timetable.add_departure("train {i}", "Aston", 0)
     timetable.add_link(:clearing, first, next, u32(i))
   }
 
   var network = Network.new(timetable)
-  for i in 0..1000 { expect network.time(EventId(u32(i + 1))) == i }
-  expect network.apply([:delay(first, 7)]).moves.size == 1001
-  for i in 0..1000 { expect network.time(EventId(u32(i + 1))) == i + 7 }
+  for i in 0..10_000 { expect network.time(EventId(u32(i + 1))) == i }
+  expect network.apply([:delay(first, 7)]).moves.size == 10_001
+  for i in 0..10_000 { expect network.time(EventId(u32(i + 1))) == i + 7 }
 }

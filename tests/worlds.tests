@@ -108,3 +108,19 @@ pub fn random_link(edit rng: random.Rng, pair_count: Size, unit: Int) -> Link {
 
   Link { from: EventId(u32(from)), to: EventId(u32(to)), minimum: u32(rng.below(4) * unit), kind }
 }
+
+// The copies come one after another, and have no links between them.
+pub fn copies_of(one: Timetable, count: Size) -> Timetable {
+  var all = Timetable {}
+  for _ in 0..count {
+    first = EventId(u32(all.events.size))
+    all.events.extend(one.events)
+    for link in one.links {
+      var moved = Link { ..link, from: link.from + first, to: link.to + first }
+      if edit moved.kind is :connection(transfer) { transfer.destination += first }
+      all.links.push(moved)
+    }
+  }
+
+  all
+}

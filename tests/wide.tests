@@ -1,0 +1,43 @@
+// Only a very wide level is split among threads. So this runs thousands of copies of a small
+// timetable side by side, and each has to behave as it does alone.
+
+import knockon { Change, EventId, LinkId, Move, Network, Timetable }
+import random
+import ./worlds { copies_of, random_timetable }
+
+const copy_count = 8200
+
+fn in_copy(move: Move, number: Int, one: Timetable) -> Move {
+  Move {
+    ..move,
+    event: EventId(u32(Int(move.event) + number * one.events.size)),
+    held_by: move.held_by.map(id => LinkId(u32(Int(id) + number * one.links.size))),
+  }
+}
+
+test "a level that's split among threads is settled as a narrow one is" {
+  set_time_limit(120s)
+  var rng = random.new(each(1, 2, 3))
+  unit = each(1, 22_000)
+  one = random_timetable(edit rng, 4, unit)
+  var alone = Network.new(one), together = Network.new(copies_of(one, copy_count))
+  for _ in 0..4 {
+    delays = List.filled_by(3, _ => (rng.below(one.events.size), u32(rng.below(3) * 7 * unit)))
+    expected = alone.apply(delays.map(((event, seconds)) => :delay(EventId(u32(event)), seconds)))
+    var changes = List<Change>(), moves = List<Move>()
+    for number in 0..copy_count {
+      for (event, seconds) in delays {
+        changes.push(:delay(EventId(u32(event + number * one.events.size)), seconds))
+      }
+
+      for move in expected.moves { moves.push(in_copy(move, number, one)) }
+    }
+
+    var update = together.apply(changes)
+    update.moves.sort_by_int(move => Int(move.event))
+    moves.sort_by_int(move => Int(move.event))
+    expect update.moves == moves
+    expect update.revisited == copy_count * expected.revisited
+    expect update.passenger_delay == copy_count * expected.passenger_delay
+  }
+}
