@@ -5,8 +5,8 @@ part causes, scores, updates
 import parallel
 import ./graph { Cycle, Graph }
 import ./nodes { Nodes }
-import ./passengers { Effects, Tally }
-import ./times { Move, Times }
+import ./passengers { Tally }
+import ./times { Move, Times, Trial }
 import ./timetable { Event, EventId, Invalid, Link, LinkId, Seconds, Timetable, max_count }
 
 pub type Network {

@@ -13,12 +13,28 @@ const plain_limit = distant - (1 << 16)
 // How many events ahead a node is fetched. The cells that it names are fetched at half of this.
 const lookahead = 24
 
+// With fewer events than this, a level is too short to fetch nodes ahead of their turn.
+const narrow_level = 32
+
 // What's left to do after a pass through some of a level's events.
 type Leftovers {
   // The first `disturbed_count` are the events that the moves disturb. The rest is spare room.
   disturbed: List<u32> = [],
   disturbed_count: Size = 0,
   set_aside: List<u32> = [],
+}
+
+inline fn Leftovers.queue_disturbed(self, edit frontier: Frontier, graph: Graph) {
+  events = @disturbed[..@disturbed_count]
+  if events.size < narrow_level {
+    // The nodes just after one are mostly its train's, and so come next.
+    for event in events {
+      graph.nodes.all.prefetch(event)
+      graph.nodes.all.prefetch(event + 2)
+    }
+  }
+
+  frontier.add(events, graph.levels)
 }
 
 // A plain event's time before and after it's revisited, in seconds from the origin.
@@ -44,7 +60,7 @@ fn revisit_in_place(
   for i, event in events {
     fetch_ahead(i, events, nodes, cells, levels)
     node = nodes[event]
-    outcome = plain_outcome(event, nodes, cells, origin) else {
+    outcome = plain_outcome(event, nodes, origin, other => cells[other]) else {
       left.set_aside.push(event)
       graph.nodes.fetch_spill(node)
       continue
@@ -88,7 +104,7 @@ fn revisit_read_only(
   for i, event in events {
     fetch_ahead(i, events, nodes, cells, [])
     node = nodes[event]
-    outcome = plain_outcome(event, nodes, cells, origin) else {
+    outcome = plain_outcome(event, nodes, origin, other => cells[other]) else {
       left.set_aside.push(event)
       continue
     }
@@ -108,23 +124,28 @@ fn revisit_read_only(
 }
 
 // It's none if the event isn't plain.
-inline fn plain_outcome(event: u32, nodes: [Node], cells: [u32], origin: Origin) -> Outcome? {
+inline fn plain_outcome(
+  event: u32,
+  nodes: [Node],
+  origin: Origin,
+  cell_of: fn(u32) -> u32,
+) -> Outcome? {
   node = nodes[event]
   if node.spill != 0 { return none }
 
   // In a tie the floor wins, and then the lowest id, which is in the first slot.
-  var latest = Int(cells[node.awaited[0]]) + node.wait_minimums[0], holder = node.links[0]
+  var latest = Int(cell_of(node.awaited[0])) + node.wait_minimums[0], holder = node.links[0]
   for slot in 1..slot_count {
     arc = node.wait(slot)
     if slot == slot_count - 1 and arc.event == nodes.size { break }
-    allowed = Int(cells[arc.event]) + arc.minimum
+    allowed = Int(cell_of(arc.event)) + arc.minimum
     holder = if allowed > latest { arc.link } else { holder }
     latest = max(latest, allowed)
   }
 
   floor = node.floor() - origin
   after = max(latest, floor)
-  before = cells[event] & ~queued
+  before = cell_of(event) & ~queued
   if max(after, before) > plain_limit { return none }
   Outcome { before, after: u32(after), held_by: if latest > floor { holder } else { none } }
 }

@@ -2,6 +2,9 @@
 
 part of network
 
+// How many connections a thread takes at once.
+const scores_per_batch = 128
+
 pub data Score {
   connection: LinkId,
   // The whole network's passenger delay either way, in passenger-seconds.
@@ -21,7 +24,13 @@ pub fn Network.score_break(self, connection: LinkId) -> Score fails Invalid {
     fail Invalid.not_a_held_connection(connection)
   }
 
-  @score(connection)
+  if not @keeps_waiting(link) {
+    total = @tally.total
+    return Score { connection, if_held: total, if_broken: total, events_freed: 0 }
+  }
+
+  var trial = Trial.new(@times.board)
+  @score(connection, edit trial)
 }
 
 // Scores each connection that's keeping a train waiting, on all cores, and puts the greatest saving
@@ -34,7 +43,12 @@ pub fn Network.rank_breaks(self) -> List<Score> {
     }
   }
 
-  var scores = parallel.map(holding, connection => @score(connection))
+  batches = parallel.filled_by(holding.size.ceil_div(scores_per_batch), k => {
+    var trial = Trial.new(@times.board)
+    holding.chunk_up_to(k, scores_per_batch).map(connection => @score(connection, edit trial))
+  })
+
+  var scores = batches.flatten()
   scores.retain(score => score.events_freed > 0)
   scores.sort_with((a, b) => a.saving() > b.saving())
   scores
@@ -45,19 +59,16 @@ fn Network.keeps_waiting(self, link: Link) -> Bool {
   @time(link.from) + link.minimum == @time(link.to)
 }
 
-fn Network.score(self, connection: LinkId) -> Score {
-  moved = @times.moves_without(@graph, connection, @link(connection).to)
-  var effects = Effects {}
-  for event, time in moved {
-    effects.add_move(event, @times.board.time(event), time, @graph.nodes)
-  }
-
+fn Network.score(self, connection: LinkId, edit trial: Trial) -> Score {
+  link = @link(connection)
+  trial.run(connection, u32(link.to), @graph, @times.board)
   if_broken = @tally.total_without(
-    @link(connection),
-    effects,
+    link,
+    trial.effects,
     @timetable.links,
     @graph.nodes,
-    event => moved.get(event) else @times.board.time(event),
+    event => trial.time(event, @times.board),
   )
-  Score { connection, if_held: @tally.total, if_broken, events_freed: moved.size }
+
+  Score { connection, if_held: @tally.total, if_broken, events_freed: trial.freed_count }
 }

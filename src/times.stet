@@ -3,7 +3,7 @@
 // Threads only read the times of lower levels, and write to their own part of a buffer. How a level
 // is split depends on its size alone, so the number of threads can't affect a result.
 
-part revisits
+part revisits, trials
 
 import ./board { Board, Origin, distant, queued }
 import ./frontier { Frontier }
@@ -11,7 +11,7 @@ import ./graph { Graph }
 import ./nodes { Arc, Follower, Node, Nodes, slot_count }
 import ./passengers { Effects }
 import ./rows { Rows }
-import ./timetable { EventId, LinkId, max_count }
+import ./timetable { EventId, LinkId }
 
 // How many events a thread takes at once.
 const batch_size = 512
@@ -19,9 +19,6 @@ const batch_size = 512
 // A narrower level takes under a quarter of a millisecond, which is too little to repay waking
 // other threads and sharing its cells with them.
 const wide_level = 8192
-
-// With fewer events than this, a level is too short to fetch nodes ahead of their turn.
-const narrow_level = 32
 
 pub type Times {
   pub readonly board: Board,
@@ -89,16 +86,7 @@ pub fn Times.settle(edit self, graph: Graph) -> Settled {
     }
 
     @frontier.finish_level()
-    disturbed = @left.disturbed[..@left.disturbed_count]
-    if disturbed.size < narrow_level {
-      // The nodes just after one are mostly its train's, and so are next.
-      for event in disturbed {
-        graph.nodes.all.prefetch(event)
-        graph.nodes.all.prefetch(event + 2)
-      }
-    }
-
-    @frontier.add(disturbed, graph.levels)
+    @left.queue_disturbed(edit @frontier, graph)
     while @left.set_aside.pop() is some(event) { @revisit(event, graph, edit settled) }
   }
 
@@ -171,43 +159,6 @@ pub fn Times.held_by(self, graph: Graph, id: EventId) -> LinkId? {
 
   holder
 }
-
-// The new time of each event that would move if a link, which leads to `to`, were dropped and left
-// the floors as they are. It keeps its state in its own small tables, so that many can run at once.
-pub fn Times.moves_without(self, graph: Graph, link: LinkId, to: EventId) -> Map<u32, Int> {
-  var moved = Map<u32, Int>(), queue = Heap<Int>(), last = -1
-  var other_waits = List<Arc>()
-  graph.nodes.each_wait(u32(to), arc => {
-    if arc.link != link { other_waits.push(arc) }
-  })
-
-  queue.push(place_in_order(graph, u32(to)), (a, b) => a < b)
-  while queue.pop((a, b) => a < b) is some(place) {
-    // An event that was queued twice comes out twice in a row.
-    if replace(edit last, place) == place { continue }
-    event = u32(place % max_count)
-    node = graph.nodes.all[event]
-    before = @board.time(event)
-    after = if event == u32(to) {
-      earliest(graph.nodes.floor_of(node), other_waits, other => @board.time(other))
-    } else {
-      time_for(node, graph.nodes, other => moved.get(other) else @board.time(other))
-    }
-
-    if after == before { continue }
-    moved[event] = after
-    graph.nodes.each_follower(event, next => {
-      if disturbs(before, after, next, @board.time(next.event)) {
-        queue.push(place_in_order(graph, next.event), (a, b) => a < b)
-      }
-    })
-  }
-
-  moved
-}
-
-// One number that sorts by level, and then by event.
-fn place_in_order(graph: Graph, event: u32) -> Int { Int(graph.levels[event]) * max_count + event }
 
 // Whether a move matters to a follower that's at `time` so far. It does if it
 // pushes that event later, or if it was what held the event there.
