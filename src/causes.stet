@@ -25,7 +25,7 @@ pub fn Network.explain(self, event: EventId) -> List<Step> {
     if edit steps.last() is some(later) { later.added -= delay }
     steps.push(Step { event: current, delay, added: delay, held_by })
     id = held_by else break
-    current = @link(id).from
+    current = EventId(@links.span(id).from)
   }
 
   steps.reverse()

@@ -1,8 +1,9 @@
 // Who waits for whom. Every event has a level, and waits only for events on lower levels. So the
 // events of one level are independent, and a cycle is exactly what makes levels impossible.
 
+import ./links { Links }
 import ./nodes { Nodes }
-import ./timetable { Link, LinkId }
+import ./timetable { LinkId }
 
 // Only every fourth level is used at first. Events that a new link raises then fit into the gaps,
 // and the raise dies out. With no gaps, it would run on to the end of the day.
@@ -19,34 +20,37 @@ pub type Graph {
 pub data Cycle { links: List<LinkId> }
 
 // `nodes` has no links yet.
-pub fn Graph.new(take nodes: Nodes, links: [Link]) -> Graph fails Cycle {
+pub fn Graph.new(take nodes: Nodes, links: Links) -> Graph fails Cycle {
   var graph = Graph { levels: List.filled(nodes.all.size, 0), nodes }
-  for id, link in links { graph.nodes.link(LinkId(u32(id)), link) }
+  for at in 0..links.count() {
+    graph.nodes.link(LinkId(u32(at)), links.span(LinkId(u32(at))))
+  }
+
   graph.assign_levels()
   graph
 }
 
 // Removing a link leaves the levels valid, if higher than they need be.
-pub fn Graph.disconnect(edit self, id: LinkId, link: Link) { @nodes.unlink(id, link) }
+pub fn Graph.disconnect(edit self, id: LinkId, links: Links) { @nodes.unlink(id, links.span(id)) }
 
 // Adds these of `links`, or fails and adds none.
 //
 // Raising events one link at a time is quick, but levels only creep up that way, and a long series
 // of links can raise the same events again and again. So once that has cost as much as assigning
 // all the levels afresh, we do that instead.
-pub fn Graph.connect(edit self, ids: [LinkId], links: [Link]) fails Cycle {
+pub fn Graph.connect(edit self, ids: [LinkId], links: Links) fails Cycle {
   var added = 0
   {
     for id in ids {
-      link = links[Int(id)]
+      link = links.span(id)
       @nodes.link(id, link)
       added += 1
-      if @raise_count <= @levels.size { @raise_above(u32(link.from), u32(link.to)) }
+      if @raise_count <= @levels.size { @raise_above(link.from, link.to) }
     }
 
     if @raise_count > @levels.size { @assign_levels() }
   } catch cycle {
-    for id in ids[..added] { @disconnect(id, links[Int(id)]) }
+    for id in ids[..added] { @disconnect(id, links) }
     fail cycle
   }
 }

@@ -1,4 +1,4 @@
-import ./timetable { EventId }
+import ./timetable { EventId, Link }
 
 const event_count = 7
 
@@ -10,7 +10,9 @@ fn link_of(from: u32, to: u32) -> Link {
 
 fn links_of(pairs: [(u32, u32)]) -> List<Link> { pairs.map(((from, to)) => link_of(from, to)) }
 
-fn graph_of(count: Size, links: [Link]) -> Graph { Graph.new(Nodes.new(count, _ => 0), links) }
+fn graph_of(count: Size, links: [Link]) -> Graph {
+  Graph.new(Nodes.new(count, _ => 0), Links.of(links))
+}
 
 fn Graph.expect_levels_rise_along(self, links: [Link]) {
   for link in links { expect @levels[Int(link.from)] < @levels[Int(link.to)] }
@@ -51,7 +53,7 @@ test "any links get either levels or a cycle" (pairs: List<(Node, Node)>) {
 test "a new link raises only the events that it has to" {
   links = links_of([(0, 1), (2, 3), (4, 5), (5, 6), (6, 7), (3, 7), (1, 2)])
   var graph = graph_of(8, links[..6])
-  graph.connect([6], links)
+  graph.connect([6], Links.of(links))
   expect graph.levels == [0, 4, 5, 6, 0, 4, 8, 12]
 }
 
@@ -60,7 +62,7 @@ test "an event that's raised by two paths ends up above both" {
   chain = links_of([(0, 1), (1, 2), (2, 3), (3, 4)])
   links = chain + links_of([(5, 6), (6, 7), (7, 9), (5, 8), (2, 8), (8, 9), (4, 5)])
   var graph = graph_of(10, links[..10])
-  graph.connect([10], links)
+  graph.connect([10], Links.of(links))
   expect graph.levels[5..] == [17, 18, 19, 18, 20]
 }
 
@@ -68,8 +70,8 @@ test "swapping two events over and over doesn't make the levels grow without end
   links = links_of([(0, 1), (1, 0)])
   var graph = graph_of(2, links[..1])
   for turn in 0..100 {
-    graph.disconnect(LinkId(u32(turn % 2)), links[turn % 2])
-    graph.connect([LinkId(u32(1 - turn % 2))], links)
+    graph.disconnect(LinkId(u32(turn % 2)), Links.of(links))
+    graph.connect([LinkId(u32(1 - turn % 2))], Links.of(links))
     expect graph.levels.all(level => level <= level_spacing + 2)
   }
 }
@@ -78,7 +80,7 @@ test "a long chain that's linked from its far end takes linear time" {
   size = 20_000
   links = List.filled_by(size - 1, i => link_of(u32(size - 2 - i), u32(size - 1 - i)))
   var graph = graph_of(size, [])
-  graph.connect(List.filled_by(links.size, id => LinkId(u32(id))), links)
+  graph.connect(List.filled_by(links.size, id => LinkId(u32(id))), Links.of(links))
   graph.expect_levels_rise_along(links)
 }
 
@@ -92,7 +94,7 @@ test "links that come and go leave either levels or a cycle" (steps: List<Step>)
         ids = List.filled_by(pairs.size, i => LinkId(u32(links.size + i)))
         links.append(pairs.map(((from, to)) => link_of(from, to)))
         {
-          graph.connect(ids, links)
+          graph.connect(ids, Links.of(links))
           connected.extend(ids)
         } catch cycle {
           cycle.expect_closed_in(links)
@@ -102,7 +104,7 @@ test "links that come and go leave either levels or a cycle" (steps: List<Step>)
       :disconnect(choice) => {
         if connected.is_empty() { continue }
         id = connected.remove(Int(choice) % connected.size)
-        graph.disconnect(id, links[Int(id)])
+        graph.disconnect(id, Links.of(links))
       }
     }
 

@@ -4,18 +4,20 @@ part causes, scores, updates
 
 import parallel
 import ./graph { Cycle, Graph }
+import ./links { Links, Span }
 import ./nodes { Nodes }
 import ./passengers { Tally }
 import ./times { Move, Times, Trial }
-import ./timetable { Event, EventId, Invalid, Link, LinkId, Seconds, Timetable, max_count }
+import ./timetable {
+  Event, EventId, Invalid, Link, LinkId, Seconds, Timetable, check_event, check_link, max_count,
+}
 
 pub type Network {
-  timetable: Timetable,
+  events: List<Event>,
+  links: Links,
   // For each event, whether a run that's in force leads to it. Only the end of a run may be early,
   // since any other arrival is of a train from outside the timetable.
   ends_a_run: List<Bool>,
-  // For each link, whether it's in the graph. A dropped link keeps its place in the timetable.
-  in_force: List<Bool>,
   graph: Graph,
   times: Times,
   tally: Tally,
@@ -38,24 +40,29 @@ Deadlock is Shown {
 // Works out the time of every event, with no delays reported yet.
 pub fn Network.new(take timetable: Timetable) -> Network fails Invalid | Deadlock {
   timetable.check()
-  var nodes = Nodes.new(timetable.events.size, event => timetable.events[event].scheduled)
-  var ends_a_run = List.filled(timetable.events.size, false)
-  for link in timetable.links {
-    if link.kind is not :run { continue }
-    ends_a_run[Int(link.to)] = true
-    nodes.set_report(u32(link.to), 0, ends_a_run: true)
+  links = Links.of(timetable.links)
+
+  // This frees their memory before the nodes need it.
+  timetable.links = []
+  events = take timetable.events
+  var nodes = Nodes.new(events.size, event => events[event].scheduled)
+  var ends_a_run = List.filled(events.size, false)
+  for at in 0..links.count() {
+    id = LinkId(u32(at))
+    if not links.is_run(id) { continue }
+    ends_a_run[links.span(id).to] = true
+    nodes.set_report(links.span(id).to, 0, ends_a_run: true)
   }
 
-  var graph = Graph.new(nodes, timetable.links) catch cycle { fail deadlock_of(cycle, timetable) }
+  var graph = Graph.new(nodes, links) catch cycle { fail deadlock_of(cycle, events, links) }
   times = Times.new(graph)
-  in_force = List.filled(timetable.links.size, true)
-  tally = Tally.new(timetable, edit graph.nodes, times.board)
-  Network { timetable, ends_a_run, in_force, graph, times, tally }
+  tally = Tally.new(events, links, edit graph.nodes, times.board)
+  Network { events, links, ends_a_run, graph, times, tally }
 }
 
 // When an event is now expected. Like the other lookups, it panics if the id isn't this network's.
 pub fn Network.time(self, event: EventId) -> Int {
-  if Int(event) >= @timetable.events.size { panic("the event is this network's") }
+  if Int(event) >= @events.size { panic("the event is this network's") }
   @times.board.time(u32(event))
 }
 
@@ -66,19 +73,19 @@ pub fn Network.delay(self, event: EventId) -> Int { @time(event) - @event(event)
 // The seconds that each passenger is late at the end of their journey, added up.
 pub fn Network.passenger_delay(self) -> i128 { @tally.total }
 
-pub fn Network.event(self, id: EventId) -> read Event { @timetable.events[Int(id)] }
+pub fn Network.event(self, id: EventId) -> read Event { @events[Int(id)] }
 
-pub fn Network.link(self, id: LinkId) -> Link { @timetable.links[Int(id)] }
+pub fn Network.link(self, id: LinkId) -> Link { @links.get(id) }
 
 // False if the link has been dropped, as a broken connection has.
-pub fn Network.is_in_force(self, id: LinkId) -> Bool { @in_force[Int(id)] }
+pub fn Network.is_in_force(self, id: LinkId) -> Bool { @links.is_in_force(id) }
 
-fn deadlock_of(cycle: Cycle, timetable: Timetable) -> Deadlock {
+fn deadlock_of(cycle: Cycle, events: [Event], links: Links) -> Deadlock {
   Deadlock {
     cycle: cycle.links.map(id => {
-      link = timetable.links[Int(id)]
-      awaited = timetable.events[Int(link.from)]
-      Wait { id, link, awaited, waiting: timetable.events[Int(link.to)] }
+      link = links.get(id)
+      awaited = events[Int(link.from)]
+      Wait { id, link, awaited, waiting: events[Int(link.to)] }
     }),
   }
 }

@@ -3,7 +3,8 @@
 // Waiting for memory is most of an update's time. So a node has room for what nearly every event
 // has, and an event with more links, or larger numbers, keeps the rest in a Spill.
 
-import ./timetable { Link, LinkId, ScheduledTime, Seconds }
+import ./links { Span }
+import ./timetable { LinkId, ScheduledTime, Seconds }
 
 // How many links in each direction fit in a node.
 pub const slot_count = 3
@@ -155,15 +156,15 @@ pub fn Nodes.remove_broken(edit self, event: u32, connection: LinkId) {
   @edit_spill(event, (edit spill) => remove_from(edit spill.broken, connection))
 }
 
-pub fn Nodes.link(edit self, id: LinkId, link: Link) {
-  @add_wait(u32(link.to), Arc { event: u32(link.from), minimum: link.minimum, link: id })
-  @add_follower(u32(link.from), Follower { event: u32(link.to), minimum: link.minimum })
+pub fn Nodes.link(edit self, id: LinkId, link: Span) {
+  @add_wait(link.to, Arc { event: link.from, minimum: link.minimum, link: id })
+  @add_follower(link.from, Follower { event: link.to, minimum: link.minimum })
 }
 
 // The link has to be there, with the same minimum.
-pub fn Nodes.unlink(edit self, id: LinkId, link: Link) {
-  @remove_wait(u32(link.to), Arc { event: u32(link.from), minimum: link.minimum, link: id })
-  @remove_follower(u32(link.from), Follower { event: u32(link.to), minimum: link.minimum })
+pub fn Nodes.unlink(edit self, id: LinkId, link: Span) {
+  @remove_wait(link.to, Arc { event: link.from, minimum: link.minimum, link: id })
+  @remove_follower(link.from, Follower { event: link.to, minimum: link.minimum })
 }
 
 inline fn Node.set_wait(edit self, slot: Int, arc: Arc) {

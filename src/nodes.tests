@@ -1,5 +1,3 @@
-import ./timetable { EventId }
-
 const event_count = 3
 
 type Id = u32 where it < event_count
@@ -16,7 +14,7 @@ table Number | value: u32 {
   most       | 0xffff_ffff
 }
 
-fn Nodes.expect_links(self, links: [(LinkId, Link)]) {
+fn Nodes.expect_links(self, links: [(LinkId, Span)]) {
   var waits = List<(LinkId, u32, u32, u32)>(), followers = List<(u32, u32, u32)>()
   for at in 0..event_count {
     event = u32(at)
@@ -24,25 +22,19 @@ fn Nodes.expect_links(self, links: [(LinkId, Link)]) {
     @each_follower(event, next => followers.push((event, next.event, next.minimum)))
   }
 
-  expected = links.map(((id, link)) => (id, u32(link.from), u32(link.to), link.minimum))
+  expected = links.map(((id, link)) => (id, link.from, link.to, link.minimum))
   expect waits.sorted() == expected
   expect followers.sorted()
     == expected.map(((_, from, to, minimum)) => (from, to, minimum)).sorted()
 }
 
 test "nodes keep any links and reports, and give up a spill that's empty" (steps: List<Step>) {
-  var nodes = Nodes.new(event_count, _ => 100), links = List<(LinkId, Link)>()
+  var nodes = Nodes.new(event_count, _ => 100), links = List<(LinkId, Span)>()
   var floors = List.filled(event_count, 100)
   for at, step in steps {
     match step {
       :link(from, to, minimum) => {
-        link = Link {
-          from: EventId(from),
-          to: EventId(to),
-          minimum: minimum.value,
-          kind: :clearing,
-        }
-
+        link = Span { from, to, minimum: minimum.value }
         links.push((LinkId(u32(at)), link))
         nodes.link(LinkId(u32(at)), link)
       }

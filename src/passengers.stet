@@ -4,8 +4,9 @@
 // destination. Only a broken connection has to be looked at when its events move.
 
 import ./board { Board }
+import ./links { Links }
 import ./nodes { Nodes }
-import ./timetable { EventId, Link, LinkId, Seconds, Timetable, Transfer }
+import ./timetable { Event, EventId, Link, LinkId, Seconds, Transfer }
 
 // Keeps the total up to date by looking only at the events that move.
 pub type Tally {
@@ -25,16 +26,13 @@ pub inline fn Effects.add_move(edit self, event: u32, before: Int, after: Int, n
 }
 
 // Every link starts in force.
-pub fn Tally.new(timetable: Timetable, edit nodes: Nodes, board: Board) -> Tally {
+pub fn Tally.new(events: [Event], links: Links, edit nodes: Nodes, board: Board) -> Tally {
   var tally = Tally { total: 0 }
-  for id, event in timetable.events {
+  for id, event in events {
     if event.kind is :arrival(passengers) { tally.board(u32(id), passengers, edit nodes, board) }
   }
 
-  for id, link in timetable.links {
-    tally.count_in(LinkId(u32(id)), link, true, edit nodes, board)
-  }
-
+  for id, _ in links.transfers { tally.count_in(id, links.get(id), true, edit nodes, board) }
   tally
 }
 
@@ -75,10 +73,10 @@ inline fn Tally.board(edit self, event: u32, count: Int, edit nodes: Nodes, boar
 }
 
 // Catches up with an update. Counting a connection again changes nothing.
-pub fn Tally.update(edit self, effects: Effects, links: [Link], nodes: Nodes, board: Board) {
+pub fn Tally.update(edit self, effects: Effects, links: Links, nodes: Nodes, board: Board) {
   @total += effects.arrival_change
   for id in effects.broken {
-    loss = loss_at(links[Int(id)], nodes, event => board.time(event))
+    loss = loss_at(links.get(id), nodes, event => board.time(event))
     @total += @change_for(id, loss)
     @counted[id] = loss.seconds
   }
@@ -89,7 +87,7 @@ pub fn Tally.total_without(
   self,
   connection: Link,
   take effects: Effects,
-  links: [Link],
+  links: Links,
   nodes: Nodes,
   time_of: fn(u32) -> Int,
 ) -> i128 {
@@ -97,7 +95,7 @@ pub fn Tally.total_without(
   effects.broken.sort()
   effects.broken.dedup()
   for id in effects.broken {
-    total += @change_for(id, loss_at(links[Int(id)], nodes, time_of))
+    total += @change_for(id, loss_at(links.get(id), nodes, time_of))
   }
 
   // So far its own passengers have been counted as catching it.

@@ -19,12 +19,12 @@ pub fn Score.saving(self) -> i128 { @if_held - @if_broken }
 
 // What dropping a connection that's in force would do, if nothing else changed.
 pub fn Network.score_break(self, connection: LinkId) -> Score fails Invalid {
-  link = @timetable.links.get(Int(connection)) else fail Invalid.unknown_link(connection)
-  if link.kind is not :connection(_) or not @is_in_force(connection) {
+  if Int(connection) >= @links.count() { fail Invalid.unknown_link(connection) }
+  if not @links.transfers.has(connection) or not @is_in_force(connection) {
     fail Invalid.not_a_held_connection(connection)
   }
 
-  if not @keeps_waiting(link) {
+  if not @keeps_waiting(@links.span(connection)) {
     total = @tally.total
     return Score { connection, if_held: total, if_broken: total, events_freed: 0 }
   }
@@ -37,10 +37,8 @@ pub fn Network.score_break(self, connection: LinkId) -> Score fails Invalid {
 // first. Each score supposes that the others are held, so savings don't add up.
 pub fn Network.rank_breaks(self) -> List<Score> {
   var holding = List<LinkId>()
-  for at, link in @timetable.links {
-    if link.kind is :connection(_) and @in_force[at] and @keeps_waiting(link) {
-      holding.push(LinkId(u32(at)))
-    }
+  for id, _ in @links.transfers {
+    if @is_in_force(id) and @keeps_waiting(@links.span(id)) { holding.push(id) }
   }
 
   batches = parallel.filled_by(holding.size.ceil_div(scores_per_batch), k => {
@@ -55,8 +53,8 @@ pub fn Network.rank_breaks(self) -> List<Score> {
 }
 
 // Something else may hold the train just as long, which only scoring it shows.
-fn Network.keeps_waiting(self, link: Link) -> Bool {
-  @time(link.from) + link.minimum == @time(link.to)
+fn Network.keeps_waiting(self, link: Span) -> Bool {
+  @times.board.time(link.from) + link.minimum == @times.board.time(link.to)
 }
 
 fn Network.score(self, connection: LinkId, edit trial: Trial) -> Score {
@@ -65,7 +63,7 @@ fn Network.score(self, connection: LinkId, edit trial: Trial) -> Score {
   if_broken = @tally.total_without(
     link,
     trial.effects,
-    @timetable.links,
+    @links,
     @graph.nodes,
     event => trial.time(event, @times.board),
   )

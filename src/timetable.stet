@@ -113,27 +113,30 @@ pub fn Timetable.add_link(
 
 internal fn Timetable.check(self) {
   if @events.size > max_count or @links.size > max_count { fail Invalid.too_large }
-  for link in @links { @check_link(link) }
+
+  // Links name their events in no order, and a list of just this fits in the cache.
+  arrivals = @events.map(event => event.kind is :arrival(_))
+  for link in @links { check_link(link, arrivals.size, event => arrivals[event]) }
 }
 
 // A link with its ends swapped would give wrong times silently, so its kind has to suit them.
-internal fn Timetable.check_link(self, link: Link) {
-  ends = (@is_arrival(link.from), @is_arrival(link.to))
+internal inline fn check_link(link: Link, event_count: Size, is_arrival: fn(Int) -> Bool) {
+  check_event(link.from, event_count)
+  check_event(link.to, event_count)
+  ends = (is_arrival(Int(link.from)), is_arrival(Int(link.to)))
   is_suited = match link.kind {
     :run => ends == (false, true)
     :stop | :turnaround => ends == (true, false)
     :clearing => true
-    :connection(transfer) => @is_arrival(transfer.destination) and ends == (true, false)
+    :connection(transfer) => {
+      check_event(transfer.destination, event_count)
+      is_arrival(Int(transfer.destination)) and ends == (true, false)
+    }
   }
 
   if not is_suited { fail Invalid.wrong_ends(link) }
 }
 
-internal fn Timetable.check_event(self, id: EventId) {
-  if Int(id) >= @events.size { fail Invalid.unknown_event(id) }
-}
-
-fn Timetable.is_arrival(self, id: EventId) -> Bool {
-  @check_event(id)
-  @events[Int(id)].kind is :arrival(_)
+internal fn check_event(id: EventId, event_count: Size) {
+  if Int(id) >= event_count { fail Invalid.unknown_event(id) }
 }

@@ -33,7 +33,7 @@ type LinkState { minimum: Seconds, is_in_force: Bool }
 // free of deadlock.
 pub fn Network.apply(edit self, changes: [Change]) -> Update fails Invalid | Deadlock {
   @check(changes)
-  first_added = @timetable.links.size
+  first_added = @links.count()
   changed_links = @change_links(changes)
   var newly_broken = List<LinkId>()
   for id in changed_links {
@@ -53,8 +53,8 @@ pub fn Network.apply(edit self, changes: [Change]) -> Update fails Invalid | Dea
 
   var settled = @times.settle(@graph)
   settled.effects.broken.extend(newly_broken)
-  @tally.update(settled.effects, @timetable.links, @graph.nodes, @times.board)
-  added = List.filled_by(@timetable.links.size - first_added, i => LinkId(u32(first_added + i)))
+  @tally.update(settled.effects, @links, @graph.nodes, @times.board)
+  added = List.filled_by(@links.count() - first_added, i => LinkId(u32(first_added + i)))
   Update {
     moves: take settled.moves,
     passenger_delay: @tally.total,
@@ -64,15 +64,15 @@ pub fn Network.apply(edit self, changes: [Change]) -> Update fails Invalid | Dea
 }
 
 fn Network.check(self, changes: [Change]) {
-  var link_count = @timetable.links.size
+  var link_count = @links.count()
   for change in changes {
     match change {
-      :delay(event, _) => @timetable.check_event(event)
+      :delay(event, _) => check_event(event, @events.size)
       :set_minimum(id, _) | :drop(id) | :restore(id) => {
         if Int(id) >= link_count { fail Invalid.unknown_link(id) }
       }
       :add(link) => {
-        @timetable.check_link(link)
+        check_link(link, @events.size, event => @events[event].kind is :arrival(_))
         if link_count == max_count { fail Invalid.too_large }
         link_count += 1
       }
@@ -83,34 +83,33 @@ fn Network.check(self, changes: [Change]) {
 // Returns the links that the changes touched. They all leave the graph, and then those that end up
 // in force go back in, so an order that's half swapped is never taken for a deadlock.
 fn Network.change_links(edit self, changes: [Change]) -> List<LinkId> fails Deadlock {
-  old_count = @timetable.links.size
+  old_count = @links.count()
   var old_states = Map<LinkId, LinkState>()
   for change in changes {
     match change {
       :delay(_, _) => {}
       :set_minimum(id, minimum) => {
         @detach(id, edit old_states)
-        @timetable.links[Int(id)].minimum = minimum
+        @links.set_minimum(id, minimum)
       }
       :drop(id) | :restore(id) => {
         @detach(id, edit old_states)
-        @in_force[Int(id)] = change is :restore(_)
+        @links.set_in_force(id, change is :restore(_))
       }
       :add(link) => {
-        old_states[LinkId(u32(@in_force.size))] = LinkState {
+        old_states[LinkId(u32(@links.count()))] = LinkState {
           minimum: link.minimum,
           is_in_force: false,
         }
 
-        @timetable.links.push(link)
-        @in_force.push(true)
+        @links.push(link)
       }
     }
   }
 
   touched = old_states.keys()
   @attach(touched) catch cycle {
-    deadlock = deadlock_of(cycle, @timetable)
+    deadlock = deadlock_of(cycle, @events, @links)
     @roll_back(old_states, old_count)
     fail deadlock
   }
@@ -122,28 +121,27 @@ fn Network.change_links(edit self, changes: [Change]) -> List<LinkId> fails Dead
 fn Network.detach(edit self, id: LinkId, edit old_states: Map<LinkId, LinkState>) {
   if old_states.has(id) { return }
   old_states[id] = LinkState { minimum: @link(id).minimum, is_in_force: @is_in_force(id) }
-  if @is_in_force(id) { @graph.disconnect(id, @link(id)) }
+  if @is_in_force(id) { @graph.disconnect(id, @links) }
 }
 
 fn Network.attach(edit self, detached: [LinkId]) fails Cycle {
-  @graph.connect(detached.filter(id => @is_in_force(id)), @timetable.links)
+  @graph.connect(detached.filter(id => @is_in_force(id)), @links)
 }
 
 fn Network.roll_back(edit self, old_states: Map<LinkId, LinkState>, old_count: Size) {
   for id, state in old_states {
-    @timetable.links[Int(id)].minimum = state.minimum
-    @in_force[Int(id)] = state.is_in_force
+    @links.set_minimum(id, state.minimum)
+    @links.set_in_force(id, state.is_in_force)
   }
 
   @attach(old_states.keys()) catch _ { panic("the links had no cycle before") }
-  @timetable.links.truncate(old_count)
-  @in_force.truncate(old_count)
+  @links.truncate(old_count)
 }
 
 fn Network.note_changed(edit self, link: Link) {
   event = u32(link.to)
   if link.kind is :run {
-    run = @graph.nodes.first_wait(event, arc => @link(arc.link).kind is :run)
+    run = @graph.nodes.first_wait(event, arc => @links.is_run(arc.link))
     @ends_a_run[event] = run is not none
     @graph.nodes.set_report(event, @graph.nodes.report_of(event), @ends_a_run[event])
   }
