@@ -9,6 +9,9 @@ import ./timetable { LinkId }
 // and the raise dies out. With no gaps, it would run on to the end of the day.
 const level_spacing = 4
 
+// How many steps ahead a node is fetched.
+const lookahead = 16
+
 pub type Graph {
   pub nodes: Nodes,
   pub readonly levels: List<u32>,
@@ -21,11 +24,17 @@ pub data Cycle { links: List<LinkId> }
 
 // `nodes` has no links yet.
 pub fn Graph.new(take nodes: Nodes, links: Links) -> Graph fails Cycle {
-  var graph = Graph { levels: List.filled(nodes.all.size, 0), nodes }
   for at in 0..links.count() {
-    graph.nodes.link(LinkId(u32(at)), links.span(LinkId(u32(at))))
+    if at + lookahead < links.count() {
+      later = links.span(LinkId(u32(at + lookahead)))
+      nodes.all.prefetch(later.from)
+      nodes.all.prefetch(later.to)
+    }
+
+    nodes.link(LinkId(u32(at)), links.span(LinkId(u32(at))))
   }
 
+  var graph = Graph { nodes, levels: [] }
   graph.assign_levels()
   graph
 }
@@ -82,23 +91,32 @@ fn Graph.raise_above(edit self, from: u32, to: u32) {
 // Puts each event `level_spacing` above the highest that it waits for, by Kahn's algorithm. A
 // failure leaves the levels as they were.
 fn Graph.assign_levels(edit self) {
-  count = @levels.size
-  var waits_left = List.filled(count, u32(0))
-  for event, edit left in waits_left {
-    @nodes.each_wait(u32(event), _ => { left += 1 })
-  }
-
-  var levels = List.filled(count, u32(0)), ready = List<u32>()
+  count = @nodes.all.size
+  var waits_left = List.filled_by(count, event => u32(@nodes.wait_count(u32(event))))
+  var levels = List.filled(count, u32(0)), level: u32 = 0
+  var ready = List<u32>(), next = List<u32>()
   for event, left in waits_left {
     if left == 0 { ready.push(u32(event)) }
   }
 
-  while ready.pop() is some(event) {
-    @nodes.each_follower(event, next => {
-      levels[next.event] = max(levels[next.event], levels[event] + level_spacing)
-      waits_left[next.event] -= 1
-      if waits_left[next.event] == 0 { ready.push(next.event) }
-    })
+  while not ready.is_empty() {
+    for i, event in ready {
+      if ready.get(i + lookahead) is some(later) { @nodes.all.prefetch(later) }
+      if ready.get(i + lookahead / 2) is some(soon) {
+        levels.prefetch(soon)
+        for follower in @nodes.all[soon].followers { waits_left.prefetch(follower) }
+      }
+
+      levels[event] = level
+      @nodes.each_follower(event, follower => {
+        waits_left[follower.event] -= 1
+        if waits_left[follower.event] == 0 { next.push(follower.event) }
+      })
+    }
+
+    swap(edit ready, edit next)
+    next.clear()
+    level += level_spacing
   }
 
   if waits_left.find_where(left => left > 0) is some(stuck) {

@@ -1,3 +1,4 @@
+import ./nodes { Plan }
 import ./timetable { EventId, Link }
 
 const event_count = 7
@@ -11,7 +12,7 @@ fn link_of(from: u32, to: u32) -> Link {
 fn links_of(pairs: [(u32, u32)]) -> List<Link> { pairs.map(((from, to)) => link_of(from, to)) }
 
 fn graph_of(count: Size, links: [Link]) -> Graph {
-  Graph.new(Nodes.new(count, _ => 0), Links.of(links))
+  Graph.new(Nodes.new(count, _ => Plan { scheduled: 0 }), Links.of(links))
 }
 
 fn Graph.expect_levels_rise_along(self, links: [Link]) {

@@ -5,8 +5,8 @@ part causes, scores, updates
 import parallel
 import ./graph { Cycle, Graph }
 import ./links { Links, Span }
-import ./nodes { Nodes }
-import ./passengers { Tally }
+import ./nodes { Nodes, Plan }
+import ./passengers { Tally, add_transfers }
 import ./times { Move, Times, Trial }
 import ./timetable {
   Event, EventId, Invalid, Link, LinkId, Seconds, Timetable, check_event, check_link, max_count,
@@ -45,19 +45,24 @@ pub fn Network.new(take timetable: Timetable) -> Network fails Invalid | Deadloc
   // This frees their memory before the nodes need it.
   timetable.links = []
   events = take timetable.events
-  var nodes = Nodes.new(events.size, event => events[event].scheduled)
   var ends_a_run = List.filled(events.size, false)
   for at in 0..links.count() {
     id = LinkId(u32(at))
-    if not links.is_run(id) { continue }
-    ends_a_run[links.span(id).to] = true
-    nodes.set_report(links.span(id).to, 0, ends_a_run: true)
+    if links.is_run(id) { ends_a_run[links.span(id).to] = true }
   }
 
-  var graph = Graph.new(nodes, links) catch cycle { fail deadlock_of(cycle, events, links) }
-  times = Times.new(graph)
-  tally = Tally.new(events, links, edit graph.nodes, times.board)
-  Network { events, links, ends_a_run, graph, times, tally }
+  var first_scheduled = events.first()?.scheduled else 0
+  var nodes = Nodes.new(events.size, id => {
+    Event { scheduled, kind, .. } = events[id]
+    first_scheduled = min(first_scheduled, scheduled)
+    passengers = if kind is :arrival(count) { count } else { 0 }
+    Plan { scheduled, ends_a_run: ends_a_run[id], passengers }
+  })
+
+  add_transfers(edit nodes, links)
+  graph = Graph.new(nodes, links) catch cycle { fail deadlock_of(cycle, events, links) }
+  (times, passenger_delay) = Times.new(graph, first_scheduled)
+  Network { events, links, ends_a_run, graph, times, tally: Tally.new(passenger_delay) }
 }
 
 // When an event is now expected. Like the other lookups, it panics if the id isn't this network's.

@@ -52,16 +52,29 @@ pub type Nodes {
   unused_spills: List<u32> = [],
 }
 
+// What a node starts with.
+pub data Plan { scheduled: ScheduledTime, ends_a_run: Bool = false, passengers: u32 = 0 }
+
 // Makes events that have no links or reports.
-pub fn Nodes.new(count: Size, scheduled: fn(Int) -> ScheduledTime) -> Nodes {
-  Nodes {
-    all: List.filled_by(count, event => Node {
-      scheduled: scheduled(event),
+pub fn Nodes.new(count: Size, plan_for: fn(Int) -> Plan) -> Nodes {
+  var nodes = Nodes { all: [] }
+  nodes.all.reserve_exact(count)
+  for event in 0..count {
+    plan = plan_for(event)
+    fitting = u16.of(plan.passengers)
+    nodes.all.push(Node {
+      scheduled: plan.scheduled,
       awaited: [u32(count); slot_count],
       links: [0; slot_count],
       followers: [u32(count + 1); slot_count],
-    }),
+      report: if plan.ends_a_run { -1 } else { 0 },
+      passengers: fitting else 0,
+    })
+
+    if fitting is none { nodes.add_passengers(u32(event), plan.passengers) }
   }
+
+  nodes
 }
 
 // The placeholders' ids come just after the real events'.
@@ -107,6 +120,11 @@ pub inline fn Nodes.each_follower(self, event: u32, visit: fn(Follower)) {
   }
 
   for follower in @spill_of(node).followers { visit(follower) }
+}
+
+pub inline fn Nodes.wait_count(self, event: u32) -> Size {
+  node = @all[event]
+  used_slots(node.awaited, @no_awaited()) + @spill_of(node).waits.size
 }
 
 pub fn Nodes.first_wait(self, event: u32, matches: fn(Arc) -> Bool) -> Arc? {
@@ -156,7 +174,7 @@ pub fn Nodes.remove_broken(edit self, event: u32, connection: LinkId) {
   @edit_spill(event, (edit spill) => remove_from(edit spill.broken, connection))
 }
 
-pub fn Nodes.link(edit self, id: LinkId, link: Span) {
+pub inline fn Nodes.link(edit self, id: LinkId, link: Span) {
   @add_wait(link.to, Arc { event: link.from, minimum: link.minimum, link: id })
   @add_follower(link.from, Follower { event: link.to, minimum: link.minimum })
 }
@@ -178,7 +196,7 @@ inline fn Node.set_follower(edit self, slot: Int, follower: Follower) {
   @follower_minimums[slot] = u16(follower.minimum)
 }
 
-inline fn used_slots(events: [u32; slot_count], placeholder: u32) -> Int {
+inline fn used_slots(events: [u32; slot_count], placeholder: u32) -> Size {
   Int(events[0] != placeholder) + Int(events[1] != placeholder) + Int(events[2] != placeholder)
 }
 

@@ -29,7 +29,7 @@ fn Nodes.expect_links(self, links: [(LinkId, Span)]) {
 }
 
 test "nodes keep any links and reports, and give up a spill that's empty" (steps: List<Step>) {
-  var nodes = Nodes.new(event_count, _ => 100), links = List<(LinkId, Span)>()
+  var nodes = Nodes.new(event_count, _ => Plan { scheduled: 100 }), links = List<(LinkId, Span)>()
   var floors = List.filled(event_count, 100)
   for at, step in steps {
     match step {

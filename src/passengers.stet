@@ -6,7 +6,7 @@
 import ./board { Board }
 import ./links { Links }
 import ./nodes { Nodes }
-import ./timetable { Event, EventId, Link, LinkId, Seconds, Transfer }
+import ./timetable { EventId, Link, LinkId, Seconds, Transfer }
 
 // Keeps the total up to date by looking only at the events that move.
 pub type Tally {
@@ -25,20 +25,19 @@ pub inline fn Effects.add_move(edit self, event: u32, before: Int, after: Int, n
   if node.spill != 0 { @broken.extend(nodes.spill_of(node).broken) }
 }
 
-// Every link starts in force.
-pub fn Tally.new(events: [Event], links: Links, edit nodes: Nodes, board: Board) -> Tally {
-  var tally = Tally { total: 0 }
-  for id, event in events {
-    if event.kind is :arrival(passengers) { tally.board(u32(id), passengers, edit nodes, board) }
+// Adds each connection's passengers to their destination, before there are any times.
+pub fn add_transfers(edit nodes: Nodes, links: Links) {
+  for _, transfer in links.transfers {
+    nodes.add_passengers(u32(transfer.destination), transfer.passengers)
   }
-
-  for id, _ in links.transfers { tally.count_in(id, links.get(id), true, edit nodes, board) }
-  tally
 }
+
+// No connection is broken yet.
+pub fn Tally.new(total: i128) -> Tally { Tally { total } }
 
 // Starts counting a link's passengers, if it has any. Those of a broken connection count for
 // nothing until the next `update` names it.
-pub inline fn Tally.count_in(
+pub fn Tally.count_in(
   edit self,
   id: LinkId,
   link: Link,
@@ -48,7 +47,7 @@ pub inline fn Tally.count_in(
 ) {
   :connection(transfer) = link.kind else return
   if is_in_force {
-    @board(u32(transfer.destination), transfer.passengers, edit nodes, board)
+    @add_passengers(u32(transfer.destination), transfer.passengers, edit nodes, board)
   } else {
     @counted[id] = 0
     for event in deciding_events(link, transfer) { nodes.add_broken(u32(event), id) }
@@ -62,12 +61,12 @@ pub fn Tally.count_out(edit self, id: LinkId, link: Link, edit nodes: Nodes, boa
     @total -= i128(transfer.passengers) * seconds
     for event in deciding_events(link, transfer) { nodes.remove_broken(u32(event), id) }
   } else {
-    @board(u32(transfer.destination), -Int(transfer.passengers), edit nodes, board)
+    @add_passengers(u32(transfer.destination), -Int(transfer.passengers), edit nodes, board)
   }
 }
 
 // Adds passengers who end their journey at `event`, or takes some away.
-inline fn Tally.board(edit self, event: u32, count: Int, edit nodes: Nodes, board: Board) {
+fn Tally.add_passengers(edit self, event: u32, count: Int, edit nodes: Nodes, board: Board) {
   nodes.add_passengers(event, count)
   @total += i128(count) * seconds_late(nodes.all[event].scheduled, board.time(event))
 }

@@ -10,8 +10,7 @@ import ./frontier { Frontier }
 import ./graph { Graph }
 import ./nodes { Arc, Follower, Node, Nodes, slot_count }
 import ./passengers { Effects }
-import ./rows { Rows }
-import ./timetable { EventId, LinkId }
+import ./timetable { EventId, LinkId, ScheduledTime }
 
 // How many events a thread takes at once.
 const batch_size = 512
@@ -37,33 +36,16 @@ pub data Settled { moves: List<Move> = [], effects: Effects = Effects {}, revisi
 // What one thread found in its part of a level.
 type Batch { settled: Settled = Settled {}, left: Leftovers = Leftovers {} }
 
-pub fn Times.new(graph: Graph) -> Times {
-  nodes = graph.nodes
-  var board = Board.new(nodes.all.size, nodes.all.min_by(node => node.scheduled)?.scheduled else 0)
-  var settled = List<Int>()
-  level_count = Int(graph.levels.max() else 0) + 1
-  by_level = events_by_level(graph.levels, level_count)
-  for level in 0..level_count {
-    events = by_level.row(level)
-    settled.grow_to(events.size, 0)
-    settled[..events.size].parallel_chunks(batch_size, (start, edit batch) => {
-      for i, edit time in batch {
-        time = time_for(nodes.all[events[start + i]], nodes, other => board.time(other))
-      }
-    })
-
-    for i, event in events { board.set_time(event, settled[i]) }
+// Every event starts at the origin, and those on the lowest level then push all the rest into
+// place. It also returns the passenger delay.
+pub fn Times.new(graph: Graph, first_scheduled: ScheduledTime) -> (Times, i128) {
+  var times = Times { board: Board.new(graph.levels.size, first_scheduled) }, settled = Settled {}
+  for event, level in graph.levels {
+    if level == 0 { times.disturb(graph, EventId(u32(event))) }
   }
 
-  Times { board }
-}
-
-fn events_by_level(levels: [u32], level_count: Size) -> Rows<u32> {
-  var widths = List.filled(level_count, u32(0))
-  for level in levels { widths[level] += 1 }
-  var by_level = Rows<u32>.new(widths, 0)
-  for event, level in levels { by_level.push(level, u32(event)) }
-  by_level
+  while times.settle_level(graph, edit settled) { settled.moves.clear() }
+  (times, settled.effects.arrival_change)
 }
 
 // Notes that an event's floor or links have changed. Times are stale until `settle`, and levels
@@ -76,21 +58,25 @@ pub fn Times.disturb(edit self, graph: Graph, event: EventId) {
 // levels, so none is revisited twice.
 pub fn Times.settle(edit self, graph: Graph) -> Settled {
   var settled = Settled {}
-  while @frontier.advance() {
-    events = @frontier.events()
-    settled.revisited += events.size
-    if events.size < wide_level {
-      revisit_in_place(events, graph, @board.origin, edit @board.cells, edit settled, edit @left)
-    } else {
-      revisit_on_threads(events, graph, edit @board, edit @batches, edit settled, edit @left)
-    }
+  while @settle_level(graph, edit settled) {}
+  settled
+}
 
-    @frontier.finish_level()
-    @left.queue_disturbed(edit @frontier, graph)
-    while @left.set_aside.pop() is some(event) { @revisit(event, graph, edit settled) }
+// Returns false if no level is left.
+inline fn Times.settle_level(edit self, graph: Graph, edit settled: Settled) -> Bool {
+  if not @frontier.advance() { return false }
+  events = @frontier.events()
+  settled.revisited += events.size
+  if events.size < wide_level {
+    revisit_in_place(events, graph, @board.origin, edit @board.cells, edit settled, edit @left)
+  } else {
+    revisit_on_threads(events, graph, edit @board, edit @batches, edit settled, edit @left)
   }
 
-  settled
+  @frontier.finish_level()
+  @left.queue_disturbed(edit @frontier, graph)
+  while @left.set_aside.pop() is some(event) { @revisit(event, graph, edit settled) }
+  true
 }
 
 // Has the effect of `revisit_in_place`.
