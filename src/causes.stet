@@ -18,14 +18,22 @@ pub data Step {
 // Each step is held by a link from the one before. The first has a reported delay, or is held by a
 // link from an event that isn't late, which takes longer than the schedule allows.
 pub fn Network.explain(self, event: EventId) -> List<Step> {
-  var steps = List<Step>(), current = event
-  while @delay(current) > 0 {
-    held_by = @times.held_by(@graph, current)
-    delay = @delay(current)
+  nodes = @graph.nodes.all[..]
+  var steps = List<Step>(), current = u32(event)
+  loop {
+    node = nodes[current]
+    delay = @times.board.time(current) - node.scheduled
+    if delay <= 0 { break }
+
+    // The next step is one of these, and the one after that is likely just before it.
+    for other in node.awaited {
+      for back in 0..3 { nodes.prefetch(Int(other) - back) }
+    }
+
+    holder = @times.holder(@graph, current)
     if edit steps.last() is some(later) { later.added -= delay }
-    steps.push(Step { event: current, delay, added: delay, held_by })
-    id = held_by else break
-    current = EventId(@links.span(id).from)
+    steps.push(Step { event: EventId(current), delay, added: delay, held_by: holder?.link })
+    current = holder?.event else break
   }
 
   steps.reverse()

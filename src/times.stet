@@ -122,8 +122,8 @@ fn Times.revisit(edit self, event: u32, graph: Graph, edit settled: Settled) {
   after = time_for(node, graph.nodes, other => @board.time(other))
   @board.set_time(event, after)
   if after == before { return }
-  id = EventId(event)
-  settled.moves.push(Move { event: id, before, after, held_by: @held_by(graph, id) })
+  held_by = @holder(graph, event)?.link
+  settled.moves.push(Move { event: EventId(event), before, after, held_by })
   settled.effects.add_move(event, before, after, graph.nodes)
   graph.nodes.each_follower(event, next => {
     if disturbs(before, after, next, @board.time(next.event)) {
@@ -134,13 +134,14 @@ fn Times.revisit(edit self, event: u32, graph: Graph, edit settled: Settled) {
 
 // The link that holds an event at its time. In a tie the floor wins, and then the lowest id, since
 // the order of the arcs depends on the updates that came before.
-pub fn Times.held_by(self, graph: Graph, id: EventId) -> LinkId? {
-  event = u32(id)
+pub inline fn Times.holder(self, graph: Graph, event: u32) -> Arc? {
   time = @board.time(event)
   if time == graph.nodes.floor_of(graph.nodes.all[event]) { return none }
-  var holder: LinkId? = none
+  var holder: Arc? = none
   graph.nodes.each_wait(event, arc => {
-    if @board.time(arc.event) + arc.minimum == time { holder = min(arc.link, holder else arc.link) }
+    if @board.time(arc.event) + arc.minimum == time and arc.link <= (holder?.link else arc.link) {
+      holder = arc
+    }
   })
 
   holder

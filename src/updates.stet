@@ -26,12 +26,19 @@ pub data Update {
   revisited: Size,
 }
 
+// How many changes ahead a report's event is fetched.
+const lookahead = 8
+
 // The parts of a link that a change can alter.
 type LinkState { minimum: Seconds, is_in_force: Bool }
 
 // Makes all of the changes, as if in order, or fails and makes none. Only the end result has to be
 // free of deadlock.
 pub fn Network.apply(edit self, changes: [Change]) -> Update fails Invalid | Deadlock {
+  for change in changes.first_items(lookahead) {
+    if change is :delay(event, _) { @fetch(u32(event)) }
+  }
+
   @check(changes)
   first_added = @links.count()
   changed_links = @change_links(changes)
@@ -44,7 +51,8 @@ pub fn Network.apply(edit self, changes: [Change]) -> Update fails Invalid | Dea
   }
 
   for id in changed_links { @note_changed(@link(id)) }
-  for change in changes {
+  for i, change in changes {
+    if changes.get(i + lookahead) is some(:delay(later, _)) { @fetch(u32(later)) }
     if change is :delay(event, seconds) {
       @graph.nodes.set_report(u32(event), seconds, @ends_a_run[Int(event)])
       @times.disturb(@graph, event)
@@ -61,6 +69,14 @@ pub fn Network.apply(edit self, changes: [Change]) -> Update fails Invalid | Dea
     added,
     revisited: settled.revisited,
   }
+}
+
+// Starts on all of the memory that a report needs at once.
+inline fn Network.fetch(self, event: u32) {
+  @graph.nodes.all.prefetch(event)
+  @graph.levels.prefetch(event)
+  @times.board.cells.prefetch(event)
+  @ends_a_run.prefetch(event)
 }
 
 fn Network.check(self, changes: [Change]) {
