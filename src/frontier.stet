@@ -3,7 +3,7 @@
 import hint
 
 // Nearly every link spans fewer levels than this.
-const ring_size = 256
+const ring_size = 128
 
 // The levels just above the current one share a ring of lists, which stays in the cache. Events
 // that are further up wait in a heap. So it costs nothing for the levels that it doesn't reach.

@@ -1,5 +1,5 @@
 // Rises on either side of the ring's size.
-const rises = [1, 2, 100, 255, 256, 257, 1000, 100_000]
+const rises = [1, 2, 100, 127, 128, 129, 1000, 100_000]
 
 fn rise_of(choice: u8) -> u32 { u32(rises[Int(choice) % rises.size]) }
 

@@ -41,6 +41,8 @@ pub fn Network.rank_breaks(self) -> List<Score> {
     if @is_in_force(id) and @keeps_waiting(@links.span(id)) { holding.push(id) }
   }
 
+  // A connection frees part of what one before it in the chain does, which may still be cached.
+  holding.sort_by_int(id => @graph.levels[@links.span(id).to])
   batches = parallel.filled_by(holding.size.ceil_div(scores_per_batch), k => {
     var trial = Trial.new(@times.board)
     holding.chunk_up_to(k, scores_per_batch).map(connection => @score(connection, edit trial))
@@ -48,7 +50,7 @@ pub fn Network.rank_breaks(self) -> List<Score> {
 
   var scores = batches.flatten()
   scores.retain(score => score.events_freed > 0)
-  scores.sort_with((a, b) => a.saving() > b.saving())
+  scores.sort_by(score => (score.if_broken, score.connection))
   scores
 }
 
