@@ -7,10 +7,16 @@ type Kind = run | stop | turnaround | clearing | connection
 // A dropped link keeps its place.
 type Stored { from: EventId, to: EventId, minimum: Seconds, kind: Kind, is_in_force: Bool }
 
+pub data Connection { id: LinkId, transfer: Transfer }
+
+const block_size = 64
+
 pub type Links {
   stored: List<Stored> = [],
-  // It has every connection, in order.
-  pub readonly transfers: Map<LinkId, Transfer> = Map(),
+  // In the order of their ids.
+  pub readonly connections: List<Connection> = [],
+  // For each block of links, how many connections come before it.
+  connections_before: List<u32> = [],
 }
 
 pub fn Links.of(links: [Link]) -> Links {
@@ -24,13 +30,14 @@ pub inline fn Links.count(self) -> Size { @stored.size }
 
 // It starts in force.
 pub inline fn Links.push(edit self, link: Link) {
+  if @stored.size % block_size == 0 { @connections_before.push(u32(@connections.size)) }
   kind: Kind = match link.kind {
     :run => :run
     :stop => :stop
     :turnaround => :turnaround
     :clearing => :clearing
     :connection(transfer) => {
-      @transfers[LinkId(u32(@stored.size))] = transfer
+      @connections.push(Connection { id: LinkId(u32(@stored.size)), transfer })
       :connection
     }
   }
@@ -40,7 +47,8 @@ pub inline fn Links.push(edit self, link: Link) {
 }
 
 pub fn Links.truncate(edit self, count: Size) {
-  for id in reverse count..@stored.size { _ = @transfers.swap_remove(LinkId(u32(id))) }
+  @connections.truncate(@connections.partition_point(connection => Int(connection.id) < count))
+  @connections_before.truncate(count.ceil_div(block_size))
   @stored.truncate(count)
 }
 
@@ -51,10 +59,15 @@ pub fn Links.get(self, id: LinkId) -> Link {
     :stop => :stop
     :turnaround => :turnaround
     :clearing => :clearing
-    :connection => :connection(@transfers.get(id) else panic("each connection has a transfer"))
+    :connection => :connection(@transfer(id))
   }
 
   Link { from, to, minimum, kind: full_kind }
+}
+
+fn Links.transfer(self, id: LinkId) -> Transfer {
+  nearby = @connections[Int(@connections_before[Int(id) / block_size])..].first_items(block_size)
+  nearby[nearby.partition_point(connection => connection.id < id)].transfer
 }
 
 // A link's events and minimum, which are quicker to get than all of it.
@@ -66,6 +79,8 @@ pub inline fn Links.span(self, id: LinkId) -> Span {
 }
 
 pub inline fn Links.is_run(self, id: LinkId) -> Bool { @stored[Int(id)].kind is :run }
+
+pub fn Links.is_connection(self, id: LinkId) -> Bool { @stored[Int(id)].kind is :connection }
 
 pub inline fn Links.is_in_force(self, id: LinkId) -> Bool { @stored[Int(id)].is_in_force }
 

@@ -1,8 +1,10 @@
 test "links come back as they went in, even after some are taken back" (
-  first: List<Link>,
+  pattern: List<Link>,
   taken_back: List<Link>,
   last: List<Link>,
 ) {
+  // That's often several blocks.
+  first = pattern.repeat(each(1, 7, 64))
   var links = Links.of(first + taken_back), connections = List<LinkId>()
   links.truncate(first.size)
   for link in last { links.push(link) }
@@ -13,5 +15,5 @@ test "links come back as they went in, even after some are taken back" (
     if link.kind is :connection(_) { connections.push(id) }
   }
 
-  expect links.transfers.keys() == connections
+  expect links.connections.map(connection => connection.id) == connections
 }

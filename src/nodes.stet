@@ -167,7 +167,8 @@ pub inline fn Nodes.add_passengers(edit self, event: u32, count: Int) {
 }
 
 pub fn Nodes.add_broken(edit self, event: u32, connection: LinkId) {
-  @edit_spill(event, (edit spill) => spill.broken.push(connection))
+  at = @open_spill(event)
+  @spills[at].broken.push(connection)
 }
 
 pub fn Nodes.remove_broken(edit self, event: u32, connection: LinkId) {
@@ -211,7 +212,8 @@ inline fn Nodes.add_wait(edit self, event: u32, arc: Arc) {
 
     node.set_wait(slot, arc)
   } else {
-    @edit_spill(event, (edit spill) => spill.waits.push(arc))
+    at = @open_spill(event)
+    @spills[at].waits.push(arc)
   }
 }
 
@@ -220,7 +222,8 @@ inline fn Nodes.add_follower(edit self, event: u32, follower: Follower) {
   if slot < slot_count and follower.minimum <= u16.max_value() {
     @all[event].set_follower(slot, follower)
   } else {
-    @edit_spill(event, (edit spill) => spill.followers.push(follower))
+    at = @open_spill(event)
+    @spills[at].followers.push(follower)
   }
 }
 
@@ -261,19 +264,21 @@ fn remove_from<T: Equal + Plain>(edit items: List<T>, item: T) {
   items.swap_remove(items.find(item) else panic("only what was added is removed"))
 }
 
-// An event has a spill only while there's something in it, since one takes it off the fast path.
-fn Nodes.edit_spill<R>(edit self, event: u32, change: fn(edit Spill) -> R) -> R {
+// The position of an event's spill, which it gets if it has none. Put something in it.
+inline fn Nodes.open_spill(edit self, event: u32) -> u32 {
   edit node = @all[event]
   if node.spill == 0 {
-    if @unused_spills.is_empty() {
-      @unused_spills.push(u32(@spills.size))
-      @spills.push(Spill {})
-    }
-
-    node.spill = @unused_spills.remove(@unused_spills.size - 1)
+    node.spill = @unused_spills.pop() else u32(@spills.size)
+    @spills.grow_to(Int(node.spill) + 1, Spill {})
   }
 
-  result = change(edit @spills[node.spill])
-  if @spills[node.spill] == Spill {} { @unused_spills.push(replace(edit node.spill, 0)) }
+  node.spill
+}
+
+// An event has a spill only while there's something in it, since one takes it off the fast path.
+fn Nodes.edit_spill<R>(edit self, event: u32, change: fn(edit Spill) -> R) -> R {
+  at = @open_spill(event)
+  result = change(edit @spills[at])
+  if @spills[at] == Spill {} { @unused_spills.push(replace(edit @all[event].spill, 0)) }
   result
 }

@@ -27,7 +27,8 @@ pub inline fn Effects.add_move(edit self, event: u32, before: Int, after: Int, n
 
 // Adds each connection's passengers to their destination, before there are any times.
 pub fn add_transfers(edit nodes: Nodes, links: Links) {
-  for _, transfer in links.transfers {
+  for connection in links.connections {
+    transfer = connection.transfer
     nodes.add_passengers(u32(transfer.destination), transfer.passengers)
   }
 }

@@ -3,7 +3,7 @@
 part of network
 
 // How many connections a thread takes at once.
-const scores_per_batch = 128
+const scores_per_batch = 64
 
 pub data Score {
   connection: LinkId,
@@ -20,7 +20,7 @@ pub fn Score.saving(self) -> i128 { @if_held - @if_broken }
 // What dropping a connection that's in force would do, if nothing else changed.
 pub fn Network.score_break(self, connection: LinkId) -> Score fails Invalid {
   if Int(connection) >= @links.count() { fail Invalid.unknown_link(connection) }
-  if not @links.transfers.has(connection) or not @is_in_force(connection) {
+  if not @links.is_connection(connection) or not @is_in_force(connection) {
     fail Invalid.not_a_held_connection(connection)
   }
 
@@ -37,7 +37,8 @@ pub fn Network.score_break(self, connection: LinkId) -> Score fails Invalid {
 // first. Each score supposes that the others are held, so savings don't add up.
 pub fn Network.rank_breaks(self) -> List<Score> {
   var holding = List<LinkId>()
-  for id, _ in @links.transfers {
+  for connection in @links.connections {
+    id = connection.id
     if @is_in_force(id) and @keeps_waiting(@links.span(id)) { holding.push(id) }
   }
 
