@@ -124,7 +124,7 @@ fn deciding_events(link: Link, transfer: Transfer) -> [EventId; 3] {
 
 // What a move adds to the delay of those whose journey ends at the event.
 inline fn change_in_delay(passengers: Int, scheduled: Int, before: Int, after: Int) -> i128 {
-  seconds = max(after, scheduled) - max(before, scheduled)
+  seconds = seconds_late(scheduled, after) - seconds_late(scheduled, before)
   i128(passengers) * seconds
 }
 
@@ -142,7 +142,7 @@ fn loss_at(link: Link, nodes: Nodes, time_of: fn(u32) -> Int) -> Loss {
   Loss { passengers, seconds }
 }
 
-inline fn seconds_late(scheduled: Int, time: Int) -> Int {
+pub inline fn seconds_late(scheduled: Int, time: Int) -> Int {
   // An early arrival earns no credit.
   claim result >= 0
 

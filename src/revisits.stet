@@ -128,8 +128,23 @@ inline fn plain_outcome(
   event: u32,
   nodes: [Node],
   origin: Origin,
-  cell_of: fn(u32) -> u32,
+  cell_of: pure fn(u32) -> u32,
 ) -> Outcome? {
+  // It cuts nothing short, and a second sooner would. An empty slot holds nothing back.
+  spec least = nodes[event].floor() - origin
+  spec waits = nodes[event].waits()
+
+  claim if result is some(outcome) {
+    outcome.after >= least and every arc in waits {
+      arc.event == nodes.size or outcome.after >= Int(cell_of(arc.event)) + arc.minimum
+    }
+  }
+
+  claim if result is some(outcome) {
+    outcome.after == least
+      or any arc in waits { outcome.after == Int(cell_of(arc.event)) + arc.minimum }
+  }
+
   node = nodes[event]
   if node.spill != 0 { return none }
 
@@ -164,6 +179,11 @@ inline fn Outcome.move(self, event: u32, origin: Origin) -> Move {
 }
 
 inline fn Outcome.passenger_change(self, node: Node, origin: Origin) -> Int {
+  claim result
+    == Int(node.passengers) * (
+      seconds_late(node.scheduled, origin + @after) - seconds_late(node.scheduled, origin + @before)
+    )
+
   due = node.scheduled - origin
   Int(node.passengers) * (max(Int(@after), due) - max(Int(@before), due))
 }

@@ -9,7 +9,7 @@ import ./board { Board, Origin, distant, queued }
 import ./frontier { Frontier }
 import ./graph { Graph }
 import ./nodes { Arc, Follower, Node, Nodes, slot_count }
-import ./passengers { Effects }
+import ./passengers { Effects, seconds_late }
 import ./timetable { EventId, LinkId, ScheduledTime }
 
 // How many events a thread takes at once.

@@ -1,7 +1,7 @@
 // Runs a day of disruption on a million events, and prints a digest of every answer. With the
 // argument "check", it also compares each stage with the model's full recomputation.
 
-import knockon { Change, Deadlock, EventId, Network }
+import knockon { Change, Deadlock, EventId, Network, Timetable, Transfer }
 import random
 import /bench/country
 import /tests/model { Model }
@@ -9,14 +9,21 @@ import /tests/model { Model }
 type Day { network: Network, model: Model, should_check: Bool, digest: Int = 0 }
 
 fn main() {
-  timetable = country.timetable_of(1000)
-  var rng = random.new(3)
-  var day = Day {
+  run_national_day()
+  run_wide_day()
+}
+
+fn Day.new(timetable: Timetable) -> Day {
+  Day {
     network: Network.new(timetable),
     model: Model.new(timetable),
     should_check: not Env.args().is_empty(),
   }
+}
 
+fn run_national_day() {
+  timetable = country.timetable_of(1000)
+  var rng = random.new(3), day = Day.new(timetable)
   day.end_stage("as planned")
 
   for _ in 0..100 {
@@ -42,6 +49,34 @@ fn main() {
 
   day.apply(storm.map(country.withdrawal))
   day.end_stage("the storm is over")
+}
+
+// Even a national timetable's levels are too narrow for threads. Here each has 30,000 events, and
+// some of those wait for more links than a node has room for.
+fn run_wide_day() {
+  train_count = 30_000
+  var rng = random.new(4), timetable = Timetable {}, arrivals = List<EventId>()
+  for round in 0..5 {
+    arrivals = List.filled_by(train_count, train => {
+      leaves = timetable.add_departure("T{train}", "here", 900 * round)
+      arrives = timetable.add_arrival("T{train}", "there", 900 * round + 600, u32(rng.below(25)))
+      timetable.add_link(:run, leaves, arrives, 560)
+      for _ in 0..if round == 0 { 0 } else { 1 + rng.below(4) } {
+        transfer = Transfer { passengers: 3, destination: arrives, interval: 900 }
+        timetable.add_link(:connection(transfer), arrivals[rng.below(train_count)], leaves, 180)
+      }
+
+      arrives
+    })
+  }
+
+  var day = Day.new(timetable)
+  storm = country.random_delays(edit rng, timetable, train_count, 3600)
+  day.apply(storm)
+  day.end_stage("a storm on wide levels")
+  day.apply(day.network.rank_breaks().first_items(2000).map(score => Change.drop(score.connection)))
+  day.apply(storm.map(country.withdrawal))
+  day.end_stage("that storm is over")
 }
 
 fn Day.apply(edit self, changes: [Change]) {
