@@ -154,6 +154,13 @@ test "so do updates that are 34 years after the first event" (seed: u64) {
   expect_updates_to_match(edit rng, timetable, 1)
 }
 
+// A trial keeps its gains in pages of 64 events.
+test "scores match on a timetable of several pages" {
+  var rng = random.new(each(1, 2, 3))
+  timetable = random_timetable(edit rng, 100, each(units))
+  expect_exact_scores(Network.new(timetable), Model.new(timetable))
+}
+
 fn expect_updates_to_match(edit rng: random.Rng, timetable: Timetable, unit: Int) {
   var network = Network.new(timetable), model = Model.new(timetable)
   for _ in 0..20 {

@@ -21,8 +21,16 @@ test "a level that's split among threads is settled as a narrow one is" {
   unit = each(1, 22_000)
   one = random_timetable(edit rng, 4, unit)
   var alone = Network.new(one), together = Network.new(copies_of(one, copy_count))
-  for _ in 0..4 {
-    delays = List.filled_by(3, _ => (rng.below(one.events.size), u32(rng.below(3) * 7 * unit)))
+  var rounds = List.filled_by(4, _ => {
+    List.filled_by(3, _ => (rng.below(one.events.size), u32(rng.below(3) * 7 * unit)))
+  })
+
+  // Then each event is delayed and released alone, so that what follows it has to be found.
+  for event in 0..one.events.size {
+    for seconds in [30 * unit, 0] { rounds.push([(event, u32(seconds))]) }
+  }
+
+  for delays in rounds {
     expected = alone.apply(delays.map(((event, seconds)) => :delay(EventId(u32(event)), seconds)))
     var changes = List<Change>(), moves = List<Move>()
     for number in 0..copy_count {
