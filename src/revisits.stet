@@ -40,7 +40,8 @@ inline fn Leftovers.queue_disturbed(self, edit frontier: Frontier, graph: Graph)
 // A plain event's time before and after it's revisited, in seconds from the origin.
 type Outcome { before: u32, after: u32, held_by: LinkId? }
 
-// Settles the plain ones among `events`, and marks what they disturb as queued.
+// Settles the plain ones among `events`, and marks what they disturb as queued. There are fewer
+// than `wide_level`, so what they add to the passenger delay fits in an Int.
 fn revisit_in_place(
   events: [u32],
   graph: Graph,

@@ -147,8 +147,8 @@ pub inline fn Times.holder(self, graph: Graph, event: u32) -> Arc? {
   holder
 }
 
-// Whether a move matters to a follower that's at `time` so far. It does if it
-// pushes that event later, or if it was what held the event there.
+// Whether a move matters to a follower that's at `time` so far. It does if it pushes that event
+// later, or if it was what held the event there.
 inline fn disturbs(before: Int, after: Int, next: Follower, time: Int) -> Bool {
   after + next.minimum > time or before + next.minimum == time
 }

@@ -112,7 +112,7 @@ fn Trial.free_plain(edit self, graph: Graph, board: Board) {
   @left.disturbed.grow_to(slot_count * events.size, 0)
   edit disturbed = @left.disturbed[..]
   edit gains = @gains
-  var count = 0, change = 0, freed = 0
+  var count = 0, change: i128 = 0, freed = 0
   fetch_first(events, nodes, cells, levels)
   for i, event in events {
     fetch_ahead(i, events, nodes, cells, levels)

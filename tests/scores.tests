@@ -1,4 +1,4 @@
-import knockon { Network }
+import knockon { Network, Timetable, Transfer }
 import ./worlds { Junction }
 
 test "a short wait is worth it, and a long one isn't" {
@@ -36,4 +36,21 @@ test "only a connection that's in force can be scored" {
   expect network.score_break(junction.local_run) fails :not_a_held_connection(_)
   _ = network.apply([:drop(junction.connection)])
   expect network.score_break(junction.connection) fails :not_a_held_connection(_)
+}
+
+test "a saving doesn't overflow, however many full trains one level frees" {
+  set_time_limit(120s)
+  (train_count, passengers, years) = (150_000, 0xffff, 1_000_000_000)
+  var timetable = Timetable {}
+  feeder = timetable.add_arrival("feeder", "Aston", years, passengers: 0)
+  leaves = timetable.add_departure("first", "Aston", 0)
+  transfer = Transfer { passengers: 0, destination: feeder, interval: 1 }
+  connection = timetable.add_link(:connection(transfer), feeder, leaves, 0)
+  for _ in 0..train_count {
+    arrives = timetable.add_arrival("part", "Brook", 0, u32(passengers))
+    timetable.add_link(:run, leaves, arrives, 0)
+  }
+
+  saving = Network.new(timetable).score_break(connection).saving()
+  expect saving == i128(train_count) * passengers * years
 }
