@@ -11,9 +11,9 @@
   one that they can reach, which is assumed to be on time.
 - **Who decides the order of trains on a track?** The caller does, with track-clearing links. The
   package never reorders trains, or breaks a connection, by itself.
-- **How wide must a level be for threads to share it?** The spec says that threads can settle a level
-  together. Here they do from 8,192 events, since they made narrower levels slower. The benchmark's
-  national timetable has none that wide. It's `wide_level` in src/times.stet.
+- **How wide must a level be for threads to share it?** The spec says that threads can settle a
+  level together. Here they do from 8,192 events, since they made narrower levels slower. The
+  benchmark's national timetable has none that wide. It's `wide_level` in src/times.stet.
 
 ## Rules that must always hold
 1. No train departs early.

@@ -26,7 +26,7 @@
 =Dispatcher_work#c435cbdc 6dd199be 1 95b8801b7497c64197585b80cb10a160d7a1585b9443af9443af940001941b74a1c641a1585b9443afa1e8fba1585b9b42bba1585b8781aba195b8851b749f21e49f585b85a2aca10001851b749fc6419f585b850001a11b74a1bb34a1000080
 =clearing#97ee549b 00000000 2048 000080
 @./src/frontier
-=Frontier_add_further#362f7ef2 457dbb0e 262144 64d68002ca80000001
+=Frontier_add_further#362f7ef2 200c825a 262144 70f68002ca80000001
 =Frontier_new#a585026f 4f99c18e 4096 2a3280
 @./src/graph
 =Graph_assign_levels#83623974 15f8fdae 1 0001801b74a80aa3a80001801b74a810dda8c93b95bb34a810dd920001801b74a81b74a8000101bb34a800018010dd80ece2010000800001921b74a893a2a81b74a89e0ea893a2a81b74a85c0fa81b74ac25c1abb176a81b74ac1df6abd864aa0001a80001aabb34ab4039a81b74a87d1201000101bb3401bb34a881eb92
@@ -94,14 +94,14 @@
 =Times_new#cdee2d65 5f60c788 1 43af801b74a810dda8ebc595bb34a81b7492000192a6f39681eb960001921b748000010100018010dd8000010100018010dd803887010001921b749800019800018c10dd9800019800018c10dd98d3bb98c1a998ffa198000001000192000180000292ec1492756992585b92585b010630923665920001881b748e43988d93a292cdcb921b74a8ffdaa8c128a8585b98bb34a80001921b7499f0809900019210dd99585b99000192000001000001000001000180000292000192000080
 =Times_revisit#dc0f1c68 0a3568d0 262144 e39d802789804039011b74800001762789806614801b7401725d01c93b0110dd80000071686d80278980c93b01af2080000176278980ea0e80000178c93b801b7484be188361b083278983c93b01a1788310dd8000017700017fcb108000017f000183bb3483c93b801b7482686d80278980c93b01a1788010dd7a00016d00017acb107a00017abb348000018010dd80000180000178c5d080c93b80c93b801b74841df6837f0b82278982403901c2e882815480000282585b81000182bb3483c93b801b7480be5201278901403901c2e801815401000201585b01bb3401000080
 =Times_settle#e79fa741 b8f5a1d3 65536 0001801b7488000187a6f38c81eb8c0001871b748200018000018010dd8200018000018010dd823887800001881b748800018500018710dd8800018500018710dd88d3bb85c1a983ffa183000001000188000180000288ec1488756988585b88585b010630883665880001871b748c43988c93a288cdcb881b7492ffda92c12892585b6ebb34920001881b7488f0808400018810dd88585b84000188000001000001000001000180000288000080
-=Trial_free_plain#43535eb1 cb526f95 2097152 d8e780725d761030801b748525c1851030801b74844039841b748725c1861b748825c18710dd841b748725c186bb34840001801b748893a2881b74889e0e8793a2881b74884039881b748a25c1891b748b25c18a10dd871b748a25c18900018782ff8800017a420a881b748acad98acad9888ccc88000181c75e881b7488000186278986026488000101af208800018800017a00018810dd8810dd88e5c988d1b37f5b07881b748bcad98baf208846058a9e0e7abb348893a280dbc980000001
+=Trial_free_plain#43535eb1 2ba8edaf 2097152 3beb80725d761030801b748525c1851030801b74844039841b748725c1861b748825c18710dd841b748725c186bb34840001801b748893a2881b74889e0e8793a2881b74884039881b748a25c1891b748b25c18a10dd871b748a25c18900018782ff8800017a420a881b748acad98acad9888ccc88000181c75e881b7488000187278986026488000101af208800018800017a00018810dd8810dd88e5c988d1b37f5b07881b748bcad98baf208846058a9e0e7abb348893a280dbc980000001
 =Trial_move#096f2492 135f24dc 524288 a00180278980abc301000101686d0127890140390100010100010110dd80000076adf880d1b37de52680585b0193a2802a8d80c93b7fc93b801b74841df6837f0b82278982403901c2e88281548200028293a281cdcb811b7483ffda81c12880585b7dbb3481000181000001000182bb3483c93b801b7480be5201278901403901c2e80181540100020193a201cdcb011b7401ffda01c12801585b01bb3401000101000001bb3401000080000001
 =Trial_new#da61a0d3 07d31ace 4096 cb1080cb1080cb1080baff801b7401a0d001dbd30130fd80
-=Trial_run#fa667e09 c285a159 131072 76038000010127898087f5801b7484be18835f7b83585b82000183bb3483c93b801b7480a3b87a585b78bb347a585b801b7489000189a6f38d81eb8c0001891b748200018000018010dd8200018000018010dd823887800001891b748900018100018910dd8900018100018910dd89d3bb81c1a981ffa1810000010001890001800002892b0d893665890001881b748d43988c93a289cdcb891b7492ffda92c12892585b01bb34920001891b7489f0808300018910dd895de08300017a27898329d583000001000001000080
+=Trial_run#fa667e09 c285a159 131072 76038000010127898087f5801b7484be18835f7b83585b82000183bb3483c93b801b7480a3b87a585b78bb347a585b801b7489000189a6f38d81eb8c0001891b748200018000018010dd8200018000018010dd823887800001891b748900018100018910dd8900018100018910dd89d3bb81c1a981ffa1810000010001890001800002892b0d893665890001881b748d43988c93a289cdcb891b7492ffda91c12891585b01bb34910001891b7489f0808300018910dd895de08300017a27898329d583000001000001000080
 =earliest#1e0a3aeb 10f18459 262144 0001801b7482be5280278980403901fdc080000080
 =earliest#b1fae52a 10f18459 524288 0001801b7483be5282278982403901fdc082000080
 =earliest#b5a6a0e2 aee71420 524288 0001801b7483a00182278982abc301000101686d01278901403901000101000101fdc082000080
-=revisit_in_place#4206b29c 42691328 1048576 c3a580725d611030801b748625c1851030801b74854039841b748825c1861b748825c18810dd841b748825c186bb34840001801b748a93a28a1b748a9e0e8a93a28a1b748a40398a1b748d25c18c1b748e25c18d10dd8a1b748d25c18c00018a82ff8a00017c78e38a1b748ccad98ccad98a70fe8a000183c75e8a1b748a00018827898840c68a000101af208a00018a00018100018a10dd8acad98acb9b8a1b748dcad98daf208a226a8c9e0e7cbb348a099180
+=revisit_in_place#4206b29c ac3872e9 1048576 28da80725d611030801b748625c1851030801b74854039841b748825c1861b748825c18810dd841b748825c186bb34840001801b748a93a28a1b748a9e0e8a93a28a1b748a40398a1b748d25c18c1b748e25c18d10dd8a1b748d25c18c00018a82ff8a00017c78e38a1b748ccad98ccad98a70fe8a000183c75e8a1b748a00018827898840c68a000101af208a00018a00018100018a10dd8acad98acb9b8a1b748dcad98daf208a226a8c9e0e7cbb348a099180
 @./src/timetable
 =Timetable_add_arrival#f3e50108 54282a56 262144 e21680
 =Timetable_add_departure#d161dc6e 54282a56 262144 e21680

@@ -1,7 +1,5 @@
 // The events that still have to be revisited, lowest level first.
 
-import hint
-
 // Nearly every link spans fewer levels than this.
 const ring_size = 128
 
@@ -32,7 +30,6 @@ pub inline fn Frontier.add(edit self, events: [u32], levels: [u32]) {
 }
 
 fn Frontier.add_further(edit self, event: u32, level: u32) {
-  hint.no_inline()
   @in_ring -= 1
   @further.push(u64(level) << 32 | event, (a, b) => a < b)
 }

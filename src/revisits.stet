@@ -5,8 +5,6 @@
 
 part of times
 
-import hint
-
 // The latest cell of a plain event. No minimum in a node can lead from it to a distant time.
 const plain_limit = distant - (1 << 16)
 
@@ -50,8 +48,6 @@ fn revisit_in_place(
   edit settled: Settled,
   edit left: Leftovers,
 ) {
-  // Inlined, its loop would have to share the registers with `settle`.
-  hint.no_inline()
   nodes = graph.nodes.all[..]
   levels = graph.levels[..]
   left.disturbed.grow_to(slot_count * events.size, 0)

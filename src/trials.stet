@@ -104,7 +104,6 @@ fn Trial.move(edit self, event: u32, after: Int, graph: Graph, board: Board) {
 
 // Does the same for the current level's plain events.
 fn Trial.free_plain(edit self, graph: Graph, board: Board) {
-  hint.no_inline()
   events = @frontier.events()
   nodes = graph.nodes.all[..]
   cells = board.cells[..]
