@@ -1,4 +1,4 @@
-import knockon { Network, Timetable, Transfer }
+import knockon { Network, Score, Timetable, Transfer }
 import ./worlds { Junction }
 
 test "a short wait is worth it, and a long one isn't" {
@@ -36,6 +36,31 @@ test "only a connection that's in force can be scored" {
   expect network.score_break(junction.local_run) fails :not_a_held_connection(_)
   _ = network.apply([:drop(junction.connection)])
   expect network.score_break(junction.connection) fails :not_a_held_connection(_)
+}
+
+// Times leave the fast path at 2^30 - 2^16 seconds after the first, and leave 32 bits at 2^30. Each
+// of the local's events crosses each line in turn, or lands beside it.
+test "a score follows a train across the limits of the fast path" {
+  line = (1 << 30) - each(0, 1 << 16)
+  base = line - each(300, 780, 900, 960, 1380, 1440, 2000, 2160, 2640) + each(-2, -1, 0, 1)
+  var timetable = Timetable {}
+  _ = timetable.add_departure("first", "Aston", 0)
+  feeder = timetable.add_arrival("feeder", "Brook", base, passengers: 0)
+  leaves = timetable.add_departure("local", "Brook", base + 300)
+  calls = timetable.add_arrival("local", "Cole", base + 900, passengers: 0)
+  goes_on = timetable.add_departure("local", "Cole", base + 960)
+  ends = timetable.add_arrival("local", "Dale", base + 2160, passengers: 100)
+  timetable.add_link(:run, leaves, calls, 600)
+  timetable.add_link(:stop, calls, goes_on, 60)
+  timetable.add_link(:run, goes_on, ends, 1200)
+  transfer = Transfer { passengers: 20, destination: ends, interval: 1800 }
+  connection = timetable.add_link(:connection(transfer), feeder, leaves, 180)
+
+  var network = Network.new(timetable)
+  _ = network.apply([:delay(feeder, 600)])
+  expect network.score_break(connection)
+    == Score { connection, if_held: 120 * 480, if_broken: 36_000, events_freed: 4 }
+  expect network.apply([:drop(connection)]).passenger_delay == 36_000
 }
 
 test "a saving doesn't overflow, however many full trains one level frees" {
