@@ -39,6 +39,8 @@ Deadlock is Shown {
 
 // Works out the time of every event, with no delays reported yet.
 pub fn Network.new(take timetable: Timetable) -> Network fails Invalid | Deadlock {
+  claim (fails Invalid.too_large) == (max(timetable.events.size, timetable.links.size) > 1 << 29)
+
   timetable.check()
   links = Links.of(timetable.links)
 

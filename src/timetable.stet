@@ -111,12 +111,33 @@ pub fn Timetable.add_link(
   LinkId(u32(@links.size - 1))
 }
 
-internal fn Timetable.check(self) {
-  if @events.size > max_count or @links.size > max_count { fail Invalid.too_large }
+// Tests pass a smaller `limit`, since a timetable that reaches the real one takes many gigabytes.
+internal fn Timetable.check(self, limit: Size = max_count) {
+  spec is_too_large = @events.size > limit or @links.size > limit
+
+  claim (fails :too_large) == is_too_large
+  claim succeeds == (not is_too_large and every link in @links { suits(link, @events) })
+
+  if @events.size > limit or @links.size > limit { fail Invalid.too_large }
 
   // Links name their events in no order, and a list of just this fits in the cache.
   arrivals = @events.map(event => event.kind is :arrival(_))
   for link in @links { check_link(link, arrivals.size, event => arrivals[event]) }
+}
+
+// Whether a link names only these events, and the right kinds of them.
+pub spec fn suits(link: Link, events: [Event]) -> Bool {
+  from = events.get(Int(link.from)) else return false
+  to = events.get(Int(link.to)) else return false
+  match link.kind {
+    :run => from.kind is :departure and to.kind is :arrival(_)
+    :stop | :turnaround => from.kind is :arrival(_) and to.kind is :departure
+    :clearing => true
+    :connection(transfer) => from.kind is :arrival(_)
+      and to.kind is :departure
+      and events.get(Int(transfer.destination)) is some(end)
+      and end.kind is :arrival(_)
+  }
 }
 
 // A link with its ends swapped would give wrong times silently, so its kind has to suit them.

@@ -37,8 +37,18 @@ test "a link to an event that doesn't exist is refused" {
   expect with_link(connection_to(4), 1, 0).check() fails :unknown_event(4)
 }
 
+test "a timetable may reach the limit on events and on links, but not pass either" {
+  var timetable = with_link(:run, 0, 1)
+  expect timetable.check(limit: 1) fails :too_large
+  timetable.add_link(:clearing, 0, 1, 0)
+  timetable.check(limit: 2)
+  timetable.add_link(:clearing, 0, 1, 0)
+  expect timetable.check(limit: 2) fails :too_large
+}
+
 test "a refusal says what's wrong" {
   expect "{Invalid.unknown_event(7)}" == "there is no event 7"
+  expect "{Invalid.too_large}" == "a timetable can't have more than 536870912 events or links"
   swapped = Link { from: 0, to: 1, minimum: 60, kind: :turnaround }
   expect "{Invalid.wrong_ends(swapped)}"
     == "the turnaround from event 0 to 1 mixes up arrivals and departures"

@@ -79,7 +79,8 @@ inline fn Network.fetch(self, event: u32) {
   @ends_a_run.prefetch(event)
 }
 
-fn Network.check(self, changes: [Change]) {
+// Tests pass a smaller `limit` on the links.
+fn Network.check(self, changes: [Change], limit: Size = max_count) {
   var link_count = @links.count()
   for change in changes {
     match change {
@@ -89,7 +90,7 @@ fn Network.check(self, changes: [Change]) {
       }
       :add(link) => {
         check_link(link, @events.size, event => @events[event].kind is :arrival(_))
-        if link_count == max_count { fail Invalid.too_large }
+        if link_count >= limit { fail Invalid.too_large }
         link_count += 1
       }
     }
