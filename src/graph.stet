@@ -75,13 +75,14 @@ fn Graph.raise_above(edit self, from: u32, to: u32) {
   while queue.pop((a, b) => a < b) is some((_, event)) {
     if event == from { fail @shortest_cycle_through(from) }
     needed = (raised.get(event) else panic("a queued event was raised")) + 1
-    @nodes.each_follower(event, next => {
+    for at in 0..@nodes.follower_count(event) {
+      next = @nodes.follower_at(event, at)
       old_level = @levels[next.event]
-      if old_level >= needed { return }
+      if old_level >= needed { continue }
       edit level = raised.get_or_insert(next.event, old_level)
       if level == old_level { queue.push((old_level, next.event), (a, b) => a < b) }
       level = max(level, needed)
-    })
+    }
   }
 
   for event, level in raised { @levels[event] = level }
@@ -108,10 +109,11 @@ fn Graph.assign_levels(edit self) {
       }
 
       levels[event] = level
-      @nodes.each_follower(event, follower => {
+      for at in 0..@nodes.follower_count(event) {
+        follower = @nodes.follower_at(event, at)
         waits_left[follower.event] -= 1
         if waits_left[follower.event] == 0 { next.push(follower.event) }
-      })
+      }
     }
 
     swap(edit ready, edit next)
@@ -148,11 +150,12 @@ fn Graph.shortest_cycle_through(self, start: u32) -> Cycle {
   queue.push_back(start)
   while not reached_from.has(start) {
     event = queue.pop_front() else panic("the start is on a cycle")
-    @nodes.each_follower(event, next => {
-      if reached_from.has(next.event) { return }
+    for at in 0..@nodes.follower_count(event) {
+      next = @nodes.follower_at(event, at)
+      if reached_from.has(next.event) { continue }
       reached_from[next.event] = event
       queue.push_back(next.event)
-    })
+    }
   }
 
   var links = List<LinkId>(), event = start

@@ -112,8 +112,15 @@ test "links that come and go leave either levels or a cycle" (steps: List<Step>)
     graph.expect_levels_rise_along(connected.map(id => links[Int(id)]))
     var waits = List<LinkId>(), followers = List<(u32, u32)>()
     for event in 0..event_count {
-      graph.nodes.each_wait(u32(event), arc => waits.push(arc.link))
-      graph.nodes.each_follower(u32(event), next => followers.push((u32(event), next.event)))
+      for i in 0..graph.nodes.wait_count(u32(event)) {
+        arc = graph.nodes.wait_at(u32(event), i)
+        waits.push(arc.link)
+      }
+
+      for i in 0..graph.nodes.follower_count(u32(event)) {
+        next = graph.nodes.follower_at(u32(event), i)
+        followers.push((u32(event), next.event))
+      }
     }
 
     expect waits.sorted() == connected

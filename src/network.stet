@@ -53,17 +53,15 @@ pub fn Network.new(take timetable: Timetable) -> Network fails Invalid | Deadloc
     if links.is_run(id) { ends_a_run[links.span(id).to] = true }
   }
 
-  var first_scheduled = events.first()?.scheduled else 0
   var nodes = Nodes.new(events.size, id => {
     Event { scheduled, kind, .. } = events[id]
-    first_scheduled = min(first_scheduled, scheduled)
     passengers = if kind is :arrival(count) { count } else { 0 }
     Plan { scheduled, ends_a_run: ends_a_run[id], passengers }
   })
 
   add_transfers(edit nodes, links)
   graph = Graph.new(nodes, links) catch cycle { fail deadlock_of(cycle, events, links) }
-  (times, passenger_delay) = Times.new(graph, first_scheduled)
+  (times, passenger_delay) = Times.new(graph)
   Network { events, links, ends_a_run, graph, times, tally: Tally.new(passenger_delay) }
 }
 

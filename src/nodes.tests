@@ -18,8 +18,15 @@ fn Nodes.expect_links(self, links: [(LinkId, Span)]) {
   var waits = List<(LinkId, u32, u32, u32)>(), followers = List<(u32, u32, u32)>()
   for at in 0..event_count {
     event = u32(at)
-    @each_wait(event, arc => waits.push((arc.link, arc.event, event, arc.minimum)))
-    @each_follower(event, next => followers.push((event, next.event, next.minimum)))
+    for i in 0..@wait_count(event) {
+      arc = @wait_at(event, i)
+      waits.push((arc.link, arc.event, event, arc.minimum))
+    }
+
+    for i in 0..@follower_count(event) {
+      next = @follower_at(event, i)
+      followers.push((event, next.event, next.minimum))
+    }
   }
 
   expected = links.map(((id, link)) => (id, link.from, link.to, link.minimum))

@@ -10,7 +10,7 @@ import ./frontier { Frontier }
 import ./graph { Graph }
 import ./nodes { Arc, Follower, Node, Nodes, slot_count }
 import ./passengers { Effects, seconds_late }
-import ./timetable { EventId, LinkId, ScheduledTime }
+import ./timetable { EventId, LinkId }
 
 // How many events a thread takes at once.
 const batch_size = 512
@@ -38,8 +38,9 @@ type Batch { settled: Settled = Settled {}, left: Leftovers = Leftovers {} }
 
 // Every event starts at the origin, and those on the lowest level then push all the rest into
 // place. It also returns the passenger delay.
-pub fn Times.new(graph: Graph, first_scheduled: ScheduledTime) -> (Times, i128) {
-  var times = Times { board: Board.new(graph.levels.size, first_scheduled) }, settled = Settled {}
+pub fn Times.new(graph: Graph) -> (Times, i128) {
+  var times = Times { board: Board.new(graph.levels.size, graph.nodes.first_scheduled) }
+  var settled = Settled {}
   for event, level in graph.levels {
     if level == 0 { times.disturb(graph, EventId(u32(event))) }
   }
@@ -125,11 +126,12 @@ fn Times.revisit(edit self, event: u32, graph: Graph, edit settled: Settled) {
   held_by = @holder(graph, event)?.link
   settled.moves.push(Move { event: EventId(event), before, after, held_by })
   settled.effects.add_move(event, before, after, graph.nodes)
-  graph.nodes.each_follower(event, next => {
+  for at in 0..graph.nodes.follower_count(event) {
+    next = graph.nodes.follower_at(event, at)
     if disturbs(before, after, next, @board.time(next.event)) {
       @disturb(graph, EventId(next.event))
     }
-  })
+  }
 }
 
 // The link that holds an event at its time. In a tie the floor wins, and then the lowest id, since
@@ -138,11 +140,12 @@ pub inline fn Times.holder(self, graph: Graph, event: u32) -> Arc? {
   time = @board.time(event)
   if time == graph.nodes.floor_of(graph.nodes.all[event]) { return none }
   var holder: Arc? = none
-  graph.nodes.each_wait(event, arc => {
+  for at in 0..graph.nodes.wait_count(event) {
+    arc = graph.nodes.wait_at(event, at)
     if @board.time(arc.event) + arc.minimum == time and arc.link <= (holder?.link else arc.link) {
       holder = arc
     }
-  })
+  }
 
   holder
 }

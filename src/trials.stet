@@ -68,11 +68,12 @@ pub fn Trial.run(edit self, link: LinkId, to: u32, graph: Graph, board: Board) {
   @distant_times.clear()
 
   var without = graph.nodes.floor_of(graph.nodes.all[to])
-  graph.nodes.each_wait(to, arc => {
+  for at in 0..graph.nodes.wait_count(to) {
+    arc = graph.nodes.wait_at(to, at)
     if arc.link != link {
       without = earliest(without, [arc], other => board.time(other))
     }
-  })
+  }
 
   @move(to, without, graph, board)
   while @frontier.advance() {
@@ -95,11 +96,12 @@ fn Trial.move(edit self, event: u32, after: Int, graph: Graph, board: Board) {
   if offset >= distant { @distant_times[event] = after }
   @freed_count += 1
   @effects.add_move(event, before, after, graph.nodes)
-  graph.nodes.each_follower(event, next => {
+  for at in 0..graph.nodes.follower_count(event) {
+    next = graph.nodes.follower_at(event, at)
     if disturbs(before, after, next, board.time(next.event)) {
       @frontier.add([next.event], graph.levels)
     }
-  })
+  }
 }
 
 // Does the same for the current level's plain events.
