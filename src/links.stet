@@ -24,6 +24,7 @@ pub type Links {
   ranks: ProofOnly<List<Size>> = proof_only([]),
 }
   claim @all.size == @stored.size, @in_force.size == @stored.size, @ranks.size == @stored.size
+  claim @stored.size <= 1 << 32
   claim every id, stored in @stored { stored == stored_form(@all[id], @in_force[id]) }
   claim every at, connection in @connections {
     Int(connection.id) < @all.size
@@ -81,6 +82,7 @@ pub inline fn Links.count(self) -> Size {
 pub inline fn Links.push(edit self, link: Link) {
   claim @all == old @all + [link], @in_force == old @in_force + [true]
 
+  id = LinkId(u32(@stored.size))
   @ranks = proof_only(@ranks + [@connections.size])
   if @stored.size % block_size == 0 { @connections_before.push(u32(@connections.size)) }
   kind: Kind = match link.kind {
@@ -89,7 +91,7 @@ pub inline fn Links.push(edit self, link: Link) {
     :turnaround => :turnaround
     :clearing => :clearing
     :connection(transfer) => {
-      @connections.push(Connection { id: LinkId(u32(@stored.size)), transfer })
+      @connections.push(Connection { id, transfer })
       :connection
     }
   }

@@ -1,15 +1,17 @@
 // A timetable as it's running.
 
-part causes, scores, updates
+part causes, relinking, scores, updates
+part proofs/network
 
 import parallel
-import ./graph { Cycle, Graph }
+import ./graph { Cycle, Graph, is_part_of }
 import ./links { Links, Span }
 import ./nodes { Nodes, Plan }
 import ./passengers { Tally, add_transfers }
 import ./times { Move, Times, Trial }
 import ./timetable {
   Event, EventId, Invalid, Link, LinkId, Seconds, Timetable, check_event, check_link, max_count,
+  suits,
 }
 
 pub type Network {
@@ -22,6 +24,9 @@ pub type Network {
   times: Times,
   tally: Tally,
 }
+  claim @events.size <= max_count, @links.all.size <= max_count
+  claim every link in @links.all { suits(link, @events) }
+  claim @graph.nodes.all.size == @events.size, @graph.matches(@links)
 
 // One step of a deadlock: by this link, `waiting` can't happen until `awaited` has.
 pub data Wait { id: LinkId, link: Link, awaited: Event, waiting: Event }
@@ -29,6 +34,17 @@ pub data Wait { id: LinkId, link: Link, awaited: Event, waiting: Event }
 // Trains that would wait on each other forever. Each step's `waiting` is the next one's `awaited`,
 // and the last leads back to the first.
 pub data Deadlock { cycle: List<Wait> }
+
+// Whether it's a cycle of links that are in force, shown with their own events.
+pub spec fn Deadlock.is_real(self, events: [Event], links: [Link], in_force: [Bool]) -> Bool {
+  @cycle.size > 0 and every at, wait in @cycle {
+    links.get(Int(wait.id)) == wait.link
+      and in_force.get(Int(wait.id)) == true
+      and events.get(Int(wait.link.from)) == wait.awaited
+      and events.get(Int(wait.link.to)) == wait.waiting
+      and wait.link.from == @cycle[if at == 0 { @cycle.size - 1 } else { at - 1 }].link.to
+  }
+}
 
 Deadlock is Shown {
   fn text(self) -> Text {
@@ -40,6 +56,9 @@ Deadlock is Shown {
 // Works out the time of every event, with no delays reported yet.
 pub fn Network.new(take timetable: Timetable) -> Network fails Invalid | Deadlock {
   claim (fails Invalid.too_large) == (max(timetable.events.size, timetable.links.size) > 1 << 29)
+  claim if fails Deadlock(deadlock) {
+    deadlock.is_real(timetable.events, timetable.links, timetable.links.map(_ => true))
+  }
 
   timetable.check()
   links = Links.of(timetable.links)
@@ -86,6 +105,14 @@ pub fn Network.link(self, id: LinkId) -> Link { @links.get(id) }
 pub fn Network.is_in_force(self, id: LinkId) -> Bool { @links.is_in_force(id) }
 
 fn deadlock_of(cycle: Cycle, events: [Event], links: Links) -> Deadlock {
+  claim result.cycle.size == cycle.links.size
+  claim every at, wait in result.cycle {
+    wait.id == cycle.links[at]
+      and links.all.get(Int(wait.id)) == wait.link
+      and events.get(Int(wait.link.from)) == wait.awaited
+      and events.get(Int(wait.link.to)) == wait.waiting
+  }
+
   Deadlock {
     cycle: cycle.links.map(id => {
       link = links.get(id)

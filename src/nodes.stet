@@ -123,6 +123,15 @@ pub spec fn Node.is_tidy(self, event_count: Int) -> Bool {
   }
 }
 
+// Whether only their links differ.
+pub spec fn Nodes.has_the_events_of(self, other: Nodes) -> Bool {
+  @scheduled == other.scheduled
+    and @reports == other.reports
+    and @floors == other.floors
+    and @passengers == other.passengers
+    and @broken == other.broken
+}
+
 // The earliest that an event may happen, whatever its links allow.
 pub spec fn floor_for(scheduled: Int, report: Int, ends_a_run: Bool) -> Int {
   if report == 0 and ends_a_run { long_ago } else { scheduled + report }

@@ -29,30 +29,81 @@ pub data Update {
 // How many changes ahead a report's event is fetched.
 const lookahead = 8
 
-// The parts of a link that a change can alter.
-type LinkState { minimum: Seconds, is_in_force: Bool }
+// What some changes, made in order, leave of a list of links, and of which are in force.
+pub spec fn links_after(links: [Link], changes: [Change]) -> [Link] {
+  claim result.size == links.size + changes.count(change => change is :add(_))
+  claim every id, link in links { result[id] == Link { ..link, minimum: result[id].minimum } }
+
+  last = changes.last() else return links
+  before = links_after(links, changes[..changes.size - 1])
+  match last {
+    :set_minimum(id, minimum) if Int(id) < before.size =>
+      before.with_item_at(Int(id), Link { ..before[Int(id)], minimum })
+    :add(link) => before + [link]
+    else => before
+  }
+}
+
+pub spec fn in_force_after(in_force: [Bool], changes: [Change]) -> [Bool] {
+  last = changes.last() else return in_force
+  before = in_force_after(in_force, changes[..changes.size - 1])
+  match last {
+    :drop(id) if Int(id) < before.size => before.with_item_at(Int(id), false)
+    :restore(id) if Int(id) < before.size => before.with_item_at(Int(id), true)
+    :add(_) => before + [true]
+    else => before
+  }
+}
 
 // Makes all of the changes, as if in order, or fails and makes none. Only the end result has to be
 // free of deadlock.
 pub fn Network.apply(edit self, changes: [Change]) -> Update fails Invalid | Deadlock {
+  spec links = links_after(old @links.all, changes)
+  spec in_force = in_force_after(old @links.in_force, changes)
+
+  claim if succeeds { @links.all == links and @links.in_force == in_force }
+  claim (fails Invalid) != are_allowed(changes, @events, old @links.all.size, 1 << 29)
+  claim if fails Deadlock(deadlock) { deadlock.is_real(@events, links, in_force) }
+
+  // A rejected update changes nothing.
+  claim if fails {
+    @links.all == old @links.all
+      and @links.in_force == old @links.in_force
+      and @graph.nodes.has_the_events_of(old @graph.nodes)
+      and identical(@times, old @times)
+      and identical(@tally, old @tally)
+  }
+
   for change in changes.first_items(lookahead) {
-    if change is :delay(event, _) { @fetch(u32(event)) }
+    if change is :delay(event, _) { fetch(u32(event), @graph, @times, @ends_a_run) }
   }
 
   @check(changes)
+  proof changed_links_suit(@links.all, changes, @events)
   first_added = @links.count()
-  changed_links = @change_links(changes)
+  changed_links = change_links(changes, @events, edit @links, edit @graph)
   var newly_broken = List<LinkId>()
   for id in changed_links {
-    link = @link(id)
+    link = @links.get(id)
     if Int(id) < first_added { @tally.count_out(id, link, edit @graph.nodes, @times.board) }
-    @tally.count_in(id, link, @is_in_force(id), edit @graph.nodes, @times.board)
-    if link.kind is :connection(_) and not @is_in_force(id) { newly_broken.push(id) }
+    @tally.count_in(id, link, @links.is_in_force(id), edit @graph.nodes, @times.board)
+    if link.kind is :connection(_) and not @links.is_in_force(id) { newly_broken.push(id) }
   }
 
-  for id in changed_links { @note_changed(@link(id)) }
+  for id in changed_links {
+    event = @links.span(id).to
+    if @links.is_run(id) {
+      note_runs_to(event, @links, edit @ends_a_run, edit @graph.nodes)
+    }
+
+    @times.disturb(@graph, EventId(event))
+  }
+
   for i, change in changes {
-    if changes.get(i + lookahead) is some(:delay(later, _)) { @fetch(u32(later)) }
+    if changes.get(i + lookahead) is some(:delay(later, _)) {
+      fetch(u32(later), @graph, @times, @ends_a_run)
+    }
+
     if change is :delay(event, seconds) {
       @graph.nodes.set_report(u32(event), seconds, @ends_a_run[Int(event)])
       @times.disturb(@graph, event)
@@ -72,17 +123,45 @@ pub fn Network.apply(edit self, changes: [Change]) -> Update fails Invalid | Dea
 }
 
 // Starts on all of the memory that a report needs at once.
-inline fn Network.fetch(self, event: u32) {
-  @graph.nodes.all.prefetch(event)
-  @graph.levels.prefetch(event)
-  @times.board.cells.prefetch(event)
-  @ends_a_run.prefetch(event)
+inline fn fetch(event: u32, graph: Graph, times: Times, ends_a_run: [Bool]) {
+  graph.nodes.all.prefetch(event)
+  graph.levels.prefetch(event)
+  times.board.cells.prefetch(event)
+  ends_a_run.prefetch(event)
+}
+
+// Whether a change can be made to these events and this many links.
+spec fn Change.is_allowed(self, events: [Event], link_count: Int, limit: Int) -> Bool {
+  match self {
+    :delay(event, _) => Int(event) < events.size
+    :set_minimum(id, _) | :drop(id) | :restore(id) => Int(id) < link_count
+    :add(link) => suits(link, events) and link_count < limit
+  }
+}
+
+pub spec fn are_allowed(changes: [Change], events: [Event], link_count: Int, limit: Int) -> Bool {
+  every at, change in changes {
+    change.is_allowed(
+      events,
+      link_count + changes[..at].count(earlier => earlier is :add(_)),
+      limit,
+    )
+  }
 }
 
 // Tests pass a smaller `limit` on the links.
 fn Network.check(self, changes: [Change], limit: Size = max_count) {
+  claim succeeds == are_allowed(changes, @events, @links.all.size, limit)
+  claim if succeeds {
+    links_after(@links.all, changes).size <= max(limit, @links.all.size)
+  }
+
   var link_count = @links.count()
-  for change in changes {
+  for at, change in changes {
+    invariant link_count == @links.all.size + changes[..at].count(earlier => earlier is :add(_))
+    invariant are_allowed(changes[..at], @events, @links.all.size, limit)
+    invariant link_count <= max(limit, @links.all.size)
+
     match change {
       :delay(event, _) => check_event(event, @events.size)
       :set_minimum(id, _) | :drop(id) | :restore(id) => {
@@ -97,71 +176,8 @@ fn Network.check(self, changes: [Change], limit: Size = max_count) {
   }
 }
 
-// Returns the links that the changes touched. They all leave the graph, and then those that end up
-// in force go back in, so an order that's half swapped is never taken for a deadlock.
-fn Network.change_links(edit self, changes: [Change]) -> List<LinkId> fails Deadlock {
-  old_count = @links.count()
-  var old_states = Map<LinkId, LinkState>()
-  for change in changes {
-    match change {
-      :delay(_, _) => {}
-      :set_minimum(id, minimum) => {
-        @detach(id, edit old_states)
-        @links.set_minimum(id, minimum)
-      }
-      :drop(id) | :restore(id) => {
-        @detach(id, edit old_states)
-        @links.set_in_force(id, change is :restore(_))
-      }
-      :add(link) => {
-        old_states[LinkId(u32(@links.count()))] = LinkState {
-          minimum: link.minimum,
-          is_in_force: false,
-        }
-
-        @links.push(link)
-      }
-    }
-  }
-
-  touched = old_states.keys()
-  @attach(touched) catch cycle {
-    deadlock = deadlock_of(cycle, @events, @links)
-    @roll_back(old_states, old_count)
-    fail deadlock
-  }
-
-  touched
-}
-
-// Takes a link out of the graph and saves its state, unless that's been done.
-fn Network.detach(edit self, id: LinkId, edit old_states: Map<LinkId, LinkState>) {
-  if old_states.has(id) { return }
-  old_states[id] = LinkState { minimum: @link(id).minimum, is_in_force: @is_in_force(id) }
-  if @is_in_force(id) { @graph.disconnect(id, @links) }
-}
-
-fn Network.attach(edit self, detached: [LinkId]) fails Cycle {
-  @graph.connect(detached.filter(id => @is_in_force(id)), @links)
-}
-
-fn Network.roll_back(edit self, old_states: Map<LinkId, LinkState>, old_count: Size) {
-  for id, state in old_states {
-    @links.set_minimum(id, state.minimum)
-    @links.set_in_force(id, state.is_in_force)
-  }
-
-  @attach(old_states.keys()) catch _ { panic("the links had no cycle before") }
-  @links.truncate(old_count)
-}
-
-fn Network.note_changed(edit self, link: Link) {
-  event = u32(link.to)
-  if link.kind is :run {
-    run = @graph.nodes.first_wait(event, arc => @links.is_run(arc.link))
-    @ends_a_run[event] = run is not none
-    @graph.nodes.set_report(event, @graph.nodes.report_of(event), @ends_a_run[event])
-  }
-
-  @times.disturb(@graph, link.to)
+// Looks again at whether a run leads to an event, which decides whether it may be early.
+fn note_runs_to(event: u32, links: Links, edit ends_a_run: [Bool], edit nodes: Nodes) {
+  ends_a_run[event] = nodes.first_wait(event, arc => links.is_run(arc.link)) is not none
+  nodes.set_report(event, nodes.report_of(event), ends_a_run[event])
 }
