@@ -43,37 +43,34 @@ type Outcome { before: u32, after: u32, held_by: LinkId? }
 fn revisit_in_place(
   events: [u32],
   graph: Graph,
-  origin: Origin,
-  edit cells: [u32],
+  edit board: Board,
   edit settled: Settled,
   edit left: Leftovers,
 ) {
   nodes = graph.nodes.all[..]
+  origin = board.origin
   levels = graph.levels[..]
   left.disturbed.grow_to(slot_count * events.size, 0)
   edit disturbed = left.disturbed[..]
   var count = 0, change = 0
-  fetch_first(events, nodes, cells, levels)
+  fetch_first(events, nodes, board.cells, levels)
   for i, event in events {
-    fetch_ahead(i, events, nodes, cells, levels)
+    fetch_ahead(i, events, nodes, board.cells, levels)
     node = nodes[event]
-    outcome = plain_outcome(event, nodes, origin, other => cells[other]) else {
+    outcome = plain_outcome(event, nodes, origin, other => board.cells[other]) else {
       left.set_aside.push(event)
       graph.nodes.fetch_spill(node)
       continue
     }
 
-    cells[event] = outcome.after
+    board.set_offset(event, outcome.after)
     if outcome.after == outcome.before { continue }
     settled.moves.push(outcome.move(event, origin))
     change += outcome.passenger_change(node, origin)
     for slot in 0..slot_count {
       next = node.follower(slot)
       if slot == slot_count - 1 and next.event > nodes.size { break }
-
-      // This is as likely as not, so it has no branch.
-      is_disturbed = outcome.reach() + next.minimum > cells[next.event]
-      cells[next.event] |= u32(Int(is_disturbed)) << 31
+      is_disturbed = board.queue_if_before(next.event, outcome.reach() + next.minimum)
       disturbed[count] = next.event
       count += Int(is_disturbed)
     }

@@ -69,7 +69,7 @@ inline fn Times.settle_level(edit self, graph: Graph, edit settled: Settled) -> 
   events = @frontier.events()
   settled.revisited += events.size
   if events.size < wide_level {
-    revisit_in_place(events, graph, @board.origin, edit @board.cells, edit settled, edit @left)
+    revisit_in_place(events, graph, edit @board, edit settled, edit @left)
   } else {
     revisit_on_threads(events, graph, edit @board, edit @batches, edit settled, edit @left)
   }
@@ -96,7 +96,7 @@ fn revisit_on_threads(
     revisit_read_only(part, graph, board.origin, board.cells, edit batch.settled, edit batch.left)
   })
 
-  for event in events { board.cells[event] &= ~queued }
+  for event in events { board.clear_queued(event) }
   left.disturbed.grow_to(slot_count * events.size, 0)
   var count = 0
   for edit batch in batches[..batch_count] {
