@@ -1,6 +1,6 @@
 // Each event's time, in 32 bits if it fits, so that the cache holds twice as many.
 
-import ./timetable { ScheduledTime }
+import ./timetable { ScheduledTime, max_count }
 
 // The cell of a time that's this far after the origin, or further. It's some 34 years.
 pub const distant: u32 = 1 << 30
@@ -23,7 +23,7 @@ pub type Board {
   pub readonly times: ProofOnly<List<Int>>,
   pub readonly is_queued: ProofOnly<List<Bool>>,
 }
-  claim @cells.size == @times.size + 2, @is_queued.size == @times.size
+  claim @cells.size == @times.size + 2, @is_queued.size == @times.size, @times.size <= max_count
   claim @cells[@times.size] == 0, @cells[@times.size + 1] == queued
   claim every event, time in @times {
     time >= @origin
@@ -33,6 +33,7 @@ pub type Board {
   }
 
 pub fn Board.new(event_count: Size, first_scheduled: ScheduledTime) -> Board {
+  require event_count <= max_count
   claim result.origin == first_scheduled - 1, result.times.size == event_count
   claim every event, time in result.times { time == result.origin and not result.is_queued[event] }
 

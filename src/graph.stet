@@ -5,6 +5,7 @@ part proofs/graph
 
 import ./links { Links, Span, span_of }
 import ./nodes { Arc, Follower, Nodes, arc_of, follower_of, has_one_more }
+import ./recompute { are_in_levels }
 import ./timetable { Link, LinkId }
 
 // Only every fourth level is used at first. Events that a new link raises then fit into the gaps,
@@ -65,6 +66,23 @@ pub spec fn are_followers_of(followers: [List<Follower>], waits: [List<Arc>]) ->
     })
     and every from, nexts in followers {
       every to, arcs in waits { agree_between(from, nexts, to, arcs) }
+    }
+}
+
+// The same without the counts.
+pub spec fn mirror(followers: [List<Follower>], waits: [List<Arc>]) -> Bool {
+  opaque
+  (every to, arcs in waits {
+    every arc in arcs {
+      arc.event < followers.size
+        and any next in followers[arc.event] { next.event == to and next.minimum == arc.minimum }
+    }
+  })
+    and every from, nexts in followers {
+      every next in nexts {
+        next.event < waits.size
+          and any arc in waits[next.event] { arc.event == from and arc.minimum == next.minimum }
+      }
     }
 }
 

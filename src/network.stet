@@ -1,14 +1,15 @@
 // A timetable as it's running.
 
-part causes, relinking, scores, updates
+part causes, relinking, rules, scores, updates
 part proofs/network
 
 import parallel
-import ./graph { Cycle, Graph, is_part_of }
-import ./links { Links, Span }
-import ./nodes { Nodes, Plan }
+import ./graph { Cycle, Graph, is_fit_to_settle, is_part_of }
+import ./links { Links, Span, span_of }
+import ./nodes { Arc, Nodes, Plan, arc_of, floor_for, long_ago }
 import ./passengers { Tally, add_transfers }
-import ./times { Move, Times, Trial }
+import ./recompute { are_earliest, are_grounded, is_earliest, times_follow_origin }
+import ./times { Move, Times, Trial, are_earliest_or_queued }
 import ./timetable {
   Event, EventId, Invalid, Link, LinkId, Seconds, Timetable, check_event, check_link, max_count,
   suits,
@@ -27,6 +28,12 @@ pub type Network {
   claim @events.size <= max_count, @links.all.size <= max_count
   claim every link in @links.all { suits(link, @events) }
   claim @graph.nodes.all.size == @events.size, @graph.matches(@links)
+  claim every id, event in @events { @graph.nodes.scheduled[id] == event.scheduled }
+  claim mark_ends_of_runs(@ends_a_run, @links.all, @links.in_force),
+    has_floors_for(@graph.nodes, @ends_a_run)
+  claim @times.is_at_rest(), @times.board.origin < @graph.nodes.first_scheduled
+  claim are_earliest(@times.board.times, @graph.nodes.floors, @graph.nodes.waits)
+  claim @times.board.times.size == @events.size
 
 // One step of a deadlock: by this link, `waiting` can't happen until `awaited` has.
 pub data Wait { id: LinkId, link: Link, awaited: Event, waiting: Event }
@@ -36,7 +43,7 @@ pub data Wait { id: LinkId, link: Link, awaited: Event, waiting: Event }
 pub data Deadlock { cycle: List<Wait> }
 
 // Whether it's a cycle of links that are in force, shown with their own events.
-pub spec fn Deadlock.is_real(self, events: [Event], links: [Link], in_force: [Bool]) -> Bool {
+spec fn Deadlock.is_real(self, events: [Event], links: [Link], in_force: [Bool]) -> Bool {
   @cycle.size > 0 and every at, wait in @cycle {
     links.get(Int(wait.id)) == wait.link
       and in_force.get(Int(wait.id)) == true
@@ -60,18 +67,20 @@ pub fn Network.new(take timetable: Timetable) -> Network fails Invalid | Deadloc
     deadlock.is_real(timetable.events, timetable.links, timetable.links.map(_ => true))
   }
 
+  claim if succeeds {
+    result.events == timetable.events
+      and result.links.all == timetable.links
+      and (every is_in_force in result.links.in_force { is_in_force })
+      and every report in result.graph.nodes.reports { report == 0 }
+  }
+
   timetable.check()
   links = Links.of(timetable.links)
 
   // This frees their memory before the nodes need it.
   timetable.links = []
   events = take timetable.events
-  var ends_a_run = List.filled(events.size, false)
-  for at in 0..links.count() {
-    id = LinkId(u32(at))
-    if links.is_run(id) { ends_a_run[links.span(id).to] = true }
-  }
-
+  ends_a_run = ends_of_runs(events.size, links)
   var nodes = Nodes.new(events.size, id => {
     Event { scheduled, kind, .. } = events[id]
     passengers = if kind is :arrival(count) { count } else { 0 }
@@ -80,29 +89,60 @@ pub fn Network.new(take timetable: Timetable) -> Network fails Invalid | Deadloc
 
   add_transfers(edit nodes, links)
   graph = Graph.new(nodes, links) catch cycle { fail deadlock_of(cycle, events, links) }
+  proof floors_are_grounded(graph, links, ends_a_run)
   (times, passenger_delay) = Times.new(graph)
   Network { events, links, ends_a_run, graph, times, tally: Tally.new(passenger_delay) }
 }
 
+fn ends_of_runs(event_count: Size, links: Links) -> List<Bool> {
+  proved require every is_in_force in links.in_force { is_in_force }
+  claim result.size == event_count, mark_ends_of_runs(result, links.all, links.in_force)
+
+  var ends_a_run = List.filled(event_count, false)
+  for at in 0..links.count() {
+    invariant mark_ends_of_runs(ends_a_run, links.all[..at], links.in_force)
+
+    id = LinkId(u32(at))
+    if links.is_run(id) { ends_a_run[links.span(id).to] = true }
+  }
+
+  ends_a_run
+}
+
 // When an event is now expected. Like the other lookups, it panics if the id isn't this network's.
 pub fn Network.time(self, event: EventId) -> Int {
+  claim @all_times().get(Int(event)) == result
+
   if Int(event) >= @events.size { panic("the event is this network's") }
   @times.board.time(u32(event))
 }
 
 // How many seconds after its scheduled time an event is expected. It's negative for an early
 // arrival.
-pub fn Network.delay(self, event: EventId) -> Int { @time(event) - @event(event).scheduled }
+pub fn Network.delay(self, event: EventId) -> Int {
+  claim Int(event) < @events.size
+    and result == @all_times()[Int(event)] - @events[Int(event)].scheduled
+
+  @time(event) - @event(event).scheduled
+}
 
 // The seconds that each passenger is late at the end of their journey, added up.
 pub fn Network.passenger_delay(self) -> i128 { @tally.total }
 
 pub fn Network.event(self, id: EventId) -> read Event { @events[Int(id)] }
 
-pub fn Network.link(self, id: LinkId) -> Link { @links.get(id) }
+pub fn Network.link(self, id: LinkId) -> Link {
+  claim @situation().links.get(Int(id)) == result
+
+  @links.get(id)
+}
 
 // False if the link has been dropped, as a broken connection has.
-pub fn Network.is_in_force(self, id: LinkId) -> Bool { @links.is_in_force(id) }
+pub fn Network.is_in_force(self, id: LinkId) -> Bool {
+  claim @situation().in_force.get(Int(id)) == result
+
+  @links.is_in_force(id)
+}
 
 fn deadlock_of(cycle: Cycle, events: [Event], links: Links) -> Deadlock {
   claim result.cycle.size == cycle.links.size

@@ -123,9 +123,44 @@ pub spec fn Node.is_tidy(self, event_count: Int) -> Bool {
   }
 }
 
+pub spec fn Nodes.spilled(self, event: Int) -> Spill {
+  require 0 <= event < @all.size
+
+  @spills[@all[event].spill]
+}
+
+// For code that reads a node's slots itself.
+pub proof fn slots_hold_links(nodes: Nodes, event: u32) {
+  spec node = nodes.all[event]
+  spec spill = nodes.spilled(event)
+
+  require event < nodes.all.size
+
+  claim node.is_tidy(nodes.all.size), node.spill != 0 or spill == Spill {}
+  claim every slot in 0..slot_count {
+    node.awaited[slot] == nodes.all.size or nodes.waits[event].get(slot) == node.wait(slot)
+  }
+
+  claim every arc in spill.waits { nodes.waits[event].has(arc) }
+  claim every at, arc in nodes.waits[event] {
+    spill.waits.has(arc) or (at < slot_count and arc == node.wait(at))
+  }
+
+  claim if node.spill == 0 {
+    nodes.followers[event].size <= slot_count and every slot in 0..slot_count {
+      if nodes.followers[event].get(slot) is some(next) {
+        next == node.follower(slot)
+      } else {
+        node.followers[slot] == nodes.all.size + 1
+      }
+    }
+  }
+}
+
 // Whether only their links differ.
 pub spec fn Nodes.has_the_events_of(self, other: Nodes) -> Bool {
-  @scheduled == other.scheduled
+  @first_scheduled == other.first_scheduled
+    and @scheduled == other.scheduled
     and @reports == other.reports
     and @floors == other.floors
     and @passengers == other.passengers

@@ -22,6 +22,17 @@ type Leftovers {
   set_aside: List<u32> = [],
 }
 
+spec fn Leftovers.listed(self) -> [u32] { @disturbed[..min(@disturbed_count, @disturbed.size)] }
+
+// Adds an event to the first `count` of a list, or doesn't, without a branch.
+inline fn list_if(is_wanted: Bool, event: u32, edit list: [u32], edit count: Size) {
+  claim count <= list.size
+    and list[..count] == (old list)[..old count] + if is_wanted { [event] } else { [] }
+
+  list[count] = event
+  count += Int(is_wanted)
+}
+
 inline fn Leftovers.queue_disturbed(self, edit frontier: Frontier, graph: Graph) {
   events = @disturbed[..@disturbed_count]
   if events.size < narrow_level {
@@ -46,38 +57,101 @@ fn revisit_in_place(
   edit board: Board,
   edit settled: Settled,
   edit left: Leftovers,
+  pass: ProofOnly<Pass>,
 ) {
+  proved require pass.is_at(events, left.set_aside, [], board, graph)
+  claim pass.is_at([], left.set_aside, left.listed(), board, graph)
+
   nodes = graph.nodes.all[..]
-  origin = board.origin
   levels = graph.levels[..]
+  origin = board.origin
   left.disturbed.grow_to(slot_count * events.size, 0)
   edit disturbed = left.disturbed[..]
-  var count = 0, change = 0
+  var count: Size = 0, change = 0
   fetch_first(events, nodes, board.cells, levels)
   for i, event in events {
+    invariant count <= disturbed.size
+      and pass.is_at(events[i..], left.set_aside, disturbed[..count], board, graph)
+
+    prove events[i..] == [event] + events[i + 1..]
+    prove is_queued_on(pass.level, event, board.is_queued, levels)
     fetch_ahead(i, events, nodes, board.cells, levels)
     node = nodes[event]
-    outcome = plain_outcome(event, nodes, origin, other => board.cells[other]) else {
+    outcome = outcome_on(board, event, graph, pass) else {
       left.set_aside.push(event)
       graph.nodes.fetch_spill(node)
       continue
     }
 
-    board.set_offset(event, outcome.after)
-    if outcome.after == outcome.before { continue }
-    settled.moves.push(outcome.move(event, origin))
-    change += outcome.passenger_change(node, origin)
-    for slot in 0..slot_count {
-      next = node.follower(slot)
-      if slot == slot_count - 1 and next.event > nodes.size { break }
-      is_disturbed = board.queue_if_before(next.event, outcome.reach() + next.minimum)
-      disturbed[count] = next.event
-      count += Int(is_disturbed)
+    if outcome.after != outcome.before {
+      settled.moves.push(outcome.move(event, origin))
+      change += outcome.passenger_change(node, origin)
+      outcome.queue_followers(event, graph, edit board, edit disturbed, edit count, pass)
     }
+
+    proof settles_event(pass.goal, board.times, board.is_queued, pass.level, graph, event)
+    board.set_offset(event, outcome.after)
   }
 
   left.disturbed_count = count
   settled.effects.arrival_change += change
+}
+
+// Marks and lists the followers that a move disturbs, unless they're queued already.
+inline fn Outcome.queue_followers(
+  self,
+  event: u32,
+  graph: Graph,
+  edit board: Board,
+  edit disturbed: [u32],
+  edit count: Size,
+  pass: ProofOnly<Pass>,
+) {
+  spec nexts = graph.nodes.followers[event]
+
+  proved require pass.can_revisit(event, board, graph),
+    @is_right(event, board.origin, pass.goal, graph),
+    @before != @after
+  proved require count <= disturbed.size
+    and are_newly_queued(
+      disturbed[..count],
+      pass.level,
+      pass.was_queued,
+      board.is_queued,
+      graph.levels,
+    )
+  claim count <= disturbed.size
+    and are_newly_queued(
+      disturbed[..count],
+      pass.level,
+      pass.was_queued,
+      board.is_queued,
+      graph.levels,
+    )
+  claim has_more_queued(board.is_queued, old board.is_queued, pass.level, graph.levels)
+  claim pass.can_revisit(event, board, graph), pass.goal.has_warned(event, nexts, board.is_queued)
+
+  proof followers_are_unmoved(pass.goal, board, graph, event)
+  proof slots_hold_links(graph.nodes, event)
+  for slot in 0..slot_count {
+    invariant count <= disturbed.size
+      and are_newly_queued(
+        disturbed[..count],
+        pass.level,
+        pass.was_queued,
+        board.is_queued,
+        graph.levels,
+      )
+    invariant has_more_queued(board.is_queued, old board.is_queued, pass.level, graph.levels)
+    invariant pass.goal.has_warned(event, nexts[..min(slot, nexts.size)], board.is_queued)
+
+    next = graph.nodes.all[event].follower(slot)
+    if slot == slot_count - 1 and next.event > graph.nodes.all.size { break }
+    is_disturbed = board.queue_if_before(next.event, @reach() + next.minimum)
+    list_if(is_disturbed, next.event, edit disturbed, edit count)
+  }
+
+  proof queues_more(pass.goal, board.times, old board.is_queued, board.is_queued, pass.level, graph)
 }
 
 // The same for a thread, which leaves the cells for its caller to change. So what it finds to be
@@ -85,36 +159,89 @@ fn revisit_in_place(
 fn revisit_read_only(
   events: [u32],
   graph: Graph,
-  origin: Origin,
-  cells: [u32],
-  edit settled: Settled,
-  edit left: Leftovers,
+  board: Board,
+  edit batch: Batch,
+  pass: ProofOnly<Pass>,
 ) {
+  proved require every event in events { pass.can_revisit(event, board, graph) }
+  claim if (old batch).is_empty() { batch.has_read(events, board.is_queued, pass, graph) }
+
   nodes = graph.nodes.all[..]
-  left.disturbed.grow_to(slot_count * events.size, 0)
-  edit disturbed = left.disturbed[..]
-  var count = 0, change = 0
-  fetch_first(events, nodes, cells, [])
+  batch.left.disturbed.grow_to(slot_count * events.size, 0)
+  edit disturbed = batch.left.disturbed[..]
+  var count: Size = 0, change = 0
+  fetch_first(events, nodes, board.cells, [])
   for i, event in events {
-    fetch_ahead(i, events, nodes, cells, [])
-    node = nodes[event]
-    outcome = plain_outcome(event, nodes, origin, other => cells[other]) else {
-      left.set_aside.push(event)
+    invariant count <= disturbed.size
+    invariant if (old batch).is_empty() {
+      pass.sorts_out(events[..i], batch.settled.moves, batch.left.set_aside)
+        and pass.finds_disturbed(batch.settled.moves, disturbed[..count], board.is_queued, graph)
+    }
+
+    fetch_ahead(i, events, nodes, board.cells, [])
+    outcome = outcome_on(board, event, graph, pass) else {
+      batch.left.set_aside.push(event)
       continue
     }
 
     if outcome.after == outcome.before { continue }
-    settled.moves.push(outcome.move(event, origin))
-    change += outcome.passenger_change(node, origin)
-    for slot in 0..slot_count {
-      next = node.follower(slot)
-      disturbed[count] = next.event
-      count += Int(outcome.reach() + next.minimum > cells[next.event])
-    }
+    batch.settled.moves.push(outcome.move(event, board.origin))
+    change += outcome.passenger_change(nodes[event], board.origin)
+    outcome.list_followers(event, graph, board, edit disturbed, edit count, pass)
   }
 
-  left.disturbed_count = count
-  settled.effects.arrival_change += change
+  batch.left.disturbed_count = count
+  batch.settled.effects.arrival_change += change
+}
+
+inline fn Outcome.list_followers(
+  self,
+  event: u32,
+  graph: Graph,
+  board: Board,
+  edit disturbed: [u32],
+  edit count: Size,
+  pass: ProofOnly<Pass>,
+) {
+  spec nexts = graph.nodes.followers[event]
+  spec listed = (old disturbed)[..old count]
+
+  proved require pass.can_revisit(event, board, graph),
+    @is_right(event, board.origin, pass.goal, graph),
+    @before != @after
+  proved require count <= disturbed.size
+  claim count <= disturbed.size
+    and pass.has_found(event, disturbed[..count], board.is_queued, graph)
+  claim pass.lists_more(disturbed[..count], listed, graph)
+
+  proof followers_are_unmoved(pass.goal, board, graph, event)
+  proof slots_hold_links(graph.nodes, event)
+  for slot in 0..slot_count {
+    invariant count <= disturbed.size and pass.lists_more(disturbed[..count], listed, graph)
+    invariant every done in nexts[..min(slot, nexts.size)] {
+      if pass.goal.passes_on(event, done.event, done.minimum) {
+        disturbed[..count].has(done.event) or board.is_queued[done.event]
+      }
+    }
+
+    next = graph.nodes.all[event].follower(slot)
+    list_if(
+      @reach() + next.minimum > board.cells[next.event],
+      next.event,
+      edit disturbed,
+      edit count,
+    )
+  }
+}
+
+inline fn outcome_on(board: Board, event: u32, graph: Graph, pass: ProofOnly<Pass>) -> Outcome? {
+  proved require pass.can_revisit(event, board, graph)
+  claim if result is some(outcome) { outcome.is_right(event, board.origin, pass.goal, graph) }
+
+  proof waits_are_settled(pass.goal, board, graph, event)
+  proof slots_decide(graph.nodes, event, pass.goal.after, board.origin)
+  proof slots_hold_links(graph.nodes, event)
+  plain_outcome(event, graph.nodes.all, board.origin, other => board.cells[other])
 }
 
 // It's none if the event isn't plain.

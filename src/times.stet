@@ -4,12 +4,16 @@
 // is split depends on its size alone, so the number of threads can't affect a result.
 
 part revisits, trials
+part proofs/times
 
 import ./board { Board, Origin, distant, queued }
 import ./frontier { Frontier }
-import ./graph { Graph }
-import ./nodes { Arc, Follower, Node, Nodes, slot_count }
+import ./graph { Graph, is_fit_to_settle, mirror }
+import ./nodes { Arc, Follower, Node, Nodes, slot_count, slots_hold_links }
 import ./passengers { Effects, seconds_late }
+import ./recompute {
+  are_earliest, are_grounded, are_in_levels, is_earliest, recomputed, times_follow_origin,
+}
 import ./timetable { EventId, LinkId }
 
 // How many events a thread takes at once.
@@ -27,6 +31,39 @@ pub type Times {
   batches: List<Batch> = [],
 }
 
+// Whether no update is under way.
+pub spec fn Times.is_at_rest(self) -> Bool {
+  @is_between_levels()
+    and @has_not_begun()
+    and @frontier.is_empty()
+    and not @board.is_queued.has(true)
+}
+
+// Whether the only work that's waiting is the events that have been disturbed.
+pub spec fn Times.is_ready(self, levels: [u32]) -> Bool {
+  @is_between_levels() and holds_queued(@frontier, @board.is_queued, levels, -1)
+}
+
+pub spec fn Times.has_not_begun(self) -> Bool { @frontier.level == 0 }
+
+spec fn Times.is_between_levels(self) -> Bool {
+  @left.set_aside.is_empty() and every batch in @batches { batch.is_empty() }
+}
+
+pub spec fn are_earliest_or_queued(
+  times: [Int],
+  is_queued: [Bool],
+  floors: [Int],
+  waits: [List<Arc>],
+) -> Bool {
+  is_queued.size == times.size
+    and floors.size == times.size
+    and waits.size == times.size
+    and every event, time in times {
+      is_queued[event] or is_earliest(time, floors[event], waits[event], times)
+    }
+}
+
 // An event whose time changed. `held_by` is the link that now sets its time, or none if its own
 // schedule or reported delay does.
 pub data Move { event: EventId, before: Int, after: Int, held_by: LinkId? }
@@ -36,47 +73,127 @@ pub data Settled { moves: List<Move> = [], effects: Effects = Effects {}, revisi
 // What one thread found in its part of a level.
 type Batch { settled: Settled = Settled {}, left: Leftovers = Leftovers {} }
 
+spec fn Batch.is_empty(self) -> Bool {
+  @settled.moves.is_empty() and @settled.effects.arrival_change == 0 and @left.set_aside.is_empty()
+}
+
 // Every event starts at the origin, and those on the lowest level then push all the rest into
 // place. It also returns the passenger delay.
 pub fn Times.new(graph: Graph) -> (Times, i128) {
+  spec nodes = graph.nodes
+  spec origin = nodes.first_scheduled - 1
+
+  proved require graph.is_valid(), are_grounded(nodes.floors, nodes.waits, origin)
+  proved require every event, arcs in nodes.waits { arcs.size > 0 or graph.levels[event] == 0 }
+  claim result.0.is_at_rest(), result.0.board.origin == origin
+  claim are_earliest(result.0.board.times, nodes.floors, nodes.waits)
+
   var times = Times { board: Board.new(graph.levels.size, graph.nodes.first_scheduled) }
   var settled = Settled {}
   for event, level in graph.levels {
+    invariant times.is_ready(graph.levels)
+    invariant every other in 0..event { graph.levels[other] > 0 or times.board.is_queued[other] }
+
     if level == 0 { times.disturb(graph, EventId(u32(event))) }
   }
 
-  while times.settle_level(graph, edit settled) { settled.moves.clear() }
+  goal: ProofOnly<Goal> = proof_only(goal_for(times.board, graph))
+  prove every event, arcs in nodes.waits {
+    arcs.is_empty() or goal.passes_on(arcs[0].event, event, arcs[0].minimum)
+  }
+
+  prove goal.is_on_course(times.board.times, times.board.is_queued, -1, graph)
+  proof skips_levels(goal, times.board.times, times.board.is_queued, -1, 0, graph)
+  while times.settle_level(graph, edit settled, goal) {
+    invariant times.is_settling(goal, graph)
+
+    settled.moves.clear()
+  }
+
   (times, settled.effects.arrival_change)
 }
 
 // Notes that an event's floor or links have changed. Times are stale until `settle`, and levels
 // mustn't change before then.
 pub fn Times.disturb(edit self, graph: Graph, event: EventId) {
+  claim Int(event) < @board.times.size
+  claim @board.is_queued == (old @board.is_queued).with_item_at(Int(event), true)
+  claim if (old self).is_ready(graph.levels) { @is_ready(graph.levels) }
+
   if @board.mark_queued(u32(event)) { @frontier.add([u32(event)], graph.levels) }
 }
 
 // Revisits the disturbed events, and all that their moves disturb. An event disturbs only higher
 // levels, so none is revisited twice.
 pub fn Times.settle(edit self, graph: Graph) -> Settled {
+  spec nodes = graph.nodes
+
+  proved require graph.is_valid(), are_grounded(nodes.floors, nodes.waits, @board.origin)
+  proved require @is_ready(graph.levels), @has_not_begun()
+  proved require are_earliest_or_queued(@board.times, @board.is_queued, nodes.floors, nodes.waits)
+  claim @is_at_rest(), are_earliest(@board.times, nodes.floors, nodes.waits)
+
+  goal: ProofOnly<Goal> = proof_only(goal_for(@board, graph))
+  proof starts_on_course(goal, @board.is_queued, graph, @board.origin)
+  proof skips_levels(goal, @board.times, @board.is_queued, -1, 0, graph)
   var settled = Settled {}
-  while @settle_level(graph, edit settled) {}
+  while @settle_level(graph, edit settled, goal) {
+    invariant @is_settling(goal, graph)
+  }
+
   settled
 }
 
 // Returns false if no level is left.
-inline fn Times.settle_level(edit self, graph: Graph, edit settled: Settled) -> Bool {
-  if not @frontier.advance() { return false }
+inline fn Times.settle_level(
+  edit self,
+  graph: Graph,
+  edit settled: Settled,
+  goal: ProofOnly<Goal>,
+) -> Bool {
+  proved require @is_settling(goal, graph)
+  claim if result {
+    @is_settling(goal, graph)
+  } else {
+    @is_at_rest() and @board.times == goal.after
+  }
+
+  if not @frontier.advance() {
+    proof none_queued_below(@frontier, @board.is_queued, graph.levels, 1 << 32)
+    proof skips_levels(goal, @board.times, @board.is_queued, old @frontier.level, 1 << 32, graph)
+    return false
+  }
+
+  proof none_queued_below(@frontier, @board.is_queued, graph.levels, @frontier.level)
+  proof skips_levels(
+    goal,
+    @board.times,
+    @board.is_queued,
+    old @frontier.level,
+    @frontier.level,
+    graph,
+  )
+  pass: ProofOnly<Pass> =
+    proof_only(Pass { goal, level: @frontier.level, was_queued: @board.is_queued })
   events = @frontier.events()
   settled.revisited += events.size
+  prove pass.is_at(events, @left.set_aside, [], @board, graph)
   if events.size < wide_level {
-    revisit_in_place(events, graph, edit @board, edit settled, edit @left)
+    revisit_in_place(events, graph, edit @board, edit settled, edit @left, pass)
   } else {
-    revisit_on_threads(events, graph, edit @board, edit @batches, edit settled, edit @left)
+    revisit_on_threads(events, graph, edit @board, edit @batches, edit settled, edit @left, pass)
   }
 
   @frontier.finish_level()
   @left.queue_disturbed(edit @frontier, graph)
-  while @left.set_aside.pop() is some(event) { @revisit(event, graph, edit settled) }
+  while @left.set_aside.pop() is some(event) {
+    invariant goal.is_on_course(@board.times, @board.is_queued, @frontier.level, graph)
+    invariant holds_queued(@frontier, @board.is_queued, graph.levels, @frontier.level)
+    invariant share_level([], @left.set_aside, @frontier.level, @board.is_queued, graph.levels)
+
+    @revisit(event, graph, edit settled, goal)
+  }
+
   true
 }
 
@@ -88,45 +205,241 @@ fn revisit_on_threads(
   edit batches: List<Batch>,
   edit settled: Settled,
   edit left: Leftovers,
+  pass: ProofOnly<Pass>,
 ) {
+  proved require pass.is_at(events, left.set_aside, [], board, graph)
+  proved require every batch in batches { batch.is_empty() }
+  claim pass.is_at([], left.set_aside, left.listed(), board, graph)
+  claim every batch in batches { batch.is_empty() }
+
   batch_count = events.size.ceil_div(batch_size)
   batches.grow_to(batch_count, Batch {})
-  batches[..batch_count].parallel_each((k, edit batch) => {
-    part = events.chunk_up_to(k, batch_size)
-    revisit_read_only(part, graph, board.origin, board.cells, edit batch.settled, edit batch.left)
-  })
-
-  for event in events { board.clear_queued(event) }
-  left.disturbed.grow_to(slot_count * events.size, 0)
-  var count = 0
-  for edit batch in batches[..batch_count] {
-    for move in batch.settled.moves { board.set_time(u32(move.event), move.after) }
-    for event in batch.left.disturbed[..batch.left.disturbed_count] {
-      graph.levels.prefetch(event)
-      left.disturbed[count] = event
-      count += Int(board.mark_queued(event))
-    }
-
-    settled.moves.extend(batch.settled.moves)
-    batch.settled.moves.clear()
-    settled.effects.arrival_change += replace(edit batch.settled.effects.arrival_change, 0)
-    left.set_aside.append(batch.left.set_aside.take())
+  prove every event in events {
+    is_queued_on(pass.level, event, board.is_queued, graph.levels)
   }
 
-  left.disturbed_count = count
+  spec was_queued = board.is_queued
+  batches[..batch_count].parallel_each((k, edit batch) => {
+    invariant every done in 0..k {
+      batches[done].has_read(part_of(events, done), was_queued, pass, graph)
+    }
+
+    invariant every later in k..batches.size { batches[later].is_empty() }
+
+    revisit_read_only(events.chunk_up_to(k, batch_size), graph, board, edit batch, pass)
+  })
+
+  left.disturbed.grow_to(slot_count * events.size, 0)
+  left.disturbed_count = 0
+  for k in 0..batch_count {
+    invariant pass.is_at(
+      events[min(k * batch_size, events.size)..],
+      left.set_aside,
+      left.listed(),
+      board,
+      graph,
+    )
+    invariant stay_queued(was_queued, board.is_queued, pass.level, graph.levels)
+    invariant every at, batch in batches {
+      if k <= at < batch_count {
+        batch.has_read(part_of(events, at), was_queued, pass, graph)
+      } else {
+        batch.is_empty()
+      }
+    }
+
+    rest: ProofOnly<List<u32>> = proof_only(events[min((k + 1) * batch_size, events.size)..])
+    part = events.chunk_up_to(k, batch_size)
+    prove events[k * batch_size..] == part + rest
+    batches[k].commit(part, graph, edit board, edit left, pass, rest, proof_only(was_queued))
+    settled.moves.extend(batches[k].settled.moves)
+    settled.effects.arrival_change += batches[k].settled.effects.arrival_change
+    batches[k].clear()
+  }
+}
+
+// Changes the board as a thread found that it should, from `events`.
+fn Batch.commit(
+  self,
+  events: [u32],
+  graph: Graph,
+  edit board: Board,
+  edit left: Leftovers,
+  pass: ProofOnly<Pass>,
+  rest: ProofOnly<List<u32>>,
+  was_queued: ProofOnly<List<Bool>>,
+) {
+  proved require pass.is_at(events + rest, left.set_aside, left.listed(), board, graph)
+  proved require @has_read(events, was_queued, pass, graph)
+  proved require stay_queued(was_queued, board.is_queued, pass.level, graph.levels)
+  claim pass.is_at(rest, left.set_aside, left.listed(), board, graph)
+  claim stay_queued(was_queued, board.is_queued, pass.level, graph.levels)
+
+  for at, event in @left.disturbed[..@left.disturbed_count] {
+    invariant has_more_queued(board.is_queued, old board.is_queued, pass.level, graph.levels)
+    invariant are_newly_queued(
+      left.listed(),
+      pass.level,
+      pass.was_queued,
+      board.is_queued,
+      graph.levels,
+    )
+    invariant every done in @left.disturbed[..at] { board.is_queued.get(done) == true }
+
+    graph.levels.prefetch(event)
+    list_if(board.mark_queued(event), event, edit left.disturbed, edit left.disturbed_count)
+  }
+
+  spec warned = board.is_queued
+  proof queues_more(pass.goal, board.times, old board.is_queued, warned, pass.level, graph)
+  prove every event in events { is_queued_on(pass.level, event, warned, graph.levels) }
+  store_moves(events, @settled.moves, @left.set_aside, edit board)
+  proof settles_batch(
+    self,
+    events,
+    was_queued,
+    pass,
+    graph,
+    old board.times,
+    warned,
+    board.times,
+    board.is_queued,
+  )
+  left.set_aside.extend(@left.set_aside)
+}
+
+// Only the events that were set aside stay queued.
+fn store_moves(events: [u32], moves: [Move], set_aside: [u32], edit board: Board) {
+  proved require every move in moves { events.has(u32(move.event)) }
+  claim are_stored(
+    events,
+    moves,
+    set_aside,
+    old board.times,
+    old board.is_queued,
+    board.times,
+    board.is_queued,
+  )
+
+  for at, event in events {
+    invariant are_stored(
+      events[..at],
+      [],
+      [],
+      old board.times,
+      old board.is_queued,
+      board.times,
+      board.is_queued,
+    )
+
+    board.clear_queued(event)
+  }
+
+  for at, move in moves {
+    invariant are_stored(
+      events,
+      moves[..at],
+      [],
+      old board.times,
+      old board.is_queued,
+      board.times,
+      board.is_queued,
+    )
+
+    board.set_time(u32(move.event), move.after)
+  }
+
+  for at, event in set_aside {
+    invariant are_stored(
+      events,
+      moves,
+      set_aside[..at],
+      old board.times,
+      old board.is_queued,
+      board.times,
+      board.is_queued,
+    )
+
+    _ = board.mark_queued(event)
+  }
+}
+
+fn Batch.clear(edit self) {
+  @settled.moves.clear()
+  @settled.effects.arrival_change = 0
+  @left.set_aside.clear()
 }
 
 // Revisits any event, by the general rule.
-fn Times.revisit(edit self, event: u32, graph: Graph, edit settled: Settled) {
-  node = graph.nodes.all[event]
+fn Times.revisit(
+  edit self,
+  event: u32,
+  graph: Graph,
+  edit settled: Settled,
+  goal: ProofOnly<Goal>,
+) {
+  spec level = old @frontier.level
+
+  proved require goal.fits(graph, @board.origin),
+    goal.is_on_course(@board.times, @board.is_queued, level, graph)
+  proved require holds_queued(@frontier, @board.is_queued, graph.levels, level)
+  proved require is_queued_on(level, event, @board.is_queued, graph.levels)
+  claim goal.is_on_course(@board.times, @board.is_queued, level, graph)
+  claim holds_queued(@frontier, @board.is_queued, graph.levels, level)
+  claim has_more_queued(
+    @board.is_queued,
+    (old @board.is_queued).with_item_at(event, false),
+    level,
+    graph.levels,
+  )
+
   before = @board.time(event)
-  after = time_for(node, graph.nodes, other => @board.time(other))
+  after = @time_after(event, graph, goal)
+  if after != before { @disturb_followers(event, before, after, graph, goal) }
+  proof queues_more(goal, @board.times, old @board.is_queued, @board.is_queued, level, graph)
+  proof settles_event(goal, @board.times, @board.is_queued, level, graph, event)
   @board.set_time(event, after)
   if after == before { return }
   held_by = @holder(graph, event)?.link
   settled.moves.push(Move { event: EventId(event), before, after, held_by })
   settled.effects.add_move(event, before, after, graph.nodes)
+}
+
+inline fn Times.time_after(self, event: u32, graph: Graph, goal: ProofOnly<Goal>) -> Int {
+  proved require goal.fits(graph, @board.origin), event < graph.levels.size
+  proved require goal.is_on_course(@board.times, @board.is_queued, graph.levels[event], graph)
+  claim result == goal.after[event]
+
+  proof waits_are_settled(goal, @board, graph, event)
+  proof slots_decide(graph.nodes, event, goal.after, @board.origin)
+  proof slots_hold_links(graph.nodes, event)
+  time_for(graph.nodes.all[event], graph.nodes, other => @board.time(other))
+}
+
+inline fn Times.disturb_followers(
+  edit self,
+  event: u32,
+  before: Int,
+  after: Int,
+  graph: Graph,
+  goal: ProofOnly<Goal>,
+) {
+  spec level = graph.levels[event]
+
+  proved require goal.fits(graph, @board.origin), event < graph.levels.size
+  proved require goal.is_on_course(@board.times, @board.is_queued, level, graph)
+  proved require holds_queued(@frontier, @board.is_queued, graph.levels, level)
+  proved require before == goal.before[event], after == goal.after[event], before != after
+  claim has_more_queued(@board.is_queued, old @board.is_queued, level, graph.levels)
+  claim holds_queued(@frontier, @board.is_queued, graph.levels, level)
+  claim goal.has_warned(event, graph.nodes.followers[event], @board.is_queued)
+
+  proof followers_are_unmoved(goal, @board, graph, event)
   for at in 0..graph.nodes.follower_count(event) {
+    invariant has_more_queued(@board.is_queued, old @board.is_queued, level, graph.levels)
+    invariant holds_queued(@frontier, @board.is_queued, graph.levels, level)
+    invariant goal.has_warned(event, graph.nodes.followers[event][..at], @board.is_queued)
+
     next = graph.nodes.follower_at(event, at)
     if disturbs(before, after, next, @board.time(next.event)) {
       @disturb(graph, EventId(next.event))

@@ -30,7 +30,7 @@ pub data Update {
 const lookahead = 8
 
 // What some changes, made in order, leave of a list of links, and of which are in force.
-pub spec fn links_after(links: [Link], changes: [Change]) -> [Link] {
+spec fn links_after(links: [Link], changes: [Change]) -> [Link] {
   claim result.size == links.size + changes.count(change => change is :add(_))
   claim every id, link in links { result[id] == Link { ..link, minimum: result[id].minimum } }
 
@@ -44,13 +44,23 @@ pub spec fn links_after(links: [Link], changes: [Change]) -> [Link] {
   }
 }
 
-pub spec fn in_force_after(in_force: [Bool], changes: [Change]) -> [Bool] {
+spec fn in_force_after(in_force: [Bool], changes: [Change]) -> [Bool] {
   last = changes.last() else return in_force
   before = in_force_after(in_force, changes[..changes.size - 1])
   match last {
     :drop(id) if Int(id) < before.size => before.with_item_at(Int(id), false)
     :restore(id) if Int(id) < before.size => before.with_item_at(Int(id), true)
     :add(_) => before + [true]
+    else => before
+  }
+}
+
+// The same for each event's reported delay.
+spec fn reports_after(reports: [Int], changes: [Change]) -> [Int] {
+  last = changes.last() else return reports
+  before = reports_after(reports, changes[..changes.size - 1])
+  match last {
+    :delay(event, seconds) if Int(event) < before.size => before.with_item_at(Int(event), seconds)
     else => before
   }
 }
@@ -62,6 +72,11 @@ pub fn Network.apply(edit self, changes: [Change]) -> Update fails Invalid | Dea
   spec in_force = in_force_after(old @links.in_force, changes)
 
   claim if succeeds { @links.all == links and @links.in_force == in_force }
+  claim if succeeds {
+    @graph.nodes.reports == reports_after(old @graph.nodes.reports, changes)
+  }
+
+  claim identical(@events, old @events)
   claim (fails Invalid) != are_allowed(changes, @events, old @links.all.size, 1 << 29)
   claim if fails Deadlock(deadlock) { deadlock.is_real(@events, links, in_force) }
 
@@ -81,7 +96,11 @@ pub fn Network.apply(edit self, changes: [Change]) -> Update fails Invalid | Dea
   @check(changes)
   proof changed_links_suit(@links.all, changes, @events)
   first_added = @links.count()
-  changed_links = change_links(changes, @events, edit @links, edit @graph)
+  changed_links = change_links(changes, @events, edit @links, edit @graph) catch deadlock {
+    proof other_waits_are_unchanged([], old @links, @links, old @graph, @graph, @times.board.times)
+    fail deadlock
+  }
+
   var newly_broken = List<LinkId>()
   for id in changed_links {
     link = @links.get(id)
@@ -90,26 +109,19 @@ pub fn Network.apply(edit self, changes: [Change]) -> Update fails Invalid | Dea
     if link.kind is :connection(_) and not @links.is_in_force(id) { newly_broken.push(id) }
   }
 
-  for id in changed_links {
-    event = @links.span(id).to
-    if @links.is_run(id) {
-      note_runs_to(event, @links, edit @ends_a_run, edit @graph.nodes)
-    }
-
-    @times.disturb(@graph, EventId(event))
-  }
-
-  for i, change in changes {
-    if changes.get(i + lookahead) is some(:delay(later, _)) {
-      fetch(u32(later), @graph, @times, @ends_a_run)
-    }
-
-    if change is :delay(event, seconds) {
-      @graph.nodes.set_report(u32(event), seconds, @ends_a_run[Int(event)])
-      @times.disturb(@graph, event)
-    }
-  }
-
+  spec relinked = @graph
+  disturb_links(changed_links, @links, edit @ends_a_run, edit @graph, edit @times)
+  proof other_runs_are_unchanged(changed_links, old @links, @links, old @ends_a_run, @ends_a_run)
+  proof other_waits_are_unchanged(
+    changed_links,
+    old @links,
+    @links,
+    old @graph,
+    relinked,
+    @times.board.times,
+  )
+  report_delays(changes, @ends_a_run, edit @graph, edit @times)
+  proof floors_are_grounded(@graph, @links, @ends_a_run)
   var settled = @times.settle(@graph)
   settled.effects.broken.extend(newly_broken)
   @tally.update(settled.effects, @links, @graph.nodes, @times.board)
@@ -139,7 +151,7 @@ spec fn Change.is_allowed(self, events: [Event], link_count: Int, limit: Int) ->
   }
 }
 
-pub spec fn are_allowed(changes: [Change], events: [Event], link_count: Int, limit: Int) -> Bool {
+spec fn are_allowed(changes: [Change], events: [Event], link_count: Int, limit: Int) -> Bool {
   every at, change in changes {
     change.is_allowed(
       events,
@@ -176,8 +188,84 @@ fn Network.check(self, changes: [Change], limit: Size = max_count) {
   }
 }
 
+// Queues the event that each of these links leads to, and mends its floor.
+inline fn disturb_links(
+  changed: [LinkId],
+  links: Links,
+  edit ends_a_run: [Bool],
+  edit graph: Graph,
+  edit times: Times,
+) {
+  proved require graph.matches(links), has_floors_for(graph.nodes, ends_a_run)
+  proved require times.is_at_rest(), times.board.times.size == ends_a_run.size
+  claim has_floors_for(graph.nodes, ends_a_run), times.is_ready(graph.levels)
+  claim every event, is_queued in times.board.is_queued {
+    is_queued == any_leads_to(event, changed, links.all)
+      and if any_run_leads_to(event, changed, links.all) {
+        ends_a_run[event] == is_end_of_run(event, links.all, links.in_force)
+      } else {
+        ends_a_run[event] == (old ends_a_run)[event]
+      }
+  }
+
+  claim graph.nodes.reports == old graph.nodes.reports
+
+  for at, id in changed {
+    invariant has_floors_for(graph.nodes, ends_a_run), times.is_ready(graph.levels)
+    invariant graph.nodes.reports == old graph.nodes.reports
+    invariant every event, is_queued in times.board.is_queued {
+      is_queued == any_leads_to(event, changed[..at], links.all)
+        and if any_run_leads_to(event, changed[..at], links.all) {
+          ends_a_run[event] == is_end_of_run(event, links.all, links.in_force)
+        } else {
+          ends_a_run[event] == (old ends_a_run)[event]
+        }
+    }
+
+    to = links.span(id).to
+    if links.is_run(id) {
+      proof if to < ends_a_run.size { waits_are_links(graph, links, to) }
+      note_runs_to(to, links, edit ends_a_run, edit graph.nodes)
+    }
+
+    times.disturb(graph, EventId(to))
+  }
+}
+
+inline fn report_delays(
+  changes: [Change],
+  ends_a_run: [Bool],
+  edit graph: Graph,
+  edit times: Times,
+) {
+  proved require has_floors_for(graph.nodes, ends_a_run), can_settle(times, graph)
+  claim has_floors_for(graph.nodes, ends_a_run), can_settle(times, graph)
+  claim graph.nodes.reports == reports_after(old graph.nodes.reports, changes)
+
+  for i, change in changes {
+    invariant has_floors_for(graph.nodes, ends_a_run), can_settle(times, graph)
+    invariant graph.nodes.reports == reports_after(old graph.nodes.reports, changes[..i])
+
+    if changes.get(i + lookahead) is some(:delay(later, _)) {
+      fetch(u32(later), graph, times, ends_a_run)
+    }
+
+    if change is :delay(event, seconds) {
+      graph.nodes.set_report(u32(event), seconds, ends_a_run[Int(event)])
+      times.disturb(graph, event)
+    }
+  }
+}
+
 // Looks again at whether a run leads to an event, which decides whether it may be early.
 fn note_runs_to(event: u32, links: Links, edit ends_a_run: [Bool], edit nodes: Nodes) {
+  proved require has_floors_for(nodes, ends_a_run)
+  proved require event >= nodes.waits.size
+    or are_links_to(event, nodes.waits[event], links.all, links.in_force)
+  claim has_floors_for(nodes, ends_a_run), nodes.reports == old nodes.reports
+  claim ends_a_run
+    == (old ends_a_run).with_item_at(event, is_end_of_run(event, links.all, links.in_force))
+
   ends_a_run[event] = nodes.first_wait(event, arc => links.is_run(arc.link)) is not none
   nodes.set_report(event, nodes.report_of(event), ends_a_run[event])
 }

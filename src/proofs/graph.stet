@@ -70,8 +70,17 @@ proof fn both_added(
   unfold are_followers_of(more_followers, more_waits)
 }
 
+// What the modules that work out times need of a graph.
+pub proof fn is_fit_to_settle(graph: Graph) {
+  require graph.is_valid()
+  claim are_in_levels(graph.nodes.waits, graph.levels),
+    mirror(graph.nodes.followers, graph.nodes.waits)
+
+  waits_are_followers(graph)
+}
+
 // Each wait has a follower, and each follower has a wait.
-pub proof fn waits_are_followers(graph: Graph) {
+proof fn waits_are_followers(graph: Graph) {
   spec waits = graph.nodes.waits
   spec followers = graph.nodes.followers
 

@@ -14,3 +14,206 @@ proof fn changed_links_suit(links: [Link], changes: [Change], events: [Event]) {
     changed_links_suit(links, changes[..changes.size - 1], events)
   }
 }
+
+spec fn mark_ends_of_runs(ends_a_run: [Bool], links: [Link], in_force: [Bool]) -> Bool {
+  opaque
+  every event, is_marked in ends_a_run { is_marked == is_end_of_run(event, links, in_force) }
+}
+
+spec fn has_floors_for(nodes: Nodes, ends_a_run: [Bool]) -> Bool {
+  ends_a_run.size == nodes.floors.size and every event, floor in nodes.floors {
+    floor == floor_for(nodes.scheduled[event], nodes.reports[event], ends_a_run[event])
+  }
+}
+
+spec fn can_settle(times: Times, graph: Graph) -> Bool {
+  times.is_ready(graph.levels)
+    and are_earliest_or_queued(
+      times.board.times, times.board.is_queued, graph.nodes.floors, graph.nodes.waits,
+    )
+}
+
+spec fn any_leads_to(event: Int, ids: [LinkId], links: [Link]) -> Bool {
+  any id in ids { links.get(Int(id)) is some(link) and Int(link.to) == event }
+}
+
+spec fn any_run_leads_to(event: Int, ids: [LinkId], links: [Link]) -> Bool {
+  any id in ids {
+    links.get(Int(id)) is some(link) and Int(link.to) == event and link.kind is :run
+  }
+}
+
+// Whether these waits are just the links in force that lead to an event.
+spec fn are_links_to(event: Int, arcs: [Arc], links: [Link], in_force: [Bool]) -> Bool {
+  (every arc in arcs {
+    links.get(Int(arc.link)) is some(link)
+      and in_force.get(Int(arc.link)) == true
+      and Int(link.to) == event
+      and arc == arc_of(arc.link, span_of(link))
+  })
+    and every id, link in links {
+      if in_force.get(id) == true and Int(link.to) == event {
+        any arc in arcs { Int(arc.link) == id }
+      }
+    }
+}
+
+proof fn waits_are_links(graph: Graph, links: Links, event: Int) {
+  require graph.matches(links), 0 <= event < graph.nodes.waits.size
+  claim are_links_to(event, graph.nodes.waits[event], links.all, links.in_force)
+
+  prove every id, link in links.all {
+    if links.in_force[id] and Int(link.to) == event {
+      graph.nodes.waits[event].has(arc_of(LinkId(u32(id)), span_of(link)))
+    }
+  } by {
+    prove graph.linked.get(LinkId(u32(id))) == span_of(link)
+  }
+}
+
+// An event with no floor waits for a run.
+proof fn floors_are_grounded(graph: Graph, links: Links, ends_a_run: [Bool]) {
+  spec nodes = graph.nodes
+
+  require graph.matches(links), has_floors_for(nodes, ends_a_run)
+  require mark_ends_of_runs(ends_a_run, links.all, links.in_force)
+
+  claim every event, floor in nodes.floors {
+    floor >= nodes.first_scheduled or nodes.waits[event].size > 0
+  } by {
+    waits_are_links(graph, links, event)
+  }
+}
+
+proof fn other_runs_are_unchanged(
+  changed: [LinkId],
+  before: Links,
+  after: Links,
+  old_marks: [Bool],
+  marks: [Bool],
+) {
+  require are_the_changed(changed, before, after), keep_their_ends(before.all, after.all)
+  require mark_ends_of_runs(old_marks, before.all, before.in_force), marks.size == old_marks.size
+  require every event, mark in marks {
+    mark
+      == if any_run_leads_to(event, changed, after.all) {
+        is_end_of_run(event, after.all, after.in_force)
+      } else {
+        old_marks[event]
+      }
+  }
+
+  claim mark_ends_of_runs(marks, after.all, after.in_force)
+
+  prove every event, mark in marks { mark == is_end_of_run(event, after.all, after.in_force) } by {
+    prove every id, link in after.all {
+      if Int(link.to) == event and link.kind is :run {
+        before.all.get(id) == link and before.in_force[id] == after.in_force[id]
+      }
+    } by {
+      prove is_unchanged(LinkId(u32(id)), before, after)
+    }
+  }
+}
+
+spec fn keep_their_ends(before: [Link], after: [Link]) -> Bool {
+  before.size <= after.size
+    and every id, link in before { after[id] == Link { ..link, minimum: after[id].minimum } }
+}
+
+proof fn other_links_are_unchanged(changed: [LinkId], before: Links, after: Links, event: Int) {
+  require are_the_changed(changed, before, after), not any_leads_to(event, changed, after.all)
+  claim every id, link in after.all {
+    if Int(link.to) == event {
+      before.all.get(id) == link and before.in_force[id] == after.in_force[id]
+    }
+  } by {
+    prove is_unchanged(LinkId(u32(id)), before, after)
+  }
+}
+
+proof fn other_waits_are_unchanged(
+  changed: [LinkId],
+  before: Links,
+  after: Links,
+  old_graph: Graph,
+  graph: Graph,
+  times: [Int],
+) {
+  spec floors = old_graph.nodes.floors
+
+  require are_the_changed(changed, before, after), keep_their_ends(before.all, after.all)
+  require old_graph.matches(before),
+    graph.matches(after),
+    graph.nodes.waits.size == floors.size,
+    times.size == floors.size
+  require are_earliest(times, floors, old_graph.nodes.waits)
+
+  claim every event, time in times {
+    any_leads_to(event, changed, after.all)
+      or is_earliest(time, floors[event], graph.nodes.waits[event], times)
+  } by {
+    other_links_are_unchanged(changed, before, after, event)
+    waits_are_links(old_graph, before, event)
+    waits_are_links(graph, after, event)
+    prove every arc in graph.nodes.waits[event] { old_graph.nodes.waits[event].has(arc) }
+    prove every arc in old_graph.nodes.waits[event] { graph.nodes.waits[event].has(arc) }
+  }
+}
+
+proof fn times_are_recent(network: Network) {
+  spec graph = network.graph
+  spec board = network.times.board
+
+  claim every time in board.times { time > board.origin }
+
+  is_fit_to_settle(graph)
+  floors_are_grounded(graph, network.links, network.ends_a_run)
+  times_follow_origin(
+    board.times,
+    graph.nodes.floors,
+    graph.nodes.waits,
+    graph.levels,
+    board.origin,
+    1 << 32,
+  )
+}
+
+proof fn floor_is_soonest(network: Network, event: Int) {
+  require 0 <= event < network.events.size
+  claim network.graph.nodes.floors[event] == (network.situation().soonest(event) else long_ago)
+}
+
+proof fn waits_decide_as_links_do(
+  situation: Situation,
+  event: Int,
+  floor: Int,
+  arcs: [Arc],
+  times: [Int],
+) {
+  require 0 <= event < times.size
+    and times[event] > long_ago
+    and is_earliest(times[event], floor, arcs, times)
+  require floor == (situation.soonest(event) else long_ago)
+  require are_links_to(event, arcs, situation.links, situation.in_force)
+  claim situation.is_earliest(event, times[event], times)
+
+  prove every arc in arcs {
+    situation.allowed_by(Int(arc.link), event, times) == times[arc.event] + arc.minimum
+  }
+}
+
+proof fn times_agree_below(situation: Situation, levels: [u32], a: [Int], b: [Int], below: Int) {
+  require situation.is_ordered_by(levels), situation.has_times(a), situation.has_times(b)
+  decreases max(below, 0)
+  claim every event, level in levels { level >= below or a[event] == b[event] }
+
+  if below > 0 { times_agree_below(situation, levels, a, b, below - 1) }
+  prove every event, level in levels { level >= below or a[event] == b[event] } by {
+    prove every id in 0..situation.links.size {
+      situation.allowed_by(id, event, a) == situation.allowed_by(id, event, b)
+    }
+
+    prove situation.is_earliest(event, a[event], a) and situation.is_earliest(event, b[event], b)
+  }
+}

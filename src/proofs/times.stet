@@ -1,0 +1,429 @@
+// Why an update ends with the times of a full recomputation, though it skips most events.
+//
+// An event is *stale* while it doesn't have its recomputed time. Each stale event is queued, or
+// waits for a stale one whose move will disturb it. So the lowest stale event is always queued.
+
+part of times
+
+// The times when an update begins to settle, and those that it has to end with.
+spec data Goal { before: List<Int>, after: List<Int> }
+
+spec fn Goal.fits(self, graph: Graph, origin: Int) -> Bool {
+  @before.size == graph.levels.size
+    and @after.size == graph.levels.size
+    and graph.nodes.all.size == graph.levels.size
+    and are_in_levels(graph.nodes.waits, graph.levels)
+    and mirror(graph.nodes.followers, graph.nodes.waits)
+    and are_earliest(@after, graph.nodes.floors, graph.nodes.waits)
+    and every time in @after { time > origin }
+}
+
+spec fn goal_for(board: Board, graph: Graph) -> Goal {
+  opaque
+
+  require graph.is_valid(), board.times.size == graph.levels.size
+  require are_grounded(graph.nodes.floors, graph.nodes.waits, board.origin)
+  claim result.before == board.times and result.fits(graph, board.origin)
+
+  is_fit_to_settle(graph)
+  after = recomputed(graph.nodes.floors, graph.nodes.waits, graph.levels)
+  times_follow_origin(
+    after,
+    graph.nodes.floors,
+    graph.nodes.waits,
+    graph.levels,
+    board.origin,
+    1 << 32,
+  )
+  Goal { before: board.times, after }
+}
+
+spec fn Times.is_settling(self, goal: Goal, graph: Graph) -> Bool {
+  @is_ready(graph.levels)
+    and goal.fits(graph, @board.origin)
+    and goal.is_on_course(@board.times, @board.is_queued, @frontier.level, graph)
+}
+
+// Whether the move of `from` disturbs `to`, which waits this long after it.
+spec fn Goal.passes_on(self, from: Int, to: Int, minimum: Int) -> Bool {
+  @before.get(from) is some(before)
+    and @after.get(from) is some(after)
+    and @before.get(to) is some(time)
+    and after != before
+    and (after + minimum > time or before + minimum == time)
+}
+
+spec fn Goal.is_on_course(self, times: [Int], is_queued: [Bool], level: Int, graph: Graph) -> Bool {
+  opaque
+  levels = graph.levels
+  [@before.size, @after.size, is_queued.size, levels.size, graph.nodes.waits.size]
+      == [times.size; 5]
+    and every event, time in times {
+      if is_queued[event] {
+        levels[event] >= level and time == @before[event]
+      } else if levels[event] <= level {
+        time == @after[event]
+      } else {
+        time == @before[event]
+          and (time == @after[event] or any arc in graph.nodes.waits[event] {
+            @passes_on(arc.event, event, arc.minimum) and times[arc.event] != @after[arc.event]
+          })
+      }
+    }
+}
+
+// Whether each of these followers is queued, if the event's move disturbs it.
+spec fn Goal.has_warned(self, event: Int, nexts: [Follower], is_queued: [Bool]) -> Bool {
+  every next in nexts {
+    if @passes_on(event, next.event, next.minimum) { is_queued.get(next.event) == true }
+  }
+}
+
+// Whether the frontier has each queued event above `level`, once, and nothing else.
+spec fn holds_queued(frontier: Frontier, is_queued: [Bool], levels: [u32], above: Int) -> Bool {
+  opaque
+  every level: u32 {
+    every event: u32 {
+      frontier.copies(level, event)
+        == Int(level > above and is_queued_on(level, event, is_queued, levels))
+    }
+  }
+}
+
+spec fn is_queued_on(level: Int, event: Int, is_queued: [Bool], levels: [u32]) -> Bool {
+  is_queued.get(event) == true and levels.get(event) is some(its_level) and its_level == level
+}
+
+// Whether the two lists have each event that's queued on the level, once, and nothing else.
+spec fn share_level(
+  events: [u32],
+  set_aside: [u32],
+  level: Int,
+  is_queued: [Bool],
+  levels: [u32],
+) -> Bool {
+  opaque
+  every event: u32 {
+    events.count_of(event) + set_aside.count_of(event)
+      == Int(is_queued_on(level, event, is_queued, levels))
+  }
+}
+
+// Whether these are the events above the level that have been queued since `was_queued`.
+spec fn are_newly_queued(
+  events: [u32],
+  level: Int,
+  was_queued: [Bool],
+  is_queued: [Bool],
+  levels: [u32],
+) -> Bool {
+  opaque
+  every event: u32 {
+    events.count_of(event)
+      == if event < levels.size and levels[event] > level {
+        Int(is_queued.get(event) == true) - Int(was_queued.get(event) == true)
+      } else {
+        0
+      }
+  }
+}
+
+// An event that had its earliest time keeps it, unless a move disturbs it.
+proof fn starts_on_course(goal: Goal, is_queued: [Bool], graph: Graph, origin: Int) {
+  spec waits = graph.nodes.waits
+
+  require goal.fits(graph, origin), is_queued.size == goal.before.size
+  require are_earliest_or_queued(goal.before, is_queued, graph.nodes.floors, waits)
+
+  claim goal.is_on_course(goal.before, is_queued, -1, graph)
+
+  prove every event, time in goal.before {
+    is_queued[event]
+      or time == goal.after[event]
+      or any arc in waits[event] { goal.passes_on(arc.event, event, arc.minimum) }
+  } by {
+    prove is_earliest(time, graph.nodes.floors[event], waits[event], goal.before)
+    prove is_earliest(goal.after[event], graph.nodes.floors[event], waits[event], goal.after)
+  }
+}
+
+proof fn none_queued_below(frontier: Frontier, is_queued: [Bool], levels: [u32], below: Int) {
+  require holds_queued(frontier, is_queued, levels, -1), levels.size <= 1 << 32
+  require every level: u32 {
+    every event: u32 { level >= below or frontier.copies(level, event) == 0 }
+  }
+
+  claim every event, level in levels { level >= below or is_queued.get(event) != true } by {
+    prove frontier.copies(level, u32(event)) == 0
+  }
+}
+
+// The levels that have nothing queued can be skipped.
+proof fn skips_levels(
+  goal: Goal,
+  times: [Int],
+  is_queued: [Bool],
+  from: Int,
+  to: Int,
+  graph: Graph,
+) {
+  require goal.is_on_course(times, is_queued, from, graph), from <= to
+  require are_in_levels(graph.nodes.waits, graph.levels)
+  require every event, level in graph.levels { level >= to or is_queued.get(event) != true }
+  decreases to - from
+  claim goal.is_on_course(times, is_queued, to, graph)
+
+  if from < to { skips_levels(goal, times, is_queued, from, to - 1, graph) }
+}
+
+proof fn waits_are_settled(goal: Goal, board: Board, graph: Graph, event: u32) {
+  require goal.fits(graph, board.origin), event < graph.levels.size
+  require goal.is_on_course(board.times, board.is_queued, graph.levels[event], graph)
+  claim every arc in graph.nodes.waits[event] {
+    arc.event < graph.levels.size and board.times[arc.event] == goal.after[arc.event]
+  }
+}
+
+proof fn followers_are_unmoved(goal: Goal, board: Board, graph: Graph, event: u32) {
+  require goal.fits(graph, board.origin), event < graph.levels.size
+  require goal.is_on_course(board.times, board.is_queued, graph.levels[event], graph)
+  claim every next in graph.nodes.followers[event] {
+    next.event < graph.levels.size
+      and graph.levels[next.event] > graph.levels[event]
+      and board.times[next.event] == goal.before[next.event]
+  }
+}
+
+proof fn settles_event(
+  goal: Goal,
+  times: [Int],
+  is_queued: [Bool],
+  level: Int,
+  graph: Graph,
+  event: Int,
+) {
+  require goal.is_on_course(times, is_queued, level, graph),
+    is_queued_on(level, event, is_queued, graph.levels)
+  require mirror(graph.nodes.followers, graph.nodes.waits)
+  require goal.has_warned(event, graph.nodes.followers[event], is_queued)
+  claim goal.is_on_course(
+    times.with_item_at(event, goal.after[event]),
+    is_queued.with_item_at(event, false),
+    level,
+    graph,
+  )
+}
+
+// It does no harm to queue more events on higher levels.
+proof fn queues_more(
+  goal: Goal,
+  times: [Int],
+  is_queued: [Bool],
+  more: [Bool],
+  level: Int,
+  graph: Graph,
+) {
+  require goal.is_on_course(times, is_queued, level, graph),
+    has_more_queued(more, is_queued, level, graph.levels)
+  claim goal.is_on_course(times, more, level, graph)
+}
+
+spec fn has_more_queued(more: [Bool], is_queued: [Bool], level: Int, levels: [u32]) -> Bool {
+  more.size == levels.size and is_queued.size == levels.size and every event, its_level in levels {
+    more[event] == is_queued[event] or (more[event] and its_level > level)
+  }
+}
+
+// The time that a slot allows. An empty one names the placeholder, which is at the origin.
+spec fn allowed_by(node: Node, slot: Int, times: [Int], origin: Int) -> Int {
+  require 0 <= slot < slot_count
+
+  (times.get(node.awaited[slot]) else origin) + node.wait_minimums[slot]
+}
+
+// Going through all of an event's slots, even the empty ones, gives its earliest time.
+proof fn slots_decide(nodes: Nodes, event: u32, times: [Int], origin: Int) {
+  spec node = nodes.all[event]
+  spec by_slots = max(
+    allowed_by(node, 0, times, origin),
+    max(allowed_by(node, 1, times, origin), allowed_by(node, 2, times, origin)),
+  )
+
+  require event < times.size and times.size == nodes.all.size and times[event] > origin
+  require is_earliest(times[event], nodes.floors[event], nodes.waits[event], times)
+
+  claim is_earliest(
+    times[event],
+    max(nodes.floors[event], by_slots),
+    nodes.spilled(event).waits,
+    times,
+  )
+
+  slots_hold_links(nodes, event)
+}
+
+// A pass through the plain events of one level.
+spec data Pass { goal: Goal, level: Int, was_queued: List<Bool> }
+
+// Whether all is well, with `events` still to come.
+spec fn Pass.is_at(
+  self,
+  events: [u32],
+  set_aside: [u32],
+  disturbed: [u32],
+  board: Board,
+  graph: Graph,
+) -> Bool {
+  @goal.fits(graph, board.origin)
+    and @goal.is_on_course(board.times, board.is_queued, @level, graph)
+    and share_level(events, set_aside, @level, board.is_queued, graph.levels)
+    and are_newly_queued(disturbed, @level, @was_queued, board.is_queued, graph.levels)
+}
+
+spec fn Pass.can_revisit(self, event: u32, board: Board, graph: Graph) -> Bool {
+  @goal.fits(graph, board.origin)
+    and @goal.is_on_course(board.times, board.is_queued, @level, graph)
+    and is_queued_on(@level, event, board.is_queued, graph.levels)
+}
+
+spec fn Outcome.is_right(self, event: u32, origin: Int, goal: Goal, graph: Graph) -> Bool {
+  graph.nodes.all.get(event)?.spill == 0
+    and max(@before, @after) <= plain_limit
+    and goal.before.get(event) == origin + @before
+    and goal.after.get(event) == origin + @after
+}
+
+spec fn part_of(events: [u32], k: Int) -> [u32] {
+  require k >= 0
+
+  events[min(k * batch_size, events.size)..min((k + 1) * batch_size, events.size)]
+}
+
+spec fn stay_queued(was_queued: [Bool], is_queued: [Bool], above: Int, levels: [u32]) -> Bool {
+  every event, level in levels {
+    if level > above and was_queued.get(event) == true { is_queued.get(event) == true }
+  }
+}
+
+// Whether a batch holds all that `events` should do to a board that had these ones queued.
+spec fn Batch.has_read(self, events: [u32], is_queued: [Bool], pass: Pass, graph: Graph) -> Bool {
+  opaque
+  pass.sorts_out(events, @settled.moves, @left.set_aside)
+    and pass.finds_disturbed(@settled.moves, @left.listed(), is_queued, graph)
+}
+
+// Whether each event has its move, unless it's set aside or has none to make.
+spec fn Pass.sorts_out(self, events: [u32], moves: [Move], set_aside: [u32]) -> Bool {
+  opaque
+  (every move in moves { @goal.after.get(Int(move.event)) == move.after }) and every event: u32 {
+    done = events.count_of(event) - set_aside.count_of(event)
+    done >= 0
+      and moves.count(move => u32(move.event) == event)
+        == if @goal.after.get(event) == @goal.before.get(event) { 0 } else { done }
+  }
+}
+
+spec fn Pass.finds_disturbed(
+  self,
+  moves: [Move],
+  disturbed: [u32],
+  is_queued: [Bool],
+  graph: Graph,
+) -> Bool {
+  opaque
+  (every event in disturbed { @may_queue(event, graph) })
+    and every move in moves { @has_found(Int(move.event), disturbed, is_queued, graph) }
+}
+
+spec fn Pass.may_queue(self, event: u32, graph: Graph) -> Bool {
+  event < graph.levels.size and graph.levels[event] > @level
+}
+
+spec fn Pass.lists_more(self, more: [u32], listed: [u32], graph: Graph) -> Bool {
+  every event: u32 {
+    more.has(event) == listed.has(event) or (more.has(event) and @may_queue(event, graph))
+  }
+}
+
+spec fn Pass.has_found(
+  self,
+  event: Int,
+  disturbed: [u32],
+  is_queued: [Bool],
+  graph: Graph,
+) -> Bool {
+  graph.nodes.followers.get(event) is some(nexts) and every next in nexts {
+    if @goal.passes_on(event, next.event, next.minimum) {
+      disturbed.has(next.event)
+        or (is_queued.get(next.event) == true and @may_queue(next.event, graph))
+    }
+  }
+}
+
+spec fn are_stored(
+  events: [u32],
+  moves: [Move],
+  set_aside: [u32],
+  old_times: [Int],
+  was_queued: [Bool],
+  times: [Int],
+  is_queued: [Bool],
+) -> Bool {
+  [old_times.size, was_queued.size, is_queued.size] == [times.size; 3]
+    and times.size <= 1 << 32
+    and every event, time in times {
+      is_queued[event]
+          == (set_aside.has(u32(event)) or (was_queued[event] and not events.has(u32(event))))
+        and if moves.any(move => Int(move.event) == event) {
+          moves.any(move => Int(move.event) == event and move.after == time)
+        } else {
+          time == old_times[event]
+        }
+    }
+}
+
+proof fn settles_batch(
+  batch: Batch,
+  events: [u32],
+  was_queued: [Bool],
+  pass: Pass,
+  graph: Graph,
+  old_times: [Int],
+  warned: [Bool],
+  times: [Int],
+  is_queued: [Bool],
+) {
+  spec goal = pass.goal
+
+  require batch.has_read(events, was_queued, pass, graph),
+    mirror(graph.nodes.followers, graph.nodes.waits)
+  require goal.is_on_course(old_times, warned, pass.level, graph)
+  require stay_queued(was_queued, warned, pass.level, graph.levels)
+  require every event in events { is_queued_on(pass.level, event, warned, graph.levels) }
+  require every event: u32 { events.count_of(event) <= 1 }
+  require every event in batch.left.listed() { warned.get(event) == true }
+  require are_stored(
+    events, batch.settled.moves, batch.left.set_aside, old_times, warned, times, is_queued,
+  )
+
+  claim goal.is_on_course(times, is_queued, pass.level, graph)
+
+  prove every move in batch.settled.moves {
+    Int(move.event) < times.size
+      and goal.has_warned(Int(move.event), graph.nodes.followers[Int(move.event)], warned)
+  }
+
+  prove every event, time in times {
+    if is_queued[event] == warned[event] {
+      time == old_times[event]
+    } else {
+      time == goal.after[event]
+        and is_queued_on(pass.level, event, warned, graph.levels)
+        and goal.has_warned(event, graph.nodes.followers[event], warned)
+    }
+  } by {
+    prove events.count_of(u32(event)) <= 1
+    prove batch.settled.moves.count(move => u32(move.event) == u32(event))
+      == Int(is_queued[event] != warned[event] and goal.before[event] != goal.after[event])
+  }
+}

@@ -1,0 +1,96 @@
+// What a full recomputation gives, from each event's floor and waits. Only claims use this.
+
+import ./nodes { Arc }
+
+// Whether a time cuts nothing short, and a second sooner would.
+pub spec fn is_earliest(time: Int, floor: Int, arcs: [Arc], times: [Int]) -> Bool {
+  time >= floor
+    and (every arc in arcs {
+      arc.event < times.size and time >= times[arc.event] + arc.minimum
+    })
+    and (time == floor or any arc in arcs { time == times[arc.event] + arc.minimum })
+}
+
+pub spec fn are_earliest(times: [Int], floors: [Int], waits: [List<Arc>]) -> Bool {
+  opaque
+  floors.size == times.size
+    and waits.size == times.size
+    and every event, time in times { is_earliest(time, floors[event], waits[event], times) }
+}
+
+// Whether each event waits only for lower levels.
+pub spec fn are_in_levels(waits: [List<Arc>], levels: [u32]) -> Bool {
+  opaque
+  levels.size == waits.size and every event, arcs in waits {
+    every arc in arcs {
+      arc.event < levels.size and levels[arc.event] < levels[event]
+    }
+  }
+}
+
+// This shows that there are such times.
+pub spec fn recomputed(floors: [Int], waits: [List<Arc>], levels: [u32]) -> [Int] {
+  opaque
+
+  require are_in_levels(waits, levels), floors.size == waits.size
+  claim are_earliest(result, floors, waits)
+
+  times_below(1 << 32, floors, waits, levels)
+}
+
+spec fn times_below(level: Int, floors: [Int], waits: [List<Arc>], levels: [u32]) -> [Int] {
+  require are_in_levels(waits, levels), floors.size == waits.size
+  decreases max(level, 0)
+  claim result.size == floors.size
+  claim every event, time in result {
+    levels[event] >= level or is_earliest(time, floors[event], waits[event], result)
+  }
+
+  if level <= 0 { return floors }
+  lower = times_below(level - 1, floors, waits, levels)
+  range_list(0, floors.size).map(event => {
+    if levels[event] == level - 1 {
+      latest(floors[event], waits[event], lower)
+    } else {
+      lower[event]
+    }
+  })
+}
+
+spec fn latest(floor: Int, arcs: [Arc], times: [Int]) -> Int {
+  claim if every arc in arcs { arc.event < times.size } { is_earliest(result, floor, arcs, times) }
+
+  arc = arcs.last() else return floor
+  max(latest(floor, arcs[..arcs.size - 1], times), (times.get(arc.event) else floor) + arc.minimum)
+}
+
+// Whether each event has a floor after `origin`, or else waits for something.
+pub spec fn are_grounded(floors: [Int], waits: [List<Arc>], origin: Int) -> Bool {
+  floors.size == waits.size
+    and every event, floor in floors { floor > origin or waits[event].size > 0 }
+}
+
+pub proof fn times_follow_origin(
+  times: [Int],
+  floors: [Int],
+  waits: [List<Arc>],
+  levels: [u32],
+  origin: Int,
+  below: Int,
+) {
+  require are_earliest(times, floors, waits),
+    are_in_levels(waits, levels),
+    are_grounded(floors, waits, origin)
+  decreases max(below, 0)
+  claim levels.size == times.size
+    and every event, time in times { levels[event] >= below or time > origin }
+
+  if below > 0 {
+    times_follow_origin(times, floors, waits, levels, origin, below - 1)
+  }
+
+  prove every event, arcs in waits {
+    arcs.is_empty()
+      or (levels[arcs[0].event] < levels[event] and times[arcs[0].event] <= times[event])
+  }
+}

@@ -1,0 +1,125 @@
+// What's true of every network, in terms of its events, links and reports. Nothing here is
+// compiled.
+
+part of network
+
+// All that a network's answers depend on.
+spec data Situation {
+  events: List<Event>,
+  links: List<Link>,
+  in_force: List<Bool>,
+  reports: List<Int>,
+}
+
+spec fn Network.situation(self) -> Situation {
+  Situation {
+    events: @events,
+    links: @links.all,
+    in_force: @links.in_force,
+    reports: @graph.nodes.reports,
+  }
+}
+
+// What `time` returns for each event.
+spec fn Network.all_times(self) -> [Int] { @times.board.times }
+
+spec fn is_end_of_run(event: Int, links: [Link], in_force: [Bool]) -> Bool {
+  any id, link in links {
+    in_force.get(id) == true and link.kind is :run and Int(link.to) == event
+  }
+}
+
+// The soonest that an event may be, whatever its links allow. The end of a run has no such limit
+// until a delay is reported for it.
+spec fn Situation.soonest(self, event: Int) -> Int? {
+  report = try @reports.get(event)
+  if report == 0 and is_end_of_run(event, @links, @in_force) { return none }
+  (try @events.get(event)).scheduled + report
+}
+
+// The soonest that a link allows an event to be, if it's in force and leads there.
+spec fn Situation.allowed_by(self, id: Int, event: Int, times: [Int]) -> Int? {
+  link = try @links.get(id)
+  if @in_force.get(id) != true or Int(link.to) != event { return none }
+  (try times.get(Int(link.from))) + link.minimum
+}
+
+// Whether an event's time meets all of its constraints, and one of them exactly.
+spec fn Situation.is_earliest(self, event: Int, time: Int, times: [Int]) -> Bool {
+  (if @soonest(event) is some(limit) { time >= limit })
+    and (every id in 0..@links.size {
+      if @allowed_by(id, event, times) is some(limit) { time >= limit }
+    })
+    and (@soonest(event) == time
+      or any id in 0..@links.size { @allowed_by(id, event, times) == time })
+}
+
+spec fn Situation.has_times(self, times: [Int]) -> Bool {
+  times.size == @events.size and every event, time in times { @is_earliest(event, time, times) }
+}
+
+pub proof fn no_train_departs_early(network: Network, id: EventId) {
+  require Int(id) < network.situation().events.size and network.event(id).kind is :departure
+  claim network.time(id) >= network.event(id).scheduled
+
+  prove not is_end_of_run(Int(id), network.links.all, network.links.in_force)
+}
+
+pub proof fn no_minimum_is_cut_short(network: Network, id: LinkId) {
+  spec link = network.link(id)
+
+  require Int(id) < network.situation().links.size and network.is_in_force(id)
+
+  claim network.time(link.to) >= network.time(link.from) + link.minimum
+
+  waits_are_links(network.graph, network.links, Int(link.to))
+}
+
+pub proof fn every_time_is_the_earliest(network: Network) {
+  spec times = network.all_times()
+  spec nodes = network.graph.nodes
+
+  claim network.situation().has_times(times)
+
+  times_are_recent(network)
+  prove every event, time in times { network.situation().is_earliest(event, time, times) } by {
+    waits_are_links(network.graph, network.links, event)
+    floor_is_soonest(network, event)
+    waits_decide_as_links_do(
+      network.situation(),
+      event,
+      nodes.floors[event],
+      nodes.waits[event],
+      times,
+    )
+  }
+}
+
+// No other times keep those rules, so a full recomputation gives the network's, however it's done.
+pub proof fn any_recomputation_agrees(network: Network, times: [Int]) {
+  require network.situation().has_times(times)
+  claim times == network.all_times()
+
+  every_time_is_the_earliest(network)
+  links_lead_higher(network)
+  times_agree_below(network.situation(), network.graph.levels, times, network.all_times(), 1 << 32)
+}
+
+// So no network has a deadlock.
+pub proof fn links_lead_higher(network: Network) {
+  claim network.situation().is_ordered_by(network.graph.levels)
+
+  prove every id, link in network.links.all {
+    if network.links.in_force[id] { network.graph.linked.get(LinkId(u32(id))) == span_of(link) }
+  }
+}
+
+spec fn Situation.is_ordered_by(self, levels: [u32]) -> Bool {
+  levels.size == @events.size and every id, link in @links {
+    if @in_force.get(id) == true {
+      levels.get(Int(link.from)) is some(lower)
+        and levels.get(Int(link.to)) is some(higher)
+        and lower < higher
+    }
+  }
+}
