@@ -8,8 +8,8 @@ import ./graph { Cycle, Graph, is_fit_to_settle, is_part_of }
 import ./links { Links, Span, span_of }
 import ./nodes { Arc, Nodes, Plan, arc_of, floor_for, long_ago }
 import ./passengers { Tally, add_transfers }
-import ./recompute { are_earliest, are_grounded, is_earliest, times_follow_origin }
-import ./times { Move, Times, Trial, are_earliest_or_queued }
+import ./recompute { are_earliest, are_grounded, is_cause, is_earliest, times_follow_origin }
+import ./times { Move, Times, Trial, are_by_level, are_each_move_once, are_earliest_or_queued }
 import ./timetable {
   Event, EventId, Invalid, Link, LinkId, Seconds, Timetable, check_event, check_link, max_count,
   suits,

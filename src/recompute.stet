@@ -1,6 +1,7 @@
 // What a full recomputation gives, from each event's floor and waits. Only claims use this.
 
 import ./nodes { Arc }
+import ./timetable { LinkId }
 
 // Whether a time cuts nothing short, and a second sooner would.
 pub spec fn is_earliest(time: Int, floor: Int, arcs: [Arc], times: [Int]) -> Bool {
@@ -16,6 +17,18 @@ pub spec fn are_earliest(times: [Int], floors: [Int], waits: [List<Arc>]) -> Boo
   floors.size == times.size
     and waits.size == times.size
     and every event, time in times { is_earliest(time, floors[event], waits[event], times) }
+}
+
+// Whether `held_by` is what sets an event's time. In a tie that's the floor, or else the lowest id.
+pub spec fn is_cause(held_by: LinkId?, time: Int, floor: Int, arcs: [Arc], times: [Int]) -> Bool {
+  id = held_by else return time == floor
+  time != floor
+    and (any arc in arcs { arc.link == id and is_tight(arc, time, times) })
+    and every arc in arcs { id <= arc.link or not is_tight(arc, time, times) }
+}
+
+pub spec fn is_tight(arc: Arc, time: Int, times: [Int]) -> Bool {
+  arc.event < times.size and times[arc.event] + arc.minimum == time
 }
 
 // Whether each event waits only for lower levels.

@@ -60,6 +60,8 @@ fn revisit_in_place(
   pass: ProofOnly<Pass>,
 ) {
   proved require pass.is_at(events, left.set_aside, [], board, graph)
+  proved require pass.goal.lists(settled.moves, board.times, pass.level, graph)
+  claim pass.goal.lists(settled.moves, board.times, pass.level, graph)
   claim pass.is_at([], left.set_aside, left.listed(), board, graph)
 
   nodes = graph.nodes.all[..]
@@ -72,6 +74,7 @@ fn revisit_in_place(
   for i, event in events {
     invariant count <= disturbed.size
       and pass.is_at(events[i..], left.set_aside, disturbed[..count], board, graph)
+    invariant pass.goal.lists(settled.moves, board.times, pass.level, graph)
 
     prove events[i..] == [event] + events[i + 1..]
     prove is_queued_on(pass.level, event, board.is_queued, levels)
@@ -84,6 +87,14 @@ fn revisit_in_place(
     }
 
     if outcome.after != outcome.before {
+      proof lists_one_more(
+        pass.goal,
+        settled.moves,
+        outcome.move(event, origin),
+        board.times,
+        pass.level,
+        graph,
+      )
       settled.moves.push(outcome.move(event, origin))
       change += outcome.passenger_change(node, origin)
       outcome.queue_followers(event, graph, edit board, edit disturbed, edit count, pass)
@@ -175,6 +186,9 @@ fn revisit_read_only(
     invariant count <= disturbed.size
     invariant if (old batch).is_empty() {
       pass.sorts_out(events[..i], batch.settled.moves, batch.left.set_aside)
+        and (every move in batch.settled.moves {
+          move.is_between(pass.goal.before, pass.goal.after, graph.nodes)
+        })
         and pass.finds_disturbed(batch.settled.moves, disturbed[..count], board.is_queued, graph)
     }
 

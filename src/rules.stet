@@ -58,6 +58,34 @@ spec fn Situation.has_times(self, times: [Int]) -> Bool {
   times.size == @events.size and every event, time in times { @is_earliest(event, time, times) }
 }
 
+// Whether `held_by` is what sets an event's time. In a tie that's the event's own schedule or
+// report, or else the link with the lowest id.
+spec fn Situation.is_cause(self, held_by: LinkId?, event: Int, times: [Int]) -> Bool {
+  time = times.get(event) else return false
+  id = held_by else return @soonest(event) == time
+  @soonest(event) != time
+    and @allowed_by(Int(id), event, times) == time
+    and every lower in 0..Int(id) { @allowed_by(lower, event, times) != time }
+}
+
+// Whether these are all of the differences between two sets of times, each listed once, with its
+// cause, and after any that it waits for.
+spec fn Situation.has_moves(self, moves: [Move], before: [Int], after: [Int]) -> Bool {
+  opaque
+  are_each_move_once(moves, before, after) and every at, move in moves {
+    before.get(Int(move.event)) == move.before
+      and after.get(Int(move.event)) == move.after
+      and @is_cause(move.held_by, Int(move.event), after)
+      and every earlier in 0..at { not @waits_for(moves[earlier].event, move.event) }
+  }
+}
+
+spec fn Situation.waits_for(self, waiting: EventId, awaited: EventId) -> Bool {
+  any id, link in @links {
+    @in_force.get(id) == true and link.from == awaited and link.to == waiting
+  }
+}
+
 pub proof fn no_train_departs_early(network: Network, id: EventId) {
   require Int(id) < network.situation().events.size and network.event(id).kind is :departure
   claim network.time(id) >= network.event(id).scheduled

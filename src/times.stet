@@ -12,7 +12,8 @@ import ./graph { Graph, is_fit_to_settle, mirror }
 import ./nodes { Arc, Follower, Node, Nodes, slot_count, slots_hold_links }
 import ./passengers { Effects, seconds_late }
 import ./recompute {
-  are_earliest, are_grounded, are_in_levels, is_earliest, recomputed, times_follow_origin,
+  are_earliest, are_grounded, are_in_levels, is_cause, is_earliest, is_tight, recomputed,
+  times_follow_origin,
 }
 import ./timetable { EventId, LinkId }
 
@@ -68,6 +69,32 @@ pub spec fn are_earliest_or_queued(
 // schedule or reported delay does.
 pub data Move { event: EventId, before: Int, after: Int, held_by: LinkId? }
 
+// Whether it's a real move between these times, and names the cause of the new one.
+internal spec fn Move.is_between(self, before: [Int], after: [Int], nodes: Nodes) -> Bool {
+  opaque
+  event = Int(@event)
+  event < nodes.waits.size
+    and before.get(event) == @before
+    and after.get(event) == @after
+    and @before != @after
+    and is_cause(@held_by, @after, nodes.floors[event], nodes.waits[event], after)
+}
+
+// Whether each event whose time differs has one move, and no other event has any.
+pub spec fn are_each_move_once(moves: [Move], before: [Int], after: [Int]) -> Bool {
+  every event: u32 {
+    moves.count(move => u32(move.event) == event) == Int(before.get(event) != after.get(event))
+  }
+}
+
+pub spec fn are_by_level(moves: [Move], levels: [u32]) -> Bool {
+  every later, move in moves {
+    every at in 0..later { level_of(moves[at], levels) <= level_of(move, levels) }
+  }
+}
+
+spec fn level_of(move: Move, levels: [u32]) -> Int { levels.get(Int(move.event)) else 0 }
+
 pub data Settled { moves: List<Move> = [], effects: Effects = Effects {}, revisited: Size = 0 }
 
 // What one thread found in its part of a level.
@@ -97,7 +124,7 @@ pub fn Times.new(graph: Graph) -> (Times, i128) {
     if level == 0 { times.disturb(graph, EventId(u32(event))) }
   }
 
-  goal: ProofOnly<Goal> = proof_only(goal_for(times.board, graph))
+  goal: ProofOnly<Goal> = proof_only(goal_for(times.board, graph, keeps_moves: false))
   prove every event, arcs in nodes.waits {
     arcs.is_empty() or goal.passes_on(arcs[0].event, event, arcs[0].minimum)
   }
@@ -105,7 +132,7 @@ pub fn Times.new(graph: Graph) -> (Times, i128) {
   prove goal.is_on_course(times.board.times, times.board.is_queued, -1, graph)
   proof skips_levels(goal, times.board.times, times.board.is_queued, -1, 0, graph)
   while times.settle_level(graph, edit settled, goal) {
-    invariant times.is_settling(goal, graph)
+    invariant times.is_settling(settled, goal, graph)
 
     settled.moves.clear()
   }
@@ -132,13 +159,16 @@ pub fn Times.settle(edit self, graph: Graph) -> Settled {
   proved require @is_ready(graph.levels), @has_not_begun()
   proved require are_earliest_or_queued(@board.times, @board.is_queued, nodes.floors, nodes.waits)
   claim @is_at_rest(), are_earliest(@board.times, nodes.floors, nodes.waits)
+  claim every move in result.moves { move.is_between(old @board.times, @board.times, nodes) }
+  claim are_each_move_once(result.moves, old @board.times, @board.times)
+  claim are_by_level(result.moves, graph.levels)
 
-  goal: ProofOnly<Goal> = proof_only(goal_for(@board, graph))
+  goal: ProofOnly<Goal> = proof_only(goal_for(@board, graph, keeps_moves: true))
   proof starts_on_course(goal, @board.is_queued, graph, @board.origin)
   proof skips_levels(goal, @board.times, @board.is_queued, -1, 0, graph)
   var settled = Settled {}
   while @settle_level(graph, edit settled, goal) {
-    invariant @is_settling(goal, graph)
+    invariant @is_settling(settled, goal, graph)
   }
 
   settled
@@ -151,9 +181,9 @@ inline fn Times.settle_level(
   edit settled: Settled,
   goal: ProofOnly<Goal>,
 ) -> Bool {
-  proved require @is_settling(goal, graph)
+  proved require @is_settling(settled, goal, graph)
   claim if result {
-    @is_settling(goal, graph)
+    @is_settling(settled, goal, graph)
   } else {
     @is_at_rest() and @board.times == goal.after
   }
@@ -189,6 +219,7 @@ inline fn Times.settle_level(
   while @left.set_aside.pop() is some(event) {
     invariant goal.is_on_course(@board.times, @board.is_queued, @frontier.level, graph)
     invariant holds_queued(@frontier, @board.is_queued, graph.levels, @frontier.level)
+    invariant goal.lists(settled.moves, @board.times, @frontier.level, graph)
     invariant share_level([], @left.set_aside, @frontier.level, @board.is_queued, graph.levels)
 
     @revisit(event, graph, edit settled, goal)
@@ -208,8 +239,10 @@ fn revisit_on_threads(
   pass: ProofOnly<Pass>,
 ) {
   proved require pass.is_at(events, left.set_aside, [], board, graph)
+  proved require pass.goal.lists(settled.moves, board.times, pass.level, graph)
   proved require every batch in batches { batch.is_empty() }
   claim pass.is_at([], left.set_aside, left.listed(), board, graph)
+  claim pass.goal.lists(settled.moves, board.times, pass.level, graph)
   claim every batch in batches { batch.is_empty() }
 
   batch_count = events.size.ceil_div(batch_size)
@@ -239,6 +272,7 @@ fn revisit_on_threads(
       board,
       graph,
     )
+    invariant pass.goal.lists(settled.moves, board.times, pass.level, graph)
     invariant stay_queued(was_queued, board.is_queued, pass.level, graph.levels)
     invariant every at, batch in batches {
       if k <= at < batch_count {
@@ -251,7 +285,17 @@ fn revisit_on_threads(
     rest: ProofOnly<List<u32>> = proof_only(events[min((k + 1) * batch_size, events.size)..])
     part = events.chunk_up_to(k, batch_size)
     prove events[k * batch_size..] == part + rest
+    spec earlier = board.times
     batches[k].commit(part, graph, edit board, edit left, pass, rest, proof_only(was_queued))
+    proof lists_more(
+      pass.goal,
+      settled.moves,
+      batches[k].settled.moves,
+      earlier,
+      board.times,
+      pass.level,
+      graph,
+    )
     settled.moves.extend(batches[k].settled.moves)
     settled.effects.arrival_change += batches[k].settled.effects.arrival_change
     batches[k].clear()
@@ -273,6 +317,7 @@ fn Batch.commit(
   proved require @has_read(events, was_queued, pass, graph)
   proved require stay_queued(was_queued, board.is_queued, pass.level, graph.levels)
   claim pass.is_at(rest, left.set_aside, left.listed(), board, graph)
+  claim pass.goal.is_step(@settled.moves, old board.times, board.times, pass.level, graph)
   claim stay_queued(was_queued, board.is_queued, pass.level, graph.levels)
 
   for at, event in @left.disturbed[..@left.disturbed_count] {
@@ -383,7 +428,9 @@ fn Times.revisit(
   proved require goal.fits(graph, @board.origin),
     goal.is_on_course(@board.times, @board.is_queued, level, graph)
   proved require holds_queued(@frontier, @board.is_queued, graph.levels, level)
+  proved require goal.lists(settled.moves, @board.times, level, graph)
   proved require is_queued_on(level, event, @board.is_queued, graph.levels)
+  claim goal.lists(settled.moves, @board.times, level, graph)
   claim goal.is_on_course(@board.times, @board.is_queued, level, graph)
   claim holds_queued(@frontier, @board.is_queued, graph.levels, level)
   claim has_more_queued(
@@ -400,8 +447,11 @@ fn Times.revisit(
   proof settles_event(goal, @board.times, @board.is_queued, level, graph, event)
   @board.set_time(event, after)
   if after == before { return }
-  held_by = @holder(graph, event)?.link
-  settled.moves.push(Move { event: EventId(event), before, after, held_by })
+  proof waits_are_settled(goal, @board, graph, event)
+  prove is_earliest(after, graph.nodes.floors[event], graph.nodes.waits[event], @board.times)
+  move = Move { event: EventId(event), before, after, held_by: @holder(graph, event)?.link }
+  proof lists_one_more(goal, settled.moves, move, old @board.times, level, graph)
+  settled.moves.push(move)
   settled.effects.add_move(event, before, after, graph.nodes)
 }
 
@@ -450,10 +500,27 @@ inline fn Times.disturb_followers(
 // The link that holds an event at its time. In a tie the floor wins, and then the lowest id, since
 // the order of the arcs depends on the updates that came before.
 pub inline fn Times.holder(self, graph: Graph, event: u32) -> Arc? {
+  spec times = @board.times
+  spec floor = graph.nodes.floors[event]
+  spec arcs = graph.nodes.waits[event]
+
+  claim event < graph.nodes.all.size
+    and if event < times.size and is_earliest(times[event], floor, arcs, times) {
+      is_cause(result?.link, times[event], floor, arcs, times)
+        and if result is some(arc) { arcs.has(arc) }
+    }
+
   time = @board.time(event)
   if time == graph.nodes.floor_of(graph.nodes.all[event]) { return none }
   var holder: Arc? = none
   for at in 0..graph.nodes.wait_count(event) {
+    invariant if event < times.size and is_earliest(time, floor, arcs, times) {
+      (if holder is some(first) { arcs.has(first) and is_tight(first, time, times) })
+        and every done in arcs[..at] {
+          if is_tight(done, time, times) { holder is some(first) and first.link <= done.link }
+        }
+    }
+
     arc = graph.nodes.wait_at(event, at)
     if @board.time(arc.event) + arc.minimum == time and arc.link <= (holder?.link else arc.link) {
       holder = arc

@@ -76,6 +76,14 @@ pub fn Network.apply(edit self, changes: [Change]) -> Update fails Invalid | Dea
     @graph.nodes.reports == reports_after(old @graph.nodes.reports, changes)
   }
 
+  claim if succeeds {
+    @situation().has_moves(result.moves, (old self).all_times(), @all_times())
+  }
+
+  claim if succeeds {
+    result.added.map(id => Int(id)) == range_list(old @links.all.size, @links.all.size)
+  }
+
   claim identical(@events, old @events)
   claim (fails Invalid) != are_allowed(changes, @events, old @links.all.size, 1 << 29)
   claim if fails Deadlock(deadlock) { deadlock.is_real(@events, links, in_force) }
@@ -125,6 +133,7 @@ pub fn Network.apply(edit self, changes: [Change]) -> Update fails Invalid | Dea
   var settled = @times.settle(@graph)
   settled.effects.broken.extend(newly_broken)
   @tally.update(settled.effects, @links, @graph.nodes, @times.board)
+  proof moves_are_true(self, settled.moves, old @times.board.times)
   added = List.filled_by(@links.count() - first_added, i => LinkId(u32(first_added + i)))
   Update {
     moves: take settled.moves,

@@ -217,3 +217,36 @@ proof fn times_agree_below(situation: Situation, levels: [u32], a: [Int], b: [In
     prove situation.is_earliest(event, a[event], a) and situation.is_earliest(event, b[event], b)
   }
 }
+
+proof fn cause_is_true(network: Network, held_by: LinkId?, event: Int) {
+  spec nodes = network.graph.nodes
+  spec times = network.all_times()
+
+  require 0 <= event < times.size
+    and is_cause(held_by, times[event], nodes.floors[event], nodes.waits[event], times)
+
+  claim network.situation().is_cause(held_by, event, times)
+
+  times_are_recent(network)
+  waits_are_links(network.graph, network.links, event)
+  floor_is_soonest(network, event)
+  prove every arc in nodes.waits[event] {
+    network.situation().allowed_by(Int(arc.link), event, times) == times[arc.event] + arc.minimum
+  }
+}
+
+proof fn moves_are_true(network: Network, moves: [Move], before: [Int]) {
+  spec after = network.all_times()
+
+  require every move in moves { move.is_between(before, after, network.graph.nodes) }
+  require are_each_move_once(moves, before, after), are_by_level(moves, network.graph.levels)
+
+  claim network.situation().has_moves(moves, before, after)
+
+  links_lead_higher(network)
+  prove every move in moves {
+    network.situation().is_cause(move.held_by, Int(move.event), after)
+  } by {
+    cause_is_true(network, move.held_by, Int(move.event))
+  }
+}

@@ -6,7 +6,8 @@
 part of times
 
 // The times when an update begins to settle, and those that it has to end with.
-spec data Goal { before: List<Int>, after: List<Int> }
+// Loading a timetable doesn't keep its moves.
+spec data Goal { before: List<Int>, after: List<Int>, keeps_moves: Bool }
 
 spec fn Goal.fits(self, graph: Graph, origin: Int) -> Bool {
   @before.size == graph.levels.size
@@ -18,12 +19,14 @@ spec fn Goal.fits(self, graph: Graph, origin: Int) -> Bool {
     and every time in @after { time > origin }
 }
 
-spec fn goal_for(board: Board, graph: Graph) -> Goal {
+spec fn goal_for(board: Board, graph: Graph, keeps_moves: Bool) -> Goal {
   opaque
 
   require graph.is_valid(), board.times.size == graph.levels.size
   require are_grounded(graph.nodes.floors, graph.nodes.waits, board.origin)
-  claim result.before == board.times and result.fits(graph, board.origin)
+  claim result.before == board.times,
+    result.keeps_moves == keeps_moves,
+    result.fits(graph, board.origin)
 
   is_fit_to_settle(graph)
   after = recomputed(graph.nodes.floors, graph.nodes.waits, graph.levels)
@@ -35,11 +38,12 @@ spec fn goal_for(board: Board, graph: Graph) -> Goal {
     board.origin,
     1 << 32,
   )
-  Goal { before: board.times, after }
+  Goal { before: board.times, after, keeps_moves }
 }
 
-spec fn Times.is_settling(self, goal: Goal, graph: Graph) -> Bool {
-  @is_ready(graph.levels)
+spec fn Times.is_settling(self, settled: Settled, goal: Goal, graph: Graph) -> Bool {
+  goal.lists(settled.moves, @board.times, @frontier.level, graph)
+    and @is_ready(graph.levels)
     and goal.fits(graph, @board.origin)
     and goal.is_on_course(@board.times, @board.is_queued, @frontier.level, graph)
 }
@@ -234,6 +238,77 @@ spec fn has_more_queued(more: [Bool], is_queued: [Bool], level: Int, levels: [u3
   }
 }
 
+// Whether these are the moves so far, in order.
+spec fn Goal.lists(self, moves: [Move], times: [Int], level: Int, graph: Graph) -> Bool {
+  opaque
+  (every move in moves {
+    move.is_between(@before, @after, graph.nodes) and level_of(move, graph.levels) <= level
+  })
+    and are_by_level(moves, graph.levels)
+    and if @keeps_moves { are_each_move_once(moves, @before, times) }
+}
+
+// Whether these moves on one level lead from the `earlier` times to `times`.
+spec fn Goal.is_step(
+  self,
+  moves: [Move],
+  earlier: [Int],
+  times: [Int],
+  level: Int,
+  graph: Graph,
+) -> Bool {
+  opaque
+  are_each_move_once(moves, earlier, times) and every move in moves {
+    move.is_between(@before, @after, graph.nodes)
+      and level_of(move, graph.levels) == level
+      and earlier.get(Int(move.event)) == move.before
+      and times.get(Int(move.event)) == move.after
+  }
+}
+
+proof fn lists_more(
+  goal: Goal,
+  moves: [Move],
+  more: [Move],
+  earlier: [Int],
+  times: [Int],
+  level: Int,
+  graph: Graph,
+) {
+  require goal.lists(moves, earlier, level, graph), goal.is_step(more, earlier, times, level, graph)
+  claim goal.lists(moves + more, times, level, graph)
+
+  prove every event: u32 {
+    earlier.get(event) == times.get(event) or earlier.get(event) == goal.before.get(event)
+  } by {
+    prove any move in more { u32(move.event) == event }
+  }
+}
+
+proof fn lists_one_more(
+  goal: Goal,
+  moves: [Move],
+  move: Move,
+  times: [Int],
+  level: Int,
+  graph: Graph,
+) {
+  require goal.lists(moves, times, level, graph),
+    move.is_between(goal.before, goal.after, graph.nodes)
+  require times.get(Int(move.event)) == move.before, level_of(move, graph.levels) == level
+  claim goal.lists(moves + [move], times.with_item_at(Int(move.event), move.after), level, graph)
+
+  lists_more(
+    goal,
+    moves,
+    [move],
+    times,
+    times.with_item_at(Int(move.event), move.after),
+    level,
+    graph,
+  )
+}
+
 // The time that a slot allows. An empty one names the placeholder, which is at the origin.
 spec fn allowed_by(node: Node, slot: Int, times: [Int], origin: Int) -> Int {
   require 0 <= slot < slot_count
@@ -286,11 +361,12 @@ spec fn Pass.can_revisit(self, event: u32, board: Board, graph: Graph) -> Bool {
     and is_queued_on(@level, event, board.is_queued, graph.levels)
 }
 
-spec fn Outcome.is_right(self, event: u32, origin: Int, goal: Goal, graph: Graph) -> Bool {
+spec fn Outcome.is_right(self, event: u32, origin: Origin, goal: Goal, graph: Graph) -> Bool {
   graph.nodes.all.get(event)?.spill == 0
     and max(@before, @after) <= plain_limit
     and goal.before.get(event) == origin + @before
     and goal.after.get(event) == origin + @after
+    and (@before == @after or @move(event, origin).is_between(goal.before, goal.after, graph.nodes))
 }
 
 spec fn part_of(events: [u32], k: Int) -> [u32] {
@@ -309,6 +385,9 @@ spec fn stay_queued(was_queued: [Bool], is_queued: [Bool], above: Int, levels: [
 spec fn Batch.has_read(self, events: [u32], is_queued: [Bool], pass: Pass, graph: Graph) -> Bool {
   opaque
   pass.sorts_out(events, @settled.moves, @left.set_aside)
+    and (every move in @settled.moves {
+      move.is_between(pass.goal.before, pass.goal.after, graph.nodes)
+    })
     and pass.finds_disturbed(@settled.moves, @left.listed(), is_queued, graph)
 }
 
@@ -407,6 +486,7 @@ proof fn settles_batch(
   )
 
   claim goal.is_on_course(times, is_queued, pass.level, graph)
+  claim goal.is_step(batch.settled.moves, old_times, times, pass.level, graph)
 
   prove every move in batch.settled.moves {
     Int(move.event) < times.size
