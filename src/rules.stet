@@ -58,6 +58,10 @@ spec fn Situation.has_times(self, times: [Int]) -> Bool {
   times.size == @events.size and every event, time in times { @is_earliest(event, time, times) }
 }
 
+spec fn Situation.delay(self, event: EventId, times: [Int]) -> Int {
+  (times.get(Int(event)) else 0) - (@events.get(Int(event))?.scheduled else 0)
+}
+
 // Whether `held_by` is what sets an event's time. In a tie that's the event's own schedule or
 // report, or else the link with the lowest id.
 spec fn Situation.is_cause(self, held_by: LinkId?, event: Int, times: [Int]) -> Bool {

@@ -250,3 +250,27 @@ proof fn moves_are_true(network: Network, moves: [Move], before: [Int]) {
     cause_is_true(network, move.held_by, Int(move.event))
   }
 }
+
+proof fn holder_is_true(network: Network, holder: Arc?, event: Int) {
+  spec nodes = network.graph.nodes
+  spec times = network.all_times()
+
+  require 0 <= event < times.size
+    and is_cause(holder?.link, times[event], nodes.floors[event], nodes.waits[event], times)
+  require if holder is some(arc) { nodes.waits[event].has(arc) }
+
+  claim network.situation().is_cause(holder?.link, event, times)
+  claim if holder is some(arc) {
+    network.links.all.get(Int(arc.link))?.from == EventId(arc.event)
+  }
+
+  cause_is_true(network, holder?.link, event)
+  waits_are_links(network.graph, network.links, event)
+}
+
+proof fn chain_adds_up(steps: [Step], situation: Situation, times: [Int]) {
+  require is_chain(steps, situation, times)
+  claim steps.sum(step => step.added) == (steps.last()?.delay else 0)
+
+  if steps.size > 0 { chain_adds_up(steps[..steps.size - 1], situation, times) }
+}
