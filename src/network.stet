@@ -9,7 +9,9 @@ import ./links { Links, Span, span_of }
 import ./nodes { Arc, Nodes, Plan, arc_of, floor_for, long_ago }
 import ./passengers { Tally, add_transfers }
 import ./recompute { are_earliest, are_grounded, is_cause, is_earliest, times_follow_origin }
-import ./times { Move, Times, Trial, are_by_level, are_each_move_once, are_earliest_or_queued }
+import ./times {
+  Move, Times, Trial, are_by_level, are_each_move_once, are_earliest_or_queued, may_revisit,
+}
 import ./timetable {
   Event, EventId, Invalid, Link, LinkId, Seconds, Timetable, check_event, check_link, max_count,
   suits,

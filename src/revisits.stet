@@ -139,7 +139,7 @@ inline fn Outcome.queue_followers(
       board.is_queued,
       graph.levels,
     )
-  claim has_more_queued(board.is_queued, old board.is_queued, pass.level, graph.levels)
+  claim pass.goal.has_more_queued(board.is_queued, old board.is_queued, pass.level, graph)
   claim pass.can_revisit(event, board, graph), pass.goal.has_warned(event, nexts, board.is_queued)
 
   proof followers_are_unmoved(pass.goal, board, graph, event)
@@ -153,7 +153,7 @@ inline fn Outcome.queue_followers(
         board.is_queued,
         graph.levels,
       )
-    invariant has_more_queued(board.is_queued, old board.is_queued, pass.level, graph.levels)
+    invariant pass.goal.has_more_queued(board.is_queued, old board.is_queued, pass.level, graph)
     invariant pass.goal.has_warned(event, nexts[..min(slot, nexts.size)], board.is_queued)
 
     next = graph.nodes.all[event].follower(slot)

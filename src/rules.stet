@@ -90,6 +90,41 @@ spec fn Situation.waits_for(self, waiting: EventId, awaited: EventId) -> Bool {
   }
 }
 
+// How many events these changes touch, or wait for one that moved. Links from `first_added` are
+// new.
+spec fn Situation.frontier_size(
+  self,
+  changes: [Change],
+  first_added: Int,
+  before: [Int],
+  after: [Int],
+) -> Int {
+  opaque
+  range_list(0, @events.size).count(event => {
+    @is_touched(event, changes, first_added) or @waits_for_a_move(event, before, after)
+  })
+}
+
+spec fn Situation.is_touched(self, event: Int, changes: [Change], first_added: Int) -> Bool {
+  is_reported(event, changes) or any id: LinkId {
+    @links.get(Int(id)) is some(link)
+      and Int(link.to) == event
+      and (Int(id) >= first_added or changes.any(change => change.names(id)))
+  }
+}
+
+spec fn is_reported(event: Int, changes: [Change]) -> Bool {
+  any change in changes { change is :delay(id, _) and Int(id) == event }
+}
+
+spec fn Situation.waits_for_a_move(self, event: Int, before: [Int], after: [Int]) -> Bool {
+  any id, link in @links {
+    @in_force.get(id) == true
+      and Int(link.to) == event
+      and before.get(Int(link.from)) != after.get(Int(link.from))
+  }
+}
+
 pub proof fn no_train_departs_early(network: Network, id: EventId) {
   require Int(id) < network.situation().events.size and network.event(id).kind is :departure
   claim network.time(id) >= network.event(id).scheduled

@@ -95,7 +95,25 @@ pub spec fn are_by_level(moves: [Move], levels: [u32]) -> Bool {
 
 spec fn level_of(move: Move, levels: [u32]) -> Int { levels.get(Int(move.event)) else 0 }
 
-pub data Settled { moves: List<Move> = [], effects: Effects = Effects {}, revisited: Size = 0 }
+pub data Settled {
+  moves: List<Move> = [],
+  effects: Effects = Effects {},
+  revisited: Size = 0,
+  visited: ProofOnly<List<u32>> = proof_only([]),
+}
+
+// Whether an update touched an event, or moved one that it waits for.
+pub spec fn may_revisit(
+  event: Int,
+  touched: [Bool],
+  before: [Int],
+  after: [Int],
+  waits: [List<Arc>],
+) -> Bool {
+  touched.get(event) == true
+    or (waits.get(event) is some(arcs)
+      and any arc in arcs { before.get(arc.event) != after.get(arc.event) })
+}
 
 // What one thread found in its part of a level.
 type Batch { settled: Settled = Settled {}, left: Leftovers = Leftovers {} }
@@ -162,6 +180,9 @@ pub fn Times.settle(edit self, graph: Graph) -> Settled {
   claim every move in result.moves { move.is_between(old @board.times, @board.times, nodes) }
   claim are_each_move_once(result.moves, old @board.times, @board.times)
   claim are_by_level(result.moves, graph.levels)
+  claim result.revisited <= range_list(0, nodes.all.size).count(event => {
+    may_revisit(event, old @board.is_queued, old @board.times, @board.times, nodes.waits)
+  })
 
   goal: ProofOnly<Goal> = proof_only(goal_for(@board, graph, keeps_moves: true))
   proof starts_on_course(goal, @board.is_queued, graph, @board.origin)
@@ -171,6 +192,8 @@ pub fn Times.settle(edit self, graph: Graph) -> Settled {
     invariant @is_settling(settled, goal, graph)
   }
 
+  proof counts_visits(goal, settled.visited, graph, nodes.all.size)
+  prove every event in settled.visited { event < nodes.all.size }
   settled
 }
 
@@ -207,6 +230,8 @@ inline fn Times.settle_level(
     proof_only(Pass { goal, level: @frontier.level, was_queued: @board.is_queued })
   events = @frontier.events()
   settled.revisited += events.size
+  spec visits = events
+  settled.visited = proof_only(settled.visited + events)
   prove pass.is_at(events, @left.set_aside, [], @board, graph)
   if events.size < wide_level {
     revisit_in_place(events, graph, edit @board, edit settled, edit @left, pass)
@@ -225,6 +250,15 @@ inline fn Times.settle_level(
     @revisit(event, graph, edit settled, goal)
   }
 
+  proof visits_level(
+    pass,
+    old settled.visited,
+    visits,
+    old @board.times,
+    @board.is_queued,
+    @board.times,
+    graph,
+  )
   true
 }
 
@@ -321,7 +355,7 @@ fn Batch.commit(
   claim stay_queued(was_queued, board.is_queued, pass.level, graph.levels)
 
   for at, event in @left.disturbed[..@left.disturbed_count] {
-    invariant has_more_queued(board.is_queued, old board.is_queued, pass.level, graph.levels)
+    invariant pass.goal.has_more_queued(board.is_queued, old board.is_queued, pass.level, graph)
     invariant are_newly_queued(
       left.listed(),
       pass.level,
@@ -433,11 +467,11 @@ fn Times.revisit(
   claim goal.lists(settled.moves, @board.times, level, graph)
   claim goal.is_on_course(@board.times, @board.is_queued, level, graph)
   claim holds_queued(@frontier, @board.is_queued, graph.levels, level)
-  claim has_more_queued(
+  claim goal.has_more_queued(
     @board.is_queued,
     (old @board.is_queued).with_item_at(event, false),
     level,
-    graph.levels,
+    graph,
   )
 
   before = @board.time(event)
@@ -480,13 +514,13 @@ inline fn Times.disturb_followers(
   proved require goal.is_on_course(@board.times, @board.is_queued, level, graph)
   proved require holds_queued(@frontier, @board.is_queued, graph.levels, level)
   proved require before == goal.before[event], after == goal.after[event], before != after
-  claim has_more_queued(@board.is_queued, old @board.is_queued, level, graph.levels)
+  claim goal.has_more_queued(@board.is_queued, old @board.is_queued, level, graph)
   claim holds_queued(@frontier, @board.is_queued, graph.levels, level)
   claim goal.has_warned(event, graph.nodes.followers[event], @board.is_queued)
 
   proof followers_are_unmoved(goal, @board, graph, event)
   for at in 0..graph.nodes.follower_count(event) {
-    invariant has_more_queued(@board.is_queued, old @board.is_queued, level, graph.levels)
+    invariant goal.has_more_queued(@board.is_queued, old @board.is_queued, level, graph)
     invariant holds_queued(@frontier, @board.is_queued, graph.levels, level)
     invariant goal.has_warned(event, graph.nodes.followers[event][..at], @board.is_queued)
 

@@ -84,6 +84,11 @@ pub fn Network.apply(edit self, changes: [Change]) -> Update fails Invalid | Dea
     result.added.map(id => Int(id)) == range_list(old @links.all.size, @links.all.size)
   }
 
+  claim if succeeds {
+    result.revisited <= @situation()
+      .frontier_size(changes, old @links.all.size, (old self).all_times(), @all_times())
+  }
+
   claim identical(@events, old @events)
   claim (fails Invalid) != are_allowed(changes, @events, old @links.all.size, 1 << 29)
   claim if fails Deadlock(deadlock) { deadlock.is_real(@events, links, in_force) }
@@ -130,10 +135,12 @@ pub fn Network.apply(edit self, changes: [Change]) -> Update fails Invalid | Dea
   )
   report_delays(changes, @ends_a_run, edit @graph, edit @times)
   proof floors_are_grounded(@graph, @links, @ends_a_run)
+  spec touched = @times.board.is_queued
   var settled = @times.settle(@graph)
   settled.effects.broken.extend(newly_broken)
   @tally.update(settled.effects, @links, @graph.nodes, @times.board)
   proof moves_are_true(self, settled.moves, old @times.board.times)
+  proof frontier_covers_revisits(self, touched, changes, first_added, old @times.board.times)
   added = List.filled_by(@links.count() - first_added, i => LinkId(u32(first_added + i)))
   Update {
     moves: take settled.moves,
@@ -250,10 +257,16 @@ inline fn report_delays(
   proved require has_floors_for(graph.nodes, ends_a_run), can_settle(times, graph)
   claim has_floors_for(graph.nodes, ends_a_run), can_settle(times, graph)
   claim graph.nodes.reports == reports_after(old graph.nodes.reports, changes)
+  claim every event, is_queued in times.board.is_queued {
+    is_queued == ((old times.board.is_queued)[event] or is_reported(event, changes))
+  }
 
   for i, change in changes {
     invariant has_floors_for(graph.nodes, ends_a_run), can_settle(times, graph)
     invariant graph.nodes.reports == reports_after(old graph.nodes.reports, changes[..i])
+    invariant every event, is_queued in times.board.is_queued {
+      is_queued == ((old times.board.is_queued)[event] or is_reported(event, changes[..i]))
+    }
 
     if changes.get(i + lookahead) is some(:delay(later, _)) {
       fetch(u32(later), graph, times, ends_a_run)

@@ -274,3 +274,31 @@ proof fn chain_adds_up(steps: [Step], situation: Situation, times: [Int]) {
 
   if steps.size > 0 { chain_adds_up(steps[..steps.size - 1], situation, times) }
 }
+
+proof fn frontier_covers_revisits(
+  network: Network,
+  touched: [Bool],
+  changes: [Change],
+  first_added: Int,
+  before: [Int],
+) {
+  spec situation = network.situation()
+  spec after = network.all_times()
+  spec waits = network.graph.nodes.waits
+
+  require every event, is_touched in touched {
+    if is_touched { situation.is_touched(event, changes, first_added) }
+  }
+
+  claim range_list(0, after.size).count(event => may_revisit(event, touched, before, after, waits))
+    <= situation.frontier_size(changes, first_added, before, after)
+
+  prove every event in 0..after.size {
+    if may_revisit(event, touched, before, after, waits) {
+      situation.is_touched(event, changes, first_added)
+        or situation.waits_for_a_move(event, before, after)
+    }
+  } by {
+    waits_are_links(network.graph, network.links, event)
+  }
+}

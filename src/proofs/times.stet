@@ -7,7 +7,7 @@ part of times
 
 // The times when an update begins to settle, and those that it has to end with.
 // Loading a timetable doesn't keep its moves.
-spec data Goal { before: List<Int>, after: List<Int>, keeps_moves: Bool }
+spec data Goal { before: List<Int>, after: List<Int>, touched: List<Bool>, keeps_moves: Bool }
 
 spec fn Goal.fits(self, graph: Graph, origin: Int) -> Bool {
   @before.size == graph.levels.size
@@ -24,9 +24,8 @@ spec fn goal_for(board: Board, graph: Graph, keeps_moves: Bool) -> Goal {
 
   require graph.is_valid(), board.times.size == graph.levels.size
   require are_grounded(graph.nodes.floors, graph.nodes.waits, board.origin)
-  claim result.before == board.times,
-    result.keeps_moves == keeps_moves,
-    result.fits(graph, board.origin)
+  claim result.before == board.times, result.touched == board.is_queued
+  claim result.keeps_moves == keeps_moves, result.fits(graph, board.origin)
 
   is_fit_to_settle(graph)
   after = recomputed(graph.nodes.floors, graph.nodes.waits, graph.levels)
@@ -38,11 +37,13 @@ spec fn goal_for(board: Board, graph: Graph, keeps_moves: Bool) -> Goal {
     board.origin,
     1 << 32,
   )
-  Goal { before: board.times, after, keeps_moves }
+  Goal { before: board.times, after, touched: board.is_queued, keeps_moves }
 }
 
 spec fn Times.is_settling(self, settled: Settled, goal: Goal, graph: Graph) -> Bool {
   goal.lists(settled.moves, @board.times, @frontier.level, graph)
+    and goal.allows_visits(settled.visited, @board.is_queued, @frontier.level, graph)
+    and settled.revisited == settled.visited.size
     and @is_ready(graph.levels)
     and goal.fits(graph, @board.origin)
     and goal.is_on_course(@board.times, @board.is_queued, @frontier.level, graph)
@@ -64,7 +65,7 @@ spec fn Goal.is_on_course(self, times: [Int], is_queued: [Bool], level: Int, gra
       == [times.size; 5]
     and every event, time in times {
       if is_queued[event] {
-        levels[event] >= level and time == @before[event]
+        levels[event] >= level and time == @before[event] and @is_due(event, graph)
       } else if levels[event] <= level {
         time == @after[event]
       } else {
@@ -136,7 +137,7 @@ spec fn are_newly_queued(
 proof fn starts_on_course(goal: Goal, is_queued: [Bool], graph: Graph, origin: Int) {
   spec waits = graph.nodes.waits
 
-  require goal.fits(graph, origin), is_queued.size == goal.before.size
+  require goal.fits(graph, origin), is_queued == goal.touched
   require are_earliest_or_queued(goal.before, is_queued, graph.nodes.floors, waits)
 
   claim goal.is_on_course(goal.before, is_queued, -1, graph)
@@ -195,6 +196,7 @@ proof fn followers_are_unmoved(goal: Goal, board: Board, graph: Graph, event: u3
     next.event < graph.levels.size
       and graph.levels[next.event] > graph.levels[event]
       and board.times[next.event] == goal.before[next.event]
+      and (goal.before[event] == goal.after[event] or goal.is_due(next.event, graph))
   }
 }
 
@@ -228,13 +230,73 @@ proof fn queues_more(
   graph: Graph,
 ) {
   require goal.is_on_course(times, is_queued, level, graph),
-    has_more_queued(more, is_queued, level, graph.levels)
+    goal.has_more_queued(more, is_queued, level, graph)
   claim goal.is_on_course(times, more, level, graph)
 }
 
-spec fn has_more_queued(more: [Bool], is_queued: [Bool], level: Int, levels: [u32]) -> Bool {
-  more.size == levels.size and is_queued.size == levels.size and every event, its_level in levels {
-    more[event] == is_queued[event] or (more[event] and its_level > level)
+spec fn Goal.has_more_queued(
+  self,
+  more: [Bool],
+  is_queued: [Bool],
+  level: Int,
+  graph: Graph,
+) -> Bool {
+  [more.size, is_queued.size] == [graph.levels.size; 2] and every event, its_level in graph.levels {
+    more[event] == is_queued[event] or (more[event] and its_level > level and @is_due(event, graph))
+  }
+}
+
+spec fn Goal.is_due(self, event: Int, graph: Graph) -> Bool {
+  may_revisit(event, @touched, @before, @after, graph.nodes.waits)
+}
+
+// Whether each of these events was due, and is done with, and none is there twice.
+spec fn Goal.allows_visits(
+  self,
+  visited: [u32],
+  is_queued: [Bool],
+  level: Int,
+  graph: Graph,
+) -> Bool {
+  opaque
+  every event: u32 {
+    visited.count_of(event) <= Int(
+      event < graph.levels.size
+        and graph.levels[event] <= level
+        and is_queued.get(event) == false
+        and @is_due(event, graph)
+    )
+  }
+}
+
+proof fn visits_level(
+  pass: Pass,
+  visited: [u32],
+  events: [u32],
+  earlier: [Int],
+  is_queued: [Bool],
+  times: [Int],
+  graph: Graph,
+) {
+  require pass.goal.allows_visits(visited, pass.was_queued, pass.level, graph)
+  require pass.goal.is_on_course(earlier, pass.was_queued, pass.level, graph)
+  require pass.goal.is_on_course(times, is_queued, pass.level, graph)
+  require share_level(events, [], pass.level, pass.was_queued, graph.levels)
+  require share_level([], [], pass.level, is_queued, graph.levels)
+  claim pass.goal.allows_visits(visited + events, is_queued, pass.level, graph)
+}
+
+proof fn counts_visits(goal: Goal, visited: [u32], graph: Graph, below: Int) {
+  require every event: u32 { visited.count_of(event) <= Int(goal.is_due(event, graph)) }
+  require 0 <= below <= 1 << 32
+  decreases below
+  claim visited.count(event => event < below)
+    <= range_list(0, below).count(event => goal.is_due(event, graph))
+
+  if below > 0 {
+    counts_visits(goal, visited, graph, below - 1)
+    prove visited.count(event => event < below)
+      == visited.count(event => event < below - 1) + visited.count_of(u32(below - 1))
   }
 }
 
@@ -415,7 +477,7 @@ spec fn Pass.finds_disturbed(
 }
 
 spec fn Pass.may_queue(self, event: u32, graph: Graph) -> Bool {
-  event < graph.levels.size and graph.levels[event] > @level
+  event < graph.levels.size and graph.levels[event] > @level and @goal.is_due(event, graph)
 }
 
 spec fn Pass.lists_more(self, more: [u32], listed: [u32], graph: Graph) -> Bool {
