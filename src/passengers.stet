@@ -3,6 +3,8 @@
 // A connection that's in force is always caught, so its passengers just count among those of their
 // destination. Only a broken connection has to be looked at when its events move.
 
+part proofs/passengers
+
 import ./board { Board }
 import ./links { Links }
 import ./nodes { Nodes }
@@ -19,7 +21,51 @@ pub type Tally {
 // connections that have to be looked at again, perhaps with repeats.
 pub data Effects { arrival_change: i128 = 0, broken: List<LinkId> = [] }
 
+// Whether these are the fields of the Effects of going from one set of times to another.
+pub spec fn are_effects(
+  change: Int,
+  broken: [LinkId],
+  before: [Int],
+  after: [Int],
+  nodes: Nodes,
+) -> Bool {
+  opaque
+  change
+      == arrival_delay(nodes.passengers, nodes.scheduled, after)
+        - arrival_delay(nodes.passengers, nodes.scheduled, before)
+    and every event, ids in nodes.broken {
+      before.get(event) == after.get(event) or every id in ids { broken.has(id) }
+    }
+}
+
+// The delay of all who end their journeys at the events, if this many do at each.
+pub spec fn arrival_delay(passengers: [Int], scheduled: [Int], times: [Int]) -> Int {
+  opaque
+  range_list(0, scheduled.size).sum(event => {
+    delay_of(passengers.get(event) else 0, lateness(event, scheduled, times))
+  })
+}
+
+pub spec fn lateness(event: Int, scheduled: [Int], times: [Int]) -> Int {
+  max((times.get(event) else 0) - (scheduled.get(event) else 0), 0)
+}
+
+pub spec fn delay_of(passengers: Int, seconds: Int) -> Int {
+  opaque
+  passengers * seconds
+}
+
+// What one move adds to the delay of those whom its event counts.
+pub spec fn cost_of_move(event: Int, before: Int, after: Int, nodes: Nodes) -> Int {
+  opaque
+  scheduled = nodes.scheduled.get(event) else return 0
+  nodes.passengers[event] * (max(after - scheduled, 0) - max(before - scheduled, 0))
+}
+
 pub inline fn Effects.add_move(edit self, event: u32, before: Int, after: Int, nodes: Nodes) {
+  claim @arrival_change == old @arrival_change + cost_of_move(event, before, after, nodes)
+  claim event < nodes.all.size and @broken == old @broken + nodes.broken[event]
+
   node = nodes.all[event]
   @arrival_change += change_in_delay(nodes.passengers_of(node), node.scheduled, before, after)
   if node.spill != 0 { @broken.extend(nodes.spill_of(node).broken) }

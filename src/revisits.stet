@@ -60,8 +60,8 @@ fn revisit_in_place(
   pass: ProofOnly<Pass>,
 ) {
   proved require pass.is_at(events, left.set_aside, [], board, graph)
-  proved require pass.goal.lists(settled.moves, board.times, pass.level, graph)
-  claim pass.goal.lists(settled.moves, board.times, pass.level, graph)
+  proved require pass.goal.accounts_for(settled, board.times, pass.level, graph)
+  claim pass.goal.accounts_for(settled, board.times, pass.level, graph)
   claim pass.is_at([], left.set_aside, left.listed(), board, graph)
 
   nodes = graph.nodes.all[..]
@@ -74,6 +74,13 @@ fn revisit_in_place(
   for i, event in events {
     invariant count <= disturbed.size
       and pass.is_at(events[i..], left.set_aside, disturbed[..count], board, graph)
+    invariant are_effects(
+      settled.effects.arrival_change + change,
+      settled.effects.broken,
+      pass.goal.before,
+      board.times,
+      graph.nodes,
+    )
     invariant pass.goal.lists(settled.moves, board.times, pass.level, graph)
 
     prove events[i..] == [event] + events[i + 1..]
@@ -96,7 +103,16 @@ fn revisit_in_place(
         graph,
       )
       settled.moves.push(outcome.move(event, origin))
-      change += outcome.passenger_change(node, origin)
+      proof adds_a_move(
+        settled.effects.arrival_change + change,
+        settled.effects.broken,
+        pass.goal.before,
+        board.times,
+        graph.nodes,
+        event,
+        origin + outcome.after,
+      )
+      change += outcome.passenger_change(event, graph.nodes, origin)
       outcome.queue_followers(event, graph, edit board, edit disturbed, edit count, pass)
     }
 
@@ -186,6 +202,7 @@ fn revisit_read_only(
     invariant count <= disturbed.size
     invariant if (old batch).is_empty() {
       pass.sorts_out(events[..i], batch.settled.moves, batch.left.set_aside)
+        and cost_just(change, batch.settled.moves, graph.nodes)
         and (every move in batch.settled.moves {
           move.is_between(pass.goal.before, pass.goal.after, graph.nodes)
         })
@@ -200,7 +217,7 @@ fn revisit_read_only(
 
     if outcome.after == outcome.before { continue }
     batch.settled.moves.push(outcome.move(event, board.origin))
-    change += outcome.passenger_change(nodes[event], board.origin)
+    change += outcome.passenger_change(event, graph.nodes, board.origin)
     outcome.list_followers(event, graph, board, edit disturbed, edit count, pass)
   }
 
@@ -313,12 +330,17 @@ inline fn Outcome.move(self, event: u32, origin: Origin) -> Move {
   }
 }
 
-inline fn Outcome.passenger_change(self, node: Node, origin: Origin) -> Int {
-  claim result
-    == Int(node.passengers) * (
-      seconds_late(node.scheduled, origin + @after) - seconds_late(node.scheduled, origin + @before)
-    )
+inline fn Outcome.passenger_change(self, event: u32, nodes: Nodes, origin: Origin) -> Int {
+  spec scheduled = nodes.all[event].scheduled
 
+  claim result
+    == Int(nodes.all[event].passengers)
+      * (seconds_late(scheduled, origin + @after) - seconds_late(scheduled, origin + @before))
+  claim if nodes.all[event].spill == 0 {
+    result == cost_of_move(event, origin + @before, origin + @after, nodes)
+  }
+
+  node = nodes.all[event]
   due = node.scheduled - origin
   Int(node.passengers) * (max(Int(@after), due) - max(Int(@before), due))
 }

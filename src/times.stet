@@ -10,7 +10,9 @@ import ./board { Board, Origin, distant, queued }
 import ./frontier { Frontier }
 import ./graph { Graph, is_fit_to_settle, mirror }
 import ./nodes { Arc, Follower, Node, Nodes, slot_count, slots_hold_links }
-import ./passengers { Effects, seconds_late }
+import ./passengers {
+  Effects, adds_a_move, are_effects, arrival_delay, cost_of_move, nobody_is_late, seconds_late,
+}
 import ./recompute {
   are_earliest, are_grounded, are_in_levels, is_cause, is_earliest, is_tight, recomputed,
   times_follow_origin,
@@ -132,6 +134,7 @@ pub fn Times.new(graph: Graph) -> (Times, i128) {
   proved require every event, arcs in nodes.waits { arcs.size > 0 or graph.levels[event] == 0 }
   claim result.0.is_at_rest(), result.0.board.origin == origin
   claim are_earliest(result.0.board.times, nodes.floors, nodes.waits)
+  claim result.1 == arrival_delay(nodes.passengers, nodes.scheduled, result.0.board.times)
 
   var times = Times { board: Board.new(graph.levels.size, graph.nodes.first_scheduled) }
   var settled = Settled {}
@@ -149,6 +152,7 @@ pub fn Times.new(graph: Graph) -> (Times, i128) {
 
   prove goal.is_on_course(times.board.times, times.board.is_queued, -1, graph)
   proof skips_levels(goal, times.board.times, times.board.is_queued, -1, 0, graph)
+  proof nobody_is_late(nodes.passengers, nodes.scheduled, goal.before)
   while times.settle_level(graph, edit settled, goal) {
     invariant times.is_settling(settled, goal, graph)
 
@@ -180,6 +184,13 @@ pub fn Times.settle(edit self, graph: Graph) -> Settled {
   claim every move in result.moves { move.is_between(old @board.times, @board.times, nodes) }
   claim are_each_move_once(result.moves, old @board.times, @board.times)
   claim are_by_level(result.moves, graph.levels)
+  claim are_effects(
+    result.effects.arrival_change,
+    result.effects.broken,
+    old @board.times,
+    @board.times,
+    nodes,
+  )
   claim result.revisited <= range_list(0, nodes.all.size).count(event => {
     may_revisit(event, old @board.is_queued, old @board.times, @board.times, nodes.waits)
   })
@@ -210,6 +221,8 @@ inline fn Times.settle_level(
   } else {
     @is_at_rest() and @board.times == goal.after
   }
+
+  claim result or (identical(settled, old settled) and @board.times == old @board.times)
 
   if not @frontier.advance() {
     proof none_queued_below(@frontier, @board.is_queued, graph.levels, 1 << 32)
@@ -244,7 +257,7 @@ inline fn Times.settle_level(
   while @left.set_aside.pop() is some(event) {
     invariant goal.is_on_course(@board.times, @board.is_queued, @frontier.level, graph)
     invariant holds_queued(@frontier, @board.is_queued, graph.levels, @frontier.level)
-    invariant goal.lists(settled.moves, @board.times, @frontier.level, graph)
+    invariant goal.accounts_for(settled, @board.times, @frontier.level, graph)
     invariant share_level([], @left.set_aside, @frontier.level, @board.is_queued, graph.levels)
 
     @revisit(event, graph, edit settled, goal)
@@ -273,10 +286,10 @@ fn revisit_on_threads(
   pass: ProofOnly<Pass>,
 ) {
   proved require pass.is_at(events, left.set_aside, [], board, graph)
-  proved require pass.goal.lists(settled.moves, board.times, pass.level, graph)
+  proved require pass.goal.accounts_for(settled, board.times, pass.level, graph)
   proved require every batch in batches { batch.is_empty() }
   claim pass.is_at([], left.set_aside, left.listed(), board, graph)
-  claim pass.goal.lists(settled.moves, board.times, pass.level, graph)
+  claim pass.goal.accounts_for(settled, board.times, pass.level, graph)
   claim every batch in batches { batch.is_empty() }
 
   batch_count = events.size.ceil_div(batch_size)
@@ -306,7 +319,7 @@ fn revisit_on_threads(
       board,
       graph,
     )
-    invariant pass.goal.lists(settled.moves, board.times, pass.level, graph)
+    invariant pass.goal.accounts_for(settled, board.times, pass.level, graph)
     invariant stay_queued(was_queued, board.is_queued, pass.level, graph.levels)
     invariant every at, batch in batches {
       if k <= at < batch_count {
@@ -329,6 +342,14 @@ fn revisit_on_threads(
       board.times,
       pass.level,
       graph,
+    )
+    proof adds_moves(
+      settled.effects,
+      batches[k].settled.moves,
+      pass.goal.before,
+      earlier,
+      board.times,
+      graph.nodes,
     )
     settled.moves.extend(batches[k].settled.moves)
     settled.effects.arrival_change += batches[k].settled.effects.arrival_change
@@ -462,9 +483,9 @@ fn Times.revisit(
   proved require goal.fits(graph, @board.origin),
     goal.is_on_course(@board.times, @board.is_queued, level, graph)
   proved require holds_queued(@frontier, @board.is_queued, graph.levels, level)
-  proved require goal.lists(settled.moves, @board.times, level, graph)
+  proved require goal.accounts_for(settled, @board.times, level, graph)
   proved require is_queued_on(level, event, @board.is_queued, graph.levels)
-  claim goal.lists(settled.moves, @board.times, level, graph)
+  claim goal.accounts_for(settled, @board.times, level, graph)
   claim goal.is_on_course(@board.times, @board.is_queued, level, graph)
   claim holds_queued(@frontier, @board.is_queued, graph.levels, level)
   claim goal.has_more_queued(
@@ -486,6 +507,15 @@ fn Times.revisit(
   move = Move { event: EventId(event), before, after, held_by: @holder(graph, event)?.link }
   proof lists_one_more(goal, settled.moves, move, old @board.times, level, graph)
   settled.moves.push(move)
+  proof adds_a_move(
+    settled.effects.arrival_change,
+    settled.effects.broken,
+    goal.before,
+    old @board.times,
+    graph.nodes,
+    event,
+    after,
+  )
   settled.effects.add_move(event, before, after, graph.nodes)
 }
 

@@ -132,7 +132,7 @@ fn Trial.free_plain(edit self, graph: Graph, board: Board) {
     if outcome.after == outcome.before { continue }
     gains.set(event, outcome.before - outcome.after)
     freed += 1
-    change += outcome.passenger_change(node, board.origin)
+    change += outcome.passenger_change(event, graph.nodes, board.origin)
     for slot in 0..slot_count {
       next = node.follower(slot)
       if slot == slot_count - 1 and next.event > nodes.size { break }

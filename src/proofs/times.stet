@@ -41,7 +41,7 @@ spec fn goal_for(board: Board, graph: Graph, keeps_moves: Bool) -> Goal {
 }
 
 spec fn Times.is_settling(self, settled: Settled, goal: Goal, graph: Graph) -> Bool {
-  goal.lists(settled.moves, @board.times, @frontier.level, graph)
+  goal.accounts_for(settled, @board.times, @frontier.level, graph)
     and goal.allows_visits(settled.visited, @board.is_queued, @frontier.level, graph)
     and settled.revisited == settled.visited.size
     and @is_ready(graph.levels)
@@ -300,6 +300,63 @@ proof fn counts_visits(goal: Goal, visited: [u32], graph: Graph, below: Int) {
   }
 }
 
+spec fn Goal.accounts_for(self, settled: Settled, times: [Int], level: Int, graph: Graph) -> Bool {
+  @lists(settled.moves, times, level, graph)
+    and are_effects(
+      settled.effects.arrival_change, settled.effects.broken, @before, times, graph.nodes,
+    )
+}
+
+// Whether these moves add `change` to the passenger delay, and affect no broken connection.
+spec fn cost_just(change: Int, moves: [Move], nodes: Nodes) -> Bool {
+  change == cost_of_moves(moves, nodes)
+    and every move in moves { nodes.broken.get(Int(move.event))?.size == 0 }
+}
+
+spec fn cost_of_moves(moves: [Move], nodes: Nodes) -> Int {
+  moves.sum(move => cost_of_move(Int(move.event), move.before, move.after, nodes))
+}
+
+proof fn adds_moves(
+  effects: Effects,
+  moves: [Move],
+  before: [Int],
+  earlier: [Int],
+  times: [Int],
+  nodes: Nodes,
+) {
+  spec cost = cost_of_moves(moves, nodes)
+
+  require earlier.size == nodes.all.size, times.size == nodes.all.size
+  require are_effects(effects.arrival_change, effects.broken, before, earlier, nodes)
+  require cost_just(cost, moves, nodes), are_each_move_once(moves, earlier, times)
+  require every move in moves {
+    earlier.get(Int(move.event)) == move.before and times.get(Int(move.event)) == move.after
+  }
+
+  claim are_effects(effects.arrival_change + cost, effects.broken, before, times, nodes)
+
+  if moves.last() is some(move) {
+    others = moves[..moves.size - 1]
+    without = times.with_item_at(Int(move.event), move.before)
+    prove others.count(other => u32(other.event) == u32(move.event)) == 0
+    adds_moves(effects, others, before, earlier, without, nodes)
+    adds_a_move(
+      effects.arrival_change + cost_of_moves(others, nodes),
+      effects.broken,
+      before,
+      without,
+      nodes,
+      Int(move.event),
+      move.after,
+    )
+    prove without.with_item_at(Int(move.event), move.after) == times
+  } else {
+    prove every event, time in times { earlier.get(u32(event)) == time }
+    prove earlier == times
+  }
+}
+
 // Whether these are the moves so far, in order.
 spec fn Goal.lists(self, moves: [Move], times: [Int], level: Int, graph: Graph) -> Bool {
   opaque
@@ -425,6 +482,7 @@ spec fn Pass.can_revisit(self, event: u32, board: Board, graph: Graph) -> Bool {
 
 spec fn Outcome.is_right(self, event: u32, origin: Origin, goal: Goal, graph: Graph) -> Bool {
   graph.nodes.all.get(event)?.spill == 0
+    and graph.nodes.broken[event].is_empty()
     and max(@before, @after) <= plain_limit
     and goal.before.get(event) == origin + @before
     and goal.after.get(event) == origin + @after
@@ -447,6 +505,7 @@ spec fn stay_queued(was_queued: [Bool], is_queued: [Bool], above: Int, levels: [
 spec fn Batch.has_read(self, events: [u32], is_queued: [Bool], pass: Pass, graph: Graph) -> Bool {
   opaque
   pass.sorts_out(events, @settled.moves, @left.set_aside)
+    and cost_just(@settled.effects.arrival_change, @settled.moves, graph.nodes)
     and (every move in @settled.moves {
       move.is_between(pass.goal.before, pass.goal.after, graph.nodes)
     })
