@@ -4,10 +4,14 @@ part causes, relinking, rules, scores, updates
 part proofs/network
 
 import parallel
+import ./board { Board }
 import ./graph { Cycle, Graph, is_fit_to_settle, is_part_of }
 import ./links { Links, Span, span_of }
 import ./nodes { Arc, Nodes, Plan, arc_of, floor_for, long_ago }
-import ./passengers { Tally, add_transfers }
+import ./passengers {
+  Tally, add_transfers, are_current, are_kept, are_shares_of, is_share_of, total_delay,
+  total_is_right,
+}
 import ./recompute { are_earliest, are_grounded, is_cause, is_earliest, times_follow_origin }
 import ./times {
   Move, Times, Trial, are_by_level, are_each_move_once, are_earliest_or_queued, may_revisit,
@@ -36,6 +40,9 @@ pub type Network {
   claim @times.is_at_rest(), @times.board.origin < @graph.nodes.first_scheduled
   claim are_earliest(@times.board.times, @graph.nodes.floors, @graph.nodes.waits)
   claim @times.board.times.size == @events.size
+  claim @tally.own == @events.map(own_passengers), @tally.adds_up(@graph.nodes, @times.board.times)
+  claim are_shares_of(@tally.shares, @links.all, @links.in_force)
+  claim are_current(@tally.shares, [], @links.all, @graph.nodes.scheduled, @times.board.times)
 
 // One step of a deadlock: by this link, `waiting` can't happen until `awaited` has.
 pub data Wait { id: LinkId, link: Link, awaited: Event, waiting: Event }
@@ -89,11 +96,19 @@ pub fn Network.new(take timetable: Timetable) -> Network fails Invalid | Deadloc
     Plan { scheduled, ends_a_run: ends_a_run[id], passengers }
   })
 
-  add_transfers(edit nodes, links)
+  own: ProofOnly<List<Int>> = proof_only(nodes.passengers)
+  shares = add_transfers(edit nodes, links)
   graph = Graph.new(nodes, links) catch cycle { fail deadlock_of(cycle, events, links) }
   proof floors_are_grounded(graph, links, ends_a_run)
   (times, passenger_delay) = Times.new(graph)
-  Network { events, links, ends_a_run, graph, times, tally: Tally.new(passenger_delay) }
+  Network {
+    events,
+    links,
+    ends_a_run,
+    graph,
+    times,
+    tally: Tally.new(passenger_delay, own, shares),
+  }
 }
 
 fn ends_of_runs(event_count: Size, links: Links) -> List<Bool> {
@@ -129,7 +144,12 @@ pub fn Network.delay(self, event: EventId) -> Int {
 }
 
 // The seconds that each passenger is late at the end of their journey, added up.
-pub fn Network.passenger_delay(self) -> i128 { @tally.total }
+pub fn Network.passenger_delay(self) -> i128 {
+  claim result == @situation().passenger_delay(@all_times())
+
+  proof tally_is_right(self)
+  @tally.total
+}
 
 pub fn Network.event(self, id: EventId) -> read Event { @events[Int(id)] }
 

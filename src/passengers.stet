@@ -7,7 +7,7 @@ part proofs/passengers
 
 import ./board { Board }
 import ./links { Links }
-import ./nodes { Nodes }
+import ./nodes { Nodes, has_one_more }
 import ./timetable { EventId, Link, LinkId, Seconds, Transfer }
 
 // Keeps the total up to date by looking only at the events that move.
@@ -15,6 +15,92 @@ pub type Tally {
   pub readonly total: i128,
   // For each broken connection, the seconds that the total counts for each of its passengers.
   counted: Map<LinkId, Int> = Map(),
+  // How many passengers each event has of its own, and how each connection's are counted.
+  pub readonly own: ProofOnly<List<Int>>,
+  pub readonly shares: ProofOnly<Shares>,
+}
+  claim every id: LinkId {
+    @counted.get(id) == if @shares.get(id) is some(share) { share.lost } else { none }
+  }
+
+// A connection's part in the total. `lost` is none if its destination counts its passengers.
+pub data Share { from: EventId, to: EventId, transfer: Transfer, lost: Int? }
+pub type Shares = SpecMap<LinkId, Share>
+
+// Whether the total is that of the nodes' passengers at these times, and of the shares.
+pub spec fn Tally.adds_up(self, nodes: Nodes, times: [Int]) -> Bool {
+  balances(@total, @shares, nodes.passengers, @own, nodes.scheduled, times)
+    and are_watched(@shares, nodes.broken)
+}
+
+// Whether there's a share for each connection, which is counted apart just if it's broken.
+pub spec fn are_shares_of(shares: Shares, links: [Link], in_force: [Bool]) -> Bool {
+  opaque
+  every id: LinkId {
+    is_share_of(shares.get(id), links.get(Int(id)), in_force.get(Int(id)) == true)
+  }
+}
+
+pub spec fn is_share_of(share: Share?, link: Link?, is_in_force: Bool) -> Bool {
+  if link is some(whole) and whole.kind is :connection(transfer) {
+    share is some(part)
+      and (part.from, part.to, part.transfer) == (whole.from, whole.to, transfer)
+      and (part.lost is none) == is_in_force
+  } else {
+    share is none
+  }
+}
+
+// Whether each broken connection is counted as these times require, unless it's among `stale`.
+pub spec fn are_current(
+  shares: Shares,
+  stale: [LinkId],
+  links: [Link],
+  scheduled: [Int],
+  times: [Int],
+) -> Bool {
+  opaque
+  every id: LinkId {
+    if shares.get(id) is some(share)
+        and share.lost is some(seconds)
+        and links.get(Int(id)) is some(link) {
+      stale.has(id) or seconds == seconds_lost(link, scheduled, times)
+    }
+  }
+}
+
+// The passenger delay, worked out from scratch. `own` leaves out those who came by a connection.
+pub spec fn total_delay(own: [Int], links: [Link], scheduled: [Int], times: [Int]) -> Int {
+  arrival_delay(own, scheduled, times) + links.sum(link => {
+    if link.kind is :connection(transfer) {
+      delay_of(transfer.passengers, seconds_lost(link, scheduled, times))
+    } else {
+      0
+    }
+  })
+}
+
+// Those who are ready by the time that their train leaves are as late as it is at their
+// destination. The rest wait for the first later service that hasn't left.
+spec fn seconds_lost(link: Link, scheduled: [Int], times: [Int]) -> Int {
+  opaque
+  :connection(transfer) = link.kind else return 0
+  ready = (times.get(Int(link.from)) else 0) + link.minimum
+  if ready <= (times.get(Int(link.to)) else 0) {
+    return lateness(Int(transfer.destination), scheduled, times)
+  }
+
+  services_gone = (ready - 1 - (scheduled.get(Int(link.to)) else 0)) / transfer.interval + 1
+  services_gone * transfer.interval
+}
+
+// Whether no link that's in force is cut short.
+pub spec fn are_kept(links: [Link], in_force: [Bool], times: [Int]) -> Bool {
+  every id, link in links {
+    if in_force.get(id) == true {
+      (times.get(Int(link.from)) else 0) + link.minimum <= (times.get(Int(link.to)) else 0)
+    }
+  }
 }
 
 // What some moves do to the passengers: the change for those that the events count, and the broken
@@ -72,15 +158,39 @@ pub inline fn Effects.add_move(edit self, event: u32, before: Int, after: Int, n
 }
 
 // Adds each connection's passengers to their destination, before there are any times.
-pub fn add_transfers(edit nodes: Nodes, links: Links) {
-  for connection in links.connections {
+pub fn add_transfers(edit nodes: Nodes, links: Links) -> ProofOnly<Shares> {
+  proved require every is_in_force in links.in_force { is_in_force }
+  claim are_shares_of(result, links.all, links.in_force), are_all_held(result)
+  claim count_riders(nodes.passengers, old nodes.passengers, result)
+
+  spec var shares = SpecMap<LinkId, Share>()
+  for at, connection in links.connections {
+    invariant count_riders(nodes.passengers, old nodes.passengers, shares), are_all_held(shares)
+    invariant every id: LinkId {
+      if links.connections[..at].any(done => done.id == id) {
+        is_share_of(shares.get(id), links.all.get(Int(id)), true)
+      } else {
+        not shares.has(id)
+      }
+    }
+
     transfer = connection.transfer
     nodes.add_passengers(u32(transfer.destination), transfer.passengers)
+    spec link = links.all[Int(connection.id)]
+    prove not shares.has(connection.id)
+    spec shares =
+      shares.with_entry(connection.id, Share { from: link.from, to: link.to, transfer, lost: none })
   }
+
+  proof_only(shares)
 }
 
 // No connection is broken yet.
-pub fn Tally.new(total: i128) -> Tally { Tally { total } }
+pub fn Tally.new(total: i128, own: ProofOnly<List<Int>>, shares: ProofOnly<Shares>) -> Tally {
+  proved require are_all_held(shares)
+
+  Tally { total, own, shares }
+}
 
 // Starts counting a link's passengers, if it has any. Those of a broken connection count for
 // nothing until the next `update` names it.
@@ -92,39 +202,135 @@ pub fn Tally.count_in(
   edit nodes: Nodes,
   board: Board,
 ) {
+  proved require @adds_up(nodes, board.times),
+    not @shares.has(id),
+    board.times.size == nodes.all.size
+  claim @adds_up(nodes, board.times), is_share_of(@shares.get(id), link, is_in_force)
+  claim every other: LinkId {
+    other == id or @shares.get(other) == (old @shares).get(other)
+  }
+
   :connection(transfer) = link.kind else return
   if is_in_force {
     @add_passengers(u32(transfer.destination), transfer.passengers, edit nodes, board)
   } else {
     @counted[id] = 0
-    for event in deciding_events(link, transfer) { nodes.add_broken(u32(event), id) }
+    events = deciding_events(link, transfer)
+    for at, event in events {
+      invariant are_watched(@shares, nodes.broken),
+        every done in events[..at] { watches(done, id, nodes.broken) }
+
+      nodes.add_broken(u32(event), id)
+    }
   }
+
+  spec share = Share {
+    from: link.from,
+    to: link.to,
+    transfer,
+    lost: if is_in_force { none } else { 0 },
+  }
+
+  proof share_added(
+    old @total,
+    @shares,
+    old nodes.passengers,
+    nodes.passengers,
+    @own,
+    nodes.scheduled,
+    board.times,
+    id,
+    share,
+  )
+  @shares = proof_only(@shares.with_entry(id, share))
 }
 
 // Undoes `count_in`, and any counting since.
 pub fn Tally.count_out(edit self, id: LinkId, link: Link, edit nodes: Nodes, board: Board) {
+  proved require @adds_up(nodes, board.times), board.times.size == nodes.all.size
+  proved require is_share_of(@shares.get(id), link, true)
+    or is_share_of(@shares.get(id), link, false)
+  claim @adds_up(nodes, board.times), not @shares.has(id)
+  claim every other: LinkId {
+    other == id or @shares.get(other) == (old @shares).get(other)
+  }
+
   :connection(transfer) = link.kind else return
   if @counted.swap_remove(id) is some(seconds) {
     @total -= i128(transfer.passengers) * seconds
-    for event in deciding_events(link, transfer) { nodes.remove_broken(u32(event), id) }
+    for event in deciding_events(link, transfer) {
+      invariant are_watched(@shares.without(id), nodes.broken)
+
+      spec listed = nodes.broken
+      nodes.remove_broken(u32(event), id)
+      proof others_stay_watched(@shares.without(id), listed, nodes.broken, Int(event), id)
+    }
   } else {
     @add_passengers(u32(transfer.destination), -Int(transfer.passengers), edit nodes, board)
   }
+
+  proof share_removed(
+    old @total,
+    @shares,
+    old nodes.passengers,
+    nodes.passengers,
+    @own,
+    nodes.scheduled,
+    board.times,
+    id,
+  )
+  @shares = proof_only(@shares.without(id))
 }
 
 // Adds passengers who end their journey at `event`, or takes some away.
 fn Tally.add_passengers(edit self, event: u32, count: Int, edit nodes: Nodes, board: Board) {
+  proved require board.times.size == nodes.all.size
+  claim event < nodes.all.size
+    and nodes.passengers
+      == (old nodes.passengers).with_item_at(event, (old nodes.passengers)[event] + count)
+  claim @total == old @total + count * lateness(event, nodes.scheduled, board.times)
+
   nodes.add_passengers(event, count)
   @total += i128(count) * seconds_late(nodes.all[event].scheduled, board.time(event))
 }
 
 // Catches up with an update. Counting a connection again changes nothing.
-pub fn Tally.update(edit self, effects: Effects, links: Links, nodes: Nodes, board: Board) {
+pub fn Tally.update(
+  edit self,
+  effects: Effects,
+  links: Links,
+  nodes: Nodes,
+  board: Board,
+  before: ProofOnly<List<Int>>,
+) {
+  proved require @adds_up(nodes, before), are_shares_of(@shares, links.all, links.in_force)
+  proved require are_current(@shares, effects.broken, links.all, nodes.scheduled, before)
+  proved require are_effects(effects.arrival_change, effects.broken, before, board.times, nodes)
+  proved require board.times.size == nodes.all.size
+  claim @adds_up(nodes, board.times), are_shares_of(@shares, links.all, links.in_force)
+  claim are_current(@shares, [], links.all, nodes.scheduled, board.times)
+
+  proof times_moved(self, effects, links, nodes, before, board.times)
   @total += effects.arrival_change
-  for id in effects.broken {
+  for at, id in effects.broken {
+    invariant @adds_up(nodes, board.times), are_shares_of(@shares, links.all, links.in_force)
+    invariant are_current(@shares, effects.broken[at..], links.all, nodes.scheduled, board.times)
+
     loss = loss_at(links.get(id), nodes, event => board.time(event))
-    @total += @change_for(id, loss)
+    change = @change_for(id, loss)
+    proof share_recounted(
+      @total,
+      @shares,
+      @own,
+      effects.broken[at..],
+      links,
+      nodes,
+      board.times,
+      loss,
+    )
+    @total += change
     @counted[id] = loss.seconds
+    @shares = proof_only(recounted(@shares, id, loss))
   }
 }
 
@@ -155,6 +361,10 @@ pub fn Tally.total_without(
 type Loss { passengers: u32, seconds: Int }
 
 fn Tally.change_for(self, broken: LinkId, loss: Loss) -> i128 {
+  claim @shares.get(broken) is some(share)
+    and share.lost is some(seconds)
+    and result == loss.passengers * (loss.seconds - seconds)
+
   counted = @counted.get(broken) else panic("each broken connection is counted")
   i128(loss.passengers) * (loss.seconds - counted)
 }
@@ -176,7 +386,7 @@ inline fn change_in_delay(passengers: Int, scheduled: Int, before: Int, after: I
 
 // Only the times decide whether a connection's passengers catch it, so they can still catch one
 // that's been broken.
-fn loss_at(link: Link, nodes: Nodes, time_of: fn(u32) -> Int) -> Loss {
+inline fn loss_at(link: Link, nodes: Nodes, time_of: fn(u32) -> Int) -> Loss {
   Transfer { passengers, destination, interval } = transfer_of(link)
   ready = time_of(u32(link.from)) + link.minimum
   seconds = if ready <= time_of(u32(link.to)) {
@@ -203,6 +413,7 @@ fn wait_for_later_service(too_late_by: Int, interval: Seconds) -> Int {
   // They take a service that exists, and that hasn't left, and they let none go by.
   claim result % interval == 0
   claim too_late_by <= result < too_late_by + interval
+  claim result == ((too_late_by - 1) / interval + 1) * interval
 
   too_late_by.ceil_div(interval) * interval
 }

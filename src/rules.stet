@@ -62,6 +62,20 @@ spec fn Situation.delay(self, event: EventId, times: [Int]) -> Int {
   (times.get(Int(event)) else 0) - (@events.get(Int(event))?.scheduled else 0)
 }
 
+spec fn Situation.passenger_delay(self, times: [Int]) -> Int {
+  opaque
+  total_delay(
+    @events.map(own_passengers),
+    @links,
+    @events.map(event => Int(event.scheduled)),
+    times,
+  )
+}
+
+spec fn own_passengers(event: Event) -> Int {
+  if event.kind is :arrival(count) { count } else { 0 }
+}
+
 // Whether `held_by` is what sets an event's time. In a tie that's the event's own schedule or
 // report, or else the link with the lowest id.
 spec fn Situation.is_cause(self, held_by: LinkId?, event: Int, times: [Int]) -> Bool {

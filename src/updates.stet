@@ -89,6 +89,10 @@ pub fn Network.apply(edit self, changes: [Change]) -> Update fails Invalid | Dea
       .frontier_size(changes, old @links.all.size, (old self).all_times(), @all_times())
   }
 
+  claim if succeeds {
+    result.passenger_delay == @situation().passenger_delay(@all_times())
+  }
+
   claim identical(@events, old @events)
   claim (fails Invalid) != are_allowed(changes, @events, old @links.all.size, 1 << 29)
   claim if fails Deadlock(deadlock) { deadlock.is_real(@events, links, in_force) }
@@ -114,14 +118,15 @@ pub fn Network.apply(edit self, changes: [Change]) -> Update fails Invalid | Dea
     fail deadlock
   }
 
-  var newly_broken = List<LinkId>()
-  for id in changed_links {
-    link = @links.get(id)
-    if Int(id) < first_added { @tally.count_out(id, link, edit @graph.nodes, @times.board) }
-    @tally.count_in(id, link, @links.is_in_force(id), edit @graph.nodes, @times.board)
-    if link.kind is :connection(_) and not @links.is_in_force(id) { newly_broken.push(id) }
-  }
-
+  newly_broken = recount_links(
+    changed_links,
+    first_added,
+    @links,
+    @times.board,
+    edit @tally,
+    edit @graph.nodes,
+    proof_only(old @links),
+  )
   spec relinked = @graph
   disturb_links(changed_links, @links, edit @ends_a_run, edit @graph, edit @times)
   proof other_runs_are_unchanged(changed_links, old @links, @links, old @ends_a_run, @ends_a_run)
@@ -138,13 +143,19 @@ pub fn Network.apply(edit self, changes: [Change]) -> Update fails Invalid | Dea
   spec touched = @times.board.is_queued
   var settled = @times.settle(@graph)
   settled.effects.broken.extend(newly_broken)
-  @tally.update(settled.effects, @links, @graph.nodes, @times.board)
+  @tally.update(
+    settled.effects,
+    @links,
+    @graph.nodes,
+    @times.board,
+    proof_only(old @times.board.times),
+  )
   proof moves_are_true(self, settled.moves, old @times.board.times)
   proof frontier_covers_revisits(self, touched, changes, first_added, old @times.board.times)
   added = List.filled_by(@links.count() - first_added, i => LinkId(u32(first_added + i)))
   Update {
     moves: take settled.moves,
-    passenger_delay: @tally.total,
+    passenger_delay: @passenger_delay(),
     added,
     revisited: settled.revisited,
   }
@@ -202,6 +213,46 @@ fn Network.check(self, changes: [Change], limit: Size = max_count) {
       }
     }
   }
+}
+
+// Counts the passengers of the changed links afresh, and returns the broken connections among them.
+inline fn recount_links(
+  changed: [LinkId],
+  first_added: Size,
+  links: Links,
+  board: Board,
+  edit tally: Tally,
+  edit nodes: Nodes,
+  before: ProofOnly<Links>,
+) -> List<LinkId> {
+  proved require are_the_changed(changed, before, links), keep_their_ends(before.all, links.all)
+  proved require first_added == before.all.size, board.times.size == nodes.all.size
+  proved require tally.adds_up(nodes, board.times),
+    are_shares_of(tally.shares, before.all, before.in_force)
+  proved require are_current(tally.shares, [], before.all, nodes.scheduled, board.times)
+  claim tally.adds_up(nodes, board.times), are_shares_of(tally.shares, links.all, links.in_force)
+  claim are_current(tally.shares, result, links.all, nodes.scheduled, board.times)
+
+  var broken = List<LinkId>()
+  for at, id in changed {
+    invariant tally.adds_up(nodes, board.times)
+    invariant every other: LinkId {
+      share = tally.shares.get(other)
+      if changed[..at].has(other) {
+        is_share_of(share, links.all.get(Int(other)), links.in_force.get(Int(other)) == true)
+          and if share is some(part) { part.lost is none or broken.has(other) }
+      } else {
+        share == (old tally.shares).get(other)
+      }
+    }
+
+    link = links.get(id)
+    if Int(id) < first_added { tally.count_out(id, link, edit nodes, board) }
+    tally.count_in(id, link, links.is_in_force(id), edit nodes, board)
+    if link.kind is :connection(_) and not links.is_in_force(id) { broken.push(id) }
+  }
+
+  broken
 }
 
 // Queues the event that each of these links leads to, and mends its floor.

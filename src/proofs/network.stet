@@ -302,3 +302,32 @@ proof fn frontier_covers_revisits(
     waits_are_links(network.graph, network.links, event)
   }
 }
+
+proof fn links_are_kept(situation: Situation, times: [Int]) {
+  require situation.has_times(times),
+    every link in situation.links { suits(link, situation.events) }
+  claim are_kept(situation.links, situation.in_force, times)
+
+  prove every id, link in situation.links {
+    if situation.in_force.get(id) == true {
+      times[Int(link.from)] + link.minimum <= times[Int(link.to)]
+    }
+  } by {
+    prove situation.allowed_by(id, Int(link.to), times) == times[Int(link.from)] + link.minimum
+  }
+}
+
+proof fn tally_is_right(network: Network) {
+  spec times = network.all_times()
+
+  claim network.tally.total == network.situation().passenger_delay(times)
+
+  (tally, links, nodes) = (network.tally, network.links, network.graph.nodes)
+  every_time_is_the_earliest(network)
+  links_are_kept(network.situation(), times)
+  prove nodes.scheduled == network.events.map(event => Int(event.scheduled))
+  total_is_right(
+    tally.total, tally.shares, nodes.passengers, tally.own, links.all, links.in_force,
+    nodes.scheduled, times,
+  )
+}

@@ -59,3 +59,283 @@ pub proof fn nobody_is_late(passengers: [Int], scheduled: [Int], times: [Int]) {
   require every event in 0..scheduled.size { lateness(event, scheduled, times) == 0 }
   claim arrival_delay(passengers, scheduled, times) == 0
 }
+
+// How many passengers a share adds to an event's.
+spec fn Share.riders_to(self, event: Int) -> Int {
+  if @lost is none and Int(@transfer.destination) == event { @transfer.passengers } else { 0 }
+}
+
+// What a share adds to the total, apart from what its destination counts.
+spec fn Share.loss(self) -> Int {
+  if @lost is some(seconds) { delay_of(@transfer.passengers, seconds) } else { 0 }
+}
+
+// All that it adds to the total.
+spec fn Share.delay(self, scheduled: [Int], times: [Int]) -> Int {
+  delay_of(@transfer.passengers, @lost else lateness(Int(@transfer.destination), scheduled, times))
+}
+
+pub spec fn are_all_held(shares: Shares) -> Bool {
+  every _, share in shares { share.lost is none }
+}
+
+pub spec fn count_riders(passengers: [Int], own: [Int], shares: Shares) -> Bool {
+  opaque
+  passengers.size == own.size and every event, count in passengers {
+    count == own[event] + shares.entry_list().sum(entry => entry.value.riders_to(event))
+  }
+}
+
+pub spec fn balances(
+  total: Int,
+  shares: Shares,
+  passengers: [Int],
+  own: [Int],
+  scheduled: [Int],
+  times: [Int],
+) -> Bool {
+  opaque
+  passengers.size == scheduled.size
+    and count_riders(passengers, own, shares)
+    and total
+      == arrival_delay(passengers, scheduled, times)
+        + shares.entry_list().sum(entry => entry.value.loss())
+}
+
+// Whether each broken connection is listed by the events that decide its loss.
+pub spec fn are_watched(shares: Shares, broken: [List<LinkId>]) -> Bool {
+  opaque
+  every id: LinkId {
+    if shares.get(id) is some(share) and share.lost is not none {
+      watches(share.from, id, broken)
+        and watches(share.to, id, broken)
+        and watches(share.transfer.destination, id, broken)
+    }
+  }
+}
+
+spec fn watches(event: EventId, id: LinkId, broken: [List<LinkId>]) -> Bool {
+  Int(event) < broken.size and broken[Int(event)].has(id)
+}
+
+proof fn others_stay_watched(
+  shares: Shares,
+  broken: [List<LinkId>],
+  fewer: [List<LinkId>],
+  event: Int,
+  id: LinkId,
+) {
+  require are_watched(shares, broken), has_one_more(broken, fewer, event, id), not shares.has(id)
+  claim are_watched(shares, fewer)
+
+  prove every other: LinkId {
+    other == id or fewer[event].count_of(other) == broken[event].count_of(other)
+  }
+
+  prove every at: EventId {
+    every other: LinkId {
+      other == id or watches(at, other, fewer) == watches(at, other, broken)
+    }
+  }
+}
+
+spec fn Share.makes_up(self, more: [Int], fewer: [Int]) -> Bool {
+  Int(@transfer.destination) < more.size
+    and more.size == fewer.size
+    and every event, count in more { count == fewer[event] + @riders_to(event) }
+}
+
+proof fn riders_add_delay(share: Share, more: [Int], fewer: [Int], scheduled: [Int], times: [Int]) {
+  require share.makes_up(more, fewer), more.size == scheduled.size
+  claim arrival_delay(more, scheduled, times) + share.loss()
+    == arrival_delay(fewer, scheduled, times) + share.delay(scheduled, times)
+
+  differs_at_one_event(fewer, more, scheduled, times, times, Int(share.transfer.destination))
+}
+
+proof fn share_added(
+  total: Int,
+  shares: Shares,
+  passengers: [Int],
+  more: [Int],
+  own: [Int],
+  scheduled: [Int],
+  times: [Int],
+  id: LinkId,
+  share: Share,
+) {
+  require balances(total, shares, passengers, own, scheduled, times)
+  require not shares.has(id), share.makes_up(more, passengers)
+  claim balances(
+    total + share.delay(scheduled, times),
+    shares.with_entry(id, share),
+    more,
+    own,
+    scheduled,
+    times,
+  )
+
+  riders_add_delay(share, more, passengers, scheduled, times)
+}
+
+proof fn share_removed(
+  total: Int,
+  shares: Shares,
+  passengers: [Int],
+  fewer: [Int],
+  own: [Int],
+  scheduled: [Int],
+  times: [Int],
+  id: LinkId,
+) {
+  require balances(total, shares, passengers, own, scheduled, times)
+  require shares.has(id) and shares[id].makes_up(passengers, fewer)
+  claim balances(
+    total - shares[id].delay(scheduled, times),
+    shares.without(id),
+    fewer,
+    own,
+    scheduled,
+    times,
+  )
+
+  riders_add_delay(shares[id], passengers, fewer, scheduled, times)
+}
+
+proof fn times_moved(
+  tally: Tally,
+  effects: Effects,
+  links: Links,
+  nodes: Nodes,
+  before: [Int],
+  after: [Int],
+) {
+  require tally.adds_up(nodes, before), are_shares_of(tally.shares, links.all, links.in_force)
+  require are_current(tally.shares, effects.broken, links.all, nodes.scheduled, before)
+  require are_effects(effects.arrival_change, effects.broken, before, after, nodes)
+  claim balances(
+    tally.total + effects.arrival_change,
+    tally.shares,
+    nodes.passengers,
+    tally.own,
+    nodes.scheduled,
+    after,
+  )
+  claim are_current(tally.shares, effects.broken, links.all, nodes.scheduled, after)
+}
+
+spec fn recounted(shares: Shares, id: LinkId, loss: Loss) -> Shares {
+  share = shares.get(id) else return shares
+  shares.without(id).with_entry(id, Share { ..share, lost: loss.seconds })
+}
+
+spec fn Loss.is_of(self, link: Link, scheduled: [Int], times: [Int]) -> Bool {
+  link.kind is :connection(transfer)
+    and @passengers == transfer.passengers
+    and @seconds == seconds_lost(link, scheduled, times)
+}
+
+// The first of the stale shares is brought up to date.
+proof fn share_recounted(
+  total: Int,
+  shares: Shares,
+  own: [Int],
+  stale: [LinkId],
+  links: Links,
+  nodes: Nodes,
+  times: [Int],
+  loss: Loss,
+) {
+  spec id = stale[0]
+  spec after = recounted(shares, id, loss)
+
+  require stale.size > 0
+    and Int(id) < links.all.size
+    and shares.has(id)
+    and shares[id].lost is not none
+  require loss.is_of(links.all[Int(id)], nodes.scheduled, times)
+  require balances(total, shares, nodes.passengers, own, nodes.scheduled, times)
+  require are_watched(shares, nodes.broken), are_shares_of(shares, links.all, links.in_force)
+  require are_current(shares, stale, links.all, nodes.scheduled, times)
+
+  claim balances(
+    total + loss.passengers * (loss.seconds - (shares[id].lost else 0)),
+    after,
+    nodes.passengers,
+    own,
+    nodes.scheduled,
+    times,
+  )
+  claim are_watched(after, nodes.broken), are_shares_of(after, links.all, links.in_force)
+  claim are_current(after, stale[1..], links.all, nodes.scheduled, times)
+
+  prove stale == [id] + stale[1..]
+  (passengers, scheduled) = (nodes.passengers, nodes.scheduled)
+  share_removed(total, shares, passengers, passengers, own, scheduled, times, id)
+  share_added(
+    total - shares[id].loss(),
+    shares.without(id),
+    passengers,
+    passengers,
+    own,
+    scheduled,
+    times,
+    id,
+    after[id],
+  )
+  prove after[id].loss() - shares[id].loss()
+    == loss.passengers * (loss.seconds - (shares[id].lost else 0))
+}
+
+// A total that balances, with every share up to date, is the one that's worked out from scratch.
+pub proof fn total_is_right(
+  total: Int,
+  shares: Shares,
+  passengers: [Int],
+  own: [Int],
+  links: [Link],
+  in_force: [Bool],
+  scheduled: [Int],
+  times: [Int],
+) {
+  require balances(total, shares, passengers, own, scheduled, times), links.size <= 1 << 32
+  require are_shares_of(shares, links, in_force), are_current(shares, [], links, scheduled, times)
+  require are_kept(links, in_force, times), end_among(links, scheduled.size)
+  decreases links.size
+  claim total == total_delay(own, links, scheduled, times)
+
+  if links.last() is some(link) {
+    id = LinkId(u32(links.size - 1))
+    others = links[..links.size - 1]
+    prove is_share_of(shares.get(id), link, in_force.get(Int(id)) == true)
+    if shares.get(id) is some(share) {
+      end = Int(share.transfer.destination)
+      fewer = passengers.with_item_at(end, passengers[end] - share.riders_to(end))
+      share_removed(total, shares, passengers, fewer, own, scheduled, times, id)
+      total_is_right(
+        total - share.delay(scheduled, times),
+        shares.without(id),
+        fewer,
+        own,
+        others,
+        in_force,
+        scheduled,
+        times,
+      )
+      prove (share.lost else lateness(end, scheduled, times))
+        == seconds_lost(link, scheduled, times)
+    } else {
+      total_is_right(total, shares, passengers, own, others, in_force, scheduled, times)
+    }
+  } else {
+    prove every id, _ in shares { is_share_of(shares.get(id), none, false) }
+    prove shares.is_empty()
+    prove passengers == own
+  }
+}
+
+pub spec fn end_among(links: [Link], event_count: Int) -> Bool {
+  every link in links {
+    if link.kind is :connection(transfer) { Int(transfer.destination) < event_count }
+  }
+}
