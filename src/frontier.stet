@@ -19,6 +19,9 @@ pub type Frontier {
 // How many times an event is waiting on a level.
 pub spec fn Frontier.copies(self, level: u32, event: u32) -> Int {
   opaque
+
+  claim result >= 0
+
   copies_in(@level, @ring, @further.items(), level, event)
 }
 

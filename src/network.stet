@@ -14,7 +14,8 @@ import ./passengers {
 }
 import ./recompute { are_earliest, are_grounded, is_cause, is_earliest, times_follow_origin }
 import ./times {
-  Move, Times, Trial, are_by_level, are_each_move_once, are_earliest_or_queued, may_revisit,
+  Move, Times, Trial, are_by_level, are_each_move_once, are_earliest_or_queued, can_try,
+  may_revisit,
 }
 import ./timetable {
   Event, EventId, Invalid, Link, LinkId, Seconds, Timetable, check_event, check_link, max_count,

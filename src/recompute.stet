@@ -31,6 +31,22 @@ pub spec fn is_tight(arc: Arc, time: Int, times: [Int]) -> Bool {
   arc.event < times.size and times[arc.event] + arc.minimum == time
 }
 
+pub spec fn waits_without(waits: [List<Arc>], link: LinkId, to: Int) -> [List<Arc>] {
+  opaque
+
+  require 0 <= to < waits.size
+  claim result.size == waits.size
+    and every event, arcs in waits { event == to or result[event] == arcs }
+  claim every arc in result[to] { waits[to].has(arc) and arc.link != link }
+  claim every arc in waits[to] { result[to].has(arc) or arc.link == link }
+
+  waits.with_item_at(to, waits[to].filter(arc => arc.link != link))
+}
+
+pub spec fn moved_count(before: [Int], after: [Int]) -> Int {
+  range_list(0, before.size).count(event => before.get(event) != after.get(event))
+}
+
 // Whether each event waits only for lower levels.
 pub spec fn are_in_levels(waits: [List<Arc>], levels: [u32]) -> Bool {
   opaque

@@ -139,6 +139,13 @@ spec fn Situation.waits_for_a_move(self, event: Int, before: [Int], after: [Int]
   }
 }
 
+// Whether a link is a connection that's in force.
+spec fn Situation.holds(self, id: LinkId) -> Bool {
+  @links.get(Int(id)) is some(link)
+    and link.kind is :connection(_)
+    and @in_force.get(Int(id)) == true
+}
+
 pub proof fn no_train_departs_early(network: Network, id: EventId) {
   require Int(id) < network.situation().events.size and network.event(id).kind is :departure
   claim network.time(id) >= network.event(id).scheduled

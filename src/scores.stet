@@ -38,6 +38,8 @@ pub fn Network.score_break(self, connection: LinkId) -> Score fails Invalid {
 pub fn Network.rank_breaks(self) -> List<Score> {
   var holding = List<LinkId>()
   for connection in @links.connections {
+    invariant every id in holding { @situation().holds(id) }
+
     id = connection.id
     if @is_in_force(id) and @keeps_waiting(@links.span(id)) { holding.push(id) }
   }
@@ -45,8 +47,7 @@ pub fn Network.rank_breaks(self) -> List<Score> {
   // A connection frees part of what one before it in the chain does, which may still be cached.
   holding.sort_by_int(id => @graph.levels[@links.span(id).to])
   batches = parallel.filled_by(holding.size.ceil_div(scores_per_batch), k => {
-    var trial = Trial.new(@times.board)
-    holding.chunk_up_to(k, scores_per_batch).map(connection => @score(connection, edit trial))
+    @score_each(holding.chunk_up_to(k, scores_per_batch))
   })
 
   var scores = batches.flatten()
@@ -60,8 +61,25 @@ fn Network.keeps_waiting(self, link: Span) -> Bool {
   @times.board.time(link.from) + link.minimum == @times.board.time(link.to)
 }
 
+fn Network.score_each(self, connections: [LinkId]) -> List<Score> {
+  proved require every id in connections { @situation().holds(id) }
+
+  var trial = Trial.new(@times.board), scores = List<Score>()
+  for connection in connections {
+    invariant trial.is_ready_for(@times.board)
+
+    scores.push(@score(connection, edit trial))
+  }
+
+  scores
+}
+
 fn Network.score(self, connection: LinkId, edit trial: Trial) -> Score {
+  proved require @situation().holds(connection), trial.is_ready_for(@times.board)
+  claim trial.is_ready_for(@times.board)
+
   link = @link(connection)
+  proof connection_can_be_tried(self, connection)
   trial.run(connection, u32(link.to), @graph, @times.board)
   if_broken = @tally.total_without(
     link,

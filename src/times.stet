@@ -4,7 +4,7 @@
 // is split depends on its size alone, so the number of threads can't affect a result.
 
 part revisits, trials
-part proofs/times
+part proofs/times, proofs/trials
 
 import ./board { Board, Origin, distant, queued }
 import ./frontier { Frontier }
@@ -14,8 +14,8 @@ import ./passengers {
   Effects, adds_a_move, are_effects, arrival_delay, cost_of_move, nobody_is_late, seconds_late,
 }
 import ./recompute {
-  are_earliest, are_grounded, are_in_levels, is_cause, is_earliest, is_tight, recomputed,
-  times_follow_origin,
+  are_earliest, are_grounded, are_in_levels, is_cause, is_earliest, is_tight, moved_count,
+  recomputed, times_follow_origin, waits_without,
 }
 import ./timetable { EventId, LinkId }
 

@@ -331,3 +331,15 @@ proof fn tally_is_right(network: Network) {
     nodes.scheduled, times,
   )
 }
+
+// A connection leads to a departure, which has a floor to fall back on.
+proof fn connection_can_be_tried(network: Network, id: LinkId) {
+  spec to = Int(network.links.all[Int(id)].to)
+
+  require network.situation().holds(id)
+
+  claim can_try(to, network.graph, network.times.board)
+
+  floors_are_grounded(network.graph, network.links, network.ends_a_run)
+  prove not is_end_of_run(to, network.links.all, network.links.in_force)
+}

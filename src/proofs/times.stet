@@ -10,12 +10,15 @@ part of times
 spec data Goal { before: List<Int>, after: List<Int>, touched: List<Bool>, keeps_moves: Bool }
 
 spec fn Goal.fits(self, graph: Graph, origin: Int) -> Bool {
+  @is_for(graph, origin) and are_earliest(@after, graph.nodes.floors, graph.nodes.waits)
+}
+
+spec fn Goal.is_for(self, graph: Graph, origin: Int) -> Bool {
   @before.size == graph.levels.size
     and @after.size == graph.levels.size
     and graph.nodes.all.size == graph.levels.size
     and are_in_levels(graph.nodes.waits, graph.levels)
     and mirror(graph.nodes.followers, graph.nodes.waits)
-    and are_earliest(@after, graph.nodes.floors, graph.nodes.waits)
     and every time in @after { time > origin }
 }
 
