@@ -12,7 +12,10 @@ import ./passengers {
   Tally, add_transfers, are_current, are_kept, are_shares_of, is_share_of, total_delay,
   total_is_right,
 }
-import ./recompute { are_earliest, are_grounded, is_cause, is_earliest, times_follow_origin }
+import ./recompute {
+  are_earliest, are_grounded, is_cause, is_earliest, moved_count, times_follow_origin,
+  waits_without,
+}
 import ./times {
   Move, Times, Trial, are_by_level, are_each_move_once, are_earliest_or_queued, can_try,
   may_revisit,

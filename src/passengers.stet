@@ -337,24 +337,61 @@ pub fn Tally.update(
 // What the total would be if a connection were broken, and that had these effects and times.
 pub fn Tally.total_without(
   self,
-  connection: Link,
+  connection: LinkId,
   take effects: Effects,
   links: Links,
   nodes: Nodes,
-  time_of: fn(u32) -> Int,
+  time_of: pure fn(u32) -> Int,
+  before: ProofOnly<List<Int>>,
+  after: ProofOnly<List<Int>>,
 ) -> i128 {
+  proved require @adds_up(nodes, before), are_shares_of(@shares, links.all, links.in_force)
+  proved require are_current(@shares, [], links.all, nodes.scheduled, before)
+  proved require are_effects(effects.arrival_change, effects.broken, before, after, nodes)
+  proved require links.in_force.get(Int(connection)) == true,
+    after.size == nodes.all.size,
+    end_among(links.all, after.size)
+  proved require are_kept(links.all, links.in_force.with_item_at(Int(connection), false), after)
+  proved require every event: u32 {
+    if event < after.size and time_of(event) returns time { time == after[event] }
+  }
+
+  claim result == total_delay(@own, links.all, nodes.scheduled, after)
+
+  proof times_moved(self, effects, links, nodes, before, after)
   var total = @total + effects.arrival_change
-  effects.broken.sort()
-  effects.broken.dedup()
-  for id in effects.broken {
-    total += @change_for(id, loss_at(links.get(id), nodes, time_of))
+  spec var shares = @shares
+  remove_repeats(edit effects.broken)
+  for at, id in effects.broken {
+    invariant balances(total, shares, nodes.passengers, @own, nodes.scheduled, after)
+    invariant are_watched(shares, nodes.broken), are_shares_of(shares, links.all, links.in_force)
+    invariant are_current(shares, effects.broken[at..], links.all, nodes.scheduled, after)
+    invariant every later in effects.broken[at..] { shares.get(later) == @shares.get(later) }
+
+    loss = loss_at(links.get(id), nodes, time_of)
+    change = @change_for(id, loss)
+    proof share_recounted(total, shares, @own, effects.broken[at..], links, nodes, after, loss)
+    total += change
+    spec shares = recounted(shares, id, loss)
   }
 
   // So far its own passengers have been counted as catching it.
-  destination = u32(transfer_of(connection).destination)
+  link = links.get(connection)
+  destination = u32(transfer_of(link).destination)
   caught = seconds_late(nodes.all[destination].scheduled, time_of(destination))
-  loss = loss_at(connection, nodes, time_of)
+  loss = loss_at(link, nodes, time_of)
+  proof share_broken(total, shares, @own, connection, links, nodes, after, loss)
   total + i128(loss.passengers) * (loss.seconds - caught)
+}
+
+fn remove_repeats(edit ids: List<LinkId>) {
+  claim every id: LinkId { ids.has(id) == (old ids).has(id) }
+  claim every later, id in ids {
+    every at in 0..later { ids[at] != id }
+  }
+
+  ids.sort()
+  ids.dedup()
 }
 
 // How late each of a connection's passengers ends up.

@@ -146,6 +146,10 @@ spec fn Situation.holds(self, id: LinkId) -> Bool {
     and @in_force.get(Int(id)) == true
 }
 
+spec fn Situation.without(self, id: LinkId) -> Situation {
+  Situation { ..self, in_force: in_force_after(@in_force, [:drop(id)]) }
+}
+
 pub proof fn no_train_departs_early(network: Network, id: EventId) {
   require Int(id) < network.situation().events.size and network.event(id).kind is :departure
   claim network.time(id) >= network.event(id).scheduled

@@ -14,18 +14,37 @@ pub data Score {
   events_freed: Size,
 }
 
+// Whether it's what a full recomputation gives, with the connection and without it.
+spec fn Score.is_exact(self, situation: Situation, times: [Int]) -> Bool {
+  opaque
+  situation.holds(@connection)
+    and @if_held == situation.passenger_delay(times)
+    and every after: List<Int> {
+      broken = situation.without(@connection)
+      if broken.has_times(after) {
+        @if_broken == broken.passenger_delay(after) and @events_freed == moved_count(times, after)
+      }
+    }
+}
+
 // The passenger-seconds that breaking the connection saves. It's negative if holding is better.
 pub fn Score.saving(self) -> i128 { @if_held - @if_broken }
 
 // What dropping a connection that's in force would do, if nothing else changed.
 pub fn Network.score_break(self, connection: LinkId) -> Score fails Invalid {
+  claim succeeds == @situation().holds(connection)
+  claim if succeeds {
+    result.connection == connection and result.is_exact(@situation(), @all_times())
+  }
+
   if Int(connection) >= @links.count() { fail Invalid.unknown_link(connection) }
   if not @links.is_connection(connection) or not @is_in_force(connection) {
     fail Invalid.not_a_held_connection(connection)
   }
 
   if not @keeps_waiting(@links.span(connection)) {
-    total = @tally.total
+    proof slack_changes_nothing(self, connection)
+    total = @passenger_delay()
     return Score { connection, if_held: total, if_broken: total, events_freed: 0 }
   }
 
@@ -36,6 +55,12 @@ pub fn Network.score_break(self, connection: LinkId) -> Score fails Invalid {
 // Scores each connection that's keeping a train waiting, on all cores, and puts the greatest saving
 // first. Each score supposes that the others are held, so savings don't add up.
 pub fn Network.rank_breaks(self) -> List<Score> {
+  claim every score in result {
+    score.is_exact(@situation(), @all_times()) and score.events_freed > 0
+  }
+
+  claim every at in 1..result.size { result[at - 1].if_broken <= result[at].if_broken }
+
   var holding = List<LinkId>()
   for connection in @links.connections {
     invariant every id in holding { @situation().holds(id) }
@@ -63,10 +88,12 @@ fn Network.keeps_waiting(self, link: Span) -> Bool {
 
 fn Network.score_each(self, connections: [LinkId]) -> List<Score> {
   proved require every id in connections { @situation().holds(id) }
+  claim every score in result { score.is_exact(@situation(), @all_times()) }
 
   var trial = Trial.new(@times.board), scores = List<Score>()
   for connection in connections {
     invariant trial.is_ready_for(@times.board)
+    invariant every score in scores { score.is_exact(@situation(), @all_times()) }
 
     scores.push(@score(connection, edit trial))
   }
@@ -77,17 +104,20 @@ fn Network.score_each(self, connections: [LinkId]) -> List<Score> {
 fn Network.score(self, connection: LinkId, edit trial: Trial) -> Score {
   proved require @situation().holds(connection), trial.is_ready_for(@times.board)
   claim trial.is_ready_for(@times.board)
+  claim result.connection == connection and result.is_exact(@situation(), @all_times())
 
-  link = @link(connection)
   proof connection_can_be_tried(self, connection)
-  trial.run(connection, u32(link.to), @graph, @times.board)
+  trial.run(connection, @links.span(connection).to, @graph, @times.board)
+  proof trial_has_the_times(self, connection, trial.times)
   if_broken = @tally.total_without(
-    link,
+    connection,
     trial.effects,
     @links,
     @graph.nodes,
     event => trial.time(event, @times.board),
+    @times.board.times,
+    trial.times,
   )
 
-  Score { connection, if_held: @tally.total, if_broken, events_freed: trial.freed_count }
+  Score { connection, if_held: @passenger_delay(), if_broken, events_freed: trial.freed_count }
 }

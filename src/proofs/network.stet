@@ -343,3 +343,54 @@ proof fn connection_can_be_tried(network: Network, id: LinkId) {
   floors_are_grounded(network.graph, network.links, network.ends_a_run)
   prove not is_end_of_run(to, network.links.all, network.links.in_force)
 }
+
+// Times that suit the waits without a connection are the only ones that dropping it could give.
+proof fn trial_has_the_times(network: Network, id: LinkId, times: [Int]) {
+  spec nodes = network.graph.nodes
+  spec waits = waits_without(nodes.waits, id, Int(network.links.all[Int(id)].to))
+  spec broken = network.situation().without(id)
+
+  require network.situation().holds(id) and are_earliest(times, nodes.floors, waits)
+
+  claim times.size == nodes.all.size
+    and broken.in_force == network.links.in_force.with_item_at(Int(id), false)
+  claim are_kept(broken.links, broken.in_force, times)
+  claim every after: List<Int> {
+    if broken.has_times(after) { after == times }
+  }
+
+  levels = network.graph.levels
+  prove broken.in_force == network.links.in_force.with_item_at(Int(id), false)
+  connection_can_be_tried(network, id)
+  is_fit_to_settle(network.graph)
+  times_follow_origin(times, nodes.floors, waits, levels, network.times.board.origin, 1 << 32)
+  prove every event, time in times { broken.is_earliest(event, time, times) } by {
+    waits_are_links(network.graph, network.links, event)
+    floor_is_soonest(network, event)
+    prove broken.soonest(event) == network.situation().soonest(event)
+    waits_decide_as_links_do(broken, event, nodes.floors[event], waits[event], times)
+  }
+
+  links_are_kept(broken, times)
+  links_lead_higher(network)
+  prove every after: List<Int> {
+    if broken.has_times(after) { after == times }
+  } by {
+    times_agree_below(broken, levels, after, times, 1 << 32)
+  }
+}
+
+proof fn slack_changes_nothing(network: Network, id: LinkId) {
+  spec link = network.links.all[Int(id)]
+  spec times = network.all_times()
+
+  require network.situation().holds(id)
+    and times[Int(link.from)] + link.minimum != times[Int(link.to)]
+
+  claim every after: List<Int> {
+    if network.situation().without(id).has_times(after) { after == times }
+  }
+
+  waits_are_links(network.graph, network.links, Int(link.to))
+  trial_has_the_times(network, id, times)
+}

@@ -336,6 +336,55 @@ pub proof fn total_is_right(
 
 pub spec fn end_among(links: [Link], event_count: Int) -> Bool {
   every link in links {
-    if link.kind is :connection(transfer) { Int(transfer.destination) < event_count }
+    if link.kind is :connection(transfer) {
+      max(Int(transfer.destination), max(Int(link.from), Int(link.to))) < event_count
+    }
   }
+}
+
+// A connection's passengers leave their destination's count, and have this loss instead.
+proof fn share_broken(
+  total: Int,
+  shares: Shares,
+  own: [Int],
+  id: LinkId,
+  links: Links,
+  nodes: Nodes,
+  times: [Int],
+  loss: Loss,
+) {
+  spec in_force = links.in_force.with_item_at(Int(id), false)
+  spec scheduled = nodes.scheduled
+
+  require links.in_force.get(Int(id)) == true and loss.is_of(links.all[Int(id)], scheduled, times)
+  require balances(total, shares, nodes.passengers, own, scheduled, times)
+  require are_shares_of(shares, links.all, links.in_force),
+    are_current(shares, [], links.all, scheduled, times)
+  require are_kept(links.all, in_force, times), end_among(links.all, scheduled.size)
+
+  claim links.all[Int(id)].kind is :connection(transfer)
+    and total_delay(own, links.all, scheduled, times)
+      == total
+        + loss.passengers * (loss.seconds - lateness(Int(transfer.destination), scheduled, times))
+
+  prove is_share_of(shares.get(id), links.all[Int(id)], true)
+  held = shares[id]
+  broken = Share { ..held, lost: loss.seconds }
+  end = Int(held.transfer.destination)
+  fewer = nodes.passengers.with_item_at(end, nodes.passengers[end] - loss.passengers)
+  others = total - held.delay(scheduled, times)
+  share_removed(total, shares, nodes.passengers, fewer, own, scheduled, times, id)
+  share_added(others, shares.without(id), fewer, fewer, own, scheduled, times, id, broken)
+  total_is_right(
+    others + broken.loss(),
+    shares.without(id).with_entry(id, broken),
+    fewer,
+    own,
+    links.all,
+    in_force,
+    scheduled,
+    times,
+  )
+  prove broken.loss() - held.delay(scheduled, times)
+    == loss.passengers * (loss.seconds - lateness(end, scheduled, times))
 }
