@@ -197,7 +197,16 @@ pub proof fn any_recomputation_agrees(network: Network, times: [Int]) {
   times_agree_below(network.situation(), network.graph.levels, times, network.all_times(), 1 << 32)
 }
 
-// So no network has a deadlock.
+// So an ordering that deadlocks is never accepted.
+pub proof fn no_network_has_a_deadlock(network: Network, deadlock: Deadlock) {
+  claim not deadlock.is_real(network.events, network.links.all, network.links.in_force)
+
+  links_lead_higher(network)
+  if deadlock.is_real(network.events, network.links.all, network.links.in_force) {
+    cycle_climbs(network.situation(), network.graph.levels, deadlock, deadlock.cycle.size - 1)
+  }
+}
+
 pub proof fn links_lead_higher(network: Network) {
   claim network.situation().is_ordered_by(network.graph.levels)
 

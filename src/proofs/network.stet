@@ -394,3 +394,12 @@ proof fn slack_changes_nothing(network: Network, id: LinkId) {
   waits_are_links(network.graph, network.links, Int(link.to))
   trial_has_the_times(network, id, times)
 }
+
+proof fn cycle_climbs(situation: Situation, levels: [u32], deadlock: Deadlock, at: Int) {
+  require situation.is_ordered_by(levels), 0 <= at < deadlock.cycle.size
+  require deadlock.is_real(situation.events, situation.links, situation.in_force)
+  decreases at
+  claim levels[Int(deadlock.cycle[0].link.from)] < levels[Int(deadlock.cycle[at].link.to)]
+
+  if at > 0 { cycle_climbs(situation, levels, deadlock, at - 1) }
+}
