@@ -150,6 +150,14 @@ spec fn Situation.without(self, id: LinkId) -> Situation {
   Situation { ..self, in_force: in_force_after(@in_force, [:drop(id)]) }
 }
 
+// Whether dropping a link would move no event.
+spec fn Situation.frees_nothing(self, id: LinkId, times: [Int]) -> Bool {
+  opaque
+  every after: List<Int> {
+    if @without(id).has_times(after) { moved_count(times, after) == 0 }
+  }
+}
+
 pub proof fn no_train_departs_early(network: Network, id: EventId) {
   require Int(id) < network.situation().events.size and network.event(id).kind is :departure
   claim network.time(id) >= network.event(id).scheduled

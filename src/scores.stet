@@ -60,24 +60,53 @@ pub fn Network.rank_breaks(self) -> List<Score> {
   }
 
   claim every at in 1..result.size { result[at - 1].if_broken <= result[at].if_broken }
+  claim every id: LinkId {
+    if @situation().holds(id) {
+      result.any(score => score.connection == id) or @situation().frees_nothing(id, @all_times())
+    }
+  }
 
   var holding = List<LinkId>()
-  for connection in @links.connections {
+  for at, connection in @links.connections {
+    invariant every done in @links.connections[..at] {
+      if @situation().holds(done.id) {
+        holding.has(done.id) or @situation().frees_nothing(done.id, @all_times())
+      }
+    }
+
     invariant every id in holding { @situation().holds(id) }
 
     id = connection.id
-    if @is_in_force(id) and @keeps_waiting(@links.span(id)) { holding.push(id) }
+    if not @is_in_force(id) { continue }
+    if @keeps_waiting(@links.span(id)) { holding.push(id) }
+    proof if not @keeps_waiting(@links.span(id)) { slack_changes_nothing(self, id) }
   }
 
   // A connection frees part of what one before it in the chain does, which may still be cached.
   holding.sort_by_int(id => @graph.levels[@links.span(id).to])
+  prove every id: LinkId {
+    if @situation().holds(id) {
+      holding.has(id) or @situation().frees_nothing(id, @all_times())
+    }
+  }
+
   batches = parallel.filled_by(holding.size.ceil_div(scores_per_batch), k => {
     @score_each(holding.chunk_up_to(k, scores_per_batch))
   })
 
   var scores = batches.flatten()
+  prove every at, id in holding { scores.any(score => score.connection == id) } by {
+    prove batches[at / scores_per_batch].get(at % scores_per_batch)?.connection == id
+  }
+
+  prove every score in scores {
+    score.events_freed > 0 or @situation().frees_nothing(score.connection, @all_times())
+  }
+
+  spec all = scores
   scores.retain(score => score.events_freed > 0)
   scores.sort_by(score => (score.if_broken, score.connection))
+  prove every score in all { score.events_freed == 0 or scores.has(score) }
   scores
 }
 
@@ -88,10 +117,14 @@ fn Network.keeps_waiting(self, link: Span) -> Bool {
 
 fn Network.score_each(self, connections: [LinkId]) -> List<Score> {
   proved require every id in connections { @situation().holds(id) }
+  claim result.size == connections.size
+    and every at, score in result { score.connection == connections[at] }
   claim every score in result { score.is_exact(@situation(), @all_times()) }
 
   var trial = Trial.new(@times.board), scores = List<Score>()
-  for connection in connections {
+  for at, connection in connections {
+    invariant scores.size == at
+      and every done, score in scores { score.connection == connections[done] }
     invariant trial.is_ready_for(@times.board)
     invariant every score in scores { score.is_exact(@situation(), @all_times()) }
 
