@@ -75,7 +75,11 @@ Deadlock is Shown {
 
 // Works out the time of every event, with no delays reported yet.
 pub fn Network.new(take timetable: Timetable) -> Network fails Invalid | Deadlock {
-  claim (fails Invalid.too_large) == (max(timetable.events.size, timetable.links.size) > 1 << 29)
+  spec is_too_large = max((old timetable).events.size, (old timetable).links.size) > 1 << 29
+
+  claim (fails Invalid.too_large) == is_too_large
+  claim (fails Invalid)
+    == (is_too_large or any link in timetable.links { not suits(link, timetable.events) })
   claim if fails Deadlock(deadlock) {
     deadlock.is_real(timetable.events, timetable.links, timetable.links.map(_ => true))
   }
@@ -155,7 +159,11 @@ pub fn Network.passenger_delay(self) -> i128 {
   @tally.total
 }
 
-pub fn Network.event(self, id: EventId) -> read Event { @events[Int(id)] }
+pub fn Network.event(self, id: EventId) -> read Event {
+  claim @situation().events.get(Int(id)) == result
+
+  @events[Int(id)]
+}
 
 pub fn Network.link(self, id: LinkId) -> Link {
   claim @situation().links.get(Int(id)) == result

@@ -529,7 +529,10 @@ fn Nodes.take_out_follower(edit self, event: u32, follower: Follower) {
 
   placeholder = @no_follower()
   edit node = @all[event]
-  if [node.follower(0), node.follower(1), node.follower(2)].find(follower) is some(slot) {
+
+  // Two followers may be alike, and then it's the spilled one that should go.
+  if @spills[node.spill].followers.last() != follower
+      and [node.follower(0), node.follower(1), node.follower(2)].find(follower) is some(slot) {
     last = used_slots(node.followers, placeholder) - 1
     node.set_follower(slot, node.follower(last))
     node.set_follower(last, Follower { event: placeholder, minimum: 0 })
@@ -546,7 +549,9 @@ fn remove_from<T: Equal + Plain>(edit items: List<T>, item: T) {
   claim is_permutation(old items, items + [item])
   claim every kept in items { (old items).has(kept) }
 
-  items.swap_remove(items.find(item) else panic("only what was added is removed"))
+  // The last is what moves into a free slot, which shouldn't take a search.
+  at = if items.last() == item { some(items.size - 1) } else { items.find(item) }
+  items.swap_remove(at else panic("only what was added is removed"))
 }
 
 // The position of an event's spill, which it gets if it has none. Put something in it.

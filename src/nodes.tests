@@ -64,3 +64,12 @@ test "nodes keep any links and reports, and give up a spill that's empty" (steps
   for event in 0..event_count { nodes.set_report(u32(event), 0, false) }
   expect nodes.all.all(node => node.spill == 0) and nodes.spills.size <= event_count + 1
 }
+
+test "a spilled link moves into a free slot, even if it's like the others" {
+  var nodes = Nodes.new(2, _ => Plan { scheduled: 0 })
+  links = [30, 60, 60, 60].map(minimum => Span { from: 0, to: 1, minimum: u32(minimum) })
+  for id, link in links { nodes.link(LinkId(u32(id)), link) }
+  gone = each(0..4)
+  nodes.unlink(LinkId(u32(gone)), links[gone])
+  expect nodes.all.all(node => node.spill == 0)
+}

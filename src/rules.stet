@@ -205,6 +205,19 @@ pub proof fn any_recomputation_agrees(network: Network, times: [Int]) {
   times_agree_below(network.situation(), network.graph.levels, times, network.all_times(), 1 << 32)
 }
 
+// `broken` may be any network that differs by just that connection, such as the one that `apply`
+// leaves when it drops it.
+pub proof fn breaking_does_what_was_scored(held: Network, broken: Network, connection: LinkId) {
+  require broken.situation() == held.situation().without(connection)
+  claim if held.score_break(connection) returns score {
+    score.if_held == held.passenger_delay()
+      and score.if_broken == broken.passenger_delay()
+      and score.events_freed == moved_count(held.all_times(), broken.all_times())
+  }
+
+  every_time_is_the_earliest(broken)
+}
+
 // So an ordering that deadlocks is never accepted.
 pub proof fn no_network_has_a_deadlock(network: Network, deadlock: Deadlock) {
   claim not deadlock.is_real(network.events, network.links.all, network.links.in_force)
