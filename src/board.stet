@@ -73,7 +73,7 @@ pub inline fn Board.set_time(edit self, event: u32, time: Int) {
 
 // The same for a time that isn't distant, in seconds from the origin.
 pub inline fn Board.set_offset(edit self, event: u32, offset: u32) {
-  require event < @cells.size - 2, offset < distant
+  proved require event < @times.size, offset < distant
   claim @times == (old @times).with_item_at(event, @origin + offset)
   claim @is_queued == (old @is_queued).with_item_at(event, false)
 
@@ -97,7 +97,7 @@ pub inline fn Board.mark_queued(edit self, event: u32) -> Bool {
 // Queues a follower, or its placeholder, if its cell is less than `offset`, and says whether it
 // did. That's as likely as not, so it has no branch.
 pub inline fn Board.queue_if_before(edit self, event: u32, offset: Int) -> Bool {
-  require event != @cells.size - 2
+  proved require event != @times.size
   claim event < @cells.size and result == (offset > (old @cells)[event])
   claim @is_queued
     == if result and event < @times.size {
