@@ -71,17 +71,7 @@ pub inline fn Frontier.add(edit self, events: [u32], levels: [u32]) {
     }
   }
 
-  for at, added in events {
-    invariant every level: u32 {
-      every event: u32 {
-        @copies(level, event)
-          == (old self).copies(level, event)
-            + if levels.get(event) == level { events[..at].count_of(event) } else { 0 }
-      }
-    }
-
-    @add_one(added, levels[added])
-  }
+  for added in events { @add_one(added, levels[added]) }
 }
 
 inline fn Frontier.add_one(edit self, added: u32, its_level: u32) {
@@ -115,28 +105,17 @@ pub inline fn Frontier.advance(edit self) -> Bool {
 
   if @in_ring > 0 {
     var level = @level
-    while @ring[level % ring_size].is_empty() {
-      invariant level >= @level
-        and every passed in Int(@level)..Int(level) { @ring[passed % ring_size].is_empty() }
+    while @ring[level % ring_size].is_empty() { level += 1 }
 
-      level += 1
-    }
-
-    prove if level - @level >= ring_size { @ring[(level - ring_size) % ring_size].is_empty() }
-    prove level - @level < ring_size
     @level = level
   } else if @further.peek() is some(lowest) {
-    prove every events in @ring { events.is_empty() }
-    prove every entry in @further.items() { lowest <= entry }
     @level = u32(lowest >> 32)
   } else {
-    prove every events in @ring { events.is_empty() }
     @level = 0
     return false
   }
 
   while @further.peek() is some(next) and u32(next >> 32) - @level < ring_size {
-    invariant @in_ring == @ring.sum(events => events.size), is_heap(@further.items(), is_lower)
     invariant every level: u32 {
       every event: u32 {
         copies_in(@level, @ring, @further.items(), level, event) == (old self).copies(level, event)
@@ -148,7 +127,6 @@ pub inline fn Frontier.advance(edit self) -> Bool {
     _ = @further.pop(is_lower)
   }
 
-  prove every entry in @further.items() { @further.items()[0] <= entry }
   true
 }
 

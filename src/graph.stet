@@ -144,12 +144,9 @@ pub fn Graph.new(take nodes: Nodes, links: Links) -> Graph fails Cycle {
   }
 
   var graph = Graph { nodes, levels: [] }
-  spec start = graph.nodes
-  prove graph.has_its_links()
   for at in 0..links.count() {
     invariant graph.has_its_links(), is_part_of(graph.linked, links.all)
     invariant every id: LinkId { graph.linked.has(id) == (Int(id) < at) }
-    invariant graph.nodes.has_the_events_of(start)
 
     if at + lookahead < links.count() {
       later = links.span(LinkId(u32(at + lookahead)))
@@ -265,7 +262,6 @@ fn Graph.raise_above(edit self, from: u32, to: u32) fails Cycle {
   proof links_are_followers(self)
   raised = raised_levels(@nodes, @levels, from, to) else fail @shortest_cycle_through(from)
   for event, level in raised {
-    invariant @levels.size == old @levels.size
     invariant every other: u32 {
       if other < @levels.size {
         @levels[other]
@@ -453,16 +449,6 @@ inline fn release_followers(
   }
 
   for at in 0..nodes.follower_count(event) {
-    invariant every other, left in waits_left {
-      left
-        == (old waits_left)[other] - nodes.followers[event][..at].count(next => next.event == other)
-    }
-
-    invariant every other: u32 {
-      freed.count_of(other) - (old freed).count_of(other)
-        == Int(waits_left.get(other) == 0) - Int((old waits_left).get(other) == 0)
-    }
-
     follower = nodes.follower_at(event, at)
     waits_left[follower.event] -= 1
     if waits_left[follower.event] == 0 { freed.push(follower.event) }

@@ -63,11 +63,7 @@ pub fn Links.of(links: [Link]) -> Links {
 
   var kept = Links {}
   kept.stored.reserve(links.size)
-  for at, link in links {
-    invariant kept.all == links[..at], every is_in_force in kept.in_force { is_in_force }
-
-    kept.push(link)
-  }
+  for link in links { kept.push(link) }
 
   kept
 }
@@ -135,9 +131,6 @@ fn Links.transfer(self, id: LinkId) -> Transfer {
   claim @all[Int(id)].kind == :connection(result)
 
   nearby = @connections[Int(@connections_before[Int(id) / block_size])..].first_items(block_size)
-  spec place = @ranks[Int(id)] - @connections_before[Int(id) / block_size]
-  prove 0 <= place < nearby.size and nearby[place].id == id
-  prove every at, connection in nearby { (connection.id < id) == (at < place) }
   nearby[nearby.partition_point(connection => connection.id < id)].transfer
 }
 

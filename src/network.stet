@@ -125,8 +125,6 @@ fn ends_of_runs(event_count: Size, links: Links) -> List<Bool> {
 
   var ends_a_run = List.filled(event_count, false)
   for at in 0..links.count() {
-    invariant mark_ends_of_runs(ends_a_run, links.all[..at], links.in_force)
-
     id = LinkId(u32(at))
     if links.is_run(id) { ends_a_run[links.span(id).to] = true }
   }

@@ -212,10 +212,6 @@ pub fn Nodes.new(count: Size, plan_for: pure fn(Int) -> Plan) -> Nodes {
         and first_scheduled <= node.scheduled
     }
 
-    invariant every later, node in all {
-      every done in 0..later { node.spill == 0 or node.spill != all[done].spill }
-    }
-
     plan = plan_for(event)
     first_scheduled = min(first_scheduled, plan.scheduled)
     does_fit = plan.passengers <= u16.max_value()
@@ -316,8 +312,6 @@ pub fn Nodes.first_wait(self, event: u32, matches: pure fn(Arc) -> Bool) -> Arc?
   }
 
   for at in 0..@wait_count(event) {
-    invariant every i in 0..at { not matches(@waits[event][i]) }
-
     arc = @wait_at(event, at)
     if matches(arc) { return arc }
   }

@@ -165,7 +165,6 @@ pub fn add_transfers(edit nodes: Nodes, links: Links) -> ProofOnly<Shares> {
 
   spec var shares = SpecMap<LinkId, Share>()
   for at, connection in links.connections {
-    invariant count_riders(nodes.passengers, old nodes.passengers, shares), are_all_held(shares)
     invariant every id: LinkId {
       if links.connections[..at].any(done => done.id == id) {
         is_share_of(shares.get(id), links.all.get(Int(id)), true)
@@ -177,7 +176,6 @@ pub fn add_transfers(edit nodes: Nodes, links: Links) -> ProofOnly<Shares> {
     transfer = connection.transfer
     nodes.add_passengers(u32(transfer.destination), transfer.passengers)
     spec link = links.all[Int(connection.id)]
-    prove not shares.has(connection.id)
     spec shares =
       shares.with_entry(connection.id, Share { from: link.from, to: link.to, transfer, lost: none })
   }

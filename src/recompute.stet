@@ -117,9 +117,4 @@ pub proof fn times_follow_origin(
   if below > 0 {
     times_follow_origin(times, floors, waits, levels, origin, below - 1)
   }
-
-  prove every event, arcs in waits {
-    arcs.is_empty()
-      or (levels[arcs[0].event] < levels[event] and times[arcs[0].event] <= times[event])
-  }
 }

@@ -149,7 +149,6 @@ fn attach(old_states: Map<LinkId, LinkState>, links: Links, edit graph: Graph) f
 
   var ids = List<LinkId>()
   for id, _ in old_states {
-    invariant every at, other in ids { not ids[..at].has(other) }
     invariant every other: LinkId {
       ids.has(other)
         == (old_states.has(other)

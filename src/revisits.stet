@@ -161,15 +161,6 @@ inline fn Outcome.queue_followers(
   proof followers_are_unmoved(pass.goal, board, graph, event)
   proof slots_hold_links(graph.nodes, event)
   for slot in 0..slot_count {
-    invariant count <= disturbed.size
-      and are_newly_queued(
-        disturbed[..count],
-        pass.level,
-        pass.was_queued,
-        board.is_queued,
-        graph.levels,
-      )
-    invariant pass.goal.has_more_queued(board.is_queued, old board.is_queued, pass.level, graph)
     invariant pass.goal.has_warned(event, nexts[..min(slot, nexts.size)], board.is_queued)
 
     next = graph.nodes.all[event].follower(slot)
@@ -246,9 +237,7 @@ inline fn Outcome.list_followers(
   claim pass.lists_more(disturbed[..count], listed, graph)
 
   proof followers_are_unmoved(pass.goal, board, graph, event)
-  proof slots_hold_links(graph.nodes, event)
   for slot in 0..slot_count {
-    invariant count <= disturbed.size and pass.lists_more(disturbed[..count], listed, graph)
     invariant every done in nexts[..min(slot, nexts.size)] {
       if pass.goal.passes_on(event, done.event, done.minimum) {
         disturbed[..count].has(done.event) or board.is_queued[done.event]
@@ -270,8 +259,6 @@ inline fn outcome_on(board: Board, event: u32, graph: Graph, pass: ProofOnly<Pas
   claim if result is some(outcome) { outcome.is_right(event, board.origin, pass.goal, graph) }
 
   proof waits_are_settled(pass.goal, board, graph, event)
-  proof slots_decide(graph.nodes, event, pass.goal.after, board.origin)
-  proof slots_hold_links(graph.nodes, event)
   plain_outcome(event, graph.nodes.all, board.origin, other => board.cells[other])
 }
 

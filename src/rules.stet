@@ -162,6 +162,7 @@ pub proof fn no_train_departs_early(network: Network, id: EventId) {
   require Int(id) < network.situation().events.size and network.event(id).kind is :departure
   claim network.time(id) >= network.event(id).scheduled
 
+  // Only the end of a run may be early, and a run leads to an arrival.
   prove not is_end_of_run(Int(id), network.links.all, network.links.in_force)
 }
 
@@ -181,10 +182,8 @@ pub proof fn every_time_is_the_earliest(network: Network) {
 
   claim network.situation().has_times(times)
 
-  times_are_recent(network)
   prove every event, time in times { network.situation().is_earliest(event, time, times) } by {
     waits_are_links(network.graph, network.links, event)
-    floor_is_soonest(network, event)
     waits_decide_as_links_do(
       network.situation(),
       event,

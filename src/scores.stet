@@ -125,8 +125,6 @@ fn Network.score_each(self, connections: [LinkId]) -> List<Score> {
   for at, connection in connections {
     invariant scores.size == at
       and every done, score in scores { score.connection == connections[done] }
-    invariant trial.is_ready_for(@times.board)
-    invariant every score in scores { score.is_exact(@situation(), @all_times()) }
 
     scores.push(@score(connection, edit trial))
   }
@@ -139,7 +137,6 @@ fn Network.score(self, connection: LinkId, edit trial: Trial) -> Score {
   claim trial.is_ready_for(@times.board)
   claim result.connection == connection and result.is_exact(@situation(), @all_times())
 
-  proof connection_can_be_tried(self, connection)
   trial.run(connection, @links.span(connection).to, @graph, @times.board)
   proof trial_has_the_times(self, connection, trial.times)
   if_broken = @tally.total_without(

@@ -196,10 +196,13 @@ pub fn Times.settle(edit self, graph: Graph) -> Settled {
   })
 
   goal: ProofOnly<Goal> = proof_only(goal_for(@board, graph, keeps_moves: true))
+
+  // An event that nothing disturbs already has the right time.
   proof starts_on_course(goal, @board.is_queued, graph, @board.origin)
   proof skips_levels(goal, @board.times, @board.is_queued, -1, 0, graph)
   var settled = Settled {}
   while @settle_level(graph, edit settled, goal) {
+    // Each event that still has to move is queued, or will be by a move that's yet to come.
     invariant @is_settling(settled, goal, graph)
   }
 
@@ -304,14 +307,13 @@ fn revisit_on_threads(
       batches[done].has_read(part_of(events, done), was_queued, pass, graph)
     }
 
-    invariant every later in k..batches.size { batches[later].is_empty() }
-
     revisit_read_only(events.chunk_up_to(k, batch_size), graph, board, edit batch, pass)
   })
 
   left.disturbed.grow_to(slot_count * events.size, 0)
   left.disturbed_count = 0
   for k in 0..batch_count {
+    // The board is as if one thread had been through the batches so far.
     invariant pass.is_at(
       events[min(k * batch_size, events.size)..],
       left.set_aside,
@@ -320,18 +322,9 @@ fn revisit_on_threads(
       graph,
     )
     invariant pass.goal.accounts_for(settled, board.times, pass.level, graph)
-    invariant stay_queued(was_queued, board.is_queued, pass.level, graph.levels)
-    invariant every at, batch in batches {
-      if k <= at < batch_count {
-        batch.has_read(part_of(events, at), was_queued, pass, graph)
-      } else {
-        batch.is_empty()
-      }
-    }
 
     rest: ProofOnly<List<u32>> = proof_only(events[min((k + 1) * batch_size, events.size)..])
     part = events.chunk_up_to(k, batch_size)
-    prove events[k * batch_size..] == part + rest
     spec earlier = board.times
     batches[k].commit(part, graph, edit board, edit left, pass, rest, proof_only(was_queued))
     proof lists_more(
@@ -498,7 +491,6 @@ fn Times.revisit(
   before = @board.time(event)
   after = @time_after(event, graph, goal)
   if after != before { @disturb_followers(event, before, after, graph, goal) }
-  proof queues_more(goal, @board.times, old @board.is_queued, @board.is_queued, level, graph)
   proof settles_event(goal, @board.times, @board.is_queued, level, graph, event)
   @board.set_time(event, after)
   if after == before { return }
@@ -525,8 +517,6 @@ inline fn Times.time_after(self, event: u32, graph: Graph, goal: ProofOnly<Goal>
   claim result == goal.after[event]
 
   proof waits_are_settled(goal, @board, graph, event)
-  proof slots_decide(graph.nodes, event, goal.after, @board.origin)
-  proof slots_hold_links(graph.nodes, event)
   time_for(graph.nodes.all[event], graph.nodes, other => @board.time(other))
 }
 

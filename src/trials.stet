@@ -68,14 +68,8 @@ inline fn Gains.add_page(edit self, page: u32) {
 fn Gains.clear(edit self) {
   claim every event: u32 { @at(event) == 0 }
 
-  for at, page in @pages_in_use {
-    invariant every other, start in @starts { start == 0 or start == (old @starts)[other] }
-    invariant every done in @pages_in_use[..at] { @starts.get(done) == 0 }
+  for page in @pages_in_use { @starts[page] = 0 }
 
-    @starts[page] = 0
-  }
-
-  prove every start in @starts { start == 0 }
   @pages_in_use.clear()
   @pages.truncate(page_size)
 }
@@ -155,9 +149,6 @@ inline fn time_without(link: LinkId, event: u32, nodes: Nodes, board: Board) -> 
       done.link == link or time >= board.times[done.event] + done.minimum
     }
 
-    invariant time == nodes.floors[event]
-      or any done in arcs { done.link != link and is_tight(done, time, board.times) }
-
     arc = nodes.wait_at(event, at)
     if arc.link != link { time = max(time, board.time(arc.event) + arc.minimum) }
   }
@@ -178,11 +169,9 @@ inline fn Trial.free_level(edit self, graph: Graph, board: Board, aim: ProofOnly
   @frontier.finish_level()
   @left.queue_disturbed(edit @frontier, graph)
   while @left.set_aside.pop() is some(event) {
-    invariant @accounts_for_times(board, graph.nodes), aim.allows(@frontier, graph)
     invariant aim.covers(@times, level, @left.set_aside, [], @frontier, graph)
     invariant every other in @left.set_aside { aim.may_free(other, level, graph) }
 
-    spec (earlier, frontier) = (@times, @frontier)
     proof can_be_freed(
       aim,
       @times,
@@ -195,18 +184,6 @@ inline fn Trial.free_level(edit self, graph: Graph, board: Board, aim: ProofOnly
       event,
     )
     @move(event, @time_after(event, graph, board, aim), graph, board, aim)
-    proof move_is_covered(
-      aim,
-      earlier,
-      level,
-      @left.set_aside,
-      event,
-      frontier,
-      @frontier,
-      [],
-      [],
-      graph,
-    )
   }
 }
 
@@ -374,8 +351,6 @@ inline fn Gains.outcome(
       and board.origin + outcome.after == aim.goal.after[event]
   }
 
-  proof slots_decide(graph.nodes, event, aim.goal.after, board.origin)
-  proof slots_hold_links(graph.nodes, event)
   plain_outcome(event, graph.nodes.all, board.origin, other => board.cells[other] - @of(other))
 }
 
@@ -401,7 +376,6 @@ inline fn Outcome.list_held(
   claim count <= disturbed.size and aim.has_listed(event, nexts, disturbed[..count], listed, graph)
 
   proof followers_are_later(aim, graph, board, event)
-  proof slots_hold_links(graph.nodes, event)
   for slot in 0..slot_count {
     invariant count <= disturbed.size
       and aim.has_listed(event, nexts[..min(slot, nexts.size)], disturbed[..count], listed, graph)

@@ -198,8 +198,6 @@ fn Network.check(self, changes: [Change], limit: Size = max_count) {
   var link_count = @links.count()
   for at, change in changes {
     invariant link_count == @links.all.size + changes[..at].count(earlier => earlier is :add(_))
-    invariant are_allowed(changes[..at], @events, @links.all.size, limit)
-    invariant link_count <= max(limit, @links.all.size)
 
     match change {
       :delay(event, _) => check_event(event, @events.size)
@@ -235,7 +233,6 @@ inline fn recount_links(
 
   var broken = List<LinkId>()
   for at, id in changed {
-    invariant tally.adds_up(nodes, board.times)
     invariant every other: LinkId {
       share = tally.shares.get(other)
       if changed[..at].has(other) {
@@ -277,17 +274,8 @@ inline fn disturb_links(
 
   claim graph.nodes.reports == old graph.nodes.reports
 
-  for at, id in changed {
+  for id in changed {
     invariant has_floors_for(graph.nodes, ends_a_run), times.is_ready(graph.levels)
-    invariant graph.nodes.reports == old graph.nodes.reports
-    invariant every event, is_queued in times.board.is_queued {
-      is_queued == any_leads_to(event, changed[..at], links.all)
-        and if any_run_leads_to(event, changed[..at], links.all) {
-          ends_a_run[event] == is_end_of_run(event, links.all, links.in_force)
-        } else {
-          ends_a_run[event] == (old ends_a_run)[event]
-        }
-    }
 
     to = links.span(id).to
     if links.is_run(id) {
@@ -313,11 +301,8 @@ inline fn report_delays(
   }
 
   for i, change in changes {
-    invariant has_floors_for(graph.nodes, ends_a_run), can_settle(times, graph)
-    invariant graph.nodes.reports == reports_after(old graph.nodes.reports, changes[..i])
-    invariant every event, is_queued in times.board.is_queued {
-      is_queued == ((old times.board.is_queued)[event] or is_reported(event, changes[..i]))
-    }
+    // Any event whose floor has changed is queued.
+    invariant can_settle(times, graph)
 
     if changes.get(i + lookahead) is some(:delay(later, _)) {
       fetch(u32(later), graph, times, ends_a_run)

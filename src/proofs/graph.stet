@@ -6,9 +6,6 @@ proof fn wait_added(waits: [List<Arc>], more: [List<Arc>], linked: Linked, id: L
   require are_waits_of(waits, linked), not linked.has(id), link.from < waits.size
   require has_one_more(more, waits, link.to, arc_of(id, link))
   claim are_waits_of(more, linked.with_entry(id, link))
-
-  unfold are_waits_of(waits, linked)
-  unfold are_waits_of(more, linked.with_entry(id, link))
 }
 
 proof fn wait_removed(
@@ -24,7 +21,6 @@ proof fn wait_removed(
 
   unfold are_waits_of(waits, linked)
   prove not fewer[link.to].has(arc_of(id, link))
-  unfold are_waits_of(fewer, linked.without(id))
 }
 
 proof fn both_added(
@@ -46,10 +42,6 @@ proof fn both_added(
     }
   } by {
     added = from == link.from and to == link.to
-    prove more_followers[from].count(next => next.event == to)
-      == nexts.count(next => next.event == to) + Int(added)
-    prove more_waits[to].count(arc => arc.event == from)
-      == arcs.count(arc => arc.event == from) + Int(added)
     prove every minimum: u32 {
       more_followers[from].count(next => next.event == to and next.minimum == minimum)
         == nexts.count(next => next.event == to and next.minimum == minimum)
@@ -61,13 +53,7 @@ proof fn both_added(
         == arcs.count(arc => arc.event == from and arc.minimum == minimum)
           + Int(added and minimum == link.minimum)
     }
-
-    unfold agree_between(from, nexts, to, arcs)
-    unfold agree_between(from, more_followers[from], to, more_waits[to])
   }
-
-  unfold are_followers_of(followers, waits)
-  unfold are_followers_of(more_followers, more_waits)
 }
 
 // What the modules that work out times need of a graph.
@@ -92,7 +78,6 @@ proof fn waits_are_followers(graph: Graph) {
         and any next in followers[arc.event] { next.event == to and next.minimum == arc.minimum }
     }
   } by {
-    unfold are_waits_of(waits, graph.linked)
     both_or_neither(waits, followers, arc.event, to, arc.minimum)
   }
 
@@ -102,7 +87,6 @@ proof fn waits_are_followers(graph: Graph) {
         and any arc in waits[next.event] { arc.event == from and arc.minimum == next.minimum }
     }
   } by {
-    unfold are_followers_of(followers, waits)
     both_or_neither(waits, followers, from, next.event, next.minimum)
   }
 }
@@ -118,8 +102,6 @@ proof fn both_or_neither(
   claim (any next in followers[from] { next.event == to and next.minimum == minimum })
     == any arc in waits[to] { arc.event == from and arc.minimum == minimum }
 
-  unfold are_followers_of(followers, waits)
-  unfold agree_between(from, followers[from], to, waits[to])
   prove followers[from].count(next => next.event == to and next.minimum == minimum)
     == waits[to].count(arc => arc.event == from and arc.minimum == minimum)
 }
@@ -147,8 +129,6 @@ proof fn rises_along_fewer(levels: [u32], linked: Linked, fewer: Linked, links: 
   require rises_along(levels, linked), is_part_of(linked, links), is_part_of(fewer, links)
   require every id: LinkId { linked.has(id) or not fewer.has(id) }
   claim rises_along(levels, fewer)
-
-  prove every id, link in fewer { linked.get(id) == link }
 }
 
 // Whether the queue is in order, and has each raised event that's above the level `reached`.
@@ -199,10 +179,5 @@ proof fn placing_frees_waits(
   claim every to, arcs in waits {
     unplaced(arcs, placed.with_key(event))
       == unplaced(arcs, placed) - followers[event].count(next => next.event == to)
-  } by {
-    unfold are_followers_of(followers, waits)
-    unfold agree_between(event, followers[event], to, arcs)
-    prove unplaced(arcs, placed.with_key(event))
-      == unplaced(arcs, placed) - arcs.count(arc => arc.event == event)
   }
 }

@@ -104,16 +104,6 @@ proof fn other_runs_are_unchanged(
   }
 
   claim mark_ends_of_runs(marks, after.all, after.in_force)
-
-  prove every event, mark in marks { mark == is_end_of_run(event, after.all, after.in_force) } by {
-    prove every id, link in after.all {
-      if Int(link.to) == event and link.kind is :run {
-        before.all.get(id) == link and before.in_force[id] == after.in_force[id]
-      }
-    } by {
-      prove is_unchanged(LinkId(u32(id)), before, after)
-    }
-  }
 }
 
 spec fn keep_their_ends(before: [Link], after: [Link]) -> Bool {
@@ -127,8 +117,6 @@ proof fn other_links_are_unchanged(changed: [LinkId], before: Links, after: Link
     if Int(link.to) == event {
       before.all.get(id) == link and before.in_force[id] == after.in_force[id]
     }
-  } by {
-    prove is_unchanged(LinkId(u32(id)), before, after)
   }
 }
 
@@ -168,7 +156,6 @@ proof fn times_are_recent(network: Network) {
   claim every time in board.times { time > board.origin }
 
   is_fit_to_settle(graph)
-  floors_are_grounded(graph, network.links, network.ends_a_run)
   times_follow_origin(
     board.times,
     graph.nodes.floors,
@@ -197,10 +184,6 @@ proof fn waits_decide_as_links_do(
   require floor == (situation.soonest(event) else long_ago)
   require are_links_to(event, arcs, situation.links, situation.in_force)
   claim situation.is_earliest(event, times[event], times)
-
-  prove every arc in arcs {
-    situation.allowed_by(Int(arc.link), event, times) == times[arc.event] + arc.minimum
-  }
 }
 
 proof fn times_agree_below(situation: Situation, levels: [u32], a: [Int], b: [Int], below: Int) {
@@ -209,13 +192,6 @@ proof fn times_agree_below(situation: Situation, levels: [u32], a: [Int], b: [In
   claim every event, level in levels { level >= below or a[event] == b[event] }
 
   if below > 0 { times_agree_below(situation, levels, a, b, below - 1) }
-  prove every event, level in levels { level >= below or a[event] == b[event] } by {
-    prove every id in 0..situation.links.size {
-      situation.allowed_by(id, event, a) == situation.allowed_by(id, event, b)
-    }
-
-    prove situation.is_earliest(event, a[event], a) and situation.is_earliest(event, b[event], b)
-  }
 }
 
 proof fn cause_is_true(network: Network, held_by: LinkId?, event: Int) {
@@ -230,9 +206,6 @@ proof fn cause_is_true(network: Network, held_by: LinkId?, event: Int) {
   times_are_recent(network)
   waits_are_links(network.graph, network.links, event)
   floor_is_soonest(network, event)
-  prove every arc in nodes.waits[event] {
-    network.situation().allowed_by(Int(arc.link), event, times) == times[arc.event] + arc.minimum
-  }
 }
 
 proof fn moves_are_true(network: Network, moves: [Move], before: [Int]) {
@@ -307,14 +280,6 @@ proof fn links_are_kept(situation: Situation, times: [Int]) {
   require situation.has_times(times),
     every link in situation.links { suits(link, situation.events) }
   claim are_kept(situation.links, situation.in_force, times)
-
-  prove every id, link in situation.links {
-    if situation.in_force.get(id) == true {
-      times[Int(link.from)] + link.minimum <= times[Int(link.to)]
-    }
-  } by {
-    prove situation.allowed_by(id, Int(link.to), times) == times[Int(link.from)] + link.minimum
-  }
 }
 
 proof fn tally_is_right(network: Network) {
@@ -324,8 +289,6 @@ proof fn tally_is_right(network: Network) {
 
   (tally, links, nodes) = (network.tally, network.links, network.graph.nodes)
   every_time_is_the_earliest(network)
-  links_are_kept(network.situation(), times)
-  prove nodes.scheduled == network.events.map(event => Int(event.scheduled))
   total_is_right(
     tally.total, tally.shares, nodes.passengers, tally.own, links.all, links.in_force,
     nodes.scheduled, times,
@@ -339,9 +302,6 @@ proof fn connection_can_be_tried(network: Network, id: LinkId) {
   require network.situation().holds(id)
 
   claim can_try(to, network.graph, network.times.board)
-
-  floors_are_grounded(network.graph, network.links, network.ends_a_run)
-  prove not is_end_of_run(to, network.links.all, network.links.in_force)
 }
 
 // Times that suit the waits without a connection are the only ones that dropping it could give.

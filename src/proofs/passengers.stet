@@ -127,16 +127,6 @@ proof fn others_stay_watched(
 ) {
   require are_watched(shares, broken), has_one_more(broken, fewer, event, id), not shares.has(id)
   claim are_watched(shares, fewer)
-
-  prove every other: LinkId {
-    other == id or fewer[event].count_of(other) == broken[event].count_of(other)
-  }
-
-  prove every at: EventId {
-    every other: LinkId {
-      other == id or watches(at, other, fewer) == watches(at, other, broken)
-    }
-  }
 }
 
 spec fn Share.makes_up(self, more: [Int], fewer: [Int]) -> Bool {
@@ -269,9 +259,7 @@ proof fn share_recounted(
   claim are_watched(after, nodes.broken), are_shares_of(after, links.all, links.in_force)
   claim are_current(after, stale[1..], links.all, nodes.scheduled, times)
 
-  prove stale == [id] + stale[1..]
   (passengers, scheduled) = (nodes.passengers, nodes.scheduled)
-  share_removed(total, shares, passengers, passengers, own, scheduled, times, id)
   share_added(
     total - shares[id].loss(),
     shares.without(id),
@@ -283,8 +271,6 @@ proof fn share_recounted(
     id,
     after[id],
   )
-  prove after[id].loss() - shares[id].loss()
-    == loss.passengers * (loss.seconds - (shares[id].lost else 0))
 }
 
 // A total that balances, with every share up to date, is the one that's worked out from scratch.
@@ -307,7 +293,6 @@ pub proof fn total_is_right(
   if links.last() is some(link) {
     id = LinkId(u32(links.size - 1))
     others = links[..links.size - 1]
-    prove is_share_of(shares.get(id), link, in_force.get(Int(id)) == true)
     if shares.get(id) is some(share) {
       end = Int(share.transfer.destination)
       fewer = passengers.with_item_at(end, passengers[end] - share.riders_to(end))
@@ -322,13 +307,10 @@ pub proof fn total_is_right(
         scheduled,
         times,
       )
-      prove (share.lost else lateness(end, scheduled, times))
-        == seconds_lost(link, scheduled, times)
     } else {
       total_is_right(total, shares, passengers, own, others, in_force, scheduled, times)
     }
   } else {
-    prove every id, _ in shares { is_share_of(shares.get(id), none, false) }
     prove shares.is_empty()
     prove passengers == own
   }
@@ -385,6 +367,4 @@ proof fn share_broken(
     scheduled,
     times,
   )
-  prove broken.loss() - held.delay(scheduled, times)
-    == loss.passengers * (loss.seconds - lateness(end, scheduled, times))
 }

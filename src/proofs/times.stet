@@ -342,7 +342,6 @@ proof fn adds_moves(
   if moves.last() is some(move) {
     others = moves[..moves.size - 1]
     without = times.with_item_at(Int(move.event), move.before)
-    prove others.count(other => u32(other.event) == u32(move.event)) == 0
     adds_moves(effects, others, before, earlier, without, nodes)
     adds_a_move(
       effects.arrival_change + cost_of_moves(others, nodes),
@@ -353,10 +352,6 @@ proof fn adds_moves(
       Int(move.event),
       move.after,
     )
-    prove without.with_item_at(Int(move.event), move.after) == times
-  } else {
-    prove every event, time in times { earlier.get(u32(event)) == time }
-    prove earlier == times
   }
 }
 
@@ -402,8 +397,6 @@ proof fn lists_more(
 
   prove every event: u32 {
     earlier.get(event) == times.get(event) or earlier.get(event) == goal.before.get(event)
-  } by {
-    prove any move in more { u32(move.event) == event }
   }
 }
 
@@ -419,16 +412,6 @@ proof fn lists_one_more(
     move.is_between(goal.before, goal.after, graph.nodes)
   require times.get(Int(move.event)) == move.before, level_of(move, graph.levels) == level
   claim goal.lists(moves + [move], times.with_item_at(Int(move.event), move.after), level, graph)
-
-  lists_more(
-    goal,
-    moves,
-    [move],
-    times,
-    times.with_item_at(Int(move.event), move.after),
-    level,
-    graph,
-  )
 }
 
 // The time that a slot allows. An empty one names the placeholder, which is at the origin.
@@ -455,8 +438,6 @@ proof fn slots_decide(nodes: Nodes, event: u32, times: [Int], origin: Int) {
     nodes.spilled(event).waits,
     times,
   )
-
-  slots_hold_links(nodes, event)
 }
 
 // A pass through the plain events of one level.

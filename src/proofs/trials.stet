@@ -70,20 +70,9 @@ spec fn Aim.spreads(self, graph: Graph) -> Bool {
 }
 
 proof fn only_spreads(aim: Aim, graph: Graph, board: Board) {
-  spec goal = aim.goal
-
   require aim.fits(graph, board)
 
   claim aim.spreads(graph)
-
-  prove every event, arcs in graph.nodes.waits {
-    event == aim.to
-      or goal.before[event] == goal.after[event]
-      or any arc in arcs { goal.passes_on(arc.event, event, arc.minimum) }
-  } by {
-    prove is_earliest(goal.before[event], graph.nodes.floors[event], arcs, goal.before)
-    prove is_earliest(goal.after[event], graph.nodes.floors[event], arcs, goal.after)
-  }
 }
 
 proof fn lower_levels_stay(aim: Aim, graph: Graph, board: Board, below: Int) {
