@@ -35,15 +35,19 @@ pub type Network {
   times: Times,
   tally: Tally,
 }
+  // rules.stet draws the users' rules from these claims. First, the timetable is a valid one.
   claim @events.size <= max_count, @links.all.size <= max_count
   claim every link in @links.all { suits(link, @events) }
+  // The graph has the links in force, in levels, and each event's real floor.
   claim @graph.nodes.all.size == @events.size, @graph.matches(@links)
   claim every id, event in @events { @graph.nodes.scheduled[id] == event.scheduled }
   claim mark_ends_of_runs(@ends_a_run, @links.all, @links.in_force),
     has_floors_for(@graph.nodes, @ends_a_run)
+  // Every time is the earliest that those allow.
   claim @times.is_at_rest(), @times.board.origin < @graph.nodes.first_scheduled
   claim are_earliest(@times.board.times, @graph.nodes.floors, @graph.nodes.waits)
   claim @times.board.times.size == @events.size
+  // The passengers have been counted at those times.
   claim @tally.own == @events.map(own_passengers), @tally.adds_up(@graph.nodes, @times.board.times)
   claim are_shares_of(@tally.shares, @links.all, @links.in_force)
   claim are_current(@tally.shares, [], @links.all, @graph.nodes.scheduled, @times.board.times)

@@ -172,88 +172,6 @@ inline fn Outcome.queue_followers(
   proof queues_more(pass.goal, board.times, old board.is_queued, board.is_queued, pass.level, graph)
 }
 
-// The same for a thread, which leaves the cells for its caller to change. So what it finds to be
-// disturbed isn't marked, and may have repeats.
-fn revisit_read_only(
-  events: [u32],
-  graph: Graph,
-  board: Board,
-  edit batch: Batch,
-  pass: ProofOnly<Pass>,
-) {
-  proved require every event in events { pass.can_revisit(event, board, graph) }
-  claim if (old batch).is_empty() { batch.has_read(events, board.is_queued, pass, graph) }
-
-  nodes = graph.nodes.all[..]
-  batch.left.disturbed.grow_to(slot_count * events.size, 0)
-  edit disturbed = batch.left.disturbed[..]
-  var count: Size = 0, change = 0
-  fetch_first(events, nodes, board.cells, [])
-  for i, event in events {
-    invariant count <= disturbed.size
-    invariant if (old batch).is_empty() {
-      pass.sorts_out(events[..i], batch.settled.moves, batch.left.set_aside)
-        and cost_just(change, batch.settled.moves, graph.nodes)
-        and (every move in batch.settled.moves {
-          move.is_between(pass.goal.before, pass.goal.after, graph.nodes)
-        })
-        and pass.finds_disturbed(batch.settled.moves, disturbed[..count], board.is_queued, graph)
-    }
-
-    fetch_ahead(i, events, nodes, board.cells, [])
-    outcome = outcome_on(board, event, graph, pass) else {
-      batch.left.set_aside.push(event)
-      continue
-    }
-
-    if outcome.after == outcome.before { continue }
-    batch.settled.moves.push(outcome.move(event, board.origin))
-    change += outcome.passenger_change(event, graph.nodes, board.origin)
-    outcome.list_followers(event, graph, board, edit disturbed, edit count, pass)
-  }
-
-  batch.left.disturbed_count = count
-  batch.settled.effects.arrival_change += change
-}
-
-inline fn Outcome.list_followers(
-  self,
-  event: u32,
-  graph: Graph,
-  board: Board,
-  edit disturbed: [u32],
-  edit count: Size,
-  pass: ProofOnly<Pass>,
-) {
-  spec nexts = graph.nodes.followers[event]
-  spec listed = (old disturbed)[..old count]
-
-  proved require pass.can_revisit(event, board, graph),
-    @is_right(event, board.origin, pass.goal, graph),
-    @before != @after
-  proved require count <= disturbed.size
-  claim count <= disturbed.size
-    and pass.has_found(event, disturbed[..count], board.is_queued, graph)
-  claim pass.lists_more(disturbed[..count], listed, graph)
-
-  proof followers_are_unmoved(pass.goal, board, graph, event)
-  for slot in 0..slot_count {
-    invariant every done in nexts[..min(slot, nexts.size)] {
-      if pass.goal.passes_on(event, done.event, done.minimum) {
-        disturbed[..count].has(done.event) or board.is_queued[done.event]
-      }
-    }
-
-    next = graph.nodes.all[event].follower(slot)
-    list_if(
-      @reach() + next.minimum > board.cells[next.event],
-      next.event,
-      edit disturbed,
-      edit count,
-    )
-  }
-}
-
 inline fn outcome_on(board: Board, event: u32, graph: Graph, pass: ProofOnly<Pass>) -> Outcome? {
   proved require pass.can_revisit(event, board, graph)
   claim if result is some(outcome) { outcome.is_right(event, board.origin, pass.goal, graph) }

@@ -3,8 +3,8 @@
 // Threads only read the times of lower levels, and write to their own part of a buffer. How a level
 // is split depends on its size alone, so the number of threads can't affect a result.
 
-part revisits, trials
-part proofs/times, proofs/trials
+part batches, revisits, trials
+part proofs/batches, proofs/times, proofs/trials
 
 import ./board { Board, Origin, distant, queued }
 import ./frontier { Frontier }
@@ -101,6 +101,7 @@ pub data Settled {
   moves: List<Move> = [],
   effects: Effects = Effects {},
   revisited: Size = 0,
+  // The events that `revisited` counts.
   visited: ProofOnly<List<u32>> = proof_only([]),
 }
 
@@ -115,13 +116,6 @@ pub spec fn may_revisit(
   touched.get(event) == true
     or (waits.get(event) is some(arcs)
       and any arc in arcs { before.get(arc.event) != after.get(arc.event) })
-}
-
-// What one thread found in its part of a level.
-type Batch { settled: Settled = Settled {}, left: Leftovers = Leftovers {} }
-
-spec fn Batch.is_empty(self) -> Bool {
-  @settled.moves.is_empty() and @settled.effects.arrival_change == 0 and @left.set_aside.is_empty()
 }
 
 // Every event starts at the origin, and those on the lowest level then push all the rest into
@@ -276,191 +270,6 @@ inline fn Times.settle_level(
     graph,
   )
   true
-}
-
-// Has the effect of `revisit_in_place`.
-fn revisit_on_threads(
-  events: [u32],
-  graph: Graph,
-  edit board: Board,
-  edit batches: List<Batch>,
-  edit settled: Settled,
-  edit left: Leftovers,
-  pass: ProofOnly<Pass>,
-) {
-  proved require pass.is_at(events, left.set_aside, [], board, graph)
-  proved require pass.goal.accounts_for(settled, board.times, pass.level, graph)
-  proved require every batch in batches { batch.is_empty() }
-  claim pass.is_at([], left.set_aside, left.listed(), board, graph)
-  claim pass.goal.accounts_for(settled, board.times, pass.level, graph)
-  claim every batch in batches { batch.is_empty() }
-
-  batch_count = events.size.ceil_div(batch_size)
-  batches.grow_to(batch_count, Batch {})
-  prove every event in events {
-    is_queued_on(pass.level, event, board.is_queued, graph.levels)
-  }
-
-  spec was_queued = board.is_queued
-  batches[..batch_count].parallel_each((k, edit batch) => {
-    invariant every done in 0..k {
-      batches[done].has_read(part_of(events, done), was_queued, pass, graph)
-    }
-
-    revisit_read_only(events.chunk_up_to(k, batch_size), graph, board, edit batch, pass)
-  })
-
-  left.disturbed.grow_to(slot_count * events.size, 0)
-  left.disturbed_count = 0
-  for k in 0..batch_count {
-    // The board is as if one thread had been through the batches so far.
-    invariant pass.is_at(
-      events[min(k * batch_size, events.size)..],
-      left.set_aside,
-      left.listed(),
-      board,
-      graph,
-    )
-    invariant pass.goal.accounts_for(settled, board.times, pass.level, graph)
-
-    rest: ProofOnly<List<u32>> = proof_only(events[min((k + 1) * batch_size, events.size)..])
-    part = events.chunk_up_to(k, batch_size)
-    spec earlier = board.times
-    batches[k].commit(part, graph, edit board, edit left, pass, rest, proof_only(was_queued))
-    proof lists_more(
-      pass.goal,
-      settled.moves,
-      batches[k].settled.moves,
-      earlier,
-      board.times,
-      pass.level,
-      graph,
-    )
-    proof adds_moves(
-      settled.effects,
-      batches[k].settled.moves,
-      pass.goal.before,
-      earlier,
-      board.times,
-      graph.nodes,
-    )
-    settled.moves.extend(batches[k].settled.moves)
-    settled.effects.arrival_change += batches[k].settled.effects.arrival_change
-    batches[k].clear()
-  }
-}
-
-// Changes the board as a thread found that it should, from `events`.
-fn Batch.commit(
-  self,
-  events: [u32],
-  graph: Graph,
-  edit board: Board,
-  edit left: Leftovers,
-  pass: ProofOnly<Pass>,
-  rest: ProofOnly<List<u32>>,
-  was_queued: ProofOnly<List<Bool>>,
-) {
-  proved require pass.is_at(events + rest, left.set_aside, left.listed(), board, graph)
-  proved require @has_read(events, was_queued, pass, graph)
-  proved require stay_queued(was_queued, board.is_queued, pass.level, graph.levels)
-  claim pass.is_at(rest, left.set_aside, left.listed(), board, graph)
-  claim pass.goal.is_step(@settled.moves, old board.times, board.times, pass.level, graph)
-  claim stay_queued(was_queued, board.is_queued, pass.level, graph.levels)
-
-  for at, event in @left.disturbed[..@left.disturbed_count] {
-    invariant pass.goal.has_more_queued(board.is_queued, old board.is_queued, pass.level, graph)
-    invariant are_newly_queued(
-      left.listed(),
-      pass.level,
-      pass.was_queued,
-      board.is_queued,
-      graph.levels,
-    )
-    invariant every done in @left.disturbed[..at] { board.is_queued.get(done) == true }
-
-    graph.levels.prefetch(event)
-    list_if(board.mark_queued(event), event, edit left.disturbed, edit left.disturbed_count)
-  }
-
-  spec warned = board.is_queued
-  proof queues_more(pass.goal, board.times, old board.is_queued, warned, pass.level, graph)
-  prove every event in events { is_queued_on(pass.level, event, warned, graph.levels) }
-  store_moves(events, @settled.moves, @left.set_aside, edit board)
-  proof settles_batch(
-    self,
-    events,
-    was_queued,
-    pass,
-    graph,
-    old board.times,
-    warned,
-    board.times,
-    board.is_queued,
-  )
-  left.set_aside.extend(@left.set_aside)
-}
-
-// Only the events that were set aside stay queued.
-fn store_moves(events: [u32], moves: [Move], set_aside: [u32], edit board: Board) {
-  proved require every move in moves { events.has(u32(move.event)) }
-  claim are_stored(
-    events,
-    moves,
-    set_aside,
-    old board.times,
-    old board.is_queued,
-    board.times,
-    board.is_queued,
-  )
-
-  for at, event in events {
-    invariant are_stored(
-      events[..at],
-      [],
-      [],
-      old board.times,
-      old board.is_queued,
-      board.times,
-      board.is_queued,
-    )
-
-    board.clear_queued(event)
-  }
-
-  for at, move in moves {
-    invariant are_stored(
-      events,
-      moves[..at],
-      [],
-      old board.times,
-      old board.is_queued,
-      board.times,
-      board.is_queued,
-    )
-
-    board.set_time(u32(move.event), move.after)
-  }
-
-  for at, event in set_aside {
-    invariant are_stored(
-      events,
-      moves,
-      set_aside[..at],
-      old board.times,
-      old board.is_queued,
-      board.times,
-      board.is_queued,
-    )
-
-    _ = board.mark_queued(event)
-  }
-}
-
-fn Batch.clear(edit self) {
-  @settled.moves.clear()
-  @settled.effects.arrival_change = 0
-  @left.set_aside.clear()
 }
 
 // Revisits any event, by the general rule.

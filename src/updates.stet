@@ -70,30 +70,29 @@ spec fn reports_after(reports: [Int], changes: [Change]) -> [Int] {
 pub fn Network.apply(edit self, changes: [Change]) -> Update fails Invalid | Deadlock {
   spec links = links_after(old @links.all, changes)
   spec in_force = in_force_after(old @links.in_force, changes)
+  spec before = (old self).all_times()
 
-  claim if succeeds { @links.all == links and @links.in_force == in_force }
-  claim if succeeds {
-    @graph.nodes.reports == reports_after(old @graph.nodes.reports, changes)
-  }
-
-  claim if succeeds {
-    @situation().has_moves(result.moves, (old self).all_times(), @all_times())
-  }
-
-  claim if succeeds {
-    result.added.map(id => Int(id)) == range_list(old @links.all.size, @links.all.size)
-  }
-
-  claim if succeeds {
-    result.revisited <= @situation()
-      .frontier_size(changes, old @links.all.size, (old self).all_times(), @all_times())
-  }
-
-  claim if succeeds {
-    result.passenger_delay == @situation().passenger_delay(@all_times())
-  }
-
+  // It makes just these changes. The type's claims then say what the times are.
   claim identical(@events, old @events)
+  claim if succeeds {
+    @links.all == links
+      and @links.in_force == in_force
+      and @graph.nodes.reports == reports_after(old @graph.nodes.reports, changes)
+  }
+
+  // What it reports is true.
+  claim if succeeds {
+    @situation().has_moves(result.moves, before, @all_times())
+      and result.passenger_delay == @situation().passenger_delay(@all_times())
+      and result.added.map(id => Int(id)) == range_list(old @links.all.size, @links.all.size)
+  }
+
+  claim if succeeds {
+    result.revisited
+      <= @situation().frontier_size(changes, old @links.all.size, before, @all_times())
+  }
+
+  // It refuses only what's invalid, or would really deadlock.
   claim (fails Invalid) != are_allowed(changes, @events, old @links.all.size, 1 << 29)
   claim if fails Deadlock(deadlock) { deadlock.is_real(@events, links, in_force) }
 
