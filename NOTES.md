@@ -32,6 +32,7 @@
   Dropping an arrival's run makes it one of those.
 - A cycle is a deadlock even if all of its minimum times are 0.
 - Dropping a link that's already dropped, or restoring one that's in force, does nothing.
+- A dropped link keeps its id, and so still counts toward the limit of 2^29 links.
 - Links get their ids in order, so a change may name one that the same update added before it. The
   ids in a rejected update are used again.
 - If several causes tie for an event's time, the one that's named is its own reported delay, or else
