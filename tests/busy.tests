@@ -1,7 +1,10 @@
 // An event may have any number of links. A call that went through them all once for each of them
 // would run out of the steps that a test is allowed, so these tests mustn't set a time limit.
 
-import knockon { Change, EventId, Link, LinkKind, Network, Timetable, Transfer }
+import knockon {
+  Change, Deadlock, EventId, EventKind, Link, LinkId, LinkKind, Network, Timetable, Transfer,
+}
+import ./model { Model }
 
 const many = 300_000
 
@@ -62,4 +65,81 @@ test "putting one busy departure behind each train of a long line is quick" {
   var network = Network.new(timetable)
   order = line.map(from => Change.add(Link { from, to: busy, minimum: 60, kind: :clearing }))
   expect network.apply(order).moves.size == many + 1
+}
+
+// A connection holds the first train, and `many` events wait for that. The busy event waits for all
+// of those, and as many again wait for it.
+type Hourglass { timetable: Timetable, feeder: EventId, connection: LinkId, busy: EventId }
+
+fn Hourglass.new(busy_kind: EventKind, is_in_line: Bool) -> Hourglass {
+  var timetable = Timetable {}
+  feeder = timetable.add_arrival("feeder", "Aston", 0, passengers: 0)
+  first = timetable.add_departure("first", "Aston", 0)
+  connection = timetable.add_link(connection_to(feeder), feeder, first, 0)
+  busy = add_event(edit timetable, busy_kind)
+  (ahead_kind, link_kind) = match busy_kind {
+    :departure => (EventKind.arrival(1), connection_to(feeder))
+    :arrival(_) => (EventKind.departure, LinkKind.run)
+  }
+
+  var last = first
+  for at in 0..many {
+    ahead = add_event(edit timetable, ahead_kind)
+    timetable.add_link(:clearing, if is_in_line { last } else { first }, ahead, 0)
+
+    // A search for a run, or for a link that holds the event, has to pass half of the links.
+    if at < many / 2 {
+      timetable.add_link(:clearing, ahead, busy, 0)
+    } else {
+      timetable.add_link(link_kind, ahead, busy, 60)
+    }
+
+    last = ahead
+  }
+
+  for _ in 0..many {
+    behind = add_event(edit timetable, :arrival(1))
+    timetable.add_link(:clearing, last, behind, 0)
+    timetable.add_link(:clearing, busy, behind, 0)
+  }
+
+  Hourglass { timetable, feeder, connection, busy }
+}
+
+fn add_event(edit timetable: Timetable, kind: EventKind) -> EventId {
+  match kind {
+    :departure => timetable.add_departure("train", "Brook", 0)
+    :arrival(passengers) => timetable.add_arrival("train", "Brook", 0, passengers)
+  }
+}
+
+// Loads the other links, and adds those that lead to the busy event in one update.
+fn Hourglass.linked_later(self) -> Network {
+  links = @timetable.links.filter(link => link.to != @busy)
+  var network = Network.new(Timetable { events: @timetable.events, links })
+  _ = network.apply(@timetable.links.filter(link => link.to == @busy).map(link => Change.add(link)))
+  network
+}
+
+test "every call is quick, however a busy event is linked and held" {
+  hourglass = Hourglass.new(each(EventKind.departure, EventKind.arrival(1)), each(false, true))
+  Hourglass { timetable, feeder, connection, busy } = hourglass
+  var network = if each(false, true) { hourglass.linked_later() } else { Network.new(timetable) }
+  var model = Model.new(timetable)
+
+  // Breaking the connection frees the busy event, until its own report holds it just as long.
+  for (report, freed) in [(0, 2 * many + 2), (660, many + 1)] {
+    changes: List<Change> = [:delay(feeder, 600), :delay(busy, u32(report))]
+    model.apply(changes)
+    expect network.apply(changes).passenger_delay == model.passenger_delay()
+    expect network.explain(busy).sum(step => step.added) == 660
+
+    score = network.score_break(connection)
+    expect score.events_freed == freed and network.rank_breaks() == [score]
+    expect network.apply([:drop(connection)]).passenger_delay == score.if_broken
+    expect network.apply([:restore(connection)]).passenger_delay == score.if_held
+  }
+
+  back = Link { from: busy, to: feeder, minimum: 0, kind: :clearing }
+  expect network.apply([:add(back)]) fails Deadlock { .. }
 }
