@@ -168,6 +168,10 @@ inline fn Trial.free_level(edit self, graph: Graph, board: Board, aim: ProofOnly
   @free_plain(graph, board, aim)
   @frontier.finish_level()
   @left.queue_disturbed(edit @frontier, graph)
+
+  // An event is queued once for each link that held it, and these may have any number of links.
+  @left.set_aside.sort()
+  @left.set_aside.dedup()
   while @left.set_aside.pop() is some(event) {
     invariant aim.covers(@times, level, @left.set_aside, [], @frontier, graph)
     invariant every other in @left.set_aside { aim.may_free(other, level, graph) }
@@ -202,7 +206,7 @@ inline fn Trial.time_after(
   time_for(graph.nodes.all[event], graph.nodes, other => @time(other, board))
 }
 
-// An event that two links hold is queued twice, and moves only the first time.
+// Gives an event its new time, and queues the followers that it was holding.
 fn Trial.move(edit self, event: u32, after: Int, graph: Graph, board: Board, aim: ProofOnly<Aim>) {
   spec nexts = graph.nodes.followers[event]
 
@@ -240,7 +244,8 @@ fn Trial.move(edit self, event: u32, after: Int, graph: Graph, board: Board, aim
   }
 }
 
-// Does the same for the current level's plain events.
+// Does the same for the current level's plain events. One that two links held is queued twice, and
+// moves only the first time.
 fn Trial.free_plain(edit self, graph: Graph, board: Board, aim: ProofOnly<Aim>) {
   spec level = Int(old @frontier.level)
 
