@@ -66,7 +66,9 @@ pub fn Network.rank_breaks(self) -> List<Score> {
     }
   }
 
-  var holding = List<LinkId>()
+  // If several connections hold an event, breaking one frees nothing. Scoring the first shows that,
+  // and scoring each would go through the event's links again and again.
+  var holding = List<LinkId>(), first_holders = Map<u32, LinkId>()
   for at, connection in @links.connections {
     invariant every done in @links.connections[..at] {
       if @situation().holds(done.id) {
@@ -75,11 +77,19 @@ pub fn Network.rank_breaks(self) -> List<Score> {
     }
 
     invariant every id in holding { @situation().holds(id) }
+    invariant every event, id in first_holders { @situation().is_held_by(id, event, @all_times()) }
 
     id = connection.id
     if not @is_in_force(id) { continue }
-    if @keeps_waiting(@links.span(id)) { holding.push(id) }
-    proof if not @keeps_waiting(@links.span(id)) { slack_changes_nothing(self, id) }
+    link = @links.span(id)
+    if not @keeps_waiting(link) {
+      proof slack_changes_nothing(self, id)
+      continue
+    }
+
+    first = first_holders.get_or_insert(link.to, id)
+    if first == id { holding.push(id) }
+    proof if first != id { tie_changes_nothing(self, id, first) }
   }
 
   // A connection frees part of what one before it in the chain does, which may still be cached.

@@ -355,6 +355,26 @@ proof fn slack_changes_nothing(network: Network, id: LinkId) {
   trial_has_the_times(network, id, times)
 }
 
+spec fn Situation.is_held_by(self, id: LinkId, event: Int, times: [Int]) -> Bool {
+  times.get(event) is some(time) and @allowed_by(Int(id), event, times) == time
+}
+
+proof fn tie_changes_nothing(network: Network, id: LinkId, other: LinkId) {
+  spec to = Int(network.links.all[Int(id)].to)
+  spec times = network.all_times()
+
+  require network.situation().holds(id)
+    and other != id
+    and network.situation().is_held_by(other, to, times)
+
+  claim every after: List<Int> {
+    if network.situation().without(id).has_times(after) { after == times }
+  }
+
+  waits_are_links(network.graph, network.links, to)
+  trial_has_the_times(network, id, times)
+}
+
 proof fn cycle_climbs(situation: Situation, levels: [u32], deadlock: Deadlock, at: Int) {
   require situation.is_ordered_by(levels), 0 <= at < deadlock.cycle.size
   require deadlock.is_real(situation.events, situation.links, situation.in_force)
