@@ -273,11 +273,17 @@ inline fn disturb_links(
 
   claim graph.nodes.reports == old graph.nodes.reports
 
+  // Many runs may lead to one event, whose links only have to be searched once.
+  var noted = Set<u32>()
   for id in changed {
     invariant has_floors_for(graph.nodes, ends_a_run), times.is_ready(graph.levels)
+    invariant every event in noted {
+      ends_a_run.get(event) == is_end_of_run(event, links.all, links.in_force)
+    }
 
     to = links.span(id).to
-    if links.is_run(id) {
+    if links.is_run(id) and not noted.has(to) {
+      noted.add(to)
       proof if to < ends_a_run.size { waits_are_links(graph, links, to) }
       note_runs_to(to, links, edit ends_a_run, edit graph.nodes)
     }
