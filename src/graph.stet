@@ -18,8 +18,8 @@ const lookahead = 16
 pub type Graph {
   pub nodes: Nodes,
   pub readonly levels: List<u32>,
-  // How many times an event has been raised since all the levels were last assigned.
-  raise_count: Size = 0,
+  // How many events and links raising has looked at since all the levels were last assigned.
+  raise_cost: Size = 0,
   // The links that have been put in the nodes.
   pub readonly linked: ProofOnly<Linked> = proof_only(SpecMap()),
 }
@@ -203,6 +203,7 @@ pub fn Graph.connect(edit self, ids: [LinkId], links: Links) fails Cycle {
       and every id in cycle.links { (old @linked).has(id) or ids.has(id) }
   }
 
+  assign_cost = @levels.size + links.count()
   var added = 0
   {
     for at, id in ids {
@@ -212,18 +213,18 @@ pub fn Graph.connect(edit self, ids: [LinkId], links: Links) fails Cycle {
       }
 
       invariant @levels.size == @nodes.waits.size, rises_along(@levels, old @linked)
-      invariant @raise_count > @levels.size or rises_along(@levels, @linked)
+      invariant @raise_cost > assign_cost or rises_along(@levels, @linked)
 
       link = links.span(id)
       @link(id, link)
       added += 1
-      if @raise_count <= @levels.size {
+      if @raise_cost <= assign_cost {
         @raise_above(link.from, link.to)
         proof rises_along_fewer(@levels, @linked, old @linked, links.all)
       }
     }
 
-    if @raise_count > @levels.size { @assign_levels() }
+    if @raise_cost > assign_cost { @assign_levels() }
   } catch cycle {
     prove cycle.is_among(@linked)
     prove cycle.is_closed_in(links.all)
@@ -261,6 +262,7 @@ fn Graph.raise_above(edit self, from: u32, to: u32) fails Cycle {
   if @levels[to] > @levels[from] { return }
   proof links_are_followers(self)
   raised = raised_levels(@nodes, @levels, from, to) else fail @shortest_cycle_through(from)
+  @raise_cost += 1
   for event, level in raised {
     invariant every other: u32 {
       if other < @levels.size {
@@ -274,9 +276,8 @@ fn Graph.raise_above(edit self, from: u32, to: u32) fails Cycle {
     }
 
     @levels[event] = level
+    @raise_cost += 1 + @nodes.follower_count(event)
   }
-
-  @raise_count += raised.size
 }
 
 spec fn level_after(raised: Map<u32, u32>, levels: [u32], event: u32) -> Int {
@@ -424,7 +425,7 @@ fn Graph.assign_levels(edit self) fails Cycle {
   }
 
   @levels = levels
-  @raise_count = 0
+  @raise_cost = 0
 }
 
 // Takes a wait off each of an event's followers, and lists those that then have none left.
