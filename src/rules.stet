@@ -211,6 +211,7 @@ pub proof fn breaking_does_what_was_scored(held: Network, broken: Network, conne
   claim if held.score_break(connection) returns score {
     score.if_held == held.passenger_delay()
       and score.if_broken == broken.passenger_delay()
+      and score.saving() == held.passenger_delay() - broken.passenger_delay()
       and score.events_freed == moved_count(held.all_times(), broken.all_times())
   }
 

@@ -84,6 +84,9 @@ pub fn Timetable.add_departure(
   station: Str,
   scheduled: ScheduledTime,
 ) -> EventId {
+  claim @events == old @events + [Event { train, station, kind: :departure, scheduled }]
+  claim Int(result) == old @events.size, @links == old @links
+
   @events.push(Event { train, station, kind: :departure, scheduled })
   EventId(u32(@events.size - 1))
 }
@@ -96,6 +99,9 @@ pub fn Timetable.add_arrival(
   scheduled: ScheduledTime,
   passengers: u32,
 ) -> EventId {
+  claim @events == old @events + [Event { train, station, kind: :arrival(passengers), scheduled }]
+  claim Int(result) == old @events.size, @links == old @links
+
   @events.push(Event { train, station, kind: :arrival(passengers), scheduled })
   EventId(u32(@events.size - 1))
 }
@@ -107,6 +113,9 @@ pub fn Timetable.add_link(
   to: EventId,
   minimum: Seconds,
 ) -> ignorable LinkId {
+  claim @links == old @links + [Link { from, to, minimum, kind }]
+  claim Int(result) == old @links.size, @events == old @events
+
   @links.push(Link { from, to, minimum, kind })
   LinkId(u32(@links.size - 1))
 }
