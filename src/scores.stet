@@ -59,7 +59,13 @@ pub fn Network.rank_breaks(self) -> List<Score> {
     score.is_exact(@situation(), @all_times()) and score.events_freed > 0
   }
 
-  claim every at in 1..result.size { result[at - 1].if_broken <= result[at].if_broken }
+  claim result.all_distinct(score => score.connection)
+  claim every at in 1..result.size {
+    (better, worse) = (result[at - 1], result[at])
+    better.if_broken < worse.if_broken
+      or (better.if_broken == worse.if_broken and better.connection <= worse.connection)
+  }
+
   claim every id: LinkId {
     if @situation().holds(id) {
       result.any(score => score.connection == id) or @situation().frees_nothing(id, @all_times())
@@ -77,6 +83,8 @@ pub fn Network.rank_breaks(self) -> List<Score> {
     }
 
     invariant every id in holding { @situation().holds(id) }
+    invariant holding.all_distinct(id => id)
+    invariant every id in holding { @links.connections[..at].any(done => done.id == id) }
     invariant every event, id in first_holders { @situation().is_held_by(id, event, @all_times()) }
 
     id = connection.id
@@ -105,6 +113,8 @@ pub fn Network.rank_breaks(self) -> List<Score> {
   })
 
   var scores = batches.flatten()
+  proof batches_join_up(batches, holding, batches.size)
+  prove scores.all_distinct(score => score.connection)
   prove every at, id in holding { scores.any(score => score.connection == id) } by {
     prove batches[at / scores_per_batch].get(at % scores_per_batch)?.connection == id
   }

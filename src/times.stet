@@ -185,6 +185,7 @@ pub fn Times.settle(edit self, graph: Graph) -> Settled {
     @board.times,
     nodes,
   )
+  claim result.moves.size <= result.revisited
   claim result.revisited <= range_list(0, nodes.all.size).count(event => {
     may_revisit(event, old @board.is_queued, old @board.times, @board.times, nodes.waits)
   })
@@ -202,6 +203,7 @@ pub fn Times.settle(edit self, graph: Graph) -> Settled {
 
   proof counts_visits(goal, settled.visited, graph, nodes.all.size)
   prove every event in settled.visited { event < nodes.all.size }
+  proof counts_moves(settled.moves, settled.visited, 1 << 32)
   settled
 }
 

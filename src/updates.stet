@@ -88,7 +88,8 @@ pub fn Network.apply(edit self, changes: [Change]) -> Update fails Invalid | Dea
   }
 
   claim if succeeds {
-    result.revisited
+    result.moves.size
+      <= result.revisited
       <= @situation().frontier_size(changes, old @links.all.size, before, @all_times())
   }
 

@@ -375,6 +375,22 @@ proof fn tie_changes_nothing(network: Network, id: LinkId, other: LinkId) {
   trial_has_the_times(network, id, times)
 }
 
+proof fn batches_join_up(batches: [List<Score>], ids: [LinkId], count: Int) {
+  require 0 <= count <= batches.size
+  require every k, batch in batches {
+    batch.size == min(scores_per_batch, ids.size - k * scores_per_batch)
+      and every at, score in batch { score.connection == ids[k * scores_per_batch + at] }
+  }
+
+  decreases count
+  claim batches[..count].flat_map(batch => batch).size == min(count * scores_per_batch, ids.size)
+  claim every at, score in batches[..count].flat_map(batch => batch) {
+    ids.get(at) == score.connection
+  }
+
+  if count > 0 { batches_join_up(batches, ids, count - 1) }
+}
+
 proof fn cycle_climbs(situation: Situation, levels: [u32], deadlock: Deadlock, at: Int) {
   require situation.is_ordered_by(levels), 0 <= at < deadlock.cycle.size
   require deadlock.is_real(situation.events, situation.links, situation.in_force)

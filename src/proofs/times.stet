@@ -46,6 +46,7 @@ spec fn goal_for(board: Board, graph: Graph, keeps_moves: Bool) -> Goal {
 spec fn Times.is_settling(self, settled: Settled, goal: Goal, graph: Graph) -> Bool {
   goal.accounts_for(settled, @board.times, @frontier.level, graph)
     and goal.allows_visits(settled.visited, @board.is_queued, @frontier.level, graph)
+    and goal.has_visited_moves(settled.visited, @board.times)
     and settled.revisited == settled.visited.size
     and @is_ready(graph.levels)
     and goal.fits(graph, @board.origin)
@@ -272,6 +273,11 @@ spec fn Goal.allows_visits(
   }
 }
 
+spec fn Goal.has_visited_moves(self, visited: [u32], times: [Int]) -> Bool {
+  opaque
+  every event: u32 { times.get(event) == @before.get(event) or visited.has(event) }
+}
+
 proof fn visits_level(
   pass: Pass,
   visited: [u32],
@@ -287,6 +293,29 @@ proof fn visits_level(
   require share_level(events, [], pass.level, pass.was_queued, graph.levels)
   require share_level([], [], pass.level, is_queued, graph.levels)
   claim pass.goal.allows_visits(visited + events, is_queued, pass.level, graph)
+  claim if pass.goal.has_visited_moves(visited, earlier) {
+    pass.goal.has_visited_moves(visited + events, times)
+  }
+}
+
+proof fn counts_moves(moves: [Move], visited: [u32], below: Int) {
+  require every event: u32 {
+    moves.count(move => u32(move.event) == event) <= visited.count_of(event)
+  }
+
+  require 0 <= below <= 1 << 32
+  decreases below
+  claim moves.count(move => Int(move.event) < below) <= visited.count(event => event < below)
+
+  if below > 0 {
+    last = u32(below - 1)
+    counts_moves(moves, visited, below - 1)
+    prove visited.count(event => event < below)
+      == visited.count(event => event < below - 1) + visited.count_of(last)
+    prove moves.count(move => Int(move.event) < below)
+      == moves.count(move => Int(move.event) < below - 1)
+        + moves.count(move => u32(move.event) == last)
+  }
 }
 
 proof fn counts_visits(goal: Goal, visited: [u32], graph: Graph, below: Int) {
