@@ -277,7 +277,6 @@ inline fn disturb_links(
   // Many runs may lead to one event, whose links only have to be searched once.
   var noted = Set<u32>()
   for id in changed {
-    invariant has_floors_for(graph.nodes, ends_a_run), times.is_ready(graph.levels)
     invariant every event in noted {
       ends_a_run.get(event) == is_end_of_run(event, links.all, links.in_force)
     }

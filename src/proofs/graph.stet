@@ -47,12 +47,6 @@ proof fn both_added(
         == nexts.count(next => next.event == to and next.minimum == minimum)
           + Int(added and minimum == link.minimum)
     }
-
-    prove every minimum: u32 {
-      more_waits[to].count(arc => arc.event == from and arc.minimum == minimum)
-        == arcs.count(arc => arc.event == from and arc.minimum == minimum)
-          + Int(added and minimum == link.minimum)
-    }
   }
 }
 

@@ -311,7 +311,6 @@ pub proof fn total_is_right(
       total_is_right(total, shares, passengers, own, others, in_force, scheduled, times)
     }
   } else {
-    prove shares.is_empty()
     prove passengers == own
   }
 }

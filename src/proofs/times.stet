@@ -146,6 +146,7 @@ proof fn starts_on_course(goal: Goal, is_queued: [Bool], graph: Graph, origin: I
 
   claim goal.is_on_course(goal.before, is_queued, -1, graph)
 
+  // An event that has to move is queued already, or a move will be passed on to it.
   prove every event, time in goal.before {
     is_queued[event]
       or time == goal.after[event]
@@ -312,9 +313,6 @@ proof fn counts_moves(moves: [Move], visited: [u32], below: Int) {
     counts_moves(moves, visited, below - 1)
     prove visited.count(event => event < below)
       == visited.count(event => event < below - 1) + visited.count_of(last)
-    prove moves.count(move => Int(move.event) < below)
-      == moves.count(move => Int(move.event) < below - 1)
-        + moves.count(move => u32(move.event) == last)
   }
 }
 
