@@ -30,10 +30,10 @@
 =add_further#a40e05b5 4f99c18e 262144 2a3280
 @./src/graph
 =Graph_assign_levels#83623974 05be8e39 1 0001801b74a80aa3a80001801b74a810dda8c93b95bb34a810dd920001801b74a81b74a8000101bb34a800018010dd80ece2010000800001921b74a893a2a81b74a89e0ea893a2a81b74a85c0fa81b74ac25c1ab30c3a81b74abc1faaac93baa9370017d12aa0001a8bb34aabb34a881eb92
-=Graph_connect#a317527d 3674d056 65536 0001801b74806f9a78909d78c93b781b747bf5787a54c878e3cc7300017ac93b78cad96c1b7468f0806800010110dd68000168fc7201ec0d68d46d0100016840396c1b4778909d78b17678cad9011b7401f0800100010110dd01000101fc7201ec0d01d46d01000101403901a36f78abc378000178000167bb34781b7480abc3010001010001010001671b7469c64167000067000080
+=Graph_connect#a317527d f78b2c31 65536 bb34801b74806f9a78909d78c93b781b747bf5787a54c878e3cc7300017ac93b78cad96c1b7468f0806800010110dd68000168fc7201ec0d68d46d0100016840396c1b4778909d78b17678cad9011b7401f0800100010110dd01000101fc7201ec0d01d46d01000101403901a36f78abc378000178000167bb34781b7480abc3010001010001010001671b7469c64167000067000080
 =Graph_disconnect#8b5a71ab ee386869 4096 fa6f80
 =Graph_new#e5ba6eea a5646f5d 1 585b801b74aa3450aaac99aab088aa909daac93baa1b74adf578ac54c8a8e3cc010001acc93baacad9991b7499f0800100019910dd99000101fc7299ec0d99d46d990001994039991b47aa909daab176aacad9011b7401f0800100010110dd01000101fc7201ec0d01d46d0100010140390121e4aaabc380000080000001
-=Graph_raise_above#cc97b1fd ba4711ef 4096 2b008000007fabc37c00017c1b7486ccc08693a27cb7827c0000012a326f
+=Graph_raise_above#cc97b1fd c2f8dc98 4096 2b008000007fabc37c93a27ccdcb7c1b74861ee6863d0c8600000100007c0000012a326f
 =Graph_shortest_cycle_through#a24d5a27 8fccf9b5 16 ba8a80abc393000180abc387abc38710dd87dbd3801b7485227385000080000001000001abc393bb2a931b7497c1fa95c93b95937001abc39543af94bb3495000001
 =raised_levels#a407145d 5beb918c 1024 55b580abc38a10dd8a000073abc38a37ae8a1b748dc1fa8cc93b8c937001e6608cabc38b585b8a44e78bbb348c000001000080
 @./src/links
@@ -45,7 +45,7 @@
 =Links_transfer#b3445bde 5359a416 131072 ad92801b7486533486377684000186cacd80
 =Links_truncate#1e7953eb b494584e 16 0001801b7488c9fb88377688000188cb1080000180585b01cb1080cb1080cb1080baff801b7401a0d001dbd301cb1080000180585b01cb1080000180585b0104ab80
 @./src/network
-=Network_apply#69d13834 a93d452a 65536 1030801b748210dd80513a80bb3480abc380abc380585b801b748049ce7a585b794de07ad26073000172bb347a0001801b7480af297a585b73c6417a0001801b748493a2831b748310dd82513a8210dd83324c83bb3483fdca801b7480fe69782a3280000067000001
+=Network_apply#69d13834 2ffffcd2 65536 1030801b748210dd80513a80bb3480abc380abc380585b801b748049ce7a585b794de07ad26073000172bb347a585b801b7480af297aabc37343af73c6417a0001801b748493a2831b748310dd82513a8210dd83324c83bb3483fdca801b7480fe69782a3280000067000001
 =Network_check#eeaa6c55 3e934988 65536 0001801b7484000683abc38300018300000110dd7900017310dd78000178000170000178909d79000001abc378abc3783af678585b01585b01abc301cad901585b0100010100027800017800010100010100000100010100010110dd78cb1078000001bb3478bb3483000001000001000080
 =Network_delay#801fea74 6cd1a378 16384 fa8580
 =Network_event#2c20a83a d46542e1 16384 321180
@@ -54,7 +54,7 @@
 =Network_keeps_waiting#db37c5c3 ae827866 524288 be5280278980403901e31580278980403901fcdf80
 =Network_link#1e6ed0e9 4f99c18e 524288 2a3280
 =Network_passenger_delay#2a15e1e0 00000000 131072 000080
-=Network_rank_breaks#fad6abaf 03a34419 8 0001801b74a13e80a1599ba100019c0001a1bb34a1d15a80cb1080cb1080baff801b7401a0d001dbd301837f802b1f80c0748043af801b748f1b748fbb348f10dd80000101bb34801b749cacf69c0001801b74800001801b749c00029c000101bb349c0001800001802a32802a32012a32012a3201
+=Network_rank_breaks#fad6abaf b7e504e2 8 585b801b74a13e80a1599ba1abc39c00019c00019cbb34a1d15a80cb1080cb1080baff801b7401a0d001dbd301837f802b1f80c0748043af801b748f1b748fbb348f10dd80000101bb34801b749cacf69c0001801b74800001801b749c00029c000101bb349c0001800001802a32802a32012a32012a3201
 =Network_score#0d240cb5 9cca3b97 131072 eb7a80
 =Network_score_break#346afd23 be308c9c 8192 909d800000013e80803e8080599b8030fd7e2a327e000001
 =Network_score_each#2520aaf7 30ee5a9c 2048 585b801b748cc6418c000080
@@ -97,10 +97,10 @@
 =Times_new#cdee2d65 e9a8e49d 1 6329801b74a810dda89e0e95bb34a8585b801b7492000192a6f39681eb960001921b748000010100018010dd8000010100018010dd803887010001921b749800019800018c10dd9800019800018c10dd98d3bb98c1a998ffa1980000010001920001800002923bdd92a80192585b92585b010630923665920001881b748e43988d0001921b74a8a22fa8ec14a8cdcba8000001752198bb34a80001921b7499f0809900019210dd99585b99000192000001000001000180000292000192000080
 =Times_revisit#dc0f1c68 f3e77212 262144 be52802789804039015de080000176278980f52a805cd2801b7483c1fa82c93b82937001be5282278982403901c2e882815480000282585b81bb348200018013c3801b7401725d01c93b01825180000071686d80278980c93b01af2080000176278980ea0e80000178673a801b7484b17f84c93b83937080be5284278984403901a1788410dd80000177000180cb1080000180bb348400018010dd80000180000178c5d080c93b80000080
 =Times_settle#e79fa741 1aab4c80 65536 43af801b7488000187a6f38c81eb8c0001871b748200018000018010dd8200018000018010dd823887800001881b748800018500018710dd8800018500018710dd88d3bb85c1a983ffa1830000010001880001800002883bdd88a80188585b88585b010630883665880001871b748c43988c0001881b7492a22f92ec1492cdcb9200000175216ebb34920001881b7488f0808400018810dd88585b84000188000001000001000180000288000080
-=Trial_free_plain#43535eb1 c4522acd 2097152 3beb80725d761030801b748525c1851030801b74844039841b748725c1861b748825c18710dd841b748725c186bb34840001801b748893a2881b74889e0e8793a2881b74884039881b748a25c1891b748b25c18a10dd871b748a25c18900018728be8800017a420a881b748acad98acad9888ccc88000181c75e881b7488000187278986026488000101af208800018800017a00018810dd8810dd88e5c988d1b37fd251881b748bea078baf208846058a585b88a15a7abb348893a280dbc980000001
-=Trial_move#096f2492 d9a8d052 524288 a00180278980abc301000101686d0127890140390100010100010110dd80000076adf880d1b37de52680585b017e34802a8d80c93b7f5cd2801b7483c1fa82c93b82937001be5282278982403901c2e8828154820002820001811b7482a22f80ec1480cdcb8000000175217dbb3481000181bb3482000080000001
+=Trial_free_plain#43535eb1 c4522acd 2097152 3beb80725d761030801b748525c1851030801b74844039841b748725c1861b748825c18710dd841b748725c186bb34840001801b748893a2881b74889e0e8793a2881b74884039881b748b25c1891b748b25c18b10dd871b748a25c18900018728be8800017a420a881b748acad98acad9888ccc88000182c75e881b7488000186278986026488000101af208800018800017a00018810dd8810dd88e5c988d1b37fd251881b748bea078baf208846058a585b88a15a7abb348893a280dbc980000001
+=Trial_move#096f2492 d9a8d052 524288 a00180278980abc301000101686d0127890140390100010100010110dd8000006dadf880d1b37de52680585b017e34802a8d80c93b7f5cd2801b7483c1fa82c93b82937001be5282278982403901c2e8828154820002820001811b7483a22f81ec1480cdcb8000000175217dbb3481000181bb3482000080000001
 =Trial_new#da61a0d3 c5dae2f2 4096 cb1080cb1080cb1080baff801b7401a0d001dbd30104ab80
-=Trial_run#fa667e09 6665c2bf 131072 8df680000101278980331b801b7484b17f83c93b8393707aa3b883be52822789824039015ee882bb3483585b801b7489000189a6f38d81eb8c0001891b748200018000018010dd8200018000018010dd823887800001891b748900018100018910dd8900018100018910dd89d3bb81c1a981ffa1810000010001890001800002892b0d893665890001881b748d43988c0001891b7492a22f91ec1491cdcb91000001752101bb34910001891b7489f0808300018910dd895de08300017a27898329d583000189000001000080
+=Trial_run#fa667e09 5561fe58 131072 8df680000101278980331b801b7484b17f83c93b8393707aa3b883be52822789824039015ee882bb3483585b801b7489000188a6f38d81eb8c0001881b748200018000018010dd8200018000018010dd823887800001891b748900018100018910dd8900018100018910dd89d3bb81c1a981ffa1810000010001890001800002892b0d893665890001881b748d43988c0001891b7492a22f92ec1492cdcb92000001752101bb349243af891b7489f0808300018910dd895de08300017a27898329d583000189000001000080
 =earliest#4efc8710 aee71420 524288 0001801b7483a00182278982abc301000101686d01278901403901000101000101fdc082000080
 =earliest#99606d73 10f18459 524288 0001801b7483be5282278982403901fdc082000080
 =revisit_in_place#4206b29c 6a3682e7 1048576 28da80725d611030801b748625c1851030801b74854039841b748825c1861b748825c18810dd841b748825c186bb34840001801b748a93a28a1b748a9e0e8a93a28a1b748a40398a1b748d25c18c1b748e25c18d10dd8a1b748d25c18c00018a82ff8a00017c78e38a1b748ccad98ccad98a70fe8a000183c75e8a1b748a00018827898840c68a000101af208a00018a00018100018a10dd8aa3b88a59608a1b748dea078daf208a78ce8c00018a4f398a9e0e7cbb348a099180
