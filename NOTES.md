@@ -8,7 +8,15 @@
   of their journey, added up.
 - **What does a missed connection cost?** The spec doesn't say, and has no passenger routing. Here
   each connection says how often its onward service runs. Those who miss it take the first later
-  one that they can reach, which is assumed to be on time.
+  one that they can reach, which is assumed to be on time. So if the line ahead is blocked, missing
+  a train looks better than catching it. The later one could instead be as late as the one missed.
+- **Should a score count those who change trains twice?** Here each passenger is in one `Transfer`,
+  their last. So breaking their first connection seems to cost them nothing, and can score as a
+  saving though it strands them. Counting them needs each group's whole journey.
+- **Must the onward train lead to a `Transfer`'s destination?** Here any arrival is accepted, so a
+  wrong id gives a wrong passenger delay. It could be checked against the train's name or its links.
+- **How is a train canceled?** The spec has no cancellations. Dropping a run isn't one: its arrival
+  and its passengers then count as on time, unless something else holds them.
 - **Who decides the order of trains on a track?** The caller does, with track-clearing links. The
   package never reorders trains, or breaks a connection, by itself.
 - **How wide must a level be for threads to share it?** The spec says that threads can settle a
@@ -25,7 +33,8 @@
    No other ordering is, and a rejected update changes nothing.
 5. The explanation of a late arrival is a true chain of causes, which accounts for all of its delay.
 6. The score for breaking a connection is exactly what breaking it would do.
-7. An update revisits only the events that it touches, and those that wait for an event that moved.
+7. An update works out the time again only for the events that it touches, and those that wait for
+   an event that moved.
 
 ## Other rules
 - An arrival with no run leading to it is of a train from outside the timetable, and is never early.

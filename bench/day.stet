@@ -1,4 +1,4 @@
-// A dispatcher's day, as TICKET.md describes it. It prints the time that each kind of call took,
+// A dispatcher's day in the made-up country. It prints the time that each kind of call took,
 // and a digest of the answers. The argument is the country's number of lines, by default 1,000.
 
 import knockon { Network }
