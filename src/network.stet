@@ -9,8 +9,8 @@ import ./graph { Cycle, Graph, is_fit_to_settle, is_part_of }
 import ./links { Links, Span, span_of }
 import ./nodes { Arc, Nodes, Plan, arc_of, floor_for, long_ago }
 import ./passengers {
-  Tally, add_transfers, are_current, are_kept, are_shares_of, is_share_of, total_delay,
-  total_is_right,
+  Tally, add_transfers, are_current, are_kept, are_shares_of, is_share_of, nobody_gains,
+  seconds_lost, total_delay, total_is_right,
 }
 import ./recompute {
   are_earliest, are_grounded, is_cause, is_earliest, moved_count, times_follow_origin,

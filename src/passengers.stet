@@ -81,17 +81,16 @@ pub spec fn total_delay(own: [Int], links: [Link], scheduled: [Int], times: [Int
 }
 
 // Those who are ready by the time that their train leaves are as late as it is at their
-// destination. The rest wait for the first later service that hasn't left.
-spec fn seconds_lost(link: Link, scheduled: [Int], times: [Int]) -> Int {
+// destination. The rest wait for the first later service that hasn't left, which doesn't get there
+// before the train that they missed.
+pub spec fn seconds_lost(link: Link, scheduled: [Int], times: [Int]) -> Int {
   opaque
   :connection(transfer) = link.kind else return 0
   ready = (times.get(Int(link.from)) else 0) + link.minimum
-  if ready <= (times.get(Int(link.to)) else 0) {
-    return lateness(Int(transfer.destination), scheduled, times)
-  }
-
+  at_destination = lateness(Int(transfer.destination), scheduled, times)
+  if ready <= (times.get(Int(link.to)) else 0) { return at_destination }
   services_gone = (ready - 1 - (scheduled.get(Int(link.to)) else 0)) / transfer.interval + 1
-  services_gone * transfer.interval
+  max(services_gone * transfer.interval, at_destination)
 }
 
 // Whether no link that's in force is cut short.

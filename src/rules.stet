@@ -218,6 +218,40 @@ pub proof fn breaking_does_what_was_scored(held: Network, broken: Network, conne
   every_time_is_the_earliest(broken)
 }
 
+// That's so whether they catch the connection or miss it. `total_delay` counts `seconds_lost` for
+// each of its passengers.
+pub proof fn nobody_is_less_late_than_their_destination(network: Network, id: LinkId) {
+  spec link = network.link(id)
+  spec scheduled = network.situation().events.map(event => Int(event.scheduled))
+
+  require Int(id) < network.situation().links.size
+
+  claim if link.kind is :connection(transfer) {
+    seconds_lost(link, scheduled, network.all_times()) >= network.delay(transfer.destination)
+  }
+}
+
+// So leaving people behind is never a saving in itself.
+pub proof fn only_a_sooner_arrival_saves(held: Network, broken: Network, connection: LinkId) {
+  require broken.situation() == held.situation().without(connection)
+  claim if held.score_break(connection) returns score {
+    score.saving() <= 0 or held.situation().has_sooner_arrival(held.all_times(), broken.all_times())
+  }
+
+  breaking_does_what_was_scored(held, broken, connection)
+  if held.situation().holds(connection)
+      and not held.situation().has_sooner_arrival(held.all_times(), broken.all_times()) {
+    breaking_delays_nothing(held, broken, connection)
+    leaving_sooner_saves_nothing(held.situation(), held.all_times(), broken.all_times())
+  }
+}
+
+spec fn Situation.has_sooner_arrival(self, before: [Int], after: [Int]) -> Bool {
+  any id, event in @events {
+    event.kind is :arrival(_) and (after.get(id) else 0) < (before.get(id) else 0)
+  }
+}
+
 // So an ordering that deadlocks is never accepted.
 pub proof fn no_network_has_a_deadlock(network: Network, deadlock: Deadlock) {
   claim not deadlock.is_real(network.events, network.links.all, network.links.in_force)

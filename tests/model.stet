@@ -95,8 +95,9 @@ pub fn Model.passenger_delay(self) -> i128 {
     on_platform = times[Int(link.from)] + link.minimum
     var seconds = times[Int(transfer.destination)] - @events[Int(transfer.destination)].scheduled
     if on_platform > times[Int(link.to)] {
-      seconds = transfer.interval
-      while @events[Int(link.to)].scheduled + seconds < on_platform { seconds += transfer.interval }
+      var wait = Int(transfer.interval)
+      while @events[Int(link.to)].scheduled + wait < on_platform { wait += transfer.interval }
+      if wait > seconds { seconds = wait }
     }
 
     if seconds > 0 { total += i128(transfer.passengers) * seconds }

@@ -75,7 +75,13 @@ fn run_wide_day() {
   day.apply(storm)
   day.end_stage("a storm on wide levels")
   day.apply(day.network.rank_breaks().first_items(2000).map(score => Change.drop(score.connection)))
-  day.apply(storm.map(country.withdrawal))
+
+  // Many of those who were left behind now have a destination that's later than their wait.
+  blockages = country.random_delays(edit rng, timetable, train_count, 14_400)
+  day.apply(blockages)
+  day.mix("{day.network.rank_breaks()}")
+  day.end_stage("lines blocked beyond broken connections")
+  day.apply((storm + blockages).map(country.withdrawal))
   day.end_stage("that storm is over")
 }
 

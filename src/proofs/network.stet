@@ -194,6 +194,58 @@ proof fn times_agree_below(situation: Situation, levels: [u32], a: [Int], b: [In
   if below > 0 { times_agree_below(situation, levels, a, b, below - 1) }
 }
 
+proof fn breaking_delays_nothing(held: Network, broken: Network, id: LinkId) {
+  require held.situation().holds(id), broken.situation() == held.situation().without(id)
+  claim every event, time in held.all_times() { broken.all_times()[event] <= time }
+
+  every_time_is_the_earliest(held)
+  every_time_is_the_earliest(broken)
+  links_lead_higher(held)
+  none_later_below(
+    held.situation(),
+    id,
+    held.graph.levels,
+    held.all_times(),
+    broken.all_times(),
+    1 << 32,
+  )
+}
+
+proof fn none_later_below(
+  situation: Situation,
+  id: LinkId,
+  levels: [u32],
+  before: [Int],
+  after: [Int],
+  below: Int,
+) {
+  require situation.is_ordered_by(levels), situation.has_times(before)
+  require situation.without(id).has_times(after)
+  require situation.holds(id)
+  decreases max(below, 0)
+  claim every event, level in levels { level >= below or after[event] <= before[event] }
+
+  if below > 0 {
+    none_later_below(situation, id, levels, before, after, below - 1)
+  }
+}
+
+proof fn leaving_sooner_saves_nothing(situation: Situation, before: [Int], after: [Int]) {
+  require before.size == situation.events.size, after.size == before.size
+  require every link in situation.links { suits(link, situation.events) }
+  require every event, time in before { after[event] <= time }
+  require not situation.has_sooner_arrival(before, after)
+  claim situation.passenger_delay(before) <= situation.passenger_delay(after)
+
+  nobody_gains(
+    situation.events.map(own_passengers),
+    situation.links,
+    situation.events.map(event => Int(event.scheduled)),
+    before,
+    after,
+  )
+}
+
 proof fn cause_is_true(network: Network, held_by: LinkId?, event: Int) {
   spec nodes = network.graph.nodes
   spec times = network.all_times()

@@ -60,6 +60,32 @@ pub proof fn nobody_is_late(passengers: [Int], scheduled: [Int], times: [Int]) {
   claim arrival_delay(passengers, scheduled, times) == 0
 }
 
+// If only departures move, and none is later, then nobody is less late.
+pub proof fn nobody_gains(
+  own: [Int],
+  links: [Link],
+  scheduled: [Int],
+  before: [Int],
+  after: [Int],
+) {
+  require own.size == scheduled.size
+  require every event, count in own { count == 0 or after.get(event) == before.get(event) }
+  require every link in links {
+    if link.kind is :connection(transfer) {
+      after.get(Int(link.from)) == before.get(Int(link.from))
+        and after.get(Int(transfer.destination)) == before.get(Int(transfer.destination))
+        and (after.get(Int(link.to)) else 0) <= (before.get(Int(link.to)) else 0)
+    }
+  }
+
+  claim total_delay(own, links, scheduled, before) <= total_delay(own, links, scheduled, after)
+
+  prove arrival_delay(own, scheduled, before) == arrival_delay(own, scheduled, after)
+  prove every link in links {
+    seconds_lost(link, scheduled, before) <= seconds_lost(link, scheduled, after)
+  }
+}
+
 // How many passengers a share adds to an event's.
 spec fn Share.riders_to(self, event: Int) -> Int {
   if @lost is none and Int(@transfer.destination) == event { @transfer.passengers } else { 0 }
