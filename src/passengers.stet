@@ -423,10 +423,11 @@ inline fn change_in_delay(passengers: Int, scheduled: Int, before: Int, after: I
 inline fn loss_at(link: Link, nodes: Nodes, time_of: fn(u32) -> Int) -> Loss {
   Transfer { passengers, destination, interval } = transfer_of(link)
   ready = time_of(u32(link.from)) + link.minimum
-  seconds = if ready <= time_of(u32(link.to)) {
-    seconds_late(nodes.all[Int(destination)].scheduled, time_of(u32(destination)))
-  } else {
-    wait_for_later_service(ready - nodes.all[Int(link.to)].scheduled, interval)
+  var seconds = seconds_late(nodes.all[Int(destination)].scheduled, time_of(u32(destination)))
+  if ready > time_of(u32(link.to)) {
+    // The later service runs on time, but never arrives before the train that they missed.
+    wait = wait_for_later_service(ready - nodes.all[Int(link.to)].scheduled, interval)
+    seconds = max(seconds, wait)
   }
 
   Loss { passengers, seconds }
