@@ -199,7 +199,6 @@ proof fn breaking_delays_nothing(held: Network, broken: Network, id: LinkId) {
   claim every event, time in held.all_times() { broken.all_times()[event] <= time }
 
   every_time_is_the_earliest(held)
-  every_time_is_the_earliest(broken)
   links_lead_higher(held)
   none_later_below(
     held.situation(),

@@ -79,11 +79,6 @@ pub proof fn nobody_gains(
   }
 
   claim total_delay(own, links, scheduled, before) <= total_delay(own, links, scheduled, after)
-
-  prove arrival_delay(own, scheduled, before) == arrival_delay(own, scheduled, after)
-  prove every link in links {
-    seconds_lost(link, scheduled, before) <= seconds_lost(link, scheduled, after)
-  }
 }
 
 // How many passengers a share adds to an event's.
