@@ -67,6 +67,30 @@ test "putting one busy departure behind each train of a long line is quick" {
   expect network.apply(order).moves.size == many + 1
 }
 
+test "many who missed their trains follow one destination, however late it is" {
+  most: u32 = 0xffff_ffff
+  var timetable = Timetable {}, drops = List<Change>()
+  ends = timetable.add_arrival("local", "Cole", -(1 << 60), passengers: 0)
+  for _ in 0..many {
+    feeder = timetable.add_arrival("feeder", "Aston", 600, passengers: 0)
+    leaves = timetable.add_departure("part", "Aston", 0)
+    transfer = Transfer { passengers: most, destination: ends, interval: 1800 }
+    drops.push(:drop(timetable.add_link(:connection(transfer), feeder, leaves, 0)))
+  }
+
+  ark = timetable.add_arrival("ark", "Brook", 1 << 60, passengers: 0)
+  goes_on = timetable.add_departure("local", "Brook", -(1 << 60))
+  timetable.add_link(:run, goes_on, ends, 0)
+  nobody = Transfer { passengers: 0, destination: ends, interval: 1 }
+  connection = timetable.add_link(:connection(nobody), ark, goes_on, 0)
+
+  var network = Network.new(timetable)
+  everyone = i128(many) * most
+  expect network.apply(drops).passenger_delay == everyone * (1 << 61)
+  expect network.rank_breaks().map(score => score.if_broken) == [everyone * 1800]
+  expect network.apply([:drop(connection)]).passenger_delay == everyone * 1800
+}
+
 // A connection holds the first train, and `many` events wait for that. The busy event waits for all
 // of those, and as many again wait for it.
 type Hourglass { timetable: Timetable, feeder: EventId, connection: LinkId, busy: EventId }
