@@ -84,8 +84,8 @@
 =Tally_change_for#5660bc0f fbc3072f 32768 abc380d7e080000001
 =Tally_count_in#8fbe1e9d 4ec3c06a 8192 10dd800002799e0e7643af771b747bc6417b2a3279000080
 =Tally_count_out#4622d948 eb950a87 4096 10dd80abc37a8cb5771b747bc6417a799d792a327a000080
-=Tally_total_without#3b3d90ee e6a11beb 131072 1583801b7480f45c79278979abc301000101686d01278901403901000101000101542179278979abc301000101686d01278901403901000101000101cb10798b9d78278978abc301000101686d01278901403901000101000101f2d77828aa75fd0a794e4080278980abc301000101686d012789014039010001010001010ef880278980abc301000101686d01278901403901000101000101542180278980abc301000101686d01278901403901000101000101cb1080c94970278970abc301000101686d01278901c93b01000101000101725d7028aa805f6080
-=Tally_update#49ea6910 74f5e984 65536 81eb801b7480cd547b27897b403901e3157b27897b403901cb107be39d7b27897b403901f2d77b28aa77e5a47b000080
+=Tally_total_without#3b3d90ee 2a700141 131072 1583801b7480f45c79278979abc301000101686d01278901403901000101000101f94b79278979abc301000101686d01278901403901000101000101812c79278979abc301000101686d012789014039010001010001011b7479179a75fd0a794e4080278980abc301000101686d012789014039010001010001010ef880278980abc301000101686d01278901403901000101000101a3a880278980abc301000101686d01278901c93b0100010100010152a080278980abc301000101686d012789014039010001010001011b7480179a805f6080
+=Tally_update#49ea6910 57379432 65536 81eb801b7480cd547b27897b4039011dc27b27897b403901bdb77b27897b4039011b747b179a77e5a47b000080
 =add_transfers#b586a9e9 5e02793a 1 0001801b74a1f5e9a1cb10a10001a100010110dda1c93ba100010110dda1cad9011b7401f0800100010110dd01000101fc7201ec0d01d46d01000101000101c93ba1cad9a10001a1a3b8a1cad901000101937001cd49a1585b01bb34a12a3280
 =deciding_events#8f201cac 00000000 512 000080
 =remove_repeats#b0068d7c 62aef67a 131072 30fd80
@@ -97,10 +97,10 @@
 =Times_new#cdee2d65 e9a8e49d 1 6329801b74a810dda89e0e95bb34a8585b801b7492000192a6f39681eb960001921b748000010100018010dd8000010100018010dd803887010001921b749800019800018c10dd9800019800018c10dd98d3bb98c1a998ffa1980000010001920001800002923bdd92a80192585b92585b010630923665920001881b748e43988d0001921b74a8a22fa8ec14a8cdcba8000001752198bb34a80001921b7499f0809900019210dd99585b99000192000001000001000180000292000192000080
 =Times_revisit#dc0f1c68 f3e77212 262144 be52802789804039015de080000176278980f52a805cd2801b7483c1fa82c93b82937001be5282278982403901c2e882815480000282585b81bb348200018013c3801b7401725d01c93b01825180000071686d80278980c93b01af2080000176278980ea0e80000178673a801b7484b17f84c93b83937080be5284278984403901a1788410dd80000177000180cb1080000180bb348400018010dd80000180000178c5d080c93b80000080
 =Times_settle#e79fa741 1aab4c80 65536 43af801b7488000187a6f38c81eb8c0001871b748200018000018010dd8200018000018010dd823887800001881b748800018500018710dd8800018500018710dd88d3bb85c1a983ffa1830000010001880001800002883bdd88a80188585b88585b010630883665880001871b748c43988c0001881b7492a22f92ec1492cdcb9200000175216ebb34920001881b7488f0808400018810dd88585b84000188000001000001000180000288000080
-=Trial_free_plain#43535eb1 c4522acd 2097152 3beb80725d761030801b748525c1851030801b74844039841b748725c1861b748825c18710dd841b748725c186bb34840001801b748893a2881b74889e0e8793a2881b74884039881b748b25c1891b748b25c18b10dd871b748a25c18900018728be8800017a420a881b748acad98acad9888ccc88000182c75e881b7488000186278986026488000101af208800018800017a00018810dd8810dd88e5c988d1b37fd251881b748bea078baf208846058a585b88a15a7abb348893a280dbc980000001
+=Trial_free_plain#43535eb1 c4522acd 2097152 3beb80725d761030801b748525c1851030801b74844039841b748725c1861b748825c18710dd841b748725c186bb34840001801b748893a2881b74889e0e8793a2881b74884039871b748a25c1891b748b25c18a10dd871b748a25c18900018728be8800017a420a881b7489cad989cad9888ccc88000181c75e881b7488000186278986026488000101af208800018800017a00018810dd8810dd88e5c988d1b37fd251881b748bea078baf208846058a585b88a15a7abb348893a280dbc980000001
 =Trial_move#096f2492 d9a8d052 524288 a00180278980abc301000101686d0127890140390100010100010110dd8000006dadf880d1b37de52680585b017e34802a8d80c93b7f5cd2801b7483c1fa82c93b82937001be5282278982403901c2e8828154820002820001811b7483a22f81ec1480cdcb8000000175217dbb3481000181bb3482000080000001
 =Trial_new#da61a0d3 c5dae2f2 4096 cb1080cb1080cb1080baff801b7401a0d001dbd30104ab80
-=Trial_run#fa667e09 5561fe58 131072 8df680000101278980331b801b7484b17f83c93b8393707aa3b883be52822789824039015ee882bb3483585b801b7489000188a6f38d81eb8c0001881b748200018000018010dd8200018000018010dd823887800001891b748900018100018910dd8900018100018910dd89d3bb81c1a981ffa1810000010001890001800002892b0d893665890001881b748d43988c0001891b7492a22f92ec1492cdcb92000001752101bb349243af891b7489f0808300018910dd895de08300017a27898329d583000189000001000080
+=Trial_run#fa667e09 5561fe58 131072 8df680000101278980331b801b7484b17f83c93b8393707aa3b883be52822789824039015ee882bb3483585b801b7489000189a6f38d81eb8c0001891b748200018000018010dd8200018000018010dd823887800001891b748900018100018910dd8900018100018910dd89d3bb81c1a981ffa1810000010001890001800002892b0d893665890001881b748d43988c0001891b7492a22f91ec1491cdcb92000001752101bb349243af891b7489f0808300018910dd895de08300017a27898329d583000189000001000080
 =earliest#4efc8710 aee71420 524288 0001801b7483a00182278982abc301000101686d01278901403901000101000101fdc082000080
 =earliest#99606d73 10f18459 524288 0001801b7483be5282278982403901fdc082000080
 =revisit_in_place#4206b29c 6a3682e7 1048576 28da80725d611030801b748625c1851030801b74854039841b748825c1861b748825c18810dd841b748825c186bb34840001801b748a93a28a1b748a9e0e8a93a28a1b748a40398a1b748d25c18c1b748e25c18d10dd8a1b748d25c18c00018a82ff8a00017c78e38a1b748ccad98ccad98a70fe8a000183c75e8a1b748a00018827898840c68a000101af208a00018a00018100018a10dd8aa3b88a59608a1b748dea078daf208a78ce8c00018a4f398a9e0e7cbb348a099180
