@@ -218,8 +218,8 @@ pub proof fn breaking_does_what_was_scored(held: Network, broken: Network, conne
   every_time_is_the_earliest(broken)
 }
 
-// That's so whether they catch the connection or miss it. `total_delay` counts `seconds_lost` for
-// each of its passengers.
+// The passenger delay counts `seconds_lost` for each of a connection's passengers, whether they
+// catch it or miss it.
 pub proof fn nobody_is_less_late_than_their_destination(network: Network, id: LinkId) {
   spec link = network.link(id)
   spec scheduled = network.situation().events.map(event => Int(event.scheduled))

@@ -30,7 +30,8 @@ Event is Shown {
 }
 
 // The people who change trains by a connection. Their journey ends at the arrival `destination`. If
-// they miss the connection, the same service runs again every `interval` seconds.
+// they miss the connection, the same service runs again every `interval` seconds, but never gets
+// them there before that arrival.
 pub data Transfer { passengers: u32, destination: EventId, interval: Seconds where it > 0 }
 
 pub type LinkKind =
