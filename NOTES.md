@@ -8,7 +8,7 @@ None.
 2. Every time is the earliest that satisfies all its constraints: no minimum time is cut short, and
    no train waits for nothing.
 3. After any update, the times and the passenger delay are what a full recomputation gives, at any
-   thread count.
+   thread count. The passenger delay agrees with what each journey's lookup says.
 4. An ordering that makes trains wait on each other forever is rejected, with a real cycle shown.
    No other ordering is, and a rejected update changes nothing.
 5. The explanation of a late arrival is a true chain of causes, which accounts for all of its delay.
@@ -16,12 +16,20 @@ None.
 7. An update works out the time again only for the events that it touches, and those that wait for
    an event that moved.
 8. Nobody who misses a connection counts as less late than the arrival that is their destination.
+9. Missing a connection never gets anyone to their destination sooner than catching it would have,
+   if the trains run at the same times.
+10. Times, moves, explanations of events, deadlocks and which connections are ranked don't depend on
+    journeys.
 
 ## Other rules
 The owner has decided these:
 - What a missed connection costs, that a transfer's destination may be any arrival, that a transfer
   counts its passengers at one connection, and that there are no cancellations. README.md gives
   each, under Calls and Limits.
+- Which journeys are refused, how late their passengers are, whom a score leaves behind, and that
+  passengers never change route. README.md gives each, under Journeys and Limits.
+- With 300,000 journeys of two or three changes in the made-up country, a typical delay or score
+  takes under a millisecond.
 - An arrival may be early, and earns no credit for it.
 - Passenger delay is counted at the journey's end.
 - The caller decides the order of trains on a track, with track-clearing links. The package never
@@ -38,6 +46,11 @@ These are the package's own choices:
 - A dropped link keeps its id, and so still counts toward the limit of 2^29 links.
 - Links get their ids in order, so a change may name one that the same update added before it. The
   ids in a rejected update are used again.
+- A journey of nobody can still be looked up, and counts toward the limit of 2^29 journeys. The
+  journey ids in a rejected update are used again too.
+- A journey's lookup gives a delay of 0 if its passengers are early. They may be ready early at a
+  connection, but only off their planned train.
+- Those whom a score leaves behind miss that connection, even if they'd end up no later for it.
 - If several causes tie for an event's time, the one that's named is its own reported delay, or else
   the link with the lowest id.
 - An update lists each move after any that it waits for. Beyond that their order isn't promised, nor
