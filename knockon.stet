@@ -16,6 +16,8 @@ pub type LinkId = timetables.LinkId
 pub type Link = timetables.Link
 pub type LinkKind = timetables.LinkKind
 pub type Transfer = timetables.Transfer
+pub type JourneyId = timetables.JourneyId
+pub type Journey = timetables.Journey
 pub type Invalid = timetables.Invalid
 
 pub type Network = network.Network

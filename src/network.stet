@@ -21,8 +21,8 @@ import ./times {
   may_revisit,
 }
 import ./timetable {
-  Event, EventId, Invalid, Link, LinkId, Seconds, Timetable, check_event, check_link, max_count,
-  suits,
+  Event, EventId, Invalid, Link, LinkId, Seconds, Timetable, can_be_made, check_event, check_link,
+  max_count, suits,
 }
 
 pub type Network {
@@ -83,7 +83,13 @@ pub fn Network.new(take timetable: Timetable) -> Network fails Invalid | Deadloc
 
   claim (fails Invalid.too_large) == is_too_large
   claim (fails Invalid)
-    == (is_too_large or any link in timetable.links { not suits(link, timetable.events) })
+    == (is_too_large
+      or (any link in timetable.links { not suits(link, timetable.events) })
+      or timetable.journeys.size > 1 << 29
+      or any journey in timetable.journeys {
+        not can_be_made(journey, timetable.links, timetable.events)
+      })
+
   claim if fails Deadlock(deadlock) {
     deadlock.is_real(timetable.events, timetable.links, timetable.links.map(_ => true))
   }

@@ -5,8 +5,11 @@
 pub type ScheduledTime = Int where -(1 << 60) <= it <= 1 << 60
 pub type Seconds = u32
 
-// The most events, and the most links, that a timetable may have. It lets levels fit in 32 bits.
+// The most events, links or journeys that a timetable may have. It lets levels fit in 32 bits.
 pub const max_count = 1 << 29
+
+// The most connections that a journey may have.
+const max_connections = 20
 
 // A position in a timetable's events.
 pub type EventId = distinct u32
@@ -14,8 +17,11 @@ pub type EventId = distinct u32
 // A position in a timetable's links.
 pub type LinkId = distinct u32
 
+// A position in a timetable's journeys.
+pub type JourneyId = distinct u32
+
 // An arrival holds the number of passengers whose journey ends there. That leaves out those who
-// came by a connection, since its Transfer counts them.
+// came by a connection, since its Transfer or their Journey counts them.
 pub type EventKind = departure | arrival(u32)
 
 pub data Event { train: Text, station: Text, kind: EventKind, scheduled: ScheduledTime }
@@ -56,7 +62,15 @@ LinkKind is Shown {
 // The event `to` happens at least `minimum` seconds after the event `from`.
 pub data Link { from: EventId, to: EventId, minimum: Seconds, kind: LinkKind }
 
-pub data Timetable { events: List<Event> = [], links: List<Link> = [] }
+// People who change trains by these connections, in order, and end at the arrival `destination`.
+// They're extra to the passengers of arrivals and transfers.
+pub data Journey { passengers: u32, connections: List<LinkId>, destination: EventId }
+
+pub data Timetable {
+  events: List<Event> = [],
+  links: List<Link> = [],
+  journeys: List<Journey> = [],
+}
 
 // Why a timetable, a change or a question was refused.
 pub type Invalid =
@@ -65,6 +79,13 @@ pub type Invalid =
   | wrong_ends(Link)
   | not_a_held_connection(LinkId)
   | too_large
+  | too_many_journeys
+  // The rest are the faults of a journey.
+  | wrong_connection_count(Size)
+  | repeated_connection(LinkId)
+  | not_a_connection(LinkId)
+  | not_an_arrival(EventId)
+  | goes_backward(EventId, EventId)
 
 Invalid is Shown {
   fn text(self) -> Text {
@@ -75,6 +96,14 @@ Invalid is Shown {
         "the {link.kind} from event {link.from} to {link.to} mixes up arrivals and departures"
       :not_a_held_connection(link) => "link {link} isn't a connection that's in force"
       :too_large => "a timetable can't have more than {max_count} events or links"
+      :too_many_journeys => "a timetable can't have more than {max_count} journeys"
+      :wrong_connection_count(count) =>
+        "a journey needs 1 to {max_connections} connections, and not {count}"
+      :repeated_connection(link) => "a journey can't use connection {link} twice"
+      :not_a_connection(link) => "a journey can't use link {link}, which isn't a connection"
+      :not_an_arrival(event) => "a journey can't end at event {event}, which isn't an arrival"
+      :goes_backward(from, to) =>
+        "a journey can't go from event {from} to event {to}, which is scheduled before it"
     }
   }
 }
@@ -86,7 +115,7 @@ pub fn Timetable.add_departure(
   scheduled: ScheduledTime,
 ) -> EventId {
   claim @events == old @events + [Event { train, station, kind: :departure, scheduled }]
-  claim Int(result) == old @events.size, @links == old @links
+  claim Int(result) == old @events.size, @links == old @links, @journeys == old @journeys
 
   @events.push(Event { train, station, kind: :departure, scheduled })
   EventId(u32(@events.size - 1))
@@ -101,7 +130,7 @@ pub fn Timetable.add_arrival(
   passengers: u32,
 ) -> EventId {
   claim @events == old @events + [Event { train, station, kind: :arrival(passengers), scheduled }]
-  claim Int(result) == old @events.size, @links == old @links
+  claim Int(result) == old @events.size, @links == old @links, @journeys == old @journeys
 
   @events.push(Event { train, station, kind: :arrival(passengers), scheduled })
   EventId(u32(@events.size - 1))
@@ -115,10 +144,23 @@ pub fn Timetable.add_link(
   minimum: Seconds,
 ) -> ignorable LinkId {
   claim @links == old @links + [Link { from, to, minimum, kind }]
-  claim Int(result) == old @links.size, @events == old @events
+  claim Int(result) == old @links.size, @events == old @events, @journeys == old @journeys
 
   @links.push(Link { from, to, minimum, kind })
   LinkId(u32(@links.size - 1))
+}
+
+pub fn Timetable.add_journey(
+  edit self,
+  connections: [LinkId],
+  destination: EventId,
+  passengers: u32,
+) -> ignorable JourneyId {
+  claim @journeys == old @journeys + [Journey { passengers, connections, destination }]
+  claim Int(result) == old @journeys.size, @events == old @events, @links == old @links
+
+  @journeys.push(Journey { passengers, connections, destination })
+  JourneyId(u32(@journeys.size - 1))
 }
 
 // Tests pass a smaller `limit`, since a timetable that reaches the real one takes many gigabytes.
@@ -126,13 +168,19 @@ internal fn Timetable.check(self, limit: Size = max_count) {
   spec is_too_large = @events.size > limit or @links.size > limit
 
   claim (fails :too_large) == is_too_large
-  claim succeeds == (not is_too_large and every link in @links { suits(link, @events) })
+  claim succeeds
+    == (not is_too_large
+      and (every link in @links { suits(link, @events) })
+      and @journeys.size <= limit
+      and every journey in @journeys { can_be_made(journey, @links, @events) })
 
   if @events.size > limit or @links.size > limit { fail Invalid.too_large }
+  if @journeys.size > limit { fail Invalid.too_many_journeys }
 
   // Links name their events in no order, and a list of just this fits in the cache.
   arrivals = @events.map(event => event.kind is :arrival(_))
   for link in @links { check_link(link, arrivals.size, event => arrivals[event]) }
+  for journey in @journeys { check_journey(journey, @events, id => @links.get(Int(id))) }
 }
 
 // Whether a link names only these events, and the right kinds of them.
@@ -166,6 +214,61 @@ internal inline fn check_link(link: Link, event_count: Size, is_arrival: fn(Int)
   }
 
   if not is_suited { fail Invalid.wrong_ends(link) }
+}
+
+// Whether a journey has 1 to 20 different connections, ends at an arrival, and never goes backward
+// in scheduled time.
+pub spec fn can_be_made(journey: Journey, links: [Link], events: [Event]) -> Bool {
+  opaque
+  ids = journey.connections
+  1 <= ids.size <= 20
+    and ids.all_distinct(id => id)
+    and events.get(Int(journey.destination)) is some(end)
+    and end.kind is :arrival(_)
+    and every at, id in ids {
+      links.get(Int(id)) is some(link)
+        and link.kind is :connection(_)
+        and are_in_order(link.from, link.to, events)
+        and if ids.get(at + 1) is some(next) {
+          links.get(Int(next)) is some(onward) and are_in_order(link.to, onward.from, events)
+        } else {
+          are_in_order(link.to, journey.destination, events)
+        }
+    }
+}
+
+spec fn are_in_order(first: EventId, second: EventId, events: [Event]) -> Bool {
+  events.get(Int(first)) is some(earlier)
+    and events.get(Int(second)) is some(later)
+    and earlier.scheduled <= later.scheduled
+}
+
+// The links have to have been checked.
+internal fn check_journey(journey: Journey, events: [Event], link_for: pure fn(LinkId) -> Link?) {
+  Journey { connections, destination, .. } = journey
+  if not (1 <= connections.size <= max_connections) {
+    fail Invalid.wrong_connection_count(connections.size)
+  }
+
+  check_event(destination, events.size)
+  if events[Int(destination)].kind is :departure { fail Invalid.not_an_arrival(destination) }
+  var last_departure: EventId? = none
+  for at, id in connections {
+    link = link_for(id) else fail Invalid.unknown_link(id)
+    if link.kind is not :connection(_) { fail Invalid.not_a_connection(id) }
+    if connections[..at].has(id) { fail Invalid.repeated_connection(id) }
+    if last_departure is some(left) { check_order(left, link.from, events) }
+    check_order(link.from, link.to, events)
+    last_departure = link.to
+  }
+
+  if last_departure is some(left) { check_order(left, destination, events) }
+}
+
+fn check_order(first: EventId, second: EventId, events: [Event]) {
+  if events[Int(first)].scheduled > events[Int(second)].scheduled {
+    fail Invalid.goes_backward(first, second)
+  }
 }
 
 internal fn check_event(id: EventId, event_count: Size) {
