@@ -2,6 +2,7 @@
 
 pub module
 
+import ./src/itineraries
 import ./src/network
 import ./src/times
 import ./src/timetable as timetables
@@ -25,6 +26,8 @@ pub type Change = network.Change
 pub type Update = network.Update
 pub type Move = times.Move
 pub type Step = network.Step
+pub type Itinerary = itineraries.Itinerary
+pub type Changeover = itineraries.Changeover
 pub type Score = network.Score
 pub type Deadlock = network.Deadlock
 pub type Wait = network.Wait

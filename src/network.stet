@@ -1,11 +1,12 @@
 // A timetable as it's running.
 
-part causes, relinking, rules, scores, updates
+part causes, relinking, rules, scores, travels, updates
 part proofs/network
 
 import parallel
 import ./board { Board }
 import ./graph { Cycle, Graph, is_fit_to_settle, is_part_of }
+import ./itineraries { Changeover, Itinerary }
 import ./links { Links, Span, span_of }
 import ./nodes { Arc, Nodes, Plan, arc_of, floor_for, long_ago }
 import ./passengers {
@@ -21,8 +22,8 @@ import ./times {
   may_revisit,
 }
 import ./timetable {
-  Event, EventId, Invalid, Link, LinkId, Seconds, Timetable, can_be_made, check_event, check_link,
-  max_count, suits,
+  Event, EventId, Invalid, Journey, JourneyId, Link, LinkId, Seconds, Timetable, can_be_made,
+  check_event, check_link, max_count, suits,
 }
 
 pub type Network {
@@ -34,6 +35,7 @@ pub type Network {
   graph: Graph,
   times: Times,
   tally: Tally,
+  journeys: List<Journey>,
 }
   // rules.stet draws the users' rules from these claims. First, the timetable is a valid one.
   claim @events.size <= max_count, @links.all.size <= max_count
@@ -97,6 +99,7 @@ pub fn Network.new(take timetable: Timetable) -> Network fails Invalid | Deadloc
   claim if succeeds {
     result.events == timetable.events
       and result.links.all == timetable.links
+      and result.situation().journeys == timetable.journeys
       and (every is_in_force in result.links.in_force { is_in_force })
       and every report in result.graph.nodes.reports { report == 0 }
   }
@@ -126,6 +129,7 @@ pub fn Network.new(take timetable: Timetable) -> Network fails Invalid | Deadloc
     graph,
     times,
     tally: Tally.new(passenger_delay, own, shares),
+    journeys: take timetable.journeys,
   }
 }
 

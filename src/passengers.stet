@@ -403,7 +403,7 @@ fn Tally.change_for(self, broken: LinkId, loss: Loss) -> i128 {
   i128(loss.passengers) * (loss.seconds - counted)
 }
 
-fn transfer_of(link: Link) -> Transfer {
+pub fn transfer_of(link: Link) -> Transfer {
   :connection(transfer) = link.kind else panic("only a connection has passengers")
   transfer
 }
@@ -442,7 +442,7 @@ pub inline fn seconds_late(scheduled: Int, time: Int) -> Int {
 
 // For passengers who are ready `too_late_by` seconds after their train was due to leave, how long
 // after it they leave.
-fn wait_for_later_service(too_late_by: Int, interval: Seconds) -> Int {
+pub fn wait_for_later_service(too_late_by: Int, interval: Seconds) -> Int {
   require too_late_by > 0, interval > 0
 
   // They take a service that exists, and that hasn't left, and they let none go by.

@@ -1,5 +1,5 @@
-// What's true of every network, in terms of its events, links and reports. Nothing here is
-// compiled.
+// What's true of every network, in terms of its events, links, reports and journeys. Nothing here
+// is compiled.
 
 part of network
 
@@ -9,6 +9,7 @@ spec data Situation {
   links: List<Link>,
   in_force: List<Bool>,
   reports: List<Int>,
+  journeys: List<Journey>,
 }
 
 spec fn Network.situation(self) -> Situation {
@@ -17,8 +18,11 @@ spec fn Network.situation(self) -> Situation {
     links: @links.all,
     in_force: @links.in_force,
     reports: @graph.nodes.reports,
+    journeys: @journeys,
   }
 }
+
+spec fn Situation.scheduled(self) -> [Int] { @events.map(event => Int(event.scheduled)) }
 
 // What `time` returns for each event.
 spec fn Network.all_times(self) -> [Int] { @times.board.times }

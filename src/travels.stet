@@ -1,0 +1,39 @@
+// The journeys in a running network.
+
+part of network
+
+pub fn Network.journey(self, id: JourneyId) -> read Journey {
+  claim @situation().journeys.get(Int(id)) == result
+
+  @journeys[Int(id)]
+}
+
+// What a journey's passengers do at each connection, and how late they end up.
+pub fn Network.itinerary(self, id: JourneyId) -> Itinerary {
+  spec situation = @situation()
+
+  claim situation.journeys.get(Int(id)) is some(journey)
+    and result.is_of(journey, situation.links, situation.scheduled(), @all_times())
+
+  Itinerary.of(@journey(id), @links, @graph.nodes, event => @times.board.time(event))
+}
+
+// The same for a person to read, with a line for each connection and one for the destination.
+pub fn Network.itinerary_in_words(self, id: JourneyId) -> Text {
+  Itinerary { changeovers, delay } = @itinerary(id)
+  var words = "", is_as_planned = true
+  for changeover in changeovers {
+    Changeover { connection, ready, is_caught, leaves } = changeover
+    Link { from, to, .. } = @link(connection)
+    words.add("{@arrival_in_words(from, is_as_planned)}, are ready at {ready}, ")
+    words.add("{if is_caught { "catch" } else { "miss" }} {@event(to)}, and leave at {leaves}\n")
+    is_as_planned = is_caught
+  }
+
+  words + "{@arrival_in_words(@journey(id).destination, is_as_planned)}, and end {delay} s late"
+}
+
+fn Network.arrival_in_words(self, event: EventId, is_as_planned: Bool) -> Text {
+  Event { train, station, .. } = @event(event)
+  "they reach {station} by {if is_as_planned { "" } else { "a later service than " }}{train}"
+}

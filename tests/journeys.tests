@@ -1,0 +1,146 @@
+// Journeys with several changes. Each test starts from README.md's timetable, with the express 600
+// s late, and a branch train that 30 people change to at Cole.
+
+import knockon { EventId, JourneyId, LinkId, Network, Timetable, Transfer }
+import sim
+import tasks
+
+type Example {
+  timetable: Timetable,
+  express_leaves: EventId,
+  express_arrives: EventId,
+  local_arrives: EventId,
+  branch_leaves: EventId,
+  branch_arrives: EventId,
+  express_run: LinkId,
+  brook: LinkId,
+  cole: LinkId,
+  journey: JourneyId,
+}
+
+fn Example.new() -> Example {
+  var timetable = Timetable {}
+  express_leaves = timetable.add_departure("express", "Aston", 0)
+  express_arrives = timetable.add_arrival("express", "Brook", 600, passengers: 50)
+  local_leaves = timetable.add_departure("local", "Brook", 900)
+  local_arrives = timetable.add_arrival("local", "Cole", 1500, passengers: 100)
+  branch_leaves = timetable.add_departure("branch", "Cole", 1800)
+  branch_arrives = timetable.add_arrival("branch", "Dale", 2400, passengers: 10)
+  express_run = timetable.add_link(:run, express_leaves, express_arrives, 540)
+  timetable.add_link(:run, local_leaves, local_arrives, 600)
+  timetable.add_link(:run, branch_leaves, branch_arrives, 600)
+  changing = Transfer { passengers: 20, destination: local_arrives, interval: 1800 }
+  brook = timetable.add_link(:connection(changing), express_arrives, local_leaves, 180)
+  nobody = Transfer { passengers: 0, destination: branch_arrives, interval: 3600 }
+  cole = timetable.add_link(:connection(nobody), local_arrives, branch_leaves, 120)
+  journey = timetable.add_journey([brook, cole], branch_arrives, passengers: 30)
+
+  Example {
+    timetable,
+    express_leaves,
+    express_arrives,
+    local_arrives,
+    branch_leaves,
+    branch_arrives,
+    express_run,
+    brook,
+    cole,
+    journey,
+  }
+}
+
+fn Example.start(self) -> Network {
+  var network = Network.new(@timetable)
+  _ = network.apply([:delay(@express_leaves, 600)])
+  network
+}
+
+// `at_cole` has when they're ready there, whether they catch the branch train, and when they leave.
+fn Example.expect_ending(self, network: Network, at_cole: (Int, Bool, Int), delay: Int) {
+  itinerary = network.itinerary(@journey)
+  expect itinerary.changeovers.map(changeover => changeover.connection) == [@brook, @cole]
+  last = itinerary.changeovers[1]
+  expect (last.ready, last.is_caught, last.leaves) == at_cole and itinerary.delay == delay
+}
+
+test "a journey's lookup names each train and station" {
+  example = Example.new()
+  var network = example.start()
+  expect network.itinerary_in_words(example.journey) == """
+    they reach Brook by express, are ready at 1320, catch local leaving Brook, and leave at 1320
+    they reach Cole by local, are ready at 2040, catch branch leaving Cole, and leave at 2040
+    they reach Dale by branch, and end 240 s late
+    """
+
+  _ = network.apply([:drop(example.brook)])
+  expect network.itinerary_in_words(example.journey).lines() == [
+    "they reach Brook by express, are ready at 1320, miss local leaving Brook, and leave at 2700",
+    "they reach Cole by a later service than local, are ready at 3420, miss branch leaving Cole,"
+      + " and leave at 5400",
+    "they reach Dale by a later service than branch, and end 3600 s late",
+  ]
+}
+
+test "those who miss one train can miss the next, although its connection is in force" {
+  example = Example.new()
+  Example { brook, .. } = example
+  var network = example.start()
+  example.expect_ending(network, (2040, true, 2040), delay: 240)
+
+  _ = network.apply([:drop(brook)])
+  example.expect_ending(network, (3420, false, 5400), delay: 3600)
+  expect network.time(example.branch_leaves) == 1800 and network.is_in_force(example.cole)
+  _ = network.apply([:restore(brook)])
+  example.expect_ending(network, (2040, true, 2040), delay: 240)
+}
+
+test "a second decides whether they're back on their planned train" {
+  example = Example.new()
+  Example { branch_leaves, .. } = example
+  var network = example.start()
+  _ = network.apply([:drop(example.brook)])
+  _ = network.apply([:delay(branch_leaves, 1619)])
+  example.expect_ending(network, (3420, false, 5400), delay: 3600)
+  _ = network.apply([:delay(branch_leaves, 1620)])
+  example.expect_ending(network, (3420, true, 3420), delay: 1620)
+  update = network.apply([:set_minimum(example.cole, 121)])
+  expect update.moves.is_empty()
+  example.expect_ending(network, (3421, false, 5400), delay: 3600)
+}
+
+test "a second decides which later service they take" {
+  example = Example.new()
+  Example { cole, .. } = example
+  var network = example.start()
+  _ = network.apply([:drop(example.brook), :set_minimum(cole, 2100)])
+  example.expect_ending(network, (5400, false, 5400), delay: 3600)
+  _ = network.apply([:set_minimum(cole, 2101)])
+  example.expect_ending(network, (5401, false, 9000), delay: 7200)
+}
+
+test "a later service gets nobody through a blocked line" {
+  example = Example.new()
+  Example { cole, .. } = example
+  var network = example.start()
+  _ = network.apply([:drop(example.brook), :delay(example.local_arrives, 7200)])
+  example.expect_ending(network, (8820, true, 8820), delay: 7020)
+  _ = network.apply([:drop(cole)])
+  example.expect_ending(network, (8820, false, 9000), delay: 7200)
+  _ = network.apply([:delay(example.branch_arrives, 8000)])
+  example.expect_ending(network, (8820, false, 9000), delay: 8000)
+}
+
+test "passengers may be ready early, but earn no credit for ending early" {
+  var example = Example.new()
+  example.timetable.events[Int(example.branch_arrives)].scheduled += 60
+  itinerary = Network.new(example.timetable).itinerary(example.journey)
+  expect itinerary.changeovers[0].ready == 720 and itinerary.delay == 0
+}
+
+test "looking up an unknown journey panics" {
+  network = Example.new().start()
+  sim.allow_panics(3)
+  expect tasks.isolated(() => network.journey(1).passengers) fails tasks.StopReport { .. }
+  expect tasks.isolated(() => network.itinerary(1)) fails tasks.StopReport { .. }
+  expect tasks.isolated(() => network.itinerary_in_words(1)) fails tasks.StopReport { .. }
+}
