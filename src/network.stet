@@ -6,11 +6,12 @@ part proofs/network
 import parallel
 import ./board { Board }
 import ./graph { Cycle, Graph, is_fit_to_settle, is_part_of }
-import ./itineraries { Changeover, Itinerary }
+import ./itineraries { Changeover, Itinerary, final_delay }
+import ./journeys { Journeys }
 import ./links { Links, Span, span_of }
 import ./nodes { Arc, Nodes, Plan, arc_of, floor_for, long_ago }
 import ./passengers {
-  Tally, add_transfers, are_current, are_kept, are_shares_of, is_share_of, nobody_gains,
+  Tally, add_transfers, are_current, are_kept, are_shares_of, delay_of, is_share_of, nobody_gains,
   seconds_lost, total_delay, total_is_right,
 }
 import ./recompute {
@@ -35,7 +36,7 @@ pub type Network {
   graph: Graph,
   times: Times,
   tally: Tally,
-  journeys: List<Journey>,
+  journeys: Journeys,
 }
   // rules.stet draws the users' rules from these claims. First, the timetable is a valid one.
   claim @events.size <= max_count, @links.all.size <= max_count
@@ -122,15 +123,18 @@ pub fn Network.new(take timetable: Timetable) -> Network fails Invalid | Deadloc
   graph = Graph.new(nodes, links) catch cycle { fail deadlock_of(cycle, events, links) }
   proof floors_are_grounded(graph, links, ends_a_run)
   (times, passenger_delay) = Times.new(graph)
-  Network {
+  var network = Network {
     events,
     links,
     ends_a_run,
     graph,
     times,
     tally: Tally.new(passenger_delay, own, shares),
-    journeys: take timetable.journeys,
+    journeys: Journeys.new(),
   }
+
+  for journey in take timetable.journeys { network.add_journey(journey) }
+  network
 }
 
 fn ends_of_runs(event_count: Size, links: Links) -> List<Bool> {
@@ -168,7 +172,7 @@ pub fn Network.passenger_delay(self) -> i128 {
   claim result == @situation().passenger_delay(@all_times())
 
   proof tally_is_right(self)
-  @tally.total
+  @tally.total + @journeys.extra_delay
 }
 
 pub fn Network.event(self, id: EventId) -> read Event {

@@ -279,6 +279,11 @@ pub fn Tally.count_out(edit self, id: LinkId, link: Link, edit nodes: Nodes, boa
   @shares = proof_only(@shares.without(id))
 }
 
+// Gives an event more passengers of its own, or fewer.
+pub fn Tally.add_own(edit self, event: u32, count: Int, edit nodes: Nodes, board: Board) {
+  @add_passengers(event, count, edit nodes, board)
+}
+
 // Adds passengers who end their journey at `event`, or takes some away.
 fn Tally.add_passengers(edit self, event: u32, count: Int, edit nodes: Nodes, board: Board) {
   proved require board.times.size == nodes.all.size

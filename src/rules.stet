@@ -18,7 +18,7 @@ spec fn Network.situation(self) -> Situation {
     links: @links.all,
     in_force: @links.in_force,
     reports: @graph.nodes.reports,
-    journeys: @journeys,
+    journeys: @journeys.all,
   }
 }
 
@@ -68,12 +68,9 @@ spec fn Situation.delay(self, event: EventId, times: [Int]) -> Int {
 
 spec fn Situation.passenger_delay(self, times: [Int]) -> Int {
   opaque
-  total_delay(
-    @events.map(own_passengers),
-    @links,
-    @events.map(event => Int(event.scheduled)),
-    times,
-  )
+  total_delay(@events.map(own_passengers), @links, @scheduled(), times) + @journeys.sum(journey => {
+    delay_of(journey.passengers, final_delay(journey, @links, @scheduled(), times))
+  })
 }
 
 spec fn own_passengers(event: Event) -> Int {

@@ -159,7 +159,7 @@ fn Network.score(self, connection: LinkId, edit trial: Trial) -> Score {
 
   trial.run(connection, @links.span(connection).to, @graph, @times.board)
   proof trial_has_the_times(self, connection, trial.times)
-  if_broken = @tally.total_without(
+  total = @tally.total_without(
     connection,
     trial.effects,
     @links,
@@ -169,5 +169,7 @@ fn Network.score(self, connection: LinkId, edit trial: Trial) -> Score {
     trial.times,
   )
 
+  extra = @journeys.extra_delay_without(connection, trial, @links, @graph.nodes, @times.board)
+  if_broken = total + extra
   Score { connection, if_held: @passenger_delay(), if_broken, events_freed: trial.freed_count }
 }

@@ -5,7 +5,7 @@ part of network
 pub fn Network.journey(self, id: JourneyId) -> read Journey {
   claim @situation().journeys.get(Int(id)) == result
 
-  @journeys[Int(id)]
+  @journeys.all[Int(id)]
 }
 
 // What a journey's passengers do at each connection, and how late they end up.
@@ -36,4 +36,9 @@ pub fn Network.itinerary_in_words(self, id: JourneyId) -> Text {
 fn Network.arrival_in_words(self, event: EventId, is_as_planned: Bool) -> Text {
   Event { train, station, .. } = @event(event)
   "they reach {station} by {if is_as_planned { "" } else { "a later service than " }}{train}"
+}
+
+fn Network.add_journey(edit self, take journey: Journey) {
+  @tally.add_own(u32(journey.destination), journey.passengers, edit @graph.nodes, @times.board)
+  @journeys.add(journey, @links, @graph.nodes, @times.board)
 }

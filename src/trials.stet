@@ -65,6 +65,18 @@ inline fn Gains.add_page(edit self, page: u32) {
   @pages_in_use.push(page)
 }
 
+// The events that gain anything.
+fn Gains.events(self) -> List<u32> {
+  var events = List<u32>()
+  for page in @pages_in_use {
+    for event in page * page_size..(page + 1) * page_size {
+      if @of(event) != 0 { events.push(event) }
+    }
+  }
+
+  events
+}
+
 fn Gains.clear(edit self) {
   claim every event: u32 { @at(event) == 0 }
 
@@ -97,6 +109,9 @@ pub inline fn Trial.time(self, event: u32, board: Board) -> Int {
     @distant_times.get(event) else board.time(event)
   }
 }
+
+// The events that would happen sooner, perhaps with repeats.
+pub fn Trial.freed_events(self) -> List<u32> { @gains.events() + @distant_times.keys() }
 
 // Tries dropping a link, which leads to `to` and leaves the floors as they are.
 pub fn Trial.run(edit self, link: LinkId, to: u32, graph: Graph, board: Board) {

@@ -104,6 +104,7 @@ pub fn Network.apply(edit self, changes: [Change]) -> Update fails Invalid | Dea
       and @graph.nodes.has_the_events_of(old @graph.nodes)
       and identical(@times, old @times)
       and identical(@tally, old @tally)
+      and identical(@journeys, old @journeys)
   }
 
   for change in changes.first_items(lookahead) {
@@ -150,6 +151,7 @@ pub fn Network.apply(edit self, changes: [Change]) -> Update fails Invalid | Dea
     @times.board,
     proof_only(old @times.board.times),
   )
+  @journeys.update(changed_links, settled.moves, @links, @graph.nodes, @times.board)
   proof moves_are_true(self, settled.moves, old @times.board.times)
   proof frontier_covers_revisits(self, touched, changes, first_added, old @times.board.times)
   added = List.filled_by(@links.count() - first_added, i => LinkId(u32(first_added + i)))

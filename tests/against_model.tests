@@ -1,9 +1,9 @@
 // Runs random updates through both the package and the model, and checks every rule after each.
 
-import knockon { Change, Deadlock, EventId, LinkId, Network, Score, Timetable, Update }
+import knockon { Change, Deadlock, EventId, JourneyId, LinkId, Network, Score, Timetable, Update }
 import random
 import ./model { Model }
-import ./worlds { random_link, random_timetable, units }
+import ./worlds { add_random_journeys, random_link, random_timetable, units }
 
 fn random_change(edit rng: random.Rng, model: Model, unit: Int) -> Change {
   choice = rng.below(8)
@@ -137,6 +137,12 @@ fn expect_same_state(network: Network, model: Model) {
     expect network.link(LinkId(u32(id))) == link
     expect network.is_in_force(LinkId(u32(id))) != model.dropped.has(id)
   }
+
+  times = model.times()
+  for id, journey in model.journeys {
+    expect network.journey(JourneyId(u32(id))) == journey
+    expect network.itinerary(JourneyId(u32(id))) == model.itinerary(journey, times)
+  }
 }
 
 test "updates match a full recomputation" (seed: u64) {
@@ -152,6 +158,32 @@ test "so do updates that are 34 years after the first event" (seed: u64) {
   var rng = random.new(seed), timetable = random_timetable(edit rng, 6, 1)
   _ = timetable.add_departure("first", "here", 10 - (1 << 30) + each(0, 1 << 16))
   expect_updates_to_match(edit rng, timetable, 1)
+}
+
+test "so do updates of a timetable with journeys" (seed: u64) {
+  var rng = random.new(seed)
+  unit = each(units)
+  var timetable = random_timetable(edit rng, each(3, 8), unit)
+  add_random_journeys(edit rng, edit timetable, unit)
+  expect_updates_to_match(edit rng, timetable, unit)
+}
+
+// A score has to find the journeys that miss a train already, on any page, and at times that are
+// too distant for a page to show.
+test "scores match when many journeys have a broken connection" {
+  var rng = random.new(each(1, 2, 3))
+  unit = each(units)
+  var timetable = random_timetable(edit rng, 40, unit), drops = List<Change>()
+  add_random_journeys(edit rng, edit timetable, unit)
+  if each(false, true) { _ = timetable.add_departure("first", "here", -(1 << 30)) }
+  for id, link in timetable.links {
+    if link.kind is :connection(_) and rng.below(3) == 0 { drops.push(:drop(LinkId(u32(id)))) }
+  }
+
+  var network = Network.new(timetable), model = Model.new(timetable)
+  _ = network.apply(drops)
+  model.apply(drops)
+  expect_exact_scores(network, model)
 }
 
 // A trial keeps its gains in pages of 64 events.

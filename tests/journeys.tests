@@ -1,7 +1,7 @@
 // Journeys with several changes. Each test starts from README.md's timetable, with the express 600
 // s late, and a branch train that 30 people change to at Cole.
 
-import knockon { EventId, JourneyId, LinkId, Network, Timetable, Transfer }
+import knockon { EventId, JourneyId, LinkId, Network, Score, Timetable, Transfer }
 import sim
 import tasks
 
@@ -63,6 +63,10 @@ fn Example.expect_ending(self, network: Network, at_cole: (Int, Bool, Int), dela
   expect (last.ready, last.is_caught, last.leaves) == at_cole and itinerary.delay == delay
 }
 
+fn figures(score: Score) -> (LinkId, i128, i128, Int) {
+  (score.connection, score.if_held, score.if_broken, score.events_freed)
+}
+
 test "a journey's lookup names each train and station" {
   example = Example.new()
   var network = example.start()
@@ -86,11 +90,14 @@ test "those who miss one train can miss the next, although its connection is in 
   Example { brook, .. } = example
   var network = example.start()
   example.expect_ending(network, (2040, true, 2040), delay: 240)
+  expect network.passenger_delay() == 87_000
+  expect network.rank_breaks().map(figures)
+    == [(brook, 87_000, 171_000, 4), (example.cole, 87_000, 185_400, 2)]
 
-  _ = network.apply([:drop(brook)])
+  expect network.apply([:drop(brook)]).passenger_delay == 171_000
   example.expect_ending(network, (3420, false, 5400), delay: 3600)
   expect network.time(example.branch_leaves) == 1800 and network.is_in_force(example.cole)
-  _ = network.apply([:restore(brook)])
+  expect network.apply([:restore(brook)]).passenger_delay == 87_000
   example.expect_ending(network, (2040, true, 2040), delay: 240)
 }
 
@@ -99,12 +106,12 @@ test "a second decides whether they're back on their planned train" {
   Example { branch_leaves, .. } = example
   var network = example.start()
   _ = network.apply([:drop(example.brook)])
-  _ = network.apply([:delay(branch_leaves, 1619)])
+  expect network.apply([:delay(branch_leaves, 1619)]).passenger_delay == 187_190
   example.expect_ending(network, (3420, false, 5400), delay: 3600)
-  _ = network.apply([:delay(branch_leaves, 1620)])
+  expect network.apply([:delay(branch_leaves, 1620)]).passenger_delay == 127_800
   example.expect_ending(network, (3420, true, 3420), delay: 1620)
   update = network.apply([:set_minimum(example.cole, 121)])
-  expect update.moves.is_empty()
+  expect update.moves.is_empty() and update.passenger_delay == 187_200
   example.expect_ending(network, (3421, false, 5400), delay: 3600)
 }
 
@@ -112,9 +119,10 @@ test "a second decides which later service they take" {
   example = Example.new()
   Example { cole, .. } = example
   var network = example.start()
-  _ = network.apply([:drop(example.brook), :set_minimum(cole, 2100)])
+  expect network.apply([:drop(example.brook), :set_minimum(cole, 2100)]).passenger_delay == 189_000
+  expect figures(network.score_break(cole)) == (cole, 189_000, 171_000, 2)
   example.expect_ending(network, (5400, false, 5400), delay: 3600)
-  _ = network.apply([:set_minimum(cole, 2101)])
+  expect network.apply([:set_minimum(cole, 2101)]).passenger_delay == 297_010
   example.expect_ending(network, (5401, false, 9000), delay: 7200)
 }
 
@@ -123,11 +131,25 @@ test "a later service gets nobody through a blocked line" {
   Example { cole, .. } = example
   var network = example.start()
   _ = network.apply([:drop(example.brook), :delay(example.local_arrives, 7200)])
+  expect figures(network.score_break(cole)) == (cole, 1_171_800, 1_107_000, 2)
   example.expect_ending(network, (8820, true, 8820), delay: 7020)
-  _ = network.apply([:drop(cole)])
+  expect network.apply([:drop(cole)]).passenger_delay == 1_107_000
   example.expect_ending(network, (8820, false, 9000), delay: 7200)
-  _ = network.apply([:delay(example.branch_arrives, 8000)])
+  expect network.apply([:delay(example.branch_arrives, 8000)]).passenger_delay == 1_211_000
   example.expect_ending(network, (8820, false, 9000), delay: 8000)
+}
+
+test "a score counts those who catch a train only because it's held for others" {
+  var example = Example.new()
+  coast_arrives = example.timetable.add_arrival("coast", "Cole", 1600, passengers: 0)
+  five = Transfer { passengers: 5, destination: example.branch_arrives, interval: 3600 }
+  coast = example.timetable.add_link(:connection(five), coast_arrives, example.branch_leaves, 120)
+  var network = example.start()
+  expect network.apply([:drop(example.brook), :delay(coast_arrives, 1800)]).passenger_delay
+    == 140_400
+  example.expect_ending(network, (3420, true, 3520), delay: 1720)
+  expect figures(network.score_break(coast)) == (coast, 140_400, 189_000, 2)
+  expect network.apply([:drop(coast)]).passenger_delay == 189_000
 }
 
 test "passengers may be ready early, but earn no credit for ending early" {

@@ -1,11 +1,12 @@
 // The rules, worked out from scratch in the plainest way. It shares only its types with the
 // package.
 
-import knockon { Change, Event, Link, LinkId, Timetable }
+import knockon { Change, Changeover, Event, Itinerary, Journey, Link, LinkId, Timetable }
 
 pub data Model {
   events: List<Event>,
   links: List<Link>,
+  journeys: List<Journey>,
   reports: List<Int>,
   dropped: Set<Int> = Set(),
 }
@@ -14,6 +15,7 @@ pub fn Model.new(timetable: Timetable) -> Model {
   Model {
     events: timetable.events,
     links: timetable.links,
+    journeys: timetable.journeys,
     reports: List.filled(timetable.events.size, 0),
   }
 }
@@ -103,7 +105,39 @@ pub fn Model.passenger_delay(self) -> i128 {
     if seconds > 0 { total += i128(transfer.passengers) * seconds }
   }
 
+  for journey in @journeys {
+    total += i128(journey.passengers) * @itinerary(journey, times).delay
+  }
+
   total
+}
+
+// Follows the passengers from train to train, letting services go by until they can reach one.
+pub fn Model.itinerary(self, journey: Journey, times: [Int]) -> Itinerary {
+  var changeovers = List<Changeover>(), is_on_planned_train = true, wait = 0
+  for connection in journey.connections {
+    link = @links[Int(connection)]
+    :connection(transfer) = link.kind else panic("a journey has only connections")
+    var arrives = times[Int(link.from)]
+    if not is_on_planned_train {
+      arrives = max(arrives, @events[Int(link.from)].scheduled + wait)
+    }
+
+    ready = arrives + link.minimum
+    is_on_planned_train = ready <= times[Int(link.to)]
+    var leaves = times[Int(link.to)]
+    if not is_on_planned_train {
+      leaves = @events[Int(link.to)].scheduled + transfer.interval
+      while leaves < ready { leaves += transfer.interval }
+      wait = leaves - @events[Int(link.to)].scheduled
+    }
+
+    changeovers.push(Changeover { connection, ready, is_caught: is_on_planned_train, leaves })
+  }
+
+  var delay = times[Int(journey.destination)] - @events[Int(journey.destination)].scheduled
+  if not is_on_planned_train and wait > delay { delay = wait }
+  Itinerary { changeovers, delay: max(delay, 0) }
 }
 
 // The first link that leaves an event no time to spare, unless the event would be there anyway.

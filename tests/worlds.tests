@@ -1,7 +1,8 @@
 // Timetables for the tests.
 
-import knockon { EventId, Link, LinkId, LinkKind, Timetable, Transfer }
+import knockon { Event, EventId, Journey, Link, LinkId, LinkKind, Timetable, Transfer }
 import random
+import ./model { Model }
 
 // An express brings 20 people to Brook for a local, and 100 others ride the local to Cole.
 //
@@ -87,6 +88,45 @@ pub fn random_timetable(edit rng: random.Rng, pair_count: Size, unit: Int) -> Ti
   }
 
   timetable
+}
+
+// Adds more connections, none of which can deadlock with the others, and journeys that use them.
+pub fn add_random_journeys(edit rng: random.Rng, edit timetable: Timetable, unit: Int) {
+  pair_count = timetable.events.size / 2
+  for _ in 0..12 * pair_count {
+    link = random_link(edit rng, pair_count, unit)
+    if link.kind is not :connection(_) { continue }
+    timetable.links.push(link)
+    if Model.new(timetable).has_deadlock() { _ = timetable.links.pop() }
+  }
+
+  for _ in 0..2 * pair_count {
+    if random_journey(edit rng, timetable.events, timetable.links, unit) is some(journey) {
+      timetable.journeys.push(journey)
+    }
+  }
+}
+
+// Its trains needn't join up, so a connection can hold back the ones before it in the journey.
+pub fn random_journey(edit rng: random.Rng, events: [Event], links: [Link], unit: Int) -> Journey? {
+  var connections = List<LinkId>(), time = Int.min_value()
+  for _ in 0..2 * links.size {
+    id = LinkId(u32(rng.below(links.size)))
+    link = links[Int(id)]
+    (arrives, leaves) = (events[Int(link.from)].scheduled, events[Int(link.to)].scheduled)
+    if link.kind is :connection(_) and time <= arrives <= leaves and not connections.has(id) {
+      connections.push(id)
+      time = leaves
+    }
+  }
+
+  var ends = List<EventId>()
+  for id, event in events {
+    if event.kind is :arrival(_) and event.scheduled >= time { ends.push(EventId(u32(id))) }
+  }
+
+  if not (1 <= connections.size <= 20) { return none }
+  Journey { passengers: u32(rng.below(5) * unit), connections, destination: try rng.choice(ends) }
 }
 
 pub fn random_link(edit rng: random.Rng, pair_count: Size, unit: Int) -> Link {
