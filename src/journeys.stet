@@ -35,6 +35,18 @@ pub fn Journeys.add(edit self, take journey: Journey, links: Links, nodes: Nodes
   }
 }
 
+pub fn Journeys.set_passengers(
+  edit self,
+  id: JourneyId,
+  passengers: u32,
+  links: Links,
+  nodes: Nodes,
+  board: Board,
+) {
+  @all[Int(id)].passengers = passengers
+  @recount(id, links, nodes, board)
+}
+
 // Catches up with an update that changed these links and made these moves.
 pub fn Journeys.update(
   edit self,

@@ -24,7 +24,7 @@ import ./times {
 }
 import ./timetable {
   Event, EventId, Invalid, Journey, JourneyId, Link, LinkId, Seconds, Timetable, can_be_made,
-  check_event, check_link, max_count, suits,
+  check_event, check_journey, check_link, max_count, suits,
 }
 
 pub type Network {

@@ -76,6 +76,7 @@ pub data Timetable {
 pub type Invalid =
   | unknown_event(EventId)
   | unknown_link(LinkId)
+  | unknown_journey(JourneyId)
   | wrong_ends(Link)
   | not_a_held_connection(LinkId)
   | too_large
@@ -92,6 +93,7 @@ Invalid is Shown {
     match self {
       :unknown_event(event) => "there is no event {event}"
       :unknown_link(link) => "there is no link {link}"
+      :unknown_journey(journey) => "there is no journey {journey}"
       :wrong_ends(link) =>
         "the {link.kind} from event {link.from} to {link.to} mixes up arrivals and departures"
       :not_a_held_connection(link) => "link {link} isn't a connection that's in force"

@@ -106,6 +106,7 @@ test "a timetable may reach the limit on journeys, but not pass it" {
 }
 
 test "the refusal of a journey says what's wrong" {
+  expect "{Invalid.unknown_journey(7)}" == "there is no journey 7"
   expect "{Invalid.too_many_journeys}" == "a timetable can't have more than 536870912 journeys"
   expect "{Invalid.wrong_connection_count(0)}" == "a journey needs 1 to 20 connections, and not 0"
   expect "{Invalid.repeated_connection(3)}" == "a journey can't use connection 3 twice"

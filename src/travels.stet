@@ -38,7 +38,28 @@ fn Network.arrival_in_words(self, event: EventId, is_as_planned: Bool) -> Text {
   "they reach {station} by {if is_as_planned { "" } else { "a later service than " }}{train}"
 }
 
+// Makes an update's changes to the journeys, once the times are settled, and returns the new ids.
+inline fn Network.change_journeys(edit self, changes: [Change]) -> List<JourneyId> {
+  first_added = @journeys.all.size
+  for change in changes {
+    match change {
+      :add_journey(journey) => @add_journey(journey)
+      :set_passengers(id, passengers) => @set_passengers(id, passengers)
+      :delay(_, _) | :set_minimum(_, _) | :drop(_) | :restore(_) | :add(_) => {}
+    }
+  }
+
+  List.filled_by(@journeys.all.size - first_added, i => JourneyId(u32(first_added + i)))
+}
+
 fn Network.add_journey(edit self, take journey: Journey) {
   @tally.add_own(u32(journey.destination), journey.passengers, edit @graph.nodes, @times.board)
   @journeys.add(journey, @links, @graph.nodes, @times.board)
+}
+
+fn Network.set_passengers(edit self, id: JourneyId, passengers: u32) {
+  end = u32(@journeys.all[Int(id)].destination)
+  more = Int(passengers) - @journeys.all[Int(id)].passengers
+  @tally.add_own(end, more, edit @graph.nodes, @times.board)
+  @journeys.set_passengers(id, passengers, @links, @graph.nodes, @times.board)
 }

@@ -14,14 +14,18 @@ pub type Change =
   | restore(LinkId)
   // To reorder trains, drop the links of the old order and add those of the new one.
   | add(Link)
+  | add_journey(Journey)
+  // Gives a journey a new number of passengers, which may be 0.
+  | set_passengers(JourneyId, u32)
 
 pub data Update {
   // Each event whose time changed, once, and after any that it waits for.
   moves: List<Move>,
   // The whole network's passenger delay afterward, in passenger-seconds.
   passenger_delay: i128,
-  // The ids of the links that were added, in order.
+  // The ids of the links that were added, in order, and of the journeys.
   added: List<LinkId>,
+  added_journeys: List<JourneyId>,
   // How many events were looked at.
   revisited: Size,
 }
@@ -65,6 +69,20 @@ spec fn reports_after(reports: [Int], changes: [Change]) -> [Int] {
   }
 }
 
+// And for the journeys.
+spec fn journeys_after(journeys: [Journey], changes: [Change]) -> [Journey] {
+  claim result.size == journeys.size + changes.count(change => change is :add_journey(_))
+
+  last = changes.last() else return journeys
+  before = journeys_after(journeys, changes[..changes.size - 1])
+  match last {
+    :set_passengers(id, passengers) if Int(id) < before.size =>
+      before.with_item_at(Int(id), Journey { ..before[Int(id)], passengers })
+    :add_journey(journey) => before + [journey]
+    else => before
+  }
+}
+
 // Makes all of the changes, as if in order, or fails and makes none. Only the end result has to be
 // free of deadlock.
 pub fn Network.apply(edit self, changes: [Change]) -> Update fails Invalid | Deadlock {
@@ -78,6 +96,7 @@ pub fn Network.apply(edit self, changes: [Change]) -> Update fails Invalid | Dea
     @links.all == links
       and @links.in_force == in_force
       and @graph.nodes.reports == reports_after(old @graph.nodes.reports, changes)
+      and @journeys.all == journeys_after(old @journeys.all, changes)
   }
 
   // What it reports is true.
@@ -85,6 +104,8 @@ pub fn Network.apply(edit self, changes: [Change]) -> Update fails Invalid | Dea
     @situation().has_moves(result.moves, before, @all_times())
       and result.passenger_delay == @situation().passenger_delay(@all_times())
       and result.added.map(id => Int(id)) == range_list(old @links.all.size, @links.all.size)
+      and result.added_journeys.map(id => Int(id))
+        == range_list(old @journeys.all.size, @journeys.all.size)
   }
 
   claim if succeeds {
@@ -94,7 +115,8 @@ pub fn Network.apply(edit self, changes: [Change]) -> Update fails Invalid | Dea
   }
 
   // It refuses only what's invalid, or would really deadlock.
-  claim (fails Invalid) != are_allowed(changes, @events, old @links.all.size, 1 << 29)
+  claim (fails Invalid)
+    != are_allowed(changes, @events, old @links.all, old @journeys.all.size, 1 << 29)
   claim if fails Deadlock(deadlock) { deadlock.is_real(@events, links, in_force) }
 
   // A rejected update changes nothing.
@@ -152,6 +174,7 @@ pub fn Network.apply(edit self, changes: [Change]) -> Update fails Invalid | Dea
     proof_only(old @times.board.times),
   )
   @journeys.update(changed_links, settled.moves, @links, @graph.nodes, @times.board)
+  added_journeys = @change_journeys(changes)
   proof moves_are_true(self, settled.moves, old @times.board.times)
   proof frontier_covers_revisits(self, touched, changes, first_added, old @times.board.times)
   added = List.filled_by(@links.count() - first_added, i => LinkId(u32(first_added + i)))
@@ -159,6 +182,7 @@ pub fn Network.apply(edit self, changes: [Change]) -> Update fails Invalid | Dea
     moves: take settled.moves,
     passenger_delay: @passenger_delay(),
     added,
+    added_journeys,
     revisited: settled.revisited,
   }
 }
@@ -171,36 +195,52 @@ inline fn fetch(event: u32, graph: Graph, times: Times, ends_a_run: [Bool]) {
   ends_a_run.prefetch(event)
 }
 
-// Whether a change can be made to these events and this many links.
-spec fn Change.is_allowed(self, events: [Event], link_count: Int, limit: Int) -> Bool {
+// Whether a change can be made to these events and links, and this many journeys.
+spec fn Change.is_allowed(
+  self,
+  events: [Event],
+  links: [Link],
+  journey_count: Int,
+  limit: Int,
+) -> Bool {
   match self {
     :delay(event, _) => Int(event) < events.size
-    :set_minimum(id, _) | :drop(id) | :restore(id) => Int(id) < link_count
-    :add(link) => suits(link, events) and link_count < limit
+    :set_minimum(id, _) | :drop(id) | :restore(id) => Int(id) < links.size
+    :add(link) => suits(link, events) and links.size < limit
+    :add_journey(journey) => can_be_made(journey, links, events) and journey_count < limit
+    :set_passengers(id, _) => Int(id) < journey_count
   }
 }
 
-spec fn are_allowed(changes: [Change], events: [Event], link_count: Int, limit: Int) -> Bool {
+spec fn are_allowed(
+  changes: [Change],
+  events: [Event],
+  links: [Link],
+  journey_count: Int,
+  limit: Int,
+) -> Bool {
   every at, change in changes {
     change.is_allowed(
       events,
-      link_count + changes[..at].count(earlier => earlier is :add(_)),
+      links_after(links, changes[..at]),
+      journey_count + changes[..at].count(earlier => earlier is :add_journey(_)),
       limit,
     )
   }
 }
 
-// Tests pass a smaller `limit` on the links.
+// Tests pass a smaller `limit` on the links and the journeys.
 fn Network.check(self, changes: [Change], limit: Size = max_count) {
-  claim succeeds == are_allowed(changes, @events, @links.all.size, limit)
+  claim succeeds == are_allowed(changes, @events, @links.all, @journeys.all.size, limit)
   claim if succeeds {
     links_after(@links.all, changes).size <= max(limit, @links.all.size)
   }
 
-  var link_count = @links.count()
+  var added = List<Link>(), journey_count = @journeys.all.size
   for at, change in changes {
-    invariant link_count == @links.all.size + changes[..at].count(earlier => earlier is :add(_))
+    invariant added.size == changes[..at].count(earlier => earlier is :add(_))
 
+    link_count = @links.count() + added.size
     match change {
       :delay(event, _) => check_event(event, @events.size)
       :set_minimum(id, _) | :drop(id) | :restore(id) => {
@@ -209,10 +249,22 @@ fn Network.check(self, changes: [Change], limit: Size = max_count) {
       :add(link) => {
         check_link(link, @events.size, event => @events[event].kind is :arrival(_))
         if link_count >= limit { fail Invalid.too_large }
-        link_count += 1
+        added.push(link)
+      }
+      :add_journey(journey) => {
+        check_journey(journey, @events, id => link_among(id, @links, added))
+        if journey_count >= limit { fail Invalid.too_many_journeys }
+        journey_count += 1
+      }
+      :set_passengers(id, _) => {
+        if Int(id) >= journey_count { fail Invalid.unknown_journey(id) }
       }
     }
   }
+}
+
+fn link_among(id: LinkId, links: Links, added: [Link]) -> Link? {
+  if Int(id) < links.count() { links.get(id) } else { added.get(Int(id) - links.count()) }
 }
 
 // Counts the passengers of the changed links afresh, and returns the broken connections among them.

@@ -3,9 +3,18 @@
 import knockon { Change, Deadlock, EventId, JourneyId, LinkId, Network, Score, Timetable, Update }
 import random
 import ./model { Model }
-import ./worlds { add_random_journeys, random_link, random_timetable, units }
+import ./worlds { add_random_journeys, random_journey, random_link, random_timetable, units }
 
 fn random_change(edit rng: random.Rng, model: Model, unit: Int) -> Change {
+  if not model.journeys.is_empty() and rng.below(5) == 0 {
+    if rng.below(2) == 0
+        and random_journey(edit rng, model.events, model.links, unit) is some(journey) {
+      return :add_journey(journey)
+    }
+
+    return :set_passengers(JourneyId(u32(rng.below(model.journeys.size))), u32(rng.below(5) * unit))
+  }
+
   choice = rng.below(8)
   if choice < 3 {
     event = EventId(u32(rng.below(model.events.size)))
@@ -56,7 +65,7 @@ fn expect_exact_moves(update: Update, before: [Int], after: [Int], model: Model)
 
 fn expect_only_frontier_revisited(update: Update, changes: [Change], model: Model) {
   moved = Set.of(update.moves.map(move => move.event))
-  var frontier = Set.of(changes.map(change => touched_by(change, model)))
+  var frontier = Set.of(changes.filter_map(change => touched_by(change, model)))
   for link in model.links_in_force() {
     if moved.has(link.from) { frontier.add(link.to) }
   }
@@ -64,11 +73,12 @@ fn expect_only_frontier_revisited(update: Update, changes: [Change], model: Mode
   expect moved.size <= update.revisited <= frontier.size
 }
 
-fn touched_by(change: Change, model: Model) -> EventId {
+fn touched_by(change: Change, model: Model) -> EventId? {
   match change {
     :delay(event, _) => event
     :set_minimum(id, _) | :drop(id) | :restore(id) => model.links[Int(id)].to
     :add(link) => link.to
+    :add_journey(_) | :set_passengers(_, _) => none
   }
 }
 
@@ -215,6 +225,8 @@ fn expect_updates_to_match(edit rng: random.Rng, timetable: Timetable, unit: Int
     expect_exact_moves(update, model.times(), changed.times(), changed)
     expect_only_frontier_revisited(update, changes, changed)
     expect update.added.map(id => changed.links[Int(id)]) == changed.links[model.links.size..]
+    expect update.added_journeys.map(id => Int(id))
+      == List.filled_by(changed.journeys.size - model.journeys.size, at => model.journeys.size + at)
     expect_true_chain(network, changed, EventId(u32(rng.below(changed.events.size))))
     model = changed
   }

@@ -1,7 +1,10 @@
 // Journeys with several changes. Each test starts from README.md's timetable, with the express 600
 // s late, and a branch train that 30 people change to at Cole.
 
-import knockon { EventId, JourneyId, LinkId, Network, Score, Timetable, Transfer }
+import knockon {
+  Change, Deadlock, EventId, Invalid, Journey, JourneyId, Link, LinkId, Network, Score, Timetable,
+  Transfer,
+}
 import sim
 import tasks
 
@@ -150,6 +153,76 @@ test "a score counts those who catch a train only because it's held for others" 
   example.expect_ending(network, (3420, true, 3520), delay: 1720)
   expect figures(network.score_break(coast)) == (coast, 140_400, 189_000, 2)
   expect network.apply([:drop(coast)]).passenger_delay == 189_000
+}
+
+test "a journey by one connection costs just what a transfer does" {
+  example = Example.new()
+  Example { brook, cole, .. } = example
+  var network = example.start()
+  expect network.apply([:set_passengers(example.journey, 0)]).passenger_delay == 79_800
+  expect figures(network.score_break(brook)) == (brook, 79_800, 63_000, 4)
+  example.expect_ending(network, (2040, true, 2040), delay: 240)
+
+  twenty = Journey { passengers: 20, connections: [brook], destination: example.local_arrives }
+  update = network.apply([:add_journey(twenty)])
+  expect update.added_journeys == [1] and update.passenger_delay == 88_200
+  expect network.rank_breaks().map(figures)
+    == [(cole, 88_200, 85_800, 2), (brook, 88_200, 99_000, 4)]
+}
+
+test "a journey is added with the rest of its update, or not at all" {
+  example = Example.new()
+  Example { branch_leaves, branch_arrives, .. } = example
+  var network = example.start()
+  seven = Journey { passengers: 7, connections: [example.cole], destination: branch_arrives }
+  back = Link { from: branch_arrives, to: example.express_leaves, minimum: 0, kind: :clearing }
+  expect network.apply([:add_journey(seven), :add(back)]) fails Deadlock { .. }
+  expect network.passenger_delay() == 87_000
+
+  kind = example.timetable.links[Int(example.cole)].kind
+  direct = Link { from: example.express_arrives, to: branch_leaves, minimum: 900, kind }
+  by_direct = Change.add_journey(Journey { ..seven, connections: [example.cole + 1] })
+  expect network.apply([by_direct, :add(direct)]) fails Invalid.unknown_link(5)
+  update = network.apply([:add(direct), by_direct])
+  expect update.added_journeys == [1] and update.moves.is_empty()
+  expect update.passenger_delay == 88_680
+}
+
+test "an update may add a journey by a broken connection, and then set its passengers" {
+  example = Example.new()
+  var network = example.start()
+  _ = network.apply([:drop(example.brook)])
+  again = Change.add_journey(example.timetable.journeys[0])
+  expect network.apply([:set_passengers(1, 2), again]) fails Invalid.unknown_journey(1)
+  expect network.apply([again, :set_passengers(1, 2)]).passenger_delay == 171_000 + 2 * 3600
+  expect network.apply([:delay(example.branch_leaves, 1620)]).passenger_delay == 127_800 + 2 * 1620
+}
+
+test "a journey that can't be made is refused, by an update and by a load" {
+  var example = Example.new()
+  Example { brook, cole, express_run, express_arrives, branch_leaves, branch_arrives, .. } = example
+  faults: List<(List<LinkId>, EventId, Invalid)> = [
+    ([], branch_arrives, :wrong_connection_count(0)),
+    ([cole, brook], branch_arrives, :goes_backward(branch_leaves, express_arrives)),
+    ([brook, brook], branch_arrives, :repeated_connection(brook)),
+    ([express_run], branch_arrives, :not_a_connection(express_run)),
+    ([brook], branch_leaves, :not_an_arrival(branch_leaves)),
+    ([brook], express_arrives, :goes_backward(express_arrives + 1, express_arrives)),
+  ]
+
+  (connections, destination, fault) = each(faults)
+  journey = Journey { passengers: 1, connections, destination }
+  var network = example.start()
+  expect network.apply([:set_passengers(0, 1), :add_journey(journey)]) fails Invalid(e)
+    and e == fault
+  expect network.apply([
+    :set_passengers(0, 1),
+    :set_passengers(1, 1),
+  ]) fails Invalid.unknown_journey(1)
+  expect network.passenger_delay() == 87_000 and network.journey(0).passengers == 30
+
+  example.timetable.journeys.push(journey)
+  expect Network.new(example.timetable) fails Invalid(e) and e == fault
 }
 
 test "passengers may be ready early, but earn no credit for ending early" {

@@ -28,6 +28,8 @@ pub fn Model.apply(edit self, changes: [Change]) {
       :drop(link) => @dropped.add(Int(link))
       :restore(link) => _ = @dropped.swap_remove(Int(link))
       :add(link) => @links.push(link)
+      :add_journey(journey) => @journeys.push(journey)
+      :set_passengers(journey, count) => @journeys[Int(journey)].passengers = count
     }
   }
 }
