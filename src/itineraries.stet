@@ -51,6 +51,21 @@ pub spec fn final_delay(journey: Journey, links: [Link], scheduled: [Int], times
   max(time_reached(journey.destination, wait, scheduled, times) - due, 0)
 }
 
+// Whether they catch this connection at the times `before`, and miss it at the times `after`.
+pub spec fn is_left_behind(
+  journey: Journey,
+  connection: LinkId,
+  links: [Link],
+  scheduled: [Int],
+  before: [Int],
+  after: [Int],
+) -> Bool {
+  at = journey.connections.find(connection) else return false
+  so_far = journey.connections[..at + 1]
+  wait_after(so_far, none, links, scheduled, before) is none
+    and wait_after(so_far, none, links, scheduled, after) is not none
+}
+
 // Whether it's what they do at the last of these connections.
 spec fn Changeover.ends(
   self,

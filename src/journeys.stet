@@ -73,44 +73,49 @@ pub fn Journeys.update(
   for id in stale { @recount(id, links, nodes, board) }
 }
 
-// What the extra delay would be after a trial of breaking this connection.
-pub fn Journeys.extra_delay_without(
+// What the extra delay would be after a trial of breaking this connection, and how many passengers
+// catch the connection now but would then miss it.
+pub fn Journeys.after_breaking(
   self,
   connection: LinkId,
   trial: Trial,
   links: Links,
   nodes: Nodes,
   board: Board,
-) -> i128 {
+) -> (i128, Int) {
   var stale = Set.of(@users_of(connection))
   if not @watchers.is_empty() {
     for event in trial.freed_events() { @list_watchers(event, edit stale) }
   }
 
-  var total = @extra_delay
+  var extra_delay = @extra_delay, left_behind = 0
   for id in stale {
-    extra = extra_delay_of(@all[Int(id)], links, nodes, event => trial.time(event, board))
-    total += extra - @extras[Int(id)]
+    journey = @all[Int(id)]
+    broken = Itinerary.of(journey, links, nodes, event => trial.time(event, board))
+    end = trial.time(u32(journey.destination), board)
+    extra_delay += extra_delay_of(journey, broken, end, nodes) - @extras[Int(id)]
+    at = journey.connections.find(connection) else continue
+    held = Itinerary.of(journey, links, nodes, event => board.time(event))
+    if held.changeovers[at].is_caught and not broken.changeovers[at].is_caught {
+      left_behind += journey.passengers
+    }
   }
 
-  total
+  (extra_delay, left_behind)
 }
 
 fn Journeys.recount(edit self, id: JourneyId, links: Links, nodes: Nodes, board: Board) {
-  extra = extra_delay_of(@all[Int(id)], links, nodes, event => board.time(event))
+  journey = @all[Int(id)]
+  itinerary = Itinerary.of(journey, links, nodes, event => board.time(event))
+  extra = extra_delay_of(journey, itinerary, board.time(u32(journey.destination)), nodes)
   @extra_delay += extra - @extras[Int(id)]
   @extras[Int(id)] = extra
 }
 
-fn extra_delay_of(
-  journey: Journey,
-  links: Links,
-  nodes: Nodes,
-  time_of: pure fn(u32) -> Int,
-) -> i128 {
-  end = u32(journey.destination)
-  as_planned = seconds_late(nodes.all[end].scheduled, time_of(end))
-  i128(journey.passengers) * (Itinerary.of(journey, links, nodes, time_of).delay - as_planned)
+// `end` is the time of the journey's destination.
+fn extra_delay_of(journey: Journey, itinerary: Itinerary, end: Int, nodes: Nodes) -> i128 {
+  as_planned = seconds_late(nodes.all[Int(journey.destination)].scheduled, end)
+  i128(journey.passengers) * (itinerary.delay - as_planned)
 }
 
 fn Journeys.users_of(self, connection: LinkId) -> [JourneyId] {

@@ -6,13 +6,13 @@ part proofs/network
 import parallel
 import ./board { Board }
 import ./graph { Cycle, Graph, is_fit_to_settle, is_part_of }
-import ./itineraries { Changeover, Itinerary, final_delay }
+import ./itineraries { Changeover, Itinerary, final_delay, is_left_behind, wait_at }
 import ./journeys { Journeys }
 import ./links { Links, Span, span_of }
 import ./nodes { Arc, Nodes, Plan, arc_of, floor_for, long_ago }
 import ./passengers {
   Tally, add_transfers, are_current, are_kept, are_shares_of, delay_of, is_share_of, nobody_gains,
-  seconds_lost, total_delay, total_is_right,
+  seconds_lost, total_delay, total_is_right, transfer_of,
 }
 import ./recompute {
   are_earliest, are_grounded, is_cause, is_earliest, moved_count, times_follow_origin,

@@ -73,6 +73,22 @@ spec fn Situation.passenger_delay(self, times: [Int]) -> Int {
   })
 }
 
+// How many passengers catch a connection at the times `before`, and miss it at the times `after`.
+spec fn Situation.left_behind(self, id: LinkId, before: [Int], after: [Int]) -> Int {
+  opaque
+  link = @links.get(Int(id)) else return 0
+  :connection(transfer) = link.kind else return 0
+  is_missed = wait_at(link, none, @scheduled(), before) is none
+    and wait_at(link, none, @scheduled(), after) is not none
+  (if is_missed { Int(transfer.passengers) } else { 0 }) + @journeys.sum(journey => {
+    if is_left_behind(journey, id, @links, @scheduled(), before, after) {
+      Int(journey.passengers)
+    } else {
+      0
+    }
+  })
+}
+
 spec fn own_passengers(event: Event) -> Int {
   if event.kind is :arrival(count) { count } else { 0 }
 }
@@ -214,6 +230,8 @@ pub proof fn breaking_does_what_was_scored(held: Network, broken: Network, conne
       and score.if_broken == broken.passenger_delay()
       and score.saving() == held.passenger_delay() - broken.passenger_delay()
       and score.events_freed == moved_count(held.all_times(), broken.all_times())
+      and score.left_behind
+        == held.situation().left_behind(connection, held.all_times(), broken.all_times())
   }
 
   every_time_is_the_earliest(broken)

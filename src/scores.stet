@@ -12,6 +12,8 @@ pub data Score {
   if_broken: i128,
   // How many events would happen sooner.
   events_freed: Size,
+  // How many passengers, of its transfer and of journeys, catch it now and would then miss it.
+  left_behind: Int,
 }
 
 // Whether it's what a full recomputation gives, with the connection and without it.
@@ -22,7 +24,9 @@ spec fn Score.is_exact(self, situation: Situation, times: [Int]) -> Bool {
     and every after: List<Int> {
       broken = situation.without(@connection)
       if broken.has_times(after) {
-        @if_broken == broken.passenger_delay(after) and @events_freed == moved_count(times, after)
+        @if_broken == broken.passenger_delay(after)
+          and @events_freed == moved_count(times, after)
+          and @left_behind == situation.left_behind(@connection, times, after)
       }
     }
 }
@@ -45,7 +49,7 @@ pub fn Network.score_break(self, connection: LinkId) -> Score fails Invalid {
   if not @keeps_waiting(@links.span(connection)) {
     proof slack_changes_nothing(self, connection)
     total = @passenger_delay()
-    return Score { connection, if_held: total, if_broken: total, events_freed: 0 }
+    return Score { connection, if_held: total, if_broken: total, events_freed: 0, left_behind: 0 }
   }
 
   var trial = Trial.new(@times.board)
@@ -169,7 +173,16 @@ fn Network.score(self, connection: LinkId, edit trial: Trial) -> Score {
     trial.times,
   )
 
-  extra = @journeys.extra_delay_without(connection, trial, @links, @graph.nodes, @times.board)
-  if_broken = total + extra
-  Score { connection, if_held: @passenger_delay(), if_broken, events_freed: trial.freed_count }
+  (extra, of_journeys) =
+    @journeys.after_breaking(connection, trial, @links, @graph.nodes, @times.board)
+  link = @links.get(connection)
+  ready = trial.time(u32(link.from), @times.board) + link.minimum
+  is_missed = ready > trial.time(u32(link.to), @times.board)
+  Score {
+    connection,
+    if_held: @passenger_delay(),
+    if_broken: total + extra,
+    events_freed: trial.freed_count,
+    left_behind: of_journeys + if is_missed { transfer_of(link).passengers } else { 0 },
+  }
 }

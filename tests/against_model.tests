@@ -130,6 +130,7 @@ fn expect_exact_scores(network: Network, model: Model) {
       if_held: model.passenger_delay(),
       if_broken: broken.passenger_delay(),
       events_freed,
+      left_behind: model.left_behind(connection, times, broken.times()),
     }
 
     expect network.score_break(connection) == score

@@ -66,8 +66,8 @@ fn Example.expect_ending(self, network: Network, at_cole: (Int, Bool, Int), dela
   expect (last.ready, last.is_caught, last.leaves) == at_cole and itinerary.delay == delay
 }
 
-fn figures(score: Score) -> (LinkId, i128, i128, Int) {
-  (score.connection, score.if_held, score.if_broken, score.events_freed)
+fn figures(score: Score) -> (LinkId, i128, i128, Int, Int) {
+  (score.connection, score.if_held, score.if_broken, score.events_freed, score.left_behind)
 }
 
 test "a journey's lookup names each train and station" {
@@ -95,7 +95,7 @@ test "those who miss one train can miss the next, although its connection is in 
   example.expect_ending(network, (2040, true, 2040), delay: 240)
   expect network.passenger_delay() == 87_000
   expect network.rank_breaks().map(figures)
-    == [(brook, 87_000, 171_000, 4), (example.cole, 87_000, 185_400, 2)]
+    == [(brook, 87_000, 171_000, 4, 50), (example.cole, 87_000, 185_400, 2, 30)]
 
   expect network.apply([:drop(brook)]).passenger_delay == 171_000
   example.expect_ending(network, (3420, false, 5400), delay: 3600)
@@ -123,7 +123,7 @@ test "a second decides which later service they take" {
   Example { cole, .. } = example
   var network = example.start()
   expect network.apply([:drop(example.brook), :set_minimum(cole, 2100)]).passenger_delay == 189_000
-  expect figures(network.score_break(cole)) == (cole, 189_000, 171_000, 2)
+  expect figures(network.score_break(cole)) == (cole, 189_000, 171_000, 2, 0)
   example.expect_ending(network, (5400, false, 5400), delay: 3600)
   expect network.apply([:set_minimum(cole, 2101)]).passenger_delay == 297_010
   example.expect_ending(network, (5401, false, 9000), delay: 7200)
@@ -134,7 +134,7 @@ test "a later service gets nobody through a blocked line" {
   Example { cole, .. } = example
   var network = example.start()
   _ = network.apply([:drop(example.brook), :delay(example.local_arrives, 7200)])
-  expect figures(network.score_break(cole)) == (cole, 1_171_800, 1_107_000, 2)
+  expect figures(network.score_break(cole)) == (cole, 1_171_800, 1_107_000, 2, 30)
   example.expect_ending(network, (8820, true, 8820), delay: 7020)
   expect network.apply([:drop(cole)]).passenger_delay == 1_107_000
   example.expect_ending(network, (8820, false, 9000), delay: 7200)
@@ -151,7 +151,7 @@ test "a score counts those who catch a train only because it's held for others" 
   expect network.apply([:drop(example.brook), :delay(coast_arrives, 1800)]).passenger_delay
     == 140_400
   example.expect_ending(network, (3420, true, 3520), delay: 1720)
-  expect figures(network.score_break(coast)) == (coast, 140_400, 189_000, 2)
+  expect figures(network.score_break(coast)) == (coast, 140_400, 189_000, 2, 5)
   expect network.apply([:drop(coast)]).passenger_delay == 189_000
 }
 
@@ -160,14 +160,14 @@ test "a journey by one connection costs just what a transfer does" {
   Example { brook, cole, .. } = example
   var network = example.start()
   expect network.apply([:set_passengers(example.journey, 0)]).passenger_delay == 79_800
-  expect figures(network.score_break(brook)) == (brook, 79_800, 63_000, 4)
+  expect figures(network.score_break(brook)) == (brook, 79_800, 63_000, 4, 20)
   example.expect_ending(network, (2040, true, 2040), delay: 240)
 
   twenty = Journey { passengers: 20, connections: [brook], destination: example.local_arrives }
   update = network.apply([:add_journey(twenty)])
   expect update.added_journeys == [1] and update.passenger_delay == 88_200
   expect network.rank_breaks().map(figures)
-    == [(cole, 88_200, 85_800, 2), (brook, 88_200, 99_000, 4)]
+    == [(cole, 88_200, 85_800, 2, 0), (brook, 88_200, 99_000, 4, 40)]
 }
 
 test "a journey is added with the rest of its update, or not at all" {

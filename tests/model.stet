@@ -1,7 +1,7 @@
 // The rules, worked out from scratch in the plainest way. It shares only its types with the
 // package.
 
-import knockon { Change, Changeover, Event, Itinerary, Journey, Link, LinkId, Timetable }
+import knockon { Change, Changeover, Event, Itinerary, Journey, Link, LinkId, Timetable, Transfer }
 
 pub data Model {
   events: List<Event>,
@@ -140,6 +140,24 @@ pub fn Model.itinerary(self, journey: Journey, times: [Int]) -> Itinerary {
   var delay = times[Int(journey.destination)] - @events[Int(journey.destination)].scheduled
   if not is_on_planned_train and wait > delay { delay = wait }
   Itinerary { changeovers, delay: max(delay, 0) }
+}
+
+// Those who catch a connection at the times `before`, and miss it at the times `after`. Its
+// transfer's passengers are followed as a journey of their own.
+pub fn Model.left_behind(self, connection: LinkId, before: [Int], after: [Int]) -> Int {
+  :connection(transfer) = @links[Int(connection)].kind else panic("only a connection is broken")
+  Transfer { passengers, destination, .. } = transfer
+  var count = 0
+  for journey in @journeys + [Journey { passengers, connections: [connection], destination }] {
+    later = @itinerary(journey, after).changeovers
+    for at, now in @itinerary(journey, before).changeovers {
+      if now.connection == connection and now.is_caught and not later[at].is_caught {
+        count += journey.passengers
+      }
+    }
+  }
+
+  count
 }
 
 // The first link that leaves an event no time to spare, unless the event would be there anyway.

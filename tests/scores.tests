@@ -59,7 +59,7 @@ test "a score follows a train across the limits of the fast path" {
   var network = Network.new(timetable)
   _ = network.apply([:delay(feeder, 600)])
   expect network.score_break(connection)
-    == Score { connection, if_held: 120 * 480, if_broken: 36_000, events_freed: 4 }
+    == Score { connection, if_held: 120 * 480, if_broken: 36_000, events_freed: 4, left_behind: 20 }
   expect network.apply([:drop(connection)]).passenger_delay == 36_000
 }
 
