@@ -128,6 +128,39 @@ fn Builder.scheduled(self, event: EventId) -> Int { @timetable.events[Int(event)
 
 fn Builder.gap(self, from: EventId, to: EventId) -> Int { @scheduled(to) - @scheduled(from) }
 
+// Each has two or three changes, and rides each train from one of them to the next.
+pub fn add_journeys(edit timetable: Timetable, count: Size) {
+  var rng = random.new(6), connections = List<(LinkId, Link)>()
+  for id, link in timetable.links {
+    if link.kind is :connection(_) { connections.push((LinkId(u32(id)), link)) }
+  }
+
+  connections.sort_by_int(((_, link)) => Int(link.from))
+  for at in 0..count {
+    var route = List<LinkId>(), choices = connections[..]
+    while route.size < 2 + at % 2 {
+      (id, link) = rng.choice(choices) else {
+        route.clear()
+        choices = connections[..]
+        continue
+      }
+
+      route.push(id)
+      first = connections.partition_point(((_, next)) => next.from < link.to)
+      last = connections.partition_point(((_, next)) => next.from <= end_of_trip(link.to))
+      choices = connections[first..last]
+    }
+
+    boards = timetable.links[Int(route[route.size - 1])].to
+    stops_ridden = rng.below(Int(end_of_trip(boards) - boards) / 2 + 1)
+    timetable.add_journey(route, boards + EventId(u32(2 * stops_ridden + 1)), u32(1 + rng.below(5)))
+  }
+}
+
+fn end_of_trip(event: EventId) -> EventId {
+  EventId(u32((Int(event) + 1).round_up(2 * runs_per_trip) - 1))
+}
+
 // Reports of up to `longest` seconds, for events anywhere in the day.
 pub fn random_delays(
   edit rng: random.Rng,
