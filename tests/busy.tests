@@ -91,6 +91,48 @@ test "many who missed their trains follow one destination, however late it is" {
   expect network.apply([:drop(connection)]).passenger_delay == everyone * 1800
 }
 
+test "many journeys share a connection and a destination, with the largest numbers" {
+  most: u32 = 0xffff_ffff
+  var timetable = Timetable {}
+  feeder = timetable.add_arrival("feeder", "Aston", -(1 << 60), passengers: 0)
+  leaves = timetable.add_departure("local", "Aston", -(1 << 60))
+  ends = timetable.add_arrival("local", "Cole", 1 << 60, passengers: 0)
+  ark = timetable.add_departure("ark", "Aston", 1 << 60)
+  timetable.add_link(:clearing, ark, feeder, 0)
+  nobody = Transfer { passengers: 0, destination: ends, interval: 1 }
+  connection = timetable.add_link(:connection(nobody), feeder, leaves, most)
+  for _ in 0..many { timetable.add_journey([connection], ends, passengers: most) }
+
+  var network = Network.new(timetable)
+  everyone = many * Int(most)
+  lost = i128(everyone) * ((1 << 61) + Int(most))
+  expect network.rank_breaks().map(score => (score.if_broken, score.left_behind))
+    == [(lost, everyone)]
+  expect network.apply([:drop(connection)]).passenger_delay == lost
+  expect network.apply([:delay(ark, 1)]).passenger_delay == lost + everyone
+  expect network.apply([:restore(connection)]).passenger_delay == 0
+}
+
+test "ranking is quick when many journeys go on from one broken connection by as many others" {
+  var timetable = Timetable {}
+  feeder = timetable.add_arrival("feeder", "Aston", 0, passengers: 0)
+  leaves = timetable.add_departure("local", "Aston", 0)
+  first = timetable.add_link(connection_to(feeder), feeder, leaves, 60)
+  for _ in 0..many / 3 {
+    arrives = timetable.add_arrival("part", "Brook", 0, passengers: 0)
+    goes_on = timetable.add_departure("branch", "Brook", 0)
+    second = timetable.add_link(connection_to(arrives), arrives, goes_on, 60)
+    timetable.add_journey([first, second], arrives, passengers: 1)
+  }
+
+  var network = Network.new(timetable)
+  total = network.apply([:drop(first)]).passenger_delay
+  expect total == 1800 + many / 3 * 3600
+  scores = network.rank_breaks()
+  expect scores.size == many / 3
+  expect scores.all(score => (score.if_broken, score.left_behind) == (total + 1800, 1))
+}
+
 // A connection holds the first train, and `many` events wait for that. The busy event waits for all
 // of those, and as many again wait for it.
 type Hourglass { timetable: Timetable, feeder: EventId, connection: LinkId, busy: EventId }

@@ -1,7 +1,9 @@
 // Runs a day of disruption on a million events, and prints a digest of every answer. With the
 // argument "check", it also compares each stage with the model's full recomputation.
 
-import knockon { Change, Deadlock, EventId, Network, Timetable, Transfer }
+import knockon {
+  Change, Deadlock, EventId, Journey, JourneyId, LinkId, Network, Timetable, Transfer,
+}
 import random
 import /bench/country
 import /tests/model { Model }
@@ -9,7 +11,7 @@ import /tests/model { Model }
 type Day { network: Network, model: Model, should_check: Bool, digest: Int = 0 }
 
 fn main() {
-  run_national_day()
+  for journey_count in [0, 300_000] { run_national_day(journey_count) }
   run_wide_day()
 }
 
@@ -21,8 +23,9 @@ fn Day.new(timetable: Timetable) -> Day {
   }
 }
 
-fn run_national_day() {
-  timetable = country.timetable_of(1000)
+fn run_national_day(journey_count: Size) {
+  var timetable = country.timetable_of(1000)
+  country.add_journeys(edit timetable, journey_count)
   var rng = random.new(3), day = Day.new(timetable)
   day.end_stage("as planned")
 
@@ -83,6 +86,24 @@ fn run_wide_day() {
   day.end_stage("lines blocked beyond broken connections")
   day.apply((storm + blockages).map(country.withdrawal))
   day.end_stage("that storm is over")
+
+  day.apply(journeys_across(timetable) + storm)
+  day.mix("{day.network.rank_breaks()}")
+  day.end_stage("journeys in another storm")
+}
+
+// For each connection, a journey that goes on by one from the train that it leads to.
+fn journeys_across(timetable: Timetable) -> List<Change> {
+  var arriving_by = Map<EventId, LinkId>(), journeys = List<Change>()
+  for at, link in timetable.links {
+    :connection(Transfer { destination, .. }) = link.kind else continue
+    id = LinkId(u32(at))
+    arriving_by[destination] = id
+    first = arriving_by.get(link.from) else continue
+    journeys.push(:add_journey(Journey { passengers: 2, connections: [first, id], destination }))
+  }
+
+  journeys
 }
 
 fn Day.apply(edit self, changes: [Change]) {
@@ -112,6 +133,12 @@ fn Day.end_stage(edit self, name: Str) {
     if times != @model.times() { panic("{name}: the times differ from the model's") }
     if @network.passenger_delay() != @model.passenger_delay() {
       panic("{name}: the passenger delay differs from the model's")
+    }
+
+    for id, journey in @model.journeys {
+      if @network.itinerary(JourneyId(u32(id))) != @model.itinerary(journey, times) {
+        panic("{name}: journey {id} differs from the model's")
+      }
     }
   }
 
