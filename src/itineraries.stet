@@ -3,9 +3,13 @@
 // Their *wait* is none while they're on their planned train. On a later service, it's how long
 // after the missed train's scheduled departure that service left.
 
+part proofs/itineraries
+
 import ./links { Links }
 import ./nodes { Nodes }
-import ./passengers { seconds_late, transfer_of, wait_for_later_service }
+import ./passengers {
+  are_kept, delay_of, end_among, seconds_late, transfer_of, wait_for_later_service,
+}
 import ./timetable { EventId, Journey, Link, LinkId }
 
 // What a journey's passengers do at one connection. If they miss it, `leaves` is the time of the
@@ -31,39 +35,45 @@ pub spec fn wait_at(link: Link, wait: Int?, scheduled: [Int], times: [Int]) -> I
   services_gone * transfer.interval
 }
 
-// The same after several connections, if they came to the first with the wait `start`.
-pub spec fn wait_after(
-  ids: [LinkId],
-  start: Int?,
-  links: [Link],
-  scheduled: [Int],
-  times: [Int],
-) -> Int? {
-  last = ids.last() else return start
+// The same after several connections, if they came to the first on their planned train.
+pub spec fn wait_after(ids: [LinkId], links: [Link], scheduled: [Int], times: [Int]) -> Int? {
+  last = ids.last() else return none
   link = links.get(Int(last)) else return none
-  wait_at(link, wait_after(ids[..ids.size - 1], start, links, scheduled, times), scheduled, times)
+  wait_at(link, wait_after(ids[..ids.size - 1], links, scheduled, times), scheduled, times)
 }
 
 // How late each of a journey's passengers ends up.
 pub spec fn final_delay(journey: Journey, links: [Link], scheduled: [Int], times: [Int]) -> Int {
-  wait = wait_after(journey.connections, none, links, scheduled, times)
+  wait = wait_after(journey.connections, links, scheduled, times)
   due = scheduled.get(Int(journey.destination)) else 0
   max(time_reached(journey.destination, wait, scheduled, times) - due, 0)
 }
 
-// Whether they catch this connection at the times `before`, and miss it at the times `after`.
-pub spec fn is_left_behind(
+pub spec fn journeys_delay(
+  journeys: [Journey],
+  links: [Link],
+  scheduled: [Int],
+  times: [Int],
+) -> Int {
+  journeys.sum(
+    journey => delay_of(journey.passengers, final_delay(journey, links, scheduled, times))
+  )
+}
+
+// How many of them catch this connection at the times `before`, and miss it at the times `after`.
+pub spec fn left_behind_of(
   journey: Journey,
   connection: LinkId,
   links: [Link],
   scheduled: [Int],
   before: [Int],
   after: [Int],
-) -> Bool {
-  at = journey.connections.find(connection) else return false
+) -> Int {
+  at = journey.connections.find(connection) else return 0
   so_far = journey.connections[..at + 1]
-  wait_after(so_far, none, links, scheduled, before) is none
-    and wait_after(so_far, none, links, scheduled, after) is not none
+  is_left = wait_after(so_far, links, scheduled, before) is none
+    and wait_after(so_far, links, scheduled, after) is not none
+  if is_left { journey.passengers } else { 0 }
 }
 
 // Whether it's what they do at the last of these connections.
@@ -77,9 +87,9 @@ spec fn Changeover.ends(
   opaque
   if ids.last() != @connection { return false }
   link = links.get(Int(@connection)) else return false
-  before = wait_after(ids[..ids.size - 1], none, links, scheduled, times)
+  before = wait_after(ids[..ids.size - 1], links, scheduled, times)
   @ready == time_reached(link.from, before, scheduled, times) + link.minimum
-    and if wait_after(ids, none, links, scheduled, times) is some(wait) {
+    and if wait_after(ids, links, scheduled, times) is some(wait) {
       not @is_caught and scheduled.get(Int(link.to)) == @leaves - wait
     } else {
       @is_caught and times.get(Int(link.to)) == @leaves
@@ -106,16 +116,32 @@ internal fn Itinerary.of(
   links: Links,
   nodes: Nodes,
   time_of: pure fn(u32) -> Int,
+  times: ProofOnly<List<Int>>,
 ) -> Itinerary {
+  spec ids = journey.connections
+
+  proved require times.size == nodes.all.size, end_among(links.all, times.size)
+  proved require every event: u32 {
+    if event < times.size and time_of(event) returns time { time == times[event] }
+  }
+
+  claim result.is_of(journey, links.all, nodes.scheduled, times)
+
   var changeovers = List<Changeover>(), wait: Int? = none
-  for connection in journey.connections {
+  for at, connection in journey.connections {
+    invariant wait == wait_after(ids[..at], links.all, nodes.scheduled, times)
+    invariant changeovers.size == at and every done, changeover in changeovers {
+      changeover.ends(ids[..done + 1], links.all, nodes.scheduled, times)
+    }
+
     link = links.get(connection)
+    interval = transfer_of(link).interval
     ready = arrival_time(link.from, wait, nodes, time_of) + link.minimum
     var leaves = time_of(u32(link.to))
     wait = none
     if ready > leaves {
       due = nodes.all[Int(link.to)].scheduled
-      seconds = wait_for_later_service(ready - due, transfer_of(link).interval)
+      seconds = wait_for_later_service(ready - due, interval)
       (wait, leaves) = (seconds, due + seconds)
     }
 

@@ -4,13 +4,20 @@
 // connections are in force, since it catches every train. Only one with a broken connection can
 // have an *extra* delay, and has to be followed again when its events move.
 
+part proofs/journeys
+
 import ./board { Board }
-import ./itineraries { Itinerary }
+import ./itineraries {
+  Itinerary, final_delay, journeys_delay, kept_connections_are_caught, left_behind_of,
+  same_times_give_the_same_wait,
+}
 import ./links { Links }
 import ./nodes { Nodes }
-import ./passengers { seconds_late }
-import ./times { Move, Trial }
-import ./timetable { Journey, JourneyId, LinkId }
+import ./passengers {
+  are_kept, arrival_delay, delay_of, differs_at_one_event, end_among, lateness, seconds_late,
+}
+import ./times { Move, Trial, are_each_move_once }
+import ./timetable { Journey, JourneyId, Link, LinkId }
 
 pub type Journeys {
   pub readonly all: List<Journey> = [],
@@ -21,17 +28,88 @@ pub type Journeys {
   // By event, the journeys that have a broken connection and depend on its time.
   watchers: Map<u32, Set<JourneyId>> = Map(),
 }
+  claim @all.size <= 1 << 32, @extras.size == @all.size, @extra_delay == @extras.sum()
+  claim every id: JourneyId {
+    if @all.get(Int(id)) is some(journey) {
+      every link in journey.connections { @by_connection.get(link) is some(ids) and ids.has(id) }
+    }
+  }
+
+// Whether each journey's extra delay is what these times require.
+pub spec fn Journeys.are_current(self, links: [Link], scheduled: [Int], times: [Int]) -> Bool {
+  opaque
+  every id: JourneyId { is_current(id, @all, @extras, links, scheduled, times) }
+}
+
+// Whether each journey that has a broken connection is listed by the events that it depends on.
+pub spec fn Journeys.are_watched(self, links: [Link], in_force: [Bool]) -> Bool {
+  opaque
+  every id: JourneyId { is_watched(id, @all, @watchers, links, in_force) }
+}
+
+// Whether `more` adds each journey's passengers to those that its destination has in `own`.
+pub spec fn count_journeys(more: [Int], own: [Int], journeys: [Journey]) -> Bool {
+  opaque
+  more.size == own.size and every event, count in more {
+    count
+      == own[event] + journeys.sum(journey => {
+        if Int(journey.destination) == event { Int(journey.passengers) } else { 0 }
+      })
+  }
+}
+
+pub spec fn total_extra(journeys: [Journey], links: [Link], scheduled: [Int], times: [Int]) -> Int {
+  journeys.sum(journey => extra_of(journey, links, scheduled, times))
+}
+
+spec fn extra_of(journey: Journey, links: [Link], scheduled: [Int], times: [Int]) -> Int {
+  opaque
+  delay_of(journey.passengers, final_delay(journey, links, scheduled, times))
+    - delay_of(journey.passengers, lateness(Int(journey.destination), scheduled, times))
+}
+
+// Whether the board has a time for each event that a connection names.
+pub spec fn fit_together(links: Links, nodes: Nodes, board: Board) -> Bool {
+  board.times.size == nodes.all.size and end_among(links.all, nodes.all.size)
+}
 
 pub fn Journeys.new() -> Journeys { Journeys {} }
 
 pub fn Journeys.add(edit self, take journey: Journey, links: Links, nodes: Nodes, board: Board) {
+  proved require fit_together(links, nodes, board), are_kept(links.all, links.in_force, board.times)
+  proved require @are_current(links.all, nodes.scheduled, board.times),
+    @are_watched(links.all, links.in_force)
+  claim @all == old @all + [old journey]
+  claim @are_current(links.all, nodes.scheduled, board.times),
+    @are_watched(links.all, links.in_force)
+
   id = JourneyId(u32(@all.size))
-  for connection in journey.connections { @by_connection.get_or_insert(connection, []).push(id) }
+  for at, connection in journey.connections {
+    invariant every link: LinkId {
+      every other: JourneyId {
+        if ((old @by_connection).get(link) is some(before) and before.has(other))
+            or (other == id and journey.connections[..at].has(link)) {
+          @by_connection.get(link) is some(ids) and ids.has(other)
+        }
+      }
+    }
+
+    @by_connection.get_or_insert(connection, []).push(id)
+  }
+
   @all.push(journey)
   @extras.push(0)
   if has_broken_connection(@all[Int(id)], links) {
     @watch(id, links)
     @recount(id, links, nodes, board)
+  } else {
+    proof intact_has_no_extra(
+      @all[Int(id)],
+      links.all,
+      links.in_force,
+      nodes.scheduled,
+      board.times,
+    )
   }
 }
 
@@ -43,6 +121,14 @@ pub fn Journeys.set_passengers(
   nodes: Nodes,
   board: Board,
 ) {
+  proved require fit_together(links, nodes, board)
+  proved require @are_current(links.all, nodes.scheduled, board.times),
+    @are_watched(links.all, links.in_force)
+  claim Int(id) < old @all.size
+    and @all == (old @all).with_item_at(Int(id), Journey { ..(old @all)[Int(id)], passengers })
+  claim @are_current(links.all, nodes.scheduled, board.times),
+    @are_watched(links.all, links.in_force)
+
   @all[Int(id)].passengers = passengers
   @recount(id, links, nodes, board)
 }
@@ -55,10 +141,40 @@ pub fn Journeys.update(
   links: Links,
   nodes: Nodes,
   board: Board,
+  old_links: ProofOnly<Links>,
+  before: ProofOnly<List<Int>>,
 ) {
-  var stale = Set<JourneyId>()
-  for link in changed { stale.extend(@users_of(link)) }
+  proved require fit_together(links, nodes, board), are_each_move_once(moves, before, board.times)
+  proved require every id: LinkId {
+    changed.has(id)
+      or (links.all.get(Int(id)) == old_links.all.get(Int(id))
+        and links.in_force.get(Int(id)) == old_links.in_force.get(Int(id)))
+  }
+
+  proved require are_kept(old_links.all, old_links.in_force, before),
+    are_kept(links.all, links.in_force, board.times)
+  proved require @are_current(old_links.all, nodes.scheduled, before),
+    @are_watched(old_links.all, old_links.in_force)
+  claim @are_current(links.all, nodes.scheduled, board.times),
+    @are_watched(links.all, links.in_force)
+
+  var stale = @users_of(changed)
+  prove every id: JourneyId {
+    stale.has(id)
+      or if @all.get(Int(id)) is some(journey) { keeps_its_links(journey, old_links, links) }
+  }
+
+  prove every id: JourneyId {
+    stale.has(id) or is_watched(id, @all, @watchers, links.all, links.in_force)
+  } by {
+    prove is_watched(id, @all, @watchers, old_links.all, old_links.in_force)
+  }
+
   for id in stale {
+    invariant every other: JourneyId {
+      _rest.has(other) or is_watched(other, @all, @watchers, links.all, links.in_force)
+    }
+
     if has_broken_connection(@all[Int(id)], links) {
       @watch(id, links)
     } else {
@@ -67,10 +183,43 @@ pub fn Journeys.update(
   }
 
   if not @watchers.is_empty() {
-    for move in moves { @list_watchers(u32(move.event), edit stale) }
+    @list_watchers(moves.map(move => u32(move.event)), edit stale)
   }
 
-  for id in stale { @recount(id, links, nodes, board) }
+  prove every event: u32 {
+    every id: JourneyId {
+      if watches(@watchers, event, id) {
+        stale.has(id) or before.get(event) == board.times.get(event)
+      }
+    }
+  }
+
+  prove every id: JourneyId {
+    if not stale.has(id) and Int(id) < @all.size {
+      is_current(id, @all, @extras, links.all, nodes.scheduled, board.times)
+    }
+  } by {
+    prove is_current(id, @all, @extras, old_links.all, nodes.scheduled, before)
+    prove is_watched(id, @all, @watchers, links.all, links.in_force)
+    keeps_its_extra(
+      @all[Int(id)],
+      old_links.all,
+      links.all,
+      old_links.in_force,
+      links.in_force,
+      nodes.scheduled,
+      before,
+      board.times,
+    )
+  }
+
+  for id in stale {
+    invariant every other: JourneyId {
+      _rest.has(other) or is_current(other, @all, @extras, links.all, nodes.scheduled, board.times)
+    }
+
+    @recount(id, links, nodes, board)
+  }
 }
 
 // What the extra delay would be after a trial of breaking this connection, and how many passengers
@@ -83,30 +232,107 @@ pub fn Journeys.after_breaking(
   nodes: Nodes,
   board: Board,
 ) -> (i128, Int) {
-  var stale = Set.of(@users_of(connection))
+  spec in_force = links.in_force.with_item_at(Int(connection), false)
+  spec scheduled = nodes.scheduled
+
+  proved require Int(connection) < links.all.size, fit_together(links, nodes, board)
+  proved require trial.shows_times(board), not board.is_queued.has(true)
+  proved require are_kept(links.all, links.in_force, board.times),
+    are_kept(links.all, in_force, trial.times)
+  proved require @are_current(links.all, scheduled, board.times),
+    @are_watched(links.all, links.in_force)
+  claim result.0 == total_extra(@all, links.all, scheduled, trial.times)
+  claim result.1 == @all.sum(journey => {
+    left_behind_of(journey, connection, links.all, scheduled, board.times, trial.times)
+  })
+
+  var stale = @users_of([connection])
   if not @watchers.is_empty() {
-    for event in trial.freed_events() { @list_watchers(event, edit stale) }
+    @list_watchers(trial.freed_events(proof_only(board)), edit stale)
+  }
+
+  prove every id: JourneyId {
+    if not stale.has(id) and Int(id) < @all.size {
+      is_current(id, @all, @extras, links.all, scheduled, trial.times)
+        and not @all[Int(id)].connections.has(connection)
+    }
+  } by {
+    prove is_current(id, @all, @extras, links.all, scheduled, board.times)
+    prove is_watched(id, @all, @watchers, links.all, links.in_force)
+    prove not @all[Int(id)].connections.has(connection)
+    keeps_its_extra(
+      @all[Int(id)],
+      links.all,
+      links.all,
+      links.in_force,
+      in_force,
+      scheduled,
+      board.times,
+      trial.times,
+    )
   }
 
   var extra_delay = @extra_delay, left_behind = 0
+  spec var extras = @extras
+  spec var counts = @all.map(_ => 0)
   for id in stale {
+    invariant extras.size == @all.size, extra_delay == extras.sum()
+    invariant counts.size == @all.size, left_behind == counts.sum()
+    invariant every other: JourneyId {
+      if @all.get(Int(other)) is some(its) {
+        if _rest.has(other) {
+          extras[Int(other)] == @extras[Int(other)] and counts[Int(other)] == 0
+        } else {
+          extras[Int(other)] == extra_of(its, links.all, scheduled, trial.times)
+            and counts[Int(other)]
+              == left_behind_of(its, connection, links.all, scheduled, board.times, trial.times)
+        }
+      }
+    }
+
     journey = @all[Int(id)]
-    broken = Itinerary.of(journey, links, nodes, event => trial.time(event, board))
+    broken = Itinerary.of(journey, links, nodes, event => trial.time(event, board), trial.times)
     end = trial.time(u32(journey.destination), board)
-    extra_delay += extra_delay_of(journey, broken, end, nodes) - @extras[Int(id)]
+    extra = extra_delay_of(journey, broken, end, nodes)
+    prove extra == extra_of(journey, links.all, scheduled, trial.times)
+    extra_delay += extra - @extras[Int(id)]
+    spec extras = extras.with_item_at(Int(id), extra)
     at = journey.connections.find(connection) else continue
-    held = Itinerary.of(journey, links, nodes, event => board.time(event))
+    held = Itinerary.of(journey, links, nodes, event => board.time(event), board.times)
     if held.changeovers[at].is_caught and not broken.changeovers[at].is_caught {
       left_behind += journey.passengers
+      spec counts = counts.with_item_at(Int(id), Int(journey.passengers))
     }
   }
 
+  proof extras_add_up(@all, extras, links.all, scheduled, trial.times)
+  prove every at, journey in @all {
+    counts[at]
+      == left_behind_of(journey, connection, links.all, scheduled, board.times, trial.times)
+  } by {
+    prove @all.get(Int(JourneyId(u32(at)))) == journey
+  }
+
+  proof sums_agree(
+    counts,
+    @all,
+    count => count,
+    journey => {
+      left_behind_of(journey, connection, links.all, scheduled, board.times, trial.times)
+    },
+  )
   (extra_delay, left_behind)
 }
 
 fn Journeys.recount(edit self, id: JourneyId, links: Links, nodes: Nodes, board: Board) {
+  proved require fit_together(links, nodes, board)
+  claim is_current(id, @all, @extras, links.all, nodes.scheduled, board.times)
+  claim every other: JourneyId {
+    other == id or @extras.get(Int(other)) == (old @extras).get(Int(other))
+  }
+
   journey = @all[Int(id)]
-  itinerary = Itinerary.of(journey, links, nodes, event => board.time(event))
+  itinerary = Itinerary.of(journey, links, nodes, event => board.time(event), board.times)
   extra = extra_delay_of(journey, itinerary, board.time(u32(journey.destination)), nodes)
   @extra_delay += extra - @extras[Int(id)]
   @extras[Int(id)] = extra
@@ -118,22 +344,64 @@ fn extra_delay_of(journey: Journey, itinerary: Itinerary, end: Int, nodes: Nodes
   i128(journey.passengers) * (itinerary.delay - as_planned)
 }
 
-fn Journeys.users_of(self, connection: LinkId) -> [JourneyId] {
-  @by_connection.get(connection) else []
+// The journeys that use any of these links.
+fn Journeys.users_of(self, links: [LinkId]) -> Set<JourneyId> {
+  claim every id: JourneyId {
+    if @all.get(Int(id)) is some(journey) {
+      result.has(id) or every link in journey.connections { not links.has(link) }
+    }
+  }
+
+  var users = Set<JourneyId>()
+  for at, link in links {
+    invariant every done in links[..at] {
+      if @by_connection.get(done) is some(listed) {
+        every id in listed { users.has(id) }
+      }
+    }
+
+    if @by_connection.get(link) is some(ids) { users.extend(ids) }
+  }
+
+  users
 }
 
-inline fn Journeys.list_watchers(self, event: u32, edit listed: Set<JourneyId>) {
-  if @watchers.get(event) is some(ids) { listed.add_all(ids) }
+fn Journeys.list_watchers(self, events: [u32], edit listed: Set<JourneyId>) {
+  claim every id: JourneyId {
+    listed.has(id)
+      or (not (old listed).has(id) and every event in events { not watches(@watchers, event, id) })
+  }
+
+  for at, event in events {
+    invariant every id: JourneyId {
+      listed.has(id)
+        or (not (old listed).has(id)
+          and every done in events[..at] { not watches(@watchers, done, id) })
+    }
+
+    if @watchers.get(event) is some(ids) { listed.add_all(ids) }
+  }
 }
 
 fn Journeys.watch(edit self, id: JourneyId, links: Links) {
-  for event in deciding_events(@all[Int(id)], links) {
+  claim is_watched(id, @all, @watchers, links.all, links.in_force)
+  claim others_still_watch(id, old @watchers, @watchers)
+
+  events = deciding_events(@all[Int(id)], links)
+  for at, event in events {
+    invariant others_still_watch(id, old @watchers, @watchers)
+    invariant every done in events[..at] { watches(@watchers, done, id) }
+
     @watchers.get_or_insert(event, Set()).add(id)
   }
 }
 
 fn Journeys.unwatch(edit self, id: JourneyId, links: Links) {
+  claim others_still_watch(id, old @watchers, @watchers)
+
   for event in deciding_events(@all[Int(id)], links) {
+    invariant others_still_watch(id, old @watchers, @watchers)
+
     edit ids = @watchers.get(event) else continue
     _ = ids.swap_remove(id)
     if ids.is_empty() { _ = @watchers.swap_remove(event) }
@@ -141,12 +409,25 @@ fn Journeys.unwatch(edit self, id: JourneyId, links: Links) {
 }
 
 fn has_broken_connection(journey: Journey, links: Links) -> Bool {
+  claim result != is_intact(journey, links.in_force)
+
   journey.connections.any(id => not links.is_in_force(id))
 }
 
 fn deciding_events(journey: Journey, links: Links) -> List<u32> {
+  claim every event: u32 {
+    if depends_on(journey, event, links.all) { result.has(event) }
+  }
+
   var events: List<u32> = [u32(journey.destination)]
-  for id in journey.connections {
+  for at, id in journey.connections {
+    invariant events.has(u32(journey.destination))
+    invariant every done in journey.connections[..at] {
+      links.all.get(Int(done)) is some(whole)
+        and events.has(u32(whole.from))
+        and events.has(u32(whole.to))
+    }
+
     link = links.span(id)
     events.extend([link.from, link.to])
   }

@@ -6,8 +6,11 @@ part proofs/network
 import parallel
 import ./board { Board }
 import ./graph { Cycle, Graph, is_fit_to_settle, is_part_of }
-import ./itineraries { Changeover, Itinerary, final_delay, is_left_behind, wait_at }
-import ./journeys { Journeys }
+import ./itineraries {
+  Changeover, Itinerary, final_delay, journeys_delay, leaving_sooner_shortens_no_wait,
+  left_behind_of, planned_train_is_best, wait_at,
+}
+import ./journeys { Journeys, count_journeys, extra_delay_is_right, journeys_add_up, total_extra }
 import ./links { Links, Span, span_of }
 import ./nodes { Arc, Nodes, Plan, arc_of, floor_for, long_ago }
 import ./passengers {
@@ -41,6 +44,7 @@ pub type Network {
   // rules.stet draws the users' rules from these claims. First, the timetable is a valid one.
   claim @events.size <= max_count, @links.all.size <= max_count
   claim every link in @links.all { suits(link, @events) }
+  claim end_at_arrivals(@journeys.all, @events)
   // The graph has the links in force, in levels, and each event's real floor.
   claim @graph.nodes.all.size == @events.size, @graph.matches(@links)
   claim every id, event in @events { @graph.nodes.scheduled[id] == event.scheduled }
@@ -51,9 +55,12 @@ pub type Network {
   claim are_earliest(@times.board.times, @graph.nodes.floors, @graph.nodes.waits)
   claim @times.board.times.size == @events.size
   // The passengers have been counted at those times.
-  claim @tally.own == @events.map(own_passengers), @tally.adds_up(@graph.nodes, @times.board.times)
+  claim count_journeys(@tally.own, @events.map(own_passengers), @journeys.all)
+  claim @tally.adds_up(@graph.nodes, @times.board.times)
   claim are_shares_of(@tally.shares, @links.all, @links.in_force)
   claim are_current(@tally.shares, [], @links.all, @graph.nodes.scheduled, @times.board.times)
+  claim @journeys.are_current(@links.all, @graph.nodes.scheduled, @times.board.times)
+  claim @journeys.are_watched(@links.all, @links.in_force)
 
 // One step of a deadlock: by this link, `waiting` can't happen until `awaited` has.
 pub data Wait { id: LinkId, link: Link, awaited: Event, waiting: Event }
@@ -133,7 +140,12 @@ pub fn Network.new(take timetable: Timetable) -> Network fails Invalid | Deadloc
     journeys: Journeys.new(),
   }
 
-  for journey in take timetable.journeys { network.add_journey(journey) }
+  for at, journey in take timetable.journeys {
+    invariant network.journeys.all == (old timetable).journeys[..at]
+
+    network.add_journey(journey)
+  }
+
   network
 }
 

@@ -15,7 +15,8 @@ pub type Tally {
   pub readonly total: i128,
   // For each broken connection, the seconds that the total counts for each of its passengers.
   counted: Map<LinkId, Int> = Map(),
-  // How many passengers each event has of its own, and how each connection's are counted.
+  // How many passengers each event has of its own, which includes those of the journeys that end
+  // there, and how each connection's are counted.
   pub readonly own: ProofOnly<List<Int>>,
   pub readonly shares: ProofOnly<Shares>,
 }
@@ -281,7 +282,23 @@ pub fn Tally.count_out(edit self, id: LinkId, link: Link, edit nodes: Nodes, boa
 
 // Gives an event more passengers of its own, or fewer.
 pub fn Tally.add_own(edit self, event: u32, count: Int, edit nodes: Nodes, board: Board) {
+  proved require @adds_up(nodes, board.times), board.times.size == nodes.all.size
+  proved require if @own.get(event) is some(own) { own + count >= 0 }
+  claim @adds_up(nodes, board.times)
+  claim event < old @own.size and @own == (old @own).with_item_at(event, (old @own)[event] + count)
+
   @add_passengers(event, count, edit nodes, board)
+  proof own_added(
+    old @total,
+    @shares,
+    old nodes.passengers,
+    @own,
+    nodes.scheduled,
+    board.times,
+    event,
+    count,
+  )
+  @own = proof_only(@own.with_item_at(event, @own[event] + count))
 }
 
 // Adds passengers who end their journey at `event`, or takes some away.

@@ -68,9 +68,8 @@ spec fn Situation.delay(self, event: EventId, times: [Int]) -> Int {
 
 spec fn Situation.passenger_delay(self, times: [Int]) -> Int {
   opaque
-  total_delay(@events.map(own_passengers), @links, @scheduled(), times) + @journeys.sum(journey => {
-    delay_of(journey.passengers, final_delay(journey, @links, @scheduled(), times))
-  })
+  total_delay(@events.map(own_passengers), @links, @scheduled(), times)
+    + journeys_delay(@journeys, @links, @scheduled(), times)
 }
 
 // How many passengers catch a connection at the times `before`, and miss it at the times `after`.
@@ -81,11 +80,7 @@ spec fn Situation.left_behind(self, id: LinkId, before: [Int], after: [Int]) -> 
   is_missed = wait_at(link, none, @scheduled(), before) is none
     and wait_at(link, none, @scheduled(), after) is not none
   (if is_missed { Int(transfer.passengers) } else { 0 }) + @journeys.sum(journey => {
-    if is_left_behind(journey, id, @links, @scheduled(), before, after) {
-      Int(journey.passengers)
-    } else {
-      0
-    }
+    left_behind_of(journey, id, @links, @scheduled(), before, after)
   })
 }
 
@@ -247,6 +242,44 @@ pub proof fn nobody_is_less_late_than_their_destination(network: Network, id: Li
 
   claim if link.kind is :connection(transfer) {
     seconds_lost(link, scheduled, network.all_times()) >= network.delay(transfer.destination)
+  }
+}
+
+// Catching a connection puts a journey's passengers on their planned train, so that only the
+// connections after it matter.
+pub proof fn missing_never_gets_anyone_in_sooner(network: Network, id: JourneyId, at: Size) {
+  spec situation = network.situation()
+  spec journey = situation.journeys[Int(id)]
+  spec had_they_caught_it = Journey { ..journey, connections: journey.connections[at + 1..] }
+
+  require Int(id) < situation.journeys.size and at < journey.connections.size
+
+  claim if network.itinerary(id) returns itinerary {
+    itinerary.delay >= final_delay(
+      had_they_caught_it,
+      situation.links,
+      situation.scheduled(),
+      network.all_times(),
+    )
+  }
+
+  planned_train_is_best(
+    journey.connections,
+    at + 1,
+    situation.links,
+    situation.scheduled(),
+    network.all_times(),
+  )
+}
+
+pub proof fn no_journey_is_less_late_than_its_destination(network: Network, id: JourneyId) {
+  spec situation = network.situation()
+
+  require Int(id) < situation.journeys.size
+
+  claim if network.itinerary(id) returns itinerary {
+    itinerary.delay
+      >= max(situation.delay(situation.journeys[Int(id)].destination, network.all_times()), 0)
   }
 }
 

@@ -163,6 +163,8 @@ fn Network.score(self, connection: LinkId, edit trial: Trial) -> Score {
 
   trial.run(connection, @links.span(connection).to, @graph, @times.board)
   proof trial_has_the_times(self, connection, trial.times)
+  proof minimums_are_kept(@graph, @links, @times.board.times)
+  proof parts_add_up(self, trial.times)
   total = @tally.total_without(
     connection,
     trial.effects,

@@ -182,7 +182,9 @@ internal fn Timetable.check(self, limit: Size = max_count) {
   // Links name their events in no order, and a list of just this fits in the cache.
   arrivals = @events.map(event => event.kind is :arrival(_))
   for link in @links { check_link(link, arrivals.size, event => arrivals[event]) }
-  for journey in @journeys { check_journey(journey, @events, id => @links.get(Int(id))) }
+  for journey in @journeys {
+    check_journey(journey, @events, id => @links.get(Int(id)), proof_only(@links))
+  }
 }
 
 // Whether a link names only these events, and the right kinds of them.
@@ -246,7 +248,18 @@ spec fn are_in_order(first: EventId, second: EventId, events: [Event]) -> Bool {
 }
 
 // The links have to have been checked.
-internal fn check_journey(journey: Journey, events: [Event], link_for: pure fn(LinkId) -> Link?) {
+internal fn check_journey(
+  journey: Journey,
+  events: [Event],
+  link_for: pure fn(LinkId) -> Link?,
+  links: ProofOnly<List<Link>>,
+) {
+  proved require every id: LinkId {
+    if link_for(id) returns link { link == links.get(Int(id)) }
+  }
+
+  claim succeeds == can_be_made(journey, links, events)
+
   Journey { connections, destination, .. } = journey
   if not (1 <= connections.size <= max_connections) {
     fail Invalid.wrong_connection_count(connections.size)
@@ -256,6 +269,23 @@ internal fn check_journey(journey: Journey, events: [Event], link_for: pure fn(L
   if events[Int(destination)].kind is :departure { fail Invalid.not_an_arrival(destination) }
   var last_departure: EventId? = none
   for at, id in connections {
+    invariant connections[..at].all_distinct(done => done)
+    invariant if at == 0 {
+      last_departure is none
+    } else {
+      links.get(Int(connections[at - 1])) is some(last) and last_departure == last.to
+    }
+
+    invariant every i in 0..at {
+      links.get(Int(connections[i])) is some(done)
+        and done.kind is :connection(_)
+        and are_in_order(done.from, done.to, events)
+        and if i + 1 < at {
+          links.get(Int(connections[i + 1])) is some(onward)
+            and are_in_order(done.to, onward.from, events)
+        }
+    }
+
     link = link_for(id) else fail Invalid.unknown_link(id)
     if link.kind is not :connection(_) { fail Invalid.not_a_connection(id) }
     if connections[..at].has(id) { fail Invalid.repeated_connection(id) }

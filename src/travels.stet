@@ -15,7 +15,13 @@ pub fn Network.itinerary(self, id: JourneyId) -> Itinerary {
   claim situation.journeys.get(Int(id)) is some(journey)
     and result.is_of(journey, situation.links, situation.scheduled(), @all_times())
 
-  Itinerary.of(@journey(id), @links, @graph.nodes, event => @times.board.time(event))
+  Itinerary.of(
+    @journey(id),
+    @links,
+    @graph.nodes,
+    event => @times.board.time(event),
+    @times.board.times,
+  )
 }
 
 // The same for a person to read, with a line for each connection and one for the destination.
@@ -40,8 +46,17 @@ fn Network.arrival_in_words(self, event: EventId, is_as_planned: Bool) -> Text {
 
 // Makes an update's changes to the journeys, once the times are settled, and returns the new ids.
 inline fn Network.change_journeys(edit self, changes: [Change]) -> List<JourneyId> {
+  proved require every change in changes {
+    if change is :add_journey(journey) { end_at_arrivals([journey], @events) }
+  }
+
+  claim @journeys.all == journeys_after(old @journeys.all, changes)
+  claim result.map(id => Int(id)) == range_list(old @journeys.all.size, @journeys.all.size)
+
   first_added = @journeys.all.size
-  for change in changes {
+  for at, change in changes {
+    invariant @journeys.all == journeys_after(old @journeys.all, changes[..at])
+
     match change {
       :add_journey(journey) => @add_journey(journey)
       :set_passengers(id, passengers) => @set_passengers(id, passengers)
@@ -53,11 +68,17 @@ inline fn Network.change_journeys(edit self, changes: [Change]) -> List<JourneyI
 }
 
 fn Network.add_journey(edit self, take journey: Journey) {
+  proved require end_at_arrivals([journey], @events)
+  claim @journeys.all == old @journeys.all + [old journey]
+
+  proof minimums_are_kept(@graph, @links, @times.board.times)
   @tally.add_own(u32(journey.destination), journey.passengers, edit @graph.nodes, @times.board)
   @journeys.add(journey, @links, @graph.nodes, @times.board)
 }
 
 fn Network.set_passengers(edit self, id: JourneyId, passengers: u32) {
+  claim @journeys.all == journeys_after(old @journeys.all, [:set_passengers(id, passengers)])
+
   end = u32(@journeys.all[Int(id)].destination)
   more = Int(passengers) - @journeys.all[Int(id)].passengers
   @tally.add_own(end, more, edit @graph.nodes, @times.board)

@@ -67,9 +67,21 @@ inline fn Gains.add_page(edit self, page: u32) {
 
 // The events that gain anything.
 fn Gains.events(self) -> List<u32> {
+  claim every event: u32 { @at(event) == 0 or result.has(event) }
+
   var events = List<u32>()
-  for page in @pages_in_use {
+  for at, page in @pages_in_use {
+    invariant every other: u32 {
+      if @pages_in_use[..at].has(other / page_size) { @at(other) == 0 or events.has(other) }
+    }
+
     for event in page * page_size..(page + 1) * page_size {
+      invariant every other: u32 {
+        if @pages_in_use[..at].has(other / page_size) or page * page_size <= other < event {
+          @at(other) == 0 or events.has(other)
+        }
+      }
+
       if @of(event) != 0 { events.push(event) }
     }
   }
@@ -111,7 +123,14 @@ pub inline fn Trial.time(self, event: u32, board: Board) -> Int {
 }
 
 // The events that would happen sooner, perhaps with repeats.
-pub fn Trial.freed_events(self) -> List<u32> { @gains.events() + @distant_times.keys() }
+pub fn Trial.freed_events(self, board: ProofOnly<Board>) -> List<u32> {
+  proved require @shows_times(board), not board.is_queued.has(true)
+  claim every event: u32 {
+    @times.get(event) == board.times.get(event) or result.has(event)
+  }
+
+  @gains.events() + @distant_times.keys()
+}
 
 // Tries dropping a link, which leads to `to` and leaves the floors as they are.
 pub fn Trial.run(edit self, link: LinkId, to: u32, graph: Graph, board: Board) {

@@ -173,7 +173,17 @@ pub fn Network.apply(edit self, changes: [Change]) -> Update fails Invalid | Dea
     @times.board,
     proof_only(old @times.board.times),
   )
-  @journeys.update(changed_links, settled.moves, @links, @graph.nodes, @times.board)
+  proof minimums_are_kept(old @graph, old @links, old @times.board.times)
+  proof minimums_are_kept(@graph, @links, @times.board.times)
+  @journeys.update(
+    changed_links,
+    settled.moves,
+    @links,
+    @graph.nodes,
+    @times.board,
+    proof_only(old @links),
+    proof_only(old @times.board.times),
+  )
   added_journeys = @change_journeys(changes)
   proof moves_are_true(self, settled.moves, old @times.board.times)
   proof frontier_covers_revisits(self, touched, changes, first_added, old @times.board.times)
@@ -238,7 +248,9 @@ fn Network.check(self, changes: [Change], limit: Size = max_count) {
 
   var added = List<Link>(), journey_count = @journeys.all.size
   for at, change in changes {
-    invariant added.size == changes[..at].count(earlier => earlier is :add(_))
+    invariant differ_in_minimums(@links.all + added, links_after(@links.all, changes[..at]))
+    invariant journey_count
+      == @journeys.all.size + changes[..at].count(earlier => earlier is :add_journey(_))
 
     link_count = @links.count() + added.size
     match change {
@@ -252,7 +264,18 @@ fn Network.check(self, changes: [Change], limit: Size = max_count) {
         added.push(link)
       }
       :add_journey(journey) => {
-        check_journey(journey, @events, id => link_among(id, @links, added))
+        proof minimums_suit_any_journey(
+          journey,
+          @links.all + added,
+          links_after(@links.all, changes[..at]),
+          @events,
+        )
+        check_journey(
+          journey,
+          @events,
+          id => link_among(id, @links, added),
+          proof_only(@links.all + added),
+        )
         if journey_count >= limit { fail Invalid.too_many_journeys }
         journey_count += 1
       }
@@ -264,6 +287,8 @@ fn Network.check(self, changes: [Change], limit: Size = max_count) {
 }
 
 fn link_among(id: LinkId, links: Links, added: [Link]) -> Link? {
+  claim result == (links.all + added).get(Int(id))
+
   if Int(id) < links.count() { links.get(id) } else { added.get(Int(id) - links.count()) }
 }
 

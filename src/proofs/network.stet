@@ -15,6 +15,26 @@ proof fn changed_links_suit(links: [Link], changes: [Change], events: [Event]) {
   }
 }
 
+spec fn end_at_arrivals(journeys: [Journey], events: [Event]) -> Bool {
+  every journey in journeys {
+    events.get(Int(journey.destination)) is some(end) and end.kind is :arrival(_)
+  }
+}
+
+spec fn differ_in_minimums(links: [Link], others: [Link]) -> Bool {
+  links.size == others.size and keep_their_ends(links, others)
+}
+
+proof fn minimums_suit_any_journey(
+  journey: Journey,
+  links: [Link],
+  others: [Link],
+  events: [Event],
+) {
+  require differ_in_minimums(links, others)
+  claim can_be_made(journey, links, events) == can_be_made(journey, others, events)
+}
+
 spec fn mark_ends_of_runs(ends_a_run: [Bool], links: [Link], in_force: [Bool]) -> Bool {
   opaque
   every event, is_marked in ends_a_run { is_marked == is_end_of_run(event, links, in_force) }
@@ -232,17 +252,21 @@ proof fn none_later_below(
 proof fn leaving_sooner_saves_nothing(situation: Situation, before: [Int], after: [Int]) {
   require before.size == situation.events.size, after.size == before.size
   require every link in situation.links { suits(link, situation.events) }
+  require end_at_arrivals(situation.journeys, situation.events)
   require every event, time in before { after[event] <= time }
   require not situation.has_sooner_arrival(before, after)
   claim situation.passenger_delay(before) <= situation.passenger_delay(after)
 
-  nobody_gains(
-    situation.events.map(own_passengers),
-    situation.links,
-    situation.events.map(event => Int(event.scheduled)),
-    before,
-    after,
-  )
+  (links, scheduled) = (situation.links, situation.scheduled())
+  nobody_gains(situation.events.map(own_passengers), links, scheduled, before, after)
+  prove every journey in situation.journeys {
+    delay_of(journey.passengers, final_delay(journey, links, scheduled, before))
+      <= delay_of(journey.passengers, final_delay(journey, links, scheduled, after))
+  } by {
+    leaving_sooner_shortens_no_wait(journey.connections, links, scheduled, before, after)
+    prove final_delay(journey, links, scheduled, before)
+      <= final_delay(journey, links, scheduled, after)
+  }
 }
 
 proof fn cause_is_true(network: Network, held_by: LinkId?, event: Int) {
@@ -333,13 +357,46 @@ proof fn links_are_kept(situation: Situation, times: [Int]) {
   claim are_kept(situation.links, situation.in_force, times)
 }
 
+proof fn minimums_are_kept(graph: Graph, links: Links, times: [Int]) {
+  require graph.matches(links), are_earliest(times, graph.nodes.floors, graph.nodes.waits)
+  claim are_kept(links.all, links.in_force, times)
+
+  prove every id, link in links.all {
+    if links.in_force[id] {
+      (times.get(Int(link.from)) else 0) + link.minimum <= (times.get(Int(link.to)) else 0)
+    }
+  } by {
+    prove graph.linked.get(LinkId(u32(id))) == span_of(link)
+    waits_are_links(graph, links, Int(link.to))
+  }
+}
+
+// The tally's part of the passenger delay at any times, and the journeys' extras, make up all of
+// it.
+proof fn parts_add_up(network: Network, times: [Int]) {
+  spec links = network.links.all
+  spec scheduled = network.graph.nodes.scheduled
+
+  claim scheduled == network.situation().scheduled()
+  claim network.situation().passenger_delay(times)
+    == total_delay(network.tally.own, links, scheduled, times)
+      + total_extra(network.journeys.all, links, scheduled, times)
+
+  own = network.events.map(own_passengers)
+  prove scheduled == network.situation().scheduled()
+  journeys_add_up(network.tally.own, own, network.journeys.all, links, scheduled, times)
+}
+
 proof fn tally_is_right(network: Network) {
   spec times = network.all_times()
 
-  claim network.tally.total == network.situation().passenger_delay(times)
+  claim network.tally.total + network.journeys.extra_delay
+    == network.situation().passenger_delay(times)
 
   (tally, links, nodes) = (network.tally, network.links, network.graph.nodes)
   every_time_is_the_earliest(network)
+  parts_add_up(network, times)
+  extra_delay_is_right(network.journeys, links.all, nodes.scheduled, times)
   total_is_right(
     tally.total, tally.shares, nodes.passengers, tally.own, links.all, links.in_force,
     nodes.scheduled, times,

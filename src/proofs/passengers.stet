@@ -27,7 +27,7 @@ pub proof fn adds_a_move(
   differs_at_one_event(nodes.passengers, nodes.passengers, nodes.scheduled, times, moved, event)
 }
 
-proof fn differs_at_one_event(
+pub proof fn differs_at_one_event(
   passengers: [Int],
   new_passengers: [Int],
   scheduled: [Int],
@@ -211,6 +211,33 @@ proof fn share_removed(
   )
 
   riders_add_delay(shares[id], passengers, fewer, scheduled, times)
+}
+
+proof fn own_added(
+  total: Int,
+  shares: Shares,
+  passengers: [Int],
+  own: [Int],
+  scheduled: [Int],
+  times: [Int],
+  event: Int,
+  count: Int,
+) {
+  spec more = passengers.with_item_at(event, passengers[event] + count)
+
+  require 0 <= event < passengers.size, balances(total, shares, passengers, own, scheduled, times)
+
+  claim own.size == passengers.size
+    and balances(
+      total + count * lateness(event, scheduled, times),
+      shares,
+      more,
+      own.with_item_at(event, own[event] + count),
+      scheduled,
+      times,
+    )
+
+  differs_at_one_event(passengers, more, scheduled, times, times, event)
 }
 
 proof fn times_moved(
