@@ -166,8 +166,6 @@ pub fn Journeys.update(
 
   prove every id: JourneyId {
     stale.has(id) or is_watched(id, @all, @watchers, links.all, links.in_force)
-  } by {
-    prove is_watched(id, @all, @watchers, old_links.all, old_links.in_force)
   }
 
   for id in stale {
@@ -186,21 +184,11 @@ pub fn Journeys.update(
     @list_watchers(moves.map(move => u32(move.event)), edit stale)
   }
 
-  prove every event: u32 {
-    every id: JourneyId {
-      if watches(@watchers, event, id) {
-        stale.has(id) or before.get(event) == board.times.get(event)
-      }
-    }
-  }
-
   prove every id: JourneyId {
     if not stale.has(id) and Int(id) < @all.size {
       is_current(id, @all, @extras, links.all, nodes.scheduled, board.times)
     }
   } by {
-    prove is_current(id, @all, @extras, old_links.all, nodes.scheduled, before)
-    prove is_watched(id, @all, @watchers, links.all, links.in_force)
     keeps_its_extra(
       @all[Int(id)],
       old_links.all,
@@ -353,13 +341,7 @@ fn Journeys.users_of(self, links: [LinkId]) -> Set<JourneyId> {
   }
 
   var users = Set<JourneyId>()
-  for at, link in links {
-    invariant every done in links[..at] {
-      if @by_connection.get(done) is some(listed) {
-        every id in listed { users.has(id) }
-      }
-    }
-
+  for link in links {
     if @by_connection.get(link) is some(ids) { users.extend(ids) }
   }
 

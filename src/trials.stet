@@ -71,10 +71,6 @@ fn Gains.events(self) -> List<u32> {
 
   var events = List<u32>()
   for at, page in @pages_in_use {
-    invariant every other: u32 {
-      if @pages_in_use[..at].has(other / page_size) { @at(other) == 0 or events.has(other) }
-    }
-
     for event in page * page_size..(page + 1) * page_size {
       invariant every other: u32 {
         if @pages_in_use[..at].has(other / page_size) or page * page_size <= other < event {

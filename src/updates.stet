@@ -248,7 +248,6 @@ fn Network.check(self, changes: [Change], limit: Size = max_count) {
 
   var added = List<Link>(), journey_count = @journeys.all.size
   for at, change in changes {
-    invariant differ_in_minimums(@links.all + added, links_after(@links.all, changes[..at]))
     invariant journey_count
       == @journeys.all.size + changes[..at].count(earlier => earlier is :add_journey(_))
 

@@ -55,18 +55,6 @@ pub spec fn only_leave_sooner(links: [Link], before: [Int], after: [Int]) -> Boo
   }
 }
 
-proof fn later_is_no_better(
-  link: Link,
-  wait: Int?,
-  longer: Int?,
-  scheduled: [Int],
-  before: [Int],
-  after: [Int],
-) {
-  require is_no_later(wait, longer), only_leave_sooner([link], before, after)
-  claim is_no_later(wait_at(link, wait, scheduled, before), wait_at(link, longer, scheduled, after))
-}
-
 pub proof fn leaving_sooner_shortens_no_wait(
   ids: [LinkId],
   links: [Link],
@@ -80,12 +68,8 @@ pub proof fn leaving_sooner_shortens_no_wait(
     wait_after(ids, links, scheduled, after),
   )
 
-  if ids.last() is some(last) and links.get(Int(last)) is some(link) {
-    others = ids[..ids.size - 1]
-    leaving_sooner_shortens_no_wait(others, links, scheduled, before, after)
-    (wait, longer) =
-      (wait_after(others, links, scheduled, before), wait_after(others, links, scheduled, after))
-    later_is_no_better(link, wait, longer, scheduled, before, after)
+  if ids.size > 0 {
+    leaving_sooner_shortens_no_wait(ids[..ids.size - 1], links, scheduled, before, after)
   }
 }
 
@@ -103,14 +87,7 @@ pub proof fn planned_train_is_best(
     wait_after(ids, links, scheduled, times),
   )
 
-  if start < ids.size and links.get(Int(ids[ids.size - 1])) is some(link) {
-    others = ids[..ids.size - 1]
-    planned_train_is_best(others, start, links, scheduled, times)
-    (wait, longer) = (
-      wait_after(others[start..], links, scheduled, times),
-      wait_after(others, links, scheduled, times),
-    )
-    prove ids[start..][..ids.size - start - 1] == others[start..]
-    later_is_no_better(link, wait, longer, scheduled, times, times)
+  if start < ids.size {
+    planned_train_is_best(ids[..ids.size - 1], start, links, scheduled, times)
   }
 }

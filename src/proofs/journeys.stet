@@ -98,17 +98,10 @@ proof fn keeps_its_extra(
     == extra_of(journey, links, scheduled, before)
 
   if is_intact(journey, new_in_force) {
+    // It has none before, and none after.
     intact_has_no_extra(journey, links, in_force, scheduled, before)
     intact_has_no_extra(journey, new_links, new_in_force, scheduled, after)
   } else {
-    prove depends_on(journey, u32(journey.destination), new_links)
-    prove every id in journey.connections {
-      if new_links.get(Int(id)) is some(link) {
-        depends_on(journey, u32(link.from), new_links)
-          and depends_on(journey, u32(link.to), new_links)
-      }
-    }
-
     same_times_give_the_same_wait(journey.connections, links, new_links, scheduled, before, after)
   }
 }
@@ -137,12 +130,6 @@ proof fn extras_add_up(
   require all.size == extras.size, all.size <= 1 << 32
   require every id: JourneyId { is_current(id, all, extras, links, scheduled, times) }
   claim extras.sum() == total_extra(all, links, scheduled, times)
-
-  prove every at, journey in all { extras[at] == extra_of(journey, links, scheduled, times) } by {
-    prove is_current(JourneyId(u32(at)), all, extras, links, scheduled, times)
-  }
-
-  sums_agree(extras, all, extra => extra, journey => extra_of(journey, links, scheduled, times))
 }
 
 pub proof fn extra_delay_is_right(
@@ -153,8 +140,6 @@ pub proof fn extra_delay_is_right(
 ) {
   require journeys.are_current(links, scheduled, times)
   claim journeys.extra_delay == total_extra(journeys.all, links, scheduled, times)
-
-  extras_add_up(journeys.all, journeys.extras, links, scheduled, times)
 }
 
 // What their destinations count, and their extras, make up the journeys' whole delay.

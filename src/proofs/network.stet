@@ -264,8 +264,6 @@ proof fn leaving_sooner_saves_nothing(situation: Situation, before: [Int], after
       <= delay_of(journey.passengers, final_delay(journey, links, scheduled, after))
   } by {
     leaving_sooner_shortens_no_wait(journey.connections, links, scheduled, before, after)
-    prove final_delay(journey, links, scheduled, before)
-      <= final_delay(journey, links, scheduled, after)
   }
 }
 
@@ -360,15 +358,6 @@ proof fn links_are_kept(situation: Situation, times: [Int]) {
 proof fn minimums_are_kept(graph: Graph, links: Links, times: [Int]) {
   require graph.matches(links), are_earliest(times, graph.nodes.floors, graph.nodes.waits)
   claim are_kept(links.all, links.in_force, times)
-
-  prove every id, link in links.all {
-    if links.in_force[id] {
-      (times.get(Int(link.from)) else 0) + link.minimum <= (times.get(Int(link.to)) else 0)
-    }
-  } by {
-    prove graph.linked.get(LinkId(u32(id))) == span_of(link)
-    waits_are_links(graph, links, Int(link.to))
-  }
 }
 
 // The tally's part of the passenger delay at any times, and the journeys' extras, make up all of
@@ -383,7 +372,6 @@ proof fn parts_add_up(network: Network, times: [Int]) {
       + total_extra(network.journeys.all, links, scheduled, times)
 
   own = network.events.map(own_passengers)
-  prove scheduled == network.situation().scheduled()
   journeys_add_up(network.tally.own, own, network.journeys.all, links, scheduled, times)
 }
 
