@@ -6,6 +6,7 @@
 =Builder_gap#31315f0f 57ed0606 524288 4f2e80
 =Builder_random_route#169d244f 0051d1d6 512 0001806e6f811b7483bb348196ec811b7488abc38881eb8681eb867c0e881b7481cb10801b748000008000017c
 =Builder_scheduled#10f6a1b1 d46542e1 4194304 321180
+=add_journeys#fbc79dc1 b0895f94 1 0d2f801b74aa10ddaafc72a1bb34aa585b801b7480000101aa9c01abc3010001011b74015334013776010001010001011b740146a301377601000101a95d01000101000101c12e01000080
 =timetable_of#af619d69 2aaade4f 1 cc9e801b7494c6419430fd80
 =withdrawal#79d52a1f 59304aae 32768 10dd80000080000001
 @./bench/dispatcher
@@ -21,7 +22,7 @@
 =Dispatcher_note_order#29407d2e 583b4c05 524288 3fce8000007e17567e
 =Dispatcher_rank#58793754 4550f03b 8 43af801b749ceddc9c585b801b749ce2089c000080
 =Dispatcher_read_moves#b0d3418d 2d918453 65536 0001801b749210dd92c93b9200018710dd92000192953092af209010dd901b7475c93b86bb34921b74805e8c7dc93b7b4b5480
-=Dispatcher_swap_trains#4a40addf fac06e5b 512 8e3f80091280585b80998c80585b800001801b7484eddc830001801b748474cf83abc3800001801b7483e3f0820001801b748521e485000080000075000074
+=Dispatcher_swap_trains#4a40addf 52c95ed4 512 8e3f80091280585b80998c80585b800001801b74842be9830001801b748404d283abc3800001801b7483e3f0820001801b748521e485000080000075000074
 =Dispatcher_up_to#48effb2e 142cfeb7 131072 30d580
 =Dispatcher_work#c435cbdc 6dd199be 1 95b8801b7497c64197585b80cb10a160d7a1585b9443af9443af940001941b74a1c641a1585b9443afa1e8fba1585b9b42bba1585b8781aba195b8851b749f21e49f585b85a2aca10001851b749fc6419f585b850001a11b74a1bb34a1000080
 =clearing#97ee549b 00000000 2048 000080
@@ -36,31 +37,35 @@
 =Graph_raise_above#cc97b1fd c2f8dc98 4096 2b008000007fabc37c93a27ccdcb7c1b74861ee6863d0c8600000100007c0000012a326f
 =Graph_shortest_cycle_through#a24d5a27 8fccf9b5 16 ba8a80abc393000180abc387abc38710dd87dbd3801b7485227385000080000001000001abc393bb2a931b7497c1fa95c93b95937001abc39543af94bb3495000001
 =raised_levels#a407145d 5beb918c 1024 55b580abc38a10dd8a000073abc38a37ae8a1b748dc1fa8cc93b8c937001e6608cabc38b585b8a44e78bbb348c000001000080
+@./src/journeys
+=Journeys_after_breaking#c968091c f5d42a50 131072 abc380ba8a010001801b7480440301278901abc301000101686d012789014039010001010001016b87010001011b740110dd01000101bb3401000101000101585b0110dd013c3b01174f01594e01000101000101bb3401000080
+=Journeys_update#3abda344 506c8cb9 65536 585b801b7480dbb501585b01585b01bb340110dd800001011b7401bb3401585b010001801b7480c64101000080
+=Journeys_users_of#08608ca7 eaba5ee1 131072 585b801b7481abc37f585b01bb347f000080
 @./src/links
-=Links_get#5a0dd6dd 1318f09a 524288 83d18000017d00017d000174000179585b7c000080000001
+=Links_get#5a0dd6dd 1318f09a 524288 83d18000017d00017c000173000178585b7d000080000001
 =Links_is_connection#f13abab2 447875d8 8192 999980
 =Links_of#eaf50728 e2561806 1 ba8a801b74aa8376aafc729e0006aa0001a60001a600019e0001a80001a121e4aa000001000080
 =Links_set_in_force#2db5f4ee 7f5dd8fb 4096 302080
 =Links_set_minimum#7cd202e4 7f5dd8fb 1024 302080
-=Links_transfer#b3445bde 5359a416 131072 ad92801b7486533486377684000186cacd80
+=Links_transfer#b3445bde 5359a416 262144 ad92801b7486533486377684000186cacd80
 =Links_truncate#1e7953eb b494584e 16 0001801b7488c9fb88377688000188cb1080000180585b01cb1080cb1080cb1080baff801b7401a0d001dbd301cb1080000180585b01cb1080000180585b0104ab80
 @./src/network
-=Network_apply#69d13834 2ffffcd2 65536 1030801b748210dd80513a80bb3480abc380abc380585b801b748049ce7a585b794de07ad26073000172bb347a585b801b7480af297aabc37343af73c6417a0001801b748493a2831b748310dd82513a8210dd83324c83bb3483fdca801b7480fe69782a3280000067000001
-=Network_check#eeaa6c55 3e934988 65536 0001801b7484000683abc38300018300000110dd7900017310dd78000178000170000178909d79000001abc378abc3783af678585b01585b01abc301cad901585b0100010100027800017800010100010100000100010100010110dd78cb1078000001bb3478bb3483000001000001000080
+=Network_apply#69d13834 30e2d119 65536 1030801b748210dd80513a80bb3480abc380abc380585b801b748049ce7a585b794de07ad26073000172bb347a585b801b7480af297aabc37343af73c6417a0001801b748493a2831b748310dd82513a8210dd83324c83bb3483f67b801b7484000883585b01585b01bb3483000001f080801b7480fe69018676801b7480fe69782a3280000067000001
+=Network_check#eeaa6c55 ab8504aa 65536 0001801b748444ed83abc38300018300000110dd7900017310dd78000178000170000178909d79000001abc378abc3783af678585b01585b01abc301cad901585b0100010100027800017800010100010100000100010100010110dd78cb1078000001000178000001825101cb1001000001bb3401000001909d01000001bb3483000001000080
 =Network_delay#801fea74 6cd1a378 16384 fa8580
 =Network_event#2c20a83a d46542e1 16384 321180
 =Network_explain#e2c9076b a0cb44e4 8192 000180e39d8c27898c40390123268c00018c1b749000018f1b749393fb92bb348f686d8c27898cc93b01af208c00018a27898a04d48c00017ff26e8c1b748fb17f8ec93b8e93707fbe528e27898e403901a1788e10dd8c00018500018ccb108c00018cbb348e00018c1b748c14348c10dd8c00018c00017f10dd8c00018cdbd3801b748a22738a000080
 =Network_is_in_force#fe59e868 d46542e1 524288 321180
 =Network_keeps_waiting#db37c5c3 ae827866 524288 be5280278980403901e31580278980403901fcdf80
 =Network_link#1e6ed0e9 4f99c18e 524288 2a3280
-=Network_passenger_delay#2a15e1e0 00000000 131072 000080
+=Network_passenger_delay#2a15e1e0 ea0621ff 131072 b2a980
 =Network_rank_breaks#fad6abaf b7e504e2 8 585b801b74a13e80a1599ba1abc39c00019c00019cbb34a1d15a80cb1080cb1080baff801b7401a0d001dbd301837f802b1f80c0748043af801b748f1b748fbb348f10dd80000101bb34801b749cacf69c0001801b74800001801b749c00029c000101bb349c0001800001802a32802a32012a32012a3201
-=Network_score#0d240cb5 9cca3b97 131072 eb7a80
+=Network_score#0d240cb5 03d4a7bc 131072 70d780278980abc301000101686d01278901403901000101000101542180278980abc301000101686d01278901403901000101000101fa9680585b80099180
 =Network_score_break#346afd23 be308c9c 8192 909d800000013e80803e8080599b8030fd7e2a327e000001
 =Network_score_each#2520aaf7 30ee5a9c 2048 585b801b748cc6418c000080
 =Network_time#4118664d 27d53640 16384 909d80000001be5280278980403901000080
 =attach#7aeca40f 069af0c2 65536 0001801b74805c3f7a000178bb347aabc380000080000067
-=change_links#87dd5b06 526a5f48 65536 585b801b748414648343af7310dd78000178000170563e781ba878fc726c00067800010100010100010100017800010143af78bb348300000100000182518000008004ab67
+=change_links#87dd5b06 6623403b 65536 585b801b7484f84a8343af7310dd78000178000170563e781ba878fc726c00067800010100010100010100017800010143af78bb348300000100000182518000008004ab67
 =detach#811797b6 58544f91 4096 abc3800000013eac80585b80000080
 =ends_of_runs#19dc0c63 9a2f8bdf 1 0001801b74aac7edaa432ba6bb34aa000080
 =worker#fad6abaf de9223ed 2048 07ff80cb10800001801b7482b6dd800000802a32012a3201
@@ -97,10 +102,10 @@
 =Times_new#cdee2d65 e9a8e49d 1 6329801b74a810dda89e0e95bb34a8585b801b7492000192a6f39681eb960001921b748000010100018010dd8000010100018010dd803887010001921b749800019800018c10dd9800019800018c10dd98d3bb98c1a998ffa1980000010001920001800002923bdd92a80192585b92585b010630923665920001881b748e43988d0001921b74a8a22fa8ec14a8cdcba8000001752198bb34a80001921b7499f0809900019210dd99585b99000192000001000001000180000292000192000080
 =Times_revisit#dc0f1c68 f3e77212 262144 be52802789804039015de080000176278980f52a805cd2801b7483c1fa82c93b82937001be5282278982403901c2e882815480000282585b81bb348200018013c3801b7401725d01c93b01825180000071686d80278980c93b01af2080000176278980ea0e80000178673a801b7484b17f84c93b83937080be5284278984403901a1788410dd80000177000180cb1080000180bb348400018010dd80000180000178c5d080c93b80000080
 =Times_settle#e79fa741 1aab4c80 65536 43af801b7488000187a6f38c81eb8c0001871b748200018000018010dd8200018000018010dd823887800001881b748800018500018710dd8800018500018710dd88d3bb85c1a983ffa1830000010001880001800002883bdd88a80188585b88585b010630883665880001871b748c43988c0001881b7492a22f92ec1492cdcb9200000175216ebb34920001881b7488f0808400018810dd88585b84000188000001000001000180000288000080
-=Trial_free_plain#43535eb1 c4522acd 2097152 3beb80725d761030801b748525c1851030801b74844039841b748725c1861b748825c18710dd841b748725c186bb34840001801b748893a2881b74889e0e8793a2881b74884039871b748a25c1891b748b25c18a10dd871b748a25c18900018728be8800017a420a881b7489cad989cad9888ccc88000181c75e881b7488000186278986026488000101af208800018800017a00018810dd8810dd88e5c988d1b37fd251881b748bea078baf208846058a585b88a15a7abb348893a280dbc980000001
+=Trial_free_plain#43535eb1 c4522acd 2097152 3beb80725d761030801b748525c1851030801b74844039841b748725c1861b748825c18710dd841b748725c186bb34840001801b748893a2881b74889e0e8893a2881b74884039881b748b25c18a1b748b25c18b10dd871b748a25c18900018728be8800017a420a881b748acad98acad9888ccc88000181c75e881b7488000186278986026488000101af208800018800017a00018810dd8810dd88e5c988d1b37fd251881b748bea078baf208846058a585b88a15a7abb348893a280dbc980000001
 =Trial_move#096f2492 d9a8d052 524288 a00180278980abc301000101686d0127890140390100010100010110dd8000006dadf880d1b37de52680585b017e34802a8d80c93b7f5cd2801b7483c1fa82c93b82937001be5282278982403901c2e8828154820002820001811b7483a22f81ec1480cdcb8000000175217dbb3481000181bb3482000080000001
 =Trial_new#da61a0d3 c5dae2f2 4096 cb1080cb1080cb1080baff801b7401a0d001dbd30104ab80
-=Trial_run#fa667e09 5561fe58 131072 8df680000101278980331b801b7484b17f83c93b8393707aa3b883be52822789824039015ee882bb3483585b801b7489000189a6f38d81eb8c0001891b748200018000018010dd8200018000018010dd823887800001891b748900018100018910dd8900018100018910dd89d3bb81c1a981ffa1810000010001890001800002892b0d893665890001881b748d43988c0001891b7492a22f91ec1491cdcb92000001752101bb349243af891b7489f0808300018910dd895de08300017a27898329d583000189000001000080
+=Trial_run#fa667e09 5561fe58 131072 8df680000101278980331b801b7484b17f83c93b8393707aa3b883be52822789824039015ee882bb3483585b801b7489000189a6f38d81eb8c0001891b748200018000018010dd8200018000018010dd823887800001891b748900018100018910dd8900018100018910dd89d3bb81c1a981ffa1810000010001890001800002892b0d893665890001881b748d43988c0001891b7492a22f91ec1491cdcb91000001752101bb349143af891b7489f0808300018910dd895de08300017a27898329d583000189000001000080
 =earliest#4efc8710 aee71420 524288 0001801b7483a00182278982abc301000101686d01278901403901000101000101fdc082000080
 =earliest#99606d73 10f18459 524288 0001801b7483be5282278982403901fdc082000080
 =revisit_in_place#4206b29c 6a3682e7 1048576 28da80725d611030801b748625c1851030801b74854039841b748825c1861b748825c18810dd841b748825c186bb34840001801b748a93a28a1b748a9e0e8a93a28a1b748a40398a1b748d25c18c1b748e25c18d10dd8a1b748d25c18c00018a82ff8a00017c78e38a1b748ccad98ccad98a70fe8a000183c75e8a1b748a00018827898840c68a000101af208a00018a00018100018a10dd8aa3b88a59608a1b748dea078daf208a78ce8c00018a4f398a9e0e7cbb348a099180
@@ -108,5 +113,5 @@
 =Timetable_add_arrival#f3e50108 54282a56 262144 e21680
 =Timetable_add_departure#d161dc6e 54282a56 262144 e21680
 =Timetable_add_link#7bf843bf 54282a56 2097152 e21680
-=Timetable_check#9a409cbf 18e0944a 1 1b74801b74800000010001801b74a895d3a80001801b74aaabc3aaabc3aaf4ecaa585ba6585ba6abc3a1d260a1585ba10001a10002aa0001aa00010100010100000100010100010110ddaabb34aa000001000080
+=Timetable_check#9a409cbf c45c7435 1 1b74801b74800000011b74800000010001801b74a895d3a80001801b74aaabc3aaabc3aaf4ecaa585ba6585ba6abc3a1d260a1585ba10001a10002aa0001aa00010100010100000100010100010110ddaabb34aa0000010001801b7480825101bb3401000001000080
 =check_event#70caf2b4 54bced06 4194304 909d80000001000080
