@@ -102,6 +102,15 @@ proof fn keeps_its_extra(
     intact_has_no_extra(journey, links, in_force, scheduled, before)
     intact_has_no_extra(journey, new_links, new_in_force, scheduled, after)
   } else {
+    // It depends on both ends of each connection. A program that imports the package needs this
+    // step.
+    prove every id in journey.connections {
+      if new_links.get(Int(id)) is some(link) {
+        depends_on(journey, u32(link.from), new_links)
+          and depends_on(journey, u32(link.to), new_links)
+      }
+    }
+
     same_times_give_the_same_wait(journey.connections, links, new_links, scheduled, before, after)
   }
 }
