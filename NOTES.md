@@ -1,7 +1,9 @@
 # Notes
 
 ## Open questions about the spec
-None.
+- Should a departure that's expected before its scheduled time leave then? An event is to happen at
+  its expected time "unless something else holds it later", but no train departs early. So the
+  report is accepted and replaces any other, and the schedule still holds the train.
 
 ## Rules that must always hold
 1. No train departs early.
@@ -20,6 +22,7 @@ None.
    if the trains run at the same times.
 10. Times, moves, explanations of events, deadlocks and which connections are ranked don't depend on
     journeys.
+11. No event happens before the time that its standing report gives.
 
 ## Other rules
 The owner has decided these:
@@ -30,6 +33,8 @@ The owner has decided these:
   passengers never change route. README.md gives each, under Journeys and Limits.
 - With 300,000 journeys of two or three changes in the made-up country, a typical delay or score
   takes under a millisecond.
+- An event has one report, which is a delay or an expected time. An expected time may be up to
+  4,294,967,295 s from the scheduled one, either way, and is a report even if it equals it.
 - An arrival may be early, and earns no credit for it.
 - Passenger delay is counted at the journey's end.
 - The caller decides the order of trains on a track, with track-clearing links. The package never
@@ -39,8 +44,10 @@ The owner has decided these:
 - The three slow cases in README.md are accepted, and so is the wording of rule 7.
 
 These are the package's own choices:
-- An arrival with no run leading to it is of a train from outside the timetable, and is never early.
-  Dropping an arrival's run makes it one of those.
+- An arrival with no run leading to it is of a train from outside the timetable, and is early only
+  if it's reported so. Dropping an arrival's run makes it one of those.
+- An expected time that's too far from the schedule refuses its update, even if a later change in
+  that update would replace it.
 - A cycle is a deadlock even if all of its minimum times are 0.
 - Dropping a link that's already dropped, or restoring one that's in force, does nothing.
 - A dropped link keeps its id, and so still counts toward the limit of 2^29 links.
@@ -51,7 +58,7 @@ These are the package's own choices:
 - A journey's lookup gives a delay of 0 if its passengers are early. They may be ready early at a
   connection, but only off their planned train.
 - Those whom a score leaves behind miss that connection, even if they'd end up no later for it.
-- If several causes tie for an event's time, the one that's named is its own reported delay, or else
-  the link with the lowest id.
+- If several causes tie for an event's time, the one that's named is its own report or schedule, or
+  else the link with the lowest id.
 - An update lists each move after any that it waits for. Beyond that their order isn't promised, nor
   is which cycle is shown if there are several, though neither depends on the number of threads.
