@@ -2,20 +2,20 @@
 
 import ./timetable { ScheduledTime, max_count }
 
-// The cell of a time that's this far after the origin, or further. It's some 34 years.
+// The cell of a time that's before the origin, or at least this far after it. It's some 34 years.
 pub const distant: u32 = 1 << 30
 
 // The bit that's set in an event's cell while it waits to be revisited. That makes it look later
 // than anything could push it to, so it isn't queued twice.
 pub const queued: u32 = 1 << 31
 
-// A second before the first scheduled time, and so before any event can be.
+// A second before the first scheduled time. It takes a report to put an event before that.
 pub type Origin = Int where -(1 << 60) - 1 <= it <= 1 << 60
 
 pub type Board {
   pub readonly origin: Origin,
   // The seconds from the origin to each event. Two more cells are for the placeholders in a node's
-  // empty slots: one at the origin, which holds nothing back, and one that's always queued.
+  // empty slots: one at the origin, which no other cell is below, and one that's always queued.
   pub readonly cells: List<u32>,
   // It's empty until some event is distant, and then has a place for each.
   distant_times: List<Int> = [],
@@ -26,11 +26,13 @@ pub type Board {
   claim @cells.size == @times.size + 2, @is_queued.size == @times.size, @times.size <= max_count
   claim @cells[@times.size] == 0, @cells[@times.size + 1] == queued
   claim every event, time in @times {
-    time >= @origin
-      and @cells[event]
-        == min(time - @origin, distant) + (if @is_queued[event] { queued } else { 0 })
-      and (time - @origin < distant or @distant_times.get(event) == time)
+    @cells[event] == cell_for(time, @origin) + (if @is_queued[event] { queued } else { 0 })
+      and (cell_for(time, @origin) < distant or @distant_times.get(event) == time)
   }
+
+pub spec fn cell_for(time: Int, origin: Int) -> Int {
+  if time < origin { distant } else { min(time - origin, distant) }
+}
 
 pub fn Board.new(event_count: Size, first_scheduled: ScheduledTime) -> Board {
   require event_count <= max_count
@@ -61,8 +63,10 @@ pub inline fn Board.set_time(edit self, event: u32, time: Int) {
   claim @is_queued == (old @is_queued).with_item_at(event, false)
 
   offset = time - @origin
-  @cells[event] = u32(min(offset, distant))
-  if offset >= distant {
+  if 0 <= offset < distant {
+    @cells[event] = u32(offset)
+  } else {
+    @cells[event] = distant
     @distant_times.grow_to(@cells.size, 0)
     @distant_times[event] = time
   }

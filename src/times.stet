@@ -9,7 +9,7 @@ part proofs/batches, proofs/times, proofs/trials
 import ./board { Board, Origin, distant, queued }
 import ./frontier { Frontier }
 import ./graph { Graph, is_fit_to_settle, mirror }
-import ./nodes { Arc, Follower, Node, Nodes, slot_count, slots_hold_links }
+import ./nodes { Arc, Follower, Node, Nodes, long_ago, slot_count, slots_hold_links }
 import ./passengers {
   Effects, adds_a_move, are_effects, arrival_delay, cost_of_move, nobody_is_late, seconds_late,
 }
@@ -402,7 +402,11 @@ inline fn disturbs(before: Int, after: Int, next: Follower, time: Int) -> Bool {
 }
 
 inline fn time_for(node: Node, nodes: Nodes, time_of: pure fn(u32) -> Int) -> Int {
-  by_slots = earliest(nodes.floor_of(node), node.waits(), time_of)
+  // An empty slot mustn't hold back an event that's before the origin.
+  by_slots = earliest(nodes.floor_of(node), node.waits(), other => {
+    if other == nodes.all.size { long_ago } else { time_of(other) }
+  })
+
   earliest(by_slots, nodes.spill_of(node).waits, time_of)
 }
 
