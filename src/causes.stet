@@ -27,7 +27,8 @@ spec fn Step.is_true(self, situation: Situation, times: [Int]) -> Bool {
   @delay == situation.delay(@event, times)
     and @delay > 0
     and situation.is_cause(@held_by, Int(@event), times)
-    and (@held_by is not none or situation.reports.get(Int(@event)) == @delay)
+    and (@held_by is not none
+      or (situation.reports.get(Int(@event)) is some(some(report)) and report == @delay))
 }
 
 // The event that it's held by a link from.

@@ -26,8 +26,8 @@ import ./times {
   may_revisit,
 }
 import ./timetable {
-  Event, EventId, Invalid, Journey, JourneyId, Link, LinkId, Seconds, Timetable, can_be_made,
-  check_event, check_journey, check_link, max_count, suits,
+  Event, EventId, Invalid, Journey, JourneyId, Link, LinkId, Report, Seconds, Timetable,
+  can_be_made, check_event, check_journey, check_link, max_count, suits,
 }
 
 pub type Network {
@@ -109,7 +109,7 @@ pub fn Network.new(take timetable: Timetable) -> Network fails Invalid | Deadloc
       and result.links.all == timetable.links
       and result.situation().journeys == timetable.journeys
       and (every is_in_force in result.links.in_force { is_in_force })
-      and every report in result.graph.nodes.reports { report == 0 }
+      and every report in result.graph.nodes.reports { report is none }
   }
 
   timetable.check()

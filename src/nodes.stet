@@ -4,13 +4,16 @@
 // has, and an event with more links, or larger numbers, keeps the rest in a Spill.
 
 import ./links { Span }
-import ./timetable { LinkId, ScheduledTime, Seconds, max_count }
+import ./timetable { LinkId, Report, ScheduledTime, Seconds, max_count }
 
 // How many links in each direction fit in a node.
 pub const slot_count = 3
 
 // Earlier than any event can be. It's the floor of an event that only its links hold back.
 pub const long_ago = -(1 << 62)
+
+// A node's `report` if there's none and the event is the end of a run.
+const no_floor: i16 = i16.min_value()
 
 // An event waits by this link until `minimum` after `event`.
 pub data Arc { event: u32, minimum: Seconds, link: LinkId }
@@ -29,7 +32,7 @@ pub data Node {
   spill: u32 = 0,
   wait_minimums: [u16; slot_count] = [0; slot_count],
   follower_minimums: [u16; slot_count] = [0; slot_count],
-  // How long after its scheduled time the event may happen, or -1 if it may be early.
+  // A Report, less 1 if it isn't a delay. That leaves 0, and `no_floor`, to mean that there's none.
   report: i16 = 0,
   // How many passengers are as late as this event is.
   passengers: u16 = 0,
@@ -39,7 +42,8 @@ pub data Node {
 pub data Spill {
   waits: List<Arc> = [],
   followers: List<Follower> = [],
-  report: Seconds = 0,
+  // A report of 0 always fits in the node, so here that stands for none.
+  report: Report = 0,
   passengers: Int = 0,
   // The broken connections whose passengers' delay depends on the event's time.
   broken: List<LinkId> = [],
@@ -55,7 +59,7 @@ pub type Nodes {
   pub readonly waits: ProofOnly<List<List<Arc>>>,
   pub readonly followers: ProofOnly<List<List<Follower>>>,
   pub readonly scheduled: ProofOnly<List<Int>>,
-  pub readonly reports: ProofOnly<List<Int>>,
+  pub readonly reports: ProofOnly<List<Report?>>,
   pub readonly floors: ProofOnly<List<Int>>,
   pub readonly passengers: ProofOnly<List<Int>>,
   pub readonly broken: ProofOnly<List<List<LinkId>>>,
@@ -88,10 +92,12 @@ pub type Nodes {
   claim every node in @all {
     node.is_tidy(@all.size) and @first_scheduled <= node.scheduled
   }
+  // The fast path can't work with an earlier floor, so its report is spilled.
+  claim every node in @all { node.report == no_floor or node.floor() >= @first_scheduled }
   claim every event, node in @all {
     spill = @spills[node.spill]
     @scheduled[event] == node.scheduled
-      and @reports[event] == max(node.report, 0) + Int(spill.report)
+      and @reports[event] == report_in(node, spill)
       and @floors[event] == node.floor() + spill.report
       and @passengers[event] == node.passengers + spill.passengers
       and @broken[event] == spill.broken
@@ -168,8 +174,8 @@ pub spec fn Nodes.has_the_events_of(self, other: Nodes) -> Bool {
 }
 
 // The earliest that an event may happen, whatever its links allow.
-pub spec fn floor_for(scheduled: Int, report: Int, ends_a_run: Bool) -> Int {
-  if report == 0 and ends_a_run { long_ago } else { scheduled + report }
+pub spec fn floor_for(scheduled: Int, report: Report?, ends_a_run: Bool) -> Int {
+  if report is none and ends_a_run { long_ago } else { scheduled + (report else 0) }
 }
 
 // Whether `more` is `fewer` with an item added to one list, whose order may also have changed.
@@ -192,8 +198,8 @@ pub fn Nodes.new(count: Size, plan_for: pure fn(Int) -> Plan) -> Nodes {
     result.waits[event].is_empty()
       and result.followers[event].is_empty()
       and result.scheduled[event] == plan.scheduled
-      and result.reports[event] == 0
-      and result.floors[event] == floor_for(plan.scheduled, 0, plan.ends_a_run)
+      and result.reports[event] is none
+      and result.floors[event] == floor_for(plan.scheduled, none, plan.ends_a_run)
       and result.passengers[event] == plan.passengers
       and result.broken[event].is_empty()
   }
@@ -223,7 +229,7 @@ pub fn Nodes.new(count: Size, plan_for: pure fn(Int) -> Plan) -> Nodes {
     waits: proof_only(all.map(_ => List<Arc>())),
     followers: proof_only(all.map(_ => List<Follower>())),
     scheduled: proof_only(all.map(node => node.scheduled)),
-    reports: proof_only(all.map(_ => 0)),
+    reports: proof_only(all.map(node => report_in(node, spills[node.spill]))),
     floors: proof_only(all.map(node => node.floor())),
     passengers: proof_only(all.map(node => node.passengers + spills[node.spill].passengers)),
     broken: proof_only(all.map(_ => List<LinkId>())),
@@ -240,7 +246,7 @@ inline fn Node.planned(plan: Plan, event_count: Size, spill: u32) -> Node {
     links: [0; slot_count],
     followers: [u32(event_count + 1); slot_count],
     spill,
-    report: if plan.ends_a_run { -1 } else { 0 },
+    report: if plan.ends_a_run { no_floor } else { 0 },
     passengers: u16.of(plan.passengers) else 0,
   }
 }
@@ -262,7 +268,7 @@ pub inline fn Node.follower(self, slot: Int) -> Follower {
 
 // The earliest that the event may happen, whatever its links allow, leaving out any spill.
 pub inline fn Node.floor(self) -> Int {
-  if @report < 0 { long_ago } else { @scheduled + @report }
+  if @report == no_floor { long_ago } else { @scheduled + unpacked(@report) }
 }
 
 pub inline fn Nodes.spill_of(self, node: Node) -> read Spill { @spills[node.spill] }
@@ -319,24 +325,42 @@ pub fn Nodes.first_wait(self, event: u32, matches: pure fn(Arc) -> Bool) -> Arc?
   none
 }
 
-pub fn Nodes.report_of(self, event: u32) -> Seconds {
+// A report as a node holds it, if it fits.
+inline fn packed(report: Report) -> i16? {
+  code = if report > 0 { Int(report) } else { report - 1 }
+  if code == no_floor { none } else { i16.of(code) }
+}
+
+inline fn unpacked(code: i16) -> Report { Int(code) + Int(code < 0) }
+
+inline fn report_in(node: Node, spill: Spill) -> Report? {
+  if spill.report != 0 { return spill.report }
+  if node.report == 0 or node.report == no_floor { none } else { unpacked(node.report) }
+}
+
+pub fn Nodes.report_of(self, event: u32) -> Report? {
   claim event < @all.size and result == @reports[event]
 
   node = @all[event]
-  u32(max(node.report, 0)) + @spill_of(node).report
+  report_in(node, @spill_of(node))
 }
 
 // With no report, the event may be early if it's the end of a run.
-pub fn Nodes.set_report(edit self, event: u32, report: Seconds, ends_a_run: Bool) {
+pub fn Nodes.set_report(edit self, event: u32, report: Report?, ends_a_run: Bool) {
   claim event < old @all.size and @reports == (old @reports).with_item_at(event, report)
   claim @floors
     == (old @floors).with_item_at(event, floor_for(@scheduled[event], report, ends_a_run))
 
-  fitting = i16.of(report)
+  fitting: i16? = match report {
+    none => if ends_a_run { no_floor } else { 0 }
+    some(seconds) if @all[event].scheduled + seconds < @first_scheduled => none
+    some(seconds) => packed(seconds)
+  }
+
   at = if fitting is none { @open_spill(event) } else { @all[event].spill }
-  @all[event].report = if report == 0 and ends_a_run { -1 } else { fitting else 0 }
+  @all[event].report = fitting else 0
   if at != 0 {
-    @spills[at].report = if fitting is none { report } else { 0 }
+    @spills[at].report = if fitting is none { report else 0 } else { 0 }
   }
 
   @reports = proof_only(@reports.with_item_at(event, report))

@@ -1,12 +1,14 @@
 const event_count = 3
 
 type Id = u32 where it < event_count
-type Step = link(Id, Id, Number) | unlink(u8) | report(Id, Number, Bool)
+type Step = link(Id, Id, Number) | unlink(u8) | report(Id, Side?, Number, Bool)
+type Side = early | late
 
 // The sizes on either side of what fits in a node.
 table Number | value: u32 {
   zero       | 0
   one        | 1
+  most_early | 0x7ffe
   most_i16   | 0x7fff
   over_i16   | 0x8000
   most_u16   | 0xffff
@@ -36,8 +38,9 @@ fn Nodes.expect_links(self, links: [(LinkId, Span)]) {
 }
 
 test "nodes keep any links and reports, and give up a spill that's empty" (steps: List<Step>) {
-  var nodes = Nodes.new(event_count, _ => Plan { scheduled: 100 }), links = List<(LinkId, Span)>()
-  var floors = List.filled(event_count, 100)
+  due: List<Int> = [100, 101, 100_000]
+  var nodes = Nodes.new(event_count, event => Plan { scheduled: due[event] })
+  var links = List<(LinkId, Span)>(), floors = copy due, reports: List<Report?> = [none, none, none]
   for at, step in steps {
     match step {
       :link(from, to, minimum) => {
@@ -50,19 +53,38 @@ test "nodes keep any links and reports, and give up a spill that's empty" (steps
         (id, link) = links.remove(Int(choice) % links.size)
         nodes.unlink(id, link)
       }
-      :report(event, report, ends_a_run) => {
-        nodes.set_report(event, report.value, ends_a_run)
-        floors[event] = if ends_a_run and report is :zero { long_ago } else { 100 + report.value }
+      :report(event, side, seconds, ends_a_run) => {
+        report: Report? = match side {
+          none => none
+          some(:early) => -Int(seconds.value)
+          some(:late) => Int(seconds.value)
+        }
+
+        nodes.set_report(event, report, ends_a_run)
+        reports[event] = report
+        floors[event] = if ends_a_run and report is none {
+          long_ago
+        } else {
+          due[event] + (report else 0)
+        }
       }
     }
 
     nodes.expect_links(links)
     expect nodes.all.map(node => nodes.floor_of(node)) == floors
+    expect List.filled_by(event_count, event => nodes.report_of(u32(event))) == reports
   }
 
   for (id, link) in links { nodes.unlink(id, link) }
-  for event in 0..event_count { nodes.set_report(u32(event), 0, false) }
+  for event in 0..event_count { nodes.set_report(u32(event), none, false) }
   expect nodes.all.all(node => node.spill == 0) and nodes.spills.size <= event_count + 1
+}
+
+test "a report of up to nine hours needs no spill, unless it's before the first event" {
+  var nodes = Nodes.new(2, event => Plan { scheduled: 100_000 * event })
+  nodes.set_report(1, each(-0x7ffe, -1, 0, 1, 0x7fff), each(false, true))
+  nodes.set_report(0, -1, false)
+  expect nodes.all[1].spill == 0 and nodes.all[0].spill != 0
 }
 
 test "a spilled link moves into a free slot, even if it's like the others" {

@@ -8,7 +8,7 @@ spec data Situation {
   events: List<Event>,
   links: List<Link>,
   in_force: List<Bool>,
-  reports: List<Int>,
+  reports: List<Report?>,
   journeys: List<Journey>,
 }
 
@@ -34,11 +34,11 @@ spec fn is_end_of_run(event: Int, links: [Link], in_force: [Bool]) -> Bool {
 }
 
 // The soonest that an event may be, whatever its links allow. The end of a run has no such limit
-// until a delay is reported for it.
+// unless it has a report.
 spec fn Situation.soonest(self, event: Int) -> Int? {
   report = try @reports.get(event)
-  if report == 0 and is_end_of_run(event, @links, @in_force) { return none }
-  (try @events.get(event)).scheduled + report
+  if report is none and is_end_of_run(event, @links, @in_force) { return none }
+  (try @events.get(event)).scheduled + (report else 0)
 }
 
 // The soonest that a link allows an event to be, if it's in force and leads there.

@@ -5,6 +5,10 @@
 pub type ScheduledTime = Int where -(1 << 60) <= it <= 1 << 60
 pub type Seconds = u32
 
+// How many seconds after its scheduled time an event is reported to be. It's negative if early.
+pub type Report = Int where -max_report <= it <= max_report
+const max_report = 4_294_967_295
+
 // The most events, links or journeys that a timetable may have. It lets levels fit in 32 bits.
 pub const max_count = 1 << 29
 

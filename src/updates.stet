@@ -59,12 +59,13 @@ spec fn in_force_after(in_force: [Bool], changes: [Change]) -> [Bool] {
   }
 }
 
-// The same for each event's reported delay.
-spec fn reports_after(reports: [Int], changes: [Change]) -> [Int] {
+// The same for each event's report.
+spec fn reports_after(reports: [Report?], changes: [Change]) -> [Report?] {
   last = changes.last() else return reports
   before = reports_after(reports, changes[..changes.size - 1])
   match last {
-    :delay(event, seconds) if Int(event) < before.size => before.with_item_at(Int(event), seconds)
+    :delay(event, seconds) if Int(event) < before.size =>
+      before.with_item_at(Int(event), if seconds == 0 { none } else { Report(seconds) })
     else => before
   }
 }
@@ -392,7 +393,8 @@ inline fn report_delays(
     }
 
     if change is :delay(event, seconds) {
-      graph.nodes.set_report(u32(event), seconds, ends_a_run[Int(event)])
+      report: Report? = if seconds == 0 { none } else { Report(seconds) }
+      graph.nodes.set_report(u32(event), report, ends_a_run[Int(event)])
       times.disturb(graph, event)
     }
   }
