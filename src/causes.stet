@@ -8,7 +8,7 @@ pub data Step {
   delay: Int,
   // The part of the delay that arose at this step. It's negative if time was made up.
   added: Int,
-  // The link that sets the event's time, or none if its own reported delay does.
+  // The link that sets the event's time, or none if its own report does.
   held_by: LinkId?,
 }
 
@@ -43,7 +43,7 @@ spec fn is_chain(steps: [Step], situation: Situation, times: [Int]) -> Bool {
 // The chain of causes that makes an event late, from where the delay began to the event itself.
 // It's empty if the event isn't late.
 //
-// Each step is held by a link from the one before. The first has a reported delay, or is held by a
+// Each step is held by a link from the one before. The first is reported late, or is held by a
 // link from an event that isn't late, which takes longer than the schedule allows.
 pub fn Network.explain(self, event: EventId) -> List<Step> {
   spec situation = @situation()

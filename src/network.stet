@@ -27,14 +27,14 @@ import ./times {
 }
 import ./timetable {
   Event, EventId, Invalid, Journey, JourneyId, Link, LinkId, Report, Seconds, Timetable,
-  can_be_made, check_event, check_journey, check_link, max_count, suits,
+  can_be_made, check_event, check_expected_time, check_journey, check_link, max_count, suits,
 }
 
 pub type Network {
   events: List<Event>,
   links: Links,
-  // For each event, whether a run that's in force leads to it. Only the end of a run may be early,
-  // since any other arrival is of a train from outside the timetable.
+  // For each event, whether a run that's in force leads to it. Only the end of a run may be early
+  // without a report, since any other arrival is of a train from outside the timetable.
   ends_a_run: List<Bool>,
   graph: Graph,
   times: Times,
@@ -50,6 +50,7 @@ pub type Network {
   claim every id, event in @events { @graph.nodes.scheduled[id] == event.scheduled }
   claim mark_ends_of_runs(@ends_a_run, @links.all, @links.in_force),
     has_floors_for(@graph.nodes, @ends_a_run)
+  claim has_no_early_departure(@graph.nodes.reports, @events)
   // Every time is the earliest that those allow.
   claim @times.is_at_rest(), @times.board.origin < @graph.nodes.first_scheduled
   claim are_earliest(@times.board.times, @graph.nodes.floors, @graph.nodes.waits)

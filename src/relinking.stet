@@ -107,7 +107,7 @@ inline fn change_link(
   claim are_detached(old_states, links, graph), can_restore(old_states, before, links)
 
   match change {
-    :delay(_, _) | :add_journey(_) | :set_passengers(_, _) => {}
+    :delay(_, _) | :expect_at(_, _) | :add_journey(_) | :set_passengers(_, _) => {}
     :set_minimum(id, minimum) => {
       detach(id, edit old_states, links, edit graph)
       links.set_minimum(id, minimum)

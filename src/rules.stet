@@ -140,7 +140,9 @@ spec fn Situation.is_touched(self, event: Int, changes: [Change], first_added: I
 }
 
 spec fn is_reported(event: Int, changes: [Change]) -> Bool {
-  any change in changes { change is :delay(id, _) and Int(id) == event }
+  any change in changes {
+    change is :delay(id, _) | :expect_at(id, _) and Int(id) == event
+  }
 }
 
 spec fn Situation.waits_for_a_move(self, event: Int, before: [Int], after: [Int]) -> Bool {

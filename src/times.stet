@@ -68,7 +68,7 @@ pub spec fn are_earliest_or_queued(
 }
 
 // An event whose time changed. `held_by` is the link that now sets its time, or none if its own
-// schedule or reported delay does.
+// schedule or report does.
 pub data Move { event: EventId, before: Int, after: Int, held_by: LinkId? }
 
 // Whether it's a real move between these times, and names the cause of the new one.

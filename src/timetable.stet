@@ -85,6 +85,7 @@ pub type Invalid =
   | not_a_held_connection(LinkId)
   | too_large
   | too_many_journeys
+  | too_far_from_schedule(EventId, Int)
   // The rest are the faults of a journey.
   | wrong_connection_count(Size)
   | repeated_connection(LinkId)
@@ -103,6 +104,8 @@ Invalid is Shown {
       :not_a_held_connection(link) => "link {link} isn't a connection that's in force"
       :too_large => "a timetable can't have more than {max_count} events or links"
       :too_many_journeys => "a timetable can't have more than {max_count} journeys"
+      :too_far_from_schedule(event, time) =>
+        "event {event} can't be expected at {time}, over {max_report} s from its scheduled time"
       :wrong_connection_count(count) =>
         "a journey needs 1 to {max_connections} connections, and not {count}"
       :repeated_connection(link) => "a journey can't use connection {link} twice"
@@ -304,6 +307,14 @@ internal fn check_journey(
 fn check_order(first: EventId, second: EventId, events: [Event]) {
   if events[Int(first)].scheduled > events[Int(second)].scheduled {
     fail Invalid.goes_backward(first, second)
+  }
+}
+
+internal fn check_expected_time(id: EventId, time: Int, events: [Event]) {
+  check_event(id, events.size)
+  scheduled = events[Int(id)].scheduled
+  if not (scheduled - max_report <= time <= scheduled + max_report) {
+    fail Invalid.too_far_from_schedule(id, time)
   }
 }
 

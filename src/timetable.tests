@@ -49,6 +49,8 @@ test "a timetable may reach the limit on events and on links, but not pass eithe
 test "a refusal says what's wrong" {
   expect "{Invalid.unknown_event(7)}" == "there is no event 7"
   expect "{Invalid.too_large}" == "a timetable can't have more than 536870912 events or links"
+  expect "{Invalid.too_far_from_schedule(7, 1 << 33)}"
+    == "event 7 can't be expected at 8589934592, over 4294967295 s from its scheduled time"
   swapped = Link { from: 0, to: 1, minimum: 60, kind: :turnaround }
   expect "{Invalid.wrong_ends(swapped)}"
     == "the turnaround from event 0 to 1 mixes up arrivals and departures"

@@ -60,7 +60,7 @@ inline fn Network.change_journeys(edit self, changes: [Change]) -> List<JourneyI
     match change {
       :add_journey(journey) => @add_journey(journey)
       :set_passengers(id, passengers) => @set_passengers(id, passengers)
-      :delay(_, _) | :set_minimum(_, _) | :drop(_) | :restore(_) | :add(_) => {}
+      :delay(_, _) | :expect_at(_, _) | :set_minimum(_, _) | :drop(_) | :restore(_) | :add(_) => {}
     }
   }
 

@@ -4,8 +4,11 @@ part of network
 
 pub type Change =
   // The event can't happen until this long after its scheduled time. That replaces any earlier
-  // report for the event, and 0 withdraws one.
+  // report for the event, and 0 withdraws one of either kind.
   | delay(EventId, Seconds)
+  // The event happens at this time, unless something holds it later, as a departure's schedule
+  // does. That replaces any earlier report too, and is a report even if it's the scheduled time.
+  | expect_at(EventId, Int)
   // Gives a link a new minimum time, as for a speed restriction.
   | set_minimum(LinkId, Seconds)
   // Stops a link from holding its event back. This is how to break a connection.
@@ -59,13 +62,18 @@ spec fn in_force_after(in_force: [Bool], changes: [Change]) -> [Bool] {
   }
 }
 
-// The same for each event's report.
-spec fn reports_after(reports: [Report?], changes: [Change]) -> [Report?] {
+// The same for each event's report. A departure that's expected early counts as expected on time.
+spec fn reports_after(reports: [Report?], changes: [Change], events: [Event]) -> [Report?] {
   last = changes.last() else return reports
-  before = reports_after(reports, changes[..changes.size - 1])
+  before = reports_after(reports, changes[..changes.size - 1], events)
   match last {
-    :delay(event, seconds) if Int(event) < before.size =>
-      before.with_item_at(Int(event), if seconds == 0 { none } else { Report(seconds) })
+    :delay(id, seconds) if Int(id) < before.size =>
+      before.with_item_at(Int(id), if seconds == 0 { none } else { Report(seconds) })
+    :expect_at(id, time) if Int(id) < min(before.size, events.size) => {
+      event = events[Int(id)]
+      soonest = if event.kind is :departure { max(time, event.scheduled) } else { time }
+      before.with_item_at(Int(id), Report.of(soonest - event.scheduled))
+    }
     else => before
   }
 }
@@ -96,7 +104,7 @@ pub fn Network.apply(edit self, changes: [Change]) -> Update fails Invalid | Dea
   claim if succeeds {
     @links.all == links
       and @links.in_force == in_force
-      and @graph.nodes.reports == reports_after(old @graph.nodes.reports, changes)
+      and @graph.nodes.reports == reports_after(old @graph.nodes.reports, changes, @events)
       and @journeys.all == journeys_after(old @journeys.all, changes)
   }
 
@@ -131,7 +139,9 @@ pub fn Network.apply(edit self, changes: [Change]) -> Update fails Invalid | Dea
   }
 
   for change in changes.first_items(lookahead) {
-    if change is :delay(event, _) { fetch(u32(event), @graph, @times, @ends_a_run) }
+    if change is :delay(event, _) | :expect_at(event, _) {
+      fetch(u32(event), @graph, @times, @ends_a_run)
+    }
   }
 
   @check(changes)
@@ -162,7 +172,7 @@ pub fn Network.apply(edit self, changes: [Change]) -> Update fails Invalid | Dea
     relinked,
     @times.board.times,
   )
-  report_delays(changes, @ends_a_run, edit @graph, edit @times)
+  set_reports(changes, @events, @ends_a_run, edit @graph, edit @times)
   proof floors_are_grounded(@graph, @links, @ends_a_run)
   spec touched = @times.board.is_queued
   var settled = @times.settle(@graph)
@@ -216,6 +226,8 @@ spec fn Change.is_allowed(
 ) -> Bool {
   match self {
     :delay(event, _) => Int(event) < events.size
+    :expect_at(id, time) =>
+      events.get(Int(id)) is some(event) and -(1 << 32) < time - event.scheduled < 1 << 32
     :set_minimum(id, _) | :drop(id) | :restore(id) => Int(id) < links.size
     :add(link) => suits(link, events) and links.size < limit
     :add_journey(journey) => can_be_made(journey, links, events) and journey_count < limit
@@ -255,6 +267,7 @@ fn Network.check(self, changes: [Change], limit: Size = max_count) {
     link_count = @links.count() + added.size
     match change {
       :delay(event, _) => check_event(event, @events.size)
+      :expect_at(event, time) => check_expected_time(event, time, @events)
       :set_minimum(id, _) | :drop(id) | :restore(id) => {
         if Int(id) >= link_count { fail Invalid.unknown_link(id) }
       }
@@ -371,15 +384,16 @@ inline fn disturb_links(
   }
 }
 
-inline fn report_delays(
+inline fn set_reports(
   changes: [Change],
+  events: [Event],
   ends_a_run: [Bool],
   edit graph: Graph,
   edit times: Times,
 ) {
   proved require has_floors_for(graph.nodes, ends_a_run), can_settle(times, graph)
   claim has_floors_for(graph.nodes, ends_a_run), can_settle(times, graph)
-  claim graph.nodes.reports == reports_after(old graph.nodes.reports, changes)
+  claim graph.nodes.reports == reports_after(old graph.nodes.reports, changes, events)
   claim every event, is_queued in times.board.is_queued {
     is_queued == ((old times.board.is_queued)[event] or is_reported(event, changes))
   }
@@ -388,15 +402,29 @@ inline fn report_delays(
     // Any event whose floor has changed is queued.
     invariant can_settle(times, graph)
 
-    if changes.get(i + lookahead) is some(:delay(later, _)) {
+    if changes.get(i + lookahead) is some(:delay(later, _) | :expect_at(later, _)) {
       fetch(u32(later), graph, times, ends_a_run)
     }
 
-    if change is :delay(event, seconds) {
-      report: Report? = if seconds == 0 { none } else { Report(seconds) }
+    if change.report(events) is some((event, report)) {
       graph.nodes.set_report(u32(event), report, ends_a_run[Int(event)])
       times.disturb(graph, event)
     }
+  }
+}
+
+// If the change is to an event's report, that event and the report that it's left with.
+inline fn Change.report(self, events: [Event]) -> (EventId, Report?)? {
+  match self {
+    :delay(id, 0) => (id, none)
+    :delay(id, seconds) => (id, Report(seconds))
+    :expect_at(id, time) => {
+      Event { scheduled, kind, .. } = events[Int(id)]
+
+      // No train departs early, whatever is expected of it.
+      (id, Report(if kind is :departure { max(time - scheduled, 0) } else { time - scheduled }))
+    }
+    else => none
   }
 }
 

@@ -75,7 +75,7 @@ fn expect_only_frontier_revisited(update: Update, changes: [Change], model: Mode
 
 fn touched_by(change: Change, model: Model) -> EventId? {
   match change {
-    :delay(event, _) => event
+    :delay(event, _) | :expect_at(event, _) => event
     :set_minimum(id, _) | :drop(id) | :restore(id) => model.links[Int(id)].to
     :add(link) => link.to
     :add_journey(_) | :set_passengers(_, _) => none
@@ -106,7 +106,7 @@ fn expect_true_chain(network: Network, model: Model, event: EventId) {
       from = model.links[Int(id)].from
       expect if at > 0 { from == steps[at - 1].event } else { delays[Int(from)] <= 0 }
     } else {
-      expect at == 0 and step.delay == model.reports[Int(step.event)]
+      expect at == 0 and model.reports[Int(step.event)] == times[Int(step.event)]
     }
   }
 }

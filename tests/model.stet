@@ -7,7 +7,8 @@ pub data Model {
   events: List<Event>,
   links: List<Link>,
   journeys: List<Journey>,
-  reports: List<Int>,
+  // The time that each event's report gives.
+  reports: List<Int?>,
   dropped: Set<Int> = Set(),
 }
 
@@ -16,14 +17,16 @@ pub fn Model.new(timetable: Timetable) -> Model {
     events: timetable.events,
     links: timetable.links,
     journeys: timetable.journeys,
-    reports: List.filled(timetable.events.size, 0),
+    reports: List.filled(timetable.events.size, none),
   }
 }
 
 pub fn Model.apply(edit self, changes: [Change]) {
   for change in changes {
     match change {
-      :delay(event, seconds) => @reports[Int(event)] = seconds
+      :delay(event, 0) => @reports[Int(event)] = none
+      :delay(event, seconds) => @reports[Int(event)] = @events[Int(event)].scheduled + seconds
+      :expect_at(event, time) => @reports[Int(event)] = time
       :set_minimum(link, seconds) => @links[Int(link)].minimum = seconds
       :drop(link) => @dropped.add(Int(link))
       :restore(link) => _ = @dropped.swap_remove(Int(link))
@@ -68,7 +71,8 @@ pub fn Model.times(self) -> List<Int> {
   }
 
   for event, report in @reports {
-    if report > 0 { times[event] = @events[event].scheduled + report }
+    time = report else continue
+    times[event] = if @events[event].kind is :departure { max(time, times[event]) } else { time }
   }
 
   loop {
@@ -162,10 +166,11 @@ pub fn Model.left_behind(self, connection: LinkId, before: [Int], after: [Int]) 
 
 // The first link that leaves an event no time to spare, unless the event would be there anyway.
 pub fn Model.held_by(self, event: Int, times: [Int]) -> LinkId? {
-  may_be_early = @reports[event] == 0
-    and @links_in_force().any(link => link.kind is :run and Int(link.to) == event)
+  may_be_early = (@reports[event] is not none and @events[event].kind is :arrival(_))
+    or @links_in_force().any(link => link.kind is :run and Int(link.to) == event)
 
-  if not may_be_early and times[event] == @events[event].scheduled + @reports[event] { return none }
+  if @reports[event] == times[event] { return none }
+  if not may_be_early and times[event] == @events[event].scheduled { return none }
   for id, link in @links {
     if @dropped.has(id) or Int(link.to) != event { continue }
     if times[Int(link.from)] + link.minimum == times[event] { return LinkId(u32(id)) }

@@ -46,6 +46,11 @@ spec fn has_floors_for(nodes: Nodes, ends_a_run: [Bool]) -> Bool {
   }
 }
 
+spec fn has_no_early_departure(reports: [Report?], events: [Event]) -> Bool {
+  reports.size == events.size
+    and every id, event in events { event.kind is :arrival(_) or (reports[id] else 0) >= 0 }
+}
+
 spec fn can_settle(times: Times, graph: Graph) -> Bool {
   times.is_ready(graph.levels)
     and are_earliest_or_queued(
