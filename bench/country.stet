@@ -174,6 +174,20 @@ pub fn random_delays(
   )
 }
 
+// Expected times of up to `furthest` seconds from the schedule, either way. Half are on time.
+pub fn random_feed(
+  edit rng: random.Rng,
+  timetable: Timetable,
+  count: Size,
+  furthest: Int,
+) -> List<Change> {
+  List.filled_by(count, _ => {
+    event = rng.below(timetable.events.size)
+    late_by = rng.below(2) * (rng.below(2 * furthest + 1) - furthest)
+    :expect_at(EventId(u32(event)), timetable.events[event].scheduled + late_by)
+  })
+}
+
 // Lets some train go ahead of the one before it, on one track. That can deadlock.
 pub fn random_swap(edit rng: random.Rng, timetable: Timetable, network: Network) -> List<Change> {
   loop {
@@ -192,6 +206,8 @@ fn reversal(id: LinkId, link: Link) -> List<Change> {
 }
 
 pub fn withdrawal(report: Change) -> Change {
-  :delay(event, _) = report else panic("only a delay can be withdrawn")
-  :delay(event, 0)
+  match report {
+    :delay(event, _) | :expect_at(event, _) => :delay(event, 0)
+    else => panic("only a report can be withdrawn")
+  }
 }

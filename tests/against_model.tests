@@ -33,6 +33,13 @@ fn random_change(edit rng: random.Rng, model: Model, unit: Int) -> Change {
   }
 }
 
+// Many are on time, and many are before the first scheduled time.
+fn random_expected_time(edit rng: random.Rng, model: Model, unit: Int) -> Change {
+  event = rng.below(model.events.size)
+  late_by = rng.below(4) * (rng.below(13) - 8) * unit
+  :expect_at(EventId(u32(event)), model.events[event].scheduled + late_by)
+}
+
 fn times_of(network: Network, model: Model) -> List<Int> {
   List.filled_by(model.events.size, event => network.time(EventId(u32(event))))
 }
@@ -40,6 +47,12 @@ fn times_of(network: Network, model: Model) -> List<Int> {
 fn expect_no_early_departure(network: Network, model: Model) {
   for id, event in model.events {
     if event.kind is :departure { expect network.time(EventId(u32(id))) >= event.scheduled }
+  }
+}
+
+fn expect_nothing_before_its_report(network: Network, model: Model) {
+  for id, report in model.reports {
+    if report is some(time) { expect network.time(EventId(u32(id))) >= time }
   }
 }
 
@@ -144,6 +157,7 @@ fn expect_same_state(network: Network, model: Model) {
   expect times_of(network, model) == model.times()
   expect network.passenger_delay() == model.passenger_delay()
   expect_no_early_departure(network, model)
+  expect_nothing_before_its_report(network, model)
   for id, link in model.links {
     expect network.link(LinkId(u32(id))) == link
     expect network.is_in_force(LinkId(u32(id))) != model.dropped.has(id)
@@ -179,6 +193,15 @@ test "so do updates of a timetable with journeys" (seed: u64) {
   expect_updates_to_match(edit rng, timetable, unit)
 }
 
+test "so do updates with expected times" (seed: u64) {
+  var rng = random.new(seed)
+  unit = each(units)
+  var timetable = random_timetable(edit rng, each(2, 6), unit)
+  if rng.below(2) == 0 { add_random_journeys(edit rng, edit timetable, unit) }
+  if rng.below(4) == 0 { _ = timetable.add_departure("first", "here", -(1 << 30)) }
+  expect_updates_to_match(edit rng, timetable, unit, has_feed: true)
+}
+
 // A score has to find the journeys that miss a train already, on any page, and at times that are
 // too distant for a page to show.
 test "scores match when many journeys have a broken connection" {
@@ -204,12 +227,22 @@ test "scores match on a timetable of several pages" {
   expect_exact_scores(Network.new(timetable), Model.new(timetable))
 }
 
-fn expect_updates_to_match(edit rng: random.Rng, timetable: Timetable, unit: Int) {
+fn expect_updates_to_match(
+  edit rng: random.Rng,
+  timetable: Timetable,
+  unit: Int,
+  has_feed: Bool = false,
+) {
   var network = Network.new(timetable), model = Model.new(timetable)
   for _ in 0..20 {
     var changes = List<Change>(), changed = copy model
     for _ in 0..rng.below(6) {
-      change = random_change(edit rng, changed, unit)
+      change = if has_feed and rng.below(2) == 0 {
+        random_expected_time(edit rng, changed, unit)
+      } else {
+        random_change(edit rng, changed, unit)
+      }
+
       changed.apply([change])
       changes.push(change)
     }

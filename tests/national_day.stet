@@ -52,6 +52,10 @@ fn run_national_day(journey_count: Size) {
 
   day.apply(storm.map(country.withdrawal))
   day.end_stage("the storm is over")
+
+  day.apply(country.random_feed(edit rng, timetable, 100_000, 600))
+  day.mix("{day.network.rank_breaks()}")
+  day.end_stage("a feed of expected times")
 }
 
 // Even a national timetable's levels are too narrow for threads. Here each has 30,000 events, and
@@ -90,6 +94,19 @@ fn run_wide_day() {
   day.apply(journeys_across(timetable) + storm)
   day.mix("{day.network.rank_breaks()}")
   day.end_stage("journeys in another storm")
+
+  // A third of the trains now come from outside, and some arrive before the timetable begins.
+  var drops = List<Change>()
+  for id, link in timetable.links {
+    if link.kind is :run and rng.below(3) == 0 { drops.push(:drop(LinkId(u32(id)))) }
+  }
+
+  feed = country.random_feed(edit rng, timetable, timetable.events.size, 3600)
+  day.apply(drops + feed)
+  day.mix("{day.network.rank_breaks()}")
+  day.end_stage("a feed on wide levels")
+  day.apply(feed.map(country.withdrawal))
+  day.end_stage("that feed is withdrawn")
 }
 
 // For each connection, a journey that goes on by one from the train that it leads to.
