@@ -56,6 +56,14 @@ fn time_everything(line_count: Size) {
   })
 
   time_ranking(network)
+  for count in [1, 100] {
+    time_updates(
+      count.with_noun("expected time", "expected times"),
+      edit network,
+      1000,
+      _ => country.random_feed(edit rng, timetable, count, 1800),
+    )
+  }
 }
 
 fn time_updates(name: Str, edit network: Network, count: Size, next: fn(Network) -> List<Change>) {
