@@ -180,6 +180,33 @@ pub proof fn no_train_departs_early(network: Network, id: EventId) {
   prove not is_end_of_run(Int(id), network.links.all, network.links.in_force)
 }
 
+pub proof fn nothing_happens_before_its_report(network: Network, id: EventId) {
+  require Int(id) < network.situation().events.size
+  claim if network.situation().reports[Int(id)] is some(report) {
+    network.time(id) >= network.event(id).scheduled + report
+  }
+}
+
+// The same for the time that the caller gave, which isn't always the one that's kept.
+pub proof fn nothing_happens_before_it_is_expected(
+  before: Network,
+  after: Network,
+  changes: [Change],
+  at: Size,
+) {
+  spec events = after.situation().events
+
+  require before.situation().events == events, at < changes.size
+  require changes[at].is_allowed(events, [], 0, 0)
+  require after.situation().reports == reports_after(before.situation().reports, changes, events)
+
+  claim if changes[at] is :expect_at(id, time) and not is_reported(Int(id), changes[at + 1..]) {
+    after.time(id) >= time
+  }
+
+  last_report_stands(before.situation().reports, changes, at, events)
+}
+
 pub proof fn no_minimum_is_cut_short(network: Network, id: LinkId) {
   spec link = network.link(id)
 

@@ -6,7 +6,7 @@
 part batches, revisits, trials
 part proofs/batches, proofs/times, proofs/trials
 
-import ./board { Board, Origin, distant, queued }
+import ./board { Board, Origin, cell_for, distant, queued }
 import ./frontier { Frontier }
 import ./graph { Graph, is_fit_to_settle, mirror }
 import ./nodes { Arc, Follower, Node, Nodes, long_ago, slot_count, slots_hold_links }
@@ -140,6 +140,7 @@ pub fn Times.new(graph: Graph) -> (Times, i128) {
   }
 
   goal: ProofOnly<Goal> = proof_only(goal_for(times.board, graph, keeps_moves: false))
+  proof times_follow_origin(goal.after, nodes.floors, nodes.waits, graph.levels, origin, 1 << 32)
   prove every event, arcs in nodes.waits {
     arcs.is_empty() or goal.passes_on(arcs[0].event, event, arcs[0].minimum)
   }
@@ -171,7 +172,8 @@ pub fn Times.disturb(edit self, graph: Graph, event: EventId) {
 pub fn Times.settle(edit self, graph: Graph) -> Settled {
   spec nodes = graph.nodes
 
-  proved require graph.is_valid(), are_grounded(nodes.floors, nodes.waits, @board.origin)
+  proved require graph.is_valid(), are_grounded(nodes.floors, nodes.waits, long_ago)
+  proved require @board.origin < nodes.first_scheduled
   proved require @is_ready(graph.levels), @has_not_begun()
   proved require are_earliest_or_queued(@board.times, @board.is_queued, nodes.floors, nodes.waits)
   claim @is_at_rest(), are_earliest(@board.times, nodes.floors, nodes.waits)

@@ -231,7 +231,7 @@ inline fn Trial.time_after(
   proved require aim.fits(graph, board), @shows_times(board), aim.can_free(event, @times, graph)
   claim result == aim.goal.after[event]
 
-  proof slots_decide(graph.nodes, event, aim.goal.after, board.origin)
+  proof slots_decide(graph.nodes, event, aim.goal.after)
   proof slots_hold_links(graph.nodes, event)
   time_for(graph.nodes.all[event], graph.nodes, other => @time(other, board))
 }

@@ -64,6 +64,9 @@ spec fn in_force_after(in_force: [Bool], changes: [Change]) -> [Bool] {
 
 // The same for each event's report. A departure that's expected early counts as expected on time.
 spec fn reports_after(reports: [Report?], changes: [Change], events: [Event]) -> [Report?] {
+  claim result.size == reports.size
+  claim if has_no_early_departure(reports, events) { has_no_early_departure(result, events) }
+
   last = changes.last() else return reports
   before = reports_after(reports, changes[..changes.size - 1], events)
   match last {

@@ -51,6 +51,19 @@ spec fn has_no_early_departure(reports: [Report?], events: [Event]) -> Bool {
     and every id, event in events { event.kind is :arrival(_) or (reports[id] else 0) >= 0 }
 }
 
+proof fn last_report_stands(reports: [Report?], changes: [Change], at: Int, events: [Event]) {
+  require reports.size == events.size, 0 <= at < changes.size
+  require changes[at].is_allowed(events, [], 0, 0)
+  claim if changes[at] is :expect_at(id, time) and not is_reported(Int(id), changes[at + 1..]) {
+    reports_after(reports, changes, events)[Int(id)] is some(report)
+      and events[Int(id)].scheduled + report >= time
+  }
+
+  if at < changes.size - 1 {
+    last_report_stands(reports, changes[..changes.size - 1], at, events)
+  }
+}
+
 spec fn can_settle(times: Times, graph: Graph) -> Bool {
   times.is_ready(graph.levels)
     and are_earliest_or_queued(
@@ -104,7 +117,7 @@ proof fn floors_are_grounded(graph: Graph, links: Links, ends_a_run: [Bool]) {
   require mark_ends_of_runs(ends_a_run, links.all, links.in_force)
 
   claim every event, floor in nodes.floors {
-    floor >= nodes.first_scheduled or nodes.waits[event].size > 0
+    floor >= nodes.first_scheduled + (nodes.reports[event] else 0) or nodes.waits[event].size > 0
   } by {
     waits_are_links(graph, links, event)
   }
@@ -178,15 +191,16 @@ proof fn times_are_recent(network: Network) {
   spec graph = network.graph
   spec board = network.times.board
 
-  claim every time in board.times { time > board.origin }
+  claim every time in board.times { time > long_ago }
 
   is_fit_to_settle(graph)
+  floors_are_grounded(graph, network.links, network.ends_a_run)
   times_follow_origin(
     board.times,
     graph.nodes.floors,
     graph.nodes.waits,
     graph.levels,
-    board.origin,
+    long_ago,
     1 << 32,
   )
 }
@@ -403,6 +417,8 @@ proof fn connection_can_be_tried(network: Network, id: LinkId) {
   require network.situation().holds(id)
 
   claim can_try(to, network.graph, network.times.board)
+
+  floors_are_grounded(network.graph, network.links, network.ends_a_run)
 }
 
 // Times that suit the waits without a connection are the only ones that dropping it could give.
@@ -424,7 +440,7 @@ proof fn trial_has_the_times(network: Network, id: LinkId, times: [Int]) {
   prove broken.in_force == network.links.in_force.with_item_at(Int(id), false)
   connection_can_be_tried(network, id)
   is_fit_to_settle(network.graph)
-  times_follow_origin(times, nodes.floors, waits, levels, network.times.board.origin, 1 << 32)
+  times_follow_origin(times, nodes.floors, waits, levels, long_ago, 1 << 32)
   prove every event, time in times { broken.is_earliest(event, time, times) } by {
     waits_are_links(network.graph, network.links, event)
     floor_is_soonest(network, event)

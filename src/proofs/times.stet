@@ -19,27 +19,22 @@ spec fn Goal.is_for(self, graph: Graph, origin: Int) -> Bool {
     and graph.nodes.all.size == graph.levels.size
     and are_in_levels(graph.nodes.waits, graph.levels)
     and mirror(graph.nodes.followers, graph.nodes.waits)
-    and every time in @after { time > origin }
+    and origin < graph.nodes.first_scheduled
+    and every time in @after { time > long_ago }
 }
 
 spec fn goal_for(board: Board, graph: Graph, keeps_moves: Bool) -> Goal {
   opaque
 
   require graph.is_valid(), board.times.size == graph.levels.size
-  require are_grounded(graph.nodes.floors, graph.nodes.waits, board.origin)
+  require are_grounded(graph.nodes.floors, graph.nodes.waits, long_ago)
+  require board.origin < graph.nodes.first_scheduled
   claim result.before == board.times, result.touched == board.is_queued
   claim result.keeps_moves == keeps_moves, result.fits(graph, board.origin)
 
   is_fit_to_settle(graph)
   after = recomputed(graph.nodes.floors, graph.nodes.waits, graph.levels)
-  times_follow_origin(
-    after,
-    graph.nodes.floors,
-    graph.nodes.waits,
-    graph.levels,
-    board.origin,
-    1 << 32,
-  )
+  times_follow_origin(after, graph.nodes.floors, graph.nodes.waits, graph.levels, long_ago, 1 << 32)
   Goal { before: board.times, after, touched: board.is_queued, keeps_moves }
 }
 
@@ -74,11 +69,22 @@ spec fn Goal.is_on_course(self, times: [Int], is_queued: [Bool], level: Int, gra
         time == @after[event]
       } else {
         time == @before[event]
+          and @starts_in_order(event, graph)
           and (time == @after[event] or any arc in graph.nodes.waits[event] {
             @passes_on(arc.event, event, arc.minimum) and times[arc.event] != @after[arc.event]
           })
       }
     }
+}
+
+// Whether an event starts no sooner than those that it waits for. So if it's before the origin,
+// they are too, and their moves don't have to find it by its cell.
+spec fn Goal.starts_in_order(self, event: Int, graph: Graph) -> Bool {
+  opaque
+  arcs = graph.nodes.waits.get(event) else return false
+  every arc in arcs {
+    (@before.get(arc.event) else 0) <= (@before.get(event) else 0)
+  }
 }
 
 // Whether each of these followers is queued, if the event's move disturbs it.
@@ -201,6 +207,7 @@ proof fn followers_are_unmoved(goal: Goal, board: Board, graph: Graph, event: u3
     next.event < graph.levels.size
       and graph.levels[next.event] > graph.levels[event]
       and board.times[next.event] == goal.before[next.event]
+      and (board.is_queued[next.event] or goal.before[next.event] >= goal.before[event])
       and (goal.before[event] == goal.after[event] or goal.is_due(next.event, graph))
   }
 }
@@ -396,22 +403,20 @@ proof fn lists_one_more(
   claim goal.lists(moves + [move], times.with_item_at(Int(move.event), move.after), level, graph)
 }
 
-// The time that a slot allows. An empty one names the placeholder, which is at the origin.
-spec fn allowed_by(node: Node, slot: Int, times: [Int], origin: Int) -> Int {
+// The time that a slot allows. An empty one holds nothing back.
+spec fn allowed_by(node: Node, slot: Int, times: [Int]) -> Int {
   require 0 <= slot < slot_count
 
-  (times.get(node.awaited[slot]) else origin) + node.wait_minimums[slot]
+  (times.get(node.awaited[slot]) else long_ago) + node.wait_minimums[slot]
 }
 
 // Going through all of an event's slots, even the empty ones, gives its earliest time.
-proof fn slots_decide(nodes: Nodes, event: u32, times: [Int], origin: Int) {
+proof fn slots_decide(nodes: Nodes, event: u32, times: [Int]) {
   spec node = nodes.all[event]
-  spec by_slots = max(
-    allowed_by(node, 0, times, origin),
-    max(allowed_by(node, 1, times, origin), allowed_by(node, 2, times, origin)),
-  )
+  spec by_slots =
+    max(allowed_by(node, 0, times), max(allowed_by(node, 1, times), allowed_by(node, 2, times)))
 
-  require event < times.size and times.size == nodes.all.size and times[event] > origin
+  require event < times.size and times.size == nodes.all.size and times[event] > long_ago
   require is_earliest(times[event], nodes.floors[event], nodes.waits[event], times)
 
   claim is_earliest(

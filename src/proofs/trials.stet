@@ -13,11 +13,18 @@ pub spec fn can_try(to: Int, graph: Graph, board: Board) -> Bool {
     and nodes.floors[to] > board.origin
     and board.times.size == nodes.all.size
     and not board.is_queued.has(true)
-    and are_grounded(nodes.floors, nodes.waits, board.origin)
+    and board.origin < nodes.first_scheduled
+    and are_grounded(nodes.floors, nodes.waits, long_ago)
     and are_earliest(board.times, nodes.floors, nodes.waits)
 }
 
+// An event that moves comes after the link's own, and so stays after the origin.
 spec fn Aim.fits(self, graph: Graph, board: Board) -> Bool {
+  @is_for(graph, board)
+    and every event, time in @goal.after { time == board.times[event] or time > board.origin }
+}
+
+spec fn Aim.is_for(self, graph: Graph, board: Board) -> Bool {
   nodes = graph.nodes
   @goal.is_for(graph, board.origin)
     and @goal.before == board.times
@@ -53,10 +60,11 @@ spec fn aim_for(link: LinkId, to: u32, graph: Graph, board: Board) -> Aim {
   waits = waits_without(graph.nodes.waits, link, to)
   is_fit_to_settle(graph)
   after = recomputed(graph.nodes.floors, waits, graph.levels)
-  times_follow_origin(after, graph.nodes.floors, waits, graph.levels, board.origin, 1 << 32)
+  times_follow_origin(after, graph.nodes.floors, waits, graph.levels, long_ago, 1 << 32)
   aim = Aim { goal: Goal { before: board.times, after, touched: [], keeps_moves: false }, to }
   only_spreads(aim, graph, board)
   lower_levels_stay(aim, graph, board, graph.levels[to])
+  moves_follow_origin(aim, graph, board, 1 << 32)
   aim
 }
 
@@ -70,19 +78,29 @@ spec fn Aim.spreads(self, graph: Graph) -> Bool {
 }
 
 proof fn only_spreads(aim: Aim, graph: Graph, board: Board) {
-  require aim.fits(graph, board)
+  require aim.is_for(graph, board)
 
   claim aim.spreads(graph)
 }
 
 proof fn lower_levels_stay(aim: Aim, graph: Graph, board: Board, below: Int) {
-  require aim.fits(graph, board), aim.spreads(graph), below <= graph.levels[aim.to]
+  require aim.is_for(graph, board), aim.spreads(graph), below <= graph.levels[aim.to]
   decreases max(below, 0)
   claim every event, level in graph.levels {
     level >= below or aim.goal.after[event] == board.times[event]
   }
 
   if below > 0 { lower_levels_stay(aim, graph, board, below - 1) }
+}
+
+proof fn moves_follow_origin(aim: Aim, graph: Graph, board: Board, below: Int) {
+  require aim.is_for(graph, board), aim.spreads(graph), aim.goal.after[aim.to] > board.origin
+  decreases max(below, 0)
+  claim every event, time in aim.goal.after {
+    graph.levels[event] >= below or time == board.times[event] or time > board.origin
+  }
+
+  if below > 0 { moves_follow_origin(aim, graph, board, below - 1) }
 }
 
 // Whether taking the gains from the board's cells leaves the cells of these times.
@@ -92,14 +110,14 @@ spec fn Gains.give_cells(self, times: [Int], board: Board) -> Bool {
     and every event: u32 {
       if event <= times.size {
         board.cells[event] - @at(event)
-          == min((times.get(event) else board.origin) - board.origin, distant)
+          == cell_for(times.get(event) else board.origin, board.origin)
       }
     }
 }
 
 spec fn Gains.show(self, times: [Int], distant_times: Map<u32, Int>, board: Board) -> Bool {
   @give_cells(times, board) and every event: u32 {
-    if event < times.size and times[event] - board.origin >= distant {
+    if event < times.size and cell_for(times[event], board.origin) == distant {
       times[event] == (distant_times.get(event) else board.times[event])
     }
   }
