@@ -8,7 +8,7 @@
 =Builder_scheduled#10f6a1b1 d46542e1 4194304 321180
 =add_journeys#fbc79dc1 b0895f94 1 0d2f801b74aa10ddaafc72a1bb34aa585b801b7480000101aa9c01abc3010001011b74015334013776010001010001011b740146a301377601000101a95d01000101000101c12e01000080
 =timetable_of#af619d69 2aaade4f 1 cc9e801b7494c6419430fd80
-=withdrawal#79d52a1f 59304aae 32768 10dd80000080000001
+=withdrawal#79d52a1f 6c3db0c2 32768 00038010dd80000180000101000080000001
 @./bench/dispatcher
 =Dispatcher_any_event#b72fcc77 b46e4e57 65536 44af80
 =Dispatcher_apply#b2dd3569 d8c83baa 65536 82518030fd8010dd675b5767000001
@@ -50,11 +50,11 @@
 =Links_transfer#b3445bde 5359a416 262144 ad92801b7486533486377684000186cacd80
 =Links_truncate#1e7953eb b494584e 16 0001801b7488c9fb88377688000188cb1080000180585b01cb1080cb1080cb1080baff801b7401a0d001dbd301cb1080000180585b01cb1080000180585b0104ab80
 @./src/network
-=Network_apply#69d13834 30e2d119 65536 1030801b748210dd80513a80bb3480abc380abc380585b801b748049ce7a585b794de07ad26073000172bb347a585b801b7480af297aabc37343af73c6417a0001801b748493a2831b748310dd82513a8210dd83324c83bb3483f67b801b7484000883585b01585b01bb3483000001f080801b7480fe69018676801b7480fe69782a3280000067000001
-=Network_check#eeaa6c55 ab8504aa 65536 0001801b748444ed83abc38300018300000110dd7900017310dd78000178000170000178909d79000001abc378abc3783af678585b01585b01abc301cad901585b0100010100027800017800010100010100000100010100010110dd78cb1078000001000178000001825101cb1001000001bb3401000001909d01000001bb3483000001000080
+=Network_apply#69d13834 71236870 65536 1030801b748210dd8000018010dd79000101513a80bb3480abc380abc380585b801b748049ce7a585b794de07ad26073000172bb347a585b801b7480af297aabc37343af73c6417a0001801b748493a2831b748310dd8200018210dd76000101513a8210dd8310dd8300018010dd82c93b8210dd7a6e5701f2d7011b5f01cb1001cdcb0100000100017a10dd83324c83bb3483f67b801b7484000983585b01585b01bb3483000001f080801b7480fe69018676801b7480fe69782a3280000067000001
+=Network_check#eeaa6c55 e74cd135 65536 0001801b74846a8c83abc383000183000001abc30100010100000110dd7900017310dd78000178000170000178909d79000001abc378abc3783af678585b01585b01abc301cad901585b0100010100027800017800010100010100000100010100010110dd78cb1078000001000178000001825101cb1001000001bb3401000001909d01000001bb3483000001000080
 =Network_delay#801fea74 6cd1a378 16384 fa8580
 =Network_event#2c20a83a d46542e1 16384 321180
-=Network_explain#e2c9076b a0cb44e4 8192 000180e39d8c27898c40390123268c00018c1b749000018f1b749393fb92bb348f686d8c27898cc93b01af208c00018a27898a04d48c00017ff26e8c1b748fb17f8ec93b8e93707fbe528e27898e403901a1788e10dd8c00018500018ccb108c00018cbb348e00018c1b748c14348c10dd8c00018c00017f10dd8c00018cdbd3801b748a22738a000080
+=Network_explain#e2c9076b a83c368b 8192 000180e39d8c27898c40390123268c00018c1b749000018f1b749393fb92bb348f686d8c27898cc93b01cad98c00018a12be8a0c8c8c00017ff26e8c1b748fb17f8ec93b8e93707fbe528e27898e403901a1788e10dd8c00018500018ccb108c00018cbb348e00018c1b748c14348c10dd8c00018c00017f10dd8c00018cdbd3801b748a22738a000080
 =Network_is_in_force#fe59e868 d46542e1 524288 321180
 =Network_keeps_waiting#db37c5c3 ae827866 524288 be5280278980403901e31580278980403901fcdf80
 =Network_link#1e6ed0e9 4f99c18e 524288 2a3280
@@ -65,7 +65,7 @@
 =Network_score_each#2520aaf7 30ee5a9c 2048 585b801b748cc6418c000080
 =Network_time#4118664d 27d53640 16384 909d80000001be5280278980403901000080
 =attach#7aeca40f 069af0c2 65536 0001801b74805c3f7a000178bb347aabc380000080000067
-=change_links#87dd5b06 6623403b 65536 585b801b7484f84a8343af7310dd78000178000170563e781ba878fc726c00067800010100010100010100017800010143af78bb348300000100000182518000008004ab67
+=change_links#87dd5b06 9fc2424d 65536 585b801b7484aa138343af7310dd78000178000170563e781ba878fc726c00067800010100010100010100017800010143af78bb348300000100000182518000008004ab67
 =detach#811797b6 58544f91 4096 abc3800000013eac80585b80000080
 =ends_of_runs#19dc0c63 9a2f8bdf 1 0001801b74aac7edaa432ba6bb34aa000080
 =worker#fad6abaf de9223ed 2048 07ff80cb10800001801b7482b6dd800000802a32012a3201
@@ -78,7 +78,8 @@
 =Nodes_remove_broken#23323be6 f822d40b 1024 940d80
 =Nodes_remove_follower#84473c56 cb417923 4096 b63a80cb1601909d01b17601cad9011b7401f0800100010110dd01000101fc7201ec0d01d46d01000101c93b01585b012a3280
 =Nodes_remove_wait#b4f977d1 929fa820 4096 b63a80c19e73909d73c93b731b7476f5787554c873e3cc66000175c93b73cad96b1b7401f0800100010110dd01000101fc7201ec0d01d46d01000101c93b6b585b732a3280
-=Nodes_set_report#9bb1c4c6 fbd8e452 262144 909d80cb108000018000010110dd80c93b8000010110dd806e57011b7401f0800100010110dd01000101fc7201ec0d01d46d01000101000101403980cad98000027d10dd7f00017f00017fa3b8806e5772000172a25680585b72000080
+=Nodes_report_of#c389719c d6d6094c 512 2e128000010110dd8010dd800001804ea970000080
+=Nodes_set_report#9bb1c4c6 9bb0b979 262144 10dd8000027d00017b00017b00017d10dd7f563b7f00010110dd7f1b747ff0800110dd7f000101cb107fcb107f00017f00010110dd7fc93b7f00010100017f00017f00017f10dd80cad9011b7401f0800100010110dd01000101fc7201ec0d01d46d01000101000101403980cad980000180a3b8806e577210dd01000101000101000172a25680585b72000080000001
 =Nodes_take_out_follower#0fd7960b cd2e2e9e 4096 12cd8077b4010002805a85800001801b74823e8082000180bb3480000101000180585b0110dd801c19809e0e012a3280
 =Nodes_take_out_wait#0f852e4e 9d10b251 4096 b7e3800001801b74823e8082000180bb3480000175000180585b0110dd800001801b74831b748214f780bb3482c93b80ec7a752a3280
 =Nodes_unlink#4faaf4e5 62aef67a 4096 30fd80
@@ -100,15 +101,17 @@
 =Gains_clear#264ff6a8 1cb83504 131072 0001801b7487ccc087cb1080000180585b01000080
 =Times_disturb#a693ec74 2985346e 524288 0fa58000017f1b7481a22f7fec147ecdcb7e00000175217dbb347f00017f000080
 =Times_new#cdee2d65 e9a8e49d 1 6329801b74a810dda89e0e95bb34a8585b801b7492000192a6f39681eb960001921b748000010100018010dd8000010100018010dd803887010001921b749800019800018c10dd9800019800018c10dd98d3bb98c1a998ffa1980000010001920001800002923bdd92a80192585b92585b010630923665920001881b748e43988d0001921b74a8a22fa8ec14a8cdcba8000001752198bb34a80001921b7499f0809900019210dd99585b99000192000001000001000180000292000192000080
-=Times_revisit#dc0f1c68 f3e77212 262144 be52802789804039015de080000176278980f52a805cd2801b7483c1fa82c93b82937001be5282278982403901c2e882815480000282585b81bb348200018013c3801b7401725d01c93b01825180000071686d80278980c93b01af2080000176278980ea0e80000178673a801b7484b17f84c93b83937080be5284278984403901a1788410dd80000177000180cb1080000180bb348400018010dd80000180000178c5d080c93b80000080
+=Times_revisit#dc0f1c68 2fdd87d6 262144 be52802789804039016e578000017612be803aee805cd2801b7483c1fa82c93b82937001be5282278982403901c2e882815480000282585b81bb3482000180f7ed801b7480b17680af2001725d01c93b01825180000071686d80278980c93b01cad98000017612be80463580000178673a801b7484b17f84c93b83937080be5284278984403901a1788410dd80000177000180cb1080000180bb348400018010dd80000180000178c5d080c93b80000080
 =Times_settle#e79fa741 1aab4c80 65536 43af801b7488000187a6f38c81eb8c0001871b748200018000018010dd8200018000018010dd823887800001881b748800018500018710dd8800018500018710dd88d3bb85c1a983ffa1830000010001880001800002883bdd88a80188585b88585b010630883665880001871b748c43988c0001881b7492a22f92ec1492cdcb9200000175216ebb34920001881b7488f0808400018810dd88585b84000188000001000001000180000288000080
-=Trial_free_plain#43535eb1 c4522acd 2097152 3beb80725d761030801b748525c1851030801b74844039841b748725c1861b748825c18710dd841b748725c186bb34840001801b748893a2881b74889e0e8893a2881b74884039881b748b25c18a1b748b25c18b10dd871b748a25c18900018728be8800017a420a881b748acad98acad9888ccc88000181c75e881b7488000186278986026488000101af208800018800017a00018810dd8810dd88e5c988d1b37fd251881b748bea078baf208846058a585b88a15a7abb348893a280dbc980000001
+=Trial_free_plain#43535eb1 f968aa31 2097152 3beb80725d761030801b748525c1851030801b74844039841b748725c1861b748825c18710dd841b748725c186bb34840001801b748893a2881b74889e0e8793a2881b74884039871b748a25c1891b748b25c18a10dd871b748a25c18900018728be8800017a420a881b748acad98acad9888ccc88000181c75e8810dd8800018712be86026488000101af208800018800017a00018810dd8810dd88e5c988d1b37fd251881b748bea078baf208846058a585b88a15a7abb348893a280dbc980000001
 =Trial_move#096f2492 d9a8d052 524288 a00180278980abc301000101686d0127890140390100010100010110dd8000006dadf880d1b37de52680585b017e34802a8d80c93b7f5cd2801b7483c1fa82c93b82937001be5282278982403901c2e8828154820002820001811b7483a22f81ec1480cdcb8000000175217dbb3481000181bb3482000080000001
 =Trial_new#da61a0d3 c5dae2f2 4096 cb1080cb1080cb1080baff801b7401a0d001dbd30104ab80
-=Trial_run#fa667e09 5561fe58 131072 8df680000101278980331b801b7484b17f83c93b8393707aa3b883be52822789824039015ee882bb3483585b801b7489000189a6f38d81eb8c0001891b748200018000018010dd8200018000018010dd823887800001891b748900018100018910dd8900018100018910dd89d3bb81c1a981ffa1810000010001890001800002892b0d893665890001881b748d43988c0001891b7492a22f91ec1491cdcb91000001752101bb349143af891b7489f0808300018910dd895de08300017a27898329d583000189000001000080
-=earliest#4efc8710 aee71420 524288 0001801b7483a00182278982abc301000101686d01278901403901000101000101fdc082000080
-=earliest#99606d73 10f18459 524288 0001801b7483be5282278982403901fdc082000080
-=revisit_in_place#4206b29c 6a3682e7 1048576 28da80725d611030801b748625c1851030801b74854039841b748825c1861b748825c18810dd841b748825c186bb34840001801b748a93a28a1b748a9e0e8a93a28a1b748a40398a1b748d25c18c1b748e25c18d10dd8a1b748d25c18c00018a82ff8a00017c78e38a1b748ccad98ccad98a70fe8a000183c75e8a1b748a00018827898840c68a000101af208a00018a00018100018a10dd8aa3b88a59608a1b748dea078daf208a78ce8c00018a4f398a9e0e7cbb348a099180
+=Trial_run#fa667e09 c943e696 131072 e14e8000010112be803b2c801b7484b17f83c93b8393707aa3b883be52822789824039015ee882bb3483585b801b7489000189a6f38d81eb8c0001891b748200018000018010dd8200018000018010dd823887800001891b748900018100018910dd8900018100018910dd89d3bb81c1a981ffa1810000010001890001800002892b0d893665890001881b748d43988c0001891b7492a22f91ec1491cdcb91000001752101bb349143af891b7489f0808300018910dd896e578300017a12be838d6c83000189000001000080
+=earliest#4efc8710 aee71420 262144 0001801b7482a00180278980abc301000101686d01278901403901000101000101fdc080000080
+=earliest#880def93 1160b06f 262144 0001801b7484cad983000178a00183278983abc301000101686d01278901403901000101000101000183fdc083000080
+=earliest#99606d73 10f18459 262144 0001801b7482be5280278980403901fdc080000080
+=earliest#c0ec04b1 8896ba30 262144 0001801b7484cad983000177be5283278983403901000183fdc083000080
+=revisit_in_place#4206b29c 52cb89ff 1048576 28da80725d611030801b748625c1851030801b74854039841b748825c1861b748825c18810dd841b748825c186bb34840001801b748a93a28a1b748a9e0e8a93a28a1b748a40398a1b748d25c18c1b748e25c18d10dd8a1b748d25c18c00018a82ff8a00017c78e38a1b748ccad98ccad98a70fe8a000183c75e8a10dd8a00018812be8840c68a000101af208a00018a00018100018a10dd8aa3b88a59608a1b748dea078daf208a78ce8c00018a4f398a9e0e7cbb348a099180
 @./src/timetable
 =Timetable_add_arrival#f3e50108 54282a56 262144 e21680
 =Timetable_add_departure#d161dc6e 54282a56 262144 e21680
