@@ -33,8 +33,8 @@ The owner has decided these:
   passengers never change route. README.md gives each, under Journeys and Limits.
 - With 300,000 journeys of two or three changes in the made-up country, a typical delay or score
   takes under a millisecond.
-- An event has one report, which is a delay or an expected time. An expected time may be up to
-  4,294,967,295 s from the scheduled one, either way, and is a report even if it equals it.
+- What an expected time does, how reports replace each other, and which times are refused.
+  README.md gives each, under Calls and Expected times.
 - An arrival may be early, and earns no credit for it.
 - Passenger delay is counted at the journey's end.
 - The caller decides the order of trains on a track, with track-clearing links. The package never
