@@ -38,3 +38,46 @@ example. In 1 and 2 the express leaves 600 s late, so breaking the connection sa
 
 NOTES.md's open question did no harm when tried: the local, expected to leave at 800 and arrive at
 1,400, keeps to 900 and 1,500.
+
+## 2027-01-08, a second look (790b6f4)
+
+**No bug found.**
+
+### What was tried
+All of it was in a project that adds the package with `stet add`, and is what the review above left.
+- Whether history matters: 180,000 random updates to 3,000 timetables of up to 3,000 events, with
+  long chains and busy events. 25,856 times, the same state was built afresh with its events
+  shuffled, mostly on another clock. Times, passenger delays, rankings and a sample of explanations
+  all matched. Each of the 24,777 deadlocks was a closed cycle with no event twice.
+- Building the made-up country one link per update, in five orders (2.3 s at worst), and in one.
+- That country with no slack at all, where one delay moves 485,000 events (17 ms). Its best and
+  worst scores matched dropping the connection in a copy of the network, which left the original
+  alone. Six rankings at once on one network all agreed.
+- A million swaps of two trains, each undone, with reports and a broken connection. It didn't slow
+  down, and memory grew only by the links that were added, from 96 to 131 MB.
+- One chain of two million events: its explanation, the largest minimums and passenger counts, and a
+  deadlock that spans it, both at loading and in an update. Each took under a second.
+- The wording of refusals, deadlocks and itineraries, with the largest ids and times, and with names
+  that are empty, aren't ASCII or hold a line break. Names are printed just as they're given.
+- The importing project's `stet run`, `--dev` build, `stet test`, `stet prove deps` and
+  `stet release`, and this project's demo and bench/day.stet.
+
+### For the owner to decide
+These follow the written rules. Each starts from README.md's first example.
+
+1. **A train that has already left can be held in the past.** The feed says that the local left
+   Brook at 900, which is passed on as an expected time. Later it says that the express got in at
+   1,140. The package moves the local's departure to 1,320, counts 77,400, and advises that breaking
+   the connection saves 14,400. Really the 20 people have missed it, which is 63,000. The caller has
+   to drop a connection once its train has gone, and README.md doesn't say so. Should it, or should
+   there be a way to report that an event has happened?
+2. **Nothing says when a broken connection is worth holding again.** Break it with the express 600 s
+   late, as the example does. Then the express is only 181 s late, so the 20 people miss the local
+   by 1 s. The passenger delay is 42,050 and the ranking is empty, though restoring the connection
+   makes it 6,170. `score_break` refuses a broken connection, so the caller has to try `:restore`.
+   Should restoring be scored too?
+3. **Two refusals are harder to act on than they could be.** A `Transfer` whose destination is a
+   departure gives "the connection from event 1 to 2 mixes up arrivals and departures", though both
+   of those events are right, and the destination isn't mentioned. And in the made-up country, with
+   one link the wrong way round, `Network.new` showed a cycle of up to twice the length that `apply`
+   showed for the same link (40 steps against 20).
