@@ -261,6 +261,21 @@ pub proof fn breaking_does_what_was_scored(held: Network, broken: Network, conne
   every_time_is_the_earliest(broken)
 }
 
+// If breaking any of a train's connections would let it leave sooner, however many that takes, the
+// dispatcher is shown that train, and only once.
+pub proof fn no_choice_is_hidden(held: Network, broken: Network, ids: [LinkId], leaves: EventId) {
+  spec situation = held.situation()
+  spec in_force = in_force_after(situation.in_force, ids.map(id => Change.drop(id)))
+
+  require every id in ids { situation.holds(id) and situation.links[Int(id)].to == leaves }
+  require broken.situation() == Situation { ..situation, in_force }
+  require Int(leaves) < situation.events.size and broken.time(leaves) < held.time(leaves)
+
+  claim if held.rank_breaks() returns ranking {
+    ranking.count(score => situation.links.get(Int(score.connection))?.to == leaves) == 1
+  }
+}
+
 // The passenger delay counts `seconds_lost` for each of a connection's passengers, whether they
 // catch it or miss it.
 pub proof fn nobody_is_less_late_than_their_destination(network: Network, id: LinkId) {

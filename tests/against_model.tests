@@ -153,6 +153,20 @@ fn expect_exact_scores(network: Network, model: Model) {
   expect network.rank_breaks() == freeing.sorted_by(score => score.if_broken)
 }
 
+// The ranking shows a train once if it would leave sooner with none of its connections, and
+// otherwise not at all.
+fn expect_no_hidden_choice(network: Network, model: Model) {
+  ranked = network.rank_breaks().map(score => Int(model.links[Int(score.connection)].to))
+  for event, time in model.times() {
+    var let_go = copy model
+    for id, link in model.links {
+      if link.kind is :connection(_) and Int(link.to) == event { let_go.dropped.add(id) }
+    }
+
+    expect ranked.count(other => other == event) == Int(let_go.times()[event] < time)
+  }
+}
+
 fn expect_same_state(network: Network, model: Model) {
   expect times_of(network, model) == model.times()
   expect network.passenger_delay() == model.passenger_delay()
@@ -218,6 +232,15 @@ test "scores match when many journeys have a broken connection" {
   _ = network.apply(drops)
   model.apply(drops)
   expect_exact_scores(network, model)
+}
+
+// With few events and many connections, most trains have several, and they often tie.
+test "the ranking has each train that only connections keep waiting" (seed: u64) {
+  var rng = random.new(seed)
+  unit = each(units)
+  var timetable = random_timetable(edit rng, each(2, 5), unit)
+  add_random_journeys(edit rng, edit timetable, unit)
+  expect_no_hidden_choice(Network.new(timetable), Model.new(timetable))
 }
 
 // A trial keeps its gains in pages of 64 events.
