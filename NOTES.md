@@ -14,7 +14,7 @@
 4. An ordering that makes trains wait on each other forever is rejected, with a real cycle shown.
    No other ordering is, and a rejected update changes nothing.
 5. The explanation of a late arrival is a true chain of causes, which accounts for all of its delay.
-6. The score for breaking a connection is exactly what breaking it would do.
+6. A score is exactly what dropping the connections that it names would do.
 7. An update works out the time again only for the events that it touches, and those that wait for
    an event that moved.
 8. Nobody who misses a connection counts as less late than the arrival that is their destination.
@@ -23,6 +23,8 @@
 10. Times, moves, explanations of events, deadlocks and which connections are ranked don't depend on
     journeys.
 11. No event happens before the time that its standing report gives.
+12. If breaking the connections that hold a train would let it leave sooner, the ranking has them,
+    once.
 
 ## Other rules
 The owner has decided these:
@@ -31,6 +33,9 @@ The owner has decided these:
   each, under Calls and Limits.
 - Which journeys are refused, how late their passengers are, whom a score leaves behind, and that
   passengers never change route. README.md gives each, under Journeys and Limits.
+- Which connections are tied, and how they're scored and ranked. README.md gives that, under Tied
+  connections and Limits.
+- Ranking 300,000 connections that are all tied takes under two seconds.
 - With 300,000 journeys of two or three changes in the made-up country, a typical delay or score
   takes under a millisecond.
 - What an expected time does, how reports replace each other, and which times are refused.
@@ -57,7 +62,7 @@ These are the package's own choices:
   journey ids in a rejected update are used again too.
 - A journey's lookup gives a delay of 0 if its passengers are early. They may be ready early at a
   connection, but only off their planned train.
-- Those whom a score leaves behind miss that connection, even if they'd end up no later for it.
+- Those whom a score leaves behind miss a connection that it names, even if they'd end up no later for it.
 - If several causes tie for an event's time, the one that's named is its own report or schedule, or
   else the link with the lowest id.
 - An update lists each move after any that it waits for. Beyond that their order isn't promised, nor

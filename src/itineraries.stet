@@ -60,19 +60,23 @@ pub spec fn journeys_delay(
   )
 }
 
-// How many of them catch this connection at the times `before`, and miss it at the times `after`.
+// How many of them catch one of these connections at the times `before`, and miss that same one at
+// the times `after`.
 pub spec fn left_behind_of(
   journey: Journey,
-  connection: LinkId,
+  connections: [LinkId],
   links: [Link],
   scheduled: [Int],
   before: [Int],
   after: [Int],
 ) -> Int {
-  at = journey.connections.find(connection) else return 0
-  so_far = journey.connections[..at + 1]
-  is_left = wait_after(so_far, links, scheduled, before) is none
-    and wait_after(so_far, links, scheduled, after) is not none
+  is_left = any at, id in journey.connections {
+    so_far = journey.connections[..at + 1]
+    connections.has(id)
+      and wait_after(so_far, links, scheduled, before) is none
+      and wait_after(so_far, links, scheduled, after) is not none
+  }
+
   if is_left { journey.passengers } else { 0 }
 }
 

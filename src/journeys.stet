@@ -11,7 +11,7 @@ import ./itineraries {
   Itinerary, final_delay, journeys_delay, kept_connections_are_caught, left_behind_of,
   same_times_give_the_same_wait,
 }
-import ./links { Links }
+import ./links { Links, in_force_without, is_among }
 import ./nodes { Nodes }
 import ./passengers {
   are_kept, arrival_delay, delay_of, differs_at_one_event, end_among, lateness, seconds_late,
@@ -210,20 +210,20 @@ pub fn Journeys.update(
   }
 }
 
-// What the extra delay would be after a trial of breaking this connection, and how many passengers
-// catch the connection now but would then miss it.
+// What the extra delay would be after a trial of breaking these connections, and how many
+// passengers catch one of them now but would then miss it.
 pub fn Journeys.after_breaking(
   self,
-  connection: LinkId,
+  connections: [LinkId],
   trial: Trial,
   links: Links,
   nodes: Nodes,
   board: Board,
 ) -> (i128, Int) {
-  spec in_force = links.in_force.with_item_at(Int(connection), false)
+  spec in_force = in_force_without(links.in_force, connections)
   spec scheduled = nodes.scheduled
 
-  proved require Int(connection) < links.all.size, fit_together(links, nodes, board)
+  proved require connections.is_sorted(), fit_together(links, nodes, board)
   proved require trial.shows_times(board), not board.is_queued.has(true)
   proved require are_kept(links.all, links.in_force, board.times),
     are_kept(links.all, in_force, trial.times)
@@ -231,10 +231,10 @@ pub fn Journeys.after_breaking(
     @are_watched(links.all, links.in_force)
   claim result.0 == total_extra(@all, links.all, scheduled, trial.times)
   claim result.1 == @all.sum(journey => {
-    left_behind_of(journey, connection, links.all, scheduled, board.times, trial.times)
+    left_behind_of(journey, connections, links.all, scheduled, board.times, trial.times)
   })
 
-  var stale = @users_of([connection])
+  var stale = @users_of(connections)
   if not @watchers.is_empty() {
     @list_watchers(trial.freed_events(proof_only(board)), edit stale)
   }
@@ -242,12 +242,12 @@ pub fn Journeys.after_breaking(
   prove every id: JourneyId {
     if not stale.has(id) and Int(id) < @all.size {
       is_current(id, @all, @extras, links.all, scheduled, trial.times)
-        and not @all[Int(id)].connections.has(connection)
+        and every link in @all[Int(id)].connections { not connections.has(link) }
     }
   } by {
     prove is_current(id, @all, @extras, links.all, scheduled, board.times)
     prove is_watched(id, @all, @watchers, links.all, links.in_force)
-    prove not @all[Int(id)].connections.has(connection)
+    prove every link in @all[Int(id)].connections { not connections.has(link) }
     keeps_its_extra(
       @all[Int(id)],
       links.all,
@@ -273,7 +273,7 @@ pub fn Journeys.after_breaking(
         } else {
           extras[Int(other)] == extra_of(its, links.all, scheduled, trial.times)
             and counts[Int(other)]
-              == left_behind_of(its, connection, links.all, scheduled, board.times, trial.times)
+              == left_behind_of(its, connections, links.all, scheduled, board.times, trial.times)
         }
       }
     }
@@ -285,9 +285,7 @@ pub fn Journeys.after_breaking(
     prove extra == extra_of(journey, links.all, scheduled, trial.times)
     extra_delay += extra - @extras[Int(id)]
     spec extras = extras.with_item_at(Int(id), extra)
-    at = journey.connections.find(connection) else continue
-    held = Itinerary.of(journey, links, nodes, event => board.time(event), board.times)
-    if held.changeovers[at].is_caught and not broken.changeovers[at].is_caught {
+    if is_left_behind(journey, connections, broken, links, nodes, board, trial.times) {
       left_behind += journey.passengers
       spec counts = counts.with_item_at(Int(id), Int(journey.passengers))
     }
@@ -296,7 +294,7 @@ pub fn Journeys.after_breaking(
   proof extras_add_up(@all, extras, links.all, scheduled, trial.times)
   prove every at, journey in @all {
     counts[at]
-      == left_behind_of(journey, connection, links.all, scheduled, board.times, trial.times)
+      == left_behind_of(journey, connections, links.all, scheduled, board.times, trial.times)
   } by {
     prove @all.get(Int(JourneyId(u32(at)))) == journey
   }
@@ -306,10 +304,35 @@ pub fn Journeys.after_breaking(
     @all,
     count => count,
     journey => {
-      left_behind_of(journey, connection, links.all, scheduled, board.times, trial.times)
+      left_behind_of(journey, connections, links.all, scheduled, board.times, trial.times)
     },
   )
   (extra_delay, left_behind)
+}
+
+// Whether its passengers catch one of these connections now, and miss it in `broken`.
+inline fn is_left_behind(
+  journey: Journey,
+  connections: [LinkId],
+  broken: Itinerary,
+  links: Links,
+  nodes: Nodes,
+  board: Board,
+  after: ProofOnly<List<Int>>,
+) -> Bool {
+  proved require connections.is_sorted(), fit_together(links, nodes, board)
+  proved require broken.is_of(journey, links.all, nodes.scheduled, after)
+  claim left_behind_of(journey, connections, links.all, nodes.scheduled, board.times, after)
+    == if result { journey.passengers } else { 0 }
+
+  if not journey.connections.any(id => is_among(id, connections)) { return false }
+  held = Itinerary.of(journey, links, nodes, event => board.time(event), board.times)
+  for at, id in journey.connections {
+    is_lost = held.changeovers[at].is_caught and not broken.changeovers[at].is_caught
+    if is_lost and is_among(id, connections) { return true }
+  }
+
+  false
 }
 
 fn Journeys.recount(edit self, id: JourneyId, links: Links, nodes: Nodes, board: Board) {

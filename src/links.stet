@@ -58,6 +58,26 @@ spec fn stored_form(link: Link, is_in_force: Bool) -> Stored {
   Stored { from: link.from, to: link.to, minimum: link.minimum, kind, is_in_force }
 }
 
+// Which links are left in force once these are dropped.
+pub spec fn in_force_without(in_force: [Bool], ids: [LinkId]) -> [Bool] {
+  opaque
+
+  claim result.size == in_force.size
+  claim every at, is_in_force in result {
+    is_in_force == (in_force[at] and every id in ids { Int(id) != at })
+  }
+
+  range_list(0, in_force.size).map(at => in_force[at] and ids.all(id => Int(id) != at))
+}
+
+// A score may break any number of connections, so this doesn't go through them all.
+pub inline fn is_among(id: LinkId, ids: [LinkId]) -> Bool {
+  proved require ids.is_sorted()
+  claim result == ids.has(id)
+
+  ids.get(ids.partition_point(other => other < id)) == id
+}
+
 pub fn Links.of(links: [Link]) -> Links {
   claim result.all == links, every is_in_force in result.in_force { is_in_force }
 

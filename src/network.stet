@@ -11,7 +11,7 @@ import ./itineraries {
   left_behind_of, planned_train_is_best, wait_at,
 }
 import ./journeys { Journeys, count_journeys, extra_delay_is_right, journeys_add_up, total_extra }
-import ./links { Links, Span, span_of }
+import ./links { Links, Span, in_force_without, span_of }
 import ./nodes { Arc, Nodes, Plan, arc_of, floor_for, long_ago }
 import ./passengers {
   Tally, add_transfers, are_current, are_kept, are_shares_of, delay_of, is_share_of, nobody_gains,

@@ -6,7 +6,7 @@
 part proofs/passengers
 
 import ./board { Board }
-import ./links { Links }
+import ./links { Links, in_force_without }
 import ./nodes { Nodes, has_one_more }
 import ./timetable { EventId, Link, LinkId, Seconds, Transfer }
 
@@ -100,6 +100,15 @@ pub spec fn are_kept(links: [Link], in_force: [Bool], times: [Int]) -> Bool {
     if in_force.get(id) == true {
       (times.get(Int(link.from)) else 0) + link.minimum <= (times.get(Int(link.to)) else 0)
     }
+  }
+}
+
+// Whether these are different connections, and all in force.
+pub spec fn can_be_broken(ids: [LinkId], links: [Link], in_force: [Bool]) -> Bool {
+  ids.all_distinct(id => id) and every id in ids {
+    links.get(Int(id)) is some(link)
+      and link.kind is :connection(_)
+      and in_force.get(Int(id)) == true
   }
 }
 
@@ -353,10 +362,10 @@ pub fn Tally.update(
   }
 }
 
-// What the total would be if a connection were broken, and that had these effects and times.
+// What the total would be if these connections were broken, and that had these effects and times.
 pub fn Tally.total_without(
   self,
-  connection: LinkId,
+  connections: [LinkId],
   take effects: Effects,
   links: Links,
   nodes: Nodes,
@@ -367,10 +376,9 @@ pub fn Tally.total_without(
   proved require @adds_up(nodes, before), are_shares_of(@shares, links.all, links.in_force)
   proved require are_current(@shares, [], links.all, nodes.scheduled, before)
   proved require are_effects(effects.arrival_change, effects.broken, before, after, nodes)
-  proved require links.in_force.get(Int(connection)) == true,
-    after.size == nodes.all.size,
-    end_among(links.all, after.size)
-  proved require are_kept(links.all, links.in_force.with_item_at(Int(connection), false), after)
+  proved require can_be_broken(connections, links.all, links.in_force)
+  proved require after.size == nodes.all.size, end_among(links.all, after.size)
+  proved require are_kept(links.all, in_force_without(links.in_force, connections), after)
   proved require every event: u32 {
     if event < after.size and time_of(event) returns time { time == after[event] }
   }
@@ -394,13 +402,25 @@ pub fn Tally.total_without(
     spec shares = recounted(shares, id, loss)
   }
 
-  // So far its own passengers have been counted as catching it.
-  link = links.get(connection)
-  destination = u32(transfer_of(link).destination)
-  caught = seconds_late(nodes.all[destination].scheduled, time_of(destination))
-  loss = loss_at(link, nodes, time_of)
-  proof share_broken(total, shares, @own, connection, links, nodes, after, loss)
-  total + i128(loss.passengers) * (loss.seconds - caught)
+  // So far their own passengers have been counted as catching them.
+  spec if_caught = total
+  for at, id in connections {
+    invariant total
+      == if_caught + cost_of_breaking(connections[..at], links.all, nodes.scheduled, after)
+    invariant losses_fit(connections[..at], links.all, nodes.scheduled, after)
+
+    link = links.get(id)
+    destination = u32(transfer_of(link).destination)
+    caught = seconds_late(nodes.all[destination].scheduled, time_of(destination))
+    loss = loss_at(link, nodes, time_of)
+    total += i128(loss.passengers) * (loss.seconds - caught)
+  }
+
+  proof shares_broken(
+    if_caught, shares, nodes.passengers, @own, connections, links.all, links.in_force,
+    nodes.scheduled, after,
+  )
+  total
 }
 
 fn remove_repeats(edit ids: List<LinkId>) {

@@ -31,16 +31,16 @@ pub spec fn is_tight(arc: Arc, time: Int, times: [Int]) -> Bool {
   arc.event < times.size and times[arc.event] + arc.minimum == time
 }
 
-pub spec fn waits_without(waits: [List<Arc>], link: LinkId, to: Int) -> [List<Arc>] {
+pub spec fn waits_without(waits: [List<Arc>], links: [LinkId], to: Int) -> [List<Arc>] {
   opaque
 
   require 0 <= to < waits.size
   claim result.size == waits.size
     and every event, arcs in waits { event == to or result[event] == arcs }
-  claim every arc in result[to] { waits[to].has(arc) and arc.link != link }
-  claim every arc in waits[to] { result[to].has(arc) or arc.link == link }
+  claim every arc in result[to] { waits[to].has(arc) and not links.has(arc.link) }
+  claim every arc in waits[to] { result[to].has(arc) or links.has(arc.link) }
 
-  waits.with_item_at(to, waits[to].filter(arc => arc.link != link))
+  waits.with_item_at(to, waits[to].filter(arc => not links.has(arc.link)))
 }
 
 pub spec fn moved_count(before: [Int], after: [Int]) -> Int {

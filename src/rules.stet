@@ -72,16 +72,21 @@ spec fn Situation.passenger_delay(self, times: [Int]) -> Int {
     + journeys_delay(@journeys, @links, @scheduled(), times)
 }
 
-// How many passengers catch a connection at the times `before`, and miss it at the times `after`.
-spec fn Situation.left_behind(self, id: LinkId, before: [Int], after: [Int]) -> Int {
+// How many passengers catch one of these connections at the times `before`, and miss it at the
+// times `after`. A journey's count once, however many of them it uses.
+spec fn Situation.left_behind(self, ids: [LinkId], before: [Int], after: [Int]) -> Int {
+  opaque
+  ids.sum(id => @transfer_left_behind(id, before, after))
+    + @journeys.sum(journey => left_behind_of(journey, ids, @links, @scheduled(), before, after))
+}
+
+spec fn Situation.transfer_left_behind(self, id: LinkId, before: [Int], after: [Int]) -> Int {
   opaque
   link = @links.get(Int(id)) else return 0
   :connection(transfer) = link.kind else return 0
   is_missed = wait_at(link, none, @scheduled(), before) is none
     and wait_at(link, none, @scheduled(), after) is not none
-  (if is_missed { Int(transfer.passengers) } else { 0 }) + @journeys.sum(journey => {
-    left_behind_of(journey, id, @links, @scheduled(), before, after)
-  })
+  if is_missed { transfer.passengers } else { 0 }
 }
 
 spec fn own_passengers(event: Event) -> Int {
@@ -160,16 +165,55 @@ spec fn Situation.holds(self, id: LinkId) -> Bool {
     and @in_force.get(Int(id)) == true
 }
 
-spec fn Situation.without(self, id: LinkId) -> Situation {
-  Situation { ..self, in_force: in_force_after(@in_force, [:drop(id)]) }
+// Whether it's a connection in force to this event, whose passengers are ready just as it leaves.
+spec fn Situation.keeps_waiting(self, id: LinkId, event: EventId, times: [Int]) -> Bool {
+  @holds(id) and @is_held_by(id, Int(event), times)
 }
 
-// Whether dropping a link would move no event.
+spec fn Situation.are_tied(self, id: LinkId, other: LinkId, times: [Int]) -> Bool {
+  @links.get(Int(id)) is some(link)
+    and @keeps_waiting(id, link.to, times)
+    and @keeps_waiting(other, link.to, times)
+}
+
+// A connection and all that are tied to it, in order of id.
+spec fn Situation.group_of(self, id: LinkId, times: [Int]) -> [LinkId] {
+  opaque
+
+  claim every other: LinkId {
+    result.has(other) == (other == id or @are_tied(id, other, times))
+  }
+
+  claim are_ascending(result)
+
+  range_list(0, 1 << 32)
+    .map(at => LinkId(u32.wrap(at)))
+    .filter(other => other == id or @are_tied(id, other, times))
+}
+
+// Whether it keeps a train waiting, and none that's tied to it has a lower id.
+spec fn Situation.heads_a_group(self, id: LinkId, times: [Int]) -> Bool {
+  @are_tied(id, id, times)
+    and every lower: LinkId { lower >= id or not @are_tied(id, lower, times) }
+}
+
+// Whether they're all connections in force to this departure.
+spec fn Situation.all_lead_to(self, ids: [LinkId], event: EventId) -> Bool {
+  every id in ids { @holds(id) and @links.get(Int(id))?.to == event }
+}
+
+// What an update that drops these links leaves.
+spec fn Situation.without(self, ids: [LinkId]) -> Situation {
+  claim result == Situation { ..self, in_force: in_force_without(@in_force, ids) }
+
+  drops_take_out(@in_force, ids)
+  Situation { ..self, in_force: in_force_after(@in_force, ids.map(id => Change.drop(id))) }
+}
+
+// Whether dropping a connection, and all that are tied to it, would move no event.
 spec fn Situation.frees_nothing(self, id: LinkId, times: [Int]) -> Bool {
   opaque
-  every after: List<Int> {
-    if @without(id).has_times(after) { moved_count(times, after) == 0 }
-  }
+  @without(@group_of(id, times)).has_times(times)
 }
 
 pub proof fn no_train_departs_early(network: Network, id: EventId) {
@@ -245,17 +289,18 @@ pub proof fn any_recomputation_agrees(network: Network, times: [Int]) {
   times_agree_below(network.situation(), network.graph.levels, times, network.all_times(), 1 << 32)
 }
 
-// `broken` may be any network that differs by just that connection, such as the one that `apply`
-// leaves when it drops it.
+// `broken` may be any network that differs by just the connections that the score names, such as
+// the one that `apply` leaves when it drops them.
 pub proof fn breaking_does_what_was_scored(held: Network, broken: Network, connection: LinkId) {
-  require broken.situation() == held.situation().without(connection)
   claim if held.score_break(connection) returns score {
-    score.if_held == held.passenger_delay()
-      and score.if_broken == broken.passenger_delay()
-      and score.saving() == held.passenger_delay() - broken.passenger_delay()
-      and score.events_freed == moved_count(held.all_times(), broken.all_times())
-      and score.left_behind
-        == held.situation().left_behind(connection, held.all_times(), broken.all_times())
+    if broken.situation() == held.situation().without(score.breaks) {
+      score.if_held == held.passenger_delay()
+        and score.if_broken == broken.passenger_delay()
+        and score.saving() == held.passenger_delay() - broken.passenger_delay()
+        and score.events_freed == moved_count(held.all_times(), broken.all_times())
+        and score.left_behind
+          == held.situation().left_behind(score.breaks, held.all_times(), broken.all_times())
+    }
   }
 
   every_time_is_the_earliest(broken)
@@ -265,14 +310,20 @@ pub proof fn breaking_does_what_was_scored(held: Network, broken: Network, conne
 // dispatcher is shown that train, and only once.
 pub proof fn no_choice_is_hidden(held: Network, broken: Network, ids: [LinkId], leaves: EventId) {
   spec situation = held.situation()
-  spec in_force = in_force_after(situation.in_force, ids.map(id => Change.drop(id)))
 
-  require every id in ids { situation.holds(id) and situation.links[Int(id)].to == leaves }
-  require broken.situation() == Situation { ..situation, in_force }
+  require situation.all_lead_to(ids, leaves), broken.situation() == situation.without(ids)
   require Int(leaves) < situation.events.size and broken.time(leaves) < held.time(leaves)
 
   claim if held.rank_breaks() returns ranking {
     ranking.count(score => situation.links.get(Int(score.connection))?.to == leaves) == 1
+  }
+
+  prove every ranking: List<Score> {
+    if situation.is_ranking(ranking, held.all_times()) {
+      ranking.count(score => situation.links.get(Int(score.connection))?.to == leaves) == 1
+    }
+  } by {
+    is_ranked_once(held, broken, ids, leaves, ranking)
   }
 }
 
@@ -329,7 +380,10 @@ pub proof fn no_journey_is_less_late_than_its_destination(network: Network, id: 
 
 // So leaving people behind is never a saving in itself.
 pub proof fn only_a_sooner_arrival_saves(held: Network, broken: Network, connection: LinkId) {
-  require broken.situation() == held.situation().without(connection)
+  spec group = held.situation().group_of(connection, held.all_times())
+
+  require broken.situation() == held.situation().without(group)
+
   claim if held.score_break(connection) returns score {
     score.saving() <= 0 or held.situation().has_sooner_arrival(held.all_times(), broken.all_times())
   }
@@ -337,7 +391,7 @@ pub proof fn only_a_sooner_arrival_saves(held: Network, broken: Network, connect
   breaking_does_what_was_scored(held, broken, connection)
   if held.situation().holds(connection)
       and not held.situation().has_sooner_arrival(held.all_times(), broken.all_times()) {
-    breaking_delays_nothing(held, broken, connection)
+    breaking_delays_nothing(held, broken, group)
     leaving_sooner_saves_nothing(held.situation(), held.all_times(), broken.all_times())
   }
 }

@@ -6,35 +6,59 @@ part of network
 const scores_per_batch = 64
 
 pub data Score {
+  // The one that was asked about. In a ranking it's the first of `breaks`.
   connection: LinkId,
+  // The connections to drop, in order of id: that one, and any that are tied to it.
+  breaks: List<LinkId>,
   // The whole network's passenger delay either way, in passenger-seconds.
   if_held: i128,
   if_broken: i128,
   // How many events would happen sooner.
   events_freed: Size,
-  // How many passengers, of its transfer and of journeys, catch it now and would then miss it.
+  // How many passengers, of transfers and of journeys, catch one of them now and would then miss
+  // it.
   left_behind: Int,
 }
 
-// Whether it's what a full recomputation gives, with the connection and without it.
+// Whether it names the right connections, and is what a full recomputation gives, with them and
+// without them.
 spec fn Score.is_exact(self, situation: Situation, times: [Int]) -> Bool {
   opaque
   situation.holds(@connection)
+    and @breaks == situation.group_of(@connection, times)
     and @if_held == situation.passenger_delay(times)
     and every after: List<Int> {
-      broken = situation.without(@connection)
+      broken = situation.without(@breaks)
       if broken.has_times(after) {
         @if_broken == broken.passenger_delay(after)
           and @events_freed == moved_count(times, after)
-          and @left_behind == situation.left_behind(@connection, times, after)
+          and @left_behind == situation.left_behind(@breaks, times, after)
       }
     }
 }
 
-// The passenger-seconds that breaking the connection saves. It's negative if holding is better.
+// Whether these score each group of tied connections whose breaking would move an event, once and
+// under its lowest id, and nothing else.
+spec fn Situation.is_ranking(self, scores: [Score], times: [Int]) -> Bool {
+  (every score in scores {
+    score.is_exact(self, times)
+      and score.events_freed > 0
+      and @heads_a_group(score.connection, times)
+  })
+    and scores.all_distinct(score => score.connection)
+    and every id: LinkId {
+      if @holds(id) {
+        scores.any(score => score.breaks.has(id)) or @frees_nothing(id, times)
+      }
+    }
+}
+
+// The passenger-seconds that breaking the connections saves. It's negative if holding is better.
 pub fn Score.saving(self) -> i128 { @if_held - @if_broken }
 
-// What dropping a connection that's in force would do, if nothing else changed.
+// What dropping a connection that's in force would do, along with any that are tied to it, if
+// nothing else changed. Connections are tied if each one's passengers are ready just as the same
+// departure now leaves.
 pub fn Network.score_break(self, connection: LinkId) -> Score fails Invalid {
   claim succeeds == @situation().holds(connection)
   claim if succeeds {
@@ -49,7 +73,14 @@ pub fn Network.score_break(self, connection: LinkId) -> Score fails Invalid {
   if not @keeps_waiting(@links.span(connection)) {
     proof slack_changes_nothing(self, connection)
     total = @passenger_delay()
-    return Score { connection, if_held: total, if_broken: total, events_freed: 0, left_behind: 0 }
+    return Score {
+      connection,
+      breaks: [connection],
+      if_held: total,
+      if_broken: total,
+      events_freed: 0,
+      left_behind: 0,
+    }
   }
 
   var trial = Trial.new(@times.board)
@@ -57,60 +88,23 @@ pub fn Network.score_break(self, connection: LinkId) -> Score fails Invalid {
 }
 
 // Scores each connection that's keeping a train waiting, on all cores, and puts the greatest saving
-// first. Each score supposes that the others are held, so savings don't add up.
+// first. Tied connections share one score. Each score supposes that the others' connections are
+// held, so savings don't add up.
 pub fn Network.rank_breaks(self) -> List<Score> {
-  claim every score in result {
-    score.is_exact(@situation(), @all_times()) and score.events_freed > 0
-  }
+  spec situation = @situation()
+  spec times = @all_times()
 
-  claim result.all_distinct(score => score.connection)
+  claim situation.is_ranking(result, times)
   claim every at in 1..result.size {
     (better, worse) = (result[at - 1], result[at])
     better.if_broken < worse.if_broken
       or (better.if_broken == worse.if_broken and better.connection <= worse.connection)
   }
 
-  claim every id: LinkId {
-    if @situation().holds(id) {
-      result.any(score => score.connection == id) or @situation().frees_nothing(id, @all_times())
-    }
-  }
-
-  // If several connections hold an event, breaking one frees nothing. Scoring the first shows that,
-  // and scoring each would go through the event's links again and again.
-  var holding = List<LinkId>(), first_holders = Map<u32, LinkId>()
-  for at, connection in @links.connections {
-    invariant every done in @links.connections[..at] {
-      if @situation().holds(done.id) {
-        holding.has(done.id) or @situation().frees_nothing(done.id, @all_times())
-      }
-    }
-
-    invariant every id in holding { @situation().holds(id) }
-    invariant holding.all_distinct(id => id)
-    invariant every id in holding { @links.connections[..at].any(done => done.id == id) }
-    invariant every event, id in first_holders { @situation().is_held_by(id, event, @all_times()) }
-
-    id = connection.id
-    if not @is_in_force(id) { continue }
-    link = @links.span(id)
-    if not @keeps_waiting(link) {
-      proof slack_changes_nothing(self, id)
-      continue
-    }
-
-    first = first_holders.get_or_insert(link.to, id)
-    if first == id { holding.push(id) }
-    proof if first != id { tie_changes_nothing(self, id, first) }
-  }
-
   // A connection frees part of what one before it in the chain does, which may still be cached.
+  var holding = @heads_of_groups()
   holding.sort_by_int(id => @graph.levels[@links.span(id).to])
-  prove every id: LinkId {
-    if @situation().holds(id) {
-      holding.has(id) or @situation().frees_nothing(id, @all_times())
-    }
-  }
+  prove every id: LinkId { holding.has(id) == situation.heads_a_group(id, times) }
 
   batches = parallel.filled_by(holding.size.ceil_div(scores_per_batch), k => {
     @score_each(holding.chunk_up_to(k, scores_per_batch))
@@ -123,15 +117,62 @@ pub fn Network.rank_breaks(self) -> List<Score> {
     prove batches[at / scores_per_batch].get(at % scores_per_batch)?.connection == id
   }
 
+  prove every score in scores { holding.has(score.connection) }
   prove every score in scores {
-    score.events_freed > 0 or @situation().frees_nothing(score.connection, @all_times())
+    score.events_freed > 0 or situation.frees_nothing(score.connection, times)
   }
 
   spec all = scores
   scores.retain(score => score.events_freed > 0)
   scores.sort_by(score => (score.if_broken, score.connection))
   prove every score in all { score.events_freed == 0 or scores.has(score) }
+  proof heads_stand_for_all(self, scores)
   scores
+}
+
+// For each departure that connections keep waiting, the one with the lowest id.
+fn Network.heads_of_groups(self) -> List<LinkId> {
+  spec situation = @situation()
+  spec times = @all_times()
+
+  claim every id: LinkId { result.has(id) == situation.heads_a_group(id, times) }
+  claim result.all_distinct(id => id)
+
+  var heads = List<LinkId>(), by_departure = Map<u32, LinkId>()
+  for at, connection in @links.connections {
+    invariant every id: LinkId {
+      heads.has(id)
+        == (situation.heads_a_group(id, times)
+          and @links.connections[..at].any(done => done.id == id))
+    }
+
+    invariant heads.all_distinct(id => id)
+    invariant every event, id in by_departure {
+      situation.keeps_waiting(id, EventId(event), times) and heads.has(id)
+    }
+
+    invariant every done in @links.connections[..at] {
+      if situation.are_tied(done.id, done.id, times) {
+        by_departure.has(u32(@links.all[Int(done.id)].to))
+      }
+    }
+
+    id = connection.id
+    prove every done in @links.connections[..at] { done.id < id }
+    prove every lower: LinkId {
+      if lower < id and situation.holds(lower) {
+        @links.connections[..at].any(done => done.id == lower)
+      }
+    }
+
+    if not @is_in_force(id) { continue }
+    link = @links.span(id)
+    if not @keeps_waiting(link) { continue }
+    first = by_departure.get_or_insert(link.to, id)
+    if first == id { heads.push(id) }
+  }
+
+  heads
 }
 
 // Something else may hold the train just as long, which only scoring it shows.
@@ -140,10 +181,13 @@ fn Network.keeps_waiting(self, link: Span) -> Bool {
 }
 
 fn Network.score_each(self, connections: [LinkId]) -> List<Score> {
-  proved require every id in connections { @situation().holds(id) }
+  proved require every id in connections { @situation().are_tied(id, id, @all_times()) }
   claim result.size == connections.size
     and every at, score in result { score.connection == connections[at] }
-  claim every score in result { score.is_exact(@situation(), @all_times()) }
+  claim every score in result {
+    score.is_exact(@situation(), @all_times())
+      and (score.events_freed > 0 or @situation().frees_nothing(score.connection, @all_times()))
+  }
 
   var trial = Trial.new(@times.board), scores = List<Score>()
   for at, connection in connections {
@@ -156,17 +200,57 @@ fn Network.score_each(self, connections: [LinkId]) -> List<Score> {
   scores
 }
 
+// The connections that keep a departure waiting, in order of id.
+fn Network.tied_at(self, event: u32) -> List<LinkId> {
+  spec arcs = @graph.nodes.waits[event]
+
+  proved require event < @events.size
+  claim every id: LinkId {
+    result.has(id) == @situation().keeps_waiting(id, EventId(event), @all_times())
+  }
+
+  claim are_ascending(result)
+
+  proof waits_are_links(@graph, @links, event)
+  proof waits_differ(@graph, event)
+  var tied = List<LinkId>()
+  time = @times.board.time(event)
+  for at in 0..@graph.nodes.wait_count(event) {
+    invariant every id: LinkId {
+      tied.has(id)
+        == (@situation().keeps_waiting(id, EventId(event), @all_times())
+          and arcs[..at].any(done => done.link == id))
+    }
+
+    invariant tied.all_distinct(id => id)
+
+    arc = @graph.nodes.wait_at(event, at)
+    if @times.board.time(arc.event) + arc.minimum == time and @links.is_connection(arc.link) {
+      tied.push(arc.link)
+    }
+  }
+
+  tied.sort()
+  tied
+}
+
 fn Network.score(self, connection: LinkId, edit trial: Trial) -> Score {
-  proved require @situation().holds(connection), trial.is_ready_for(@times.board)
+  proved require @situation().are_tied(connection, connection, @all_times()),
+    trial.is_ready_for(@times.board)
   claim trial.is_ready_for(@times.board)
   claim result.connection == connection and result.is_exact(@situation(), @all_times())
+  claim result.events_freed > 0 or @situation().frees_nothing(connection, @all_times())
 
-  trial.run(connection, @links.span(connection).to, @graph, @times.board)
-  proof trial_has_the_times(self, connection, trial.times)
+  departure = @links.span(connection).to
+  breaks = @tied_at(departure)
+  proof is_the_group(@situation(), breaks, connection, @all_times())
+  proof connection_can_be_tried(self, connection)
+  trial.run(breaks, departure, @graph, @times.board)
+  proof trial_has_the_times(self, breaks, connection, trial.times)
   proof minimums_are_kept(@graph, @links, @times.board.times)
   proof parts_add_up(self, trial.times)
   total = @tally.total_without(
-    connection,
+    breaks,
     trial.effects,
     @links,
     @graph.nodes,
@@ -175,16 +259,37 @@ fn Network.score(self, connection: LinkId, edit trial: Trial) -> Score {
     trial.times,
   )
 
-  (extra, of_journeys) =
-    @journeys.after_breaking(connection, trial, @links, @graph.nodes, @times.board)
-  link = @links.get(connection)
-  ready = trial.time(u32(link.from), @times.board) + link.minimum
-  is_missed = ready > trial.time(u32(link.to), @times.board)
+  (extra, of_journeys) = @journeys.after_breaking(breaks, trial, @links, @graph.nodes, @times.board)
+  of_transfers = @transfers_left_behind(breaks, trial)
   Score {
     connection,
+    breaks,
     if_held: @passenger_delay(),
     if_broken: total + extra,
     events_freed: trial.freed_count,
-    left_behind: of_journeys + if is_missed { transfer_of(link).passengers } else { 0 },
+    left_behind: of_transfers + of_journeys,
   }
+}
+
+// How many of these connections' own passengers would miss them, at a trial's times.
+fn Network.transfers_left_behind(self, connections: [LinkId], trial: Trial) -> Int {
+  spec situation = @situation()
+
+  proved require trial.shows_times(@times.board), every id in connections { situation.holds(id) }
+  claim result
+    == connections.sum(id => situation.transfer_left_behind(id, @all_times(), trial.times))
+
+  proof minimums_are_kept(@graph, @links, @times.board.times)
+  var count = 0
+  for at, id in connections {
+    invariant count == connections[..at].sum(
+      done => situation.transfer_left_behind(done, @all_times(), trial.times)
+    )
+
+    link = @links.get(id)
+    ready = trial.time(u32(link.from), @times.board) + link.minimum
+    if ready > trial.time(u32(link.to), @times.board) { count += transfer_of(link).passengers }
+  }
+
+  count
 }

@@ -9,6 +9,7 @@ part proofs/batches, proofs/times, proofs/trials
 import ./board { Board, Origin, cell_for, distant, queued }
 import ./frontier { Frontier }
 import ./graph { Graph, is_fit_to_settle, mirror }
+import ./links { is_among }
 import ./nodes { Arc, Follower, Node, Nodes, long_ago, slot_count, slots_hold_links }
 import ./passengers {
   Effects, adds_a_move, are_effects, arrival_delay, cost_of_move, nobody_is_late, seconds_late,

@@ -1,4 +1,5 @@
-// What would move if a link were dropped. A trial only reads the network, so many can run at once.
+// What would move if some links to one event were dropped. A trial only reads the network, so many
+// can run at once.
 
 part of times
 
@@ -128,14 +129,14 @@ pub fn Trial.freed_events(self, board: ProofOnly<Board>) -> List<u32> {
   @gains.events() + @distant_times.keys()
 }
 
-// Tries dropping a link, which leads to `to` and leaves the floors as they are.
-pub fn Trial.run(edit self, link: LinkId, to: u32, graph: Graph, board: Board) {
+// Tries dropping some links, which all lead to `to` and leave the floors as they are.
+pub fn Trial.run(edit self, links: [LinkId], to: u32, graph: Graph, board: Board) {
   spec nodes = graph.nodes
 
-  proved require can_try(to, graph, board), @is_ready_for(board)
+  proved require links.is_sorted(), can_try(to, graph, board), @is_ready_for(board)
   claim @is_ready_for(board)
   claim @accounts_for_times(board, nodes),
-    are_earliest(@times, nodes.floors, waits_without(nodes.waits, link, to))
+    are_earliest(@times, nodes.floors, waits_without(nodes.waits, links, to))
 
   @freed_count = 0
   @effects = Effects {}
@@ -143,8 +144,8 @@ pub fn Trial.run(edit self, link: LinkId, to: u32, graph: Graph, board: Board) {
   @distant_times.clear()
   @times = proof_only(board.times)
 
-  aim: ProofOnly<Aim> = proof_only(aim_for(link, to, graph, board))
-  @move(to, time_without(link, to, graph.nodes, board), graph, board, aim)
+  aim: ProofOnly<Aim> = proof_only(aim_for(links, to, graph, board))
+  @move(to, time_without(links, to, graph.nodes, board), graph, board, aim)
   prove aim.covers(@times, -1, [], [], @frontier, graph)
   spec var settled = -1
   while @frontier.advance() {
@@ -160,15 +161,16 @@ pub fn Trial.run(edit self, link: LinkId, to: u32, graph: Graph, board: Board) {
   prove @times == aim.goal.after
 }
 
-// The time that an event would have without one of its links, if no other event moved.
-inline fn time_without(link: LinkId, event: u32, nodes: Nodes, board: Board) -> Int {
+// The time that an event would have without some of its links, if no other event moved.
+inline fn time_without(links: [LinkId], event: u32, nodes: Nodes, board: Board) -> Int {
   spec arcs = nodes.waits[event]
 
+  proved require links.is_sorted()
   proved require event < nodes.all.size and every arc in arcs { arc.event < board.times.size }
   claim is_earliest(
     result,
     nodes.floors[event],
-    waits_without(nodes.waits, link, event)[event],
+    waits_without(nodes.waits, links, event)[event],
     board.times,
   )
 
@@ -176,11 +178,11 @@ inline fn time_without(link: LinkId, event: u32, nodes: Nodes, board: Board) -> 
   for at in 0..nodes.wait_count(event) {
     invariant time >= nodes.floors[event]
     invariant every done in arcs[..at] {
-      done.link == link or time >= board.times[done.event] + done.minimum
+      links.has(done.link) or time >= board.times[done.event] + done.minimum
     }
 
     arc = nodes.wait_at(event, at)
-    if arc.link != link { time = max(time, board.time(arc.event) + arc.minimum) }
+    if not is_among(arc.link, links) { time = max(time, board.time(arc.event) + arc.minimum) }
   }
 
   time

@@ -134,20 +134,22 @@ fn expect_exact_scores(network: Network, model: Model) {
       continue
     }
 
+    breaks = model.broken_with(connection, times)
     var broken = copy model
-    broken.apply([:drop(connection)])
+    broken.apply(breaks.map(other => Change.drop(other)))
     var events_freed = 0
     for event, time in broken.times() { events_freed += Int(time < times[event]) }
     score = Score {
       connection,
+      breaks,
       if_held: model.passenger_delay(),
       if_broken: broken.passenger_delay(),
       events_freed,
-      left_behind: model.left_behind(connection, times, broken.times()),
+      left_behind: model.left_behind(breaks, times, broken.times()),
     }
 
     expect network.score_break(connection) == score
-    if events_freed > 0 { freeing.push(score) }
+    if events_freed > 0 and connection == breaks[0] { freeing.push(score) }
   }
 
   expect network.rank_breaks() == freeing.sorted_by(score => score.if_broken)
@@ -240,7 +242,9 @@ test "the ranking has each train that only connections keep waiting" (seed: u64)
   unit = each(units)
   var timetable = random_timetable(edit rng, each(2, 5), unit)
   add_random_journeys(edit rng, edit timetable, unit)
-  expect_no_hidden_choice(Network.new(timetable), Model.new(timetable))
+  (network, model) = (Network.new(timetable), Model.new(timetable))
+  expect_no_hidden_choice(network, model)
+  expect_exact_scores(network, model)
 }
 
 // A trial keeps its gains in pages of 64 events.

@@ -2,7 +2,7 @@
 // would run out of the steps that a test is allowed, so these tests mustn't set a time limit.
 
 import knockon {
-  Change, Deadlock, EventId, EventKind, Link, LinkId, LinkKind, Network, Timetable, Transfer,
+  Change, Deadlock, EventId, EventKind, Link, LinkId, LinkKind, Network, Score, Timetable, Transfer,
 }
 import ./model { Model }
 
@@ -30,12 +30,30 @@ test "scoring is quick when many trains that it frees hold the same one" {
 test "ranking is quick when many connections hold one train equally long" {
   var timetable = Timetable {}
   leaves = timetable.add_departure("local", "Aston", 0)
-  for _ in 0..many {
+  arrives = timetable.add_arrival("local", "Brook", 600, passengers: 0)
+  timetable.add_link(:run, leaves, arrives, 600)
+  breaks = List.filled_by(many, _ => {
     feeder = timetable.add_arrival("feeder", "Aston", 600, passengers: 0)
-    timetable.add_link(connection_to(feeder), feeder, leaves, 0)
+    timetable.add_link(connection_to(arrives), feeder, leaves, 0)
+  })
+
+  score = Score {
+    connection: breaks[0],
+    breaks,
+    if_held: 180_000_000,
+    if_broken: 540_000_000,
+    events_freed: 2,
+    left_behind: many,
   }
 
-  expect Network.new(timetable).rank_breaks() == []
+  expect Network.new(timetable).rank_breaks() == [score]
+
+  // Each passenger on a journey is found among that many connections, too.
+  for id in breaks { timetable.add_journey([id], arrives, passengers: 1) }
+  for edit event in timetable.events[2..] { event.scheduled = 0 }
+  for edit link in timetable.links { link.minimum = 600 }
+  expect Network.new(timetable).rank_breaks()
+    == [Score { ..score, if_held: 360_000_000, if_broken: 1_080_000_000, left_behind: 2 * many }]
 }
 
 test "adding many runs to one busy arrival is quick" {
@@ -201,7 +219,18 @@ test "every call is quick, however a busy event is linked and held" {
     expect network.explain(busy).sum(step => step.added) == 660
 
     score = network.score_break(connection)
-    expect score.events_freed == freed and network.rank_breaks() == [score]
+    expect score.events_freed == freed
+
+    // A busy departure's own connections are tied, and are ranked too unless its report holds it.
+    var ranked = [score].list()
+    if timetable.events[Int(busy)].kind is :departure and report == 0 {
+      tied =
+        network.score_break(network.explain(busy).last()?.held_by else panic("a link holds it"))
+      expect tied.breaks.size == many / 2 and tied.events_freed == many + 1
+      ranked.push(tied)
+    }
+
+    expect network.rank_breaks() == ranked.sorted_by(other => other.if_broken)
     expect network.apply([:drop(connection)]).passenger_delay == score.if_broken
     expect network.apply([:restore(connection)]).passenger_delay == score.if_held
   }

@@ -38,8 +38,15 @@ test "breaking a connection saves nothing if the line ahead is blocked" {
   var network = example.start()
   _ = network.apply([:delay(local_arrives, 7200)])
   score = network.score_break(connection)
-  expect score
-    == Score { connection, if_held: 891_000, if_broken: 891_000, events_freed: 1, left_behind: 20 }
+  expect score == Score {
+    connection,
+    breaks: [connection],
+    if_held: 891_000,
+    if_broken: 891_000,
+    events_freed: 1,
+    left_behind: 20,
+  }
+
   expect score.saving() == 0 and network.rank_breaks() == [score]
   expect network.apply([:drop(connection)]).passenger_delay == 891_000
 }
@@ -61,8 +68,14 @@ test "those whom a score leaves behind are as late as the freed train, and not t
   var network = example.start()
   for (running, if_held, if_broken) in [(2700, 329_400, 279_000), (2300, 281_400, 233_000)] {
     _ = network.apply([:set_minimum(local_run, u32(running))])
-    expect network.score_break(connection)
-      == Score { connection, if_held, if_broken, events_freed: 2, left_behind: 20 }
+    expect network.score_break(connection) == Score {
+      connection,
+      breaks: [connection],
+      if_held,
+      if_broken,
+      events_freed: 2,
+      left_behind: 20,
+    }
   }
 }
 
@@ -101,7 +114,14 @@ test "a score recounts those who have already missed another connection" {
   var network = example.start()
   update = network.apply([:drop(example.connection), :delay(branch_arrives, 3000)])
   expect update.passenger_delay == 231_400 and network.delay(ends) == 2920
-  expect network.score_break(connection)
-    == Score { connection, if_held: 231_400, if_broken: 99_000, events_freed: 2, left_behind: 10 }
+  expect network.score_break(connection) == Score {
+    connection,
+    breaks: [connection],
+    if_held: 231_400,
+    if_broken: 99_000,
+    events_freed: 2,
+    left_behind: 10,
+  }
+
   expect network.apply([:drop(connection)]).passenger_delay == 99_000
 }

@@ -146,17 +146,36 @@ pub fn Model.itinerary(self, journey: Journey, times: [Int]) -> Itinerary {
   Itinerary { changeovers, delay: max(delay, 0) }
 }
 
-// Those who catch a connection at the times `before`, and miss it at the times `after`. Its
-// transfer's passengers are followed as a journey of their own.
-pub fn Model.left_behind(self, connection: LinkId, before: [Int], after: [Int]) -> Int {
-  :connection(transfer) = @links[Int(connection)].kind else panic("only a connection is broken")
-  Transfer { passengers, destination, .. } = transfer
+// A connection, and any others in force to the same departure if they and it have no time to spare.
+pub fn Model.broken_with(self, connection: LinkId, times: [Int]) -> List<LinkId> {
+  asked = @links[Int(connection)]
+  leaves = times[Int(asked.to)]
+  if times[Int(asked.from)] + asked.minimum < leaves { return [connection] }
+  var tied = List<LinkId>()
+  for id, link in @links {
+    if link.kind is not :connection(_) or @dropped.has(id) or link.to != asked.to { continue }
+    if times[Int(link.from)] + link.minimum == leaves { tied.push(LinkId(u32(id))) }
+  }
+
+  tied
+}
+
+// Those who catch one of these connections at the times `before`, and miss it at the times `after`.
+// Each transfer's passengers are followed as a journey of their own.
+pub fn Model.left_behind(self, connections: [LinkId], before: [Int], after: [Int]) -> Int {
+  transfers = connections.map(id => {
+    :connection(transfer) = @links[Int(id)].kind else panic("only a connection is broken")
+    Transfer { passengers, destination, .. } = transfer
+    Journey { passengers, connections: [id], destination }
+  })
+
   var count = 0
-  for journey in @journeys + [Journey { passengers, connections: [connection], destination }] {
+  for journey in @journeys + transfers {
     later = @itinerary(journey, after).changeovers
     for at, now in @itinerary(journey, before).changeovers {
-      if now.connection == connection and now.is_caught and not later[at].is_caught {
+      if connections.has(now.connection) and now.is_caught and not later[at].is_caught {
         count += journey.passengers
+        break
       }
     }
   }

@@ -2,7 +2,7 @@
 // argument "check", it also compares each stage with the model's full recomputation.
 
 import knockon {
-  Change, Deadlock, EventId, Journey, JourneyId, LinkId, Network, Timetable, Transfer,
+  Change, Deadlock, EventId, Journey, JourneyId, LinkId, Network, Score, Timetable, Transfer,
 }
 import random
 import /bench/country
@@ -45,9 +45,9 @@ fn run_national_day(journey_count: Size) {
 
   scores = day.network.rank_breaks()
   day.mix("{scores}")
-  day.apply([:drop(scores[0].connection)])
+  day.apply(drops_for(scores[..1]))
   if day.network.passenger_delay() != scores[0].if_broken { panic("the best score was wrong") }
-  day.apply(scores.first_items(2000).map(score => Change.drop(score.connection)))
+  day.apply(drops_for(scores.first_items(2000)))
   day.end_stage("connections broken")
 
   day.apply(storm.map(country.withdrawal))
@@ -81,7 +81,7 @@ fn run_wide_day() {
   storm = country.random_delays(edit rng, timetable, train_count, 3600)
   day.apply(storm)
   day.end_stage("a storm on wide levels")
-  day.apply(day.network.rank_breaks().first_items(2000).map(score => Change.drop(score.connection)))
+  day.apply(drops_for(day.network.rank_breaks().first_items(2000)))
 
   // Many of those who were left behind now have a destination that's later than their wait.
   blockages = country.random_delays(edit rng, timetable, train_count, 14_400)
@@ -107,6 +107,10 @@ fn run_wide_day() {
   day.end_stage("a feed on wide levels")
   day.apply(feed.map(country.withdrawal))
   day.end_stage("that feed is withdrawn")
+}
+
+fn drops_for(scores: [Score]) -> List<Change> {
+  scores.flat_map(score => score.breaks.map(id => Change.drop(id)))
 }
 
 // For each connection, a journey that goes on by one from the train that it leads to.

@@ -1,4 +1,4 @@
-import knockon { Network, Score, Timetable, Transfer }
+import knockon { Change, Network, Score, Timetable, Transfer }
 import ./worlds { Junction }
 
 test "a short wait is worth it, and a long one isn't" {
@@ -16,7 +16,7 @@ test "breaking a connection does what its score said" {
   _ = network.apply([:delay(junction.express_leaves, 600)])
   score = network.score_break(junction.connection)
   expect network.rank_breaks() == [score] and score.if_held == network.passenger_delay()
-  update = network.apply([:drop(score.connection)])
+  update = network.apply(score.breaks.map(id => Change.drop(id)))
   expect (update.passenger_delay, update.moves.size) == (score.if_broken, score.events_freed)
   expect network.rank_breaks() == []
 }
@@ -58,8 +58,15 @@ test "a score follows a train across the limits of the fast path" {
 
   var network = Network.new(timetable)
   _ = network.apply([:delay(feeder, 600)])
-  expect network.score_break(connection)
-    == Score { connection, if_held: 120 * 480, if_broken: 36_000, events_freed: 4, left_behind: 20 }
+  expect network.score_break(connection) == Score {
+    connection,
+    breaks: [connection],
+    if_held: 120 * 480,
+    if_broken: 36_000,
+    events_freed: 4,
+    left_behind: 20,
+  }
+
   expect network.apply([:drop(connection)]).passenger_delay == 36_000
 }
 

@@ -233,15 +233,16 @@ proof fn times_agree_below(situation: Situation, levels: [u32], a: [Int], b: [In
   if below > 0 { times_agree_below(situation, levels, a, b, below - 1) }
 }
 
-proof fn breaking_delays_nothing(held: Network, broken: Network, id: LinkId) {
-  require held.situation().holds(id), broken.situation() == held.situation().without(id)
+proof fn breaking_delays_nothing(held: Network, broken: Network, ids: [LinkId]) {
+  require every id in ids { held.situation().holds(id) }
+  require broken.situation() == held.situation().without(ids)
   claim every event, time in held.all_times() { broken.all_times()[event] <= time }
 
   every_time_is_the_earliest(held)
   links_lead_higher(held)
   none_later_below(
     held.situation(),
-    id,
+    ids,
     held.graph.levels,
     held.all_times(),
     broken.all_times(),
@@ -251,20 +252,20 @@ proof fn breaking_delays_nothing(held: Network, broken: Network, id: LinkId) {
 
 proof fn none_later_below(
   situation: Situation,
-  id: LinkId,
+  ids: [LinkId],
   levels: [u32],
   before: [Int],
   after: [Int],
   below: Int,
 ) {
   require situation.is_ordered_by(levels), situation.has_times(before)
-  require situation.without(id).has_times(after)
-  require situation.holds(id)
+  require situation.without(ids).has_times(after)
+  require every id in ids { situation.holds(id) }
   decreases max(below, 0)
   claim every event, level in levels { level >= below or after[event] <= before[event] }
 
   if below > 0 {
-    none_later_below(situation, id, levels, before, after, below - 1)
+    none_later_below(situation, ids, levels, before, after, below - 1)
   }
 }
 
@@ -421,23 +422,64 @@ proof fn connection_can_be_tried(network: Network, id: LinkId) {
   floors_are_grounded(network.graph, network.links, network.ends_a_run)
 }
 
-// Times that suit the waits without a connection are the only ones that dropping it could give.
-proof fn trial_has_the_times(network: Network, id: LinkId, times: [Int]) {
+proof fn drops_take_out(in_force: [Bool], ids: [LinkId]) {
+  claim in_force_after(in_force, ids.map(id => Change.drop(id))) == in_force_without(in_force, ids)
+
+  if ids.size > 0 {
+    drops_take_out(in_force, ids[..ids.size - 1])
+    prove ids.map(id => Change.drop(id))[..ids.size - 1]
+      == ids[..ids.size - 1].map(id => Change.drop(id))
+  }
+}
+
+spec fn are_ascending(ids: [LinkId]) -> Bool { ids.strictly_sorted((a, b) => a < b) }
+
+proof fn is_the_group(situation: Situation, ids: [LinkId], id: LinkId, times: [Int]) {
+  require are_ascending(ids)
+  require every other: LinkId {
+    ids.has(other) == (other == id or situation.are_tied(id, other, times))
+  }
+
+  claim ids == situation.group_of(id, times)
+
+  same_members_sorted(ids, situation.group_of(id, times), (a, b) => a < b)
+}
+
+proof fn waits_differ(graph: Graph, event: Int) {
+  require graph.is_valid(), 0 <= event < graph.nodes.waits.size
+  claim graph.nodes.waits[event].all_distinct(arc => arc.link)
+
+  arcs = graph.nodes.waits[event]
+  prove every arc in arcs { arcs.count_of(arc) == 1 }
+  prove every later, arc in arcs { not arcs[..later].has(arc) } by {
+    prove arcs == arcs[..later] + [arc] + arcs[later + 1..]
+    prove arcs.count_of(arc) == arcs[..later].count_of(arc) + 1 + arcs[later + 1..].count_of(arc)
+  }
+
+  prove every later, arc in arcs {
+    every at in 0..later { arcs[at].link != arc.link }
+  }
+}
+
+// Times that suit the waits without some of a departure's connections, of which `id` is one, are
+// the only ones that dropping them could give.
+proof fn trial_has_the_times(network: Network, ids: [LinkId], id: LinkId, times: [Int]) {
   spec nodes = network.graph.nodes
-  spec waits = waits_without(nodes.waits, id, Int(network.links.all[Int(id)].to))
-  spec broken = network.situation().without(id)
+  spec to = network.links.all[Int(id)].to
+  spec waits = waits_without(nodes.waits, ids, Int(to))
+  spec broken = network.situation().without(ids)
 
-  require network.situation().holds(id) and are_earliest(times, nodes.floors, waits)
+  require network.situation().holds(id)
+    and network.situation().all_lead_to(ids, to)
+    and are_earliest(times, nodes.floors, waits)
 
-  claim times.size == nodes.all.size
-    and broken.in_force == network.links.in_force.with_item_at(Int(id), false)
+  claim times.size == nodes.all.size and broken.has_times(times)
   claim are_kept(broken.links, broken.in_force, times)
   claim every after: List<Int> {
     if broken.has_times(after) { after == times }
   }
 
   levels = network.graph.levels
-  prove broken.in_force == network.links.in_force.with_item_at(Int(id), false)
   connection_can_be_tried(network, id)
   is_fit_to_settle(network.graph)
   times_follow_origin(times, nodes.floors, waits, levels, long_ago, 1 << 32)
@@ -465,31 +507,106 @@ proof fn slack_changes_nothing(network: Network, id: LinkId) {
     and times[Int(link.from)] + link.minimum != times[Int(link.to)]
 
   claim every after: List<Int> {
-    if network.situation().without(id).has_times(after) { after == times }
+    if network.situation().without([id]).has_times(after) { after == times }
   }
 
+  claim network.situation().group_of(id, times) == [id],
+    network.situation().frees_nothing(id, times)
+
+  is_the_group(network.situation(), [id], id, times)
   waits_are_links(network.graph, network.links, Int(link.to))
-  trial_has_the_times(network, id, times)
+  trial_has_the_times(network, [id], id, times)
 }
 
 spec fn Situation.is_held_by(self, id: LinkId, event: Int, times: [Int]) -> Bool {
   times.get(event) is some(time) and @allowed_by(Int(id), event, times) == time
 }
 
-proof fn tie_changes_nothing(network: Network, id: LinkId, other: LinkId) {
-  spec to = Int(network.links.all[Int(id)].to)
+// A connection either has time to spare, or is in the group of the first that it's tied to.
+proof fn heads_stand_for_all(network: Network, scores: [Score]) {
+  spec situation = network.situation()
   spec times = network.all_times()
 
-  require network.situation().holds(id)
-    and other != id
-    and network.situation().is_held_by(other, to, times)
-
-  claim every after: List<Int> {
-    if network.situation().without(id).has_times(after) { after == times }
+  require every score in scores { score.is_exact(situation, times) }
+  require every id: LinkId {
+    if situation.heads_a_group(id, times) {
+      scores.any(score => score.connection == id) or situation.frees_nothing(id, times)
+    }
   }
 
-  waits_are_links(network.graph, network.links, to)
-  trial_has_the_times(network, id, times)
+  claim every id: LinkId {
+    if situation.holds(id) {
+      scores.any(score => score.breaks.has(id)) or situation.frees_nothing(id, times)
+    }
+  } by {
+    if situation.are_tied(id, id, times) {
+      group = situation.group_of(id, times)
+      prove group.has(id)
+      prove group.has(group[0])
+      is_the_group(situation, group, group[0], times)
+      prove situation.heads_a_group(group[0], times)
+    } else {
+      slack_changes_nothing(network, id)
+    }
+  }
+}
+
+// Dropping some connections to a departure moves nothing just if something else holds it there.
+proof fn stays_if_held(situation: Situation, ids: [LinkId], leaves: EventId, times: [Int]) {
+  spec event = Int(leaves)
+
+  require situation.has_times(times), situation.all_lead_to(ids, leaves), event < times.size
+  require situation.links.size <= 1 << 32
+
+  claim situation.without(ids).has_times(times)
+    == (situation.soonest(event) == times[event]
+      or any id: LinkId { not ids.has(id) and situation.is_held_by(id, event, times) })
+
+  broken = situation.without(ids)
+  prove every other in 0..times.size { broken.soonest(other) == situation.soonest(other) }
+  prove every other, time in times { other == event or broken.is_earliest(other, time, times) }
+  prove every at in 0..situation.links.size {
+    broken.allowed_by(at, event, times)
+      == if ids.has(LinkId(u32(at))) { none } else { situation.allowed_by(at, event, times) }
+  }
+}
+
+proof fn is_ranked_once(
+  held: Network,
+  broken: Network,
+  ids: [LinkId],
+  leaves: EventId,
+  ranking: [Score],
+) {
+  spec situation = held.situation()
+  spec times = held.all_times()
+
+  require situation.all_lead_to(ids, leaves), broken.situation() == situation.without(ids)
+  require Int(leaves) < times.size and broken.all_times() != times
+  require situation.is_ranking(ranking, times)
+
+  claim ranking.count(score => situation.links.get(Int(score.connection))?.to == leaves) == 1
+
+  every_time_is_the_earliest(held)
+  if broken.situation().has_times(times) { any_recomputation_agrees(broken, times) }
+
+  // Only those connections hold the train, so breaking the ones that tie lets it go too.
+  stays_if_held(situation, ids, leaves, times)
+  stays_if_held(situation, [], leaves, times)
+  prove any id in ids { situation.keeps_waiting(id, leaves, times) }
+  prove every id in ids {
+    if situation.keeps_waiting(id, leaves, times) { not situation.frees_nothing(id, times) }
+  } by {
+    stays_if_held(situation, situation.group_of(id, times), leaves, times)
+  }
+
+  prove ranking.any(score => situation.links.get(Int(score.connection))?.to == leaves)
+  prove every later in 0..ranking.size {
+    every at in 0..later {
+      situation.links.get(Int(ranking[at].connection))?.to
+        != situation.links.get(Int(ranking[later].connection))?.to
+    }
+  }
 }
 
 proof fn batches_join_up(batches: [List<Score>], ids: [LinkId], count: Int) {

@@ -371,47 +371,66 @@ pub spec fn end_among(links: [Link], event_count: Int) -> Bool {
   }
 }
 
-// A connection's passengers leave their destination's count, and have this loss instead.
-proof fn share_broken(
+// What these connections' passengers lose, beyond what their destinations count for them.
+spec fn cost_of_breaking(ids: [LinkId], links: [Link], scheduled: [Int], times: [Int]) -> Int {
+  last = ids.last() else return 0
+  others = cost_of_breaking(ids[..ids.size - 1], links, scheduled, times)
+  link = links.get(Int(last)) else return others
+  :connection(transfer) = link.kind else return others
+  caught = lateness(Int(transfer.destination), scheduled, times)
+  others + transfer.passengers * (seconds_lost(link, scheduled, times) - caught)
+}
+
+// Whether a Share can hold each one's loss.
+spec fn losses_fit(ids: [LinkId], links: [Link], scheduled: [Int], times: [Int]) -> Bool {
+  every id in ids {
+    links.get(Int(id)) is some(link)
+      and 0 <= seconds_lost(link, scheduled, times) <= Int.max_value()
+  }
+}
+
+// Each connection's passengers leave their destination's count, and have their own loss instead.
+proof fn shares_broken(
   total: Int,
   shares: Shares,
+  passengers: [Int],
   own: [Int],
-  id: LinkId,
-  links: Links,
-  nodes: Nodes,
+  ids: [LinkId],
+  links: [Link],
+  in_force: [Bool],
+  scheduled: [Int],
   times: [Int],
-  loss: Loss,
 ) {
-  spec in_force = links.in_force.with_item_at(Int(id), false)
-  spec scheduled = nodes.scheduled
+  require can_be_broken(ids, links, in_force), links.size <= 1 << 32
+  require losses_fit(ids, links, scheduled, times)
+  require balances(total, shares, passengers, own, scheduled, times)
+  require are_shares_of(shares, links, in_force), are_current(shares, [], links, scheduled, times)
+  require are_kept(links, in_force_without(in_force, ids), times), end_among(links, scheduled.size)
+  decreases ids.size
+  claim total_delay(own, links, scheduled, times)
+    == total + cost_of_breaking(ids, links, scheduled, times)
 
-  require links.in_force.get(Int(id)) == true and loss.is_of(links.all[Int(id)], scheduled, times)
-  require balances(total, shares, nodes.passengers, own, scheduled, times)
-  require are_shares_of(shares, links.all, links.in_force),
-    are_current(shares, [], links.all, scheduled, times)
-  require are_kept(links.all, in_force, times), end_among(links.all, scheduled.size)
-
-  claim links.all[Int(id)].kind is :connection(transfer)
-    and total_delay(own, links.all, scheduled, times)
-      == total
-        + loss.passengers * (loss.seconds - lateness(Int(transfer.destination), scheduled, times))
-
-  prove is_share_of(shares.get(id), links.all[Int(id)], true)
-  held = shares[id]
-  broken = Share { ..held, lost: loss.seconds }
-  end = Int(held.transfer.destination)
-  fewer = nodes.passengers.with_item_at(end, nodes.passengers[end] - loss.passengers)
-  others = total - held.delay(scheduled, times)
-  share_removed(total, shares, nodes.passengers, fewer, own, scheduled, times, id)
-  share_added(others, shares.without(id), fewer, fewer, own, scheduled, times, id, broken)
-  total_is_right(
-    others + broken.loss(),
-    shares.without(id).with_entry(id, broken),
-    fewer,
-    own,
-    links.all,
-    in_force,
-    scheduled,
-    times,
-  )
+  if ids.last() is some(id) {
+    prove is_share_of(shares.get(id), links[Int(id)], true)
+    held = shares[id]
+    broken = Share { ..held, lost: seconds_lost(links[Int(id)], scheduled, times) }
+    end = Int(held.transfer.destination)
+    fewer = passengers.with_item_at(end, passengers[end] - held.transfer.passengers)
+    others = total - held.delay(scheduled, times)
+    share_removed(total, shares, passengers, fewer, own, scheduled, times, id)
+    share_added(others, shares.without(id), fewer, fewer, own, scheduled, times, id, broken)
+    shares_broken(
+      others + broken.loss(),
+      shares.without(id).with_entry(id, broken),
+      fewer,
+      own,
+      ids[..ids.size - 1],
+      links,
+      in_force.with_item_at(Int(id), false),
+      scheduled,
+      times,
+    )
+  } else {
+    total_is_right(total, shares, passengers, own, links, in_force, scheduled, times)
+  }
 }

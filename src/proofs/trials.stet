@@ -1,9 +1,9 @@
-// Why a trial ends with the times that dropping its link would give. The argument is an update's,
+// Why a trial ends with the times that dropping its links would give. The argument is an update's,
 // except that a trial doesn't mark what it queues, and so may queue an event twice.
 
 part of times
 
-// The times that a trial has to end with, and the event that its link leads to.
+// The times that a trial has to end with, and the event that its links lead to.
 spec data Aim { goal: Goal, to: Int }
 
 pub spec fn can_try(to: Int, graph: Graph, board: Board) -> Bool {
@@ -18,7 +18,7 @@ pub spec fn can_try(to: Int, graph: Graph, board: Board) -> Bool {
     and are_earliest(board.times, nodes.floors, nodes.waits)
 }
 
-// An event that moves comes after the link's own, and so stays after the origin.
+// An event that moves comes after the links' own, and so stays after the origin.
 spec fn Aim.fits(self, graph: Graph, board: Board) -> Bool {
   @is_for(graph, board)
     and every event, time in @goal.after { time == board.times[event] or time > board.origin }
@@ -41,7 +41,7 @@ spec fn Aim.keeps_the_other_links(self, nodes: Nodes) -> Bool {
   }
 }
 
-spec fn aim_for(link: LinkId, to: u32, graph: Graph, board: Board) -> Aim {
+spec fn aim_for(links: [LinkId], to: u32, graph: Graph, board: Board) -> Aim {
   opaque
 
   require can_try(to, graph, board)
@@ -49,7 +49,7 @@ spec fn aim_for(link: LinkId, to: u32, graph: Graph, board: Board) -> Aim {
   claim are_earliest(
     result.goal.after,
     graph.nodes.floors,
-    waits_without(graph.nodes.waits, link, to),
+    waits_without(graph.nodes.waits, links, to),
   )
   claim every arc in graph.nodes.waits[to] {
     arc.event < board.times.size and result.goal.after[arc.event] == board.times[arc.event]
@@ -57,7 +57,7 @@ spec fn aim_for(link: LinkId, to: u32, graph: Graph, board: Board) -> Aim {
 
   claim result.spreads(graph)
 
-  waits = waits_without(graph.nodes.waits, link, to)
+  waits = waits_without(graph.nodes.waits, links, to)
   is_fit_to_settle(graph)
   after = recomputed(graph.nodes.floors, waits, graph.levels)
   times_follow_origin(after, graph.nodes.floors, waits, graph.levels, long_ago, 1 << 32)
@@ -68,7 +68,7 @@ spec fn aim_for(link: LinkId, to: u32, graph: Graph, board: Board) -> Aim {
   aim
 }
 
-// Whether each event that moves, apart from the link's own, is disturbed by another.
+// Whether each event that moves, apart from the links' own, is disturbed by another.
 spec fn Aim.spreads(self, graph: Graph) -> Bool {
   every event, arcs in graph.nodes.waits {
     event == @to
