@@ -1,4 +1,4 @@
-import knockon { Deadlock, Link, Network }
+import knockon { Deadlock, EventId, Invalid, Link, Network, Transfer }
 import ./worlds { Junction }
 
 fn freight_first(junction: Junction) -> Link {
@@ -64,4 +64,26 @@ test "an invalid link refuses the whole update" {
   expect network.apply([:drop(7), :add(freight_first(junction))]) fails :unknown_link(7)
   expect network.apply([:add(Link { ..freight_first(junction), kind: :run })]) fails :wrong_ends(_)
   expect network.is_in_force(junction.connection)
+}
+
+test "a connection is refused for its destination only if its ends are right" {
+  cases: List<(EventId, EventId, EventId, Text)> = [
+    (
+      1,
+      2,
+      0,
+      "the connection from event 1 to 2 has the destination event 0, which isn't an arrival",
+    ),
+    (2, 1, 0, "the connection from event 2 to 1 mixes up arrivals and departures"),
+    (1, 2, 9, "there is no event 9"),
+    (2, 1, 9, "there is no event 9"),
+  ]
+
+  (from, to, destination, words) = each(cases)
+  transfer = Transfer { passengers: 20, destination, interval: 1800 }
+  link = Link { from, to, minimum: 180, kind: :connection(transfer) }
+  var timetable = Junction.new().timetable, network = Network.new(timetable)
+  expect network.apply([:add(link)]) fails Invalid(e) and "{e}" == words
+  timetable.links.push(link)
+  expect Network.new(timetable) fails Invalid(e) and "{e}" == words
 }
