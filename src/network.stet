@@ -101,6 +101,7 @@ pub fn Network.new(take timetable: Timetable) -> Network fails Invalid | Deadloc
         not can_be_made(journey, timetable.links, timetable.events)
       })
 
+  claim if fails Invalid(fault) { fault.is_true_of(timetable.events) }
   claim if fails Deadlock(deadlock) {
     deadlock.is_real(timetable.events, timetable.links, timetable.links.map(_ => true))
   }

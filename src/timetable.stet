@@ -117,6 +117,28 @@ Invalid is Shown {
   }
 }
 
+// Whether what it says about these events, and about a journey's length, is so.
+pub spec fn Invalid.is_true_of(self, events: [Event]) -> Bool {
+  match self {
+    :unknown_event(id) => Int(id) >= events.size
+    :wrong_ends(link) =>
+      max(Int(link.from), Int(link.to)) < events.size and not suits_its_ends(link, events)
+    :too_far_from_schedule(id, time) =>
+      events.get(Int(id)) is some(event) and not (-(1 << 32) < time - event.scheduled < 1 << 32)
+    :wrong_connection_count(count) => not (1 <= count <= 20)
+    :not_an_arrival(id) => events.get(Int(id))?.kind == :departure
+    :goes_backward(from, to) =>
+      max(Int(from), Int(to)) < events.size and not are_in_order(from, to, events)
+    :unknown_link(_)
+      | :unknown_journey(_)
+      | :not_a_held_connection(_)
+      | :too_large
+      | :too_many_journeys
+      | :repeated_connection(_)
+      | :not_a_connection(_) => true
+  }
+}
+
 pub fn Timetable.add_departure(
   edit self,
   train: Str,
@@ -177,6 +199,7 @@ internal fn Timetable.check(self, limit: Size = max_count) {
   spec is_too_large = @events.size > limit or @links.size > limit
 
   claim (fails :too_large) == is_too_large
+  claim if fails fault { fault.is_true_of(@events) }
   claim succeeds
     == (not is_too_large
       and (every link in @links { suits(link, @events) })
@@ -196,16 +219,19 @@ internal fn Timetable.check(self, limit: Size = max_count) {
 
 // Whether a link names only these events, and the right kinds of them.
 pub spec fn suits(link: Link, events: [Event]) -> Bool {
+  suits_its_ends(link, events)
+    and if link.kind is :connection(transfer) {
+      events.get(Int(transfer.destination)) is some(end) and end.kind is :arrival(_)
+    }
+}
+
+spec fn suits_its_ends(link: Link, events: [Event]) -> Bool {
   from = events.get(Int(link.from)) else return false
   to = events.get(Int(link.to)) else return false
   match link.kind {
     :run => from.kind is :departure and to.kind is :arrival(_)
-    :stop | :turnaround => from.kind is :arrival(_) and to.kind is :departure
+    :stop | :turnaround | :connection(_) => from.kind is :arrival(_) and to.kind is :departure
     :clearing => true
-    :connection(transfer) => from.kind is :arrival(_)
-      and to.kind is :departure
-      and events.get(Int(transfer.destination)) is some(end)
-      and end.kind is :arrival(_)
   }
 }
 
@@ -266,6 +292,7 @@ internal fn check_journey(
   }
 
   claim succeeds == can_be_made(journey, links, events)
+  claim if fails fault { fault.is_true_of(events) }
 
   Journey { connections, destination, .. } = journey
   if not (1 <= connections.size <= max_connections) {

@@ -129,6 +129,7 @@ pub fn Network.apply(edit self, changes: [Change]) -> Update fails Invalid | Dea
   // It refuses only what's invalid, or would really deadlock.
   claim (fails Invalid)
     != are_allowed(changes, @events, old @links.all, old @journeys.all.size, 1 << 29)
+  claim if fails Invalid(fault) { fault.is_true_of(@events) }
   claim if fails Deadlock(deadlock) { deadlock.is_real(@events, links, in_force) }
 
   // A rejected update changes nothing.
@@ -258,6 +259,7 @@ spec fn are_allowed(
 // Tests pass a smaller `limit` on the links and the journeys.
 fn Network.check(self, changes: [Change], limit: Size = max_count) {
   claim succeeds == are_allowed(changes, @events, @links.all, @journeys.all.size, limit)
+  claim if fails fault { fault.is_true_of(@events) }
   claim if succeeds {
     links_after(@links.all, changes).size <= max(limit, @links.all.size)
   }
