@@ -40,6 +40,8 @@ The owner has decided these:
   takes under a millisecond.
 - What an expected time does, how reports replace each other, and which times are refused.
   README.md gives each, under Calls and Expected times.
+- A connection whose destination isn't an arrival is refused with its ends and its destination
+  named. If its ends are wrong too, it's refused for those.
 - An arrival may be early, and earns no credit for it.
 - Passenger delay is counted at the journey's end.
 - The caller decides the order of trains on a track, with track-clearing links. The package never

@@ -82,6 +82,8 @@ pub type Invalid =
   | unknown_link(LinkId)
   | unknown_journey(JourneyId)
   | wrong_ends(Link)
+  // A connection whose ends are right, and its destination, which isn't an arrival.
+  | wrong_destination(Link, EventId)
   | not_a_held_connection(LinkId)
   | too_large
   | too_many_journeys
@@ -101,6 +103,9 @@ Invalid is Shown {
       :unknown_journey(journey) => "there is no journey {journey}"
       :wrong_ends(link) =>
         "the {link.kind} from event {link.from} to {link.to} mixes up arrivals and departures"
+      :wrong_destination(link, event) =>
+        "the {link.kind} from event {link.from} to {link.to} has the destination event {event},"
+          + " which isn't an arrival"
       :not_a_held_connection(link) => "link {link} isn't a connection that's in force"
       :too_large => "a timetable can't have more than {max_count} events or links"
       :too_many_journeys => "a timetable can't have more than {max_count} journeys"
@@ -123,6 +128,10 @@ pub spec fn Invalid.is_true_of(self, events: [Event]) -> Bool {
     :unknown_event(id) => Int(id) >= events.size
     :wrong_ends(link) =>
       max(Int(link.from), Int(link.to)) < events.size and not suits_its_ends(link, events)
+    :wrong_destination(link, id) => suits_its_ends(link, events)
+      and link.kind is :connection(transfer)
+      and transfer.destination == id
+      and events.get(Int(id))?.kind == :departure
     :too_far_from_schedule(id, time) =>
       events.get(Int(id)) is some(event) and not (-(1 << 32) < time - event.scheduled < 1 << 32)
     :wrong_connection_count(count) => not (1 <= count <= 20)
@@ -246,11 +255,14 @@ internal inline fn check_link(link: Link, event_count: Size, is_arrival: fn(Int)
     :clearing => true
     :connection(transfer) => {
       check_event(transfer.destination, event_count)
-      is_arrival(Int(transfer.destination)) and ends == (true, false)
+      ends == (true, false)
     }
   }
 
   if not is_suited { fail Invalid.wrong_ends(link) }
+  if link.kind is :connection(transfer) and not is_arrival(Int(transfer.destination)) {
+    fail Invalid.wrong_destination(link, transfer.destination)
+  }
 }
 
 // Whether a journey has 1 to 20 different connections, ends at an arrival, and never goes backward

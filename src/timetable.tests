@@ -28,7 +28,7 @@ test "a stop, a turnaround and a connection lead from an arrival to a departure"
 test "track clearing links any two events" { with_link(:clearing, each(0, 1), each(0, 1)).check() }
 
 test "a connection's passengers travel to an arrival" {
-  expect with_link(connection_to(0), 1, 0).check() fails :wrong_ends(_)
+  expect with_link(connection_to(0), 1, 0).check() fails :wrong_destination(_, 0)
 }
 
 test "a link to an event that doesn't exist is refused" {
