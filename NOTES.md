@@ -1,9 +1,7 @@
 # Notes
 
 ## Open questions about the spec
-- Should a departure that's expected before its scheduled time leave then? An event is to happen at
-  its expected time "unless something else holds it later", but no train departs early. So the
-  report is accepted and replaces any other, and the schedule still holds the train.
+None.
 
 ## Rules that must always hold
 1. No train departs early.
@@ -42,6 +40,10 @@ The owner has decided these:
   README.md gives each, under Calls and Expected times.
 - A connection whose destination isn't an arrival is refused with its ends and its destination
   named. If its ends are wrong too, it's refused for those.
+- A departure that's expected early still waits for its scheduled time. The report is accepted, and
+  replaces any other.
+- Every report is taken as a cause, the package doesn't know what has already happened, and it never
+  reconsiders a broken connection. README.md says what the caller does about each, under Limits.
 - An arrival may be early, and earns no credit for it.
 - Passenger delay is counted at the journey's end.
 - The caller decides the order of trains on a track, with track-clearing links. The package never

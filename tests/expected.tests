@@ -10,6 +10,7 @@ const local_leaves: EventId = 2
 const local_arrives: EventId = 3
 const coast_arrives: EventId = 4
 const express_run: LinkId = 0
+const from_express: LinkId = 2
 const from_coast: LinkId = 3
 
 fn example() -> Timetable {
@@ -179,4 +180,24 @@ test "trains that arrive before the timetable begins still keep their distance" 
     expect update.moves.any(move => move.after == time + 120 and move.held_by == clearing)
     expect (network.time(coast_arrives), network.time(behind)) == (time, time + 120)
   }
+}
+
+test "a forecast that repeats a knock-on delay is taken as a cause, until it's withdrawn" {
+  var network = Network.new(example())
+  _ = network.apply([:delay(express_leaves, 600)])
+  expect network.apply([:expect_at(local_arrives, 1920)]).moves.is_empty()
+  expect network.score_break(from_express).saving() == -27_600
+  expect network.explain_in_words(local_arrives) == "local reaching Cole is 420 s late: reported"
+  _ = network.apply([:delay(express_leaves, 0)])
+  expect network.time(local_arrives) == 1920
+  expect network.apply([:delay(local_arrives, 0)]).passenger_delay == 0
+}
+
+test "a train that has gone is still held, until its connection is dropped" {
+  var network = Network.new(example())
+  _ = network.apply([:expect_at(local_leaves, 900)])
+  expect network.apply([:expect_at(express_arrives, 1140)]).passenger_delay == 77_400
+  expect network.time(local_leaves) == 1320
+  expect network.apply([:drop(from_express)]).passenger_delay == 63_000
+  expect network.time(local_leaves) == 900
 }

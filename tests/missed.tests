@@ -125,3 +125,15 @@ test "a score recounts those who have already missed another connection" {
 
   expect network.apply([:drop(connection)]).passenger_delay == 99_000
 }
+
+test "a broken connection isn't ranked, but a copy of the network shows what restoring it saves" {
+  example = Example.new()
+  Example { express_leaves, connection, .. } = example
+  var network = example.start()
+  _ = network.apply([:drop(connection), :delay(express_leaves, 181)])
+  expect network.rank_breaks() == []
+  var restored = copy network
+  saving = network.passenger_delay() - restored.apply([:restore(connection)]).passenger_delay
+  expect saving == 42_050 - 6170
+  expect network.passenger_delay() == 42_050 and not network.is_in_force(connection)
+}
