@@ -299,14 +299,6 @@ pub fn Journeys.after_breaking(
     prove @all.get(Int(JourneyId(u32(at)))) == journey
   }
 
-  proof sums_agree(
-    counts,
-    @all,
-    count => count,
-    journey => {
-      left_behind_of(journey, connections, links.all, scheduled, board.times, trial.times)
-    },
-  )
   (extra_delay, left_behind)
 }
 

@@ -113,19 +113,18 @@ pub fn Network.rank_breaks(self) -> List<Score> {
   var scores = batches.flatten()
   proof batches_join_up(batches, holding, batches.size)
   prove scores.all_distinct(score => score.connection)
+
+  // Every group has been scored, and those that aren't kept free nothing.
   prove every at, id in holding { scores.any(score => score.connection == id) } by {
     prove batches[at / scores_per_batch].get(at % scores_per_batch)?.connection == id
   }
 
-  prove every score in scores { holding.has(score.connection) }
   prove every score in scores {
     score.events_freed > 0 or situation.frees_nothing(score.connection, times)
   }
 
-  spec all = scores
   scores.retain(score => score.events_freed > 0)
   scores.sort_by(score => (score.if_broken, score.connection))
-  prove every score in all { score.events_freed == 0 or scores.has(score) }
   proof heads_stand_for_all(self, scores)
   scores
 }
@@ -247,6 +246,8 @@ fn Network.score(self, connection: LinkId, edit trial: Trial) -> Score {
   proof connection_can_be_tried(self, connection)
   trial.run(breaks, departure, @graph, @times.board)
   proof trial_has_the_times(self, breaks, connection, trial.times)
+  prove trial.freed_count > 0 or trial.times == @all_times()
+  prove trial.freed_count > 0 or @situation().frees_nothing(connection, @all_times())
   proof minimums_are_kept(@graph, @links, @times.board.times)
   proof parts_add_up(self, trial.times)
   total = @tally.total_without(

@@ -115,20 +115,6 @@ proof fn keeps_its_extra(
   }
 }
 
-proof fn sums_agree<T: Exact>(
-  items: [T],
-  journeys: [Journey],
-  f: fn(T) -> Int,
-  g: fn(Journey) -> Int,
-) {
-  require items.size == journeys.size, every at, journey in journeys { f(items[at]) == g(journey) }
-  claim items.sum(f) == journeys.sum(g)
-
-  if items.size > 0 {
-    sums_agree(items[..items.size - 1], journeys[..items.size - 1], f, g)
-  }
-}
-
 proof fn extras_add_up(
   all: [Journey],
   extras: [i128],

@@ -425,11 +425,7 @@ proof fn connection_can_be_tried(network: Network, id: LinkId) {
 proof fn drops_take_out(in_force: [Bool], ids: [LinkId]) {
   claim in_force_after(in_force, ids.map(id => Change.drop(id))) == in_force_without(in_force, ids)
 
-  if ids.size > 0 {
-    drops_take_out(in_force, ids[..ids.size - 1])
-    prove ids.map(id => Change.drop(id))[..ids.size - 1]
-      == ids[..ids.size - 1].map(id => Change.drop(id))
-  }
+  if ids.size > 0 { drops_take_out(in_force, ids[..ids.size - 1]) }
 }
 
 spec fn are_ascending(ids: [LinkId]) -> Bool { ids.strictly_sorted((a, b) => a < b) }
@@ -441,8 +437,6 @@ proof fn is_the_group(situation: Situation, ids: [LinkId], id: LinkId, times: [I
   }
 
   claim ids == situation.group_of(id, times)
-
-  same_members_sorted(ids, situation.group_of(id, times), (a, b) => a < b)
 }
 
 proof fn waits_differ(graph: Graph, event: Int) {
@@ -541,8 +535,6 @@ proof fn heads_stand_for_all(network: Network, scores: [Score]) {
   } by {
     if situation.are_tied(id, id, times) {
       group = situation.group_of(id, times)
-      prove group.has(id)
-      prove group.has(group[0])
       is_the_group(situation, group, group[0], times)
       prove situation.heads_a_group(group[0], times)
     } else {
@@ -564,7 +556,6 @@ proof fn stays_if_held(situation: Situation, ids: [LinkId], leaves: EventId, tim
 
   broken = situation.without(ids)
   prove every other in 0..times.size { broken.soonest(other) == situation.soonest(other) }
-  prove every other, time in times { other == event or broken.is_earliest(other, time, times) }
   prove every at in 0..situation.links.size {
     broken.allowed_by(at, event, times)
       == if ids.has(LinkId(u32(at))) { none } else { situation.allowed_by(at, event, times) }
