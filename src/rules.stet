@@ -170,6 +170,10 @@ spec fn Situation.keeps_waiting(self, id: LinkId, event: EventId, times: [Int]) 
   @holds(id) and @is_held_by(id, Int(event), times)
 }
 
+spec fn Situation.has_no_time_to_spare(self, id: LinkId, times: [Int]) -> Bool {
+  @links.get(Int(id)) is some(link) and @keeps_waiting(id, link.to, times)
+}
+
 spec fn Situation.are_tied(self, id: LinkId, other: LinkId, times: [Int]) -> Bool {
   @links.get(Int(id)) is some(link)
     and @keeps_waiting(id, link.to, times)
@@ -193,7 +197,7 @@ spec fn Situation.group_of(self, id: LinkId, times: [Int]) -> [LinkId] {
 
 // Whether it keeps a train waiting, and none that's tied to it has a lower id.
 spec fn Situation.heads_a_group(self, id: LinkId, times: [Int]) -> Bool {
-  @are_tied(id, id, times)
+  @has_no_time_to_spare(id, times)
     and every lower: LinkId { lower >= id or not @are_tied(id, lower, times) }
 }
 

@@ -151,7 +151,7 @@ fn Network.heads_of_groups(self) -> List<LinkId> {
     }
 
     invariant every done in @links.connections[..at] {
-      if situation.are_tied(done.id, done.id, times) {
+      if situation.has_no_time_to_spare(done.id, times) {
         by_departure.has(u32(@links.all[Int(done.id)].to))
       }
     }
@@ -180,7 +180,7 @@ fn Network.keeps_waiting(self, link: Span) -> Bool {
 }
 
 fn Network.score_each(self, connections: [LinkId]) -> List<Score> {
-  proved require every id in connections { @situation().are_tied(id, id, @all_times()) }
+  proved require every id in connections { @situation().has_no_time_to_spare(id, @all_times()) }
   claim result.size == connections.size
     and every at, score in result { score.connection == connections[at] }
   claim every score in result {
@@ -234,7 +234,7 @@ fn Network.tied_at(self, event: u32) -> List<LinkId> {
 }
 
 fn Network.score(self, connection: LinkId, edit trial: Trial) -> Score {
-  proved require @situation().are_tied(connection, connection, @all_times()),
+  proved require @situation().has_no_time_to_spare(connection, @all_times()),
     trial.is_ready_for(@times.board)
   claim trial.is_ready_for(@times.board)
   claim result.connection == connection and result.is_exact(@situation(), @all_times())

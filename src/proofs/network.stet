@@ -533,7 +533,7 @@ proof fn heads_stand_for_all(network: Network, scores: [Score]) {
       scores.any(score => score.breaks.has(id)) or situation.frees_nothing(id, times)
     }
   } by {
-    if situation.are_tied(id, id, times) {
+    if situation.has_no_time_to_spare(id, times) {
       group = situation.group_of(id, times)
       is_the_group(situation, group, group[0], times)
       prove situation.heads_a_group(group[0], times)
