@@ -66,7 +66,8 @@ These are the package's own choices:
   journey ids in a rejected update are used again too.
 - A journey's lookup gives a delay of 0 if its passengers are early. They may be ready early at a
   connection, but only off their planned train.
-- Those whom a score leaves behind miss a connection that it names, even if they'd end up no later for it.
+- Those whom a score leaves behind miss a connection that it names, even if they'd end up no later
+  for it.
 - If several causes tie for an event's time, the one that's named is its own report or schedule, or
   else the link with the lowest id.
 - An update lists each move after any that it waits for. Beyond that their order isn't promised, nor
