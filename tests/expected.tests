@@ -1,38 +1,9 @@
 // Reports of the time at which an event is expected. Each test starts from README.md's timetable.
 
-import knockon {
-  Change, Deadlock, EventId, Link, LinkId, Move, Network, Score, Timetable, Transfer,
-}
-
-const express_leaves: EventId = 0
-const express_arrives: EventId = 1
-const local_leaves: EventId = 2
-const local_arrives: EventId = 3
-const coast_arrives: EventId = 4
-const express_run: LinkId = 0
-const from_express: LinkId = 2
-const from_coast: LinkId = 3
-
-fn example() -> Timetable {
-  var timetable = Timetable {}
-  _ = timetable.add_departure("express", "Aston", 0)
-  _ = timetable.add_arrival("express", "Brook", 600, passengers: 50)
-  _ = timetable.add_departure("local", "Brook", 900)
-  _ = timetable.add_arrival("local", "Cole", 1500, passengers: 100)
-  timetable.add_link(:run, express_leaves, express_arrives, 540)
-  timetable.add_link(:run, local_leaves, local_arrives, 600)
-  changing = Transfer { passengers: 20, destination: local_arrives, interval: 1800 }
-  timetable.add_link(:connection(changing), express_arrives, local_leaves, 180)
-  timetable
-}
-
-// The coast train comes from outside the timetable, and the local waits for it.
-fn with_coast_train() -> Timetable {
-  var timetable = example()
-  _ = timetable.add_arrival("coast", "Brook", 840, passengers: 10)
-  changing = Transfer { passengers: 5, destination: local_arrives, interval: 1800 }
-  timetable.add_link(:connection(changing), coast_arrives, local_leaves, 180)
-  timetable
+import knockon { Change, Deadlock, Link, LinkId, Move, Network, Score }
+import ./example {
+  coast_arrives, example, express_arrives, express_leaves, express_run, from_coast, from_express,
+  local_arrives, local_leaves, with_coast_train,
 }
 
 test "a time after the scheduled one acts as that delay does, on any clock" {

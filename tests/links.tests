@@ -1,46 +1,41 @@
 import knockon { Deadlock, EventId, Invalid, Link, Network, Transfer }
-import ./worlds { Junction }
-
-fn freight_first(junction: Junction) -> Link {
-  Link { from: junction.freight_leaves, to: junction.local_leaves, minimum: 120, kind: :clearing }
+import ./example {
+  express_arrives, express_leaves, freight_leaves, from_express, local_arrives, local_first,
+  local_leaves, local_run, return_leaves, with_freight_and_return,
 }
 
+const freight_first = Link { from: freight_leaves, to: local_leaves, minimum: 120, kind: :clearing }
+
 test "a speed restriction delays the trains behind it until it's lifted" {
-  junction = Junction.new()
-  var network = Network.new(junction.timetable)
-  _ = network.apply([:set_minimum(junction.local_run, 900)])
-  expect network.delay(junction.local_arrives) == 300
-    and network.delay(junction.return_leaves) == 240
-  _ = network.apply([:set_minimum(junction.local_run, 600)])
-  expect network.delay(junction.return_leaves) == 0
+  var network = Network.new(with_freight_and_return())
+  _ = network.apply([:set_minimum(local_run, 900)])
+  expect network.delay(local_arrives) == 300 and network.delay(return_leaves) == 240
+  _ = network.apply([:set_minimum(local_run, 600)])
+  expect network.delay(return_leaves) == 0
 }
 
 test "a broken connection holds nothing back until it's restored" {
-  junction = Junction.new()
-  var network = Network.new(junction.timetable)
-  _ = network.apply([:delay(junction.express_leaves, 600), :drop(junction.connection)])
-  expect network.delay(junction.local_leaves) == 0 and not network.is_in_force(junction.connection)
-  _ = network.apply([:restore(junction.connection)])
-  expect network.delay(junction.local_leaves) == 420
+  var network = Network.new(with_freight_and_return())
+  _ = network.apply([:delay(express_leaves, 600), :drop(from_express)])
+  expect network.delay(local_leaves) == 0 and not network.is_in_force(from_express)
+  _ = network.apply([:restore(from_express)])
+  expect network.delay(local_leaves) == 420
 }
 
 test "two trains swap places in one update, whichever change comes first" {
-  junction = Junction.new()
-  var network = Network.new(junction.timetable)
-  update = network.apply([:add(freight_first(junction)), :drop(junction.local_first)])
-  expect network.time(junction.freight_leaves) == 1080
-    and network.time(junction.local_leaves) == 1200
-  expect update.added.map(id => network.link(id)) == [freight_first(junction)]
+  var network = Network.new(with_freight_and_return())
+  update = network.apply([:add(freight_first), :drop(local_first)])
+  expect network.time(freight_leaves) == 1080 and network.time(local_leaves) == 1200
+  expect update.added.map(id => network.link(id)) == [freight_first]
 }
 
 test "an ordering that deadlocks is rejected, with the rest of its update" {
-  junction = Junction.new()
-  var network = Network.new(junction.timetable), shown = ""
+  var network = Network.new(with_freight_and_return()), shown = ""
   _ = network.apply([
-    :delay(junction.express_leaves, 600),
-    :set_minimum(junction.local_first, 999),
-    :drop(junction.connection),
-    :add(freight_first(junction)),
+    :delay(express_leaves, 600),
+    :set_minimum(local_first, 999),
+    :drop(from_express),
+    :add(freight_first),
   ]) catch Deadlock(deadlock) {
     shown = "{deadlock}"
   }
@@ -51,19 +46,17 @@ test "an ordering that deadlocks is rejected, with the rest of its update" {
       freight leaving Brook waits for local leaving Brook (track clearing)
     """
 
-  expect network.delay(junction.express_leaves) == 0
-  _ = network.apply([:delay(junction.express_arrives, 540)])
-  expect network.time(junction.local_leaves) == 1320
-    and network.time(junction.freight_leaves) == 1440
+  expect network.delay(express_leaves) == 0
+  _ = network.apply([:delay(express_arrives, 540)])
+  expect network.time(local_leaves) == 1320 and network.time(freight_leaves) == 1440
 }
 
 test "an invalid link refuses the whole update" {
-  junction = Junction.new()
-  var network = Network.new(junction.timetable)
-  expect network.apply([:drop(junction.connection), :restore(7)]) fails :unknown_link(7)
-  expect network.apply([:drop(7), :add(freight_first(junction))]) fails :unknown_link(7)
-  expect network.apply([:add(Link { ..freight_first(junction), kind: :run })]) fails :wrong_ends(_)
-  expect network.is_in_force(junction.connection)
+  var network = Network.new(with_freight_and_return())
+  expect network.apply([:drop(from_express), :restore(7)]) fails :unknown_link(7)
+  expect network.apply([:drop(7), :add(freight_first)]) fails :unknown_link(7)
+  expect network.apply([:add(Link { ..freight_first, kind: :run })]) fails :wrong_ends(_)
+  expect network.is_in_force(from_express)
 }
 
 test "a connection is refused for its destination only if its ends are right" {
@@ -82,7 +75,7 @@ test "a connection is refused for its destination only if its ends are right" {
   (from, to, destination, words) = each(cases)
   transfer = Transfer { passengers: 20, destination, interval: 1800 }
   link = Link { from, to, minimum: 180, kind: :connection(transfer) }
-  var timetable = Junction.new().timetable, network = Network.new(timetable)
+  var timetable = with_freight_and_return(), network = Network.new(timetable)
   expect network.apply([:add(link)]) fails Invalid(e) and "{e}" == words
   timetable.links.push(link)
   expect Network.new(timetable) fails Invalid(e) and "{e}" == words

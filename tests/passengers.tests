@@ -1,37 +1,36 @@
 import knockon { Network, Timetable }
-import ./worlds { Junction }
+import ./example {
+  express_arrives, express_leaves, from_express, local_leaves, return_leaves,
+  with_freight_and_return,
+}
 
 test "an early arrival earns no credit" {
-  junction = Junction.new()
-  var network = Network.new(junction.timetable)
+  var network = Network.new(with_freight_and_return())
   expect network.passenger_delay() == 0
-  expect network.apply([:delay(junction.return_leaves, 30)]).passenger_delay == 10 * 30
+  expect network.apply([:delay(return_leaves, 30)]).passenger_delay == 10 * 30
 }
 
 test "those who catch their connection are as late as the train they end on" {
-  junction = Junction.new()
-  var network = Network.new(junction.timetable)
-  update = network.apply([:delay(junction.express_leaves, 600)])
+  var network = Network.new(with_freight_and_return())
+  update = network.apply([:delay(express_leaves, 600)])
   expect update.passenger_delay == 50 * 540 + (100 + 20) * 420 + 10 * 360
 }
 
 test "those who miss their connection take the first later service that they can reach" {
-  junction = Junction.new()
-  var network = Network.new(junction.timetable)
-  _ = network.apply([:drop(junction.connection)])
+  var network = Network.new(with_freight_and_return())
+  _ = network.apply([:drop(from_express)])
 
   // They have 120 s to spare, and the local runs every 1800 s.
   for (late, lost) in [(120, 0), (121, 1800), (1920, 1800), (1921, 3600)] {
-    update = network.apply([:delay(junction.express_arrives, u32(late))])
+    update = network.apply([:delay(express_arrives, u32(late))])
     expect update.passenger_delay == 50 * late + 20 * lost
   }
 }
 
 test "a broken connection is still caught if its train is late anyway" {
-  junction = Junction.new()
-  var network = Network.new(junction.timetable)
-  _ = network.apply([:drop(junction.connection), :delay(junction.express_arrives, 150)])
-  update = network.apply([:delay(junction.local_leaves, 30)])
+  var network = Network.new(with_freight_and_return())
+  _ = network.apply([:drop(from_express), :delay(express_arrives, 150)])
+  update = network.apply([:delay(local_leaves, 30)])
   expect update.passenger_delay == 50 * 150 + (100 + 20) * 30
 }
 

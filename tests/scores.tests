@@ -1,20 +1,17 @@
 import knockon { Change, Network, Score, Timetable, Transfer }
-import ./worlds { Junction }
+import ./example { express_arrives, from_express, late_express, local_run, with_freight_and_return }
 
 test "a short wait is worth it, and a long one isn't" {
-  junction = Junction.new()
-  var network = Network.new(junction.timetable)
-  _ = network.apply([:delay(junction.express_arrives, 180)])
-  expect network.score_break(junction.connection).saving() == 120 * 60 - 20 * 1800
-  _ = network.apply([:delay(junction.express_arrives, 540)])
-  expect network.score_break(junction.connection).saving() == 120 * 420 + 10 * 360 - 20 * 1800
+  var network = Network.new(with_freight_and_return())
+  _ = network.apply([:delay(express_arrives, 180)])
+  expect network.score_break(from_express).saving() == 120 * 60 - 20 * 1800
+  _ = network.apply([:delay(express_arrives, 540)])
+  expect network.score_break(from_express).saving() == 120 * 420 + 10 * 360 - 20 * 1800
 }
 
 test "breaking a connection does what its score said" {
-  junction = Junction.new()
-  var network = Network.new(junction.timetable)
-  _ = network.apply([:delay(junction.express_leaves, 600)])
-  score = network.score_break(junction.connection)
+  var network = late_express(with_freight_and_return())
+  score = network.score_break(from_express)
   expect network.rank_breaks() == [score] and score.if_held == network.passenger_delay()
   update = network.apply(score.breaks.map(id => Change.drop(id)))
   expect (update.passenger_delay, update.moves.size) == (score.if_broken, score.events_freed)
@@ -22,20 +19,18 @@ test "breaking a connection does what its score said" {
 }
 
 test "a connection that holds nothing back saves nothing, and isn't ranked" {
-  junction = Junction.new()
-  var network = Network.new(junction.timetable)
-  _ = network.apply([:delay(junction.express_arrives, each(0, 120))])
-  expect network.score_break(junction.connection).saving() == 0
+  var network = Network.new(with_freight_and_return())
+  _ = network.apply([:delay(express_arrives, each(0, 120))])
+  expect network.score_break(from_express).saving() == 0
   expect network.rank_breaks() == []
 }
 
 test "only a connection that's in force can be scored" {
-  junction = Junction.new()
-  var network = Network.new(junction.timetable)
+  var network = Network.new(with_freight_and_return())
   expect network.score_break(99) fails :unknown_link(99)
-  expect network.score_break(junction.local_run) fails :not_a_held_connection(_)
-  _ = network.apply([:drop(junction.connection)])
-  expect network.score_break(junction.connection) fails :not_a_held_connection(_)
+  expect network.score_break(local_run) fails :not_a_held_connection(_)
+  _ = network.apply([:drop(from_express)])
+  expect network.score_break(from_express) fails :not_a_held_connection(_)
 }
 
 // Times leave the fast path at 2^30 - 2^16 seconds after the first, and leave 32 bits at 2^30. Each

@@ -2,15 +2,15 @@ import knockon { Deadlock, EventId, Network, Timetable }
 import random
 import sim
 import tasks
+import ./example { express_arrives, local_leaves, return_leaves, with_freight_and_return }
 import ./model { Model }
-import ./worlds { Junction, random_timetable, units }
+import ./worlds { random_timetable, units }
 
 test "a train with time to spare arrives early, and nothing departs early" {
-  junction = Junction.new()
-  network = Network.new(junction.timetable)
-  expect network.delay(junction.express_arrives) == -60
-  expect network.time(junction.local_leaves) == 900
-  expect network.time(junction.return_leaves) == 1800
+  network = Network.new(with_freight_and_return())
+  expect network.delay(express_arrives) == -60
+  expect network.time(local_leaves) == 900
+  expect network.time(return_leaves) == 1800
 }
 
 test "a train from outside the timetable isn't early, even if its track is clear" {
@@ -23,7 +23,7 @@ test "a train from outside the timetable isn't early, even if its track is clear
 
 test "there's no time for an event that doesn't exist" {
   sim.allow_panics(1)
-  network = Network.new(Junction.new().timetable)
+  network = Network.new(with_freight_and_return())
   event: EventId = each(8, 9, 10)
   expect tasks.isolated(() => network.time(event)) fails tasks.StopReport { .. }
 }
@@ -31,7 +31,7 @@ test "there's no time for an event that doesn't exist" {
 test "an empty timetable is accepted" { _ = Network.new(Timetable {}) }
 
 test "an invalid timetable is refused" {
-  var timetable = Junction.new().timetable
+  var timetable = with_freight_and_return()
   timetable.add_link(:clearing, 0, 99, 0)
   expect Network.new(timetable) fails :unknown_event(99)
 }

@@ -1,66 +1,8 @@
-// Timetables for the tests.
+// Random timetables, and many copies of one. example.tests has those that are written by hand.
 
 import knockon { Event, EventId, Journey, Link, LinkId, LinkKind, Timetable, Transfer }
 import random
 import ./model { Model }
-
-// An express brings 20 people to Brook for a local, and 100 others ride the local to Cole.
-//
-//     express   Aston 0 -> Brook 600
-//     local                Brook 900 -> Cole 1500, and back: Cole 1800 -> Brook 2400
-//     freight              Brook 1080 -> Cole 1980, behind the local
-pub data Junction {
-  timetable: Timetable,
-  express_leaves: EventId,
-  express_arrives: EventId,
-  local_leaves: EventId,
-  local_arrives: EventId,
-  freight_leaves: EventId,
-  freight_arrives: EventId,
-  return_leaves: EventId,
-  return_arrives: EventId,
-  express_run: LinkId,
-  local_run: LinkId,
-  connection: LinkId,
-  local_first: LinkId,
-}
-
-pub fn Junction.new() -> Junction {
-  var timetable = Timetable {}
-  express_leaves = timetable.add_departure("express", "Aston", 0)
-  express_arrives = timetable.add_arrival("express", "Brook", 600, passengers: 50)
-  local_leaves = timetable.add_departure("local", "Brook", 900)
-  local_arrives = timetable.add_arrival("local", "Cole", 1500, passengers: 100)
-  freight_leaves = timetable.add_departure("freight", "Brook", 1080)
-  freight_arrives = timetable.add_arrival("freight", "Cole", 1980, passengers: 0)
-  return_leaves = timetable.add_departure("return", "Cole", 1800)
-  return_arrives = timetable.add_arrival("return", "Brook", 2400, passengers: 10)
-
-  express_run = timetable.add_link(:run, express_leaves, express_arrives, 540)
-  local_run = timetable.add_link(:run, local_leaves, local_arrives, 600)
-  timetable.add_link(:run, freight_leaves, freight_arrives, 900)
-  timetable.add_link(:run, return_leaves, return_arrives, 600)
-  timetable.add_link(:turnaround, local_arrives, return_leaves, 240)
-  transfer = Transfer { passengers: 20, destination: local_arrives, interval: 1800 }
-  connection = timetable.add_link(:connection(transfer), express_arrives, local_leaves, 180)
-  local_first = timetable.add_link(:clearing, local_leaves, freight_leaves, 120)
-
-  Junction {
-    timetable,
-    express_leaves,
-    express_arrives,
-    local_leaves,
-    local_arrives,
-    freight_leaves,
-    freight_arrives,
-    return_leaves,
-    return_arrives,
-    express_run,
-    local_run,
-    connection,
-    local_first,
-  }
-}
 
 // Units for the random numbers. With the second, some of them are too large for an event's node,
 // and with the third, nearly all are.
