@@ -1,4 +1,4 @@
-import knockon { EventId, Network, Timetable }
+import knockon { Network }
 import ./example {
   express_arrives, express_leaves, freight_arrives, freight_leaves, local_arrives, local_leaves,
   return_arrives, return_leaves, with_freight_and_return,
@@ -40,18 +40,4 @@ test "a report for an unknown event refuses the whole update" {
   expect network.apply([]).revisited == 0
   expect network.apply([:delay(express_leaves, 240)]).moves.size == 4
   expect network.delay(local_leaves) == 60
-}
-
-test "a level of many batches is settled whole" {
-  var timetable = Timetable {}
-  first = timetable.add_departure("first", "Aston", 0)
-  for i in 0..10_000 {
-    next = timetable.add_departure("train {i}", "Aston", 0)
-    timetable.add_link(:clearing, first, next, u32(i))
-  }
-
-  var network = Network.new(timetable)
-  for i in 0..10_000 { expect network.time(EventId(u32(i + 1))) == i }
-  expect network.apply([:delay(first, 7)]).moves.size == 10_001
-  for i in 0..10_000 { expect network.time(EventId(u32(i + 1))) == i + 7 }
 }

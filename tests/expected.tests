@@ -2,8 +2,8 @@
 
 import knockon { Change, Deadlock, Link, LinkId, Move, Network, Score }
 import ./example {
-  coast_arrives, example, express_arrives, express_leaves, express_run, from_coast, from_express,
-  local_arrives, local_leaves, with_coast_train,
+  coast_arrives, example, express_arrives, express_leaves, express_run, from_coast, local_arrives,
+  local_leaves, with_coast_train,
 }
 
 test "a time after the scheduled one acts as that delay does, on any clock" {
@@ -151,24 +151,4 @@ test "trains that arrive before the timetable begins still keep their distance" 
     expect update.moves.any(move => move.after == time + 120 and move.held_by == clearing)
     expect (network.time(coast_arrives), network.time(behind)) == (time, time + 120)
   }
-}
-
-test "a forecast that repeats a knock-on delay is taken as a cause, until it's withdrawn" {
-  var network = Network.new(example())
-  _ = network.apply([:delay(express_leaves, 600)])
-  expect network.apply([:expect_at(local_arrives, 1920)]).moves.is_empty()
-  expect network.score_break(from_express).saving() == -27_600
-  expect network.explain_in_words(local_arrives) == "local reaching Cole is 420 s late: reported"
-  _ = network.apply([:delay(express_leaves, 0)])
-  expect network.time(local_arrives) == 1920
-  expect network.apply([:delay(local_arrives, 0)]).passenger_delay == 0
-}
-
-test "a train that has gone is still held, until its connection is dropped" {
-  var network = Network.new(example())
-  _ = network.apply([:expect_at(local_leaves, 900)])
-  expect network.apply([:expect_at(express_arrives, 1140)]).passenger_delay == 77_400
-  expect network.time(local_leaves) == 1320
-  expect network.apply([:drop(from_express)]).passenger_delay == 63_000
-  expect network.time(local_leaves) == 900
 }

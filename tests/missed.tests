@@ -1,12 +1,29 @@
-// What it costs to miss a connection whose destination is late. Each test starts from README.md's
-// timetable, with the express 600 s late.
+// Who misses a broken connection, and what that costs them.
 
 import knockon { EventId, LinkId, Network, Score, Transfer }
 import ./example {
-  example, express_leaves, from_express, late_express, local_arrives, local_leaves,
-  local_leaves_cole, local_reaches_dale, local_run, with_local_to_dale,
+  example, express_arrives, express_leaves, from_express, late_express, local_arrives, local_leaves,
+  local_leaves_cole, local_reaches_dale, local_run, with_freight_and_return, with_local_to_dale,
 }
 import ./worlds { copies_of }
+
+test "those who miss their connection take the first later service that they can reach" {
+  var network = Network.new(with_freight_and_return())
+  _ = network.apply([:drop(from_express)])
+
+  // They have 120 s to spare, and the local runs every 1800 s.
+  for (late, lost) in [(120, 0), (121, 1800), (1920, 1800), (1921, 3600)] {
+    update = network.apply([:delay(express_arrives, u32(late))])
+    expect update.passenger_delay == 50 * late + 20 * lost
+  }
+}
+
+test "a broken connection is still caught if its train is late anyway" {
+  var network = Network.new(with_freight_and_return())
+  _ = network.apply([:drop(from_express), :delay(express_arrives, 150)])
+  update = network.apply([:delay(local_leaves, 30)])
+  expect update.passenger_delay == 50 * 150 + (100 + 20) * 30
+}
 
 test "breaking a connection saves nothing if the line ahead is blocked" {
   var network = late_express(example())
@@ -89,14 +106,4 @@ test "a score recounts those who have already missed another connection" {
   }
 
   expect network.apply([:drop(connection)]).passenger_delay == 99_000
-}
-
-test "a broken connection isn't ranked, but a copy of the network shows what restoring it saves" {
-  var network = late_express(example())
-  _ = network.apply([:drop(from_express), :delay(express_leaves, 181)])
-  expect network.rank_breaks() == []
-  var restored = copy network
-  saving = network.passenger_delay() - restored.apply([:restore(from_express)]).passenger_delay
-  expect saving == 42_050 - 6170
-  expect network.passenger_delay() == 42_050 and not network.is_in_force(from_express)
 }

@@ -1,8 +1,5 @@
 import knockon { Network, Timetable }
-import ./example {
-  express_arrives, express_leaves, from_express, local_leaves, return_leaves,
-  with_freight_and_return,
-}
+import ./example { express_leaves, return_leaves, with_freight_and_return }
 
 test "an early arrival earns no credit" {
   var network = Network.new(with_freight_and_return())
@@ -14,24 +11,6 @@ test "those who catch their connection are as late as the train they end on" {
   var network = Network.new(with_freight_and_return())
   update = network.apply([:delay(express_leaves, 600)])
   expect update.passenger_delay == 50 * 540 + (100 + 20) * 420 + 10 * 360
-}
-
-test "those who miss their connection take the first later service that they can reach" {
-  var network = Network.new(with_freight_and_return())
-  _ = network.apply([:drop(from_express)])
-
-  // They have 120 s to spare, and the local runs every 1800 s.
-  for (late, lost) in [(120, 0), (121, 1800), (1920, 1800), (1921, 3600)] {
-    update = network.apply([:delay(express_arrives, u32(late))])
-    expect update.passenger_delay == 50 * late + 20 * lost
-  }
-}
-
-test "a broken connection is still caught if its train is late anyway" {
-  var network = Network.new(with_freight_and_return())
-  _ = network.apply([:drop(from_express), :delay(express_arrives, 150)])
-  update = network.apply([:delay(local_leaves, 30)])
-  expect update.passenger_delay == 50 * 150 + (100 + 20) * 30
 }
 
 test "the largest numbers don't overflow" {

@@ -1,5 +1,4 @@
-// Only a very wide level is split among threads. So this runs thousands of copies of a small
-// timetable side by side, and each has to behave as it does alone.
+// Only a very wide level is split among threads. So these tests make levels of thousands of events.
 
 import knockon { Change, EventId, LinkId, Move, Network, Timetable }
 import random
@@ -15,6 +14,22 @@ fn in_copy(move: Move, number: Int, one: Timetable) -> Move {
   }
 }
 
+test "a level of many batches is settled whole" {
+  var timetable = Timetable {}
+  first = timetable.add_departure("first", "Aston", 0)
+  for i in 0..10_000 {
+    next = timetable.add_departure("train {i}", "Aston", 0)
+    timetable.add_link(:clearing, first, next, u32(i))
+  }
+
+  var network = Network.new(timetable)
+  for i in 0..10_000 { expect network.time(EventId(u32(i + 1))) == i }
+  expect network.apply([:delay(first, 7)]).moves.size == 10_001
+  for i in 0..10_000 { expect network.time(EventId(u32(i + 1))) == i + 7 }
+}
+
+// Thousands of copies of a small timetable run side by side, and each has to behave as it does
+// alone.
 test "a level that's split among threads is settled as a narrow one is" {
   set_time_limit(120s)
   var rng = random.new(each(1, 2, 3))
