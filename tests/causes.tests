@@ -1,7 +1,8 @@
 import knockon { Network, Step }
 import ./example {
-  express_arrives, express_leaves, freight_arrives, late_express, local_arrives, local_leaves,
-  local_run, with_freight_and_return,
+  coast_arrives, express_arrives, express_leaves, express_run, freight_arrives, from_coast,
+  from_express, late_express, local_arrives, local_leaves, local_reaches_dale, local_run,
+  with_coast_train, with_freight_and_return, with_local_to_dale,
 }
 
 test "a late arrival is traced back to the report that began it" {
@@ -16,6 +17,21 @@ test "a late arrival is traced back to the report that began it" {
     """
 }
 
+test "a chain goes on through a station stop and a turnaround" {
+  var timetable = with_local_to_dale()
+  leaves_dale = timetable.add_departure("return", "Dale", 2460)
+  timetable.add_link(:turnaround, local_reaches_dale, leaves_dale, 240)
+  network = late_express(timetable)
+  expect network.passenger_delay() == 94_200
+  lines = network.explain_in_words(leaves_dale).lines()
+  expect lines.size == 7
+    and lines[4..] == [
+      "local leaving Cole is 420 s late: station stop of 60 s after local reaching Cole",
+      "local reaching Dale is 420 s late: running time of 600 s after local leaving Cole",
+      "return leaving Dale is 360 s late: turnaround of 240 s after local reaching Dale",
+    ]
+}
+
 test "a chain can begin at a link that takes longer than the schedule allows" {
   var network = Network.new(with_freight_and_return())
   _ = network.apply([:set_minimum(local_run, 700)])
@@ -27,6 +43,18 @@ test "in a tie, a train's own report is the cause" {
   var network = Network.new(with_freight_and_return())
   _ = network.apply([:delay(express_leaves, 600), :delay(local_leaves, 420)])
   expect network.explain(local_arrives).map(step => step.held_by) == [none, local_run]
+}
+
+test "in a tie between links, the cause is the one in force with the lowest id" {
+  var network = late_express(with_coast_train())
+  _ = network.apply([:delay(coast_arrives, 300)])
+  steps = network.explain(local_arrives)
+  expect steps[0].event == express_leaves
+  expect steps.map(step => step.held_by) == [none, express_run, from_express, local_run]
+
+  expect network.apply([:drop(from_express)]).moves.is_empty()
+  expect network.explain(local_arrives).map(step => (step.event, step.held_by, step.added))
+    == [(coast_arrives, none, 300), (local_leaves, from_coast, 120), (local_arrives, local_run, 0)]
 }
 
 test "an event that's on time or early has no chain" {

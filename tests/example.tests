@@ -3,7 +3,7 @@
 // Each extension starts afresh from `example()`, so its ids follow on from the example's, and mean
 // nothing in another extension.
 
-import knockon { EventId, JourneyId, LinkId, LinkKind, Network, Score, Timetable, Transfer }
+import knockon { EventId, JourneyId, Link, LinkId, LinkKind, Network, Score, Timetable, Transfer }
 
 pub const express_leaves: EventId = 0
 pub const express_arrives: EventId = 1
@@ -32,6 +32,14 @@ pub fn example() -> Timetable {
 // A connection to the local, which runs every half hour.
 pub fn to_cole(passengers: u32) -> LinkKind {
   :connection(Transfer { passengers, destination: local_arrives, interval: 1800 })
+}
+
+// The express waits for the local to clear the track, which deadlocks if the local waits for it.
+pub const express_behind_local = Link {
+  from: local_arrives,
+  to: express_leaves,
+  minimum: 0,
+  kind: :clearing,
 }
 
 // The 20 people are two groups, of 12 by link 2 and of 8 by link 3.

@@ -2,8 +2,8 @@
 
 import knockon { Change, Deadlock, Link, LinkId, Move, Network, Score }
 import ./example {
-  coast_arrives, example, express_arrives, express_leaves, express_run, from_coast, local_arrives,
-  local_leaves, with_coast_train,
+  coast_arrives, example, express_arrives, express_behind_local, express_leaves, express_run,
+  from_coast, local_arrives, local_leaves, with_coast_train,
 }
 
 test "a time after the scheduled one acts as that delay does, on any clock" {
@@ -123,8 +123,7 @@ test "a refused update leaves the report that stood" {
     expect network.apply([too_far, first]) fails :too_far_from_schedule(4, _)
   }
 
-  back = Link { from: local_arrives, to: express_leaves, minimum: 0, kind: :clearing }
-  expect network.apply([first, :add(back)]) fails Deadlock { .. }
+  expect network.apply([first, :add(express_behind_local)]) fails Deadlock { .. }
   expect network.time(coast_arrives) == 780 and network.passenger_delay() == 7500
 
   // This has the coast train's time worked out again from its report.

@@ -1,7 +1,8 @@
 import knockon { Deadlock, EventId, Invalid, Link, Network, Transfer }
 import ./example {
-  express_arrives, express_leaves, freight_leaves, from_express, local_arrives, local_first,
-  local_leaves, local_run, return_leaves, with_freight_and_return,
+  example, express_arrives, express_behind_local, express_leaves, freight_leaves, from_express,
+  late_express, local_arrives, local_first, local_leaves, local_run, return_leaves,
+  with_freight_and_return,
 }
 
 const freight_first = Link { from: freight_leaves, to: local_leaves, minimum: 120, kind: :clearing }
@@ -20,6 +21,15 @@ test "a broken connection holds nothing back until it's restored" {
   expect network.delay(local_leaves) == 0 and not network.is_in_force(from_express)
   _ = network.apply([:restore(from_express)])
   expect network.delay(local_leaves) == 420
+}
+
+test "an arrival whose run is dropped keeps its schedule, and one restore undoes two drops" {
+  var network = Network.new(example())
+  expect network.apply([:delay(local_leaves, 600)]).passenger_delay == 72_000
+  expect network.apply([:drop(local_run)]).passenger_delay == 0
+  expect network.time(local_arrives) == 1500
+  expect network.apply([:drop(local_run)]).moves.is_empty()
+  expect network.apply([:restore(local_run)]).passenger_delay == 72_000
 }
 
 test "two trains swap places in one update, whichever change comes first" {
@@ -49,6 +59,20 @@ test "an ordering that deadlocks is rejected, with the rest of its update" {
   expect network.delay(express_leaves) == 0
   _ = network.apply([:delay(express_arrives, 540)])
   expect network.time(local_leaves) == 1320 and network.time(freight_leaves) == 1440
+}
+
+test "restoring a link is refused if it would deadlock, unless the same update ends the cycle" {
+  var network = late_express(example())
+  _ = network.apply([:drop(from_express)])
+  expect network.apply([:add(express_behind_local)]).passenger_delay == 108_000
+  expect network.time(express_leaves) == 1500
+
+  // The cycle is links 0, 2, 1 and 3, and is shown from the one that would close it.
+  expect network.apply([:restore(from_express)]) fails Deadlock(deadlock)
+    and deadlock.cycle.map(wait => wait.id) == [2, 1, 3, 0]
+  expect not network.is_in_force(from_express)
+  expect network.time(express_leaves) == 1500 and network.passenger_delay() == 108_000
+  expect network.apply([:drop(3), :restore(from_express)]).passenger_delay == 77_400
 }
 
 test "an invalid link refuses the whole update" {

@@ -1,5 +1,9 @@
-import knockon { Change, Network, Score, Timetable, Transfer }
-import ./example { express_arrives, from_express, late_express, local_run, with_freight_and_return }
+import knockon { Change, EventId, Network, Score, Timetable, Transfer }
+import ./example {
+  example, express_arrives, express_leaves, figures, from_express, late_express, local_run,
+  with_freight_and_return,
+}
+import ./worlds { copies_of }
 
 test "a short wait is worth it, and a long one isn't" {
   var network = Network.new(with_freight_and_return())
@@ -23,6 +27,17 @@ test "a connection that holds nothing back saves nothing, and isn't ranked" {
   _ = network.apply([:delay(express_arrives, each(0, 120))])
   expect network.score_break(from_express).saving() == 0
   expect network.rank_breaks() == []
+}
+
+test "a ranking has the best first, and equal savings in order of id" {
+  var network = late_express(copies_of(example(), 2))
+  second_express = express_leaves + EventId(u32(example().events.size))
+  _ = network.apply([:delay(second_express, 600)])
+  expect network.rank_breaks().map(figures)
+    == [(2, [2], 154_800, 140_400, 2, 20), (5, [5], 154_800, 140_400, 2, 20)]
+  _ = network.apply([:delay(second_express, 601)])
+  expect network.rank_breaks().map(figures)
+    == [(5, [5], 154_970, 140_450, 2, 20), (2, [2], 154_970, 140_570, 2, 20)]
 }
 
 test "only a connection that's in force can be scored" {

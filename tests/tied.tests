@@ -1,9 +1,9 @@
 // Connections that hold one train equally long. Each test starts from README.md's timetable.
 
-import knockon { Change, LinkId }
+import knockon { Change, Deadlock, Link, LinkId, Network }
 import ./example {
-  coast_arrives, express_arrives, figures, late_express, local_arrives, local_leaves,
-  with_coast_train, with_two_groups,
+  coast_arrives, example, express_arrives, express_behind_local, figures, from_express,
+  late_express, local_arrives, local_leaves, to_cole, with_coast_train, with_two_groups,
 }
 
 test "two connections between the same trains are ranked together" {
@@ -30,6 +30,27 @@ test "two trains' connections are tied only if their passengers are ready at the
   expect network.rank_breaks().map(figures) == [(2, [2, 3], 82_500, 75_000, 2, 25)]
   _ = network.apply([:delay(coast_arrives, 299)])
   expect network.rank_breaks().map(figures) == [(2, [2], 82_490, 109_985, 2, 20)]
+}
+
+test "connections are tied even if their train leaves on time, but are ranked only if it's late" {
+  var network = Network.new(with_coast_train())
+  _ = network.apply([:expect_at(express_arrives, 720), :expect_at(coast_arrives, 720)])
+  expect network.delay(local_leaves) == 0 and network.rank_breaks() == []
+  asked: LinkId = each(2, 3)
+  expect figures(network.score_break(asked)) == (asked, [2, 3], 6000, 6000, 0, 0)
+  _ = network.apply([:expect_at(express_arrives, 721), :expect_at(coast_arrives, 721)])
+  expect network.rank_breaks().map(figures) == [(2, [2, 3], 6175, 51_050, 2, 25)]
+}
+
+test "a connection that an update adds is tied too, and takes the id of a refused link" {
+  var network = late_express(example())
+  expect network.apply([:add(express_behind_local)]) fails Deadlock { .. }
+  update = network.apply([:add(Link { ..network.link(from_express), kind: to_cole(8) })])
+  expect update.added == [3] and update.moves.is_empty()
+  ranking = network.rank_breaks()
+  expect ranking.map(figures) == [(2, [2, 3], 80_760, 77_400, 2, 28)]
+  expect network.apply([:restore(from_express)]).moves.is_empty()
+  expect network.rank_breaks() == ranking
 }
 
 test "a journey by any of the tied connections is left behind" {
