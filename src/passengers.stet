@@ -169,7 +169,7 @@ pub inline fn Effects.add_move(edit self, event: u32, before: Int, after: Int, n
 // Adds each connection's passengers to their destination, before there are any times.
 pub fn add_transfers(edit nodes: Nodes, links: Links) -> ProofOnly<Shares> {
   proved require every is_in_force in links.in_force { is_in_force }
-  claim are_shares_of(result, links.all, links.in_force), are_all_held(result)
+  claim are_shares_of(result, links.all, links.in_force), are_all_in_force(result)
   claim count_riders(nodes.passengers, old nodes.passengers, result)
 
   spec var shares = SpecMap<LinkId, Share>()
@@ -194,7 +194,7 @@ pub fn add_transfers(edit nodes: Nodes, links: Links) -> ProofOnly<Shares> {
 
 // No connection is broken yet.
 pub fn Tally.new(total: i128, own: ProofOnly<List<Int>>, shares: ProofOnly<Shares>) -> Tally {
-  proved require are_all_held(shares)
+  proved require are_all_in_force(shares)
 
   Tally { total, own, shares }
 }

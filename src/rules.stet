@@ -48,6 +48,12 @@ spec fn Situation.allowed_by(self, id: Int, event: Int, times: [Int]) -> Int? {
   (try times.get(Int(link.from))) + link.minimum
 }
 
+// Whether a link in force leads to this event, and leaves it no time to spare. Several links may
+// hold one event, and the `held_by` of a move or a step is the one that `is_cause` picks.
+spec fn Situation.is_held_by(self, id: LinkId, event: Int, times: [Int]) -> Bool {
+  times.get(event) is some(time) and @allowed_by(Int(id), event, times) == time
+}
+
 // Whether an event's time meets all of its constraints, and one of them exactly.
 spec fn Situation.is_earliest(self, event: Int, time: Int, times: [Int]) -> Bool {
   (if @soonest(event) is some(limit) { time >= limit })
@@ -158,26 +164,27 @@ spec fn Situation.waits_for_a_move(self, event: Int, before: [Int], after: [Int]
   }
 }
 
-// Whether a link is a connection that's in force.
-spec fn Situation.holds(self, id: LinkId) -> Bool {
+spec fn Situation.is_connection_in_force(self, id: LinkId) -> Bool {
   @links.get(Int(id)) is some(link)
     and link.kind is :connection(_)
     and @in_force.get(Int(id)) == true
 }
 
-// Whether it's a connection in force to this event, whose passengers are ready just as it leaves.
-spec fn Situation.keeps_waiting(self, id: LinkId, event: EventId, times: [Int]) -> Bool {
-  @holds(id) and @is_held_by(id, Int(event), times)
+// Whether it's a connection that holds its departure: it's in force, and its passengers are ready
+// just as their train leaves.
+spec fn Situation.keeps_waiting(self, id: LinkId, times: [Int]) -> Bool {
+  @is_connection_in_force(id) and @is_held_by(id, Int(@links[Int(id)].to), times)
 }
 
-spec fn Situation.has_no_time_to_spare(self, id: LinkId, times: [Int]) -> Bool {
-  @links.get(Int(id)) is some(link) and @keeps_waiting(id, link.to, times)
+spec fn Situation.leads_to(self, id: LinkId, event: EventId) -> Bool {
+  @links.get(Int(id))?.to == event
 }
 
+// Whether they both keep the same train waiting.
 spec fn Situation.are_tied(self, id: LinkId, other: LinkId, times: [Int]) -> Bool {
-  @links.get(Int(id)) is some(link)
-    and @keeps_waiting(id, link.to, times)
-    and @keeps_waiting(other, link.to, times)
+  @keeps_waiting(id, times)
+    and @keeps_waiting(other, times)
+    and @leads_to(other, @links[Int(id)].to)
 }
 
 // A connection and all that are tied to it, in order of id.
@@ -197,13 +204,13 @@ spec fn Situation.group_of(self, id: LinkId, times: [Int]) -> [LinkId] {
 
 // Whether it keeps a train waiting, and none that's tied to it has a lower id.
 spec fn Situation.heads_a_group(self, id: LinkId, times: [Int]) -> Bool {
-  @has_no_time_to_spare(id, times)
+  @keeps_waiting(id, times)
     and every lower: LinkId { lower >= id or not @are_tied(id, lower, times) }
 }
 
 // Whether they're all connections in force to this departure.
 spec fn Situation.all_lead_to(self, ids: [LinkId], event: EventId) -> Bool {
-  every id in ids { @holds(id) and @links.get(Int(id))?.to == event }
+  every id in ids { @is_connection_in_force(id) and @leads_to(id, event) }
 }
 
 // What an update that drops these links leaves.
@@ -393,7 +400,7 @@ pub proof fn only_a_sooner_arrival_saves(held: Network, broken: Network, connect
   }
 
   breaking_does_what_was_scored(held, broken, connection)
-  if held.situation().holds(connection)
+  if held.situation().is_connection_in_force(connection)
       and not held.situation().has_sooner_arrival(held.all_times(), broken.all_times()) {
     breaking_delays_nothing(held, broken, group)
     leaving_sooner_saves_nothing(held.situation(), held.all_times(), broken.all_times())

@@ -24,7 +24,7 @@ pub data Score {
 // without them.
 spec fn Score.is_exact(self, situation: Situation, times: [Int]) -> Bool {
   opaque
-  situation.holds(@connection)
+  situation.is_connection_in_force(@connection)
     and @breaks == situation.group_of(@connection, times)
     and @if_held == situation.passenger_delay(times)
     and every after: List<Int> {
@@ -47,7 +47,7 @@ spec fn Situation.is_ranking(self, scores: [Score], times: [Int]) -> Bool {
   })
     and scores.all_distinct(score => score.connection)
     and every id: LinkId {
-      if @holds(id) {
+      if @is_connection_in_force(id) {
         scores.any(score => score.breaks.has(id)) or @frees_nothing(id, times)
       }
     }
@@ -60,7 +60,7 @@ pub fn Score.saving(self) -> i128 { @if_held - @if_broken }
 // nothing else changed. Connections are tied if each one's passengers are ready just as the same
 // departure now leaves.
 pub fn Network.score_break(self, connection: LinkId) -> Score fails Invalid {
-  claim succeeds == @situation().holds(connection)
+  claim succeeds == @situation().is_connection_in_force(connection)
   claim if succeeds {
     result.connection == connection and result.is_exact(@situation(), @all_times())
   }
@@ -70,7 +70,7 @@ pub fn Network.score_break(self, connection: LinkId) -> Score fails Invalid {
     fail Invalid.not_a_held_connection(connection)
   }
 
-  if not @keeps_waiting(@links.span(connection)) {
+  if not @is_tight(@links.span(connection)) {
     proof slack_changes_nothing(self, connection)
     total = @passenger_delay()
     return Score {
@@ -102,20 +102,21 @@ pub fn Network.rank_breaks(self) -> List<Score> {
   }
 
   // A connection frees part of what one before it in the chain does, which may still be cached.
-  var holding = @heads_of_groups()
-  holding.sort_by_int(id => @graph.levels[@links.span(id).to])
-  prove every id: LinkId { holding.has(id) == situation.heads_a_group(id, times) }
+  var heads = @heads_of_groups()
+  heads.sort_by_int(id => @graph.levels[@links.span(id).to])
+  prove every id: LinkId { heads.has(id) == situation.heads_a_group(id, times) }
 
-  batches = parallel.filled_by(holding.size.ceil_div(scores_per_batch), k => {
-    @score_each(holding.chunk_up_to(k, scores_per_batch))
+  batches = parallel.filled_by(heads.size.ceil_div(scores_per_batch), k => {
+    @score_each(heads.chunk_up_to(k, scores_per_batch))
   })
 
   var scores = batches.flatten()
-  proof batches_join_up(batches, holding, batches.size)
+  proof batches_join_up(batches, heads, batches.size)
   prove scores.all_distinct(score => score.connection)
 
-  // Every group has been scored, and those that aren't kept free nothing.
-  prove every at, id in holding { scores.any(score => score.connection == id) } by {
+  // Every group has been scored, and those that aren't kept free nothing, as something else holds
+  // their train just as long.
+  prove every at, id in heads { scores.any(score => score.connection == id) } by {
     prove batches[at / scores_per_batch].get(at % scores_per_batch)?.connection == id
   }
 
@@ -147,11 +148,13 @@ fn Network.heads_of_groups(self) -> List<LinkId> {
 
     invariant heads.all_distinct(id => id)
     invariant every event, id in by_departure {
-      situation.keeps_waiting(id, EventId(event), times) and heads.has(id)
+      situation.keeps_waiting(id, times)
+        and situation.leads_to(id, EventId(event))
+        and heads.has(id)
     }
 
     invariant every done in @links.connections[..at] {
-      if situation.has_no_time_to_spare(done.id, times) {
+      if situation.keeps_waiting(done.id, times) {
         by_departure.has(u32(@links.all[Int(done.id)].to))
       }
     }
@@ -159,14 +162,14 @@ fn Network.heads_of_groups(self) -> List<LinkId> {
     id = connection.id
     prove every done in @links.connections[..at] { done.id < id }
     prove every lower: LinkId {
-      if lower < id and situation.holds(lower) {
+      if lower < id and situation.is_connection_in_force(lower) {
         @links.connections[..at].any(done => done.id == lower)
       }
     }
 
     if not @is_in_force(id) { continue }
     link = @links.span(id)
-    if not @keeps_waiting(link) { continue }
+    if not @is_tight(link) { continue }
     first = by_departure.get_or_insert(link.to, id)
     if first == id { heads.push(id) }
   }
@@ -174,13 +177,14 @@ fn Network.heads_of_groups(self) -> List<LinkId> {
   heads
 }
 
-// Something else may hold the train just as long, which only scoring it shows.
-fn Network.keeps_waiting(self, link: Span) -> Bool {
+// Whether a link's events are exactly its minimum apart. It may be of any kind, or dropped, so it
+// keeps a train waiting only if it's also a connection in force.
+inline fn Network.is_tight(self, link: Span) -> Bool {
   @times.board.time(link.from) + link.minimum == @times.board.time(link.to)
 }
 
 fn Network.score_each(self, connections: [LinkId]) -> List<Score> {
-  proved require every id in connections { @situation().has_no_time_to_spare(id, @all_times()) }
+  proved require every id in connections { @situation().keeps_waiting(id, @all_times()) }
   claim result.size == connections.size
     and every at, score in result { score.connection == connections[at] }
   claim every score in result {
@@ -201,11 +205,14 @@ fn Network.score_each(self, connections: [LinkId]) -> List<Score> {
 
 // The connections that keep a departure waiting, in order of id.
 fn Network.tied_at(self, event: u32) -> List<LinkId> {
+  spec situation = @situation()
+  spec times = @all_times()
   spec arcs = @graph.nodes.waits[event]
 
   proved require event < @events.size
   claim every id: LinkId {
-    result.has(id) == @situation().keeps_waiting(id, EventId(event), @all_times())
+    result.has(id)
+      == (situation.keeps_waiting(id, times) and situation.leads_to(id, EventId(event)))
   }
 
   claim are_ascending(result)
@@ -213,20 +220,17 @@ fn Network.tied_at(self, event: u32) -> List<LinkId> {
   proof waits_are_links(@graph, @links, event)
   proof waits_differ(@graph, event)
   var tied = List<LinkId>()
-  time = @times.board.time(event)
   for at in 0..@graph.nodes.wait_count(event) {
     invariant every id: LinkId {
       tied.has(id)
-        == (@situation().keeps_waiting(id, EventId(event), @all_times())
-          and arcs[..at].any(done => done.link == id))
+        == (situation.keeps_waiting(id, times) and arcs[..at].any(done => done.link == id))
     }
 
     invariant tied.all_distinct(id => id)
 
     arc = @graph.nodes.wait_at(event, at)
-    if @times.board.time(arc.event) + arc.minimum == time and @links.is_connection(arc.link) {
-      tied.push(arc.link)
-    }
+    link = Span { from: arc.event, to: event, minimum: arc.minimum }
+    if @is_tight(link) and @links.is_connection(arc.link) { tied.push(arc.link) }
   }
 
   tied.sort()
@@ -234,7 +238,7 @@ fn Network.tied_at(self, event: u32) -> List<LinkId> {
 }
 
 fn Network.score(self, connection: LinkId, edit trial: Trial) -> Score {
-  proved require @situation().has_no_time_to_spare(connection, @all_times()),
+  proved require @situation().keeps_waiting(connection, @all_times()),
     trial.is_ready_for(@times.board)
   claim trial.is_ready_for(@times.board)
   claim result.connection == connection and result.is_exact(@situation(), @all_times())
@@ -276,7 +280,8 @@ fn Network.score(self, connection: LinkId, edit trial: Trial) -> Score {
 fn Network.transfers_left_behind(self, connections: [LinkId], trial: Trial) -> Int {
   spec situation = @situation()
 
-  proved require trial.shows_times(@times.board), every id in connections { situation.holds(id) }
+  proved require trial.shows_times(@times.board),
+    every id in connections { situation.is_connection_in_force(id) }
   claim result
     == connections.sum(id => situation.transfer_left_behind(id, @all_times(), trial.times))
 

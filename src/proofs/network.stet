@@ -234,7 +234,7 @@ proof fn times_agree_below(situation: Situation, levels: [u32], a: [Int], b: [In
 }
 
 proof fn breaking_delays_nothing(held: Network, broken: Network, ids: [LinkId]) {
-  require every id in ids { held.situation().holds(id) }
+  require every id in ids { held.situation().is_connection_in_force(id) }
   require broken.situation() == held.situation().without(ids)
   claim every event, time in held.all_times() { broken.all_times()[event] <= time }
 
@@ -260,7 +260,7 @@ proof fn none_later_below(
 ) {
   require situation.is_ordered_by(levels), situation.has_times(before)
   require situation.without(ids).has_times(after)
-  require every id in ids { situation.holds(id) }
+  require every id in ids { situation.is_connection_in_force(id) }
   decreases max(below, 0)
   claim every event, level in levels { level >= below or after[event] <= before[event] }
 
@@ -415,7 +415,7 @@ proof fn tally_is_right(network: Network) {
 proof fn connection_can_be_tried(network: Network, id: LinkId) {
   spec to = Int(network.links.all[Int(id)].to)
 
-  require network.situation().holds(id)
+  require network.situation().is_connection_in_force(id)
 
   claim can_try(to, network.graph, network.times.board)
 
@@ -463,7 +463,7 @@ proof fn trial_has_the_times(network: Network, ids: [LinkId], id: LinkId, times:
   spec waits = waits_without(nodes.waits, ids, Int(to))
   spec broken = network.situation().without(ids)
 
-  require network.situation().holds(id)
+  require network.situation().is_connection_in_force(id)
     and network.situation().all_lead_to(ids, to)
     and are_earliest(times, nodes.floors, waits)
 
@@ -497,7 +497,7 @@ proof fn slack_changes_nothing(network: Network, id: LinkId) {
   spec link = network.links.all[Int(id)]
   spec times = network.all_times()
 
-  require network.situation().holds(id)
+  require network.situation().is_connection_in_force(id)
     and times[Int(link.from)] + link.minimum != times[Int(link.to)]
 
   claim every after: List<Int> {
@@ -510,10 +510,6 @@ proof fn slack_changes_nothing(network: Network, id: LinkId) {
   is_the_group(network.situation(), [id], id, times)
   waits_are_links(network.graph, network.links, Int(link.to))
   trial_has_the_times(network, [id], id, times)
-}
-
-spec fn Situation.is_held_by(self, id: LinkId, event: Int, times: [Int]) -> Bool {
-  times.get(event) is some(time) and @allowed_by(Int(id), event, times) == time
 }
 
 // A connection either has time to spare, or is in the group of the first that it's tied to.
@@ -529,11 +525,11 @@ proof fn heads_stand_for_all(network: Network, scores: [Score]) {
   }
 
   claim every id: LinkId {
-    if situation.holds(id) {
+    if situation.is_connection_in_force(id) {
       scores.any(score => score.breaks.has(id)) or situation.frees_nothing(id, times)
     }
   } by {
-    if situation.has_no_time_to_spare(id, times) {
+    if situation.keeps_waiting(id, times) {
       group = situation.group_of(id, times)
       is_the_group(situation, group, group[0], times)
       prove situation.heads_a_group(group[0], times)
@@ -584,9 +580,9 @@ proof fn is_ranked_once(
   // Only those connections hold the train, so breaking the ones that tie lets it go too.
   stays_if_held(situation, ids, leaves, times)
   stays_if_held(situation, [], leaves, times)
-  prove any id in ids { situation.keeps_waiting(id, leaves, times) }
+  prove any id in ids { situation.keeps_waiting(id, times) }
   prove every id in ids {
-    if situation.keeps_waiting(id, leaves, times) { not situation.frees_nothing(id, times) }
+    if situation.keeps_waiting(id, times) { not situation.frees_nothing(id, times) }
   } by {
     stays_if_held(situation, situation.group_of(id, times), leaves, times)
   }

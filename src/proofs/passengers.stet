@@ -96,7 +96,7 @@ spec fn Share.delay(self, scheduled: [Int], times: [Int]) -> Int {
   delay_of(@transfer.passengers, @lost else lateness(Int(@transfer.destination), scheduled, times))
 }
 
-pub spec fn are_all_held(shares: Shares) -> Bool {
+pub spec fn are_all_in_force(shares: Shares) -> Bool {
   every _, share in shares { share.lost is none }
 }
 
