@@ -1,4 +1,4 @@
-// Which trains a journey's passengers catch, and how late that leaves them.
+// Which trains one journey's passengers catch, and how late that leaves them.
 //
 // Their *wait* is none while they're on their planned train. On a later service, it's how long
 // after the missed train's scheduled departure that service left.

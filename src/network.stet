@@ -1,6 +1,6 @@
 // A timetable as it's running.
 
-part causes, relinking, rules, scores, travels, updates
+part causes, journey_calls, relinking, rules, scores, updates
 part proofs/network
 
 import parallel
@@ -10,7 +10,9 @@ import ./itineraries {
   Changeover, Itinerary, final_delay, journeys_delay, leaving_sooner_shortens_no_wait,
   left_behind_of, planned_train_is_best, wait_at,
 }
-import ./journeys { Journeys, count_journeys, extra_delay_is_right, journeys_add_up, total_extra }
+import ./journey_tally {
+  Journeys, count_journeys, extra_delay_is_right, journeys_add_up, total_extra,
+}
 import ./links { Links, Span, in_force_without, span_of }
 import ./nodes { Arc, Nodes, Plan, arc_of, floor_for, long_ago }
 import ./passengers {

@@ -1,4 +1,4 @@
-// The journeys in a running network.
+// A network's calls on journeys: looking one up, adding one and setting its passengers.
 
 part of network
 

@@ -1,6 +1,6 @@
-// Lemmas and invariants for journeys.stet.
+// Lemmas and invariants for journey_tally.stet.
 
-part of journeys
+part of journey_tally
 
 spec fn is_intact(journey: Journey, in_force: [Bool]) -> Bool {
   every id in journey.connections { in_force.get(Int(id)) == true }

@@ -1,10 +1,10 @@
-// What missed trains add to the delay of the journeys' passengers, in passenger-seconds.
+// The running total of what missed trains add to all the journeys' delay, in passenger-seconds.
 //
 // Their destination counts them among its own, and that's all there is to a journey whose
 // connections are in force, since it catches every train. Only one with a broken connection can
 // have an *extra* delay, and has to be followed again when its events move.
 
-part proofs/journeys
+part proofs/journey_tally
 
 import ./board { Board }
 import ./itineraries {
