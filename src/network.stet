@@ -17,7 +17,7 @@ import ./links { Links, Span, in_force_without, span_of }
 import ./nodes { Arc, Nodes, Plan, arc_of, floor_for, long_ago }
 import ./passengers {
   Tally, add_transfers, are_current, are_kept, are_shares_of, delay_of, is_share_of, nobody_gains,
-  seconds_lost, total_delay, total_is_right, transfer_of,
+  number_who_miss, seconds_lost, total_delay, total_is_right,
 }
 import ./recompute {
   are_earliest, are_grounded, is_cause, is_earliest, moved_count, times_follow_origin,

@@ -94,6 +94,14 @@ pub spec fn seconds_lost(link: Link, scheduled: [Int], times: [Int]) -> Int {
   max(services_gone * transfer.interval, at_destination)
 }
 
+// How many of a connection's own passengers aren't ready by the time that their train leaves.
+pub spec fn number_who_miss(id: LinkId, links: [Link], times: [Int]) -> Int {
+  link = links.get(Int(id)) else return 0
+  :connection(transfer) = link.kind else return 0
+  ready = (times.get(Int(link.from)) else 0) + link.minimum
+  if ready <= (times.get(Int(link.to)) else 0) { 0 } else { transfer.passengers }
+}
+
 // Whether no link that's in force is cut short.
 pub spec fn are_kept(links: [Link], in_force: [Bool], times: [Int]) -> Bool {
   every id, link in links {
@@ -362,8 +370,12 @@ pub fn Tally.update(
   }
 }
 
-// What the total would be if these connections were broken, and that had these effects and times.
-pub fn Tally.total_without(
+// What breaking some connections would do to some of the passengers: the delay that they'd count
+// for, and how many of them catch one of those connections now but would then miss it.
+pub data IfBroken { delay: i128 = 0, left_behind: Int = 0 }
+
+// The tally's part of a score, if breaking these connections has these effects and times.
+pub fn Tally.after_breaking(
   self,
   connections: [LinkId],
   take effects: Effects,
@@ -372,7 +384,7 @@ pub fn Tally.total_without(
   time_of: pure fn(u32) -> Int,
   before: ProofOnly<List<Int>>,
   after: ProofOnly<List<Int>>,
-) -> i128 {
+) -> IfBroken {
   proved require @adds_up(nodes, before), are_shares_of(@shares, links.all, links.in_force)
   proved require are_current(@shares, [], links.all, nodes.scheduled, before)
   proved require are_effects(effects.arrival_change, effects.broken, before, after, nodes)
@@ -383,44 +395,100 @@ pub fn Tally.total_without(
     if event < after.size and time_of(event) returns time { time == after[event] }
   }
 
-  claim result == total_delay(@own, links.all, nodes.scheduled, after)
+  claim result.delay == total_delay(@own, links.all, nodes.scheduled, after)
+  claim result.left_behind == connections.sum(id => number_who_miss(id, links.all, after))
 
   proof times_moved(self, effects, links, nodes, before, after)
-  var total = @total + effects.arrival_change
-  spec var shares = @shares
-  remove_repeats(edit effects.broken)
-  for at, id in effects.broken {
-    invariant balances(total, shares, nodes.passengers, @own, nodes.scheduled, after)
-    invariant are_watched(shares, nodes.broken), are_shares_of(shares, links.all, links.in_force)
-    invariant are_current(shares, effects.broken[at..], links.all, nodes.scheduled, after)
-    invariant every later in effects.broken[at..] { shares.get(later) == @shares.get(later) }
-
-    loss = loss_at(links.get(id), nodes, time_of)
-    change = @change_for(id, loss)
-    proof share_recounted(total, shares, @own, effects.broken[at..], links, nodes, after, loss)
-    total += change
-    spec shares = recounted(shares, id, loss)
-  }
-
-  // So far their own passengers have been counted as catching them.
-  spec if_caught = total
-  for at, id in connections {
-    invariant total
-      == if_caught + cost_of_breaking(connections[..at], links.all, nodes.scheduled, after)
-    invariant losses_fit(connections[..at], links.all, nodes.scheduled, after)
-
-    link = links.get(id)
-    destination = u32(transfer_of(link).destination)
-    caught = seconds_late(nodes.all[destination].scheduled, time_of(destination))
-    loss = loss_at(link, nodes, time_of)
-    total += i128(loss.passengers) * (loss.seconds - caught)
-  }
-
+  var shares = @shares
+  if_caught = @total_if_caught(effects, links, nodes, time_of, after, edit shares)
+  missed = cost_of_missing(connections, links, nodes, time_of, after)
   proof shares_broken(
     if_caught, shares, nodes.passengers, @own, connections, links.all, links.in_force,
     nodes.scheduled, after,
   )
+  IfBroken { ..missed, delay: if_caught + missed.delay }
+}
+
+// The total at other times, if every connection that's now in force were still caught. It's what
+// `update` would leave, without changing the tally.
+inline fn Tally.total_if_caught(
+  self,
+  take effects: Effects,
+  links: Links,
+  nodes: Nodes,
+  time_of: pure fn(u32) -> Int,
+  times: ProofOnly<List<Int>>,
+  edit shares: ProofOnly<Shares>,
+) -> i128 {
+  spec scheduled = nodes.scheduled
+
+  proved require shares == @shares, times.size == nodes.all.size, end_among(links.all, times.size)
+  proved require balances(
+    @total + effects.arrival_change,
+    shares,
+    nodes.passengers,
+    @own,
+    scheduled,
+    times,
+  )
+  proved require are_watched(shares, nodes.broken), are_shares_of(shares, links.all, links.in_force)
+  proved require are_current(shares, effects.broken, links.all, scheduled, times)
+  proved require every event: u32 {
+    if event < times.size and time_of(event) returns time { time == times[event] }
+  }
+
+  claim balances(result, shares, nodes.passengers, @own, scheduled, times)
+  claim are_shares_of(shares, links.all, links.in_force),
+    are_current(shares, [], links.all, scheduled, times)
+
+  var total = @total + effects.arrival_change
+  remove_repeats(edit effects.broken)
+  for at, id in effects.broken {
+    invariant balances(total, shares, nodes.passengers, @own, scheduled, times)
+    invariant are_watched(shares, nodes.broken), are_shares_of(shares, links.all, links.in_force)
+    invariant are_current(shares, effects.broken[at..], links.all, scheduled, times)
+    invariant every later in effects.broken[at..] { shares.get(later) == @shares.get(later) }
+
+    loss = loss_at(links.get(id), nodes, time_of)
+    change = @change_for(id, loss)
+    proof share_recounted(total, shares, @own, effects.broken[at..], links, nodes, times, loss)
+    total += change
+    shares = proof_only(recounted(shares, id, loss))
+  }
+
   total
+}
+
+// How many of these connections' own passengers miss them, and what that adds to their delay.
+inline fn cost_of_missing(
+  connections: [LinkId],
+  links: Links,
+  nodes: Nodes,
+  time_of: pure fn(u32) -> Int,
+  times: ProofOnly<List<Int>>,
+) -> IfBroken {
+  proved require times.size == nodes.all.size, end_among(links.all, times.size)
+  proved require every event: u32 {
+    if event < times.size and time_of(event) returns time { time == times[event] }
+  }
+
+  claim result.delay == cost_of_breaking(connections, links.all, nodes.scheduled, times)
+  claim result.left_behind == connections.sum(id => number_who_miss(id, links.all, times))
+  claim losses_fit(connections, links.all, nodes.scheduled, times)
+
+  var cost = IfBroken {}
+  for at, id in connections {
+    invariant cost.delay == cost_of_breaking(connections[..at], links.all, nodes.scheduled, times)
+    invariant cost.left_behind
+      == connections[..at].sum(done => number_who_miss(done, links.all, times))
+    invariant losses_fit(connections[..at], links.all, nodes.scheduled, times)
+
+    loss = loss_at(links.get(id), nodes, time_of)
+    cost.delay += i128(loss.passengers) * (loss.seconds - loss.seconds_if_caught)
+    if loss.is_missed { cost.left_behind += loss.passengers }
+  }
+
+  cost
 }
 
 fn remove_repeats(edit ids: List<LinkId>) {
@@ -433,8 +501,9 @@ fn remove_repeats(edit ids: List<LinkId>) {
   ids.dedup()
 }
 
-// How late each of a connection's passengers ends up.
-type Loss { passengers: u32, seconds: Int }
+// Whether a connection's passengers miss it, how late each of them ends up, and how late they'd be
+// on its train.
+type Loss { passengers: u32, is_missed: Bool, seconds: Int, seconds_if_caught: Int }
 
 fn Tally.change_for(self, broken: LinkId, loss: Loss) -> i128 {
   claim @shares.get(broken) is some(share)
@@ -465,14 +534,16 @@ inline fn change_in_delay(passengers: Int, scheduled: Int, before: Int, after: I
 inline fn loss_at(link: Link, nodes: Nodes, time_of: fn(u32) -> Int) -> Loss {
   Transfer { passengers, destination, interval } = transfer_of(link)
   ready = time_of(u32(link.from)) + link.minimum
-  var seconds = seconds_late(nodes.all[Int(destination)].scheduled, time_of(u32(destination)))
-  if ready > time_of(u32(link.to)) {
+  seconds_if_caught = seconds_late(nodes.all[Int(destination)].scheduled, time_of(u32(destination)))
+  is_missed = ready > time_of(u32(link.to))
+  var seconds = seconds_if_caught
+  if is_missed {
     // The later service runs on time, but never arrives before the train that they missed.
     wait = wait_for_later_service(ready - nodes.all[Int(link.to)].scheduled, interval)
     seconds = max(seconds, wait)
   }
 
-  Loss { passengers, seconds }
+  Loss { passengers, is_missed, seconds, seconds_if_caught }
 }
 
 pub inline fn seconds_late(scheduled: Int, time: Int) -> Int {

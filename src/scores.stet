@@ -254,7 +254,8 @@ fn Network.score(self, connection: LinkId, edit trial: Trial) -> Score {
   prove trial.freed_count > 0 or @situation().frees_nothing(connection, @all_times())
   proof minimums_are_kept(@graph, @links, @times.board.times)
   proof parts_add_up(self, trial.times)
-  total = @tally.total_without(
+  proof left_behind_adds_up(self, breaks, trial.times)
+  tally = @tally.after_breaking(
     breaks,
     trial.effects,
     @links,
@@ -265,37 +266,12 @@ fn Network.score(self, connection: LinkId, edit trial: Trial) -> Score {
   )
 
   (extra, of_journeys) = @journeys.after_breaking(breaks, trial, @links, @graph.nodes, @times.board)
-  of_transfers = @transfers_left_behind(breaks, trial)
   Score {
     connection,
     breaks,
     if_held: @passenger_delay(),
-    if_broken: total + extra,
+    if_broken: tally.delay + extra,
     events_freed: trial.freed_count,
-    left_behind: of_transfers + of_journeys,
+    left_behind: tally.left_behind + of_journeys,
   }
-}
-
-// How many of these connections' own passengers would miss them, at a trial's times.
-fn Network.transfers_left_behind(self, connections: [LinkId], trial: Trial) -> Int {
-  spec situation = @situation()
-
-  proved require trial.shows_times(@times.board),
-    every id in connections { situation.is_connection_in_force(id) }
-  claim result
-    == connections.sum(id => situation.transfer_left_behind(id, @all_times(), trial.times))
-
-  proof minimums_are_kept(@graph, @links, @times.board.times)
-  var count = 0
-  for at, id in connections {
-    invariant count == connections[..at].sum(
-      done => situation.transfer_left_behind(done, @all_times(), trial.times)
-    )
-
-    link = @links.get(id)
-    ready = trial.time(u32(link.from), @times.board) + link.minimum
-    if ready > trial.time(u32(link.to), @times.board) { count += transfer_of(link).passengers }
-  }
-
-  count
 }

@@ -493,6 +493,26 @@ proof fn trial_has_the_times(network: Network, ids: [LinkId], id: LinkId, times:
   }
 }
 
+// A connection in force is caught, so all of its own passengers who would miss it are left behind.
+proof fn left_behind_adds_up(network: Network, ids: [LinkId], after: [Int]) {
+  spec situation = network.situation()
+  spec links = network.links.all
+  spec before = network.all_times()
+
+  require are_kept(links, network.links.in_force, before)
+  require every id in ids { situation.is_connection_in_force(id) }
+
+  claim situation.left_behind(ids, before, after)
+    == ids.sum(id => number_who_miss(id, links, after)) + network.journeys.all.sum(journey => {
+      left_behind_of(journey, ids, links, network.graph.nodes.scheduled, before, after)
+    })
+
+  prove network.graph.nodes.scheduled == situation.scheduled()
+  prove every id in ids {
+    situation.transfer_left_behind(id, before, after) == number_who_miss(id, links, after)
+  }
+}
+
 proof fn slack_changes_nothing(network: Network, id: LinkId) {
   spec link = network.links.all[Int(id)]
   spec times = network.all_times()
