@@ -14,7 +14,8 @@ import ./itineraries {
 import ./links { Links, in_force_without, is_among }
 import ./nodes { Nodes }
 import ./passengers {
-  are_kept, arrival_delay, delay_of, differs_at_one_event, end_among, lateness, seconds_late,
+  IfBroken, are_kept, arrival_delay, delay_of, differs_at_one_event, end_among, lateness,
+  seconds_late,
 }
 import ./times { Move, Trial, are_each_move_once }
 import ./timetable { Journey, JourneyId, Link, LinkId }
@@ -71,6 +72,23 @@ spec fn extra_of(journey: Journey, links: [Link], scheduled: [Int], times: [Int]
 // Whether the board has a time for each event that a connection names.
 pub spec fn fit_together(links: Links, nodes: Nodes, board: Board) -> Bool {
   board.times.size == nodes.all.size and end_among(links.all, nodes.all.size)
+}
+
+// Whether the journeys are up to date, and the trial has times that suit the other links in force.
+pub spec fn Journeys.can_follow(
+  self,
+  trial: Trial,
+  broken: [LinkId],
+  links: Links,
+  scheduled: [Int],
+  board: Board,
+) -> Bool {
+  @are_current(links.all, scheduled, board.times)
+    and @are_watched(links.all, links.in_force)
+    and are_kept(links.all, links.in_force, board.times)
+    and not board.is_queued.has(true)
+    and trial.shows_times(board)
+    and are_kept(links.all, in_force_without(links.in_force, broken), trial.times)
 }
 
 pub fn Journeys.new() -> Journeys { Journeys {} }
@@ -210,8 +228,8 @@ pub fn Journeys.update(
   }
 }
 
-// What the extra delay would be after a trial of breaking these connections, and how many
-// passengers catch one of them now but would then miss it.
+// The journeys' part of a score, after a trial of breaking these connections. Its delay is their
+// extra delay.
 pub fn Journeys.after_breaking(
   self,
   connections: [LinkId],
@@ -219,28 +237,66 @@ pub fn Journeys.after_breaking(
   links: Links,
   nodes: Nodes,
   board: Board,
-) -> (i128, Int) {
-  spec in_force = in_force_without(links.in_force, connections)
+) -> IfBroken {
   spec scheduled = nodes.scheduled
 
   proved require connections.is_sorted(), fit_together(links, nodes, board)
-  proved require trial.shows_times(board), not board.is_queued.has(true)
-  proved require are_kept(links.all, links.in_force, board.times),
-    are_kept(links.all, in_force, trial.times)
-  proved require @are_current(links.all, scheduled, board.times),
-    @are_watched(links.all, links.in_force)
-  claim result.0 == total_extra(@all, links.all, scheduled, trial.times)
-  claim result.1 == @all.sum(journey => {
+  proved require @can_follow(trial, connections, links, scheduled, board)
+  claim result.delay == total_extra(@all, links.all, scheduled, trial.times)
+  claim result.left_behind == @all.sum(journey => {
     left_behind_of(journey, connections, links.all, scheduled, board.times, trial.times)
   })
 
-  var stale = @users_of(connections)
-  if not @watchers.is_empty() {
-    @list_watchers(trial.freed_events(proof_only(board)), edit stale)
+  affected = @affected_by(connections, trial, links, nodes, board)
+  var total = IfBroken { delay: @extra_delay }
+  spec var parts = @extras.map(extra => IfBroken { delay: extra })
+  for id in affected {
+    invariant parts.size == @all.size, are_parts_of(total, parts)
+    invariant every other: JourneyId {
+      if @all.get(Int(other)) is some(journey) {
+        if _rest.has(other) {
+          parts[Int(other)] == IfBroken { delay: @extras[Int(other)] }
+        } else {
+          is_part_for(
+            journey,
+            parts[Int(other)],
+            connections,
+            links.all,
+            scheduled,
+            board.times,
+            trial.times,
+          )
+        }
+      }
+    }
+
+    its = follow_in_trial(@all[Int(id)], connections, trial, links, nodes, board)
+    total.delay += its.delay - @extras[Int(id)]
+    total.left_behind += its.left_behind
+    spec parts = parts.with_item_at(Int(id), its)
   }
 
-  prove every id: JourneyId {
-    if not stale.has(id) and Int(id) < @all.size {
+  proof parts_make_a_score(
+    total, parts, @all, connections, links.all, scheduled, board.times, trial.times,
+  )
+  total
+}
+
+// The journeys that use these connections, or that have a broken one and depend on a freed event.
+// Any other keeps its extra delay, and has nobody left behind.
+inline fn Journeys.affected_by(
+  self,
+  connections: [LinkId],
+  trial: Trial,
+  links: Links,
+  nodes: Nodes,
+  board: Board,
+) -> Set<JourneyId> {
+  spec scheduled = nodes.scheduled
+
+  proved require @can_follow(trial, connections, links, scheduled, board)
+  claim every id: JourneyId {
+    if not result.has(id) and Int(id) < @all.size {
       is_current(id, @all, @extras, links.all, scheduled, trial.times)
         and every link in @all[Int(id)].connections { not connections.has(link) }
     }
@@ -253,53 +309,41 @@ pub fn Journeys.after_breaking(
       links.all,
       links.all,
       links.in_force,
-      in_force,
+      in_force_without(links.in_force, connections),
       scheduled,
       board.times,
       trial.times,
     )
   }
 
-  var extra_delay = @extra_delay, left_behind = 0
-  spec var extras = @extras
-  spec var counts = @all.map(_ => 0)
-  for id in stale {
-    invariant extras.size == @all.size, extra_delay == extras.sum()
-    invariant counts.size == @all.size, left_behind == counts.sum()
-    invariant every other: JourneyId {
-      if @all.get(Int(other)) is some(its) {
-        if _rest.has(other) {
-          extras[Int(other)] == @extras[Int(other)] and counts[Int(other)] == 0
-        } else {
-          extras[Int(other)] == extra_of(its, links.all, scheduled, trial.times)
-            and counts[Int(other)]
-              == left_behind_of(its, connections, links.all, scheduled, board.times, trial.times)
-        }
-      }
-    }
-
-    journey = @all[Int(id)]
-    broken = Itinerary.of(journey, links, nodes, event => trial.time(event, board), trial.times)
-    end = trial.time(u32(journey.destination), board)
-    extra = extra_delay_of(journey, broken, end, nodes)
-    prove extra == extra_of(journey, links.all, scheduled, trial.times)
-    extra_delay += extra - @extras[Int(id)]
-    spec extras = extras.with_item_at(Int(id), extra)
-    if is_left_behind(journey, connections, broken, links, nodes, board, trial.times) {
-      left_behind += journey.passengers
-      spec counts = counts.with_item_at(Int(id), Int(journey.passengers))
-    }
+  var affected = @users_of(connections)
+  if not @watchers.is_empty() {
+    @list_watchers(trial.freed_events(proof_only(board)), edit affected)
   }
 
-  proof extras_add_up(@all, extras, links.all, scheduled, trial.times)
-  prove every at, journey in @all {
-    counts[at]
-      == left_behind_of(journey, connections, links.all, scheduled, board.times, trial.times)
-  } by {
-    prove @all.get(Int(JourneyId(u32(at)))) == journey
-  }
+  affected
+}
 
-  (extra_delay, left_behind)
+// One journey's part of a score. Both figures come from one itinerary, which is most of the work.
+inline fn follow_in_trial(
+  journey: Journey,
+  connections: [LinkId],
+  trial: Trial,
+  links: Links,
+  nodes: Nodes,
+  board: Board,
+) -> IfBroken {
+  proved require connections.is_sorted(),
+    fit_together(links, nodes, board),
+    trial.shows_times(board)
+  claim is_part_for(
+    journey, result, connections, links.all, nodes.scheduled, board.times, trial.times,
+  )
+
+  broken = Itinerary.of(journey, links, nodes, event => trial.time(event, board), trial.times)
+  delay = extra_delay_of(journey, broken, trial.time(u32(journey.destination), board), nodes)
+  is_left = is_left_behind(journey, connections, broken, links, nodes, board, trial.times)
+  IfBroken { delay, left_behind: if is_left { journey.passengers } else { 0 } }
 }
 
 // Whether its passengers catch one of these connections now, and miss it in `broken`.

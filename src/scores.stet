@@ -265,13 +265,13 @@ fn Network.score(self, connection: LinkId, edit trial: Trial) -> Score {
     trial.times,
   )
 
-  (extra, of_journeys) = @journeys.after_breaking(breaks, trial, @links, @graph.nodes, @times.board)
+  journeys = @journeys.after_breaking(breaks, trial, @links, @graph.nodes, @times.board)
   Score {
     connection,
     breaks,
     if_held: @passenger_delay(),
-    if_broken: tally.delay + extra,
+    if_broken: tally.delay + journeys.delay,
     events_freed: trial.freed_count,
-    left_behind: tally.left_behind + of_journeys,
+    left_behind: tally.left_behind + journeys.left_behind,
   }
 }

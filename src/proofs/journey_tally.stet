@@ -115,16 +115,51 @@ proof fn keeps_its_extra(
   }
 }
 
-proof fn extras_add_up(
-  all: [Journey],
-  extras: [i128],
+// Whether it's what breaking these connections does to one journey.
+spec fn is_part_for(
+  journey: Journey,
+  one: IfBroken,
+  connections: [LinkId],
   links: [Link],
   scheduled: [Int],
-  times: [Int],
+  before: [Int],
+  after: [Int],
+) -> Bool {
+  one.delay == extra_of(journey, links, scheduled, after)
+    and one.left_behind == left_behind_of(journey, connections, links, scheduled, before, after)
+}
+
+spec fn are_parts_of(total: IfBroken, parts: [IfBroken]) -> Bool {
+  total.delay == parts.sum(one => one.delay)
+    and total.left_behind == parts.sum(one => one.left_behind)
+}
+
+proof fn parts_make_a_score(
+  total: IfBroken,
+  parts: [IfBroken],
+  all: [Journey],
+  connections: [LinkId],
+  links: [Link],
+  scheduled: [Int],
+  before: [Int],
+  after: [Int],
 ) {
-  require all.size == extras.size, all.size <= 1 << 32
-  require every id: JourneyId { is_current(id, all, extras, links, scheduled, times) }
-  claim extras.sum() == total_extra(all, links, scheduled, times)
+  require are_parts_of(total, parts), parts.size == all.size, all.size <= 1 << 32
+  require every id: JourneyId {
+    if all.get(Int(id)) is some(journey) {
+      is_part_for(journey, parts[Int(id)], connections, links, scheduled, before, after)
+    }
+  }
+
+  claim total.delay == total_extra(all, links, scheduled, after)
+  claim total.left_behind
+    == all.sum(journey => left_behind_of(journey, connections, links, scheduled, before, after))
+
+  prove every at, journey in all {
+    is_part_for(journey, parts[at], connections, links, scheduled, before, after)
+  } by {
+    prove all.get(Int(JourneyId(u32(at)))) == journey
+  }
 }
 
 pub proof fn extra_delay_is_right(
