@@ -1,7 +1,7 @@
 // A timetable as it's running.
 
 part causes, journey_calls, relinking, rules, scores, updates
-part proofs/network
+part proofs/causes, proofs/network, proofs/rules, proofs/scores, proofs/updates
 
 import parallel
 import ./board { Board }
