@@ -11,7 +11,7 @@ import ./itineraries {
   Itinerary, final_delay, journeys_delay, kept_connections_are_caught, left_behind_of,
   same_times_give_the_same_wait,
 }
-import ./links { Links, in_force_without, is_among }
+import ./links { Links, in_force_without, is_among, is_unchanged }
 import ./nodes { Nodes }
 import ./passengers {
   IfBroken, are_kept, arrival_delay, delay_of, differs_at_one_event, end_among, lateness,
@@ -163,12 +163,7 @@ pub fn Journeys.update(
   before: ProofOnly<List<Int>>,
 ) {
   proved require fit_together(links, nodes, board), are_each_move_once(moves, before, board.times)
-  proved require every id: LinkId {
-    changed.has(id)
-      or (links.all.get(Int(id)) == old_links.all.get(Int(id))
-        and links.in_force.get(Int(id)) == old_links.in_force.get(Int(id)))
-  }
-
+  proved require every id: LinkId { changed.has(id) or is_unchanged(id, old_links, links) }
   proved require are_kept(old_links.all, old_links.in_force, before),
     are_kept(links.all, links.in_force, board.times)
   proved require @are_current(old_links.all, nodes.scheduled, before),

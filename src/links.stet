@@ -58,6 +58,12 @@ spec fn stored_form(link: Link, is_in_force: Bool) -> Stored {
   Stored { from: link.from, to: link.to, minimum: link.minimum, kind, is_in_force }
 }
 
+// Whether a link is the same in both, and so is whether it's in force.
+pub spec fn is_unchanged(id: LinkId, before: Links, after: Links) -> Bool {
+  after.all.get(Int(id)) == before.all.get(Int(id))
+    and after.in_force.get(Int(id)) == before.in_force.get(Int(id))
+}
+
 // Which links are left in force once these are dropped.
 pub spec fn in_force_without(in_force: [Bool], ids: [LinkId]) -> [Bool] {
   opaque

@@ -13,7 +13,7 @@ import ./itineraries {
 import ./journey_tally {
   Journeys, count_journeys, extra_delay_is_right, journeys_add_up, total_extra,
 }
-import ./links { Links, Span, in_force_without, span_of }
+import ./links { Links, Span, in_force_without, is_unchanged, span_of }
 import ./nodes { Arc, Nodes, Plan, arc_of, floor_for, long_ago }
 import ./passengers {
   Tally, add_transfers, are_current, are_kept, are_shares_of, delay_of, is_share_of, nobody_gains,

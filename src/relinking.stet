@@ -67,11 +67,6 @@ spec fn are_the_changed(ids: [LinkId], before: Links, after: Links) -> Bool {
     and every id: LinkId { ids.has(id) or is_unchanged(id, before, after) }
 }
 
-spec fn is_unchanged(id: LinkId, before: Links, after: Links) -> Bool {
-  after.all.get(Int(id)) == before.all.get(Int(id))
-    and after.in_force.get(Int(id)) == before.in_force.get(Int(id))
-}
-
 // Whether the graph has the links in force, apart from those whose states are saved.
 spec fn are_detached(old_states: Map<LinkId, LinkState>, links: Links, graph: Graph) -> Bool {
   graph.is_valid() and is_part_of(graph.linked, links.all) and every id: LinkId {

@@ -54,10 +54,7 @@ spec fn is_current(
 }
 
 spec fn keeps_its_links(journey: Journey, before: Links, after: Links) -> Bool {
-  every id in journey.connections {
-    after.all.get(Int(id)) == before.all.get(Int(id))
-      and after.in_force.get(Int(id)) == before.in_force.get(Int(id))
-  }
+  every id in journey.connections { is_unchanged(id, before, after) }
 }
 
 proof fn intact_has_no_extra(
