@@ -11,20 +11,20 @@ import ./itineraries {
   left_behind_of, planned_train_is_best, wait_at,
 }
 import ./journey_tally {
-  Journeys, count_journeys, extra_delay_is_right, journeys_add_up, total_extra,
+  Journeys, count_journeys, extra_delay_is_right, fit_together, journeys_add_up, total_extra,
 }
 import ./links { Links, Span, in_force_without, is_unchanged, span_of }
 import ./nodes { Arc, Nodes, Plan, arc_of, floor_for, long_ago }
 import ./passengers {
-  Tally, add_transfers, are_current, are_kept, are_shares_of, delay_of, is_share_of, nobody_gains,
-  number_who_miss, seconds_lost, total_delay, total_is_right,
+  Tally, add_transfers, are_current, are_effects, are_kept, are_shares_of, delay_of, is_share_of,
+  nobody_gains, number_who_miss, seconds_lost, total_delay, total_is_right,
 }
 import ./recompute {
   are_earliest, are_grounded, is_cause, is_earliest, moved_count, times_follow_origin,
   waits_without,
 }
 import ./times {
-  Move, Times, Trial, are_by_level, are_each_move_once, are_earliest_or_queued, can_try,
+  Move, Settled, Times, Trial, are_by_level, are_each_move_once, are_earliest_or_queued, can_try,
   may_revisit,
 }
 import ./timetable {

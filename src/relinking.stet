@@ -12,11 +12,12 @@ fn change_links(
   events: [Event],
   edit links: Links,
   edit graph: Graph,
+  times: ProofOnly<List<Int>>,
 ) -> List<LinkId> fails Deadlock {
   spec all = links_after(old links.all, changes)
   spec in_force = in_force_after(old links.in_force, changes)
 
-  proved require graph.matches(links)
+  proved require graph.matches(links), are_earliest(times, graph.nodes.floors, graph.nodes.waits)
   claim graph.matches(links), graph.nodes.has_the_events_of(old graph.nodes)
   claim if fails deadlock {
     deadlock.is_real(events, all, in_force)
@@ -31,6 +32,16 @@ fn change_links(
       and every id in result {
         Int(id) >= old links.all.size or changes.any(change => change.names(id))
       }
+  }
+
+  // The times still suit every event that no changed link leads to.
+  claim if fails {
+    are_earliest(times, graph.nodes.floors, graph.nodes.waits)
+  } else {
+    every event, time in times {
+      any_leads_to(event, result, links.all)
+        or is_earliest(time, graph.nodes.floors[event], graph.nodes.waits[event], times)
+    }
   }
 
   old_count = links.count()
@@ -51,9 +62,11 @@ fn change_links(
     deadlock = deadlock_of(cycle, events, links)
     prove deadlock.is_real(events, all, in_force)
     roll_back(old_states, old_count, edit links, edit graph, proof_only(old links))
+    proof other_waits_are_unchanged([], old links, links, old graph, graph, times)
     fail deadlock
   }
 
+  proof other_waits_are_unchanged(touched, old links, links, old graph, graph, times)
   touched
 }
 

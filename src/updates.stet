@@ -142,22 +142,18 @@ pub fn Network.apply(edit self, changes: [Change]) -> Update fails Invalid | Dea
       and identical(@journeys, old @journeys)
   }
 
-  for change in changes.first_items(lookahead) {
-    if change is :delay(event, _) | :expect_at(event, _) {
-      fetch(u32(event), @graph, @times, @ends_a_run)
-    }
-  }
+  fetch_first_reports(changes, @graph, @times, @ends_a_run)
 
+  // 1. Check the changes, and relink the graph. Only these can fail, so they come before anything
+  // that couldn't be taken back. Relinking can also change levels, which queued events rely on.
   @check(changes)
-  proof changed_links_suit(@links.all, changes, @events)
   first_added = @links.count()
-  changed_links = change_links(changes, @events, edit @links, edit @graph) catch deadlock {
-    proof other_waits_are_unchanged([], old @links, @links, old @graph, @graph, @times.board.times)
-    fail deadlock
-  }
+  changed = change_links(changes, @events, edit @links, edit @graph, @times.board.times)
 
-  newly_broken = recount_links(
-    changed_links,
+  // 2. Recount the changed links' passengers, still at the old times. Settling charges each move
+  // to the passengers that its event has by then.
+  broken = recount_links(
+    changed,
     first_added,
     @links,
     @times.board,
@@ -165,43 +161,35 @@ pub fn Network.apply(edit self, changes: [Change]) -> Update fails Invalid | Dea
     edit @graph.nodes,
     proof_only(old @links),
   )
-  spec relinked = @graph
-  disturb_links(changed_links, @links, edit @ends_a_run, edit @graph, edit @times)
-  proof other_runs_are_unchanged(changed_links, old @links, @links, old @ends_a_run, @ends_a_run)
-  proof other_waits_are_unchanged(
-    changed_links,
-    old @links,
-    @links,
-    old @graph,
-    relinked,
-    @times.board.times,
-  )
+
+  // 3. Queue each event whose links or report changed. With all of them queued before any is
+  // settled, none is worked out twice.
+  disturb_links(changed, @links, edit @ends_a_run, edit @graph, edit @times, proof_only(old @links))
   set_reports(changes, @events, @ends_a_run, edit @graph, edit @times)
-  proof floors_are_grounded(@graph, @links, @ends_a_run)
   spec touched = @times.board.is_queued
+
+  // 4. Settle the times.
+  proof floors_are_grounded(@graph, @links, @ends_a_run)
   var settled = @times.settle(@graph)
-  settled.effects.broken.extend(newly_broken)
-  @tally.update(
-    settled.effects,
+
+  // 5. Bring both running totals up to the new times, which decide who misses a train.
+  settled.effects.broken.extend(broken)
+  update_totals(
+    changed,
+    settled,
     @links,
-    @graph.nodes,
+    @graph,
     @times.board,
-    proof_only(old @times.board.times),
+    edit @tally,
+    edit @journeys,
+    proof_only(old self),
   )
-  proof minimums_are_kept(old @graph, old @links, old @times.board.times)
-  proof minimums_are_kept(@graph, @links, @times.board.times)
-  @journeys.update(
-    changed_links,
-    settled.moves,
-    @links,
-    @graph.nodes,
-    @times.board,
-    proof_only(old @links),
-    proof_only(old @times.board.times),
-  )
+
+  // 6. Change the journeys last, since each is counted at the times as they then stand.
   added_journeys = @change_journeys(changes)
-  proof moves_are_true(self, settled.moves, old @times.board.times)
-  proof frontier_covers_revisits(self, touched, changes, first_added, old @times.board.times)
+
+  proof moves_are_true(self, settled.moves, before)
+  proof frontier_covers_revisits(self, touched, changes, first_added, before)
   added = List.filled_by(@links.count() - first_added, i => LinkId(u32(first_added + i)))
   Update {
     moves: take settled.moves,
@@ -209,6 +197,15 @@ pub fn Network.apply(edit self, changes: [Change]) -> Update fails Invalid | Dea
     added,
     added_journeys,
     revisited: settled.revisited,
+  }
+}
+
+// Their memory then arrives while the earlier stages run. `set_reports` fetches the rest.
+inline fn fetch_first_reports(changes: [Change], graph: Graph, times: Times, ends_a_run: [Bool]) {
+  for change in changes.first_items(lookahead) {
+    if change is :delay(event, _) | :expect_at(event, _) {
+      fetch(u32(event), graph, times, ends_a_run)
+    }
   }
 }
 
@@ -262,6 +259,12 @@ fn Network.check(self, changes: [Change], limit: Size = max_count) {
   claim if fails fault { fault.is_true_of(@events) }
   claim if succeeds {
     links_after(@links.all, changes).size <= max(limit, @links.all.size)
+  }
+
+  claim if succeeds {
+    every link in links_after(@links.all, changes) { suits(link, @events) }
+  } by {
+    changed_links_suit(@links.all, changes, @events)
   }
 
   var added = List<Link>(), journey_count = @journeys.all.size
@@ -356,10 +359,14 @@ inline fn disturb_links(
   edit ends_a_run: [Bool],
   edit graph: Graph,
   edit times: Times,
+  before: ProofOnly<Links>,
 ) {
+  proved require are_the_changed(changed, before, links), keep_their_ends(before.all, links.all)
   proved require graph.matches(links), has_floors_for(graph.nodes, ends_a_run)
+  proved require mark_ends_of_runs(ends_a_run, before.all, before.in_force)
   proved require times.is_at_rest(), times.board.times.size == ends_a_run.size
   claim has_floors_for(graph.nodes, ends_a_run), times.is_ready(graph.levels)
+  claim mark_ends_of_runs(ends_a_run, links.all, links.in_force)
   claim every event, is_queued in times.board.is_queued {
     is_queued == any_leads_to(event, changed, links.all)
       and if any_run_leads_to(event, changed, links.all) {
@@ -387,8 +394,24 @@ inline fn disturb_links(
 
     times.disturb(graph, EventId(to))
   }
+
+  proof other_runs_are_unchanged(changed, before, links, old ends_a_run, ends_a_run)
 }
 
+// Looks again at whether a run leads to an event, which decides whether it may be early.
+fn note_runs_to(event: u32, links: Links, edit ends_a_run: [Bool], edit nodes: Nodes) {
+  proved require has_floors_for(nodes, ends_a_run)
+  proved require event >= nodes.waits.size
+    or are_links_to(event, nodes.waits[event], links.all, links.in_force)
+  claim has_floors_for(nodes, ends_a_run), nodes.reports == old nodes.reports
+  claim ends_a_run
+    == (old ends_a_run).with_item_at(event, is_end_of_run(event, links.all, links.in_force))
+
+  ends_a_run[event] = nodes.first_wait(event, arc => links.is_run(arc.link)) is not none
+  nodes.set_report(event, nodes.report_of(event), ends_a_run[event])
+}
+
+// Makes the changes to reports, and queues their events.
 inline fn set_reports(
   changes: [Change],
   events: [Event],
@@ -433,15 +456,43 @@ inline fn Change.report(self, events: [Event]) -> (EventId, Report?)? {
   }
 }
 
-// Looks again at whether a run leads to an event, which decides whether it may be early.
-fn note_runs_to(event: u32, links: Links, edit ends_a_run: [Bool], edit nodes: Nodes) {
-  proved require has_floors_for(nodes, ends_a_run)
-  proved require event >= nodes.waits.size
-    or are_links_to(event, nodes.waits[event], links.all, links.in_force)
-  claim has_floors_for(nodes, ends_a_run), nodes.reports == old nodes.reports
-  claim ends_a_run
-    == (old ends_a_run).with_item_at(event, is_end_of_run(event, links.all, links.in_force))
+// Counts the passengers at the times that an update has settled on. `before` is the network as the
+// update found it.
+inline fn update_totals(
+  changed: [LinkId],
+  settled: Settled,
+  links: Links,
+  graph: Graph,
+  board: Board,
+  edit tally: Tally,
+  edit journeys: Journeys,
+  before: ProofOnly<Network>,
+) {
+  spec nodes = graph.nodes
+  spec old_times = before.all_times()
+  spec effects = settled.effects
 
-  ends_a_run[event] = nodes.first_wait(event, arc => links.is_run(arc.link)) is not none
-  nodes.set_report(event, nodes.report_of(event), ends_a_run[event])
+  proved require are_the_changed(changed, before.links, links), identical(journeys, before.journeys)
+  proved require graph.matches(links),
+    fit_together(links, nodes, board),
+    nodes.scheduled == before.graph.nodes.scheduled
+  proved require are_earliest(board.times, nodes.floors, nodes.waits),
+    are_each_move_once(settled.moves, old_times, board.times)
+  proved require tally.adds_up(nodes, old_times),
+    are_shares_of(tally.shares, links.all, links.in_force)
+  proved require are_current(tally.shares, effects.broken, links.all, nodes.scheduled, old_times)
+  proved require are_effects(effects.arrival_change, effects.broken, old_times, board.times, nodes)
+
+  proof minimums_are_kept(before.graph, before.links, old_times)
+  proof minimums_are_kept(graph, links, board.times)
+  tally.update(settled.effects, links, graph.nodes, board, proof_only(old_times))
+  journeys.update(
+    changed,
+    settled.moves,
+    links,
+    graph.nodes,
+    board,
+    proof_only(before.links),
+    proof_only(old_times),
+  )
 }
