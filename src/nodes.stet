@@ -1,7 +1,10 @@
 // All that an update needs to know about an event, in one cache line.
 //
 // Waiting for memory is most of an update's time. So a node has room for what nearly every event
-// has, and an event with more links, or larger numbers, keeps the rest in a Spill.
+// has, and an event with more links, or larger numbers, keeps the rest in a Spill. One with a spill
+// isn't *plain*, and so leaves the short loop in revisits.stet.
+
+part reports
 
 import ./links { Span }
 import ./timetable { LinkId, Report, ScheduledTime, Seconds, max_count }
@@ -11,9 +14,6 @@ pub const slot_count = 3
 
 // Earlier than any event can be. It's the floor of an event that only its links hold back.
 pub const long_ago = -(1 << 62)
-
-// A node's `report` if there's none and the event is the end of a run.
-const no_floor: i16 = i16.min_value()
 
 // An event waits by this link until `minimum` after `event`.
 pub data Arc { event: u32, minimum: Seconds, link: LinkId }
@@ -32,8 +32,8 @@ pub data Node {
   spill: u32 = 0,
   wait_minimums: [u16; slot_count] = [0; slot_count],
   follower_minimums: [u16; slot_count] = [0; slot_count],
-  // A Report, less 1 if it isn't a delay. That leaves 0, and `no_floor`, to mean that there's none.
-  report: i16 = 0,
+  // One of the codes in reports.stet.
+  report: i16 = scheduled_floor,
   // How many passengers are as late as this event is.
   passengers: u16 = 0,
 }
@@ -42,8 +42,8 @@ pub data Node {
 pub data Spill {
   waits: List<Arc> = [],
   followers: List<Follower> = [],
-  // A report of 0 always fits in the node, so here that stands for none.
-  report: Report = 0,
+  // A report that the node doesn't hold. reports.stet says which those are.
+  report: Report = not_spilled,
   passengers: Int = 0,
   // The broken connections whose passengers' delay depends on the event's time.
   broken: List<LinkId> = [],
@@ -92,7 +92,7 @@ pub type Nodes {
   claim every node in @all {
     node.is_tidy(@all.size) and @first_scheduled <= node.scheduled
   }
-  // The fast path can't work with an earlier floor, so its report is spilled.
+  // A report that would give an earlier floor is spilled.
   claim every node in @all { node.report == no_floor or node.floor() >= @first_scheduled }
   claim every event, node in @all {
     spill = @spills[node.spill]
@@ -173,11 +173,6 @@ pub spec fn Nodes.has_the_events_of(self, other: Nodes) -> Bool {
     and @broken == other.broken
 }
 
-// The earliest that an event may happen, whatever its links allow.
-pub spec fn floor_for(scheduled: Int, report: Report?, ends_a_run: Bool) -> Int {
-  if report is none and ends_a_run { long_ago } else { scheduled + (report else 0) }
-}
-
 // Whether `more` is `fewer` with an item added to one list, whose order may also have changed.
 pub spec fn has_one_more<T: Exact>(more: [List<T>], fewer: [List<T>], at: Int, item: T) -> Bool {
   0 <= at < fewer.size
@@ -246,7 +241,7 @@ inline fn Node.planned(plan: Plan, event_count: Size, spill: u32) -> Node {
     links: [0; slot_count],
     followers: [u32(event_count + 1); slot_count],
     spill,
-    report: if plan.ends_a_run { no_floor } else { 0 },
+    report: code_for_no_report(plan.ends_a_run),
     passengers: u16.of(plan.passengers) else 0,
   }
 }
@@ -266,17 +261,9 @@ pub inline fn Node.follower(self, slot: Int) -> Follower {
   Follower { event: @followers[slot], minimum: @follower_minimums[slot] }
 }
 
-// The earliest that the event may happen, whatever its links allow, leaving out any spill.
-pub inline fn Node.floor(self) -> Int {
-  if @report == no_floor { long_ago } else { @scheduled + unpacked(@report) }
-}
-
 pub inline fn Nodes.spill_of(self, node: Node) -> read Spill { @spills[node.spill] }
 
 pub inline fn Nodes.fetch_spill(self, node: Node) { @spills.prefetch(node.spill) }
-
-// The floor with its spill. A report that spills leaves a 0 in the node.
-pub inline fn Nodes.floor_of(self, node: Node) -> Int { node.floor() + @spill_of(node).report }
 
 // An event's waits are numbered from 0, through its slots and on into its spill.
 pub inline fn Nodes.wait_at(self, event: u32, at: Size) -> Arc {
@@ -323,50 +310,6 @@ pub fn Nodes.first_wait(self, event: u32, matches: pure fn(Arc) -> Bool) -> Arc?
   }
 
   none
-}
-
-// A report as a node holds it, if it fits.
-inline fn packed(report: Report) -> i16? {
-  code = if report > 0 { Int(report) } else { report - 1 }
-  if code == no_floor { none } else { i16.of(code) }
-}
-
-inline fn unpacked(code: i16) -> Report { Int(code) + Int(code < 0) }
-
-inline fn report_in(node: Node, spill: Spill) -> Report? {
-  if spill.report != 0 { return spill.report }
-  if node.report == 0 or node.report == no_floor { none } else { unpacked(node.report) }
-}
-
-pub fn Nodes.report_of(self, event: u32) -> Report? {
-  claim event < @all.size and result == @reports[event]
-
-  node = @all[event]
-  report_in(node, @spill_of(node))
-}
-
-// With no report, the event may be early if it's the end of a run.
-pub fn Nodes.set_report(edit self, event: u32, report: Report?, ends_a_run: Bool) {
-  claim event < old @all.size and @reports == (old @reports).with_item_at(event, report)
-  claim @floors
-    == (old @floors).with_item_at(event, floor_for(@scheduled[event], report, ends_a_run))
-
-  fitting: i16? = match report {
-    none => if ends_a_run { no_floor } else { 0 }
-    some(seconds) if @all[event].scheduled + seconds < @first_scheduled => none
-    some(seconds) => packed(seconds)
-  }
-
-  at = if fitting is none { @open_spill(event) } else { @all[event].spill }
-  @all[event].report = fitting else 0
-  if at != 0 {
-    @spills[at].report = if fitting is none { report else 0 } else { 0 }
-  }
-
-  @reports = proof_only(@reports.with_item_at(event, report))
-  @floors =
-    proof_only(@floors.with_item_at(event, floor_for(@scheduled[event], report, ends_a_run)))
-  if at != 0 { @close_spill(event) }
 }
 
 pub inline fn Nodes.passengers_of(self, node: Node) -> Int {
@@ -585,7 +528,7 @@ inline fn Nodes.open_spill(edit self, event: u32) -> u32 {
   node.spill
 }
 
-// An event has a spill only while there's something in it, since one takes it off the fast path.
+// An event has a spill only while there's something in it, since it isn't plain with one.
 fn Nodes.close_spill(edit self, event: u32) {
   at = @all[event].spill
   if at != 0 and @spills[at] == Spill {} {

@@ -194,7 +194,7 @@ test "updates match a full recomputation" (seed: u64) {
 }
 
 // Times within 2^30 seconds of the first are kept in 32 bits, and those within 2^16 of that limit
-// leave the fast path. These updates move events back and forth across each line.
+// aren't plain. These updates move events back and forth across each line.
 test "so do updates that are 34 years after the first event" (seed: u64) {
   var rng = random.new(seed), timetable = random_timetable(edit rng, 6, 1)
   _ = timetable.add_departure("first", "here", 10 - (1 << 30) + each(0, 1 << 16))

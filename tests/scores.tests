@@ -48,9 +48,9 @@ test "only a connection that's in force can be scored" {
   expect network.score_break(from_express) fails :not_a_held_connection(_)
 }
 
-// Times leave the fast path at 2^30 - 2^16 seconds after the first, and leave 32 bits at 2^30. Each
-// of the local's events crosses each line in turn, or lands beside it.
-test "a score follows a train across the limits of the fast path" {
+// An event stops being plain at 2^30 - 2^16 seconds after the first, and its time leaves 32 bits at
+// 2^30. Each of the local's events crosses each line in turn, or lands beside it.
+test "a score follows a train across the limits of a plain event" {
   line = (1 << 30) - each(0, 1 << 16)
   base = line - each(300, 780, 900, 960, 1380, 1440, 2000, 2160, 2640) + each(-2, -1, 0, 1)
   var timetable = Timetable {}
