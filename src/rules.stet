@@ -242,7 +242,8 @@ pub proof fn nothing_happens_before_its_report(network: Network, id: EventId) {
   }
 }
 
-// The same for the time that the caller gave, which isn't always the one that's kept.
+// The same for the time that the caller gave, which isn't always the one that's kept. It needs only
+// that the time is one that `apply` accepts.
 pub proof fn nothing_happens_before_it_is_expected(
   before: Network,
   after: Network,
@@ -252,7 +253,7 @@ pub proof fn nothing_happens_before_it_is_expected(
   spec events = after.situation().events
 
   require before.situation().events == events, at < changes.size
-  require changes[at].is_allowed(events, [], 0, 0)
+  require if changes[at] is :expect_at(id, time) { can_be_expected(id, time, events) }
   require after.situation().reports == reports_after(before.situation().reports, changes, events)
 
   claim if changes[at] is :expect_at(id, time) and not is_reported(Int(id), changes[at + 1..]) {

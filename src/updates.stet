@@ -227,13 +227,17 @@ spec fn Change.is_allowed(
 ) -> Bool {
   match self {
     :delay(event, _) => Int(event) < events.size
-    :expect_at(id, time) =>
-      events.get(Int(id)) is some(event) and -(1 << 32) < time - event.scheduled < 1 << 32
+    :expect_at(id, time) => can_be_expected(id, time, events)
     :set_minimum(id, _) | :drop(id) | :restore(id) => Int(id) < links.size
     :add(link) => suits(link, events) and links.size < limit
     :add_journey(journey) => can_be_made(journey, links, events) and journey_count < limit
     :set_passengers(id, _) => Int(id) < journey_count
   }
+}
+
+// Whether the event exists, and the time is near enough to its schedule to be reported.
+spec fn can_be_expected(id: EventId, time: Int, events: [Event]) -> Bool {
+  events.get(Int(id)) is some(event) and -(1 << 32) < time - event.scheduled < 1 << 32
 }
 
 spec fn are_allowed(

@@ -10,7 +10,7 @@ proof fn drops_take_out(in_force: [Bool], ids: [LinkId]) {
 
 proof fn last_report_stands(reports: [Report?], changes: [Change], at: Int, events: [Event]) {
   require reports.size == events.size, 0 <= at < changes.size
-  require changes[at].is_allowed(events, [], 0, 0)
+  require if changes[at] is :expect_at(id, time) { can_be_expected(id, time, events) }
   claim if changes[at] is :expect_at(id, time) and not is_reported(Int(id), changes[at + 1..]) {
     reports_after(reports, changes, events)[Int(id)] is some(report)
       and events[Int(id)].scheduled + report >= time
