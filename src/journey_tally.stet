@@ -172,6 +172,8 @@ pub fn Journeys.update(
     @are_watched(links.all, links.in_force)
 
   var stale = @users_of(changed)
+
+  // No other journey has a changed link, so those are still watched as they should be.
   prove every id: JourneyId {
     stale.has(id)
       or if @all.get(Int(id)) is some(journey) { keeps_its_links(journey, old_links, links) }
@@ -296,9 +298,6 @@ inline fn Journeys.affected_by(
         and every link in @all[Int(id)].connections { not connections.has(link) }
     }
   } by {
-    prove is_current(id, @all, @extras, links.all, scheduled, board.times)
-    prove is_watched(id, @all, @watchers, links.all, links.in_force)
-    prove every link in @all[Int(id)].connections { not connections.has(link) }
     keeps_its_extra(
       @all[Int(id)],
       links.all,

@@ -479,8 +479,6 @@ inline fn cost_of_missing(
   var cost = IfBroken {}
   for at, id in connections {
     invariant cost.delay == cost_of_breaking(connections[..at], links.all, nodes.scheduled, times)
-    invariant cost.left_behind
-      == connections[..at].sum(done => number_who_miss(done, links.all, times))
     invariant losses_fit(connections[..at], links.all, nodes.scheduled, times)
 
     loss = loss_at(links.get(id), nodes, time_of)

@@ -124,6 +124,8 @@ pub fn Network.rank_breaks(self) -> List<Score> {
     score.events_freed > 0 or situation.frees_nothing(score.connection, times)
   }
 
+  // This only makes the proof quicker.
+  prove every score in scores { score.is_exact(situation, times) }
   scores.retain(score => score.events_freed > 0)
   scores.sort_by(score => (score.if_broken, score.connection))
   proof heads_stand_for_all(self, scores)

@@ -151,12 +151,6 @@ proof fn parts_make_a_score(
   claim total.delay == total_extra(all, links, scheduled, after)
   claim total.left_behind
     == all.sum(journey => left_behind_of(journey, connections, links, scheduled, before, after))
-
-  prove every at, journey in all {
-    is_part_for(journey, parts[at], connections, links, scheduled, before, after)
-  } by {
-    prove all.get(Int(JourneyId(u32(at)))) == journey
-  }
 }
 
 pub proof fn extra_delay_is_right(
